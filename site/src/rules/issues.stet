@@ -1,0 +1,83 @@
+// How issues are numbered, and how those numbers are typed and written.
+
+pub const max_volume = 9999
+pub const max_number = 9999
+
+pub type Volume = Int where 1 <= it <= max_volume, "A volume is a whole number from 1 to 9999."
+pub type Number = Int where 1 <= it <= max_number, "A number is a whole number from 1 to 9999."
+
+pub data Issue { volume: Volume, number: Number }
+
+// Consecutive numbers of one volume. An ordinary issue carries one, and a combined issue several.
+pub data Span { volume: Volume, first: Number, last: Number } where first <= last
+
+pub fn Issue.precedes(self, other: Issue) -> Bool {
+  @volume < other.volume or (@volume == other.volume and @number < other.number)
+}
+
+pub fn Issue.label(self) -> Text { "v.{@volume} no.{@number}" }
+
+pub fn Issue.span(self) -> Span { Span { volume: @volume, first: @number, last: @number } }
+
+pub fn Span.covers(self, issue: Issue) -> Bool {
+  issue.volume == @volume and @first <= issue.number <= @last
+}
+
+pub fn Span.start(self) -> Issue { Issue { volume: @volume, number: @first } }
+
+pub fn Span.end(self) -> Issue { Issue { volume: @volume, number: @last } }
+
+pub fn Span.is_combined(self) -> Bool { @first < @last }
+
+pub fn Span.issues(self) -> List<Issue> {
+  claim every issue: Issue { result.has(issue) == @covers(issue) }
+
+  var issues = List<Issue>()
+  for number in @first..=@last { issues.push(Issue { volume: @volume, number }) }
+  issues
+}
+
+// The numbers as they're printed on one copy's cover, such as "7" or "7/8".
+pub fn Span.cover_numbers(self) -> Text {
+  if @is_combined() { "{@first}/{@last}" } else { "{@first}" }
+}
+
+pub fn Span.cover_label(self) -> Text { "v.{@volume} no.{@cover_numbers()}" }
+
+// Reads the numbers on a cover. Two numbers are the ends of a range, as in "7/9" or "7-9". More
+// than two, as in "7/8/9", have to be consecutive.
+pub fn read_span(volume: Volume, typed: Str) -> Span? {
+  var numbers = List<Number>()
+  for part in typed.replace("–", "/").replace("-", "/").split('/') {
+    numbers.push(try Number.of(try part.trim().to_int()))
+  }
+
+  (first, last) = (try numbers.first(), try numbers.last())
+  if first > last { return none }
+  for i in 1..numbers.size {
+    if numbers.size > 2 and numbers[i] != numbers[i - 1] + 1 { return none }
+  }
+
+  Span { volume, first, last }
+}
+
+// Joins neighboring issues into as few spans as will cover them.
+pub fn runs(issues: [Issue]) -> List<Span> {
+  claim every issue: Issue { result.any(span => span.covers(issue)) == issues.has(issue) }
+  claim every i in 1..result.size { not touches(result[i - 1], result[i].start()) }
+
+  var spans = List<Span>()
+  for issue in issues {
+    if spans.last() is some(span) and touches(span, issue) {
+      spans[spans.size - 1] = Span { ..span, last: issue.number }
+    } else {
+      spans.push(issue.span())
+    }
+  }
+
+  spans
+}
+
+fn touches(span: Span, issue: Issue) -> Bool {
+  issue.volume == span.volume and issue.number == span.last + 1
+}
