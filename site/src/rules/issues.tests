@@ -1,4 +1,4 @@
-fn span(volume: Volume, first: Number, last: Number) -> Span { Span { volume, first, last } }
+import ./helpers { span }
 
 test "a cover's numbers are read with a slash or a dash" {
   expect read_span(3, " 7 ") == span(3, 7, 7)

@@ -1,0 +1,27 @@
+// The rules count days from January 1, 1970, so that a delay is just a subtraction.
+import time
+
+// These are January 1, 1800 and December 31, 2199. A date outside them is a slip in the year.
+pub const first_day = -62_091
+pub const last_day = 84_005
+
+pub type Day = Int where first_day <= it <= last_day
+
+pub fn of(date: time.Date) -> Day? { Day.of(date.day_number()) }
+
+pub fn date(day: Int) -> time.Date { time.Date.from_day_number(day) }
+
+pub fn year(day: Day) -> Int { date(day).year }
+
+// Monday is 0 and Sunday is 6. Day 0 was a Thursday.
+pub fn weekday(day: Int) -> Int { (day + 3).floor_mod(7) }
+
+pub fn monday(day: Int) -> Int { day - weekday(day) }
+
+// The last day of a month leads to the last day of another, so that February doesn't pull all the
+// later dates back to the 28th.
+pub fn plus_months(day: Day, months: Int) -> Day? {
+  start = date(day)
+  moved = try start.plus_months(months)
+  of(if start == start.year_month().last_day() { moved.year_month().last_day() } else { moved })
+}

@@ -1,0 +1,76 @@
+// The days on which a publication comes out.
+import ./days { Day }
+
+// The days on which the legislature sits.
+pub type Sittings = Set<Day>
+
+pub type Step = days(Int) | months(Int)
+
+pub table Frequency | label: Str             | step: Step? {
+  weekdays          | "Every weekday"        | :days(1)
+  weekly            | "Weekly"               | :days(7)
+  fortnightly       | "Every two weeks"      | :days(14)
+  monthly           | "Monthly"              | :months(1)
+  bimonthly         | "Every two months"     | :months(2)
+  quarterly         | "Quarterly"            | :months(3)
+  half_yearly       | "Twice a year"         | :months(6)
+  yearly            | "Yearly"               | :months(12)
+  sitting_days      | "Every sitting day"    | :days(1)
+  sitting_weeks     | "Weekly while sitting" | :days(7)
+  irregular         | "Irregular"            | none
+}
+
+pub fn Frequency.follows_sittings(self) -> Bool { self is :sitting_days | :sitting_weeks }
+
+// Whether an issue can be due on this day.
+pub spec fn can_fall_on(frequency: Frequency, sittings: Sittings, day: Day) -> Bool {
+  match frequency {
+    :irregular => false
+    :weekdays => days.weekday(day) < 5
+    :sitting_days => sittings.has(day)
+    :sitting_weeks => any sitting in sittings { days.monday(sitting) == days.monday(day) }
+    else => true
+  }
+}
+
+// Puts a date off past any weekend or recess. There's no answer for an irregular title, or for one
+// that has to wait for a sitting that isn't in the calendar yet.
+pub fn Frequency.on_or_after(self, day: Day, sittings: Sittings) -> Day? {
+  claim if result is some(found) { found >= day and can_fall_on(self, sittings, found) }
+  claim if can_fall_on(self, sittings, day) { result == day }
+
+  match self {
+    :irregular => none
+    :weekdays => Day.of(if days.weekday(day) < 5 { day } else { days.monday(day) + 7 })
+    :sitting_days => next_sitting(sittings, day)
+    :sitting_weeks => {
+      sitting = try next_sitting(sittings, days.monday(day))
+      Day.of(days.monday(sitting) + days.weekday(day))
+    }
+    else => day
+  }
+}
+
+// The date of the issue that follows one dated `day`.
+pub fn Frequency.after(self, day: Day, sittings: Sittings) -> Day? {
+  claim if result is some(next) { next > day and can_fall_on(self, sittings, next) }
+
+  stepped = try match try @step {
+    :days(count) => Day.of(day + count)
+    :months(count) => days.plus_months(day, count)
+  }
+
+  @on_or_after(stepped, sittings)
+}
+
+pub fn next_sitting(sittings: Sittings, from: Int) -> Day? {
+  claim if result is some(found) { sittings.has(found) and found >= from }
+  claim every day in sittings { day < from or (result is some(found) and found <= day) }
+
+  var earliest: Day? = none
+  for day in sittings {
+    if from <= day <= (earliest else day) { earliest = day }
+  }
+
+  earliest
+}
