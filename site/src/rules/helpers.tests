@@ -1,6 +1,8 @@
 import time
 import ./days { Day }
 import ./issues { Issue, Number, Span, Volume }
+import ./schedule { Frequency }
+import ./title { Pattern, Receipt, Title, Volumes }
 
 pub fn day(text: Str) -> Day {
   date = time.Date.parse(text) else panic("that isn't a date")
@@ -10,3 +12,14 @@ pub fn day(text: Str) -> Day {
 pub fn issue(volume: Volume, number: Number) -> Issue { Issue { volume, number } }
 
 pub fn span(volume: Volume, first: Number, last: Number) -> Span { Span { volume, first, last } }
+
+// A title whose subscription starts with v.1 no.1.
+pub fn subscribed(frequency: Frequency, volumes: Volumes, first_dated: Str) -> Title {
+  pattern = Pattern { frequency, volumes, first: issue(1, 1), first_dated: day(first_dated) }
+  Title(1, "The Gazette", "Government Printer", pattern)
+}
+
+pub fn receive(edit title: Title, carried: Span, dated: Str, received: Str) {
+  id = title.receipts.size
+  title.check_in(Receipt { id, span: carried, dated: day(dated), received: day(received) })
+}

@@ -1,0 +1,138 @@
+// A publication, and all that the clerk has recorded about it. Whatever else the page says about a
+// title is worked out from this, and is never saved.
+import ./days { Day }
+import ./issues { Issue, Span, Volume }
+import ./schedule { Frequency }
+
+// Every number between two received issues is accounted for, so a volume that's typed as 2027
+// in place of 27 would bury the page in gaps. No real run is this long.
+pub const max_volumes_apart = 300
+
+pub type VolumeSize = Int where 1 <= it <= 366, "A volume can have from 1 to 366 numbers."
+
+// When the numbers start again from 1. An `open` volume goes on until a later one arrives.
+pub type Volumes = counted(VolumeSize) | yearly | open
+
+// What the library subscribes to. `last` is set once the title has ceased or been canceled.
+pub data Pattern {
+  frequency: Frequency,
+  volumes: Volumes,
+  first: Issue,
+  first_dated: Day,
+  last: Issue? = none,
+}
+
+// One physical copy. A combined issue is `dated` by its first number.
+pub data Receipt { key id: Int, span: Span, dated: Day, received: Day }
+
+// What the clerk has learned or decided about an issue that hasn't come.
+pub type Note = unpublished | written_off | postponed(Day)
+
+pub data OutOfReach {}
+
+pub type Title {
+  pub key id: Int,
+  pub name: Text,
+  pub publisher: Text,
+  pub readonly pattern: Pattern,
+  pub readonly receipts: List<Receipt> = [],
+  pub readonly notes: Map<Issue, Note> = Map(),
+  pub readonly claims: Map<Issue, List<Day>> = Map(),
+}
+  claim every receipt in @receipts { @pattern.reaches(receipt.span.volume) }
+
+pub fn Pattern.reaches(self, volume: Volume) -> Bool {
+  (volume - @first.volume).abs() <= max_volumes_apart
+}
+
+pub fn Pattern.includes(self, issue: Issue) -> Bool {
+  not issue.precedes(@first) and not (@last is some(last) and last.precedes(issue))
+}
+
+pub fn Volumes.size(self) -> VolumeSize? {
+  if self is :counted(size) { size } else { none }
+}
+
+pub fn Title.new(id: Int, name: Str, publisher: Str, pattern: Pattern) -> Title {
+  Title { id, name, publisher, pattern }
+}
+
+// Whether an issue has arrived. All the claims about holdings and letters rest on this.
+pub fn Title.has(self, issue: Issue) -> Bool {
+  @receipts.any(receipt => receipt.span.covers(issue))
+}
+
+// The copy that filled each issue, which is the first that was checked in.
+pub fn Title.filled(self) -> Map<Issue, Receipt> {
+  claim every issue: Issue { result.has(issue) == @has(issue) }
+  claim every issue: Issue { result.get(issue) == first_carrying(@receipts, issue) }
+
+  var filled = Map<Issue, Receipt>()
+  for at, receipt in @receipts {
+    invariant every issue: Issue { filled.get(issue) == first_carrying(@receipts[..at], issue) }
+
+    carried = receipt.span.issues()
+    for done, issue in carried {
+      invariant every other: Issue {
+        filled.get(other)
+          == first_carrying(@receipts[..at + Int(carried[..done].has(other))], other)
+      }
+
+      if not filled.has(issue) { filled[issue] = receipt }
+    }
+  }
+
+  filled
+}
+
+spec fn first_carrying(receipts: [Receipt], issue: Issue) -> Receipt? {
+  claim (result is not none) == receipts.any(receipt => receipt.span.covers(issue))
+
+  last = receipts.last() else return none
+  if first_carrying(receipts[..receipts.size - 1], issue) is some(earlier) { return earlier }
+  if last.span.covers(issue) { last } else { none }
+}
+
+pub fn Title.check_in(edit self, receipt: Receipt) {
+  claim succeeds == @pattern.reaches(receipt.span.volume)
+  claim if fails { identical(self, old self) }
+  claim if succeeds {
+    identical(self, Title { ..old self, receipts: old @receipts + [receipt] })
+  }
+
+  // A copy fills each number that it carries, and no other.
+  claim if succeeds {
+    every issue: Issue {
+      @has(issue) == ((old self).has(issue) or receipt.span.covers(issue))
+    }
+  }
+
+  // A number that was already filled stays with the copy that filled it.
+  claim every issue: Issue {
+    if (old self).has(issue) { @filled().get(issue) == (old self).filled().get(issue) }
+  }
+
+  if not @pattern.reaches(receipt.span.volume) { fail OutOfReach {} }
+  @receipts.push(receipt)
+}
+
+pub fn Title.remove_receipt(edit self, id: Int) {
+  claim @receipts == (old @receipts).filter(receipt => receipt.id != id)
+
+  @receipts.retain(receipt => receipt.id != id)
+}
+
+pub fn Title.set_pattern(edit self, pattern: Pattern) {
+  if not @receipts.all(receipt => pattern.reaches(receipt.span.volume)) { fail OutOfReach {} }
+  @pattern = pattern
+}
+
+pub fn Title.set_note(edit self, issue: Issue, note: Note?) {
+  if note is some(given) { @notes[issue] = given } else { _ = @notes.swap_remove(issue) }
+}
+
+// A letter that's marked as sent twice in a day is still one claim.
+pub fn Title.record_claim(edit self, issue: Issue, sent: Day) {
+  edit dates = @claims.get_or_insert(issue, [])
+  if not dates.has(sent) { dates.push(sent) }
+}
