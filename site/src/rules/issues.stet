@@ -15,6 +15,12 @@ pub fn Issue.precedes(self, other: Issue) -> Bool {
   @volume < other.volume or (@volume == other.volume and @number < other.number)
 }
 
+// The next number in this volume, or else the first of the next.
+pub fn Issue.next(self, stays_in_volume: Bool) -> Issue? {
+  if stays_in_volume and @number < max_number { return Issue { ..self, number: @number + 1 } }
+  Issue { volume: try Volume.of(@volume + 1), number: 1 }
+}
+
 pub fn Issue.label(self) -> Text { "v.{@volume} no.{@number}" }
 
 pub fn Issue.span(self) -> Span { Span { volume: @volume, first: @number, last: @number } }
@@ -59,6 +65,22 @@ pub fn read_span(volume: Volume, typed: Str) -> Span? {
   }
 
   Span { volume, first, last }
+}
+
+pub spec fn is_ascending(issues: [Issue]) -> Bool {
+  every later in 0..issues.size {
+    every earlier in 0..later { issues[earlier].precedes(issues[later]) }
+  }
+}
+
+pub fn in_order(issues: Set<Issue>) -> List<Issue> {
+  claim every issue: Issue { result.has(issue) == issues.has(issue) }
+  claim is_ascending(result)
+
+  var sorted = List<Issue>()
+  for issue in issues { sorted.push(issue) }
+  sorted.sort_by(issue => issue.volume * (max_number + 1) + issue.number)
+  sorted
 }
 
 // Joins neighboring issues into as few spans as will cover them.

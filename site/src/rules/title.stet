@@ -127,6 +127,10 @@ pub fn Title.set_pattern(edit self, pattern: Pattern) {
   @pattern = pattern
 }
 
+pub fn Title.postponed_to(self, issue: Issue) -> Day? {
+  if @notes.get(issue) is some(:postponed(day)) { day } else { none }
+}
+
 pub fn Title.set_note(edit self, issue: Issue, note: Note?) {
   if note is some(given) { @notes[issue] = given } else { _ = @notes.swap_remove(issue) }
 }

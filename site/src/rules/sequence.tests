@@ -1,0 +1,89 @@
+import ./helpers { day, issue, receive, span, subscribed }
+
+// Lists the slots that haven't arrived, as far as the first that's dated after today.
+fn unfilled(title: Title, today: Str, sittings: [Str] = []) -> List<Text> {
+  slots(title, Set.of(sittings.map(day)), day(today), day(today))
+    .filter(slot => not title.has(slot.issue))
+    .map(slot => if slot.dated is some(dated) {
+      "{slot.issue.label()} {days.date(dated)}"
+    } else {
+      slot.issue.label()
+    })
+}
+
+test "a new title waits for its first issue" {
+  title = subscribed(:quarterly, :counted(4), "2027-04-01")
+  expect unfilled(title, "2027-03-01") == ["v.1 no.1 2027-04-01"]
+}
+
+test "the prediction follows the latest issue's own date, into the next volume" {
+  var title = subscribed(:quarterly, :counted(2), "2027-01-01")
+  receive(edit title, span(1, 1, 1), "2027-02-10", "2027-02-20")
+  expect unfilled(title, "2027-06-01") == ["v.1 no.2 2027-05-10", "v.2 no.1 2027-08-10"]
+}
+
+test "a combined issue takes up a turn for each number" {
+  var title = subscribed(:monthly, :counted(12), "2027-01-01")
+  receive(edit title, span(1, 1, 3), "2027-01-01", "2027-01-09")
+  expect unfilled(title, "2027-03-01") == ["v.1 no.4 2027-04-01"]
+}
+
+test "a gap can span a whole volume" {
+  var title = subscribed(:half_yearly, :counted(2), "2025-01-01")
+  receive(edit title, span(1, 1, 1), "2025-01-01", "2025-01-09")
+  receive(edit title, span(3, 1, 1), "2027-01-01", "2027-01-09")
+  expect unfilled(title, "2027-03-01")
+    == ["v.1 no.2 2025-07-01", "v.2 no.1 2026-01-01", "v.2 no.2 2026-07-01", "v.3 no.2 2027-07-01"]
+}
+
+test "a missing extra number has no date, since the schedule has no room for it" {
+  var title = subscribed(:weekly, :yearly, "2027-01-01")
+  receive(edit title, span(1, 1, 1), "2027-01-01", "2027-01-04")
+  receive(edit title, span(1, 3, 3), "2027-01-08", "2027-01-11")
+  expect unfilled(title, "2027-01-12") == ["v.1 no.2", "v.1 no.4 2027-01-15"]
+}
+
+test "a yearly volume turns with the year, and its lost last issue is still noticed" {
+  var title = subscribed(:weekly, :yearly, "2026-12-18")
+  receive(edit title, span(1, 1, 1), "2026-12-18", "2026-12-21")
+  expect unfilled(title, "2026-12-26") == ["v.1 no.2 2026-12-25", "v.2 no.1 2027-01-01"]
+  receive(edit title, span(2, 2, 2), "2027-01-08", "2027-01-11")
+  expect unfilled(title, "2027-01-12")
+    == ["v.1 no.2 2026-12-25", "v.2 no.1 2027-01-01", "v.2 no.3 2027-01-15"]
+}
+
+test "a new session's volume leaves no gap behind it" {
+  sittings = ["2026-12-17", "2027-01-19", "2027-02-02", "2027-02-03"]
+  var title = subscribed(:sitting_days, :open, "2026-12-17")
+  receive(edit title, span(1, 1, 1), "2026-12-17", "2026-12-18")
+  expect unfilled(title, "2027-01-01", sittings) == ["v.1 no.2 2027-01-19"]
+  receive(edit title, span(1, 2, 2), "2027-01-19", "2027-01-20")
+  receive(edit title, span(2, 1, 1), "2027-02-02", "2027-02-03")
+  expect unfilled(title, "2027-06-01", sittings) == ["v.2 no.2 2027-02-03", "v.2 no.3"]
+}
+
+test "even the first issue waits for a sitting" {
+  title = subscribed(:sitting_days, :open, "2027-01-04")
+  expect unfilled(title, "2027-01-10", ["2027-02-02"]) == ["v.1 no.1 2027-02-02"]
+  expect unfilled(title, "2027-01-10") == ["v.1 no.1"]
+}
+
+test "an irregular title has a next number but no date" {
+  var title = subscribed(:irregular, :yearly, "2026-05-01")
+  receive(edit title, span(1, 1, 2), "2026-05-01", "2026-05-04")
+  expect unfilled(title, "2026-12-31") == ["v.1 no.3"]
+  expect unfilled(title, "2027-01-01") == ["v.2 no.1"]
+}
+
+test "a postponed issue pushes back those after it" {
+  var title = subscribed(:monthly, :counted(12), "2027-01-01")
+  receive(edit title, span(1, 1, 1), "2027-01-01", "2027-01-09")
+  title.set_note(issue(1, 2), :postponed(day("2027-04-15")))
+  expect unfilled(title, "2027-05-01") == ["v.1 no.2 2027-04-15", "v.1 no.3 2027-05-15"]
+}
+
+test "nothing is predicted past the subscription's last issue" {
+  var title = subscribed(:monthly, :counted(12), "2027-01-01")
+  title.set_pattern(Pattern { ..title.pattern, last: issue(1, 2) })
+  expect unfilled(title, "2030-01-01") == ["v.1 no.1 2027-01-01", "v.1 no.2 2027-02-01"]
+}
