@@ -17,7 +17,8 @@ const least_margin = 3
 // The days from an issue's date to its arrival. One that comes early counts as 0.
 pub type Delay = Int where 0 <= it <= days.last_day - days.first_day
 
-// An issue is slow after `usual` days, and overdue after `patience` days.
+// An issue is slow if it takes more than `usual` days, and overdue once `patience` days have
+// passed.
 pub data Pace { usual: Delay, patience: Size, delays: List<Delay> } where usual < patience
 
 pub fn Pace.is_settled(self) -> Bool { @delays.size >= enough_arrivals }

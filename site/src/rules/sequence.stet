@@ -41,9 +41,22 @@ spec fn is_known(title: Title, issue: Issue) -> Bool {
   title.has(issue) or issue == title.pattern.first
 }
 
+// An issue is only taken to be lost if the numbering implies it, or the schedule has a day for it.
+pub spec fn has_grounds(title: Title, slot: Slot) -> Bool {
+  slot.dated is not none or is_known(title, slot.issue) or any later: Issue {
+    is_known(title, later) and is_implied(title.pattern.volumes, slot.issue, later)
+  }
+}
+
+// A later issue has arrived.
+pub spec fn is_overtaken(title: Title, issue: Issue) -> Bool {
+  any later: Issue { title.has(later) and issue.precedes(later) }
+}
+
 spec fn is_sound(title: Title, sittings: Sittings, slot: Slot) -> Bool {
   is_real_number(title, slot.issue)
     and (title.has(slot.issue) or is_well_dated(title.pattern, sittings, slot))
+    and (has_grounds(title, slot) or not is_overtaken(title, slot.issue))
 }
 
 pub spec fn lists(slots: [Slot], issue: Issue) -> Bool {
@@ -141,6 +154,7 @@ fn between(pattern: Pattern, sittings: Sittings, from: Slot, to: Slot) -> List<S
       and slot.issue.precedes(to.issue)
       and is_well_dated(pattern, sittings, slot)
       and (fits_volume(pattern.volumes, slot.issue) or slot.issue.volume == to.issue.volume)
+      and (slot.dated is not none or is_implied(pattern.volumes, slot.issue, to.issue))
   }
 
   claim every issue: Issue {

@@ -1,0 +1,192 @@
+// A title's check-in card, which says where each issue stands today and when to chase it.
+import ./days { Day }
+import ./issues { Issue }
+import ./pace { Pace }
+import ./schedule { Sittings, can_fall_on }
+import ./sequence { Slot, is_overtaken }
+import ./title { Receipt, Title }
+
+// How long a publisher is given to answer a claim before it's sent again.
+pub const days_to_answer = 21
+
+// How far ahead issues are predicted.
+pub const days_ahead = 35
+
+pub table Standing | label: Str {
+  held             | "Received"
+  awaited          | "Expected"
+  slow             | "Slow"
+  overdue          | "Overdue"
+  skipped          | "Skipped"
+  written_off      | "Written off"
+  unpublished      | "Never published"
+  not_ordered      | "Not subscribed"
+}
+
+pub data Entry {
+  key issue: Issue,
+  dated: Day?,
+  standing: Standing,
+  receipt: Receipt?,
+  claims: List<Day>,
+  chase_on: Int?,
+}
+
+pub type Card {
+  pub readonly title: Title,
+  pub readonly pace: Pace,
+  pub readonly today: Day,
+  pub readonly entries: List<Entry>,
+}
+  // Every issue that has arrived is on the card, once, and so is every gap in the numbering.
+  claim every issue: Issue {
+    if @title.has(issue) or sequence.is_enclosed(@title, issue) {
+      any entry in @entries { entry.issue == issue }
+    }
+  }
+  claim issues.is_ascending(@entries.map(entry => entry.issue))
+  claim every entry in @entries { is_rightly_marked(@title, entry) }
+
+spec fn is_rightly_marked(title: Title, entry: Entry) -> Bool {
+  (issue, standing) = (entry.issue, entry.standing)
+  (standing is :held) == title.has(issue)
+    and (standing is :unpublished)
+      == (not title.has(issue) and title.notes.get(issue) == :unpublished)
+    and standing.is_outstanding() == is_owed(title, issue)
+    and (standing is :skipped) == (is_owed(title, issue) and is_overtaken(title, issue))
+    and (entry.chase_on is none or is_owed(title, issue))
+}
+
+pub fn Standing.is_outstanding(self) -> Bool { self is :awaited | :slow | :overdue | :skipped }
+
+pub fn Standing.is_missing(self) -> Bool { self is :overdue | :skipped }
+
+pub fn Entry.is_to_claim(self, today: Day) -> Bool { @chase_on is some(day) and day <= today }
+
+// The library is owed this issue: it was ordered, and it hasn't come or been given up.
+pub spec fn is_owed(title: Title, issue: Issue) -> Bool {
+  not title.has(issue)
+    and title.pattern.includes(issue)
+    and title.notes.get(issue) is not some(:unpublished | :written_off)
+}
+
+// An issue is never due on a day when its title doesn't come out, or before its date. After that,
+// either a later issue has shown that it exists, or the publisher has had all of its time.
+pub spec fn has_fallen_due(card: Card, sittings: Sittings, entry: Entry) -> Bool {
+  is_behind = is_overtaken(card.title, entry.issue)
+  day = entry.dated else return is_behind
+    and sequence.has_grounds(card.title, Slot { issue: entry.issue, dated: none })
+  can_fall_on(card.title.pattern.frequency, sittings, day)
+    and day + (if is_behind { 0 } else { card.pace.patience }) <= card.today
+}
+
+pub fn Card.new(title: Title, sittings: Sittings, pace: Pace, today: Day) -> Card {
+  claim identical(result.title, title) and result.pace == pace and result.today == today
+
+  // No claim is drafted for an issue that has arrived or was never due.
+  claim every entry in result.entries {
+    if entry.is_to_claim(today) {
+      is_owed(title, entry.issue)
+        and sequence.is_real_number(title, entry.issue)
+        and has_fallen_due(result, sittings, entry)
+    }
+  }
+
+  // One that is due gets its claim, unless it was postponed or has been claimed already.
+  claim every entry in result.entries {
+    if is_owed(title, entry.issue) and has_fallen_due(result, sittings, entry) {
+      entry.is_to_claim(today)
+        or title.postponed_to(entry.issue) is not none
+        or entry.claims.any(sent => today < sent + days_to_answer)
+    }
+  }
+
+  // Nobody is asked twice without being given time to answer.
+  claim every entry in result.entries {
+    if entry.is_to_claim(today) and title.claims.get(entry.issue) is some(dates) {
+      every sent in dates { sent + days_to_answer <= today }
+    }
+  }
+
+  (filled, latest) = (title.filled(), latest_arrived(title))
+  entries = sequence.slots(title, sittings, today, today + days_ahead).map(slot => {
+    receipt = filled.get(slot.issue)
+    is_behind = latest is some(newest) and slot.issue.precedes(newest)
+    standing = if receipt is none { judge(title, slot, is_behind, pace, today) } else { :held }
+    claims = title.claims.get(slot.issue) else []
+    chase_on = chase_date(title, slot, standing, claims, pace)
+    Entry { issue: slot.issue, dated: slot.dated, standing, receipt, claims, chase_on }
+  })
+
+  Card { title, pace, today, entries }
+}
+
+fn latest_arrived(title: Title) -> Issue? {
+  claim if result is some(latest) { title.has(latest) }
+  claim every issue: Issue {
+    if title.has(issue) { result is some(latest) and not latest.precedes(issue) }
+  }
+
+  var latest: Issue? = none
+  for receipt in title.receipts {
+    end = receipt.span.end()
+    if not end.precedes(latest else end) { latest = end }
+  }
+
+  latest
+}
+
+// Where an issue that hasn't arrived stands. It's behind if a later one has.
+fn judge(title: Title, slot: Slot, is_behind: Bool, pace: Pace, today: Day) -> Standing {
+  note = title.notes.get(slot.issue)
+  if note is some(:unpublished) { return :unpublished }
+  if not title.pattern.includes(slot.issue) { return :not_ordered }
+  if note is some(:written_off) { return :written_off }
+  if is_behind { return :skipped }
+
+  waited = today - (slot.dated else return :awaited)
+  if waited >= pace.patience { :overdue } else if waited > pace.usual { :slow } else { :awaited }
+}
+
+// The first day on which a claim is drafted. A skipped issue doesn't wait for the publisher's
+// delay, since the one after it has already made the trip.
+fn chase_date(title: Title, slot: Slot, standing: Standing, claims: [Day], pace: Pace) -> Int? {
+  if not standing.is_outstanding() { return none }
+  var earliest: Int = if standing is :skipped {
+    slot.dated else days.first_day
+  } else {
+    (try slot.dated) + pace.patience
+  }
+
+  if title.postponed_to(slot.issue) is some(day) { earliest = max(earliest, day + pace.patience) }
+  if claims.max() is some(sent) { earliest = max(earliest, sent + days_to_answer) }
+  earliest
+}
+
+pub fn Card.entry(self, issue: Issue) -> Entry? { @entries.first_where(it => it.issue == issue) }
+
+// The issue that's predicted next, which is the first that's awaited after the latest arrival.
+pub fn Card.next(self) -> Entry? {
+  @entries.first_where(entry => entry.standing is :awaited | :slow | :overdue)
+}
+
+pub fn Card.to_claim(self) -> List<Entry> {
+  claim every entry: Entry {
+    result.has(entry) == (@entries.has(entry) and entry.is_to_claim(@today))
+  }
+
+  @entries.filter(entry => entry.is_to_claim(@today))
+}
+
+// The missing issues that have been claimed, and whose publisher still has time to answer.
+pub fn Card.awaiting_answer(self) -> List<Entry> {
+  @entries.filter(entry => {
+    entry.standing.is_missing() and not entry.claims.is_empty() and not entry.is_to_claim(@today)
+  })
+}
+
+pub fn Card.count(self, standing: Standing) -> Size {
+  @entries.count(entry => entry.standing == standing)
+}
+
+pub fn Card.expected_on(self, entry: Entry) -> Int? { (try entry.dated) + @pace.usual }
