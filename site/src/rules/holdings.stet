@@ -1,0 +1,153 @@
+// The holdings statement, such as "v.1-3; v.4:no.1-2,4". As in the librarians' standard (Z39.71), a
+// comma marks a gap, and a semicolon a break where nothing is missing.
+import ./card { Card }
+import ./issues { Issue, Number, Span, Volume }
+import ./sequence
+import ./title { Volumes }
+
+// The same numbers of one or more volumes. Only whole volumes are ever joined.
+data Block { first_volume: Volume, last_volume: Volume, first: Number, last: Number }
+  where first_volume <= last_volume and first <= last
+
+data Part { block: Block, follows_gap: Bool }
+
+pub type Statement { volumes: Volumes, parts: List<Part> }
+
+spec fn Block.covers(self, issue: Issue) -> Bool {
+  @first_volume <= issue.volume <= @last_volume and @first <= issue.number <= @last
+}
+
+spec fn Statement.covers(self, issue: Issue) -> Bool {
+  any part in @parts { part.block.covers(issue) }
+}
+
+fn Block.is_whole(self, volumes: Volumes) -> Bool { @first == 1 and volumes.size() == @last }
+
+fn Block.start(self) -> Issue { Issue { volume: @first_volume, number: @first } }
+
+fn Block.end(self) -> Issue { Issue { volume: @last_volume, number: @last } }
+
+// The numbering shows that this issue belongs in the run, but the library doesn't have it.
+spec fn is_gap(card: Card, issue: Issue) -> Bool {
+  sequence.is_enclosed(card.title, issue)
+    and not card.title.has(issue)
+    and card.title.notes.get(issue) != :unpublished
+}
+
+pub fn held(card: Card) -> Statement {
+  // The statement covers exactly the issues received.
+  claim every issue: Issue { result.covers(issue) == card.title.has(issue) }
+
+  // Wherever a gap falls between two of its parts, it's marked.
+  claim every i in 1..result.parts.size {
+    every issue: Issue {
+      if is_gap(card, issue)
+          and is_between(result.parts[i - 1].block, issue, result.parts[i].block) {
+        result.parts[i].follows_gap
+      }
+    }
+  }
+
+  volumes = card.title.pattern.volumes
+  (blocks, missing) = (blocks_of(received(card), volumes), gaps(card))
+  parts = List.filled_by(blocks.size, i => Part {
+    block: blocks[i],
+    follows_gap: i > 0 and missing.any(issue => is_between(blocks[i - 1], issue, blocks[i])),
+  })
+
+  Statement { volumes, parts }
+}
+
+// The gaps themselves, in the same notation.
+pub fn lacking(card: Card) -> Statement {
+  claim every issue: Issue {
+    if is_gap(card, issue) { result.covers(issue) }
+  }
+
+  claim every issue: Issue {
+    if result.covers(issue) { not card.title.has(issue) }
+  }
+
+  volumes = card.title.pattern.volumes
+  parts = blocks_of(gaps(card), volumes).map(block => Part { block, follows_gap: true })
+  Statement { volumes, parts }
+}
+
+fn is_between(before: Block, issue: Issue, after: Block) -> Bool {
+  before.end().precedes(issue) and issue.precedes(after.start())
+}
+
+fn received(card: Card) -> List<Issue> {
+  claim every issue: Issue { result.has(issue) == card.title.has(issue) }
+
+  card.entries.filter(entry => entry.standing is :held).map(entry => entry.issue)
+}
+
+// An issue that's late isn't a gap until a later one has arrived.
+pub fn gaps(card: Card) -> List<Issue> {
+  claim every issue: Issue {
+    if is_gap(card, issue) { result.has(issue) }
+  }
+
+  claim every issue in result { not card.title.has(issue) }
+
+  latest = card.entries.find_last_where(entry => entry.standing is :held) else return []
+  card.entries[..latest]
+    .filter(entry => entry.standing is not :held | :unpublished)
+    .map(entry => entry.issue)
+}
+
+fn blocks_of(listed: [Issue], volumes: Volumes) -> List<Block> {
+  claim every issue: Issue {
+    result.any(block => block.covers(issue)) == listed.has(issue)
+  }
+
+  var blocks = List<Block>()
+  spans = issues.runs(listed)
+  for i, span in spans {
+    invariant every issue: Issue {
+      blocks.any(block => block.covers(issue)) == spans[..i].any(done => done.covers(issue))
+    }
+
+    Span { volume, first, last } = span
+    block = Block { first_volume: volume, last_volume: volume, first, last }
+    if blocks.last() is some(previous)
+        and previous.is_whole(volumes)
+        and block.is_whole(volumes)
+        and previous.last_volume + 1 == volume
+        and spans.get(i + 1)?.volume != volume {
+      blocks[blocks.size - 1] = Block { ..previous, last_volume: volume }
+    } else {
+      blocks.push(block)
+    }
+  }
+
+  blocks
+}
+
+pub fn Statement.is_empty(self) -> Bool { @parts.is_empty() }
+
+pub fn Statement.text(self) -> Text {
+  var text = ""
+  for i, part in @parts {
+    block = part.block
+    mark = if part.follows_gap { "," } else { ";" }
+    if i > 0 and @parts[i - 1].block.last_volume == block.first_volume {
+      text.add("{mark}{range(block.first, block.last)}")
+      continue
+    }
+
+    if i > 0 { text.add("{mark} ") }
+    text.add("v.{range(block.first_volume, block.last_volume)}")
+
+    // A volume that has an extra number further on is spelled out.
+    goes_on = @parts.get(i + 1)?.block.first_volume == block.last_volume
+    if goes_on or not block.is_whole(@volumes) { text.add(":no.{range(block.first, block.last)}") }
+  }
+
+  text
+}
+
+fn range(first: Int, last: Int) -> Text {
+  if first == last { "{first}" } else { "{first}-{last}" }
+}

@@ -1,0 +1,86 @@
+import ./helpers { day, issue, receive, span, subscribed }
+import ./pace
+import ./title { Title }
+
+fn statements(title: Title) -> (Text, Text) {
+  card = Card(title, Set(), pace.learn([]), day("2030-01-01"))
+  (held(card).text(), lacking(card).text())
+}
+
+fn quarterly(spans: [Span]) -> Title {
+  var title = subscribed(:quarterly, :counted(4), "2020-01-01")
+  for carried in spans { receive(edit title, carried, "2020-01-01", "2020-01-09") }
+  title
+}
+
+test "whole volumes are joined, and each gap gets a comma" {
+  expect statements(quarterly([])) == ("", "")
+  expect statements(quarterly([span(2, 1, 4), span(1, 3, 4), span(1, 1, 2), span(3, 1, 1)]))
+    == ("v.1-2; v.3:no.1", "")
+  expect statements(quarterly([span(1, 1, 1), span(1, 3, 3), span(2, 1, 4), span(5, 2, 3)]))
+    == ("v.1:no.1,3, v.2, v.5:no.2-3", "v.1:no.2,4, v.3-4, v.5:no.1")
+}
+
+test "a number that was never published is a break but not a gap" {
+  var title = quarterly([span(1, 1, 1), span(1, 3, 3), span(2, 1, 1)])
+  title.set_note(issue(1, 2), :unpublished)
+  title.set_note(issue(1, 4), :written_off)
+  expect statements(title) == ("v.1:no.1;3, v.2:no.1", "v.1:no.4")
+}
+
+test "a volume with an extra number is spelled out" {
+  expect statements(quarterly([span(1, 1, 5), span(2, 1, 4), span(3, 1, 4), span(3, 6, 6)]))
+    == ("v.1:no.1-5; v.2; v.3:no.1-4,6", "v.3:no.5")
+}
+
+test "a yearly volume's lost last issue is a gap" {
+  var title = subscribed(:weekly, :yearly, "2026-12-18")
+  receive(edit title, span(1, 1, 1), "2026-12-18", "2026-12-21")
+  receive(edit title, span(2, 1, 1), "2027-01-01", "2027-01-04")
+  expect statements(title) == ("v.1:no.1, v.2:no.1", "v.1:no.2")
+}
+
+fn numbers_in(range: Str) -> List<Int> {
+  ends = range.split('-').list().map(end => end.to_int() else panic("{range} isn't a range"))
+  List.filled_by(ends[ends.size - 1] - ends[0] + 1, i => ends[0] + i)
+}
+
+// Reads a quarterly's statement as a librarian would.
+fn read_back(text: Str) -> List<Issue> {
+  var found = List<Issue>()
+  for piece in text.replace(";", ",").words() {
+    (volumes, numbers) = piece.replace("v.", "").replace("no.", "").cut(':')
+    for volume in numbers_in(volumes.replace(",", "")) {
+      for range in (numbers else "1-4").split(',') {
+        if range.is_empty() { continue }
+        for number in numbers_in(range) { found.push(issue(volume, number)) }
+      }
+    }
+  }
+
+  found
+}
+
+type Small = Int where 1 <= it <= 6
+
+test "the written statements read back as a plain list of what came and what didn't" (
+  copies: List<(Small, Small, Small)>,
+) {
+  spans = copies.map(((volume, a, b)) => span(volume, min(a, b), max(a, b)))
+  var came = List<Issue>(), gaps = List<Issue>()
+  for volume in 1..=6 {
+    for number in 1..=6 {
+      here = spans.filter(it => it.volume == volume)
+      if here.any(it => it.first <= number <= it.last) {
+        came.push(issue(volume, number))
+      } else if here.any(it => it.last > number)
+          or number <= 4 and spans.any(it => it.volume > volume) {
+        gaps.push(issue(volume, number))
+      }
+    }
+  }
+
+  (holds, lacks) = statements(quarterly(spans))
+  expect read_back(holds) == came and read_back(lacks) == gaps
+  expect holds.contains(",") == gaps.any(gap => came[0].precedes(gap))
+}
