@@ -25,3 +25,9 @@ pub fn plus_months(day: Day, months: Int) -> Day? {
   moved = try start.plus_months(months)
   of(if start == start.year_month().last_day() { moved.year_month().last_day() } else { moved })
 }
+
+// A date as it's written in a letter, such as "8 January 2027".
+pub fn written(day: Day) -> Text {
+  time.Date { year, month, day: day_of_month } = date(day)
+  "{day_of_month} {time.month_names[month - 1]} {year}"
+}

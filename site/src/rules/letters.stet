@@ -1,0 +1,96 @@
+// Claims are drafted as one letter to each publisher.
+import ./card { Card, Entry }
+import ./days { Day }
+
+pub data Request { title_id: Int, title_name: Text, entry: Entry }
+
+pub data Letter { key publisher: Text, requests: List<Request> }
+
+pub fn draft(cards: [Card]) -> List<Letter> {
+  var letters = List<Letter>()
+  for publisher in Set.of(cards.map(card => card.title.publisher)) {
+    requests = requests_to(publisher, cards)
+    if not requests.is_empty() { letters.push(Letter { publisher, requests }) }
+  }
+
+  letters
+}
+
+fn requests_to(publisher: Str, cards: [Card]) -> List<Request> {
+  // A letter asks for just its own publisher's issues that are ready to claim.
+  claim every request: Request {
+    result.has(request) == any card in cards { is_request_to(publisher, card, request) }
+  }
+
+  // It never asks for one that has arrived.
+  claim every request in result {
+    any card in cards {
+      card.title.id == request.title_id and not card.title.has(request.entry.issue)
+    }
+  }
+
+  var requests = List<Request>()
+  for at, card in cards {
+    invariant every request: Request {
+      requests.has(request) == any done in cards[..at] { is_request_to(publisher, done, request) }
+    }
+
+    if card.title.publisher == publisher { requests += requests_for(card) }
+  }
+
+  requests
+}
+
+spec fn is_request_to(publisher: Str, card: Card, request: Request) -> Bool {
+  card.title.publisher == publisher
+    and (request.title_id, request.title_name) == (card.title.id, card.title.name)
+    and card.entries.has(request.entry)
+    and request.entry.is_to_claim(card.today)
+}
+
+fn requests_for(card: Card) -> List<Request> {
+  claim every request: Request {
+    result.has(request) == is_request_to(card.title.publisher, card, request)
+  }
+
+  title = card.title
+  card.to_claim().map(entry => Request { title_id: title.id, title_name: title.name, entry })
+}
+
+pub fn Letter.subject(self) -> Text {
+  "Claim for {@requests.size.with_noun("missing issue", "missing issues")}"
+}
+
+pub fn Letter.text(self, library: Str, today: Day) -> Text {
+  is_one = @requests.size == 1
+  var text = "{days.written(today)}\n\nDear {@publisher},\n\n"
+  text.add("We have not received {if is_one { "this issue" } else { "these issues" }}:\n")
+  for i, request in @requests {
+    if i == 0 or @requests[i - 1].title_id != request.title_id {
+      text.add("\n{request.title_name}\n")
+    }
+
+    text.add("  - {describe(request.entry)}\n")
+  }
+
+  text.add(
+    if is_one {
+      "\nPlease send a copy, or tell us if it has been delayed or was never published.\n"
+    } else {
+      "\nPlease send copies, or tell us if any has been delayed or was never published.\n"
+    }
+  )
+
+  text.add("\nWith thanks,\nSerials desk")
+  if not library.is_blank() { text.add(", {library}") }
+  text
+}
+
+fn describe(entry: Entry) -> Text {
+  var line = entry.issue.label()
+  if entry.dated is some(day) { line.add(", due out {days.written(day)}") }
+  line.add(".")
+  if entry.standing is :skipped { line.add(" A later issue has reached us.") }
+  if entry.claims.min() is some(day) { line.add(" First claimed {days.written(day)}.") }
+  line
+}
