@@ -1,5 +1,6 @@
 // A publication, and all that the clerk has recorded about it. Whatever else the page says about a
 // title is worked out from this, and is never saved.
+import json { Json }
 import ./days { Day }
 import ./issues { Issue, Span, Volume }
 import ./schedule { Frequency }
@@ -40,6 +41,8 @@ pub type Title {
   pub readonly claims: Map<Issue, List<Day>> = Map(),
 }
   claim every receipt in @receipts { @pattern.reaches(receipt.span.volume) }
+
+pub Title is Json
 
 pub fn Pattern.reaches(self, volume: Volume) -> Bool {
   (volume - @first.volume).abs() <= max_volumes_apart
