@@ -24,6 +24,10 @@ data Story {
 }
 
 pub fn library(today: Day) -> Register {
+  build(today) catch _ { panic("the sample breaks the register's rules") }
+}
+
+fn build(today: Day) -> Register {
   var register = Register()
   register.library = "Westmark Legislative Library"
   register.is_sample = true

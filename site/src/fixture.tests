@@ -1,0 +1,45 @@
+// A small library for the page tests, whose figures can be worked out by hand. The tests' clock
+// starts on Monday, March 1, 2027.
+import json
+import test_tabs { BrowserTab, open_blank_tab }
+import ./rules/helpers { day, issue, span }
+import ./rules/issues { Volume }
+import ./rules/register { Register }
+import ./rules/schedule { Frequency }
+import ./rules/title { Pattern, Volumes }
+
+fn pattern(frequency: Frequency, volumes: Volumes, volume: Volume, dated: Str) -> Pattern {
+  Pattern { frequency, volumes, first: issue(volume, 1), first_dated: day(dated) }
+}
+
+// The titles' ids are 1 to 4, in this order.
+// - The Gazette has nos. 1 to 4 and 6 to 7, and has skipped no. 5. They took 2, 2, 3, 2, 4 and 2
+//   days, so its printer usually takes 2 and is chased after 7. No. 8 is dated Feb 26, and is slow.
+// - The Review's only issue took 10 days. No. 2 is dated Feb 1, and was overdue after 21 days.
+// - The Debates start on Mar 2, and their publisher is new, so it's given 7 days.
+// - The Reports are irregular.
+pub fn small_library() -> Register {
+  var register = Register()
+  register.library = "Assembly Library"
+  register.set_sitting(day("2027-03-02"), day("2027-03-03"), true)
+  _ = register.add_title("Gazette", "Printer", pattern(:weekly, :yearly, 9, "2027-01-08"))
+  _ = register.add_title("Review", "Law Press", pattern(:quarterly, :counted(4), 3, "2026-11-01"))
+  _ = register.add_title("Debates", "Hansard", pattern(:sitting_days, :open, 5, "2027-03-01"))
+  _ = register.add_title("Reports", "Printer", pattern(:irregular, :open, 1, "2027-01-01"))
+  register.check_in(2, span(3, 1, 1), day("2026-11-01"), day("2026-11-11"))
+  for (number, delay) in [(1, 2), (2, 2), (3, 3), (4, 2), (6, 4), (7, 2)] {
+    dated = day("2027-01-01") + 7 * number
+    register.check_in(1, span(9, number, number), dated, dated + delay)
+  }
+
+  register
+}
+
+pub fn open_with(register: Register, address: Str) -> BrowserTab {
+  tab = open_blank_tab()
+  tab.store(:local, "register", json.encode(register))
+  tab.visit(address)
+  tab
+}
+
+pub fn open_library(address: Str) -> BrowserTab { open_with(small_library(), address) }

@@ -1,0 +1,49 @@
+// The arrivals board, which has a row for each title and its next issue.
+import ../library
+import ../rules/agenda
+import ../rules/card { Card }
+import ../wording
+import ./timeline { Legend, Scale, Timeline }
+
+pub view Board() {
+  <section class="paper" aria-label="Arrivals">
+    <div>
+      <div class="line top"><h2>"Arrivals"</h2><Scale today={library.today}/></div>
+      <ul>
+        for i in agenda.by_next_arrival(library.cards) key library.cards[i].title.id {
+          <Row card={library.cards[i]}/>
+        }
+      </ul>
+    </div>
+    <Legend/>
+  </section>
+}
+
+view Row(card: Card) {
+  title = card.title
+  skipped = card.count(:skipped)
+
+  <li class="line">
+    <div class="name">
+      <a href="/titles/{title.id}">{title.name}</a>
+      <small>
+        {title.pattern.frequency.label}
+        if skipped > 0 {
+          " " <span class="badge" data-standing="skipped">"{skipped} skipped"</span>
+        }
+      </small>
+    </div>
+    <Timeline card={card}/>
+    <div class="next">
+      if card.next() is some(next) {
+        <strong class="typed">{next.issue.label()}</strong>
+        <small data-standing={next.standing.name}>
+          if next.standing is not :awaited { <b>"{next.standing.label}. "</b> }
+          {wording.outlook(card, next)}
+        </small>
+      } else {
+        <small>"Subscription ended"</small>
+      }
+    </div>
+  </li>
+}
