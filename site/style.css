@@ -43,6 +43,16 @@ h2 { font-family: var(--font-heading); font-size: 1.35rem }
 .paper > * { max-width: none; margin: 0 }
 .typed { font-family: var(--font-typed) }
 
+.with-aside { display: grid; grid-template-columns: minmax(0, 1fr) 20.5rem; gap: 1.25rem; align-items: start }
+.with-aside > aside { position: sticky; top: 4.5rem }
+.pair { display: grid; grid-template-columns: repeat(2, minmax(0, 1fr)); gap: 0.75rem; align-items: start }
+.pair input, .pair select { width: 100%; min-width: 0 }
+
+@media (max-width: 62rem) {
+  .with-aside { grid-template-columns: minmax(0, 1fr) }
+  .with-aside > aside { position: static; order: -1 }
+}
+
 /* Each standing has one color, wherever it's drawn. */
 [data-standing] { --tone: var(--muted-foreground); --wash: var(--secondary) }
 [data-standing="held"] { --tone: var(--stamp); --wash: light-dark(#edeafb, #2d2947) }

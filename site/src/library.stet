@@ -1,16 +1,47 @@
 // The page's state: today's date, the saved register, and what's worked out from the two.
 import locale
 import storage
+import extra/undo
+import widgets/toasts
 import ./rules/card { Card }
 import ./rules/days { Day }
+import ./rules/intake { Plan }
+import ./rules/register { Register }
 import ./rules/sample
 
 pub var today = date_now()
 
-live store = storage.slot("register", sample.library(@today))
+var history = undo.History<Register>.new(max_steps: 30)
+
+// Undo would erase another tab's work, so that ends the history.
+live store = storage.slot("register", sample.library(@today), on.outside_change: forget_history())
 
 pub live register = @store.value
 pub live cards: List<Card> = @register.cards(@today)
+
+pub live can_undo = @history.can_undo()
+
+pub fn card(id: Int) -> Card? { @cards.first_where(card => card.title.id == id) }
+
+pub fn check_in(id: Int, plan: Plan) {
+  change(it => it.check_in(id, plan.span, plan.dated, plan.received))
+}
+
+// Saves a change as one step that can be undone.
+fn change<E>(make_change: pure fn(edit Register) fails E) fails E {
+  before = copy @register
+  @store.change(it => make_change(edit it))
+  if @register != before { @history.record(before) }
+}
+
+pub fn undo() {
+  var restored = copy @register
+  if not @history.undo(edit restored) { return }
+  @store.set(restored)
+  toasts.show("The last change was undone.")
+}
+
+fn forget_history() { @history.clear() }
 
 fn date_now() -> Day {
   date = locale.local_date(Clock.now()) else panic("the device's clock is out of range")

@@ -1,17 +1,18 @@
 // The arrivals board, which has a row for each title and its next issue.
+import icons { Icon }
 import ../library
 import ../rules/agenda
 import ../rules/card { Card }
 import ../wording
 import ./timeline { Legend, Scale, Timeline }
 
-pub view Board() {
+pub view Board(on.pick: Int) {
   <section class="paper" aria-label="Arrivals">
     <div>
       <div class="line top"><h2>"Arrivals"</h2><Scale today={library.today}/></div>
       <ul>
         for i in agenda.by_next_arrival(library.cards) key library.cards[i].title.id {
-          <Row card={library.cards[i]}/>
+          <Row card={library.cards[i]} on.pick={on.pick(value)}/>
         }
       </ul>
     </div>
@@ -19,7 +20,7 @@ pub view Board() {
   </section>
 }
 
-view Row(card: Card) {
+view Row(card: Card, on.pick: Int) {
   title = card.title
   skipped = card.count(:skipped)
 
@@ -45,5 +46,13 @@ view Row(card: Card) {
         <small>"Subscription ended"</small>
       }
     </div>
+    <button
+      class="icon"
+      aria-label="Check in {title.name}"
+      data-tip="Check in"
+      on.click={on.pick(title.id)}
+    >
+      <Icon name={icons.stamp}/>
+    </button>
   </li>
 }

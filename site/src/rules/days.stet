@@ -9,6 +9,9 @@ pub type Day = Int where first_day <= it <= last_day
 
 pub fn of(date: time.Date) -> Day? { Day.of(date.day_number()) }
 
+// A date field may be blank, or hold a year that's only half typed.
+pub fn of_entry(entry: time.Date?) -> Day? { of(try entry) }
+
 pub fn date(day: Int) -> time.Date { time.Date.from_day_number(day) }
 
 pub fn year(day: Day) -> Int { date(day).year }

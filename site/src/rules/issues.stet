@@ -100,6 +100,13 @@ pub fn runs(issues: [Issue]) -> List<Span> {
   spans
 }
 
+// Names some issues briefly, as in "v.3 no.1-4, v.3 no.7".
+pub fn describe(issues: [Issue]) -> Text {
+  runs(issues)
+    .map(run => run.start().label() + (if run.first < run.last { "-{run.last}" } else { "" }))
+    .join(", ")
+}
+
 fn touches(span: Span, issue: Issue) -> Bool {
   issue.volume == span.volume and issue.number == span.last + 1
 }

@@ -1,15 +1,37 @@
 // The first screen: what needs doing today, and what's on its way.
 import locale
+import text_search
+import widgets/combobox
 import ../library
 import ../parts/board { Board }
 import ../parts/frame { Frame }
+import ../parts/slip { SlipForm, Stamp, Stamped }
 import ../rules/agenda
 import ../rules/days
 import ../rules/schedule
 import ../wording
 
 view Desk() at "/" in Frame {
+  var search = ""
+  var picked: Int? = none
+  var stamped: Stamped? = none
+
   live totals = agenda.totals(library.cards)
+  live matches = library.register.titles
+    .filter(title => text_search.contains(title.name, @search))
+    .map(title => (title.id, title.name))
+
+  fn pick(id: Int) {
+    card = library.card(id) else return
+    (@search, @picked, @stamped) = (card.title.name, id, none)
+    Window.focus("slip-number")
+  }
+
+  // The focus goes back to the search, ready for the next piece of post.
+  fn finish(done: Stamped) {
+    (@search, @picked, @stamped) = ("", none, done)
+    Window.focus("title-search")
+  }
 
   <title>"Desk · Arrival Register"</title>
   <header>
@@ -24,7 +46,34 @@ view Desk() at "/" in Frame {
       <Total label="In today" count={@totals.checked_in_today} data-standing="held"/>
     </dl>
   </header>
-  <Board/>
+  <div class="with-aside">
+    <Board on.pick={pick(value)}/>
+    <aside class="paper" aria-label="Check in">
+      <h2>"Check in"</h2>
+      <combobox.Combobox
+        id="title-search"
+        aria-label="Title"
+        placeholder="Type part of a title"
+        text={@search}
+        options={@matches}
+        mode={:auto_highlight}
+        no_options="No title has that name."
+        on.input={(@search, @picked) = (value, none)}
+        on.pick={pick(value.0)}
+      >
+        view row(option) { {option.1} }
+      </combobox.Combobox>
+      if @picked is some(id) and library.card(id) is some(card) {
+        <SlipForm key={(id, library.today)} card={card} on.done={finish(value)}/>
+      } else if @stamped is some(copy_in) {
+        <Stamp stamped={copy_in}/>
+      } else {
+        <p class="muted">
+          "Pick the title in your hand, here or from the board. The register fills in the issue that it expects."
+        </p>
+      }
+    </aside>
+  </div>
 }
 
 view Total(label: Str, count: Int, ...div) {

@@ -1,0 +1,141 @@
+// The form that checks in one copy, and the stamp that answers it.
+import time
+import widgets/dialog
+import ../library
+import ../rules/card { Card }
+import ../rules/days
+import ../rules/intake { Plan, Problem, Slip }
+import ../rules/issues { Issue }
+import ../wording
+
+// A jump over more numbers than this is more often a typing mistake than a loss.
+const most_skips_unasked = 3
+
+pub data Stamped { title_id: Int, receipt_count: Size, plan: Plan }
+
+// The form starts with `issue`, or else with the one that's predicted.
+pub view SlipForm(card: Card, issue: Issue? = none, on.done: Stamped) {
+  var slip = first_slip(card, issue else card.next()?.issue)
+  var is_date_chosen = false
+
+  live outcome: Outcome = :ready(
+    intake.plan(card, library.register.sittings, @slip)
+  ) catch problem {
+    :refused(problem)
+  }
+
+  // The issue's date follows its number, until the clerk has given one.
+  fn follow_number() {
+    span = @slip.span() catch _ { return }
+    if not @is_date_chosen { @slip.dated = likely_date(card, span.start()) }
+  }
+
+  action submit() {
+    skip if running
+
+    :ready(plan) = copy @outcome else return
+    if plan.skips.size > most_skips_unasked and not await confirm_jump(plan) { return }
+    stamped = Stamped { title_id: card.title.id, receipt_count: card.title.receipts.size + 1, plan }
+    library.check_in(card.title.id, plan)
+    await on.done(stamped)
+  }
+
+  <form on.submit={submit()}>
+    <div class="pair">
+      <label>
+        "Volume" <input inputmode="numeric" value={edit @slip.volume} on.input={follow_number()}/>
+      </label>
+      <label>
+        "Number"
+        <input
+          id="slip-number"
+          autocomplete="off"
+          value={edit @slip.numbers}
+          on.input={follow_number()}
+        />
+      </label>
+      <label>
+        "Issue date" <input type="date" value={edit @slip.dated} on.input={@is_date_chosen = true}/>
+      </label>
+      <label>"Arrived" <input type="date" value={edit @slip.received}/></label>
+    </div>
+    <div class="preview" role="status">
+      match @outcome {
+        :ready(plan) => <Preview card={card} plan={plan}/>
+        :refused(problem) => <p data-standing="overdue">{problem.message}</p>
+      }
+    </div>
+    <button class="primary" disabled={@outcome is :refused(_)}>"Stamp it in"</button>
+    <small class="muted">"For a combined issue, type 7/8 and give the date of no. 7."</small>
+  </form>
+}
+
+type Outcome = ready(Plan) | refused(Problem)
+
+fn first_slip(card: Card, offered: Issue?) -> Slip {
+  received = days.date(library.today)
+  issue = offered else return Slip { volume: "", numbers: "", dated: none, received }
+  Slip {
+    volume: "{issue.volume}",
+    numbers: "{issue.number}",
+    dated: likely_date(card, issue),
+    received,
+  }
+}
+
+fn likely_date(card: Card, issue: Issue) -> time.Date? {
+  days.date(try intake.likely_date(card, library.register.sittings, issue))
+}
+
+fn confirm_jump(plan: Plan) -> Bool {
+  await dialog.confirm(
+    "Is it really {plan.span.cover_label()}?",
+    detail: "That leaves {plan.skips.size.with_commas()} issues skipped.",
+    accept: "Yes, check it in",
+  )
+}
+
+view Preview(card: Card, plan: Plan) {
+  if plan.fills.is_empty() {
+    <p data-standing="slow">"A duplicate. It will be logged, but fills nothing new."</p>
+  } else {
+    <p data-standing="awaited">"Fills {issues.describe(plan.fills)}."</p>
+    if not plan.repeats.is_empty() {
+      <p data-standing="slow">"Already here: {issues.describe(plan.repeats)}."</p>
+    }
+    if not card.title.pattern.includes(plan.span.start()) {
+      <p data-standing="slow">"It's outside the subscription."</p>
+    }
+    if card.title.pattern.volumes is :counted(size) and plan.span.last > size {
+      <p data-standing="slow">"A volume of this title usually ends at no.{size}."</p>
+    }
+  }
+  if plan.skips.size > most_skips_unasked {
+    <p data-standing="skipped">"Skips {plan.skips.size.with_commas()} issues."</p>
+  } else if not plan.skips.is_empty() {
+    <p data-standing="skipped">"Skips {issues.describe(plan.skips)}."</p>
+  }
+}
+
+// It's only drawn while the copy is in the register, so that Undo takes the stamp away too.
+pub view Stamp(stamped: Stamped) {
+  card = library.card(stamped.title_id) else return
+
+  if card.title.receipts.size != stamped.receipt_count { return }
+
+  plan = stamped.plan
+
+  <div class="stamped" role="status">
+    <p class="stamp typed">
+      <span>
+        if plan.fills.is_empty() { "Duplicate" } else { "Received" }
+      </span>
+      <strong>{wording.date(plan.received)}</strong>
+      <span>{plan.span.cover_label()}</span>
+    </p>
+    <p><a href="/titles/{card.title.id}">{card.title.name}</a></p>
+    if card.next() is some(next) {
+      <small class="muted">"Next is {next.issue.label()}. {wording.outlook(card, next)}."</small>
+    }
+  </div>
+}

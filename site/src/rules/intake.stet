@@ -1,0 +1,83 @@
+// Reads a check-in slip, and says what it would do before it's stamped.
+import time
+import ./card { Card }
+import ./days { Day }
+import ./issues { Issue, Span, Volume }
+import ./schedule { Sittings }
+import ./sequence
+import ./title { Receipt }
+
+// A journal can come ahead of its cover date, but not by more than this.
+const most_days_early = 366
+
+pub data Slip { volume: Text, numbers: Text, dated: time.Date?, received: time.Date? }
+
+pub table Problem | message: Str {
+  volume          | "The volume is a whole number, such as 12."
+  numbers         | "The number is one such as 7, or 7/8 for a combined issue."
+  far_volume      | "That volume is hundreds away from this title's. Is it a year?"
+  no_date         | "Give the date that's printed on the issue."
+  far_date        | "That issue date is more than a year ahead. Check its year."
+  no_arrival      | "Give the date on which it arrived."
+  future_arrival  | "It can't have arrived after today."
+}
+
+// `fills` and `repeats` divide up the numbers that the copy carries. `skips` has those that it
+// would newly show to be skipped.
+pub data Plan {
+  span: Span,
+  dated: Day,
+  received: Day,
+  fills: List<Issue>,
+  repeats: List<Issue>,
+  skips: List<Issue>,
+}
+
+pub fn Slip.span(self) -> Span {
+  volume = Volume.of(@volume.trim().to_int() else 0) else fail Problem.volume
+  issues.read_span(volume, @numbers) else fail Problem.numbers
+}
+
+pub fn plan(card: Card, sittings: Sittings, slip: Slip) -> Plan {
+  claim if succeeds {
+    every issue: Issue {
+      result.fills.has(issue) == (result.span.covers(issue) and not card.title.has(issue))
+    }
+  }
+
+  claim if succeeds { result.received <= card.today }
+
+  span = slip.span()
+  if not card.title.pattern.reaches(span.volume) { fail Problem.far_volume }
+  dated = days.of_entry(slip.dated) else fail Problem.no_date
+  received = days.of_entry(slip.received) else fail Problem.no_arrival
+  if received > card.today { fail Problem.future_arrival }
+  if dated > received + most_days_early { fail Problem.far_date }
+
+  Plan {
+    span,
+    dated,
+    received,
+    fills: span.issues().filter(issue => not card.title.has(issue)),
+    repeats: span.issues().filter(issue => card.title.has(issue)),
+    skips: newly_skipped(card, sittings, Receipt { id: 0, span, dated, received }),
+  }
+}
+
+fn newly_skipped(card: Card, sittings: Sittings, receipt: Receipt) -> List<Issue> {
+  var title = card.title
+  title.check_in(receipt) catch _ { panic("the volume has been checked") }
+  already = Set.of(skipped(card))
+  skipped(Card(title, sittings, card.pace, card.today)).filter(issue => not already.has(issue))
+}
+
+fn skipped(card: Card) -> List<Issue> {
+  card.entries.filter(entry => entry.standing is :skipped).map(entry => entry.issue)
+}
+
+// The date to offer for an issue. An irregular title has no schedule to upset, so today will do.
+pub fn likely_date(card: Card, sittings: Sittings, issue: Issue) -> Day? {
+  slots = sequence.slots(card.title, sittings, card.today, card.today + most_days_early)
+  if slots.first_where(slot => slot.issue == issue)?.dated is some(day) { return day }
+  if card.title.pattern.frequency is :irregular { card.today } else { none }
+}
