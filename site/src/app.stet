@@ -3,6 +3,7 @@
 import calls { CallError }
 import ./parts/frame { Frame }
 import ./screens/desk
+import ./screens/title_page
 
 view NotFound(error: CallError) at else in Frame {
   <title>"Not found · Arrival Register"</title>

@@ -2,6 +2,7 @@
 import locale
 import ./rules/card { Card, Entry }
 import ./rules/days
+import ./rules/title { Pattern }
 
 pub fn date(day: Int) -> Text { locale.date(days.date(day)) }
 
@@ -35,4 +36,58 @@ pub fn outlook(card: Card, entry: Entry) -> Text {
   } else {
     "No fixed date"
   }
+}
+
+pub fn pattern(subscribed: Pattern) -> Text {
+  volumes = match subscribed.volumes {
+    :counted(size) => "{size.with_noun("number", "numbers")} to a volume"
+    :yearly => "a new volume each year"
+    :open => "volumes of any length"
+  }
+
+  span = if subscribed.last is some(last) {
+    "Taken from {subscribed.first.label()} to {last.label()}"
+  } else {
+    "Taken since {subscribed.first.label()}"
+  }
+
+  "{subscribed.frequency.label}, {volumes} · {span}"
+}
+
+// Why an issue stands as it does, in a few sentences.
+pub fn explain(card: Card, entry: Entry) -> Text {
+  match entry.standing {
+    :held => "It's on the shelf."
+    :written_off => "It has been given up as lost. It's still a gap, but isn't claimed."
+    :unpublished => "This number was never published, so it isn't a gap."
+    :not_ordered => "It's outside the subscription, so it isn't claimed."
+    :skipped => "A later issue has arrived, so this one isn't just slow. {chase(card, entry)}"
+    :awaited | :slow | :overdue => explain_wait(card, entry)
+  }
+}
+
+fn explain_wait(card: Card, entry: Entry) -> Text {
+  dated = entry.dated
+    else return if card.title.pattern.frequency.follows_sittings() {
+      "It isn't due until there's another sitting in the calendar."
+    } else {
+      "It has no fixed date, so it's only claimed if a later issue arrives first."
+    }
+
+  usual = day_count(card.pace.usual)
+  delay = if card.pace.delays.is_empty() {
+    "the register allows {usual} until it knows {card.title.publisher}"
+  } else {
+    "{card.title.publisher} usually takes {usual}"
+  }
+
+  tense = if entry.standing is :awaited { "is" } else { "was" }
+  expected = near_date(dated + card.pace.usual, card.today)
+  "It's dated {near_date(dated, card.today)}, and {delay}, so it {tense} expected {expected}. {chase(card, entry)}"
+}
+
+fn chase(card: Card, entry: Entry) -> Text {
+  if entry.is_to_claim(card.today) { return "A claim is drafted." }
+  day = near_date(entry.chase_on else return "", card.today)
+  "If it hasn't come, {if entry.claims.is_empty() { "a claim" } else { "a reminder" }} is drafted {day}."
 }

@@ -63,6 +63,11 @@ pub fn Standing.is_missing(self) -> Bool { self is :overdue | :skipped }
 
 pub fn Entry.is_to_claim(self, today: Day) -> Bool { @chase_on is some(day) and day <= today }
 
+// It's missing and has been claimed, and its publisher still has time to answer.
+pub fn Entry.is_awaiting_answer(self, today: Day) -> Bool {
+  @standing.is_missing() and not @claims.is_empty() and not @is_to_claim(today)
+}
+
 // The library is owed this issue: it was ordered, and it hasn't come or been given up.
 pub spec fn is_owed(title: Title, issue: Issue) -> Bool {
   not title.has(issue)
@@ -178,11 +183,8 @@ pub fn Card.to_claim(self) -> List<Entry> {
   @entries.filter(entry => entry.is_to_claim(@today))
 }
 
-// The missing issues that have been claimed, and whose publisher still has time to answer.
 pub fn Card.awaiting_answer(self) -> List<Entry> {
-  @entries.filter(entry => {
-    entry.standing.is_missing() and not entry.claims.is_empty() and not entry.is_to_claim(@today)
-  })
+  @entries.filter(entry => entry.is_awaiting_answer(@today))
 }
 
 pub fn Card.count(self, standing: Standing) -> Size {

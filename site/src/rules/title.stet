@@ -65,6 +65,10 @@ pub fn Title.has(self, issue: Issue) -> Bool {
   @receipts.any(receipt => receipt.span.covers(issue))
 }
 
+pub fn Title.copies_of(self, issue: Issue) -> List<Receipt> {
+  @receipts.filter(receipt => receipt.span.covers(issue))
+}
+
 // The copy that filled each issue, which is the first that was checked in.
 pub fn Title.filled(self) -> Map<Issue, Receipt> {
   claim every issue: Issue { result.has(issue) == @has(issue) }

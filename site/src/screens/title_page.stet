@@ -1,0 +1,69 @@
+// One title: its holdings, its check-in card and its next issue.
+import ../library
+import ../parts/frame { Frame }
+import ../parts/grid { Grid }
+import ../parts/slip { SlipForm, Stamp, Stamped }
+import ../parts/statement { Statement }
+import ../rules/card { Card }
+import ../rules/issues { Issue }
+import ../wording
+
+view TitlePage(id: Int) at "/titles/{id}" in Frame {
+  if library.card(id) is some(card) {
+    <Details card={card}/>
+  } else {
+    <title>"Not found · Arrival Register"</title>
+    <div class="empty">
+      <h1>"That title isn't in the register"</h1>
+      <a href="/">"Back to the desk"</a>
+    </div>
+  }
+}
+
+view Details(card: Card) {
+  var offered: Issue? = none
+  var stamped: Stamped? = none
+
+  fn start_slip(issue: Issue?) {
+    (@offered, @stamped) = (issue, none)
+    Window.focus("slip-number")
+  }
+
+  title = card.title
+
+  <title>"{title.name} · Arrival Register"</title>
+  <header>
+    <hgroup>
+      <h1>{title.name}</h1>
+      <p>"{title.publisher} · {wording.pattern(title.pattern)}"</p>
+    </hgroup>
+  </header>
+  <div class="with-aside">
+    <div class="stack">
+      <Statement card={card}/>
+      <section class="paper" aria-label="Check-in card">
+        <h2>"Check-in card"</h2>
+        <Grid card={card} on.pick={start_slip(value)}/>
+      </section>
+    </div>
+    <aside class="paper" aria-label="Check in">
+      <h2>"Check in"</h2>
+      if @stamped is some(done) {
+        <Stamp stamped={done}/>
+        <button autofocus on.click={start_slip(none)}>"Check in another"</button>
+      } else {
+        if card.next() is some(next) {
+          <p class="prediction">
+            <b>"Next is {next.issue.label()}. "</b> {wording.explain(card, next)}
+          </p>
+        }
+        <SlipForm
+          key={(@offered, title.pattern, card.next()?.issue, card.today)}
+          card={card}
+          issue={@offered}
+          on.done={@stamped = value}
+        />
+      }
+    </aside>
+  </div>
+}
