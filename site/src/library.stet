@@ -6,8 +6,10 @@ import widgets/toasts
 import ./rules/card { Card }
 import ./rules/days { Day }
 import ./rules/intake { Plan }
+import ./rules/issues { Issue }
 import ./rules/register { Register }
 import ./rules/sample
+import ./rules/title { Note, Receipt }
 
 pub var today = date_now()
 
@@ -27,21 +29,52 @@ pub fn check_in(id: Int, plan: Plan) {
   change(it => it.check_in(id, plan.span, plan.dated, plan.received))
 }
 
+pub fn remove_receipt(id: Int, receipt: Receipt) {
+  change(it => it.remove_receipt(id, receipt.id))
+  offer_undo("Removed a copy of {receipt.span.cover_label()}.")
+}
+
+pub fn set_note(id: Int, issue: Issue, note: Note?) {
+  change(it => it.set_note(id, issue, note))
+  offer_undo(match note {
+    some(:unpublished) => "{issue.label()} is marked as never published."
+    some(:written_off) => "{issue.label()} is written off."
+    some(:postponed(_)) => "{issue.label()} is postponed."
+    none => "{issue.label()} is back on its schedule."
+  })
+}
+
 // Saves a change as one step that can be undone.
 fn change<E>(make_change: pure fn(edit Register) fails E) fails E {
+  offer_undo.stop()
   before = copy @register
   @store.change(it => make_change(edit it))
   if @register != before { @history.record(before) }
 }
 
+// The offer is withdrawn at the next change, so that it never undoes anything but what it names.
+action offer_undo(news: Text) {
+  restart if running
+
+  if await toasts.show_with_button(news, "Undo") { step_back() }
+}
+
 pub fn undo() {
+  offer_undo.stop()
+  step_back()
+}
+
+fn step_back() {
   var restored = copy @register
   if not @history.undo(edit restored) { return }
   @store.set(restored)
   toasts.show("The last change was undone.")
 }
 
-fn forget_history() { @history.clear() }
+fn forget_history() {
+  offer_undo.stop()
+  @history.clear()
+}
 
 fn date_now() -> Day {
   date = locale.local_date(Clock.now()) else panic("the device's clock is out of range")

@@ -15,19 +15,18 @@ pub data Stamped { title_id: Int, receipt_count: Size, plan: Plan }
 
 // The form starts with `issue`, or else with the one that's predicted.
 pub view SlipForm(card: Card, issue: Issue? = none, on.done: Stamped) {
-  var slip = first_slip(card, issue else card.next()?.issue)
+  var slip = first_slip(issue else card.next()?.issue)
   var is_date_chosen = false
 
-  live outcome: Outcome = :ready(
-    intake.plan(card, library.register.sittings, @slip)
-  ) catch problem {
-    :refused(problem)
-  }
+  live outcome = outcome_of(card, @slip)
+  live typed_issue: Issue? = some(@slip.span().start()) catch _ { none }
+  live offered_date = if @typed_issue is some(typed) { likely_date(card, typed) } else { none }
 
-  // The issue's date follows its number, until the clerk has given one.
-  fn follow_number() {
-    span = @slip.span() catch _ { return }
-    if not @is_date_chosen { @slip.dated = likely_date(card, span.start()) }
+  // The issue's date follows its number and the schedule, until the clerk has given one.
+  task offer_date {
+    restart on @typed_issue, @offered_date
+
+    if @typed_issue is not none and not @is_date_chosen { @slip.dated = @offered_date }
   }
 
   action submit() {
@@ -42,17 +41,10 @@ pub view SlipForm(card: Card, issue: Issue? = none, on.done: Stamped) {
 
   <form on.submit={submit()}>
     <div class="pair">
-      <label>
-        "Volume" <input inputmode="numeric" value={edit @slip.volume} on.input={follow_number()}/>
-      </label>
+      <label>"Volume" <input inputmode="numeric" value={edit @slip.volume}/></label>
       <label>
         "Number"
-        <input
-          id="slip-number"
-          autocomplete="off"
-          value={edit @slip.numbers}
-          on.input={follow_number()}
-        />
+        <input id="slip-number" autocomplete="off" value={edit @slip.numbers}/>
       </label>
       <label>
         "Issue date" <input type="date" value={edit @slip.dated} on.input={@is_date_chosen = true}/>
@@ -72,15 +64,18 @@ pub view SlipForm(card: Card, issue: Issue? = none, on.done: Stamped) {
 
 type Outcome = ready(Plan) | refused(Problem)
 
-fn first_slip(card: Card, offered: Issue?) -> Slip {
-  received = days.date(library.today)
-  issue = offered else return Slip { volume: "", numbers: "", dated: none, received }
-  Slip {
-    volume: "{issue.volume}",
-    numbers: "{issue.number}",
-    dated: likely_date(card, issue),
-    received,
+fn outcome_of(card: Card, slip: Slip) -> Outcome {
+  plan = intake.plan(card, library.register.sittings, slip) catch problem {
+    return :refused(problem)
   }
+
+  :ready(plan)
+}
+
+fn first_slip(offered: Issue?) -> Slip {
+  blank = Slip { volume: "", numbers: "", dated: none, received: days.date(library.today) }
+  issue = offered else return blank
+  Slip { ..blank, volume: "{issue.volume}", numbers: "{issue.number}" }
 }
 
 fn likely_date(card: Card, issue: Issue) -> time.Date? {

@@ -2,6 +2,7 @@
 import ../library
 import ../parts/frame { Frame }
 import ../parts/grid { Grid }
+import ../parts/issue_dialog { IssueDialog }
 import ../parts/slip { SlipForm, Stamp, Stamped }
 import ../parts/statement { Statement }
 import ../rules/card { Card }
@@ -22,10 +23,11 @@ view TitlePage(id: Int) at "/titles/{id}" in Frame {
 
 view Details(card: Card) {
   var offered: Issue? = none
+  var opened: Issue? = none
   var stamped: Stamped? = none
 
   fn start_slip(issue: Issue?) {
-    (@offered, @stamped) = (issue, none)
+    (@offered, @opened, @stamped) = (issue, none, none)
     Window.focus("slip-number")
   }
 
@@ -43,7 +45,7 @@ view Details(card: Card) {
       <Statement card={card}/>
       <section class="paper" aria-label="Check-in card">
         <h2>"Check-in card"</h2>
-        <Grid card={card} on.pick={start_slip(value)}/>
+        <Grid card={card} on.pick={@opened = value}/>
       </section>
     </div>
     <aside class="paper" aria-label="Check in">
@@ -66,4 +68,11 @@ view Details(card: Card) {
       }
     </aside>
   </div>
+  if @opened is some(issue) {
+    <IssueDialog card={card} issue={issue} on.close={@opened = none}>
+      <button class="primary" on.click={start_slip(issue)}>
+        if title.has(issue) { "Check in another copy" } else { "Check it in" }
+      </button>
+    </IssueDialog>
+  }
 }
