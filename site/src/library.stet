@@ -9,6 +9,7 @@ import ./rules/intake { Plan }
 import ./rules/issues { Issue }
 import ./rules/register { Register }
 import ./rules/sample
+import ./rules/subscription { Subscription }
 import ./rules/title { Note, Receipt }
 
 pub var today = date_now()
@@ -24,6 +25,19 @@ pub live cards: List<Card> = @register.cards(@today)
 pub live can_undo = @history.can_undo()
 
 pub fn card(id: Int) -> Card? { @cards.first_where(card => card.title.id == id) }
+
+pub fn add_title(new: Subscription) -> Int {
+  change(it => it.add_title(new.name, new.publisher, new.pattern))
+}
+
+pub fn edit_title(id: Int, new: Subscription) {
+  change(it => it.edit_title(id, new.name, new.publisher, new.pattern))
+}
+
+pub fn remove_title(id: Int) {
+  change(it => it.remove_title(id))
+  offer_undo("The title was removed.")
+}
 
 pub fn check_in(id: Int, plan: Plan) {
   change(it => it.check_in(id, plan.span, plan.dated, plan.received))
@@ -45,11 +59,12 @@ pub fn set_note(id: Int, issue: Issue, note: Note?) {
 }
 
 // Saves a change as one step that can be undone.
-fn change<E>(make_change: pure fn(edit Register) fails E) fails E {
+fn change<R: Owned, E>(make_change: pure fn(edit Register) -> R fails E) -> R fails E {
   offer_undo.stop()
   before = copy @register
-  @store.change(it => make_change(edit it))
+  answer = @store.change(it => make_change(edit it))
   if @register != before { @history.record(before) }
+  answer
 }
 
 // The offer is withdrawn at the next change, so that it never undoes anything but what it names.

@@ -5,6 +5,7 @@ import ../rules/agenda
 import ../rules/card { Card }
 import ../wording
 import ./timeline { Legend, Scale, Timeline }
+import ./title_form { AddTitleButton }
 
 pub view Board(on.pick: Int) {
   <section class="paper" aria-label="Arrivals">
@@ -16,7 +17,15 @@ pub view Board(on.pick: Int) {
         }
       </ul>
     </div>
-    <Legend/>
+    if library.cards.is_empty() {
+      <p class="empty">
+        "There are no titles yet. Add one, and its issues will be predicted here."
+      </p>
+    }
+    <div class="row">
+      if not library.cards.is_empty() { <Legend/> }
+      <AddTitleButton class="small end"/>
+    </div>
   </section>
 }
 

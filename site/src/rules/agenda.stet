@@ -18,11 +18,13 @@ fn due_this_week(card: Card) -> Int {
   })
 }
 
-// The positions of the cards, with the one whose next issue is expected soonest at the top.
+// The positions of the cards, with the one whose next issue is expected soonest at the top. Those
+// with no date come after, and subscriptions that have ended come last.
 pub fn by_next_arrival(cards: [Card]) -> List<Size> {
-  List
-    .filled_by(cards.size, i => Size(i))
-    .sorted_by(i => next_arrival(cards[i]) else Int.max_value())
+  List.filled_by(cards.size, i => Size(i)).sorted_by(i => place_in_line(cards[i]))
 }
 
-fn next_arrival(card: Card) -> Int? { card.expected_on(try card.next()) }
+fn place_in_line(card: Card) -> (Bool, Int) {
+  next = card.next() else return (true, 0)
+  (false, card.expected_on(next) else Int.max_value())
+}

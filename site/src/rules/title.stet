@@ -129,8 +129,12 @@ pub fn Title.remove_receipt(edit self, id: Int) {
   @receipts.retain(receipt => receipt.id != id)
 }
 
+pub fn Title.can_follow(self, pattern: Pattern) -> Bool {
+  @receipts.all(receipt => pattern.reaches(receipt.span.volume))
+}
+
 pub fn Title.set_pattern(edit self, pattern: Pattern) {
-  if not @receipts.all(receipt => pattern.reaches(receipt.span.volume)) { fail OutOfReach {} }
+  if not @can_follow(pattern) { fail OutOfReach {} }
   @pattern = pattern
 }
 

@@ -1,12 +1,17 @@
 // One title: its holdings, its check-in card and its next issue.
+import icons { Icon }
+import router
+import widgets/dialog
 import ../library
 import ../parts/frame { Frame }
 import ../parts/grid { Grid }
 import ../parts/issue_dialog { IssueDialog }
 import ../parts/slip { SlipForm, Stamp, Stamped }
 import ../parts/statement { Statement }
+import ../parts/title_form { TitleDialog }
 import ../rules/card { Card }
 import ../rules/issues { Issue }
+import ../rules/title { Title }
 import ../wording
 
 view TitlePage(id: Int) at "/titles/{id}" in Frame {
@@ -39,6 +44,7 @@ view Details(card: Card) {
       <h1>{title.name}</h1>
       <p>"{title.publisher} · {wording.pattern(title.pattern)}"</p>
     </hgroup>
+    <TitleButtons title={title}/>
   </header>
   <div class="with-aside">
     <div class="stack">
@@ -74,5 +80,33 @@ view Details(card: Card) {
         if title.has(issue) { "Check in another copy" } else { "Check it in" }
       </button>
     </IssueDialog>
+  }
+}
+
+view TitleButtons(title: Title) {
+  var is_editing = false
+
+  <div class="row">
+    <button on.click={@is_editing = true}><Icon name={icons.pencil}/>"Edit"</button>
+    <button class="ghost" on.click={ask_to_remove(title)}>"Remove"</button>
+  </div>
+  if @is_editing {
+    <TitleDialog key={title.id} edited={title} on.close={@is_editing = false}/>
+  }
+}
+
+action ask_to_remove(title: Title) {
+  skip if running
+
+  check_ins = title.receipts.size.with_noun("check-in", "check-ins")
+  detail = "Its {check_ins} will go too. To keep them and stop expecting it, edit it and give its last issue."
+  if await dialog.confirm(
+    "Remove {title.name}?",
+    detail,
+    accept: "Remove it",
+    is_destructive: true,
+  ) {
+    library.remove_title(title.id)
+    router.replace("/")
   }
 }

@@ -1,0 +1,141 @@
+// The dialog that adds a title, or changes one.
+import icons { Icon }
+import router
+import text_search
+import widgets/combobox
+import widgets/dialog
+import ../library
+import ../rules/days
+import ../rules/schedule { Frequency }
+import ../rules/sequence
+import ../rules/subscription { Form, Problem, TypedIssue, VolumeRule }
+import ../rules/title { Title }
+import ../wording
+
+pub view AddTitleButton(...button) {
+  var is_open = false
+
+  <button on.click={@is_open = true} ...><Icon name={icons.plus}/>"Add a title"</button>
+  if @is_open {
+    <TitleDialog key="new" edited={none} on.close={@is_open = false}/>
+  }
+}
+
+pub view TitleDialog(edited: Title?, on.close) {
+  var form = edited.map(Form.of) else Form { first_dated: days.date(library.today) }
+  var problem: Problem? = none
+
+  live publishers =
+    library.register.publishers().filter(it => text_search.contains(it, @form.publisher))
+
+  fn save() {
+    subscription = @form.read(library.register, edited) catch refusal {
+      @problem = refusal
+      return
+    }
+
+    if edited is some(title) {
+      library.edit_title(title.id, subscription)
+    } else {
+      router.push("/titles/{library.add_title(subscription)}")
+    }
+
+    on.close()
+  }
+
+  heading = if edited is none { "Add a title" } else { "Edit this title" }
+
+  // A stray click outside shouldn't throw away a long form.
+  <dialog.AlertDialog aria-label={heading} on.close={on.close()}>
+    <form on.submit={save()} on.input={@problem = none}>
+      <h2>{heading}</h2>
+      <label>"Name" <input autofocus value={edit @form.name}/></label>
+      <label>
+        "Publisher"
+        <combobox.Combobox
+          text={@form.publisher}
+          options={@publishers}
+          on.input={@form.publisher = value}
+          on.pick={@form.publisher = value}
+        >
+          view row(name) { {name} }
+        </combobox.Combobox>
+      </label>
+      <div class="fields">
+        <label>
+          "Comes out"
+          <select
+            value={edit @form.frequency}
+            on.change={if edited is none { @form.guess_volumes() }}
+          >
+            for frequency in Frequency.all {
+              <option value={frequency.name}>{frequency.label}</option>
+            }
+          </select>
+        </label>
+        <label>
+          "Starts a new volume"
+          <select value={edit @form.volume_rule}>
+            for rule in VolumeRule.all { <option value={rule.name}>{rule.label}</option> }
+          </select>
+        </label>
+        if @form.volume_rule is :counted {
+          <label>"Count" <input inputmode="numeric" value={edit @form.volume_size}/></label>
+        }
+      </div>
+      <fieldset>
+        <legend>"The first issue that you're owed"</legend>
+        <div class="fields">
+          <IssueFields which="First" typed={edit @form.first}/>
+          <label>"Dated" <input type="date" value={edit @form.first_dated}/></label>
+        </div>
+      </fieldset>
+      if edited is none {
+        <Forecast form={@form}/>
+      } else {
+        <fieldset>
+          <legend>"The last, if it has ceased or been canceled"</legend>
+          <div class="fields"><IssueFields which="Last" typed={edit @form.last}/></div>
+        </fieldset>
+      }
+      if @problem is some(refusal) { <p class="alert danger" role="alert">{refusal.message}</p> }
+      <footer>
+        <button type="button" class="ghost" on.click={on.close()}>"Cancel"</button>
+        <button class="primary">"Save"</button>
+      </footer>
+    </form>
+  </dialog.AlertDialog>
+}
+
+view IssueFields(which: Str, edit typed: TypedIssue) {
+  <label>"{which} volume" <input inputmode="numeric" value={edit @typed.volume}/></label>
+  <label>"{which} number" <input inputmode="numeric" value={edit @typed.number}/></label>
+}
+
+// The first few issues, so that a wrong pattern shows before it's saved.
+view Forecast(form: Form) {
+  pattern = form.pattern() catch _ { return }
+  slots = sequence.slots(
+    Title(0, "", "", pattern),
+    library.register.sittings,
+    library.today,
+    pattern.first_dated + 400,
+  )
+
+  <ol class="forecast" aria-label="The first issues">
+    for slot in slots[..min(slots.size, 3)] key slot.issue {
+      <li>
+        <b class="typed">{slot.issue.label()}</b>
+        <small>
+          if slot.dated is some(day) {
+            {wording.date(day)}
+          } else if pattern.frequency.follows_sittings() {
+            "needs a sitting"
+          } else {
+            "no fixed date"
+          }
+        </small>
+      </li>
+    }
+  </ol>
+}

@@ -1,0 +1,69 @@
+import test_tabs { BrowserTab, css }
+import ../fixture { open_library, open_with }
+import ../rules/register { Register }
+
+with test_tabs
+
+fn start_adding(tab: BrowserTab, name: Str) {
+  tab.click("Add a title")
+  tab.type("Name", name)
+  tab.type("Publisher", "printer")
+}
+
+test "a new title is previewed, saved and predicted at its publisher's pace" {
+  tab = open_library("/")
+  start_adding(tab, "Statutes")
+  tab.type("Comes out", "Quarterly")
+  tab.type("First volume", "70")
+  tab.type("First number", "3")
+  tab.type("Dated", "2027-04-15")
+  expect tab.value("Count") == "4"
+  expect tab.texts(css(".forecast b")) == ["v.70 no.3", "v.70 no.4", "v.71 no.1"]
+  expect tab.texts(css(".forecast small")) == ["Apr 15, 2027", "Jul 15, 2027", "Oct 15, 2027"]
+  tab.click("Save")
+  expect tab.is_visible("Printer · Quarterly, 4 numbers to a volume · Taken since v.70 no.3")
+  expect tab.texts(css(".box span")) == ["Apr 17"]
+}
+
+test "a mistake keeps the form open, and Cancel keeps nothing" {
+  tab = open_library("/")
+  start_adding(tab, "GAZETTE")
+  tab.click("Save")
+  expect tab.is_visible("Another title has that name.")
+  tab.type("Name", "Statutes")
+  expect not tab.is_visible("Another title has that name.")
+  tab.click("Cancel")
+  tab.click("Add a title")
+  expect tab.value("Name") == "" and tab.count(css(".name")) == 4
+}
+
+test "an empty register invites a first title, and says if that needs a sitting" {
+  tab = open_with(Register(), "/")
+  expect tab.is_visible("There are no titles yet. Add one, and its issues will be predicted here.")
+  start_adding(tab, "Hansard")
+  tab.type("Comes out", "Every sitting day")
+  expect tab.texts(css(".forecast small")) == ["needs a sitting"]
+}
+
+test "a canceled subscription keeps its holdings, and stops being expected" {
+  tab = open_library("/titles/2")
+  tab.click("Edit")
+  tab.type("Last volume", "3")
+  tab.type("Last number", "1")
+  tab.click("Save")
+  expect tab.texts(css("dd.typed")) == ["v.3:no.1", "No gaps"]
+  tab.click("Desk")
+  expect tab.texts(css(".next")).last() == "Subscription ended"
+  expect tab.texts(css(".totals dd"))[0] == "1"
+}
+
+test "a title is removed only after asking, and Undo brings it back" {
+  tab = open_library("/titles/1")
+  tab.click("Remove")
+  tab.press("escape")
+  tab.click("Remove")
+  tab.click("Remove it")
+  expect tab.texts(css(".name a")) == ["Review", "Debates", "Reports"]
+  tab.click(css(".toast button", text: "Undo"))
+  expect tab.is_visible("1 skipped")
+}

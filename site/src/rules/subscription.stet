@@ -1,0 +1,116 @@
+// Reads the form that describes a title.
+import time
+import unicode
+import ./days { Day }
+import ./issues { Issue, Number, Volume }
+import ./register { Register }
+import ./schedule { Frequency }
+import ./title { Pattern, Title, VolumeSize, Volumes }
+
+pub table VolumeRule | label: Str {
+  counted            | "After a set count"
+  yearly             | "Each calendar year"
+  open               | "When the publisher likes"
+}
+
+pub data TypedIssue { volume: Text = "", number: Text = "" }
+
+pub data Form {
+  name: Text = "",
+  publisher: Text = "",
+  frequency: Frequency = :monthly,
+  volume_rule: VolumeRule = :counted,
+  volume_size: Text = "12",
+  first: TypedIssue = TypedIssue { volume: "1", number: "1" },
+  first_dated: time.Date?,
+  last: TypedIssue = TypedIssue {},
+}
+
+pub data Subscription { name: Text, publisher: Text, pattern: Pattern }
+
+pub table Problem | message: Str {
+  no_name         | "Give the title a name."
+  name_taken      | "Another title has that name."
+  no_publisher    | "Name the publisher, so that its delay can be learned."
+  volume_size     | "A volume has from 1 to 366 numbers."
+  first           | "The first issue needs a volume and a number, each a whole number."
+  first_too_high  | "The first issue's number is past the end of a volume."
+  first_too_far   | "That first volume is hundreds away from the issues that are checked in."
+  first_dated     | "Give the first issue's date."
+  last            | "The last issue needs both a volume and a number, or neither."
+  last_too_early  | "The last issue can't come before the first."
+}
+
+pub fn Form.of(title: Title) -> Form {
+  pattern = title.pattern
+  Form {
+    name: title.name,
+    publisher: title.publisher,
+    frequency: pattern.frequency,
+    volume_rule: match pattern.volumes {
+      :counted(_) => :counted
+      :yearly => :yearly
+      :open => :open
+    },
+    volume_size: "{pattern.volumes.size() else usual_size(pattern.frequency) else 12}",
+    first: typed(pattern.first),
+    first_dated: days.date(pattern.first_dated),
+    last: pattern.last.map(typed) else TypedIssue {},
+  }
+}
+
+fn typed(issue: Issue) -> TypedIssue {
+  TypedIssue { volume: "{issue.volume}", number: "{issue.number}" }
+}
+
+// Sets the volumes to what's most common for the form's frequency.
+pub fn Form.guess_volumes(edit self) {
+  if usual_size(@frequency) is some(size) {
+    (@volume_rule, @volume_size) = (:counted, "{size}")
+  } else {
+    @volume_rule = :yearly
+  }
+}
+
+fn usual_size(frequency: Frequency) -> VolumeSize? {
+  if frequency.step is some(:months(count)) { VolumeSize.of(12 / count) } else { none }
+}
+
+// `edited` is the title that the form is changing, if it isn't for a new one.
+pub fn Form.read(self, register: Register, edited: Title?) -> Subscription {
+  (name, publisher) = (unicode.trim(@name), unicode.trim(@publisher))
+  if name.is_empty() { fail Problem.no_name }
+  if register.title_named(name) is some(other) and other.id != edited?.id {
+    fail Problem.name_taken
+  }
+
+  if publisher.is_empty() { fail Problem.no_publisher }
+
+  pattern = @pattern()
+  if edited is some(title) and not title.can_follow(pattern) { fail Problem.first_too_far }
+  Subscription { name, publisher, pattern }
+}
+
+pub fn Form.pattern(self) -> Pattern {
+  volumes: Volumes = match @volume_rule {
+    :counted => :counted(VolumeSize.of(whole(@volume_size)) else fail Problem.volume_size)
+    :yearly => :yearly
+    :open => :open
+  }
+
+  first = @first.issue() else fail Problem.first
+  if volumes is :counted(size) and first.number > size { fail Problem.first_too_high }
+  first_dated: Day = days.of_entry(@first_dated) else fail Problem.first_dated
+
+  last = @last.issue()
+  if last is none and not (@last.volume + @last.number).is_blank() { fail Problem.last }
+  if last is some(issue) and issue.precedes(first) { fail Problem.last_too_early }
+  Pattern { frequency: @frequency, volumes, first, first_dated, last }
+}
+
+fn TypedIssue.issue(self) -> Issue? {
+  Issue { volume: try Volume.of(whole(@volume)), number: try Number.of(whole(@number)) }
+}
+
+// Anything that isn't a number reads as 0, which no field accepts.
+fn whole(text: Str) -> Int { text.trim().to_int() else 0 }
