@@ -2,6 +2,7 @@
 // address has a file in screens/.
 import calls { CallError }
 import ./parts/frame { Frame }
+import ./screens/claims
 import ./screens/desk
 import ./screens/title_page
 

@@ -7,6 +7,7 @@ import ./rules/card { Card }
 import ./rules/days { Day }
 import ./rules/intake { Plan }
 import ./rules/issues { Issue }
+import ./rules/letters { Letter }
 import ./rules/register { Register }
 import ./rules/sample
 import ./rules/subscription { Subscription }
@@ -22,6 +23,7 @@ live store = storage.slot("register", sample.library(@today), on.outside_change:
 pub live register = @store.value
 pub live cards: List<Card> = @register.cards(@today)
 
+pub live drafts = letters.draft(@cards)
 pub live can_undo = @history.can_undo()
 
 pub fn card(id: Int) -> Card? { @cards.first_where(card => card.title.id == id) }
@@ -56,6 +58,12 @@ pub fn set_note(id: Int, issue: Issue, note: Note?) {
     some(:postponed(_)) => "{issue.label()} is postponed."
     none => "{issue.label()} is back on its schedule."
   })
+}
+
+pub fn mark_sent(letter: Letter) {
+  sent = @today
+  change(it => it.record_letter(letter, sent))
+  offer_undo("The claim to {letter.publisher} is marked as sent.")
 }
 
 // Saves a change as one step that can be undone.

@@ -7,11 +7,20 @@ import widgets/tooltips
 import ../library
 
 pub view Frame(children: view()) {
+  live to_claim = library.drafts.sum(letter => letter.requests.size)
+
   <div class="shell">
     <header>
       <a class="brand" href="/"><img src="/icon.svg" alt=""/>"Arrival Register"</a>
       <nav>
         <a href="/" aria-current={current("")}><Icon name={icons.stamp}/>"Desk"</a>
+        <a href="/claims" aria-current={current("claims")}>
+          <Icon name={icons.mail}/>
+          "Claims"
+          if @to_claim > 0 {
+            <span class="badge" data-standing="overdue">{@to_claim}</span>
+          }
+        </a>
       </nav>
       <div class="row">
         <button class="ghost" disabled={not library.can_undo} on.click={library.undo()}>

@@ -187,6 +187,14 @@ pub fn Card.awaiting_answer(self) -> List<Entry> {
   @entries.filter(entry => entry.is_awaiting_answer(@today))
 }
 
+// The issues that are slow, and any that are missing but have been given longer.
+pub fn Card.too_early_to_claim(self) -> List<Entry> {
+  @entries.filter(entry => {
+    entry.standing is :slow
+      or entry.standing.is_missing() and entry.claims.is_empty() and not entry.is_to_claim(@today)
+  })
+}
+
 pub fn Card.count(self, standing: Standing) -> Size {
   @entries.count(entry => entry.standing == standing)
 }

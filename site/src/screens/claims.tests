@@ -1,0 +1,69 @@
+import test_tabs { BrowserTab, css, in_row, open_tab, wait }
+import ../fixture { open_library, open_with, small_library }
+
+with test_tabs
+
+fn addressees(tab: BrowserTab) -> List<Text> { tab.texts(css("article h2")) }
+
+test "the skipped and the overdue issues are claimed, and the slow one is only watched" {
+  tab = open_library("/claims")
+  expect addressees(tab) == ["To Printer", "To Law Press"]
+  expect tab.texts(css("nav .badge")) == ["2"]
+  expect tab.texts(css(".early button > *")) == ["Gazette, v.9 no.8", "Chase Mar 5."]
+  tab.click(in_row("To Printer", "Copy"))
+  expect tab.copied() == """
+    1 March 2027
+
+    Dear Printer,
+
+    We have not received this issue:
+
+    Gazette
+      - v.9 no.5, due out 5 February 2027. A later issue has reached us.
+
+    Please send a copy, or tell us if it has been delayed or was never published.
+
+    With thanks,
+    Serials desk, Assembly Library
+    """
+}
+
+test "the email goes to the publisher's address" {
+  var register = small_library()
+  register.emails["Law Press"] = "subs@law.example"
+  tab = open_with(register, "/claims")
+  link = tab.attribute(in_row("To Law Press", "Email"), "href") else ""
+  expect link.starts_with(
+    "mailto:subs@law.example?subject=Claim%20for%201%20missing%20issue&body=1%20March"
+  )
+}
+
+test "a sent claim waits three weeks, and is then drafted again" {
+  tab = open_library("/claims")
+  tab.click(in_row("To Law Press", "Mark as sent"))
+  expect addressees(tab) == ["To Printer"]
+  expect tab.texts(css(".claimed button > *"))
+    == ["Review, v.3 no.2", "Claimed today. Chase again Mar 22."]
+  tab.close()
+  wait(24h * 21)
+  later = open_tab("/claims")
+  expect later.has_text(in_row("To Law Press", css("pre")), "First claimed 1 March 2027.")
+}
+
+test "a double click doesn't send the next letter too" {
+  tab = open_library("/claims")
+  tab.double_click(in_row("To Printer", "Mark as sent"))
+  expect addressees(tab) == ["To Law Press"]
+}
+
+test "a letter is withdrawn when its issue arrives, or was never published" {
+  tab = open_library("/")
+  tab.click("Check in Review")
+  tab.click("Stamp it in")
+  tab.click(css("nav a[href='/claims']"))
+  expect addressees(tab) == ["To Printer"]
+  tab.click("Gazette, v.9 no.5")
+  tab.click("It was never published")
+  expect tab.is_visible("There's nothing to claim. No issue is overdue or newly skipped.")
+  expect tab.count(css("nav .badge")) == 0
+}
