@@ -4,6 +4,8 @@ import calls { CallError }
 import ./parts/frame { Frame }
 import ./screens/claims
 import ./screens/desk
+import ./screens/log
+import ./screens/shelf
 import ./screens/title_page
 
 view NotFound(error: CallError) at else in Frame {

@@ -11,7 +11,7 @@ import ./rules/letters { Letter }
 import ./rules/register { Register }
 import ./rules/sample
 import ./rules/subscription { Subscription }
-import ./rules/title { Note, Receipt }
+import ./rules/title { Note }
 
 pub var today = date_now()
 
@@ -45,9 +45,9 @@ pub fn check_in(id: Int, plan: Plan) {
   change(it => it.check_in(id, plan.span, plan.dated, plan.received))
 }
 
-pub fn remove_receipt(id: Int, receipt: Receipt) {
-  change(it => it.remove_receipt(id, receipt.id))
-  offer_undo("Removed a copy of {receipt.span.cover_label()}.")
+pub fn remove_receipt(id: Int, receipt_id: Int) {
+  change(it => it.remove_receipt(id, receipt_id))
+  offer_undo("The copy was removed.")
 }
 
 pub fn set_note(id: Int, issue: Issue, note: Note?) {

@@ -21,6 +21,10 @@ pub view Frame(children: view()) {
             <span class="badge" data-standing="overdue">{@to_claim}</span>
           }
         </a>
+        <a href="/holdings" aria-current={current("holdings") else current("titles")}>
+          <Icon name={icons.library_big}/>"Holdings"
+        </a>
+        <a href="/log" aria-current={current("log")}><Icon name={icons.scroll_text}/>"Log"</a>
       </nav>
       <div class="row">
         <button class="ghost" disabled={not library.can_undo} on.click={library.undo()}>

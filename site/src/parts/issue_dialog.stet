@@ -68,7 +68,7 @@ view History(card: Card, entry: Entry, on.remove) {
           class="link danger"
           aria-label="Remove copy {i + 1}"
           on.click={
-            library.remove_receipt(card.title.id, receipt)
+            library.remove_receipt(card.title.id, receipt.id)
             on.remove()
           }
         >

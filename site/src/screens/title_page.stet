@@ -91,7 +91,7 @@ view TitleButtons(title: Title) {
     <button class="ghost" on.click={ask_to_remove(title)}>"Remove"</button>
   </div>
   if @is_editing {
-    <TitleDialog key={title.id} edited={title} on.close={@is_editing = false}/>
+    <TitleDialog key={title.id} edited={copy title} on.close={@is_editing = false}/>
   }
 }
 
