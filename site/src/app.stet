@@ -5,6 +5,7 @@ import ./parts/frame { Frame }
 import ./screens/claims
 import ./screens/desk
 import ./screens/log
+import ./screens/publishers
 import ./screens/shelf
 import ./screens/title_page
 

@@ -25,6 +25,9 @@ pub view Frame(children: view()) {
           <Icon name={icons.library_big}/>"Holdings"
         </a>
         <a href="/log" aria-current={current("log")}><Icon name={icons.scroll_text}/>"Log"</a>
+        <a href="/publishers" aria-current={current("publishers")}>
+          <Icon name={icons.truck}/>"Publishers"
+        </a>
       </nav>
       <div class="row">
         <button class="ghost" disabled={not library.can_undo} on.click={library.undo()}>
