@@ -7,6 +7,7 @@ import ./screens/desk
 import ./screens/log
 import ./screens/publishers
 import ./screens/shelf
+import ./screens/sittings
 import ./screens/title_page
 
 view NotFound(error: CallError) at else in Frame {

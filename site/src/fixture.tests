@@ -21,7 +21,7 @@ fn pattern(frequency: Frequency, volumes: Volumes, volume: Volume, dated: Str) -
 pub fn small_library() -> Register {
   var register = Register()
   register.library = "Assembly Library"
-  register.set_sitting(day("2027-03-02"), day("2027-03-03"), true)
+  register.set_sitting([day("2027-03-02"), day("2027-03-03")], true)
   _ = register.add_title("Gazette", "Printer", pattern(:weekly, :yearly, 9, "2027-01-08"))
   _ = register.add_title("Review", "Law Press", pattern(:quarterly, :counted(4), 3, "2026-11-01"))
   _ = register.add_title("Debates", "Hansard", pattern(:sitting_days, :open, 5, "2027-03-01"))

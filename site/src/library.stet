@@ -66,6 +66,8 @@ pub fn mark_sent(letter: Letter) {
   offer_undo("The claim to {letter.publisher} is marked as sent.")
 }
 
+pub fn set_sitting(chosen: [Day], sits: Bool) { change(it => it.set_sitting(chosen, sits)) }
+
 pub fn set_email(publisher: Str, address: Str) { change(it => it.emails[publisher] = address) }
 
 // Saves a change as one step that can be undone.

@@ -28,6 +28,9 @@ pub view Frame(children: view()) {
         <a href="/publishers" aria-current={current("publishers")}>
           <Icon name={icons.truck}/>"Publishers"
         </a>
+        <a href="/sittings" aria-current={current("sittings")}>
+          <Icon name={icons.landmark}/>"Sittings"
+        </a>
       </nav>
       <div class="row">
         <button class="ghost" disabled={not library.can_undo} on.click={library.undo()}>

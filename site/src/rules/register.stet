@@ -107,8 +107,8 @@ pub fn Register.record_letter(edit self, letter: Letter, sent: Day) {
   for request in letter.requests { @record_claim(request.title_id, request.entry.issue, sent) }
 }
 
-pub fn Register.set_sitting(edit self, from: Day, to: Day, sits: Bool) {
-  for day in from..=to {
+pub fn Register.set_sitting(edit self, chosen: [Day], sits: Bool) {
+  for day in chosen {
     if sits { @sittings.add(day) } else { _ = @sittings.swap_remove(day) }
   }
 }

@@ -33,7 +33,7 @@ test "a register reads back as it was saved" {
   register.check_in(id, span(1, 1, 2), day("2027-01-01"), day("2027-01-04"))
   register.set_note(id, issue(1, 3), :postponed(day("2027-05-01")))
   register.record_claim(id, issue(1, 3), day("2027-04-01"))
-  register.set_sitting(day("2027-03-01"), day("2027-03-03"), true)
+  register.set_sitting([day("2027-03-01"), day("2027-03-03")], true)
   expect json.try_decode<Register>(json.encode(register)) == register
   expect json.try_decode<Register>(`{}`) is none
 }

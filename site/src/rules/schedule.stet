@@ -1,4 +1,5 @@
 // The days on which a publication comes out.
+import time
 import ./days { Day }
 
 // The days on which the legislature sits.
@@ -73,4 +74,12 @@ pub fn next_sitting(sittings: Sittings, from: Int) -> Day? {
   }
 
   earliest
+}
+
+// The days from one date to another that fall on the ticked weekdays, which start with Monday. A
+// run of over a year is refused, since it's likelier to be a slip in the year.
+pub fn run_of_days(from: time.Date?, to: time.Date?, is_ticked: [Bool; 7]) -> List<Day>? {
+  (first, last) = (try days.of_entry(from), try days.of_entry(to))
+  if not (first <= last <= first + 366) { return none }
+  List.filled_by(last - first + 1, i => Day(first + i)).filter(day => is_ticked[days.weekday(day)])
 }
