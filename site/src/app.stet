@@ -1,6 +1,8 @@
 // A check-in log for periodicals. The rules are in rules/, the state is in library.stet, and each
 // address has a file in screens/.
 import calls { CallError }
+import widgets/dialog
+import ./library
 import ./parts/frame { Frame }
 import ./screens/claims
 import ./screens/desk
@@ -9,6 +11,10 @@ import ./screens/publishers
 import ./screens/shelf
 import ./screens/sittings
 import ./screens/title_page
+
+// Neither a title nor the whole register is thrown away without asking.
+claim before library.remove_title(_) { dialog.confirm returned true }
+claim before library.replace_register(_) { dialog.confirm returned true }
 
 view NotFound(error: CallError) at else in Frame {
   <title>"Not found · Arrival Register"</title>

@@ -24,6 +24,7 @@ pub live register = @store.value
 pub live cards: List<Card> = @register.cards(@today)
 
 pub live drafts = letters.draft(@cards)
+pub live is_unreadable = @store.is_unreadable
 pub live can_undo = @history.can_undo()
 
 pub fn card(id: Int) -> Card? { @cards.first_where(card => card.title.id == id) }
@@ -69,6 +70,17 @@ pub fn mark_sent(letter: Letter) {
 pub fn set_sitting(chosen: [Day], sits: Bool) { change(it => it.set_sitting(chosen, sits)) }
 
 pub fn set_email(publisher: Str, address: Str) { change(it => it.emails[publisher] = address) }
+
+pub fn set_name(name: Str) {
+  if name != @register.library { change(it => it.library = name) }
+}
+
+pub fn adopt_sample() { change(it => it.is_sample = false) }
+
+pub fn replace_register(replacement: Register) {
+  change(it => it = copy replacement)
+  offer_undo("The register was replaced.")
+}
 
 // Saves a change as one step that can be undone.
 fn change<R: Owned, E>(make_change: pure fn(edit Register) -> R fails E) -> R fails E {

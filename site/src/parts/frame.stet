@@ -5,6 +5,7 @@ import widgets/dialog
 import widgets/toasts
 import widgets/tooltips
 import ../library
+import ./housekeeping { Notices, Settings, SettingsButton }
 
 pub view Frame(children: view()) {
   live to_claim = library.drafts.sum(letter => letter.requests.size)
@@ -36,9 +37,12 @@ pub view Frame(children: view()) {
         <button class="ghost" disabled={not library.can_undo} on.click={library.undo()}>
           <Icon name={icons.undo_2}/>"Undo"
         </button>
+        <SettingsButton/>
       </div>
     </header>
+    <Notices/>
     <main class="flow">children()</main>
+    <Settings/>
     <dialog.ConfirmDialog/>
     <toasts.ToastList/>
     <tooltips.Tooltips/>

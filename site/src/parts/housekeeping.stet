@@ -1,0 +1,122 @@
+// What concerns the register as a whole: its name, its backups, and starting again.
+import browser
+import icons { Icon }
+import json
+import router
+import uploads
+import widgets/dialog
+import widgets/toasts
+import ../library
+import ../rules/days
+import ../rules/register { Register }
+import ../rules/sample
+
+pub view Notices() {
+  if library.is_unreadable {
+    <p class="alert danger" role="alert">
+      "The register that this browser had saved can't be read, so this is the sample. Restore a backup from Settings."
+    </p>
+  } else if library.register.is_sample {
+    <div class="sample">
+      <span>"This is a made-up library, for trying things out."</span>
+      <button class="link" on.click={start_empty()}>"Start your own"</button>
+      <button
+        class="ghost icon small"
+        aria-label="Hide this notice"
+        on.click={library.adopt_sample()}
+      >
+        <Icon name={icons.x}/>
+      </button>
+    </div>
+  }
+}
+
+var is_open = false
+
+pub view SettingsButton() {
+  <button class="ghost icon" aria-label="Settings" data-tip="Settings" on.click={@is_open = true}>
+    <Icon name={icons.settings}/>
+  </button>
+}
+
+pub view Settings() {
+  if @is_open { <SettingsDialog/> }
+}
+
+view SettingsDialog() {
+  var name = library.register.library
+
+  fn close() {
+    library.set_name(@name.trim())
+    @is_open = false
+  }
+
+  <dialog.Dialog aria-label="Settings" on.close={close()}>
+    <div class="stack">
+      <h2>"Settings"</h2>
+      <label>
+        "Library's name, for signing claims"
+        <input value={edit @name} on.change={library.set_name(@name.trim())}/>
+      </label>
+      <h3>"Backup"</h3>
+      <p>
+        "The register is kept in this browser and nowhere else, so download a copy now and then."
+      </p>
+      <div class="row">
+        <button on.click={download_backup()}>
+          <Icon name={icons.download}/>"Download a backup"
+        </button>
+        <uploads.FileButton
+          accept=".json"
+          multiple={false}
+          on.files={for file in value { restore(file) }}
+        >
+          <Icon name={icons.upload}/>"Restore a backup"
+        </uploads.FileButton>
+      </div>
+      <h3>"Start again"</h3>
+      <div class="row">
+        <button on.click={start_empty()}>"Empty the register"</button>
+        <button on.click={load_sample()}>"Load the sample"</button>
+      </div>
+      <footer class="row"><button class="primary end" on.click={close()}>"Done"</button></footer>
+    </div>
+  </dialog.Dialog>
+}
+
+fn download_backup() {
+  Files.download(File([json.encode(library.register)], "register-{days.date(library.today)}.json"))
+}
+
+action restore(file: File) {
+  skip if running
+
+  if json.try_decode<Register>(await Files.read_text(file) else "") is some(backup) {
+    await ask_to_replace(backup, "Restore this backup?", "Restore it")
+  } else {
+    toasts.show("That file isn't a backup of a register. Nothing has changed.", kind: :error)
+  }
+}
+
+action start_empty() {
+  skip if running
+
+  await ask_to_replace(Register(), "Start with an empty register?", "Empty it")
+}
+
+action load_sample() {
+  skip if running
+
+  await ask_to_replace(sample.library(library.today), "Load the sample library?", "Load it")
+}
+
+fn ask_to_replace(replacement: Register, question: Str, accept: Str) {
+  titles = library.register.titles.size.with_noun("title", "titles")
+  detail =
+    "This replaces all that's here now, which is {titles}, every check-in and the sitting calendar."
+  if await dialog.confirm(question, detail, accept, is_destructive: true) {
+    library.replace_register(replacement)
+    @is_open = false
+    router.push("/")
+  }
+}

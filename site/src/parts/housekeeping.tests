@@ -1,0 +1,68 @@
+import test_tabs { BrowserTab, css, open_blank_tab, open_tab }
+import ../fixture { open_library }
+
+with test_tabs
+
+fn choose_backup(tab: BrowserTab, text: Str) {
+  tab.add_file("backup.json", "application/json", text.bytes)
+  tab.click("Settings")
+  tab.type(css("input[type=file]"), "backup.json")
+}
+
+test "the first visit has a sample, which gives way to an empty register for good" {
+  tab = open_tab("/")
+  expect tab.count(css(".name")) == 7
+  tab.click("Start your own")
+  tab.press("escape")
+  expect tab.count(css(".name")) == 7
+  tab.click("Start your own")
+  tab.click("Empty it")
+  tab.reload()
+  expect tab.count(css(".name")) == 0 and not tab.is_visible("Start your own")
+}
+
+test "the sample's notice can be hidden" {
+  tab = open_tab("/")
+  tab.click("Hide this notice")
+  expect tab.count(css(".name")) == 7 and not tab.is_visible("Start your own")
+}
+
+test "a backup carries the register to another browser" {
+  tab = open_library("/")
+  board = tab.texts(css(".line"))
+  tab.click("Settings")
+  tab.click("Download a backup")
+
+  other = open_tab("/", browser: "home")
+  choose_backup(other, tab.downloads()[0].text())
+  other.click("Restore it")
+  expect other.texts(css(".line")) == board and not other.is_visible("Download a backup")
+}
+
+test "a file that isn't a backup changes nothing" {
+  tab = open_library("/")
+  choose_backup(tab, each("", `{}`, `{"titles": 3}`, "Title,Publisher"))
+  expect tab.is_visible("That file isn't a backup of a register. Nothing has changed.")
+  tab.click("Done")
+  expect tab.count(css(".name")) == 4
+}
+
+test "the library's name signs its letters, and is one step to undo" {
+  tab = open_library("/claims")
+  tab.click("Settings")
+  tab.type("Library's name, for signing claims", "Senate Library")
+  tab.press("escape")
+  expect tab.texts(css("pre"))[0].ends_with("Serials desk, Senate Library")
+  tab.click("Undo")
+  expect tab.texts(css("pre"))[0].ends_with("Serials desk, Assembly Library")
+}
+
+test "a damaged register is reported, and its text is kept" {
+  tab = open_blank_tab()
+  tab.store(:local, "register", "damaged")
+  tab.visit("/")
+  expect tab.has_text(css(".alert"), "can't be read")
+  tab.click("Check in Bills Digest")
+  tab.click("Stamp it in")
+  expect tab.stored(:local, "register.unread") == "damaged"
+}
