@@ -29,6 +29,7 @@ h1 { font-size: 2.1rem; letter-spacing: -0.01em }
 h2 { font-family: var(--font-heading); font-size: 1.35rem }
 
 .paper {
+  --background: var(--paper);
   display: grid;
   grid-template-columns: minmax(0, 1fr);
   gap: 0.9rem;
@@ -41,16 +42,17 @@ h2 { font-family: var(--font-heading); font-size: 1.35rem }
 }
 
 .paper > * { max-width: none; margin: 0 }
+dialog:not(.confirm) { width: 33rem }
 .typed { font-family: var(--font-typed) }
 
 .with-aside { display: grid; grid-template-columns: minmax(0, 1fr) 20.5rem; gap: 1.25rem; align-items: start }
-.with-aside > aside { position: sticky; top: 4.5rem }
+.with-aside > aside { position: sticky; top: 4.5rem; max-height: calc(100dvh - 5.5rem); overflow-y: auto }
 .pair { display: grid; grid-template-columns: repeat(2, minmax(0, 1fr)); gap: 0.75rem; align-items: start }
 .pair input, .pair select { width: 100%; min-width: 0 }
 
 @media (max-width: 62rem) {
   .with-aside { grid-template-columns: minmax(0, 1fr) }
-  .with-aside > aside { position: static; order: -1 }
+  .with-aside > aside { position: static; order: -1; max-height: none }
 }
 
 /* Each standing has one color, wherever it's drawn. */
@@ -64,6 +66,11 @@ h2 { font-family: var(--font-heading); font-size: 1.35rem }
 }
 
 .badge[data-standing] { color: var(--tone); background: var(--wash) }
+
+/* On a tablet the bar has no room for the name. */
+@media (48rem <= width < 58rem) {
+  .brand span { position: absolute; clip-path: inset(50%); pointer-events: none }
+}
 
 @media (max-width: 40rem) {
   h1 { font-size: 1.7rem }

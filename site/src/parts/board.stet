@@ -17,15 +17,7 @@ pub view Board(on.pick: Int) {
         }
       </ul>
     </div>
-    if library.cards.is_empty() {
-      <p class="empty">
-        "There are no titles yet. Add one, and its issues will be predicted here."
-      </p>
-    }
-    <div class="row">
-      if not library.cards.is_empty() { <Legend/> }
-      <AddTitleButton class="small end"/>
-    </div>
+    <div class="row"><Legend/><AddTitleButton class="small end"/></div>
   </section>
 }
 

@@ -12,7 +12,7 @@ pub view Frame(children: view()) {
 
   <div class="shell">
     <header>
-      <a class="brand" href="/"><img src="/icon.svg" alt=""/>"Arrival Register"</a>
+      <a class="brand" href="/"><img src="/icon.svg" alt=""/><span>"Arrival Register"</span></a>
       <nav>
         <a href="/" aria-current={current("")}><Icon name={icons.stamp}/>"Desk"</a>
         <a href="/claims" aria-current={current("claims")}>

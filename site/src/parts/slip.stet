@@ -58,7 +58,7 @@ pub view SlipForm(card: Card, issue: Issue? = none, on.done: Stamped) {
       }
     </div>
     <button class="primary" disabled={@outcome is :refused(_)}>"Stamp it in"</button>
-    <small class="muted">"For a combined issue, type 7/8 and give the date of no. 7."</small>
+    <small class="muted">"Type a combined issue as 7/8, and date it by its first number."</small>
   </form>
 }
 

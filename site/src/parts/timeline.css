@@ -49,7 +49,7 @@
 .month { bottom: 0; padding-left: 0.25rem; border-left: 1px solid var(--input) }
 .now { top: 0; translate: -50%; font-weight: 600; color: var(--foreground) }
 
-.legend { display: flex; flex-wrap: wrap; gap: 0.35rem 1.1rem; font-size: 0.8rem; color: var(--muted-foreground) }
+.legend { flex: 1 1 20rem; max-width: none; display: flex; flex-wrap: wrap; gap: 0.35rem 1.1rem; font-size: 0.8rem; color: var(--muted-foreground) }
 .legend > span { display: inline-flex; align-items: center; gap: 0.4rem }
 .legend span span { translate: none }
 .legend .wait { width: 1.4rem }

@@ -39,10 +39,15 @@ test "a mistake keeps the form open, and Cancel keeps nothing" {
 
 test "an empty register invites a first title, and says if that needs a sitting" {
   tab = open_with(Register(), "/")
-  expect tab.is_visible("There are no titles yet. Add one, and its issues will be predicted here.")
+  expect tab.is_visible("There are no titles yet")
   start_adding(tab, "Hansard")
   tab.type("Comes out", "Every sitting day")
   expect tab.texts(css(".forecast small")) == ["needs a sitting"]
+  tab.click("Save")
+  expect tab.has_text(
+    css(".prediction"),
+    "It isn't due until there's another sitting in the calendar.",
+  )
 }
 
 test "a canceled subscription keeps its holdings, and stops being expected" {

@@ -51,7 +51,7 @@ view Draft(letter: Letter, on.open: (Int, Issue)) {
     </hgroup>
     <pre class="typed">{@text}</pre>
     <div class="row requests">
-      <small class="muted">"Heard back? Open the issue:"</small>
+      <small class="muted">"To postpone or drop one, open it:"</small>
       for request in letter.requests key (request.title_id, request.entry.issue) {
         <button
           class="plain badge"

@@ -9,3 +9,8 @@
 @media (max-width: 40rem) {
   .totals > div { padding-inline: 0.8rem }
 }
+
+.search :global(input) { width: 100% }
+.welcome { justify-items: center; padding-block: 4rem; text-align: center }
+.welcome > p { max-width: 30rem }
+.welcome > :global(svg) { width: 3rem; height: 3rem; color: var(--stamp); rotate: -8deg }

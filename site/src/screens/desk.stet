@@ -1,4 +1,5 @@
 // The first screen: what needs doing today, and what's on its way.
+import icons { Icon }
 import locale
 import text_search
 import widgets/combobox
@@ -6,6 +7,7 @@ import ../library
 import ../parts/board { Board }
 import ../parts/frame { Frame }
 import ../parts/slip { SlipForm, Stamp, Stamped }
+import ../parts/title_form { AddTitleButton }
 import ../rules/agenda
 import ../rules/days
 import ../rules/schedule
@@ -42,27 +44,33 @@ view Desk() at "/" in Frame {
     <dl class="totals">
       <Total label="To claim" count={@totals.to_claim} data-standing="overdue"/>
       <Total label="Slow" count={@totals.slow} data-standing="slow"/>
-      <Total label="Due in a week" count={@totals.due_this_week} data-standing="awaited"/>
+      <Total label="Due in 7 days" count={@totals.due_this_week} data-standing="awaited"/>
       <Total label="In today" count={@totals.checked_in_today} data-standing="held"/>
     </dl>
   </header>
+  if library.cards.is_empty() {
+    <Welcome/>
+    return
+  }
   <div class="with-aside">
     <Board on.pick={pick(value)}/>
     <aside class="paper" aria-label="Check in">
       <h2>"Check in"</h2>
-      <combobox.Combobox
-        id="title-search"
-        aria-label="Title"
-        placeholder="Type part of a title"
-        text={@search}
-        options={@matches}
-        mode={:auto_highlight}
-        no_options="No title has that name."
-        on.input={(@search, @picked) = (value, none)}
-        on.pick={pick(value.0)}
-      >
-        view row(option) { {option.1} }
-      </combobox.Combobox>
+      <div class="search">
+        <combobox.Combobox
+          id="title-search"
+          aria-label="Title"
+          placeholder="Type part of a title"
+          text={@search}
+          options={@matches}
+          mode={:auto_highlight}
+          no_options="No title has that name."
+          on.input={(@search, @picked) = (value, none)}
+          on.pick={pick(value.0)}
+        >
+          view row(option) { {option.1} }
+        </combobox.Combobox>
+      </div>
       if @picked is some(id) and library.card(id) is some(card) {
         <SlipForm key={(id, library.today)} card={card} on.done={finish(value)}/>
       } else if @stamped is some(copy_in) {
@@ -73,6 +81,19 @@ view Desk() at "/" in Frame {
         </p>
       }
     </aside>
+  </div>
+}
+
+view Welcome() {
+  <div class="paper welcome">
+    <Icon name={icons.stamp}/>
+    <h2>"There are no titles yet"</h2>
+    <p class="muted">
+      "Add one, with the next issue that you're owed, and the register will predict the rest. If it only appears while the legislature sits, fill in "
+      <a href="/sittings">"the calendar"</a>
+      " too."
+    </p>
+    <AddTitleButton class="primary"/>
   </div>
 }
 
