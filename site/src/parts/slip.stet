@@ -8,8 +8,8 @@ import ../rules/intake { Plan, Problem, Slip }
 import ../rules/issues { Issue }
 import ../wording
 
-// A jump over more numbers than this is more often a typing mistake than a loss.
-const most_skips_unasked = 3
+// A copy that leaves more issues missing than this is more often mistyped than not.
+const most_missing_unasked = 3
 
 pub data Stamped { title_id: Int, receipt_count: Size, plan: Plan }
 
@@ -33,7 +33,7 @@ pub view SlipForm(card: Card, issue: Issue? = none, on.done: Stamped) {
     skip if running
 
     :ready(plan) = copy @outcome else return
-    if plan.skips.size > most_skips_unasked and not await confirm_jump(plan) { return }
+    if not await is_meant(plan) { return }
     stamped = Stamped { title_id: card.title.id, receipt_count: card.title.receipts.size + 1, plan }
     library.check_in(card.title.id, plan)
     await on.done(stamped)
@@ -82,13 +82,22 @@ fn likely_date(card: Card, issue: Issue) -> time.Date? {
   days.date(try intake.likely_date(card, library.register.sittings, issue))
 }
 
-fn confirm_jump(plan: Plan) -> Bool {
-  await dialog.confirm(
-    "Is it really {plan.span.cover_label()}?",
-    detail: "That leaves {plan.skips.size.with_commas()} issues skipped.",
-    accept: "Yes, check it in",
-  )
+fn is_meant(plan: Plan) -> Bool {
+  (question, detail) = if plan.skips.size > most_missing_unasked {
+    ("Is it really {plan.span.cover_label()}?", "That leaves {issue_count(plan.skips)} skipped.")
+  } else if plan.overdue.size > most_missing_unasked {
+    (
+      "Is it really dated {wording.date(plan.dated)}?",
+      "That makes {issue_count(plan.overdue)} overdue.",
+    )
+  } else {
+    return true
+  }
+
+  await dialog.confirm(question, detail, accept: "Yes, check it in")
 }
+
+fn issue_count(listed: [Issue]) -> Text { listed.size.with_noun("issue", "issues") }
 
 view Preview(card: Card, plan: Plan) {
   if plan.fills.is_empty() {
@@ -105,10 +114,13 @@ view Preview(card: Card, plan: Plan) {
       <p data-standing="slow">"A volume of this title usually ends at no.{size}."</p>
     }
   }
-  if plan.skips.size > most_skips_unasked {
-    <p data-standing="skipped">"Skips {plan.skips.size.with_commas()} issues."</p>
+  if plan.skips.size > most_missing_unasked {
+    <p data-standing="skipped">"Skips {issue_count(plan.skips)}."</p>
   } else if not plan.skips.is_empty() {
     <p data-standing="skipped">"Skips {issues.describe(plan.skips)}."</p>
+  }
+  if not plan.overdue.is_empty() {
+    <p data-standing="overdue">"With that date, it leaves {issue_count(plan.overdue)} overdue."</p>
   }
 }
 

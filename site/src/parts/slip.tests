@@ -68,6 +68,14 @@ test "a long jump is asked about first" {
   expect tab.is_visible("11 skipped") and tab.is_visible(css(".stamp"))
 }
 
+test "last year's date is asked about, since it would draft a year of claims" {
+  tab = start_slip("Gazette", "8")
+  tab.type("Issue date", "2026-02-26")
+  expect preview(tab) == ["Fills v.9 no.8.", "With that date, it leaves 51 issues overdue."]
+  tab.click("Stamp it in")
+  expect tab.is_visible("Is it really dated Feb 26, 2026?")
+}
+
 test "the issue's date follows its number until the clerk gives one" {
   tab = start_slip("Gazette", "5")
   expect tab.value("Issue date") == "2027-02-05"

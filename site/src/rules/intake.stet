@@ -1,6 +1,6 @@
 // Reads a check-in slip, and says what it would do before it's stamped.
 import time
-import ./card { Card }
+import ./card { Card, Standing }
 import ./days { Day }
 import ./issues { Issue, Span, Volume }
 import ./schedule { Sittings }
@@ -22,8 +22,8 @@ pub table Problem | message: Str {
   future_arrival  | "It can't have arrived after today."
 }
 
-// `fills` and `repeats` divide up the numbers that the copy carries. `skips` has those that it
-// would newly show to be skipped.
+// `fills` and `repeats` divide up the numbers that the copy carries. `skips` and `overdue` have
+// the other issues that it would newly mark in those ways.
 pub data Plan {
   span: Span,
   dated: Day,
@@ -31,6 +31,7 @@ pub data Plan {
   fills: List<Issue>,
   repeats: List<Issue>,
   skips: List<Issue>,
+  overdue: List<Issue>,
 }
 
 pub fn Slip.span(self) -> Span {
@@ -54,25 +55,29 @@ pub fn plan(card: Card, sittings: Sittings, slip: Slip) -> Plan {
   if received > card.today { fail Problem.future_arrival }
   if dated > received + most_days_early { fail Problem.far_date }
 
+  after = card_with(card, sittings, Receipt { id: 0, span, dated, received })
   Plan {
     span,
     dated,
     received,
     fills: span.issues().filter(issue => not card.title.has(issue)),
     repeats: span.issues().filter(issue => card.title.has(issue)),
-    skips: newly_skipped(card, sittings, Receipt { id: 0, span, dated, received }),
+    skips: newly(:skipped, card, after),
+    overdue: newly(:overdue, card, after),
   }
 }
 
-fn newly_skipped(card: Card, sittings: Sittings, receipt: Receipt) -> List<Issue> {
+fn card_with(card: Card, sittings: Sittings, receipt: Receipt) -> Card {
   var title = card.title
   title.check_in(receipt) catch _ { panic("the volume has been checked") }
-  already = Set.of(skipped(card))
-  skipped(Card(title, sittings, card.pace, card.today)).filter(issue => not already.has(issue))
+  Card(title, sittings, card.pace, card.today)
 }
 
-fn skipped(card: Card) -> List<Issue> {
-  card.entries.filter(entry => entry.standing is :skipped).map(entry => entry.issue)
+fn newly(standing: Standing, before: Card, after: Card) -> List<Issue> {
+  already = Set.of(before.entries.filter(it => it.standing == standing).map(it => it.issue))
+  after.entries
+    .filter(it => it.standing == standing and not already.has(it.issue))
+    .map(it => it.issue)
 }
 
 // The date to offer for an issue. An irregular title has no schedule to upset, so today will do.

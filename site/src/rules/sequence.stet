@@ -175,15 +175,27 @@ fn between(pattern: Pattern, sittings: Sittings, from: Slot, to: Slot) -> List<S
 
     dated = only_before(date_after(pattern, sittings, slot.dated), to.dated)
 
-    // Unless the numbers say so, an earlier volume only goes on while there are dates to fill.
-    stays = slot.issue.volume == to.issue.volume
-      or (pattern.volumes is :counted(_) or dated is not none)
-        and has_room(pattern.volumes, slot, dated)
+    stays = slot.issue.volume == to.issue.volume or has_lost_end(pattern, sittings, slot, dated, to)
     issue = slot.issue.next(stays) else return found
     if not issue.precedes(to.issue) { return found }
     slot = Slot { issue, dated }
     found.push(slot)
   }
+}
+
+// Whether a volume that's over had another issue after `slot`. Unless it's counted, it only goes on
+// while the schedule has dates to fill.
+fn has_lost_end(pattern: Pattern, sittings: Sittings, slot: Slot, dated: Day?, to: Slot) -> Bool {
+  if pattern.volumes is :counted(size) { return slot.issue.number < size }
+  if pattern.volumes is :yearly { return dated is not none and has_room(:yearly, slot, dated) }
+
+  // An open volume can end on any day, so the last dates are left for the new one's first numbers.
+  var day = dated else return false
+  for _ in 0..to.issue.number - 1 + to.issue.volume - slot.issue.volume - 1 {
+    day = only_before(pattern.frequency.after(day, sittings), to.dated) else return false
+  }
+
+  true
 }
 
 fn only_before(day: Day?, limit: Day?) -> Day? {

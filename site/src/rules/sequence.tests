@@ -62,6 +62,16 @@ test "a new session's volume leaves no gap behind it" {
   expect unfilled(title, "2027-06-01", sittings) == ["v.2 no.2 2027-02-03", "v.2 no.3"]
 }
 
+test "a new session's lost first issue isn't also counted as the old session's last" {
+  var title = subscribed(:weekly, :open, "2027-01-01")
+  receive(edit title, span(1, 1, 1), "2027-01-01", "2027-01-04")
+  var later = copy title
+  receive(edit title, span(2, 2, 2), "2027-01-15", "2027-01-18")
+  expect unfilled(title, "2027-01-18") == ["v.2 no.1 2027-01-08", "v.2 no.3 2027-01-22"]
+  receive(edit later, span(2, 2, 2), "2027-01-22", "2027-01-25")
+  expect unfilled(later, "2027-01-25")[..2] == ["v.1 no.2 2027-01-08", "v.2 no.1 2027-01-15"]
+}
+
 test "even the first issue waits for a sitting" {
   title = subscribed(:sitting_days, :open, "2027-01-04")
   expect unfilled(title, "2027-01-10", ["2027-02-02"]) == ["v.1 no.1 2027-02-02"]
