@@ -79,10 +79,16 @@ pub spec fn is_owed(title: Title, issue: Issue) -> Bool {
 // either a later issue has shown that it exists, or the publisher has had all of its time.
 pub spec fn has_fallen_due(card: Card, sittings: Sittings, entry: Entry) -> Bool {
   is_behind = is_overtaken(card.title, entry.issue)
-  day = entry.dated else return is_behind
-    and sequence.has_grounds(card.title, Slot { issue: entry.issue, dated: none })
+  undated = Slot { issue: entry.issue, dated: none }
+  day = entry.dated else return is_behind and sequence.has_grounds(card.title, undated)
   can_fall_on(card.title.pattern.frequency, sittings, day)
     and day + (if is_behind { 0 } else { card.pace.patience }) <= card.today
+}
+
+// The issue has been postponed, or was claimed too lately to expect an answer.
+spec fn has_more_time(card: Card, issue: Issue) -> Bool {
+  (card.title.notes.get(issue) is some(:postponed(day)) and card.today < day + card.pace.patience)
+    or (card.title.claims.get(issue) else []).any(sent => card.today < sent + days_to_answer)
 }
 
 pub fn Card.new(title: Title, sittings: Sittings, pace: Pace, today: Day) -> Card {
@@ -91,25 +97,26 @@ pub fn Card.new(title: Title, sittings: Sittings, pace: Pace, today: Day) -> Car
   // No claim is drafted for an issue that has arrived or was never due.
   claim every entry in result.entries {
     if entry.is_to_claim(today) {
-      is_owed(title, entry.issue)
+      not title.has(entry.issue)
+        and is_owed(title, entry.issue)
         and sequence.is_real_number(title, entry.issue)
         and has_fallen_due(result, sittings, entry)
     }
   }
 
-  // One that is due gets its claim, unless it was postponed or has been claimed already.
+  // One that is due gets its claim, unless its publisher has been given more time, and only then.
   claim every entry in result.entries {
     if is_owed(title, entry.issue) and has_fallen_due(result, sittings, entry) {
-      entry.is_to_claim(today)
-        or title.postponed_to(entry.issue) is not none
-        or entry.claims.any(sent => today < sent + days_to_answer)
+      entry.is_to_claim(today) == not has_more_time(result, entry.issue)
     }
   }
 
-  // Nobody is asked twice without being given time to answer.
+  // An issue that hasn't been overtaken is slow after the usual delay, until patience runs out.
   claim every entry in result.entries {
-    if entry.is_to_claim(today) and title.claims.get(entry.issue) is some(dates) {
-      every sent in dates { sent + days_to_answer <= today }
+    if is_owed(title, entry.issue) and not is_overtaken(title, entry.issue) {
+      waited = today - (entry.dated else today)
+      (entry.standing is :slow) == (pace.usual < waited < pace.patience)
+        and (entry.standing is :overdue) == (pace.patience <= waited)
     }
   }
 

@@ -87,6 +87,15 @@ pub fn Register.edit_title(edit self, id: Int, name: Str, publisher: Str, patter
 pub fn Register.remove_title(edit self, id: Int) { _ = @titles.remove(@position_of(id)) }
 
 pub fn Register.check_in(edit self, id: Int, span: Span, dated: Day, received: Day) {
+  // The copy fills its own numbers of its own title, and every other issue stays as it was.
+  claim if succeeds {
+    @titles.size == (old @titles).size and every i, title in old @titles {
+      every issue: Issue {
+        @titles[i].has(issue) == (title.has(issue) or (title.id == id and span.covers(issue)))
+      }
+    }
+  }
+
   @titles[@position_of(id)].check_in(Receipt { id: @next_id, span, dated, received })
   @next_id += 1
 }

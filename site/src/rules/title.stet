@@ -49,6 +49,10 @@ pub fn Pattern.reaches(self, volume: Volume) -> Bool {
 }
 
 pub fn Pattern.includes(self, issue: Issue) -> Bool {
+  spec place = (issue.volume, issue.number)
+  spec end = @last else issue
+  claim result == ((@first.volume, @first.number) <= place and place <= (end.volume, end.number))
+
   not issue.precedes(@first) and not (@last is some(last) and last.precedes(issue))
 }
 
