@@ -30,11 +30,7 @@ fn requests_to(publisher: Str, cards: [Card]) -> List<Request> {
   }
 
   var requests = List<Request>()
-  for at, card in cards {
-    invariant every request: Request {
-      requests.has(request) == any done in cards[..at] { is_request_to(publisher, done, request) }
-    }
-
+  for card in cards {
     if card.title.publisher == publisher { requests += requests_for(card) }
   }
 

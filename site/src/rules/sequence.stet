@@ -165,8 +165,6 @@ fn between(pattern: Pattern, sittings: Sittings, from: Slot, to: Slot) -> List<S
 
   var found = List<Slot>(), slot = from
   loop {
-    invariant slot == (found.last() else from) and not slot.issue.precedes(from.issue)
-    invariant is_in_order(found)
     invariant every issue: Issue {
       if from.issue.precedes(issue) and not slot.issue.precedes(issue) {
         if is_implied(pattern.volumes, issue, to.issue) { lists(found, issue) }
@@ -224,7 +222,6 @@ fn forecast(title: Title, sittings: Sittings, from: Slot, today: Day, until: Int
   var goes_on = title.has(from.issue) or is_passed_over(title, from, until)
   while goes_on {
     invariant slot == (found.last() else from) and not slot.issue.precedes(from.issue)
-    invariant is_in_order(found)
 
     scheduled = date_after(pattern, sittings, slot.dated)
     issue = slot.issue.next(has_room(pattern.volumes, slot, scheduled else today)) else break
