@@ -84,6 +84,16 @@ test "the issue's date follows its number until the clerk gives one" {
   expect tab.value("Issue date") == "2027-02-25"
 }
 
+test "a number past the volume's end, or before the subscription, is pointed out" {
+  tab = start_slip("Review", "5")
+  tab.type("Issue date", "2027-03-01")
+  expect preview(tab)
+    == ["Fills v.3 no.5.", "A volume of this title usually ends at no.4.", "Skips v.3 no.2-4."]
+  tab.type("Volume", "2")
+  tab.type("Number", "4")
+  expect preview(tab) == ["Fills v.2 no.4.", "It's outside the subscription."]
+}
+
 test "a mistake is explained, and can't be stamped" {
   tab = start_slip("Review", "two")
   expect preview(tab) == ["The number is one such as 7, or 7/8 for a combined issue."]

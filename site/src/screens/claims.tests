@@ -1,5 +1,6 @@
 import test_tabs { BrowserTab, css, in_row, open_tab, wait }
 import ../fixture { open_library, open_with, small_library }
+import ../rules/helpers { day, issue }
 
 with test_tabs
 
@@ -66,4 +67,16 @@ test "a letter is withdrawn when its issue arrives, or was never published" {
   tab.click("It was never published")
   expect tab.is_visible("There's nothing to claim. No issue is overdue or newly skipped.")
   expect tab.count(css("nav .badge")) == 0
+}
+
+test "the bar counts issues and not letters, and the wait runs from the latest claim" {
+  var register = small_library()
+  register.remove_receipt(1, register.titles[0].receipts[1].id)
+  register.remove_receipt(1, register.titles[0].receipts[2].id)
+  for sent in ["2027-02-22", "2027-02-25"] { register.record_claim(2, issue(3, 2), day(sent)) }
+  tab = open_with(register, "/claims")
+  expect addressees(tab) == ["To Printer"] and tab.texts(css("nav .badge")) == ["3"]
+  expect tab.texts(css(".claimed small")) == ["Claimed Feb 25. Chase again Mar 18."]
+  tab.visit("/titles/2")
+  expect tab.texts(css(".box span"))[1] == "claimed"
 }

@@ -1,5 +1,6 @@
-import test_tabs { BrowserTab, css, wait }
-import ../fixture { open_library }
+import test_tabs { BrowserTab, css, open_blank_tab, wait }
+import ../fixture { open_library, open_with, small_library }
+import ../rules/helpers { day }
 
 with test_tabs
 
@@ -24,10 +25,27 @@ test "a desk that's left open moves on with the date" {
   expect tab.texts(css(".totals dd")) == ["3", "0", "3", "0"]
 }
 
-// Reads marks off the Gazette's strip, which is 85 days wide and starts 56 days ago.
-fn days_from_today(tab: BrowserTab, marks: Str) -> List<Int> {
-  strip = tab.bounding_box(css("li:nth-child(2) .strip"))
-  tab.bounding_boxes(css("li:nth-child(2) {marks}")).map(mark => {
+test "today is the clerk's own, and not Greenwich's" {
+  open_library("/").close()
+  tab = open_blank_tab()
+  tab.set_time_zone("Pacific/Honolulu")
+  tab.visit("/")
+  expect tab.is_visible("Sunday, February 28, 2027")
+
+  // The seven days end on Saturday, and the Gazette's no. 9 is expected on Sunday.
+  expect tab.texts(css(".totals dd")) == ["2", "0", "1", "0"]
+}
+
+test "a recess is announced" {
+  var register = small_library()
+  register.sittings = Set.of([day("2027-03-09")])
+  expect open_with(register, "/").is_visible("The legislature is in recess until Mar 9.")
+}
+
+// Reads marks off a strip, which is 85 days wide and starts 56 days ago. Row 2 is the Gazette's.
+fn days_from_today(tab: BrowserTab, marks: Str, row: Int = 2) -> List<Int> {
+  strip = tab.bounding_box(css("li:nth-child({row}) .strip"))
+  tab.bounding_boxes(css("li:nth-child({row}) {marks}")).map(mark => {
     ((mark.x + mark.width / 2.0 - strip.x) / strip.width * 85.0).floor().to_int_clamped(0, 85) - 56
   })
 }
@@ -44,5 +62,7 @@ test "a strip puts each issue on its own date" {
   days_allowed = tab.bounding_box(css("li:nth-child(2) .wait")).width
     / tab.bounding_box(css("li:nth-child(2) .strip")).width * 85.0
   expect days_allowed.round() == 7.0
-  expect tab.count(css("li:nth-child(3) .sitting")) == 2
+  expect days_from_today(tab, ".sitting", row: 3) == [1, 2]
+  expect tab.bounding_box(css(".month", text: "Mar")).x.round()
+    == tab.bounding_box(css("li:nth-child(2) .today")).x.round()
 }

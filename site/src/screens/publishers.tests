@@ -23,6 +23,7 @@ test "the plot has a dot for each delay, over the band that it fell in" {
   expect Set.of(dots.map(dot => "{dot.x} {dot.y}")).size == 6
   bands = tab.bounding_boxes(in_row("Printer", css(".band")))
   expect bands.map(band => (band.width / plot.width * 10.0).round()) == [3.0, 4.0, 3.0]
+  expect tab.texts(in_row("Printer", css(".tick"))) == ["0", "2", "7"]
 }
 
 test "an address is checked, kept, and used for claims" {

@@ -1,6 +1,7 @@
 import csv
 import test_tabs { css }
-import ../fixture { open_library, open_with }
+import ../fixture { open_library, open_with, small_library }
+import ../rules/helpers { day, span }
 import ../rules/register { Register }
 
 with test_tabs
@@ -32,4 +33,14 @@ Saved is csv.Csv {
 test "an empty register has nothing to download" {
   tab = open_with(Register(), "/holdings")
   expect tab.is_visible("There are no titles yet.") and tab.is_disabled("Download CSV")
+}
+
+test "issues are counted by number, and not by copy" {
+  var register = small_library()
+  for _ in 0..2 {
+    register.check_in(2, span(3, 2, 4), day("2027-02-01"), day("2027-03-01"))
+  }
+
+  expect open_with(register, "/holdings").texts(css("tbody tr:nth-child(4) td"))[1..]
+    == ["v.3", "", "4"]
 }

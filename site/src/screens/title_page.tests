@@ -29,6 +29,16 @@ test "a combined issue closes the gap, and its repeated number shows two copies"
   expect statement(tab) == ["v.9:no.1-7", "No gaps"]
   expect tab.texts(css(".box b"))[2..6] == ["3", "4 ×2", "5", "6"]
   expect tab.texts(css(".box span"))[3..5] == ["Jan 31", "Mar 1"]
+  tab.click("v.9 no.4, Received")
+  expect tab.texts(css(".history span"))[1..]
+    == ["Received Jan 31, 2027", "Duplicate received Mar 1, 2027, as combined no.4/5"]
+}
+
+test "a staple joins the numbers of a combined issue" {
+  tab = open_library("/titles/1")
+  tab.type("Number", "8-10")
+  tab.click("Stamp it in")
+  expect tab.texts(css(".joined b")) == ["8", "9"]
 }
 
 test "one check-in leads to the next" {
