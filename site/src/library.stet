@@ -22,7 +22,6 @@ live store = storage.slot("register", sample.library(@today), on.outside_change:
 
 pub live register = @store.value
 pub live cards: List<Card> = @register.cards(@today)
-
 pub live drafts = letters.draft(@cards)
 pub live is_unreadable = @store.is_unreadable
 pub live can_undo = @history.can_undo()

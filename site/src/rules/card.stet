@@ -2,8 +2,9 @@
 import ./days { Day }
 import ./issues { Issue }
 import ./pace { Pace }
+import ./run_spec { is_overtaken }
 import ./schedule { Sittings, can_fall_on }
-import ./sequence { Slot, is_overtaken }
+import ./sequence { Slot }
 import ./title { Receipt, Title }
 
 // How long a publisher is given to answer a claim before it's sent again.
@@ -40,7 +41,7 @@ pub type Card {
 }
   // Every issue that has arrived is on the card, once, and so is every gap in the numbering.
   claim every issue: Issue {
-    if @title.has(issue) or sequence.is_enclosed(@title, issue) {
+    if @title.has(issue) or run_spec.is_enclosed(@title, issue) {
       any entry in @entries { entry.issue == issue }
     }
   }
@@ -80,7 +81,7 @@ pub spec fn is_owed(title: Title, issue: Issue) -> Bool {
 pub spec fn has_fallen_due(card: Card, sittings: Sittings, entry: Entry) -> Bool {
   is_behind = is_overtaken(card.title, entry.issue)
   undated = Slot { issue: entry.issue, dated: none }
-  day = entry.dated else return is_behind and sequence.has_grounds(card.title, undated)
+  day = entry.dated else return is_behind and run_spec.has_grounds(card.title, undated)
   can_fall_on(card.title.pattern.frequency, sittings, day)
     and day + (if is_behind { 0 } else { card.pace.patience }) <= card.today
 }
@@ -99,7 +100,7 @@ pub fn Card.new(title: Title, sittings: Sittings, pace: Pace, today: Day) -> Car
     if entry.is_to_claim(today) {
       not title.has(entry.issue)
         and is_owed(title, entry.issue)
-        and sequence.is_real_number(title, entry.issue)
+        and run_spec.is_real_number(title, entry.issue)
         and has_fallen_due(result, sittings, entry)
     }
   }

@@ -2,7 +2,7 @@
 // comma marks a gap, and a semicolon a break where nothing is missing.
 import ./card { Card }
 import ./issues { Issue, Number, Span, Volume }
-import ./sequence
+import ./run_spec
 import ./title { Volumes }
 
 // The same numbers of one or more volumes. Only whole volumes are ever joined.
@@ -29,7 +29,7 @@ fn Block.end(self) -> Issue { Issue { volume: @last_volume, number: @last } }
 
 // The numbering shows that this issue belongs in the run, but the library doesn't have it.
 spec fn is_gap(card: Card, issue: Issue) -> Bool {
-  sequence.is_enclosed(card.title, issue)
+  run_spec.is_enclosed(card.title, issue)
     and not card.title.has(issue)
     and card.title.notes.get(issue) != :unpublished
 }

@@ -3,79 +3,15 @@
 // last, so a publisher who slips a week moves all the later dates too.
 import ./days { Day }
 import ./issues { Issue }
-import ./schedule { Sittings, can_fall_on }
+import ./run_spec {
+  fits_volume, is_complete, is_enclosed, is_implied, is_in_order, is_known, is_sound, is_well_dated,
+  lists,
+}
+import ./schedule { Sittings }
 import ./title { Pattern, Receipt, Title, Volumes }
 
 // An issue's place in the run. It has no date if nothing says when it came out, or will.
 pub data Slot { issue: Issue, dated: Day? }
-
-pub spec fn is_in_order(slots: [Slot]) -> Bool {
-  every later in 0..slots.size {
-    every earlier in 0..later { slots[earlier].issue.precedes(slots[later].issue) }
-  }
-}
-
-// The numbering alone shows that `issue` comes somewhere before `later`, which has been seen.
-pub spec fn is_implied(volumes: Volumes, issue: Issue, later: Issue) -> Bool {
-  issue.precedes(later)
-    and (issue.volume == later.volume or issue.number <= (volumes.size() else 1))
-}
-
-// A slot that hasn't arrived is never dated on a day when the title doesn't come out.
-pub spec fn is_well_dated(pattern: Pattern, sittings: Sittings, slot: Slot) -> Bool {
-  if slot.dated is some(day) { can_fall_on(pattern.frequency, sittings, day) }
-}
-
-// A number past the end of a counted volume exists only if a higher one has turned up.
-pub spec fn is_real_number(title: Title, issue: Issue) -> Bool {
-  fits_volume(title.pattern.volumes, issue) or any later: Issue {
-    is_known(title, later) and later.volume == issue.volume and later.number >= issue.number
-  }
-}
-
-spec fn fits_volume(volumes: Volumes, issue: Issue) -> Bool {
-  if volumes is :counted(size) { issue.number <= size }
-}
-
-spec fn is_known(title: Title, issue: Issue) -> Bool {
-  title.has(issue) or issue == title.pattern.first
-}
-
-// An issue is only taken to be lost if the numbering implies it, or the schedule has a day for it.
-pub spec fn has_grounds(title: Title, slot: Slot) -> Bool {
-  slot.dated is not none or is_known(title, slot.issue) or any later: Issue {
-    is_known(title, later) and is_implied(title.pattern.volumes, slot.issue, later)
-  }
-}
-
-// A later issue has arrived.
-pub spec fn is_overtaken(title: Title, issue: Issue) -> Bool {
-  any later: Issue { title.has(later) and issue.precedes(later) }
-}
-
-spec fn is_sound(title: Title, sittings: Sittings, slot: Slot) -> Bool {
-  is_real_number(title, slot.issue)
-    and (title.has(slot.issue) or is_well_dated(title.pattern, sittings, slot))
-    and (has_grounds(title, slot) or not is_overtaken(title, slot.issue))
-}
-
-pub spec fn lists(slots: [Slot], issue: Issue) -> Bool {
-  any slot in slots { slot.issue == issue }
-}
-
-// No number is left out between two issues that have arrived, or since the subscription began.
-pub spec fn is_complete(title: Title, slots: [Slot]) -> Bool {
-  every issue: Issue {
-    if is_known(title, issue) or is_enclosed(title, issue) { lists(slots, issue) }
-  }
-}
-
-pub spec fn is_enclosed(title: Title, issue: Issue) -> Bool {
-  (any earlier: Issue { is_known(title, earlier) and earlier.precedes(issue) })
-    and (any later: Issue {
-      title.has(later) and is_implied(title.pattern.volumes, issue, later)
-    })
-}
 
 // The slots run to the first that's dated after `until`, or else to where the dates give out.
 pub fn slots(title: Title, sittings: Sittings, today: Day, until: Int) -> List<Slot> {

@@ -1,0 +1,76 @@
+// What it means for a title's run to be laid out rightly. Only claims use these definitions, and
+// none of them is built into the page.
+import ./issues { Issue }
+import ./schedule { Sittings, can_fall_on }
+import ./sequence { Slot }
+import ./title { Pattern, Title, Volumes }
+
+pub spec fn is_in_order(slots: [Slot]) -> Bool {
+  every later in 0..slots.size {
+    every earlier in 0..later { slots[earlier].issue.precedes(slots[later].issue) }
+  }
+}
+
+// The numbering alone shows that `issue` comes somewhere before `later`, which has been seen.
+pub spec fn is_implied(volumes: Volumes, issue: Issue, later: Issue) -> Bool {
+  issue.precedes(later)
+    and (issue.volume == later.volume or issue.number <= (volumes.size() else 1))
+}
+
+// A slot that hasn't arrived is never dated on a day when the title doesn't come out.
+pub spec fn is_well_dated(pattern: Pattern, sittings: Sittings, slot: Slot) -> Bool {
+  if slot.dated is some(day) { can_fall_on(pattern.frequency, sittings, day) }
+}
+
+// A number past the end of a counted volume exists only if a higher one has turned up.
+pub spec fn is_real_number(title: Title, issue: Issue) -> Bool {
+  fits_volume(title.pattern.volumes, issue) or any later: Issue {
+    is_known(title, later) and later.volume == issue.volume and later.number >= issue.number
+  }
+}
+
+pub spec fn fits_volume(volumes: Volumes, issue: Issue) -> Bool {
+  if volumes is :counted(size) { issue.number <= size }
+}
+
+// The clerk has told the register that this issue exists.
+pub spec fn is_known(title: Title, issue: Issue) -> Bool {
+  title.has(issue) or issue == title.pattern.first
+}
+
+// An issue is only taken to be lost if the numbering implies it, or the schedule has a day for it.
+pub spec fn has_grounds(title: Title, slot: Slot) -> Bool {
+  slot.dated is not none or is_known(title, slot.issue) or any later: Issue {
+    is_known(title, later) and is_implied(title.pattern.volumes, slot.issue, later)
+  }
+}
+
+// A later issue has arrived.
+pub spec fn is_overtaken(title: Title, issue: Issue) -> Bool {
+  any later: Issue { title.has(later) and issue.precedes(later) }
+}
+
+pub spec fn is_sound(title: Title, sittings: Sittings, slot: Slot) -> Bool {
+  is_real_number(title, slot.issue)
+    and (title.has(slot.issue) or is_well_dated(title.pattern, sittings, slot))
+    and (has_grounds(title, slot) or not is_overtaken(title, slot.issue))
+}
+
+pub spec fn lists(slots: [Slot], issue: Issue) -> Bool {
+  any slot in slots { slot.issue == issue }
+}
+
+// No number is left out between two issues that have arrived, or since the subscription began.
+pub spec fn is_complete(title: Title, slots: [Slot]) -> Bool {
+  every issue: Issue {
+    if is_known(title, issue) or is_enclosed(title, issue) { lists(slots, issue) }
+  }
+}
+
+// The numbering puts this issue after one that's known, and before one that has arrived.
+pub spec fn is_enclosed(title: Title, issue: Issue) -> Bool {
+  (any earlier: Issue { is_known(title, earlier) and earlier.precedes(issue) })
+    and (any later: Issue {
+      title.has(later) and is_implied(title.pattern.volumes, issue, later)
+    })
+}
