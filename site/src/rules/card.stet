@@ -41,7 +41,7 @@ pub type Card {
 }
   // Every issue that has arrived is on the card, once, and so is every gap in the numbering.
   claim every issue: Issue {
-    if @title.has(issue) or run_spec.is_enclosed(@title, issue) {
+    if run_spec.is_known(@title, issue) or run_spec.is_enclosed(@title, issue) {
       any entry in @entries { entry.issue == issue }
     }
   }

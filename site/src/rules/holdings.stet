@@ -29,7 +29,8 @@ fn Block.end(self) -> Issue { Issue { volume: @last_volume, number: @last } }
 
 // The numbering shows that this issue belongs in the run, but the library doesn't have it.
 spec fn is_gap(card: Card, issue: Issue) -> Bool {
-  run_spec.is_enclosed(card.title, issue)
+  is_lost_first = issue == card.title.pattern.first and run_spec.is_overtaken(card.title, issue)
+  (is_lost_first or run_spec.is_enclosed(card.title, issue))
     and not card.title.has(issue)
     and card.title.notes.get(issue) != :unpublished
 }
