@@ -17,6 +17,8 @@
   background: color-mix(in srgb, var(--tone) 24%, transparent);
 }
 
+.wait.runs-on { border: 0; mask-image: linear-gradient(to left, transparent, black 1.5rem) }
+
 /* The marks differ in shape as well as in color. */
 .mark {
   top: 50%;

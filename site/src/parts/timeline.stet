@@ -31,6 +31,7 @@ pub view Timeline(card: Card) {
       start = place(dated, today)
       <span
         class="wait"
+        class.runs-on={not is_in_view(dated + card.pace.patience, today)}
         data-standing={next.standing.name}
         style.left="{start}%"
         style.width="{place(dated + card.pace.patience, today) - start}%"
