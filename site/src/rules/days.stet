@@ -21,12 +21,22 @@ pub fn weekday(day: Int) -> Int { (day + 3).floor_mod(7) }
 
 pub fn monday(day: Int) -> Int { day - weekday(day) }
 
-// The last day of a month leads to the last day of another, so that February doesn't pull all the
-// later dates back to the 28th.
-pub fn plus_months(day: Day, months: Int) -> Day? {
-  start = date(day)
-  moved = try start.plus_months(months)
-  of(if start == start.year_month().last_day() { moved.year_month().last_day() } else { moved })
+// A month that's too short for this day has its last in its place.
+pub type DayOfMonth = Int where 1 <= it <= 31
+
+pub const month_end: DayOfMonth = 31
+
+// The day of the month that a title keeps to, after an issue that's dated `day`. A month's last day
+// may stand for a later one, so it leaves the day as it was `before`. If that doesn't fit, it's
+// taken as the month's end, since a late guess claims nothing too soon.
+pub fn day_kept(day: Day, before: DayOfMonth) -> DayOfMonth {
+  dated = date(day)
+  if dated != dated.with_day(month_end) { return dated.day }
+  if before >= dated.day { before } else { month_end }
+}
+
+pub fn plus_months(day: Day, months: Int, day_of_month: DayOfMonth) -> Day? {
+  of((try date(day).plus_months(months)).with_day(day_of_month))
 }
 
 // A date as it's written in a letter, such as "8 January 2027".

@@ -109,7 +109,7 @@ fn tell(edit register: Register, story: Story, today: Day) {
     .filter(slot => (slot.dated else today) + story.delay + story.spread <= today)
 
   var rng = random.new(u64(story.name.size)), is_combined_with_last = false
-  for i, Slot { issue, dated } in slots {
+  for i, Slot { issue, dated, .. } in slots {
     day = dated else continue
     if replace(edit is_combined_with_last, false) { continue }
     arrival = day + story.delay + min(rng.below(story.spread + 1), rng.below(story.spread + 2))

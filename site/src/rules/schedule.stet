@@ -1,6 +1,6 @@
 // The days on which a publication comes out.
 import time
-import ./days { Day }
+import ./days { Day, DayOfMonth }
 
 // The days on which the legislature sits.
 pub type Sittings = Set<Day>
@@ -52,13 +52,13 @@ pub fn Frequency.on_or_after(self, day: Day, sittings: Sittings) -> Day? {
   }
 }
 
-// The date of the issue that follows one dated `day`.
-pub fn Frequency.after(self, day: Day, sittings: Sittings) -> Day? {
+// The date of the issue that follows one dated `day`. A step of months lands on `day_of_month`.
+pub fn Frequency.after(self, day: Day, day_of_month: DayOfMonth, sittings: Sittings) -> Day? {
   claim if result is some(next) { next > day and can_fall_on(self, sittings, next) }
 
   stepped = try match try @step {
     :days(count) => Day.of(day + count)
-    :months(count) => days.plus_months(day, count)
+    :months(count) => days.plus_months(day, count, day_of_month)
   }
 
   @on_or_after(stepped, sittings)

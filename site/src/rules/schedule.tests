@@ -3,7 +3,8 @@ import ./helpers { day }
 // The House sits on Tuesday and Thursday, rises for two weeks, and comes back on a Wednesday.
 fn after(frequency: Frequency, date: Str) -> Text {
   sittings = Set.of([day("2027-03-24"), day("2027-03-02"), day("2027-03-04")])
-  next = frequency.after(day(date), sittings) else return "never"
+  next = frequency.after(day(date), days.day_kept(day(date), days.month_end), sittings)
+    else return "never"
   "{days.date(next)}"
 }
 

@@ -1,7 +1,7 @@
 // Lays out every issue that a title has had or is about to have. The issues that have arrived are
 // the fixed points. The numbers between them are filled in, and the prediction runs on from the
 // last, so a publisher who slips a week moves all the later dates too.
-import ./days { Day }
+import ./days { Day, DayOfMonth }
 import ./issues { Issue }
 import ./run_spec {
   fits_volume, is_complete, is_enclosed, is_implied, is_in_order, is_known, is_sound, is_well_dated,
@@ -11,7 +11,13 @@ import ./schedule { Sittings }
 import ./title { Pattern, Receipt, Title, Volumes }
 
 // An issue's place in the run. It has no date if nothing says when it came out, or will.
-pub data Slot { issue: Issue, dated: Day? }
+// `day_of_month` is the one that the title has kept to so far, which a short month's date can hide.
+pub data Slot { issue: Issue, dated: Day?, day_of_month: DayOfMonth = days.month_end }
+
+fn Slot.followed_by(self, issue: Issue, dated: Day?) -> Slot {
+  day_of_month = if dated is some(day) { days.day_kept(day, @day_of_month) } else { @day_of_month }
+  Slot { issue, dated, day_of_month }
+}
 
 // The slots run to the first that's dated after `until`, or else to where the dates give out.
 pub fn slots(title: Title, sittings: Sittings, today: Day, until: Int) -> List<Slot> {
@@ -35,6 +41,13 @@ fn so_far(title: Title, sittings: Sittings) -> List<Slot> {
   known.add(title.pattern.first)
 
   fixed_points = issues.in_order(known)
+  Pattern { first, first_dated, .. } = title.pattern
+  start = Slot {
+    issue: first,
+    dated: none,
+    day_of_month: days.day_kept(first_dated, days.month_end),
+  }
+
   var run = List<Slot>()
   for at, issue in fixed_points {
     invariant is_in_order(run)
@@ -46,14 +59,15 @@ fn so_far(title: Title, sittings: Sittings) -> List<Slot> {
       }
     }
 
+    before = run.last() else start
     dated = if filled.get(issue) is some(receipt) {
-      cover_date(title.pattern, sittings, receipt, issue, run.last()?.dated)
+      cover_date(title.pattern, sittings, receipt, issue, before)
     } else {
-      planned_date(title, sittings, issue, title.pattern.first_dated)
+      planned_date(title, sittings, issue, first_dated)
     }
 
-    slot = Slot { issue, dated }
-    if run.last() is some(previous) { run += between(title.pattern, sittings, previous, slot) }
+    slot = before.followed_by(issue, dated)
+    if at > 0 { run += between(title.pattern, sittings, before, slot) }
     run.push(slot)
   }
 
@@ -66,14 +80,14 @@ fn cover_date(
   sittings: Sittings,
   receipt: Receipt,
   issue: Issue,
-  previous: Day?,
+  previous: Slot,
 ) -> Day {
   if issue.number == receipt.span.first { return receipt.dated }
   date_after(pattern, sittings, previous) else receipt.dated
 }
 
-fn date_after(pattern: Pattern, sittings: Sittings, previous: Day?) -> Day? {
-  pattern.frequency.after(try previous, sittings)
+fn date_after(pattern: Pattern, sittings: Sittings, previous: Slot) -> Day? {
+  pattern.frequency.after(try previous.dated, previous.day_of_month, sittings)
 }
 
 // The date that's scheduled for an issue, unless its publisher has put it off.
@@ -107,12 +121,12 @@ fn between(pattern: Pattern, sittings: Sittings, from: Slot, to: Slot) -> List<S
       }
     }
 
-    dated = only_before(date_after(pattern, sittings, slot.dated), to.dated)
+    dated = only_before(date_after(pattern, sittings, slot), to.dated)
 
     stays = slot.issue.volume == to.issue.volume or has_lost_end(pattern, sittings, slot, dated, to)
     issue = slot.issue.next(stays) else return found
     if not issue.precedes(to.issue) { return found }
-    slot = Slot { issue, dated }
+    slot = slot.followed_by(issue, dated)
     found.push(slot)
   }
 }
@@ -126,7 +140,8 @@ fn has_lost_end(pattern: Pattern, sittings: Sittings, slot: Slot, dated: Day?, t
   // An open volume can end on any day, so the last dates are left for the new one's first numbers.
   var day = dated else return false
   for _ in 0..to.issue.number - 1 + to.issue.volume - slot.issue.volume - 1 {
-    day = only_before(pattern.frequency.after(day, sittings), to.dated) else return false
+    next = pattern.frequency.after(day, slot.day_of_month, sittings)
+    day = only_before(next, to.dated) else return false
   }
 
   true
@@ -159,10 +174,10 @@ fn forecast(title: Title, sittings: Sittings, from: Slot, today: Day, until: Int
   while goes_on {
     invariant slot == (found.last() else from) and not slot.issue.precedes(from.issue)
 
-    scheduled = date_after(pattern, sittings, slot.dated)
+    scheduled = date_after(pattern, sittings, slot)
     issue = slot.issue.next(has_room(pattern.volumes, slot, scheduled else today)) else break
     if not pattern.includes(issue) { break }
-    slot = Slot { issue, dated: planned_date(title, sittings, issue, scheduled) }
+    slot = slot.followed_by(issue, planned_date(title, sittings, issue, scheduled))
     found.push(slot)
     goes_on = is_passed_over(title, slot, until)
   }

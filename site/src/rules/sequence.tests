@@ -97,3 +97,32 @@ test "nothing is predicted past the subscription's last issue" {
   title.set_pattern(Pattern { ..title.pattern, last: issue(1, 2) })
   expect unfilled(title, "2030-01-01") == ["v.1 no.1 2027-01-01", "v.1 no.2 2027-02-01"]
 }
+
+test "a short month doesn't move a title off its day of the month" {
+  (first, second, third, fourth) = each(
+    ("2027-01-28", "2027-02-28", "2027-03-28", "2027-04-28"),
+    ("2027-01-29", "2027-02-28", "2027-03-29", "2027-04-29"),
+    ("2027-03-30", "2027-04-30", "2027-05-30", "2027-06-30"),
+    ("2027-01-31", "2027-02-28", "2027-03-31", "2027-04-30"),
+  )
+  var title = subscribed(:monthly, :counted(12), first)
+  later: List<Text> = ["v.1 no.3 {third}", "v.1 no.4 {fourth}"]
+  expect unfilled(title, third)[1..] == ["v.1 no.2 {second}"] + later
+
+  // Nor does the short month's issue when it comes, alone or in a combined one.
+  var combined = copy title
+  receive(edit title, span(1, 2, 2), second, second)
+  expect unfilled(title, third)[1..] == later
+  receive(edit combined, span(1, 1, 2), first, second)
+  expect unfilled(combined, third) == later
+}
+
+test "a month's last day is taken as its end, until a copy shows the title's day" {
+  var title = subscribed(:monthly, :counted(12), "2027-02-28")
+  receive(edit title, span(1, 1, 1), "2027-02-28", "2027-03-02")
+  expect unfilled(title, "2027-03-02") == ["v.1 no.2 2027-03-31"]
+  receive(edit title, span(1, 2, 2), "2027-03-28", "2027-04-02")
+  expect unfilled(title, "2027-04-02") == ["v.1 no.3 2027-04-28"]
+  receive(edit title, span(1, 3, 3), "2027-04-30", "2027-05-02")
+  expect unfilled(title, "2027-05-02") == ["v.1 no.4 2027-05-31"]
+}
