@@ -1,79 +1,149 @@
 // Runs a make-believe publisher, which knows what it really printed and what the post lost. The
-// register sees only the copies that arrive, and has to work out the rest.
+// register sees only the copies that arrive and the clerk's notes, and has to work out the rest.
+import time
 import ./card { Card }
 import ./days { Day }
-import ./helpers { day, issue, subscribed }
+import ./helpers { day, issue }
+import ./holdings
 import ./issues { Issue, Span }
 import ./pace { Pace }
 import ./schedule { Frequency }
-import ./title { Receipt, Title, Volumes }
+import ./subscription { VolumeRule }
+import ./title { Pattern, Receipt, Title }
 
-type Rhythm = weekdays | mondays | sitting_days | seventh_of_month
-type Fate = arrives | lost | comes_twice | joins_next
+// Only the first three come. On a schedule, one that's postponed misses a turn and holds up the
+// rest.
+type Fate =
+  | arrives
+  | comes_twice
+  | joins_next
+  | lost
+  | claimed
+  | postponed
+  | written_off
+  | unpublished
 
-data Printed { issue: Issue, dated: Day }
+// `opens_volume` only counts where the publisher starts a volume when it likes.
+data Turn { fate: Fate, opens_volume: Bool }
 
-// This is a Monday, and a sitting day.
-const start = "2026-12-07"
+// Even a yearly that's always postponed has to stay within the calendar.
+type Turns = List<Turn> where it.size <= 80
+
+// The subscription starts on this day of December 2026, which is a weekday and a sitting day.
+table Start   | day: Int {
+  seventh     | 7
+  on_the_28th | 28
+  on_the_29th | 29
+  on_the_30th | 30
+  month_end   | 31
+}
+
+data Publisher { frequency: Frequency, rule: VolumeRule, start: Day }
+
+data Printed { issue: Issue, dated: Day, fate: Fate }
+
 const patience = 10
+const volume_size = 3
 
-fn sits(on: Day) -> Bool { (on - day(start)) % 21 is 0 | 1 | 3 | 9 }
+fn Fate.comes(self) -> Bool { self is :arrives | :comes_twice | :joins_next }
 
-fn prints_on(rhythm: Rhythm, on: Day) -> Bool {
-  match rhythm {
-    :weekdays => days.date(on).weekday() <= 5
-    :mondays => days.date(on).weekday() == 1
-    :sitting_days => sits(on)
-    :seventh_of_month => days.date(on).day == 7
+fn Publisher.sits(self, on: Int) -> Bool { (on - @start) % 21 is 0 | 1 | 3 | 9 }
+
+fn Publisher.prints_on(self, on: Day) -> Bool {
+  weekday = days.date(on).weekday()
+  match @frequency {
+    :weekdays => weekday <= 5
+    :weekly => (on - @start) % 7 == 0
+    :fortnightly => (on - @start) % 14 == 0
+    :monthly => @is_its_date(on, 1)
+    :bimonthly => @is_its_date(on, 2)
+    :quarterly => @is_its_date(on, 3)
+    :half_yearly => @is_its_date(on, 6)
+    :yearly => @is_its_date(on, 12)
+    :sitting_days => @sits(on)
+    :sitting_weeks =>
+      (on - @start) % 7 == 0 and [1, 2, 3, 4, 5, 6, 7].any(it => @sits(on - weekday + it))
+    :irregular => (on - @start) % 17 is 0 | 5
   }
 }
 
-table frequency_of(rhythm: Rhythm) -> Frequency {
-  :weekdays         => :weekdays
-  :mondays          => :weekly
-  :sitting_days     => :sitting_days
-  :seventh_of_month => :monthly
+fn Publisher.is_its_date(self, on: Day, months_apart: Int) -> Bool {
+  (date, usual) = (days.date(on), days.date(@start).day)
+  ends_month = days.date(on + 1).day == 1
+  date.month % months_apart == 0 and (date.day == usual or (ends_month and date.day < usual))
 }
 
-fn print_run(rhythm: Rhythm, is_yearly: Bool, count: Int) -> List<Printed> {
-  var on = day(start)
-  var run: List<Printed> = [Printed { issue: issue(1, 1), dated: on }]
-  while run.size < count {
-    on += 1
-    if not prints_on(rhythm, on) { continue }
-    last = copy run[run.size - 1]
-    is_new_volume = if is_yearly {
-      days.year(on) > days.year(last.dated)
-    } else {
-      last.issue.number == 3
+fn Publisher.next_day(self, after: Day) -> Day {
+  var on = after + 1
+  while not @prints_on(on) { on += 1 }
+  on
+}
+
+// The turns, and then four more whose issues haven't come.
+fn Publisher.print(self, turns: [Turn]) -> List<Printed> {
+  var run = List<Printed>(), number = issue(1, 1), scheduled = @start
+  for i in 0..turns.size + 4 {
+    fate = turns.get(i)?.fate else :lost
+    misses_turn = fate is :postponed and @frequency is not :irregular
+    dated = if misses_turn { @next_day(scheduled) } else { scheduled }
+    run.push(Printed { issue: number, dated, fate })
+
+    next = @next_day(dated)
+    is_new_volume = match @rule {
+      :counted => number.number == volume_size
+      :yearly => days.year(next) > days.year(scheduled)
+      :open => opens_volume(turns[min(i + 1, turns.size)..])
     }
 
-    next = if is_new_volume {
-      issue(last.issue.volume + 1, 1)
+    number = if is_new_volume {
+      issue(number.volume + 1, 1)
     } else {
-      issue(last.issue.volume, last.issue.number + 1)
+      issue(number.volume, number.number + 1)
     }
 
-    run.push(Printed { issue: next, dated: on })
+    scheduled = next
   }
 
   run
 }
 
-fn deliver(edit title: Title, run: [Printed], fates: [Fate], is_backward: Bool) -> Set<Issue> {
-  var copies = List<Receipt>(), arrived = Set<Issue>()
-  for i, fate in fates {
-    if fate is :lost { continue }
-    (first, next) = (run[i].issue, run[i + 1].issue)
-    last = if fate is :joins_next and next.volume == first.volume { next } else { first }
-    span = Span { volume: first.volume, first: first.number, last: last.number }
-    copies.grow_by(if fate is :comes_twice { 2 } else { 1 }, Receipt {
-      id: i,
-      span,
-      dated: run[i].dated,
-      received: run[i].dated,
-    })
+// No register could know of an open volume until a copy of it comes, and until then the clerk
+// couldn't postpone its issues. So one only opens if such a copy is on its way.
+fn opens_volume(rest: [Turn]) -> Bool {
+  first_news =
+    rest.find_where(turn => turn.fate.comes() or turn.fate is :postponed) else return false
+  rest[0].opens_volume
+    and rest[first_news].fate.comes()
+    and not rest[1..first_news + 1].any(turn => turn.opens_volume)
+}
 
+fn Publisher.subscribe(self, last: Issue?) -> Title {
+  pattern = Pattern {
+    frequency: @frequency,
+    volumes: match @rule {
+      :counted => :counted(volume_size)
+      :yearly => :yearly
+      :open => :open
+    },
+    first: issue(1, 1),
+    first_dated: @start,
+    last,
+  }
+
+  Title(1, "The Gazette", "Government Printer", pattern)
+}
+
+fn deliver(edit title: Title, run: [Printed], is_backward: Bool) -> Set<Issue> {
+  var copies = List<Receipt>(), arrived = Set<Issue>()
+  for i, Printed { issue: first, dated, fate } in run {
+    if not fate.comes() { continue }
+    next = run[i + 1]
+    joins =
+      fate is :joins_next and next.issue.volume == first.volume and next.fate is not :postponed
+    last = if joins { next.issue } else { first }
+    span = Span { volume: first.volume, first: first.number, last: last.number }
+    receipt = Receipt { id: i, span, dated, received: dated }
+    copies.grow_by(if fate is :comes_twice { 2 } else { 1 }, receipt)
     arrived.add(first)
     arrived.add(last)
   }
@@ -83,26 +153,109 @@ fn deliver(edit title: Title, run: [Printed], fates: [Fate], is_backward: Bool) 
   arrived
 }
 
-test "the claims and the prediction match what the publisher really did" (
-  rhythm: Rhythm,
-  is_yearly: Bool,
-  fates: List<Fate>,
+fn take_notes(edit title: Title, run: [Printed], today: Day) {
+  for printed in run {
+    match printed.fate {
+      :claimed => title.record_claim(printed.issue, today - 1)
+      :postponed => title.set_note(printed.issue, :postponed(printed.dated))
+      :written_off => title.set_note(printed.issue, :written_off)
+      :unpublished => title.set_note(printed.issue, :unpublished)
+      else => {}
+    }
+  }
+}
+
+// The library cancels after the issue at position `canceled_at`, though more may still be sent.
+fn compare(publisher: Publisher, turns: [Turn], canceled_at: Int?, is_backward: Bool) {
+  run = publisher.print(turns)
+  last = run.get(canceled_at else run.size)?.issue
+  var title = publisher.subscribe(last)
+  arrived = deliver(edit title, run, is_backward)
+  after_latest = run.find_last_where(it => arrived.has(it.issue)).map(i => i + 1) else 0
+  (behind, ahead) = (run[..after_latest], run[after_latest..])
+
+  // With no schedule, only the numbers show what was lost, and only today's date shows that the
+  // year has turned. The clerk has no later issues on the card to make notes on.
+  is_irregular = publisher.frequency is :irregular
+  today = if is_irregular and publisher.rule is :yearly {
+    ahead[0].dated
+  } else {
+    run[run.size - 1].dated
+  }
+
+  take_notes(edit title, if is_irregular { behind } else { run }, today)
+  gaps = behind.filter(it => {
+    is_shown = not is_irregular
+      or publisher.rule is :counted
+      or it.issue.number == 1
+      or behind.any(other => {
+        arrived.has(other.issue)
+          and other.issue.volume == it.issue.volume
+          and other.dated > it.dated
+      })
+
+    is_shown and not arrived.has(it.issue) and it.fate is not :unpublished
+  })
+
+  end = run[min(canceled_at else run.size, run.size - 1)].dated
+  overdue = ahead.filter(it => not is_irregular and it.dated + patience <= today)
+  to_claim = (gaps + overdue).filter(
+    it => it.dated <= end and match it.fate {
+      :claimed | :written_off | :unpublished => false
+      :postponed => it.dated + patience <= today
+      else => true
+    }
+  )
+
+  next = ahead.first_where(it => {
+    it.dated <= end and (is_irregular or it.fate is not :written_off | :unpublished)
+  })
+
+  calendar = List.filled_by(today - publisher.start + 8, i => Day(publisher.start + i))
+  sittings =
+    Set.of(calendar.filter(on => publisher.frequency.follows_sittings() and publisher.sits(on)))
+  card = Card(title, sittings, Pace { usual: 2, patience, delays: [] }, today)
+  expect card.to_claim().map(it => (it.issue, it.dated))
+    == to_claim.map(it => (it.issue, if is_irregular { none } else { some(it.dated) }))
+  expect card.next().map(it => (it.issue, it.dated))
+    == next.map(it => (it.issue, if is_irregular { none } else { some(it.dated) }))
+  expect holdings.gaps(card) == gaps.map(it => it.issue)
+}
+
+fn compare_every_kind(start: Start, turns: [Turn], canceled_at: Int?, is_backward: Bool) {
+  for frequency in Frequency.all {
+    for rule in VolumeRule.all {
+      publisher = Publisher { frequency, rule, start: day("2026-12-01") + start.day - 1 }
+      compare(publisher, turns, canceled_at, is_backward)
+    }
+  }
+}
+
+test "the claims, the gaps and the prediction match what the publisher really did" (
+  start: Start,
+  turns: Turns,
+  canceled_at: u8?,
   is_backward: Bool,
 ) {
-  run = print_run(rhythm, is_yearly, fates.size + 4)
-  today = run[run.size - 1].dated
-  volumes: Volumes = if is_yearly { :yearly } else { :counted(3) }
-  var title = subscribed(frequency_of(rhythm), volumes, start)
-  arrived = deliver(edit title, run, fates, is_backward)
+  set_time_limit(120s)
+  compare_every_kind(start, turns, canceled_at.map(it => Int(it) % (turns.size + 4)), is_backward)
+}
 
-  sittings = Set.of(List.filled_by(today - day(start) + 1, i => Day(day(start) + i)).filter(sits))
-  card = Card(title, sittings, Pace { usual: 2, patience, delays: [] }, today)
-
-  after_latest = run.find_last_where(it => arrived.has(it.issue)).map(i => i + 1) else 0
-  missing = run[..after_latest].filter(it => not arrived.has(it.issue))
-    + run[after_latest..].filter(it => it.dated + patience <= today)
-  expect card.to_claim().map(it => (it.issue, it.dated))
-    == missing.map(it => (it.issue, some(it.dated)))
-  expect card.next().map(it => (it.issue, it.dated))
-    == (run[after_latest].issue, some(run[after_latest].dated))
+// Random runs are seldom this short, or this quiet around the new year.
+test "they match for any two fates in a row, wherever an open volume starts" {
+  set_time_limit(120s)
+  for first in Fate.all {
+    for second in Fate.all {
+      for opened_at in 0..4 {
+        fates = [Fate.arrives, first, second, :arrives]
+        turns = List.filled_by(4, i => Turn { fate: fates[i], opens_volume: i == opened_at })
+        compare_every_kind(
+          if opened_at % 2 == 0 { :seventh } else { :on_the_28th },
+          turns,
+          none,
+          false,
+        )
+      }
+    }
+  }
 }

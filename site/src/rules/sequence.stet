@@ -11,12 +11,19 @@ import ./schedule { Sittings }
 import ./title { Pattern, Receipt, Title, Volumes }
 
 // An issue's place in the run. It has no date if nothing says when it came out, or will.
-// `day_of_month` is the one that the title has kept to so far, which a short month's date can hide.
-pub data Slot { issue: Issue, dated: Day?, day_of_month: DayOfMonth = days.month_end }
+pub data Slot {
+  issue: Issue,
+  dated: Day?,
+  // The day that the title has kept to so far, which a short month's date can hide.
+  day_of_month: DayOfMonth = days.month_end,
+  // The year that it belongs to, even if it has been postponed into the next.
+  year: Int? = none,
+}
 
-fn Slot.followed_by(self, issue: Issue, dated: Day?) -> Slot {
+// The next slot is `dated` later than it was `scheduled` if it has been postponed.
+fn Slot.followed_by(self, issue: Issue, scheduled: Day?, dated: Day?) -> Slot {
   day_of_month = if dated is some(day) { days.day_kept(day, @day_of_month) } else { @day_of_month }
-  Slot { issue, dated, day_of_month }
+  Slot { issue, dated, day_of_month, year: scheduled.map(days.year) }
 }
 
 // The slots run to the first that's dated after `until`, or else to where the dates give out.
@@ -60,14 +67,15 @@ fn so_far(title: Title, sittings: Sittings) -> List<Slot> {
     }
 
     before = run.last() else start
-    dated = if filled.get(issue) is some(receipt) {
-      cover_date(title.pattern, sittings, receipt, issue, before)
+    slot = if filled.get(issue) is some(receipt) {
+      dated = cover_date(title.pattern, sittings, receipt, issue, before)
+      before.followed_by(issue, dated, dated)
     } else {
-      planned_date(title, sittings, issue, first_dated)
+      scheduled = title.pattern.frequency.on_or_after(first_dated, sittings)
+      before.followed_by(issue, scheduled, planned_date(title, sittings, issue, first_dated))
     }
 
-    slot = before.followed_by(issue, dated)
-    if at > 0 { run += between(title.pattern, sittings, before, slot) }
+    if at > 0 { run += between(title, sittings, before, slot) }
     run.push(slot)
   }
 
@@ -97,36 +105,39 @@ fn planned_date(title: Title, sittings: Sittings, issue: Issue, scheduled: Day?)
 }
 
 // The issues that lie strictly between two known ones.
-fn between(pattern: Pattern, sittings: Sittings, from: Slot, to: Slot) -> List<Slot> {
+fn between(title: Title, sittings: Sittings, from: Slot, to: Slot) -> List<Slot> {
+  spec volumes = title.pattern.volumes
   claim is_in_order(result)
   claim every slot in result {
     from.issue.precedes(slot.issue)
       and slot.issue.precedes(to.issue)
-      and is_well_dated(pattern, sittings, slot)
-      and (fits_volume(pattern.volumes, slot.issue) or slot.issue.volume == to.issue.volume)
-      and (slot.dated is not none or is_implied(pattern.volumes, slot.issue, to.issue))
+      and is_well_dated(title.pattern, sittings, slot)
+      and (fits_volume(volumes, slot.issue) or slot.issue.volume == to.issue.volume)
+      and (slot.dated is not none or is_implied(volumes, slot.issue, to.issue))
   }
 
   claim every issue: Issue {
-    if from.issue.precedes(issue) and is_implied(pattern.volumes, issue, to.issue) {
-      lists(result, issue)
-    }
+    if from.issue.precedes(issue) and is_implied(volumes, issue, to.issue) { lists(result, issue) }
   }
 
+  pattern = title.pattern
   var found = List<Slot>(), slot = from
   loop {
     invariant every issue: Issue {
       if from.issue.precedes(issue) and not slot.issue.precedes(issue) {
-        if is_implied(pattern.volumes, issue, to.issue) { lists(found, issue) }
+        if is_implied(volumes, issue, to.issue) { lists(found, issue) }
       }
     }
 
-    dated = only_before(date_after(pattern, sittings, slot), to.dated)
-
-    stays = slot.issue.volume == to.issue.volume or has_lost_end(pattern, sittings, slot, dated, to)
+    scheduled = only_before(date_after(pattern, sittings, slot), to.dated)
+    stays =
+      slot.issue.volume == to.issue.volume or has_lost_end(pattern, sittings, slot, scheduled, to)
     issue = slot.issue.next(stays) else return found
     if not issue.precedes(to.issue) { return found }
-    slot = slot.followed_by(issue, dated)
+
+    // An issue that's put off until after a later one didn't hold up the rest.
+    put_off = only_before(planned_date(title, sittings, issue, scheduled), to.dated)
+    slot = slot.followed_by(issue, scheduled, put_off else scheduled)
     found.push(slot)
   }
 }
@@ -155,7 +166,7 @@ fn only_before(day: Day?, limit: Day?) -> Day? {
 fn has_room(volumes: Volumes, slot: Slot, dated: Day?) -> Bool {
   match volumes {
     :counted(size) => slot.issue.number < size
-    :yearly => days.year(dated else return true) <= days.year(slot.dated else return true)
+    :yearly => days.year(dated else return true) <= (slot.year else return true)
     :open => true
   }
 }
@@ -177,7 +188,7 @@ fn forecast(title: Title, sittings: Sittings, from: Slot, today: Day, until: Int
     scheduled = date_after(pattern, sittings, slot)
     issue = slot.issue.next(has_room(pattern.volumes, slot, scheduled else today)) else break
     if not pattern.includes(issue) { break }
-    slot = slot.followed_by(issue, planned_date(title, sittings, issue, scheduled))
+    slot = slot.followed_by(issue, scheduled, planned_date(title, sittings, issue, scheduled))
     found.push(slot)
     goes_on = is_passed_over(title, slot, until)
   }

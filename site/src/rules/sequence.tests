@@ -92,6 +92,21 @@ test "a postponed issue pushes back those after it" {
   expect unfilled(title, "2027-05-01") == ["v.1 no.2 2027-04-15", "v.1 no.3 2027-05-15"]
 }
 
+test "a postponement still holds once a later issue has come, so it leaves no room for others" {
+  var title = subscribed(:monthly, :open, "2027-01-01")
+  receive(edit title, span(1, 1, 1), "2027-01-01", "2027-01-09")
+  title.set_note(issue(1, 2), :postponed(day("2027-04-15")))
+  receive(edit title, span(2, 1, 1), "2027-05-15", "2027-05-20")
+  expect unfilled(title, "2027-05-20") == ["v.1 no.2 2027-04-15", "v.2 no.2 2027-06-15"]
+}
+
+test "an issue that's postponed into the new year still ends its own year's volume" {
+  var title = subscribed(:monthly, :yearly, "2026-11-07")
+  receive(edit title, span(1, 1, 1), "2026-11-07", "2026-11-09")
+  title.set_note(issue(1, 2), :postponed(day("2027-01-07")))
+  expect unfilled(title, "2027-01-20") == ["v.1 no.2 2027-01-07", "v.2 no.1 2027-02-07"]
+}
+
 test "nothing is predicted past the subscription's last issue" {
   var title = subscribed(:monthly, :counted(12), "2027-01-01")
   title.set_pattern(Pattern { ..title.pattern, last: issue(1, 2) })
