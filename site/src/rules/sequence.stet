@@ -155,7 +155,9 @@ fn has_lost_end(pattern: Pattern, sittings: Sittings, slot: Slot, dated: Day?, t
     day = only_before(next, to.dated) else return false
   }
 
-  true
+  // If the new volume is dated nearer to this turn than to the next, it has only slipped.
+  next = pattern.frequency.after(day, slot.day_of_month, sittings) else return true
+  to.dated is some(resumed) and resumed - day > next - resumed
 }
 
 fn only_before(day: Day?, limit: Day?) -> Day? {

@@ -141,3 +141,15 @@ test "a month's last day is taken as its end, until a copy shows the title's day
   receive(edit title, span(1, 3, 3), "2027-04-30", "2027-05-02")
   expect unfilled(title, "2027-05-02") == ["v.1 no.4 2027-05-31"]
 }
+
+test "a new volume that starts a few days late doesn't make up a last issue for the old one" {
+  var title = subscribed(:weekly, :open, "2027-01-01")
+  receive(edit title, span(1, 1, 1), "2027-01-01", "2027-01-04")
+  var later = copy title
+  receive(edit title, span(2, 1, 1), "2027-01-11", "2027-01-14")
+  expect unfilled(title, "2027-01-14") == ["v.2 no.2 2027-01-18"]
+
+  // A day more, and it's nearer to the turn after, so one was lost.
+  receive(edit later, span(2, 1, 1), "2027-01-12", "2027-01-14")
+  expect unfilled(later, "2027-01-14") == ["v.1 no.2 2027-01-08", "v.2 no.2 2027-01-19"]
+}
