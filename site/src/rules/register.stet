@@ -6,6 +6,7 @@ import ./days { Day }
 import ./issues { Issue, Span }
 import ./letters { Letter }
 import ./pace
+import ./saved { Saved }
 import ./schedule { Sittings }
 import ./title { Note, Pattern, Receipt, Title }
 
@@ -20,13 +21,27 @@ pub type Register {
   // Titles and receipts share one counter, so receipts' ids give the order of checking in.
   next_id: Int,
 }
-  claim every title in @titles { title.id < @next_id }
-  // allow(slow-guard): A desk has hundreds of titles at most.
-  claim every later in 0..@titles.size {
-    every earlier in 0..later { @titles[earlier].id != @titles[later].id }
-  }
+  claim saved.has_sound_ids(@titles, @next_id)
 
 pub Register is Json
+
+pub Register is StandIn {
+  fn stand_in(self) -> Saved {
+    Saved {
+      titles: @titles,
+      sittings: @sittings,
+      library: @library,
+      emails: @emails,
+      is_sample: @is_sample,
+      next_id: @next_id,
+    }
+  }
+
+  fn from_stand_in(take stored: Saved) -> Register? {
+    Saved { titles, sittings, library, emails, is_sample, next_id } = try stored.mended()
+    Register { titles, sittings, library, emails, is_sample, next_id }
+  }
+}
 
 pub fn Register.new() -> Register { Register { titles: [], next_id: 1 } }
 

@@ -44,3 +44,49 @@ test "a title that has been removed can't be changed" {
   register.remove_title(id)
   expect register.check_in(id, span(1, 1, 1), 0, 0) fails NoSuchTitle {}
 }
+
+// This is the text that the page has always saved. The Gazette's copies are nos. 1 and 2, and the
+// Review's is no. 3.
+fn saved_text(copy_ids: [Int], next_id: Int, review_id: Int = 2) -> Text {
+  subscribed_to = `"publisher":"Printer","pattern":{"frequency":"monthly","volumes":"open",`
+    + `"first":{"volume":1,"number":1},"first_dated":0}`
+  copies = List.filled_by(
+    3,
+    i => json.fill(
+      `{"id":?,"span":{"volume":1,"first":?,"last":?},"dated":0,"received":0}`,
+      copy_ids[i],
+      i + 1,
+      i + 1,
+    ),
+  )
+
+  gazette =
+    "\{\"id\":1,\"name\":\"Gazette\",{subscribed_to},\"receipts\":[{copies[0]},{copies[1]}]}"
+  review = "\{\"id\":{review_id},\"name\":\"Review\",{subscribed_to},\"receipts\":[{copies[2]}]}"
+  "\{\"titles\":[{gazette},{review}],\"next_id\":{next_id}}"
+}
+
+fn copies_in(register: Register) -> List<Receipt> { register.titles.flat_map(it => it.receipts) }
+
+test "whatever ids were saved, every copy is read, and removing one takes no other" {
+  ids = [each(3, 4), each(3, 4, 5), each(-1, 3, 5, 9)]
+  var register = json.decode<Register>(saved_text(ids, each(0, 3, 4, 6, 10)))
+  register.check_in(1, span(1, 52, 52), 0, 0)
+  copies = copies_in(register)
+  expect copies.map(it => Int(it.span.first)) == [1, 2, 52, 3]
+  expect Set.of(copies.map(it => it.id)).size == 4
+
+  removed = copies[each(0..3)]
+  register.remove_receipt(1, removed.id)
+  expect copies_in(register) == copies.filter(it => it.span != removed.span)
+}
+
+test "sound ids are read as they were saved" {
+  register = json.decode<Register>(saved_text([7, 3, 5], 9))
+  expect copies_in(register).map(it => it.id) == [7, 3, 5] and register.next_id == 9
+}
+
+test "two titles with one id are refused" {
+  expect json.try_decode<Register>(saved_text([3, 4, 5], 6, review_id: 1)) is none
+  expect json.try_decode<Register>(saved_text([3, 4, 5], 6, review_id: Int.max_value())) is none
+}

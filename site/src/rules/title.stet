@@ -133,6 +133,21 @@ pub fn Title.remove_receipt(edit self, id: Int) {
   @receipts.retain(receipt => receipt.id != id)
 }
 
+pub fn Title.renumber_copies(edit self, first_id: Int) {
+  claim differs_only_in_ids(self, old self)
+  claim every i, receipt in @receipts { receipt.id == first_id + i }
+
+  for at in 0..@receipts.size { @receipts[at].id = first_id + at }
+}
+
+pub spec fn differs_only_in_ids(title: Title, was: Title) -> Bool {
+  identical(title, Title { ..was, receipts: title.receipts })
+    and title.receipts.size == was.receipts.size
+    and every i, receipt in title.receipts {
+      receipt == Receipt { ..was.receipts[i], id: receipt.id }
+    }
+}
+
 pub fn Title.can_follow(self, pattern: Pattern) -> Bool {
   @receipts.all(receipt => pattern.reaches(receipt.span.volume))
 }

@@ -1,4 +1,5 @@
-import test_tabs { css }
+import json
+import test_tabs { css, open_blank_tab }
 import ../fixture { open_library, open_with, small_library }
 import ../rules/helpers { day, issue, span }
 
@@ -22,4 +23,17 @@ test "a double click removes one copy" {
   tab = open_library("/log")
   tab.double_click("Remove Gazette, v.9 no.7")
   expect tab.texts(css("td .typed"))[..2] == ["v.9 no.6", "v.9 no.4"]
+}
+
+test "a copy is removed alone, even from a register whose counter was saved behind its copies" {
+  saved = json.encode(small_library())
+  expect saved.contains(`"next_id":12`)
+  tab = open_blank_tab()
+  tab.store(:local, "register", saved.replace(`"next_id":12`, `"next_id":9`))
+  tab.visit("/titles/1")
+  tab.click("Stamp it in")
+  tab.visit("/log")
+  tab.click("Remove Gazette, v.9 no.8")
+  expect tab.texts(css("td .typed"))
+    == ["v.9 no.7", "v.9 no.6", "v.9 no.4", "v.9 no.3", "v.9 no.2", "v.9 no.1", "v.3 no.1"]
 }
