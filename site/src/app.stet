@@ -4,6 +4,7 @@ import calls { CallError }
 import widgets/dialog
 import ./library
 import ./parts/frame { Frame }
+import ./rules/register { Register }
 import ./screens/claims
 import ./screens/desk
 import ./screens/log
@@ -14,6 +15,7 @@ import ./screens/title_page
 
 // Neither a title nor the whole register is thrown away without asking.
 claim before library.remove_title(_) { dialog.confirm returned true }
+claim never uses Register.remove_title except [library.remove_title]
 claim before library.replace_register(_) { dialog.confirm returned true }
 
 view NotFound(error: CallError) at else in Frame {

@@ -4,11 +4,14 @@ import unicode
 import ./card { Card }
 import ./days { Day }
 import ./issues { Issue, Span }
-import ./letters { Letter }
+import ./letters { Letter, Request }
 import ./pace
 import ./saved { Saved }
 import ./schedule { Sittings }
-import ./title { Note, Pattern, Receipt, Title }
+import ./title {
+  Note, Pattern, Receipt, Title, differs_only_in_claims, differs_only_in_copies, is_claimed,
+  is_noted,
+}
 
 pub data NoSuchTitle {}
 
@@ -22,6 +25,14 @@ pub type Register {
   next_id: Int,
 }
   claim saved.has_sound_ids(@titles, @next_id)
+  // This also covers any method that's added later.
+  claim every method except [remove_title, remove_receipt] { keeps_copies(@titles, old @titles) }
+
+spec fn keeps_copies(now: [Title], was: [Title]) -> Bool {
+  now.size >= was.size and every i, title in was {
+    now[i].id == title.id and every receipt in title.receipts { now[i].receipts.has(receipt) }
+  }
+}
 
 pub Register is Json
 
@@ -67,6 +78,15 @@ pub fn Register.title_named(self, name: Str) -> read Title? {
   @titles.first_where(title => name_key(title.name) == name_key(name))
 }
 
+spec fn Register.has_title(self, id: Int) -> Bool { @titles.any(title => title.id == id) }
+
+// The calendar, the settings and every other title are as they were.
+spec fn changes_only(id: Int, now: Register, was: Register) -> Bool {
+  identical(now, Register { ..was, titles: now.titles, next_id: now.next_id })
+    and now.titles.size == was.titles.size
+    and every i, title in was.titles { title.id == id or identical(now.titles[i], title) }
+}
+
 fn Register.position_of(self, id: Int) -> Size {
   @titles.find_where(title => title.id == id) else fail NoSuchTitle {}
 }
@@ -85,6 +105,13 @@ fn Register.spelling_of(self, publisher: Str, except: Int) -> Text {
 fn name_key(name: Str) -> Text { unicode.name_key(name.words().list().join(" ")) }
 
 pub fn Register.add_title(edit self, name: Str, publisher: Str, pattern: Pattern) -> Int {
+  claim identical(self, Register { ..old self, titles: @titles, next_id: @next_id })
+  claim @titles.last() is some(added)
+    and identical(@titles, old @titles + [added])
+    and (added.id, added.name, added.pattern) == (result, name, pattern)
+    and name_key(added.publisher) == name_key(publisher)
+    and added.receipts.is_empty()
+
   id = @next_id
   title = Title(id, name, @spelling_of(publisher, id), pattern)
   @next_id += 1
@@ -93,15 +120,45 @@ pub fn Register.add_title(edit self, name: Str, publisher: Str, pattern: Pattern
 }
 
 pub fn Register.edit_title(edit self, id: Int, name: Str, publisher: Str, pattern: Pattern) {
+  claim succeeds == (old @titles).any(title => title.id == id and title.can_follow(pattern))
+  claim if fails { identical(self, old self) } else { changes_only(id, self, old self) }
+
+  // The title keeps its copies, its notes and its claims.
+  claim every i, title in old @titles {
+    if succeeds and title.id == id {
+      edited = @titles[i]
+      (edited.id, edited.name, edited.pattern) == (id, name, pattern)
+        and name_key(edited.publisher) == name_key(publisher)
+        and identical(edited.receipts, title.receipts)
+        and identical(edited.notes, title.notes)
+        and identical(edited.claims, title.claims)
+    }
+  }
+
   spelling = @spelling_of(publisher, id)
   edit title = @titles[@position_of(id)]
   title.set_pattern(pattern)
   (title.name, title.publisher) = (name, spelling)
 }
 
-pub fn Register.remove_title(edit self, id: Int) { _ = @titles.remove(@position_of(id)) }
+pub fn Register.remove_title(edit self, id: Int) {
+  claim succeeds == (old self).has_title(id)
+  claim identical(self, Register { ..old self, titles: (old @titles).filter(it => it.id != id) })
+
+  _ = @titles.remove(@position_of(id))
+}
 
 pub fn Register.check_in(edit self, id: Int, span: Span, dated: Day, received: Day) {
+  claim succeeds
+    == (old @titles).any(title => title.id == id and title.pattern.reaches(span.volume))
+  claim if fails { identical(self, old self) } else { changes_only(id, self, old self) }
+  claim every i, title in old @titles {
+    if succeeds and title.id == id {
+      added = Receipt { id: old @next_id, span, dated, received }
+      differs_only_in_copies(@titles[i], title) and @titles[i].receipts == title.receipts + [added]
+    }
+  }
+
   // The copy fills its own numbers of its own title, and every other issue stays as it was.
   claim if succeeds {
     @titles.size == (old @titles).size and every i, title in old @titles {
@@ -116,22 +173,73 @@ pub fn Register.check_in(edit self, id: Int, span: Span, dated: Day, received: D
 }
 
 pub fn Register.remove_receipt(edit self, id: Int, receipt_id: Int) {
+  claim succeeds == (old self).has_title(id)
+  claim changes_only(id, self, old self)
+  claim every i, title in old @titles {
+    if title.id == id {
+      differs_only_in_copies(@titles[i], title)
+        and @titles[i].receipts == title.receipts.filter(it => it.id != receipt_id)
+    }
+  }
+
+  // It never takes a second copy with it.
+  claim every i, title in old @titles { @titles[i].receipts.size >= title.receipts.size - 1 }
+
   @titles[@position_of(id)].remove_receipt(receipt_id)
 }
 
 pub fn Register.set_note(edit self, id: Int, issue: Issue, note: Note?) {
+  claim succeeds == (old self).has_title(id)
+  claim changes_only(id, self, old self)
+  claim every i, title in old @titles {
+    if title.id == id { is_noted(@titles[i], title, issue, note) }
+  }
+
   @titles[@position_of(id)].set_note(issue, note)
 }
 
 pub fn Register.record_claim(edit self, id: Int, issue: Issue, sent: Day) {
+  claim succeeds == (old self).has_title(id)
+  claim changes_only(id, self, old self)
+  claim every i, title in old @titles {
+    if title.id == id { is_claimed(@titles[i], title, issue, sent) }
+  }
+
   @titles[@position_of(id)].record_claim(issue, sent)
 }
 
 pub fn Register.record_letter(edit self, letter: Letter, sent: Day) {
-  for request in letter.requests { @record_claim(request.title_id, request.entry.issue, sent) }
+  claim succeeds == letter.requests.all(request => (old self).has_title(request.title_id))
+  claim if succeeds { records_only(letter.requests, sent, self, old self) }
+
+  for at, request in letter.requests {
+    invariant records_only(letter.requests[..at], sent, self, old self)
+
+    @record_claim(request.title_id, request.entry.issue, sent)
+  }
+}
+
+// Each request's issue is now claimed on that day, and nothing else has changed.
+spec fn records_only(requests: [Request], sent: Day, now: Register, was: Register) -> Bool {
+  identical(now, Register { ..was, titles: now.titles, next_id: now.next_id })
+    and now.titles.size == was.titles.size
+    and every i, title in was.titles {
+      differs_only_in_claims(now.titles[i], title) and every issue: Issue {
+        is_asked = requests.any(it => it.title_id == title.id and it.entry.issue == issue)
+        every day: Day {
+          now.titles[i].was_claimed(issue, day)
+            == (title.was_claimed(issue, day) or (is_asked and day == sent))
+        }
+      }
+    }
 }
 
 pub fn Register.set_sitting(edit self, chosen: [Day], sits: Bool) {
+  claim identical(self, Register { ..old self, sittings: @sittings })
+  claim every day: Day {
+    @sittings.has(day) == if chosen.has(day) { sits } else { (old @sittings).has(day) }
+  }
+
   for day in chosen {
     if sits { @sittings.add(day) } else { _ = @sittings.swap_remove(day) }
   }

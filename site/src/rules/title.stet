@@ -128,7 +128,7 @@ pub fn Title.check_in(edit self, receipt: Receipt) {
 }
 
 pub fn Title.remove_receipt(edit self, id: Int) {
-  claim @receipts == (old @receipts).filter(receipt => receipt.id != id)
+  claim identical(self, Title { ..old self, receipts: (old @receipts).filter(it => it.id != id) })
 
   @receipts.retain(receipt => receipt.id != id)
 }
@@ -140,8 +140,12 @@ pub fn Title.renumber_copies(edit self, first_id: Int) {
   for at in 0..@receipts.size { @receipts[at].id = first_id + at }
 }
 
-pub spec fn differs_only_in_ids(title: Title, was: Title) -> Bool {
+pub spec fn differs_only_in_copies(title: Title, was: Title) -> Bool {
   identical(title, Title { ..was, receipts: title.receipts })
+}
+
+pub spec fn differs_only_in_ids(title: Title, was: Title) -> Bool {
+  differs_only_in_copies(title, was)
     and title.receipts.size == was.receipts.size
     and every i, receipt in title.receipts {
       receipt == Receipt { ..was.receipts[i], id: receipt.id }
@@ -153,6 +157,9 @@ pub fn Title.can_follow(self, pattern: Pattern) -> Bool {
 }
 
 pub fn Title.set_pattern(edit self, pattern: Pattern) {
+  claim succeeds == @can_follow(pattern)
+  claim identical(self, if fails { old self } else { Title { ..old self, pattern } })
+
   if not @can_follow(pattern) { fail OutOfReach {} }
   @pattern = pattern
 }
@@ -162,11 +169,40 @@ pub fn Title.postponed_to(self, issue: Issue) -> Day? {
 }
 
 pub fn Title.set_note(edit self, issue: Issue, note: Note?) {
+  claim is_noted(self, old self, issue, note)
+
   if note is some(given) { @notes[issue] = given } else { _ = @notes.swap_remove(issue) }
+}
+
+// The one note is all that has changed.
+pub spec fn is_noted(title: Title, was: Title, issue: Issue, note: Note?) -> Bool {
+  identical(title, Title { ..was, notes: title.notes }) and every other: Issue {
+    title.notes.get(other) == if other == issue { note } else { was.notes.get(other) }
+  }
+}
+
+pub spec fn Title.was_claimed(self, issue: Issue, day: Day) -> Bool {
+  @claims.get(issue) is some(dates) and dates.has(day)
 }
 
 // A letter that's marked as sent twice in a day is still one claim.
 pub fn Title.record_claim(edit self, issue: Issue, sent: Day) {
+  claim is_claimed(self, old self, issue, sent)
+
   edit dates = @claims.get_or_insert(issue, [])
   if not dates.has(sent) { dates.push(sent) }
+}
+
+// The one claim is all that's new.
+pub spec fn is_claimed(title: Title, was: Title, issue: Issue, sent: Day) -> Bool {
+  differs_only_in_claims(title, was) and every other: Issue {
+    every day: Day {
+      title.was_claimed(other, day)
+        == (was.was_claimed(other, day) or (other == issue and day == sent))
+    }
+  }
+}
+
+pub spec fn differs_only_in_claims(title: Title, was: Title) -> Bool {
+  identical(title, Title { ..was, claims: title.claims })
 }
