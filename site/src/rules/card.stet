@@ -37,6 +37,8 @@ pub type Card {
   pub readonly title: Title,
   pub readonly pace: Pace,
   pub readonly today: Day,
+  // The calendar that it was drawn up by.
+  pub readonly sittings: ProofOnly<Sittings>,
   pub readonly entries: List<Entry>,
 }
   // Every issue that has arrived is on the card, once, and so is every gap in the numbering.
@@ -47,6 +49,24 @@ pub type Card {
   }
   claim issues.is_ascending(@entries.map(entry => entry.issue))
   claim every entry in @entries { is_rightly_marked(@title, entry) }
+  // No claim is drafted for an issue that has arrived or was never due.
+  claim every entry in @entries {
+    if entry.is_to_claim(@today) { is_due(@title, @sittings, @pace, @today, entry) }
+  }
+  // One that is due gets its claim, unless its publisher has been given more time, and only then.
+  claim every entry in @entries {
+    if is_owed(@title, entry.issue) and has_fallen_due(@title, @sittings, @pace, @today, entry) {
+      entry.is_to_claim(@today) == not has_more_time(@title, @pace, @today, entry.issue)
+    }
+  }
+  // An issue that hasn't been overtaken is slow after the usual delay, until patience runs out.
+  claim every entry in @entries {
+    if is_owed(@title, entry.issue) and not is_overtaken(@title, entry.issue) {
+      waited = @today - (entry.dated else @today)
+      (entry.standing is :slow) == (@pace.usual < waited < @pace.patience)
+        and (entry.standing is :overdue) == (@pace.patience <= waited)
+    }
+  }
 
 spec fn is_rightly_marked(title: Title, entry: Entry) -> Bool {
   (issue, standing) = (entry.issue, entry.standing)
@@ -78,48 +98,36 @@ pub spec fn is_owed(title: Title, issue: Issue) -> Bool {
 
 // An issue is never due on a day when its title doesn't come out, or before its date. After that,
 // either a later issue has shown that it exists, or the publisher has had all of its time.
-pub spec fn has_fallen_due(card: Card, sittings: Sittings, entry: Entry) -> Bool {
-  is_behind = is_overtaken(card.title, entry.issue)
+spec fn has_fallen_due(
+  title: Title,
+  sittings: Sittings,
+  pace: Pace,
+  today: Day,
+  entry: Entry,
+) -> Bool {
+  is_behind = is_overtaken(title, entry.issue)
   undated = Slot { issue: entry.issue, dated: none }
-  day = entry.dated else return is_behind and run_spec.has_grounds(card.title, undated)
-  can_fall_on(card.title.pattern.frequency, sittings, day)
-    and day + (if is_behind { 0 } else { card.pace.patience }) <= card.today
+  day = entry.dated else return is_behind and run_spec.has_grounds(title, undated)
+  can_fall_on(title.pattern.frequency, sittings, day)
+    and day + (if is_behind { 0 } else { pace.patience }) <= today
+}
+
+pub spec fn is_due(title: Title, sittings: Sittings, pace: Pace, today: Day, entry: Entry) -> Bool {
+  not title.has(entry.issue)
+    and is_owed(title, entry.issue)
+    and run_spec.is_real_number(title, entry.issue)
+    and has_fallen_due(title, sittings, pace, today, entry)
 }
 
 // The issue has been postponed, or was claimed too lately to expect an answer.
-spec fn has_more_time(card: Card, issue: Issue) -> Bool {
-  (card.title.notes.get(issue) is some(:postponed(day)) and card.today < day + card.pace.patience)
-    or (card.title.claims.get(issue) else []).any(sent => card.today < sent + days_to_answer)
+pub spec fn has_more_time(title: Title, pace: Pace, today: Day, issue: Issue) -> Bool {
+  (title.notes.get(issue) is some(:postponed(day)) and today < day + pace.patience)
+    or (title.claims.get(issue) else []).any(sent => today < sent + days_to_answer)
 }
 
 pub fn Card.new(title: Title, sittings: Sittings, pace: Pace, today: Day) -> Card {
   claim identical(result.title, title) and result.pace == pace and result.today == today
-
-  // No claim is drafted for an issue that has arrived or was never due.
-  claim every entry in result.entries {
-    if entry.is_to_claim(today) {
-      not title.has(entry.issue)
-        and is_owed(title, entry.issue)
-        and run_spec.is_real_number(title, entry.issue)
-        and has_fallen_due(result, sittings, entry)
-    }
-  }
-
-  // One that is due gets its claim, unless its publisher has been given more time, and only then.
-  claim every entry in result.entries {
-    if is_owed(title, entry.issue) and has_fallen_due(result, sittings, entry) {
-      entry.is_to_claim(today) == not has_more_time(result, entry.issue)
-    }
-  }
-
-  // An issue that hasn't been overtaken is slow after the usual delay, until patience runs out.
-  claim every entry in result.entries {
-    if is_owed(title, entry.issue) and not is_overtaken(title, entry.issue) {
-      waited = today - (entry.dated else today)
-      (entry.standing is :slow) == (pace.usual < waited < pace.patience)
-        and (entry.standing is :overdue) == (pace.patience <= waited)
-    }
-  }
+  claim identical(result.sittings, sittings)
 
   (filled, latest) = (title.filled(), latest_arrived(title))
   entries = sequence.slots(title, sittings, today, today + days_ahead).map(slot => {
@@ -131,7 +139,7 @@ pub fn Card.new(title: Title, sittings: Sittings, pace: Pace, today: Day) -> Car
     Entry { issue: slot.issue, dated: slot.dated, standing, receipt, claims, chase_on }
   })
 
-  Card { title, pace, today, entries }
+  Card { title, pace, today, sittings: proof_only(sittings), entries }
 }
 
 fn latest_arrived(title: Title) -> Issue? {

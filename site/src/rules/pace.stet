@@ -1,7 +1,7 @@
 // Learns how long a publisher's issues take to arrive, and so how long to wait for one.
 import ./days { Day }
-import ./issues
-import ./title { Receipt, Title }
+import ./issues { Issue }
+import ./title { Receipt, Title, first_carrying }
 
 // Only the latest arrivals count, so that the figures follow a publisher who speeds up or slows
 // down.
@@ -24,8 +24,30 @@ pub data Pace { usual: Delay, patience: Size, delays: List<Delay> } where usual 
 pub fn Pace.is_settled(self) -> Bool { @delays.size >= enough_arrivals }
 
 pub fn of_publisher(titles: [Title], publisher: Str) -> Pace {
+  claim result.delays.size <= remembered
+  claim if learn(result.delays) returns learned { result == learned }
+
+  // It learns from this publisher's ordinary arrivals alone, and has a delay if there's any.
+  claim every delay in result.delays {
+    any title in titles {
+      title.publisher == publisher and any receipt in title.receipts {
+        is_ordinary(title, receipt) and delay == max(receipt.received - receipt.dated, 0)
+      }
+    }
+  }
+
+  claim every title in titles {
+    if title.publisher == publisher and title.receipts.any(it => is_ordinary(title, it)) {
+      not result.delays.is_empty()
+    }
+  }
+
   var receipts = titles.filter(title => title.publisher == publisher).flat_map(telling_receipts)
   receipts.sort_by(receipt => (receipt.received, receipt.id))
+  prove every receipt in receipts {
+    any title in titles { title.publisher == publisher and is_ordinary(title, receipt) }
+  }
+
   learn(receipts[max(receipts.size - remembered, 0)..].map(delay_of))
 }
 
@@ -40,6 +62,11 @@ pub fn learn(delays: [Delay]) -> Pace {
   claim 10 * delays.count(delay => delay >= result.patience) <= delays.size
   claim if delays.size < enough_arrivals { result.patience >= cautious_patience }
 
+  // It waits no longer than that takes: without the margin, over one in ten would be too late.
+  spec bare = result.patience - max(result.usual / 2, least_margin)
+  claim 10 * delays.count(delay => delay >= bare) > delays.size
+    or (delays.size < enough_arrivals and result.patience == cautious_patience)
+
   if delays.is_empty() {
     return Pace { usual: guessed_delay, patience: cautious_patience, delays }
   }
@@ -51,14 +78,37 @@ pub fn learn(delays: [Delay]) -> Pace {
   Pace { usual, patience: max(slowest + max(usual / 2, least_margin), least), delays }
 }
 
+spec fn is_ordinary(title: Title, receipt: Receipt) -> Bool {
+  issue = receipt.span.start()
+  title.pattern.frequency is not :irregular
+    and receipt.span.first == receipt.span.last
+    and title.pattern.includes(issue)
+    and first_carrying(title.receipts, issue) == receipt
+    and every later: Issue {
+      if issue.precedes(later) and first_carrying(title.receipts, later) is some(other) {
+        receipt.received <= other.received
+      }
+    }
+}
+
 // The copies that show how the post usually goes. That leaves out duplicates, combined issues, back
 // issues and an irregular title's. It also leaves out any that came after a later issue, since
 // that's how a replacement comes.
 fn telling_receipts(title: Title) -> List<Receipt> {
+  claim every receipt: Receipt { result.has(receipt) == is_ordinary(title, receipt) }
+
   if title.pattern.frequency is :irregular { return [] }
   filled = title.filled()
   var telling = List<Receipt>(), overtaken_on: Day = days.last_day
-  for issue in reverse issues.in_order(Set.of(filled.keys())) {
+  held = issues.in_order(Set.of(filled.keys()))
+  for at, issue in reverse held {
+    invariant every i in at..held.size { overtaken_on <= filled[held[i]].received }
+    invariant overtaken_on == days.last_day
+      or any i in at..held.size { overtaken_on == filled[held[i]].received }
+    invariant every receipt: Receipt {
+      telling.has(receipt) == (is_ordinary(title, receipt) and held[at..].has(receipt.span.start()))
+    }
+
     receipt = filled[issue]
     if receipt.received > overtaken_on { continue }
     overtaken_on = receipt.received

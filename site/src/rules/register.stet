@@ -56,10 +56,14 @@ pub Register is StandIn {
 
 pub fn Register.new() -> Register { Register { titles: [], next_id: 1 } }
 
-// Each card is judged by its own publisher's pace.
+// Each card is judged by the register's calendar, and by its own publisher's pace.
 pub fn Register.cards(self, today: Day) -> List<Card> {
   claim result.size == @titles.size
   claim every i, card in result { identical(card.title, @titles[i]) and card.today == today }
+  claim every card in result { identical(card.sittings, @sittings) }
+  claim every card in result {
+    if pace.of_publisher(@titles, card.title.publisher) returns own { card.pace == own }
+  }
 
   paces = Map.of(@publishers(), name => (name, pace.of_publisher(@titles, name)))
   @titles.map(title => Card(title, @sittings, paces[title.publisher], today))

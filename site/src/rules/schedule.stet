@@ -23,13 +23,15 @@ pub table Frequency | label: Str             | step: Step? {
 
 pub fn Frequency.follows_sittings(self) -> Bool { self is :sitting_days | :sitting_weeks }
 
-// Whether an issue can be due on this day.
+// Whether an issue can be due on this day. Day 4 was a Monday.
 pub spec fn can_fall_on(frequency: Frequency, sittings: Sittings, day: Day) -> Bool {
   match frequency {
     :irregular => false
-    :weekdays => days.weekday(day) < 5
+    :weekdays => (day - 4).floor_mod(7) < 5
     :sitting_days => sittings.has(day)
-    :sitting_weeks => any sitting in sittings { days.monday(sitting) == days.monday(day) }
+    :sitting_weeks => any sitting in sittings {
+      (sitting - 4).floor_div(7) == (day - 4).floor_div(7)
+    }
     else => true
   }
 }

@@ -96,8 +96,9 @@ pub fn Title.filled(self) -> Map<Issue, Receipt> {
   filled
 }
 
-spec fn first_carrying(receipts: [Receipt], issue: Issue) -> Receipt? {
+pub spec fn first_carrying(receipts: [Receipt], issue: Issue) -> Receipt? {
   claim (result is not none) == receipts.any(receipt => receipt.span.covers(issue))
+  claim if result is some(found) { receipts.has(found) and found.span.covers(issue) }
 
   last = receipts.last() else return none
   if first_carrying(receipts[..receipts.size - 1], issue) is some(earlier) { return earlier }
