@@ -7,8 +7,38 @@ pub data Request { title_id: Int, title_name: Text, entry: Entry }
 pub data Letter { key publisher: Text, requests: List<Request> }
 
 pub fn draft(cards: [Card]) -> List<Letter> {
+  // A letter asks for just its own publisher's issues that are ready to claim, and each once.
+  claim every letter in result {
+    every request: Request {
+      letter.requests.has(request)
+        == any card in cards { is_request_to(letter.publisher, card, request) }
+    }
+  }
+
+  claim every letter in result { letter.requests.size == ready_count(letter.publisher, cards) }
+
+  // A publisher gets one letter if any of its issues is ready, and otherwise none.
+  claim every card in cards {
+    if card.entries.any(entry => entry.is_to_claim(card.today)) {
+      result.any(letter => letter.publisher == card.title.publisher)
+    }
+  }
+
+  claim result.all_distinct(letter => letter.publisher)
+  claim every letter in result { not letter.requests.is_empty() }
+
   var letters = List<Letter>()
-  for publisher in Set.of(cards.map(card => card.title.publisher)) {
+  publishers = Set.of(cards.map(card => card.title.publisher))
+  for publisher in publishers {
+    invariant letters.all_distinct(letter => letter.publisher)
+    invariant every letter in letters { not _rest.has(letter.publisher) }
+    invariant every card in cards {
+      name = card.title.publisher
+      if not _rest.has(name) and card.entries.any(entry => entry.is_to_claim(card.today)) {
+        letters.any(letter => letter.publisher == name)
+      }
+    }
+
     requests = requests_to(publisher, cards)
     if not requests.is_empty() { letters.push(Letter { publisher, requests }) }
   }
@@ -17,9 +47,15 @@ pub fn draft(cards: [Card]) -> List<Letter> {
 }
 
 fn requests_to(publisher: Str, cards: [Card]) -> List<Request> {
-  // A letter asks for just its own publisher's issues that are ready to claim.
+  claim result.size == ready_count(publisher, cards)
   claim every request: Request {
     result.has(request) == any card in cards { is_request_to(publisher, card, request) }
+  }
+
+  claim every card in cards {
+    if card.title.publisher == publisher and card.entries.any(it => it.is_to_claim(card.today)) {
+      not result.is_empty()
+    }
   }
 
   // It never asks for one that has arrived.
@@ -37,6 +73,14 @@ fn requests_to(publisher: Str, cards: [Card]) -> List<Request> {
   requests
 }
 
+spec fn ready_count(publisher: Str, cards: [Card]) -> Int {
+  cards.sum(card => if card.title.publisher == publisher {
+    card.entries.count(entry => entry.is_to_claim(card.today))
+  } else {
+    0
+  })
+}
+
 spec fn is_request_to(publisher: Str, card: Card, request: Request) -> Bool {
   card.title.publisher == publisher
     and (request.title_id, request.title_name) == (card.title.id, card.title.name)
@@ -45,6 +89,7 @@ spec fn is_request_to(publisher: Str, card: Card, request: Request) -> Bool {
 }
 
 fn requests_for(card: Card) -> List<Request> {
+  claim result.size == card.entries.count(entry => entry.is_to_claim(card.today))
   claim every request: Request {
     result.has(request) == is_request_to(card.title.publisher, card, request)
   }
