@@ -47,6 +47,9 @@ pub type Card {
       any entry in @entries { entry.issue == issue }
     }
   }
+  claim every entry in @entries {
+    run_spec.belongs(@title, Slot { issue: entry.issue, dated: entry.dated })
+  }
   claim issues.is_ascending(@entries.map(entry => entry.issue))
   claim every entry in @entries { is_rightly_marked(@title, entry) }
   // No claim is drafted for an issue that has arrived or was never due.

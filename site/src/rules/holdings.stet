@@ -27,25 +27,29 @@ fn Block.start(self) -> Issue { Issue { volume: @first_volume, number: @first } 
 
 fn Block.end(self) -> Issue { Issue { volume: @last_volume, number: @last } }
 
-// The numbering shows that this issue belongs in the run, but the library doesn't have it.
+// The issue belongs in the run and a later one has arrived, but the library doesn't have it.
 spec fn is_gap(card: Card, issue: Issue) -> Bool {
-  is_lost_first = issue == card.title.pattern.first and run_spec.is_overtaken(card.title, issue)
-  (is_lost_first or run_spec.is_enclosed(card.title, issue))
-    and not card.title.has(issue)
-    and card.title.notes.get(issue) != :unpublished
+  title = card.title
+  (issue == title.pattern.first or run_spec.is_enclosed(title, issue) or is_lost_end(card, issue))
+    and run_spec.is_overtaken(title, issue)
+    and not title.has(issue)
+    and title.notes.get(issue) != :unpublished
+}
+
+// Where volumes have no set count, only the schedule can show that one went on further.
+spec fn is_lost_end(card: Card, issue: Issue) -> Bool {
+  card.title.pattern.volumes is not :counted(_)
+    and card.entries.any(entry => entry.issue == issue and entry.dated is not none)
 }
 
 pub fn held(card: Card) -> Statement {
   // The statement covers exactly the issues received.
   claim every issue: Issue { result.covers(issue) == card.title.has(issue) }
 
-  // Wherever a gap falls between two of its parts, it's marked.
+  // Two of its parts have a gap marked between them if there is one, and only then.
   claim every i in 1..result.parts.size {
-    every issue: Issue {
-      if is_gap(card, issue)
-          and is_between(result.parts[i - 1].block, issue, result.parts[i].block) {
-        result.parts[i].follows_gap
-      }
+    result.parts[i].follows_gap == any issue: Issue {
+      is_gap(card, issue) and is_between(result.parts[i - 1].block, issue, result.parts[i].block)
     }
   }
 
@@ -61,12 +65,16 @@ pub fn held(card: Card) -> Statement {
 
 // The gaps themselves, in the same notation.
 pub fn lacking(card: Card) -> Statement {
-  claim every issue: Issue {
-    if is_gap(card, issue) { result.covers(issue) }
-  }
+  claim every issue: Issue { result.covers(issue) == is_gap(card, issue) }
 
+  // Nobody is sent looking for an issue that's on the shelf, never existed or is still to come.
   claim every issue: Issue {
-    if result.covers(issue) { not card.title.has(issue) }
+    if result.covers(issue) {
+      not card.title.has(issue)
+        and card.title.notes.get(issue) != :unpublished
+        and run_spec.is_real_number(card.title, issue)
+        and run_spec.is_overtaken(card.title, issue)
+    }
   }
 
   volumes = card.title.pattern.volumes
@@ -86,11 +94,7 @@ fn received(card: Card) -> List<Issue> {
 
 // An issue that's late isn't a gap until a later one has arrived.
 pub fn gaps(card: Card) -> List<Issue> {
-  claim every issue: Issue {
-    if is_gap(card, issue) { result.has(issue) }
-  }
-
-  claim every issue in result { not card.title.has(issue) }
+  claim every issue: Issue { result.has(issue) == is_gap(card, issue) }
 
   latest = card.entries.find_last_where(entry => entry.standing is :held) else return []
   card.entries[..latest]

@@ -84,3 +84,47 @@ test "the written statements read back as a plain list of what came and what did
   expect read_back(holds) == came and read_back(lacks) == gaps
   expect holds.contains(",") == gaps.any(gap => came[0].precedes(gap))
 }
+
+// Each issue that comes straight after a comma.
+fn after_commas(text: Str) -> List<Issue> {
+  var found = List<Issue>()
+  for at in 0..text.size {
+    if text[at] == ',' {
+      found.push(read_back(text)[read_back(text.first_bytes(at)).size])
+    }
+  }
+
+  found
+}
+
+test "each written comma is where a gap is, whatever was never published" (
+  copies: List<(Small, Small, Small)>,
+  unpublished: List<(Small, Small)>,
+  is_counted: Bool,
+) {
+  var title = subscribed(:irregular, if is_counted { :counted(4) } else { :open }, "2020-01-01")
+  spans = copies.map(((volume, a, b)) => span(volume, min(a, b), max(a, b)))
+  for carried in spans { receive(edit title, carried, "2020-01-01", "2020-01-09") }
+  for (volume, number) in unpublished { title.set_note(issue(volume, number), :unpublished) }
+
+  var came = List<Issue>(), gaps = List<Issue>(), resumed = List<Issue>(), is_in_gap = false
+  for volume in 1..=6 {
+    for number in 1..=6 {
+      here = spans.filter(it => it.volume == volume)
+      is_sure = number <= if is_counted { 4 } else { 1 }
+      is_shown = here.any(it => it.last > number) or is_sure and spans.any(it => it.volume > volume)
+      if here.any(it => it.first <= number <= it.last) {
+        if is_in_gap and not came.is_empty() { resumed.push(issue(volume, number)) }
+        came.push(issue(volume, number))
+        is_in_gap = false
+      } else if is_shown and not unpublished.has((volume, number)) {
+        gaps.push(issue(volume, number))
+        is_in_gap = true
+      }
+    }
+  }
+
+  (holds, lacks) = statements(title)
+  expect read_back(holds) == came and read_back(lacks) == gaps
+  expect after_commas(holds) == resumed
+}

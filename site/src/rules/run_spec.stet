@@ -51,9 +51,7 @@ pub spec fn is_overtaken(title: Title, issue: Issue) -> Bool {
 }
 
 pub spec fn is_sound(title: Title, sittings: Sittings, slot: Slot) -> Bool {
-  is_real_number(title, slot.issue)
-    and (title.has(slot.issue) or is_well_dated(title.pattern, sittings, slot))
-    and (has_grounds(title, slot) or not is_overtaken(title, slot.issue))
+  belongs(title, slot) and (title.has(slot.issue) or is_well_dated(title.pattern, sittings, slot))
 }
 
 pub spec fn lists(slots: [Slot], issue: Issue) -> Bool {
@@ -67,10 +65,20 @@ pub spec fn is_complete(title: Title, slots: [Slot]) -> Bool {
   }
 }
 
-// The numbering puts this issue after one that's known, and before one that has arrived.
+// The numbering puts this issue between two that are known.
 pub spec fn is_enclosed(title: Title, issue: Issue) -> Bool {
   (any earlier: Issue { is_known(title, earlier) and earlier.precedes(issue) })
     and (any later: Issue {
-      title.has(later) and is_implied(title.pattern.volumes, issue, later)
+      is_known(title, later) and is_implied(title.pattern.volumes, issue, later)
     })
+}
+
+// Nothing is made up before the earliest issue that's known, or past the end of a counted volume.
+// One that a later issue has overtaken needs grounds too.
+pub spec fn belongs(title: Title, slot: Slot) -> Bool {
+  is_real_number(title, slot.issue)
+    and (any earlier: Issue {
+      is_known(title, earlier) and not slot.issue.precedes(earlier)
+    })
+    and (has_grounds(title, slot) or not is_overtaken(title, slot.issue))
 }
