@@ -51,6 +51,12 @@ pub type Card {
     run_spec.belongs(@title, Slot { issue: entry.issue, dated: entry.dated })
   }
   claim issues.is_ascending(@entries.map(entry => entry.issue))
+  // It skips no number, and runs on past today for as long as there are dates to predict.
+  claim every i in 1..@entries.size {
+    run_spec.is_next(@title.pattern.volumes, @entries[i - 1].issue, @entries[i].issue)
+  }
+  claim @entries.last() is some(end)
+    and run_spec.can_end_run(@title, end.issue, end.dated, @today + days_ahead)
   claim every entry in @entries { is_rightly_marked(@title, entry) }
   // No claim is drafted for an issue that has arrived or was never due.
   claim every entry in @entries {

@@ -30,12 +30,21 @@ pub const month_end: DayOfMonth = 31
 // may stand for a later one, so it leaves the day as it was `before`. If that doesn't fit, it's
 // taken as the month's end, since a late guess claims nothing too soon.
 pub fn day_kept(day: Day, before: DayOfMonth) -> DayOfMonth {
+  claim date(day).with_day(result) == date(day)
+  claim if date(day).with_day(before) == date(day) { result == before }
+
   dated = date(day)
   if dated != dated.with_day(month_end) { return dated.day }
   if before >= dated.day { before } else { month_end }
 }
 
 pub fn plus_months(day: Day, months: Int, day_of_month: DayOfMonth) -> Day? {
+  claim if result is some(moved) {
+    (from, to) = (date(day), date(moved))
+    to.year * 12 + to.month == from.year * 12 + from.month + months
+      and to == to.with_day(day_of_month)
+  }
+
   of((try date(day).plus_months(months)).with_day(day_of_month))
 }
 

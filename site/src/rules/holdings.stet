@@ -97,6 +97,20 @@ pub fn gaps(card: Card) -> List<Issue> {
   claim every issue: Issue { result.has(issue) == is_gap(card, issue) }
 
   latest = card.entries.find_last_where(entry => entry.standing is :held) else return []
+  prove every entry in card.entries[..latest] {
+    entry.issue.precedes(card.entries[latest].issue)
+      and run_spec.is_overtaken(card.title, entry.issue)
+  }
+
+  prove every entry in card.entries[..latest] {
+    if entry.standing is not :held | :unpublished { is_gap(card, entry.issue) }
+  }
+
+  prove every entry in card.entries[latest..] { not run_spec.is_overtaken(card.title, entry.issue) }
+  prove every issue: Issue {
+    if is_gap(card, issue) { card.entries[..latest].any(entry => entry.issue == issue) }
+  }
+
   card.entries[..latest]
     .filter(entry => entry.standing is not :held | :unpublished)
     .map(entry => entry.issue)

@@ -43,6 +43,7 @@ pub fn plan(card: Card, sittings: Sittings, slip: Slip) -> Plan {
   claim if succeeds {
     every issue: Issue {
       result.fills.has(issue) == (result.span.covers(issue) and not card.title.has(issue))
+        and result.repeats.has(issue) == (result.span.covers(issue) and card.title.has(issue))
     }
   }
 

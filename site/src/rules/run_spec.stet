@@ -1,6 +1,7 @@
 // What it means for a title's run to be laid out rightly. Only claims use these definitions, and
 // none of them is built into the page.
-import ./issues { Issue }
+import ./days { Day }
+import ./issues { Issue, max_number, max_volume }
 import ./schedule { Sittings, can_fall_on }
 import ./sequence { Slot }
 import ./title { Pattern, Title, Volumes }
@@ -81,4 +82,30 @@ pub spec fn belongs(title: Title, slot: Slot) -> Bool {
       is_known(title, earlier) and not slot.issue.precedes(earlier)
     })
     and (has_grounds(title, slot) or not is_overtaken(title, slot.issue))
+}
+
+// The volume may have no issue after this one.
+spec fn can_end_volume(volumes: Volumes, issue: Issue) -> Bool {
+  issue.number >= (volumes.size() else 1)
+}
+
+pub spec fn skips_nothing(volumes: Volumes, slots: [Slot]) -> Bool {
+  every i in 1..slots.size { is_next(volumes, slots[i - 1].issue, slots[i].issue) }
+}
+
+pub spec fn is_next(volumes: Volumes, issue: Issue, next: Issue) -> Bool {
+  (next.volume == issue.volume and next.number == issue.number + 1)
+    or (next.volume == issue.volume + 1 and next.number == 1 and can_end_volume(volumes, issue))
+}
+
+// A run may end with an issue that's awaited after `until` or has no date, or where the
+// subscription or the numbering ends.
+pub spec fn can_end_run(title: Title, issue: Issue, dated: Day?, until: Int) -> Bool {
+  volumes = title.pattern.volumes
+  is_volume_over =
+    can_end_volume(volumes, issue) and (volumes is not :open or issue.number == max_number)
+  end = title.pattern.last else Issue { volume: max_volume, number: max_number }
+  (not title.has(issue) and (dated is none or (dated is some(day) and day > until)))
+    or not issue.precedes(end)
+    or (issue.volume == end.volume and is_volume_over)
 }

@@ -42,6 +42,14 @@ pub fn Frequency.on_or_after(self, day: Day, sittings: Sittings) -> Day? {
   claim if result is some(found) { found >= day and can_fall_on(self, sittings, found) }
   claim if can_fall_on(self, sittings, day) { result == day }
 
+  // It passes over no day on which the issue could have come out. A weekly keeps its weekday.
+  claim every other: Day {
+    is_its_day = self is not :sitting_weeks or (other - day) % 7 == 0
+    if other >= day and is_its_day and can_fall_on(self, sittings, other) {
+      result is some(found) and found <= other
+    }
+  }
+
   match self {
     :irregular => none
     :weekdays => Day.of(if days.weekday(day) < 5 { day } else { days.monday(day) + 7 })

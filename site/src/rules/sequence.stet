@@ -4,8 +4,8 @@
 import ./days { Day, DayOfMonth }
 import ./issues { Issue }
 import ./run_spec {
-  fits_volume, is_complete, is_enclosed, is_implied, is_in_order, is_known, is_sound, is_well_dated,
-  lists,
+  can_end_run, is_next, skips_nothing, fits_volume, is_complete, is_enclosed, is_implied,
+  is_in_order, is_known, is_sound, is_well_dated, lists,
 }
 import ./schedule { Sittings }
 import ./title { Pattern, Receipt, Title, Volumes }
@@ -29,8 +29,9 @@ fn Slot.followed_by(self, issue: Issue, scheduled: Day?, dated: Day?) -> Slot {
 // The slots run to the first that's dated after `until`, or else to where the dates give out.
 pub fn slots(title: Title, sittings: Sittings, today: Day, until: Int) -> List<Slot> {
   claim is_in_order(result)
-  claim is_complete(title, result)
+  claim is_complete(title, result) and skips_nothing(title.pattern.volumes, result)
   claim every slot in result { is_sound(title, sittings, slot) }
+  claim result.last() is some(end) and can_end_run(title, end.issue, end.dated, until)
 
   run = so_far(title, sittings)
   last = run.last() else panic("the subscription's first issue is always there")
@@ -40,7 +41,7 @@ pub fn slots(title: Title, sittings: Sittings, today: Day, until: Int) -> List<S
 // The run up to the latest issue that has arrived, or to the subscription's first if that's later.
 fn so_far(title: Title, sittings: Sittings) -> List<Slot> {
   claim is_in_order(result)
-  claim is_complete(title, result)
+  claim is_complete(title, result) and skips_nothing(title.pattern.volumes, result)
   claim every slot in result { is_sound(title, sittings, slot) }
 
   filled = title.filled()
@@ -57,7 +58,7 @@ fn so_far(title: Title, sittings: Sittings) -> List<Slot> {
 
   var run = List<Slot>()
   for at, issue in fixed_points {
-    invariant is_in_order(run)
+    invariant is_in_order(run) and skips_nothing(title.pattern.volumes, run)
     invariant every slot in run { is_sound(title, sittings, slot) }
     invariant if at == 0 { run.is_empty() } else { run.last()?.issue == fixed_points[at - 1] }
     invariant every other: Issue {
@@ -120,9 +121,15 @@ fn between(title: Title, sittings: Sittings, from: Slot, to: Slot) -> List<Slot>
     if from.issue.precedes(issue) and is_implied(volumes, issue, to.issue) { lists(result, issue) }
   }
 
+  claim skips_nothing(volumes, [from] + result)
+  claim if from.issue.precedes(to.issue) {
+    is_next(volumes, (result.last() else from).issue, to.issue)
+  }
+
   pattern = title.pattern
   var found = List<Slot>(), slot = from
   loop {
+    invariant slot == (found.last() else from) and skips_nothing(volumes, [from] + found)
     invariant every issue: Issue {
       if from.issue.precedes(issue) and not slot.issue.precedes(issue) {
         if is_implied(volumes, issue, to.issue) { lists(found, issue) }
@@ -174,6 +181,10 @@ fn has_room(volumes: Volumes, slot: Slot, dated: Day?) -> Bool {
 }
 
 fn forecast(title: Title, sittings: Sittings, from: Slot, today: Day, until: Int) -> List<Slot> {
+  proved require every issue: Issue {
+    if is_known(title, issue) { not from.issue.precedes(issue) }
+  }
+
   claim is_in_order(result)
   claim every slot in result {
     from.issue.precedes(slot.issue)
@@ -181,11 +192,17 @@ fn forecast(title: Title, sittings: Sittings, from: Slot, today: Day, until: Int
       and fits_volume(title.pattern.volumes, slot.issue)
   }
 
+  claim skips_nothing(title.pattern.volumes, [from] + result)
+  spec end = result.last() else from
+  claim can_end_run(title, end.issue, end.dated, until)
+
   pattern = title.pattern
   var found = List<Slot>(), slot = from
   var goes_on = title.has(from.issue) or is_passed_over(title, from, until)
   while goes_on {
     invariant slot == (found.last() else from) and not slot.issue.precedes(from.issue)
+    invariant skips_nothing(pattern.volumes, [from] + found)
+    invariant goes_on or can_end_run(title, slot.issue, slot.dated, until)
 
     scheduled = date_after(pattern, sittings, slot)
     issue = slot.issue.next(has_room(pattern.volumes, slot, scheduled else today)) else break
