@@ -66,12 +66,15 @@ pub fn Frequency.on_or_after(self, day: Day, sittings: Sittings) -> Day? {
 pub fn Frequency.after(self, day: Day, day_of_month: DayOfMonth, sittings: Sittings) -> Day? {
   claim if result is some(next) { next > day and can_fall_on(self, sittings, next) }
 
-  stepped = try match try @step {
+  @on_or_after(try @turn_after(day, day_of_month), sittings)
+}
+
+// One step on, whether or not that's a weekend or a recess.
+pub fn Frequency.turn_after(self, day: Day, day_of_month: DayOfMonth) -> Day? {
+  match try @step {
     :days(count) => Day.of(day + count)
     :months(count) => days.plus_months(day, count, day_of_month)
   }
-
-  @on_or_after(stepped, sittings)
 }
 
 pub fn next_sitting(sittings: Sittings, from: Int) -> Day? {

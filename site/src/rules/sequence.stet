@@ -153,18 +153,25 @@ fn between(title: Title, sittings: Sittings, from: Slot, to: Slot) -> List<Slot>
 // while the schedule has dates to fill.
 fn has_lost_end(pattern: Pattern, sittings: Sittings, slot: Slot, dated: Day?, to: Slot) -> Bool {
   if pattern.volumes is :counted(size) { return slot.issue.number < size }
-  if pattern.volumes is :yearly { return dated is not none and has_room(:yearly, slot, dated) }
+  var day = dated else return false
+  if pattern.volumes is :yearly {
+    return has_room(:yearly, slot, day)
+      and not (to.issue.number == 1 and has_slipped(pattern, slot, day, to))
+  }
 
   // An open volume can end on any day, so the last dates are left for the new one's first numbers.
-  var day = dated else return false
   for _ in 0..to.issue.number - 1 + to.issue.volume - slot.issue.volume - 1 {
     next = pattern.frequency.after(day, slot.day_of_month, sittings)
     day = only_before(next, to.dated) else return false
   }
 
-  // If the new volume is dated nearer to this turn than to the next, it has only slipped.
-  next = pattern.frequency.after(day, slot.day_of_month, sittings) else return true
-  to.dated is some(resumed) and resumed - day > next - resumed
+  not has_slipped(pattern, slot, day, to)
+}
+
+// An issue that's dated no more than half a turn after `day` is that day's own, come out late.
+fn has_slipped(pattern: Pattern, slot: Slot, day: Day, to: Slot) -> Bool {
+  next = pattern.frequency.turn_after(day, slot.day_of_month) else return false
+  to.dated is some(dated) and dated - day <= next - dated
 }
 
 fn only_before(day: Day?, limit: Day?) -> Day? {

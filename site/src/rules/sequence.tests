@@ -153,3 +153,18 @@ test "a new volume that starts a few days late doesn't make up a last issue for 
   receive(edit later, span(2, 1, 1), "2027-01-12", "2027-01-14")
   expect unfilled(later, "2027-01-14") == ["v.1 no.2 2027-01-08", "v.2 no.2 2027-01-19"]
 }
+
+test "nor does a year's last issue that slips into January and starts the new volume" {
+  var title = subscribed(:weekly, :yearly, "2026-12-24")
+  receive(edit title, span(1, 1, 1), "2026-12-24", "2026-12-28")
+  receive(edit title, span(2, 1, 1), "2027-01-02", "2027-01-05")
+  expect unfilled(title, "2027-01-05") == ["v.2 no.2 2027-01-09"]
+}
+
+test "a recall that isn't in the calendar doesn't hide the last session's lost issue" {
+  var title = subscribed(:sitting_days, each(:open, :yearly), "2026-12-16")
+  receive(edit title, span(1, 1, 1), "2026-12-16", "2026-12-17")
+  receive(edit title, span(2, 1, 1), "2027-01-05", "2027-01-06")
+  expect unfilled(title, "2027-01-06", ["2026-12-16", "2026-12-17", "2027-02-02"])
+    == ["v.1 no.2 2026-12-17", "v.2 no.2 2027-02-02"]
+}
