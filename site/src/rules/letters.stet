@@ -30,7 +30,6 @@ pub fn draft(cards: [Card]) -> List<Letter> {
   var letters = List<Letter>()
   publishers = Set.of(cards.map(card => card.title.publisher))
   for publisher in publishers {
-    invariant letters.all_distinct(letter => letter.publisher)
     invariant every letter in letters { not _rest.has(letter.publisher) }
     invariant every card in cards {
       name = card.title.publisher

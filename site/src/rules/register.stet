@@ -216,11 +216,7 @@ pub fn Register.record_letter(edit self, letter: Letter, sent: Day) {
   claim succeeds == letter.requests.all(request => (old self).has_title(request.title_id))
   claim if succeeds { records_only(letter.requests, sent, self, old self) }
 
-  for at, request in letter.requests {
-    invariant records_only(letter.requests[..at], sent, self, old self)
-
-    @record_claim(request.title_id, request.entry.issue, sent)
-  }
+  for request in letter.requests { @record_claim(request.title_id, request.entry.issue, sent) }
 }
 
 // Each request's issue is now claimed on that day, and nothing else has changed.

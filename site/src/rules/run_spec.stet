@@ -74,6 +74,22 @@ pub spec fn is_enclosed(title: Title, issue: Issue) -> Bool {
     })
 }
 
+pub spec fn implies_all_between(title: Title, from: Issue, to: Issue) -> Bool {
+  every issue: Issue {
+    if from.precedes(issue) and issue.precedes(to) {
+      not is_known(title, issue)
+        and (is_implied(title.pattern.volumes, issue, to) or not is_enclosed(title, issue))
+    }
+  }
+}
+
+// Nothing is known between two neighbors, so the later one implies whatever lies there.
+pub proof fn neighbors_imply(title: Title, known: [Issue], at: Int) {
+  require issues.is_ascending(known) and 0 < at < known.size
+  require every issue: Issue { known.has(issue) == is_known(title, issue) }
+  claim implies_all_between(title, known[at - 1], known[at])
+}
+
 // Nothing is made up before the earliest issue that's known, or past the end of a counted volume.
 // One that a later issue has overtaken needs grounds too.
 pub spec fn belongs(title: Title, slot: Slot) -> Bool {

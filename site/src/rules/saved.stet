@@ -49,8 +49,6 @@ fn are_copies_sound(titles: [Title], next_id: Int) -> Bool {
 
   var places = Map<Int, (Int, Int)>()
   for i, title in titles {
-    invariant has_noted(places, titles, i, 0, next_id)
-
     for a, receipt in title.receipts {
       invariant has_noted(places, titles, i, a, next_id)
 

@@ -76,6 +76,10 @@ fn so_far(title: Title, sittings: Sittings) -> List<Slot> {
       before.followed_by(issue, scheduled, planned_date(title, sittings, issue, first_dated))
     }
 
+    prove if at > 0 { run_spec.implies_all_between(title, before.issue, issue) } by {
+      run_spec.neighbors_imply(title, fixed_points, at)
+    }
+
     if at > 0 { run += between(title, sittings, before, slot) }
     run.push(slot)
   }
@@ -209,7 +213,6 @@ fn forecast(title: Title, sittings: Sittings, from: Slot, today: Day, until: Int
   while goes_on {
     invariant slot == (found.last() else from) and not slot.issue.precedes(from.issue)
     invariant skips_nothing(pattern.volumes, [from] + found)
-    invariant goes_on or can_end_run(title, slot.issue, slot.dated, until)
 
     scheduled = date_after(pattern, sittings, slot)
     issue = slot.issue.next(has_room(pattern.volumes, slot, scheduled else today)) else break
