@@ -23,35 +23,50 @@ Undo takes back the last 30 changes, until the page is reloaded or another tab c
 The brief leaves these open, so they're this page's choices.
 
 - **The next issue** is dated one turn of the schedule after the latest that has arrived, past any recess. A combined issue takes a turn for each number. An irregular title has a next number but no date.
+- **A title that comes out by the month keeps its day** through a short month, so 28 January leads to 28 February and then 28 March. If all that's known is a month's last day, it's taken as the month's end until a copy shows otherwise.
+- **A postponement** puts back the issues after it too, unless one of those has come out first. It doesn't move an issue into another year's volume.
+- **Where a volume has no set count,** its lost last issues are guessed from the turns of the schedule that nothing filled. A new volume that's up to half a turn late has only slipped. A longer pause looks like a loss, and is claimed until the clerk marks those numbers as never published.
 - **The usual delay** is the median of a publisher's last 20 ordinary arrivals. Duplicates, combined issues, back issues, irregular titles and copies that came after a later issue don't count.
 - **An issue is slow** once the usual delay has passed. **It's overdue** after as long as nine in ten have taken, plus half the usual delay or 3 days, whichever is more. Until five arrivals are known, that's at least 21 days.
 - **An issue is skipped** once a later one has arrived, and is claimed without waiting for the delay. A claim is drafted again every 21 days.
 - **An issue was never due** if it's outside the subscription, was never published, or is still to come. For a sitting-only title, nothing falls due in a recess. An irregular title is only claimed when it skips a number.
+- **A saved register or a backup whose copies' ids clash** is renumbered as it's read, and loses no copy. One in which two titles share an id can't be read.
 - **A statement** reads like `v.14-16; v.17:no.1-3, v.18`. A comma marks a gap, and a semicolon a break where nothing is missing. A late issue isn't a gap until a later one has come, and one that's written off stays a gap.
 
 Numbers start again from 1 in each volume. A copy that spans two volumes is checked in once for each. A back run goes in a volume at a time, as in `1-12`.
 
 ## The rules that it keeps
 
-These are proved, for every title and every history of check-ins.
+These are proved, for every title and every history of check-ins. Each line says where its proof stops.
 
-- **The statement covers exactly the issues received.** That's proved of its ranges. Turning them into text is only tested.
-- **It shows every gap.** Each gap that the numbering implies is listed under "Lacks", and is marked if it falls between two ranges. Nothing that has arrived is listed there. Where a volume has no set count, its lost last issues are found from the schedule, which is only tested. So is the absence of a comma where nothing is missing.
-- **A combined issue fills each number that it carries,** and no other. **A duplicate fills nothing new:** each number stays with the copy that first filled it.
-- **No claim is drafted for an issue that has arrived or was never due.** A claimed issue is inside the subscription, isn't written off or unpublished, and isn't past the end of a counted volume unless a higher number is known. If it has a date, that's a day on which the title can come out, and isn't in the future. If it has none, the numbering implies it. Unless a later issue has come, its publisher has had its full time. That each date is the right one is only tested.
-- **An issue on the card that's due does get its claim,** unless it was postponed or was claimed in the last 21 days, and then it doesn't. That the card predicts far enough ahead is only tested.
+**Holdings**
+- **The statement covers exactly the issues received.**
+- **"Lacks" lists exactly the gaps,** and so nothing that has arrived, is marked as never published or has no later arrival. A gap is a number that the numbering implies, or a lost last issue of a volume that has no set count. Finding those last issues from the schedule is only tested.
+- **A gap is marked between two ranges if there is one, and only then.** All three of these are proved of the ranges. Turning them into text is only tested.
+- **A combined issue fills each number that it carries,** and no other. **A duplicate fills nothing new:** each number stays with the copy that first filled it. Reading the numbers that the clerk types is only tested.
+
+**Claims**
+- **No claim is drafted for an issue that has arrived or was never due.** This is proved all the way from the register to each letter's list of issues. A claimed issue is inside the subscription, isn't written off or unpublished, and isn't past the end of a counted volume unless a higher number is known. If it has a date, that's a day on which the title can come out by the register's own calendar, and isn't in the future. If it has none, the numbering implies it. Unless a later issue has come, its own publisher has had its full time.
+- **An issue on the card that's due does get its claim,** unless it was postponed or was claimed in the last 21 days, and then it doesn't. The card skips no number, and runs on past the next 35 days unless the dates or the subscription end.
+- **Each publisher with an issue ready to claim gets one letter,** which asks for all of its own such issues and no others. The wording is only tested.
 - **An owed issue is called skipped exactly when a later one has arrived,** and is otherwise slow or overdue exactly as its date and its publisher's figures say.
-- **The usual delay is a median** of the arrivals that it's given, and at least nine in ten of those came before they'd be overdue. Choosing those arrivals, and not waiting too long, are only tested.
-- **A publisher's letter asks for just its own issues that are ready to claim.** Its wording, and that each such publisher gets one, are only tested.
-- **A title, or the whole register, is only removed or replaced after a yes,** apart from by Undo. This rests on Stet's experimental model of a page.
+- **A publisher's figures come from its own ordinary arrivals alone.** The usual delay is their median, at least nine in ten of them came before they'd be overdue, and the wait is no longer than "How it decides" says. That they're the latest 20 is only tested.
+- **One step of months lands on the day that it's given,** and a weekend or a recess passes over no day on which the title could come out. That these steps add up to the right date for each issue is only tested, and so is where an uncounted volume ends.
 
-The predictions and claims are also compared with a make-believe publisher, whose post is lost, doubled and combined at random. Statements are read back by a separate parser. All that the screens show, and saving, Undo and backups, are tested and not proved.
+**Changes**
+- **A change does just what it says.** Editing a title keeps its copies, notes and claims. A check-in adds one copy, a note changes one issue's note, and marking a letter as sent records just its own issues. None of those touches another title or the calendar. No method of the register loses a copy, apart from the two that remove a copy or a title.
+- **No two copies share an id,** even in a register that was edited by hand, so removing one never takes another. Mending a saved register changes nothing but ids, and leaves a sound one as it is.
+- **A title is only removed after a yes,** and the same goes for the function that replaces the whole register. Undo doesn't ask. This rests on Stet's experimental model of a page.
+
+The proofs stop at site/src/rules/. That the page passes the right title, date and register to the rules, all that the screens show, and saving, Undo and backups are tested and not proved. As a saved register is read, its dates, numbers and volumes are checked at run time, and one that fails is reported as unreadable.
+
+The predictions, claims and gaps are also compared with a make-believe publisher, for every frequency and every way of ending a volume. Its issues are lost, doubled, combined, postponed, written off or never published, some are dated at a month's end, and its subscription may be canceled. It has no back issues or extra numbers, and never slips unannounced, so those have only examples. Statements and their commas are read back by a separate parser.
 
     stet prove --thorough
     stet test --thorough --scripts
 
 ## The code
 
-site/src/rules/ has the rules and their claims, with no state or views. Read title, sequence and card first. library.stet has the state, screens/ has a file for each address, and parts/ has their pieces.
+site/src/rules/ has the rules and their claims, with no state or views. Read title, sequence and card first. promises.stet has the proof that joins the register to its letters. library.stet has the state, screens/ has a file for each address, and parts/ has their pieces.
 
 It uses Stet's look, data table, combobox, dialogs, toasts, tooltips, file button, icons and undo. The arrivals board, the check-in card and the calendar are drawings, so they aren't data tables. Tabs and menus are left out because each screen has its own address and few commands, and shortcuts because checking in needs only typing and Enter.
