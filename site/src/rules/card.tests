@@ -85,3 +85,9 @@ test "a back issue is held, but the numbers after it were never ordered" {
     == [:held, :not_ordered, :not_ordered, :held]
   expect drafted(title, "2027-04-05") == []
 }
+
+test "a combined issue with more numbers than the session has days leaves nothing to claim" {
+  var debates = subscribed(:sitting_days, :open, "2027-03-02")
+  receive(edit debates, span(1, 1, 3), "2027-03-02", "2027-03-05")
+  expect drafted(debates, "2027-04-05", ["2027-03-02", "2027-03-03"]) == []
+}
