@@ -91,3 +91,32 @@ test "a combined issue with more numbers than the session has days leaves nothin
   receive(edit debates, span(1, 1, 3), "2027-03-02", "2027-03-05")
   expect drafted(debates, "2027-04-05", ["2027-03-02", "2027-03-03"]) == []
 }
+
+type Few = Int where 1 <= it <= 9
+type Several = List<Few> where 1 <= it.size <= 8
+
+test "each number that arrives settles one sitting, and just the sittings left over are claimed" (
+  weeks_apart: Several,
+  copy_sizes: Several,
+  is_weekly: Bool,
+) {
+  opening = day("2027-03-02")
+  sittings = List.filled_by(weeks_apart.size, i => Day(opening + 7 * weeks_apart[..i].sum()))
+  var title =
+    subscribed(if is_weekly { :sitting_weeks } else { :sitting_days }, :open, "2027-03-02")
+  var arrived = 0
+  for id, size in copy_sizes {
+    dated = sittings[min(arrived, sittings.size - 1)]
+    title.check_in(Receipt {
+      id,
+      span: span(1, arrived + 1, arrived + size),
+      dated,
+      received: dated,
+    })
+
+    arrived += size
+  }
+
+  card = Card(title, Set.of(sittings), pace.learn([]), day("2030-01-01"))
+  expect card.to_claim().filter_map(it => it.dated) == sittings[min(arrived, sittings.size)..]
+}
