@@ -87,7 +87,8 @@ fn so_far(title: Title, sittings: Sittings) -> List<Slot> {
   run
 }
 
-// Each further number of a combined issue takes up one more turn of the schedule.
+// Each further number of a combined issue takes up one more turn of the schedule. If the calendar
+// has no more, it shares the last.
 fn cover_date(
   pattern: Pattern,
   sittings: Sittings,
@@ -96,7 +97,7 @@ fn cover_date(
   previous: Slot,
 ) -> Day {
   if issue.number == receipt.span.first { return receipt.dated }
-  date_after(pattern, sittings, previous) else receipt.dated
+  date_after(pattern, sittings, previous) else previous.dated else receipt.dated
 }
 
 fn date_after(pattern: Pattern, sittings: Sittings, previous: Slot) -> Day? {
