@@ -168,3 +168,30 @@ test "a recall that isn't in the calendar doesn't hide the last session's lost i
   expect unfilled(title, "2027-01-06", ["2026-12-16", "2026-12-17", "2027-02-02"])
     == ["v.1 no.2 2026-12-17", "v.2 no.2 2027-02-02"]
 }
+
+test "a yearly volume whose last issue is dated in January doesn't go on for another year" {
+  var title = subscribed(:monthly, :yearly, "2026-01-07")
+  receive(edit title, span(1, 1, 11), "2026-01-07", "2026-11-09")
+  receive(edit title, span(1, 12, 12), "2027-01-04", "2027-01-09")
+  expect unfilled(title, "2027-01-09") == ["v.2 no.1 2027-02-04"]
+}
+
+test "nor does one that ends with a double issue for Christmas" {
+  var title = subscribed(:weekly, :yearly, "2026-01-02")
+  receive(edit title, span(1, 1, 50), "2026-01-02", "2026-12-14")
+  receive(edit title, span(1, 51, 52), "2026-12-25", "2026-12-29")
+  expect unfilled(title, "2026-12-29") == ["v.2 no.1 2027-01-08"]
+}
+
+test "nor does last year's back run, if the calendar only has this year's sittings" {
+  var title = subscribed(:sitting_days, :yearly, "2026-02-03")
+  receive(edit title, span(1, 1, 2), "2026-02-03", "2027-01-08")
+  expect unfilled(title, "2027-01-08", ["2027-02-02", "2027-02-03"])[0].starts_with("v.2 no.1 ")
+}
+
+test "a yearly volume that opens in December isn't over at the new year" {
+  var title = subscribed(:monthly, :yearly, "2026-01-01")
+  receive(edit title, span(1, 1, 12), "2026-01-01", "2026-12-09")
+  receive(edit title, span(2, 1, 1), "2026-12-30", "2027-01-02")
+  expect unfilled(title, "2027-01-02") == ["v.2 no.2 2027-01-30"]
+}
