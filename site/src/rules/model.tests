@@ -259,3 +259,43 @@ test "they match for any two fates in a row, wherever an open volume starts" {
     }
   }
 }
+
+// What a publisher may do at the new year without changing its numbering.
+type Slip = ends_late | ends_combined | ends_postponed | opens_early
+type SlippedDays = Int where 1 <= it <= 30
+
+test "the next issue is the publisher's own, wherever a copy is dated around the new year" (
+  start: Start,
+  slipped: SlippedDays,
+) {
+  set_time_limit(120s)
+  new_year = day("2028-01-01")
+  for frequency in Frequency.all {
+    publisher = Publisher { frequency, rule: :yearly, start: day("2026-12-01") + start.day - 1 }
+    calendar = List.filled_by(1200, i => Day(publisher.start + i))
+    sittings = Set.of(calendar.filter(on => publisher.sits(on)))
+    count = calendar.count(on => on < new_year and publisher.prints_on(on))
+    run = publisher.print(List.filled(count, Turn { fate: :arrives, opens_volume: false }))
+    for slip in Slip.all {
+      at = if slip is :opens_early { count } else { count - 1 }
+      var title = publisher.subscribe(none), span = run[at].issue.span()
+      if slip is :ends_combined { span = Span { ..span, first: max(span.last - 1, 1) } }
+      on_time = at - (span.last - span.first)
+      for id, Printed { issue: sent, dated, .. } in run[..on_time] {
+        title.check_in(Receipt { id, span: sent.span(), dated, received: dated })
+      }
+
+      dated: Day = match slip {
+        :ends_late => new_year + slipped
+        :ends_postponed => new_year + 10 * slipped
+        :ends_combined => max(run[on_time].dated, new_year - slipped)
+        :opens_early => new_year - slipped
+      }
+
+      if slip is :ends_postponed { title.set_note(span.start(), :postponed(dated)) }
+      title.check_in(Receipt { id: at, span, dated, received: dated })
+      card = Card(title, sittings, Pace { usual: 2, patience, delays: [] }, max(dated, new_year))
+      expect (frequency, slip, card.next()?.issue) == (frequency, slip, some(run[at + 1].issue))
+    }
+  }
+}
