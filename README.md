@@ -25,6 +25,7 @@ The brief leaves these open, so they're this page's choices.
 - **The next issue** is dated one turn of the schedule after the latest that has arrived, past any recess. A combined issue takes a turn for each number. An irregular title has a next number but no date.
 - **A title that comes out by the month keeps its day** through a short month, so 28 January leads to 28 February and then 28 March. If all that's known is a month's last day, it's taken as the month's end until a copy shows otherwise.
 - **A postponement** puts back the issues after it too, unless one of those has come out first. It doesn't move an issue into another year's volume.
+- **A yearly volume keeps its year** if it opens in the December before, or if an issue runs into January, or into the first turn of a slower schedule. A copy that's later still, and wasn't postponed, shows that the volume goes on. A journal that runs months behind is better given a set count.
 - **Where a volume has no set count,** its lost last issues are guessed from the turns of the schedule that nothing filled. A new volume that's up to half a turn late has only slipped. A longer pause looks like a loss, and is claimed until the clerk marks those numbers as never published.
 - **The usual delay** is the median of a publisher's last 20 ordinary arrivals. Duplicates, combined issues, back issues, irregular titles and copies that came after a later issue don't count.
 - **An issue is slow** once the usual delay has passed. **It's overdue** after as long as nine in ten have taken, plus half the usual delay or 3 days, whichever is more. Until five arrivals are known, that's at least 21 days.

@@ -16,14 +16,15 @@ pub data Slot {
   dated: Day?,
   // The day that the title has kept to so far, which a short month's date can hide.
   day_of_month: DayOfMonth = days.month_end,
-  // The year that it belongs to, even if it has been postponed into the next.
+  // The year that its volume is for, even if it has come out in another.
   year: Int? = none,
 }
 
 // The next slot is `dated` later than it was `scheduled` if it has been postponed.
 fn Slot.followed_by(self, issue: Issue, scheduled: Day?, dated: Day?) -> Slot {
   day_of_month = if dated is some(day) { days.day_kept(day, @day_of_month) } else { @day_of_month }
-  Slot { issue, dated, day_of_month, year: scheduled.map(days.year) }
+  year = if issue.volume == @issue.volume { @year } else { scheduled.map(days.year) }
+  Slot { issue, dated, day_of_month, year }
 }
 
 // The slots run to the first that's dated after `until`, or else to where the dates give out.
@@ -54,6 +55,7 @@ fn so_far(title: Title, sittings: Sittings) -> List<Slot> {
     issue: first,
     dated: none,
     day_of_month: days.day_kept(first_dated, days.month_end),
+    year: days.year(first_dated),
   }
 
   var run = List<Slot>()
@@ -70,10 +72,13 @@ fn so_far(title: Title, sittings: Sittings) -> List<Slot> {
     before = run.last() else start
     slot = if filled.get(issue) is some(receipt) {
       dated = cover_date(title.pattern, sittings, receipt, issue, before)
-      before.followed_by(issue, dated, dated)
+      year = volume_year(title, before, receipt.span.start(), receipt.dated)
+      Slot { ..before.followed_by(issue, dated, dated), year }
     } else {
       scheduled = title.pattern.frequency.on_or_after(first_dated, sittings)
-      before.followed_by(issue, scheduled, planned_date(title, sittings, issue, first_dated))
+      dated = planned_date(title, sittings, issue, first_dated)
+      year = volume_year(title, before, issue, scheduled else first_dated)
+      Slot { ..before.followed_by(issue, scheduled, dated), year }
     }
 
     prove if at > 0 { run_spec.implies_all_between(title, before.issue, issue) } by {
@@ -85,6 +90,20 @@ fn so_far(title: Title, sittings: Sittings) -> List<Slot> {
   }
 
   run
+}
+
+// An issue counts in the year of its date, unless it has only slipped across the new year from the
+// one that its volume's number gives. Any further off, the date is the better guide.
+fn volume_year(title: Title, before: Slot, issue: Issue, dated: Day) -> Int {
+  (date, frequency) = (days.date(dated), title.pattern.frequency)
+  by_number = (before.year else return date.year) + issue.volume - before.issue.volume
+  months_apart = if frequency.step is some(:months(count)) { count } else { 1 }
+  can_be_late = date.month <= months_apart or title.postponed_to(issue) is not none
+  if by_number < date.year and issue.number > 1 and can_be_late { return date.year - 1 }
+
+  // An annual is next due in December again, and that will be a new volume.
+  can_be_early = date.month == 12 and frequency is not :yearly
+  if by_number > date.year and can_be_early { date.year + 1 } else { date.year }
 }
 
 // Each further number of a combined issue takes up one more turn of the schedule. If the calendar

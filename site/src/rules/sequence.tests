@@ -195,3 +195,10 @@ test "a yearly volume that opens in December isn't over at the new year" {
   receive(edit title, span(2, 1, 1), "2026-12-30", "2027-01-02")
   expect unfilled(title, "2027-01-02") == ["v.2 no.2 2027-01-30"]
 }
+
+test "a yearly volume that's still coming in February is taken to go on" {
+  var title = subscribed(:monthly, :yearly, "2026-12-01")
+  receive(edit title, span(1, 1, 2), "2026-12-01", "2027-01-09")
+  receive(edit title, span(1, 3, 3), "2027-02-01", "2027-02-09")
+  expect unfilled(title, "2027-02-09") == ["v.1 no.4 2027-03-01"]
+}
