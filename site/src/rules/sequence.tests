@@ -202,3 +202,17 @@ test "a yearly volume that's still coming in February is taken to go on" {
   receive(edit title, span(1, 3, 3), "2027-02-01", "2027-02-09")
   expect unfilled(title, "2027-02-09") == ["v.1 no.4 2027-03-01"]
 }
+
+test "a skipped first issue isn't dated after the issue that overtook it" {
+  var title = subscribed(:sitting_days, :open, "2026-12-01")
+  receive(edit title, span(1, 2, 2), "2026-12-02", "2026-12-05")
+  expect unfilled(title, "2027-01-08", ["2027-02-02"]) == ["v.1 no.1", "v.1 no.3 2027-02-02"]
+}
+
+test "a first issue that's postponed and overtaken doesn't hide the gap after it" {
+  var title = subscribed(:monthly, :yearly, "2026-11-01")
+  title.set_note(issue(1, 1), :postponed(day("2027-03-01")))
+  receive(edit title, span(2, 1, 1), "2027-01-01", "2027-01-05")
+  expect unfilled(title, "2027-01-08")
+    == ["v.1 no.1 2026-11-01", "v.1 no.2 2026-12-01", "v.2 no.2 2027-02-01"]
+}
