@@ -216,3 +216,37 @@ test "a first issue that's postponed and overtaken doesn't hide the gap after it
   expect unfilled(title, "2027-01-08")
     == ["v.1 no.1 2026-11-01", "v.1 no.2 2026-12-01", "v.2 no.2 2027-02-01"]
 }
+
+type DaysOn = Int where 1 <= it <= 200
+type Low = Int where 1 <= it <= 4
+
+test "skipped issues and their dates are the same if the subscription began with one of them" (
+  later: (Low, Low, DaysOn),
+  put_off: DaysOn?,
+  sitting_days: List<DaysOn>,
+) {
+  start = day("2026-09-07")
+  (overtaking, dated) = (issue(later.0, later.1 + 2), Day(start + later.2))
+  sittings = Set.of(sitting_days.map(it => Day(start + it)))
+  for frequency in schedule.Frequency.all {
+    for volumes in [Volumes.counted(4), :yearly, :open] {
+      var title = subscribed(frequency, volumes, "2026-09-07")
+      if put_off is some(days_on) { title.set_note(issue(1, 2), :postponed(start + days_on)) }
+      title.check_in(Receipt { id: 0, span: overtaking.span(), dated, received: dated })
+      var newer = copy title
+      first_dated = frequency.turn_after(start, 7) else start
+      newer.set_pattern(Pattern { ..title.pattern, first: issue(1, 2), first_dated })
+      receive(edit title, span(1, 1, 1), "2026-09-07", "2026-09-07")
+
+      // Without a set count, the older subscription may see no sign of a second issue.
+      expected = dates_before(overtaking, title, sittings)[1..]
+      if expected.first()?.0 == issue(1, 2) {
+        expect dates_before(overtaking, newer, sittings) == expected
+      }
+    }
+  }
+}
+
+fn dates_before(end: Issue, title: Title, sittings: Sittings) -> List<(Issue, Day?)> {
+  slots(title, sittings, 0, 0).filter(it => it.issue.precedes(end)).map(it => (it.issue, it.dated))
+}
