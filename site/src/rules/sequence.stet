@@ -76,7 +76,12 @@ fn so_far(title: Title, sittings: Sittings) -> List<Slot> {
       Slot { ..before.followed_by(issue, dated, dated), year }
     } else {
       scheduled = title.pattern.frequency.on_or_after(first_dated, sittings)
-      dated = planned_date(title, sittings, issue, first_dated)
+      dated = if fixed_points.get(at + 1) is some(next) and filled.get(next) is some(later) {
+        skipped_date(title, sittings, issue, scheduled, later.dated)
+      } else {
+        planned_date(title, sittings, issue, first_dated)
+      }
+
       year = volume_year(title, before, issue, scheduled else first_dated)
       Slot { ..before.followed_by(issue, scheduled, dated), year }
     }
@@ -129,6 +134,19 @@ fn planned_date(title: Title, sittings: Sittings, issue: Issue, scheduled: Day?)
   title.pattern.frequency.on_or_after(max(day, title.postponed_to(issue) else day), sittings)
 }
 
+// An issue is only dated before the one that overtook it. If it was put off until after that, it
+// didn't hold up the rest.
+fn skipped_date(
+  title: Title,
+  sittings: Sittings,
+  issue: Issue,
+  scheduled: Day?,
+  overtaken: Day?,
+) -> Day? {
+  day = try only_before(scheduled, overtaken)
+  only_before(planned_date(title, sittings, issue, day), overtaken) else day
+}
+
 // The issues that lie strictly between two known ones.
 fn between(title: Title, sittings: Sittings, from: Slot, to: Slot) -> List<Slot> {
   spec volumes = title.pattern.volumes
@@ -165,10 +183,8 @@ fn between(title: Title, sittings: Sittings, from: Slot, to: Slot) -> List<Slot>
       slot.issue.volume == to.issue.volume or has_lost_end(pattern, sittings, slot, scheduled, to)
     issue = slot.issue.next(stays) else return found
     if not issue.precedes(to.issue) { return found }
-
-    // An issue that's put off until after a later one didn't hold up the rest.
-    put_off = only_before(planned_date(title, sittings, issue, scheduled), to.dated)
-    slot = slot.followed_by(issue, scheduled, put_off else scheduled)
+    dated = skipped_date(title, sittings, issue, scheduled, to.dated)
+    slot = slot.followed_by(issue, scheduled, dated)
     found.push(slot)
   }
 }
