@@ -1,6 +1,6 @@
 import ./helpers { day, issue, receive, span, subscribed }
 import ./pace
-import ./title { Title }
+import ./title { Pattern, Title }
 
 fn statements(title: Title) -> (Text, Text) {
   card = Card(title, Set(), pace.learn([]), day("2030-01-01"))
@@ -127,4 +127,19 @@ test "each written comma is where a gap is, whatever was never published" (
   (holds, lacks) = statements(title)
   expect read_back(holds) == came and read_back(lacks) == gaps
   expect after_commas(holds) == resumed
+}
+
+test "a ceased title lacks the last issue that was written off" {
+  var title = quarterly([span(1, 1, 3)])
+  title.set_pattern(Pattern { ..title.pattern, last: issue(1, 4) })
+  title.set_note(issue(1, 4), :written_off)
+  expect statements(title) == ("v.1:no.1-3", "v.1:no.4")
+}
+
+test "a report that was written off is still lacking when the next volume starts" {
+  var title = subscribed(:irregular, each(:open, :yearly), "2026-01-01")
+  receive(edit title, span(1, 1, 2), "2026-01-01", "2026-01-05")
+  title.set_note(issue(1, 3), :written_off)
+  receive(edit title, span(2, 1, 1), "2027-01-01", "2027-01-05")
+  expect statements(title) == ("v.1:no.1-2, v.2:no.1", "v.1:no.3")
 }
