@@ -67,6 +67,13 @@ pub fn held(card: Card) -> Statement {
 pub fn lacking(card: Card) -> Statement {
   claim every issue: Issue { result.covers(issue) == is_gap(card, issue) }
 
+  // An issue on the card that has been given up as lost is always listed.
+  claim every entry in card.entries {
+    if card.title.notes.get(entry.issue) == :written_off and not card.title.has(entry.issue) {
+      result.covers(entry.issue)
+    }
+  }
+
   // Nobody is sent looking for an issue that's on the shelf, never existed or is still to come.
   claim every issue: Issue {
     if result.covers(issue) {

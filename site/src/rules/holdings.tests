@@ -1,6 +1,6 @@
 import ./helpers { day, issue, receive, span, subscribed }
 import ./pace
-import ./title { Pattern, Title }
+import ./title { Pattern, Receipt, Title }
 
 fn statements(title: Title) -> (Text, Text) {
   card = Card(title, Set(), pace.learn([]), day("2030-01-01"))
@@ -142,4 +142,38 @@ test "a report that was written off is still lacking when the next volume starts
   title.set_note(issue(1, 3), :written_off)
   receive(edit title, span(2, 1, 1), "2027-01-01", "2027-01-05")
   expect statements(title) == ("v.1:no.1-2, v.2:no.1", "v.1:no.3")
+}
+
+// What becomes of the report that's predicted next.
+type News = arrives | written_off | unpublished | new_session
+
+// Each session takes a year, and they have to stay within the calendar.
+type History = List<News> where it.size <= 100
+
+test "an irregular title lacks just what has been written off, whatever happens afterward" (
+  history: History,
+  is_yearly: Bool,
+) {
+  var title = subscribed(:irregular, if is_yearly { :yearly } else { :open }, "1900-06-01")
+  var today = day("1900-06-01"), volume: Volume = 1, lost = List<Issue>()
+  receive(edit title, span(1, 1, 1), "1900-06-01", "1900-06-01")
+  for id, news in history {
+    var next = Card(title, Set(), pace.learn([]), today).next()?.issue else panic("it goes on")
+    if news is :new_session {
+      (today, volume) = (today + 365, volume + 1)
+      next = issue(volume, 1)
+      expect gaps(Card(title, Set(), pace.learn([]), today)) == lost
+    }
+
+    match news {
+      :written_off => {
+        title.set_note(next, :written_off)
+        lost.push(next)
+      }
+      :unpublished => title.set_note(next, :unpublished)
+      else => title.check_in(Receipt { id, span: next.span(), dated: today, received: today })
+    }
+
+    expect gaps(Card(title, Set(), pace.learn([]), today)) == lost
+  }
 }
