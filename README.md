@@ -32,7 +32,7 @@ The brief leaves these open, so they're this page's choices.
 - **An issue is skipped** once a later one has arrived, and is claimed without waiting for the delay. A claim is drafted again every 21 days.
 - **An issue was never due** if it's outside the subscription, was never published, or is still to come. For a sitting-only title, nothing falls due in a recess. An irregular title is only claimed when it skips a number.
 - **A saved register or a backup whose copies' ids clash** is renumbered as it's read, and loses no copy. One in which two titles share an id can't be read.
-- **A statement** reads like `v.14-16; v.17:no.1-3, v.18`. A comma marks a gap, and a semicolon a break where nothing is missing. A late issue isn't a gap until a later one has come, and one that's written off stays a gap.
+- **A statement** reads like `v.14-16; v.17:no.1-3, v.18`. A comma marks a gap, and a semicolon a break where nothing is missing. A late issue isn't a gap until a later one has come, or it's written off. An irregular title's write-off also shows that its volume got that far. A scheduled title's is dropped if the next volume's dates leave no room for it.
 
 Numbers start again from 1 in each volume. A copy that spans two volumes is checked in once for each. A back run goes in a volume at a time, as in `1-12`.
 
@@ -42,12 +42,12 @@ These are proved, for every title and every history of check-ins. Each line says
 
 **Holdings**
 - **The statement covers exactly the issues received.**
-- **"Lacks" lists exactly the gaps,** and so nothing that has arrived, is marked as never published or has no later arrival. A gap is a number that the numbering implies, or a lost last issue of a volume that has no set count. Finding those last issues from the schedule is only tested.
+- **"Lacks" lists exactly the gaps,** and so nothing that has arrived, is marked as never published or is still awaited. A gap is a number that a later arrival implies, an issue on the card that's written off, or a lost last issue of a volume that has no set count. Finding those last issues is only tested.
 - **A gap is marked between two ranges if there is one, and only then.** All three of these are proved of the ranges. Turning them into text is only tested.
 - **A combined issue fills each number that it carries,** and no other. **A duplicate fills nothing new:** each number stays with the copy that first filled it. Reading the numbers that the clerk types is only tested.
 
 **Claims**
-- **No claim is drafted for an issue that has arrived or was never due.** This is proved all the way from the register to each letter's list of issues. A claimed issue is inside the subscription, isn't written off or unpublished, and isn't past the end of a counted volume unless a higher number is known. If it has a date, that's a day on which the title can come out by the register's own calendar, and isn't in the future. If it has none, the numbering implies it. Unless a later issue has come, its own publisher has had its full time.
+- **No claim is drafted for an issue that has arrived or was never due.** This is proved all the way from the register to each letter's list of issues. A claimed issue is inside the subscription, isn't written off or unpublished, and isn't past the end of a counted volume unless a higher number is known. If it has a date, that's a day on which the title can come out by the register's own calendar, and isn't in the future. If it has none, it's the subscription's first, or a higher number that has come or is written off implies it. Unless a later issue has come, its own publisher has had its full time.
 - **An issue on the card that's due does get its claim,** unless it was postponed or was claimed in the last 21 days, and then it doesn't. The card skips no number, and runs on past the next 35 days unless the dates or the subscription end.
 - **Each publisher with an issue ready to claim gets one letter,** which asks for all of its own such issues and no others. The wording is only tested.
 - **An owed issue is called skipped exactly when a later one has arrived,** and is otherwise slow or overdue exactly as its date and its publisher's figures say.

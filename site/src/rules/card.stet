@@ -138,7 +138,7 @@ pub fn Card.new(title: Title, sittings: Sittings, pace: Pace, today: Day) -> Car
   claim identical(result.title, title) and result.pace == pace and result.today == today
   claim identical(result.sittings, sittings)
 
-  (filled, latest) = (title.filled(), latest_arrived(title))
+  (filled, latest) = (title.filled(), title.latest_arrived())
   entries = sequence.slots(title, sittings, today, today + days_ahead).map(slot => {
     receipt = filled.get(slot.issue)
     is_behind = latest is some(newest) and slot.issue.precedes(newest)
@@ -149,21 +149,6 @@ pub fn Card.new(title: Title, sittings: Sittings, pace: Pace, today: Day) -> Car
   })
 
   Card { title, pace, today, sittings: proof_only(sittings), entries }
-}
-
-fn latest_arrived(title: Title) -> Issue? {
-  claim if result is some(latest) { title.has(latest) }
-  claim every issue: Issue {
-    if title.has(issue) { result is some(latest) and not latest.precedes(issue) }
-  }
-
-  var latest: Issue? = none
-  for receipt in title.receipts {
-    end = receipt.span.end()
-    if not end.precedes(latest else end) { latest = end }
-  }
-
-  latest
 }
 
 // Where an issue that hasn't arrived stands. It's behind if a later one has.

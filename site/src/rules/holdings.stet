@@ -1,6 +1,6 @@
 // The holdings statement, such as "v.1-3; v.4:no.1-2,4". As in the librarians' standard (Z39.71), a
 // comma marks a gap, and a semicolon a break where nothing is missing.
-import ./card { Card }
+import ./card { Card, Entry }
 import ./issues { Issue, Number, Span, Volume }
 import ./run_spec
 import ./title { Volumes }
@@ -27,19 +27,22 @@ fn Block.start(self) -> Issue { Issue { volume: @first_volume, number: @first } 
 
 fn Block.end(self) -> Issue { Issue { volume: @last_volume, number: @last } }
 
-// The issue belongs in the run and a later one has arrived, but the library doesn't have it.
+// The issue belongs in the run, and is written off or overtaken, but the library doesn't have it.
 spec fn is_gap(card: Card, issue: Issue) -> Bool {
   title = card.title
+  if title.has(issue) { return false }
+  if title.notes.get(issue) == :written_off { return card.entries.any(it => it.issue == issue) }
   (issue == title.pattern.first or run_spec.is_enclosed(title, issue) or is_lost_end(card, issue))
     and run_spec.is_overtaken(title, issue)
-    and not title.has(issue)
     and title.notes.get(issue) != :unpublished
 }
 
-// Where volumes have no set count, only the schedule can show that one went on further.
+// Where volumes have no set count, only the schedule or a write-off can show that one went on.
 spec fn is_lost_end(card: Card, issue: Issue) -> Bool {
-  card.title.pattern.volumes is not :counted(_)
-    and card.entries.any(entry => entry.issue == issue and entry.dated is not none)
+  card.title.pattern.volumes is not :counted(_) and any entry in card.entries {
+    entry.issue == issue
+      and (entry.dated is not none or run_spec.is_shown_by_write_off(card.title, issue))
+  }
 }
 
 pub fn held(card: Card) -> Statement {
@@ -80,7 +83,8 @@ pub fn lacking(card: Card) -> Statement {
       not card.title.has(issue)
         and card.title.notes.get(issue) != :unpublished
         and run_spec.is_real_number(card.title, issue)
-        and run_spec.is_overtaken(card.title, issue)
+        and (run_spec.is_overtaken(card.title, issue)
+          or card.title.notes.get(issue) == :written_off)
     }
   }
 
@@ -99,28 +103,23 @@ fn received(card: Card) -> List<Issue> {
   card.entries.filter(entry => entry.standing is :held).map(entry => entry.issue)
 }
 
-// An issue that's late isn't a gap until a later one has arrived.
+// An issue that's late isn't a gap until a later one has arrived, or it's written off.
 pub fn gaps(card: Card) -> List<Issue> {
   claim every issue: Issue { result.has(issue) == is_gap(card, issue) }
 
-  latest = card.entries.find_last_where(entry => entry.standing is :held) else return []
-  prove every entry in card.entries[..latest] {
-    entry.issue.precedes(card.entries[latest].issue)
-      and run_spec.is_overtaken(card.title, entry.issue)
-  }
-
-  prove every entry in card.entries[..latest] {
-    if entry.standing is not :held | :unpublished { is_gap(card, entry.issue) }
-  }
-
-  prove every entry in card.entries[latest..] { not run_spec.is_overtaken(card.title, entry.issue) }
+  latest = card.title.latest_arrived()
+  prove every entry in card.entries { is_lacking(card, entry, latest) == is_gap(card, entry.issue) }
   prove every issue: Issue {
-    if is_gap(card, issue) { card.entries[..latest].any(entry => entry.issue == issue) }
+    if is_gap(card, issue) { card.entries.any(entry => entry.issue == issue) }
   }
 
-  card.entries[..latest]
-    .filter(entry => entry.standing is not :held | :unpublished)
-    .map(entry => entry.issue)
+  card.entries.filter(entry => is_lacking(card, entry, latest)).map(entry => entry.issue)
+}
+
+fn is_lacking(card: Card, entry: Entry, latest: Issue?) -> Bool {
+  if entry.standing is :held | :unpublished { return false }
+  card.title.notes.get(entry.issue) == :written_off
+    or (latest is some(newest) and entry.issue.precedes(newest))
 }
 
 fn blocks_of(listed: [Issue], volumes: Volumes) -> List<Block> {

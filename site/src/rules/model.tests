@@ -189,9 +189,9 @@ fn compare(publisher: Publisher, turns: [Turn], canceled_at: Int?, is_backward: 
       or publisher.rule is :counted
       or it.issue.number == 1
       or behind.any(other => {
-        arrived.has(other.issue)
+        (arrived.has(other.issue) or other.fate is :written_off)
           and other.issue.volume == it.issue.volume
-          and other.dated > it.dated
+          and other.dated >= it.dated
       })
 
     is_shown and not arrived.has(it.issue) and it.fate is not :unpublished
@@ -219,7 +219,8 @@ fn compare(publisher: Publisher, turns: [Turn], canceled_at: Int?, is_backward: 
     == to_claim.map(it => (it.issue, if is_irregular { none } else { some(it.dated) }))
   expect card.next().map(it => (it.issue, it.dated))
     == next.map(it => (it.issue, if is_irregular { none } else { some(it.dated) }))
-  expect holdings.gaps(card) == gaps.map(it => it.issue)
+  given_up = ahead.filter(it => not is_irregular and it.dated <= end and it.fate is :written_off)
+  expect holdings.gaps(card) == (gaps + given_up).map(it => it.issue)
 }
 
 fn compare_every_kind(start: Start, turns: [Turn], canceled_at: Int?, is_backward: Bool) {

@@ -39,9 +39,16 @@ pub spec fn is_known(title: Title, issue: Issue) -> Bool {
   title.has(issue) or issue == title.pattern.first
 }
 
+// The clerk has written off this issue of an irregular title, or a later one in its volume.
+pub spec fn is_shown_by_write_off(title: Title, issue: Issue) -> Bool {
+  title.pattern.frequency is :irregular and any later, note in title.notes {
+    note is :written_off and later.volume == issue.volume and later.number >= issue.number
+  }
+}
+
 // An issue is only taken to be lost if the numbering implies it, or the schedule has a day for it.
 pub spec fn has_grounds(title: Title, slot: Slot) -> Bool {
-  slot.dated is not none or is_known(title, slot.issue) or any later: Issue {
+  slot.dated is not none or is_known(title, slot.issue) or is_shown_by_write_off(title, slot.issue) or any later: Issue {
     is_known(title, later) and is_implied(title.pattern.volumes, slot.issue, later)
   }
 }

@@ -69,6 +69,21 @@ pub fn Title.has(self, issue: Issue) -> Bool {
   @receipts.any(receipt => receipt.span.covers(issue))
 }
 
+pub fn Title.latest_arrived(self) -> Issue? {
+  claim if result is some(latest) { @has(latest) }
+  claim every issue: Issue {
+    if @has(issue) { result is some(latest) and not latest.precedes(issue) }
+  }
+
+  var latest: Issue? = none
+  for receipt in @receipts {
+    end = receipt.span.end()
+    if not end.precedes(latest else end) { latest = end }
+  }
+
+  latest
+}
+
 pub fn Title.copies_of(self, issue: Issue) -> List<Receipt> {
   @receipts.filter(receipt => receipt.span.covers(issue))
 }
