@@ -37,3 +37,16 @@ test "an address is checked, kept, and used for claims" {
   tab.visit("/claims")
   expect tab.is_visible("Claim for 1 missing issue · subs@law.example")
 }
+
+test "a publisher keeps its address when its name is respelled" {
+  tab = open_library("/publishers")
+  tab.type(in_row("Law Press", "Email for claims"), "subs@law.example")
+  tab.click("Review")
+  tab.click("Edit")
+  tab.type("Publisher", "LAW Press")
+  tab.press("tab")
+  tab.click("Save")
+  tab.visit("/claims")
+  expect tab.texts(css("article hgroup"))[1]
+    == "To LAW Press Claim for 1 missing issue · subs@law.example"
+}
