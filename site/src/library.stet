@@ -68,7 +68,7 @@ pub fn mark_sent(letter: Letter) {
 
 pub fn set_sitting(chosen: [Day], sits: Bool) { change(it => it.set_sitting(chosen, sits)) }
 
-pub fn set_email(publisher: Str, address: Str) { change(it => it.emails[publisher] = address) }
+pub fn set_email(publisher: Str, address: Str) { change(it => it.set_email(publisher, address)) }
 
 pub fn set_name(name: Str) {
   if name != @register.library { change(it => it.library = name) }

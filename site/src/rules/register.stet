@@ -234,6 +234,24 @@ spec fn records_only(requests: [Request], sent: Day, now: Register, was: Registe
     }
 }
 
+pub fn Register.email_of(self, publisher: Str) -> Text { @emails.get(publisher) else "" }
+
+pub fn Register.set_email(edit self, publisher: Str, address: Str) {
+  claim identical(self, Register { ..old self, emails: @emails })
+
+  // The address is found however the name is spelled.
+  claim every name: Text {
+    if name_key(name) == name_key(publisher) { @email_of(name) == address }
+  }
+
+  // No other publisher's changes.
+  claim every name: Text {
+    if name_key(name) != name_key(publisher) { @emails.get(name) == (old @emails).get(name) }
+  }
+
+  @emails[publisher] = address
+}
+
 pub fn Register.set_sitting(edit self, chosen: [Day], sits: Bool) {
   claim identical(self, Register { ..old self, sittings: @sittings })
   claim every day: Day {

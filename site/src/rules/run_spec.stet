@@ -48,9 +48,12 @@ pub spec fn is_shown_by_write_off(title: Title, issue: Issue) -> Bool {
 
 // An issue is only taken to be lost if the numbering implies it, or the schedule has a day for it.
 pub spec fn has_grounds(title: Title, slot: Slot) -> Bool {
-  slot.dated is not none or is_known(title, slot.issue) or is_shown_by_write_off(title, slot.issue) or any later: Issue {
-    is_known(title, later) and is_implied(title.pattern.volumes, slot.issue, later)
-  }
+  slot.dated is not none
+    or is_known(title, slot.issue)
+    or is_shown_by_write_off(title, slot.issue)
+    or any later: Issue {
+      is_known(title, later) and is_implied(title.pattern.volumes, slot.issue, later)
+    }
 }
 
 // A later issue has arrived.

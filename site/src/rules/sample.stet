@@ -36,7 +36,7 @@ fn build(today: Day) -> Register {
   }
 
   for story in stories(today) {
-    register.emails[story.publisher] = "serials@{initials(story.publisher)}.example"
+    register.set_email(story.publisher, "serials@{initials(story.publisher)}.example")
     tell(edit register, story, today)
   }
 

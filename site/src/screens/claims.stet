@@ -40,7 +40,7 @@ view Claims() at "/claims" in Frame {
 
 view Draft(letter: Letter, on.open: (Int, Issue)) {
   live text = letter.text(library.register.library, library.today)
-  live address = library.register.emails.get(letter.publisher) else ""
+  live address = library.register.email_of(letter.publisher)
 
   <article class="paper" aria-label="Letter to {letter.publisher}">
     <hgroup>

@@ -31,7 +31,7 @@ test "the skipped and the overdue issues are claimed, and the slow one is only w
 
 test "the email goes to the publisher's address" {
   var register = small_library()
-  register.emails["Law Press"] = "subs@law.example"
+  register.set_email("Law Press", "subs@law.example")
   tab = open_with(register, "/claims")
   link = tab.attribute(in_row("To Law Press", "Email"), "href") else ""
   expect link.starts_with(

@@ -31,7 +31,7 @@ view Publishers() at "/publishers" in Frame {
 }
 
 view Publisher(name: Str, cards: [Card]) {
-  live address = library.register.emails.get(name) else ""
+  live address = library.register.email_of(name)
 
   learned = cards.first()?.pace else return
 
