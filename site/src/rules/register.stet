@@ -234,7 +234,16 @@ spec fn records_only(requests: [Request], sent: Day, now: Register, was: Registe
     }
 }
 
-pub fn Register.email_of(self, publisher: Str) -> Text { @emails.get(publisher) else "" }
+// The address may have been saved under an earlier spelling of the name.
+pub fn Register.email_of(self, publisher: Str) -> Text {
+  if @emails.get(publisher) is some(address) { return address }
+  key = name_key(publisher)
+  for name, address in @emails {
+    if name_key(name) == key { return address }
+  }
+
+  ""
+}
 
 pub fn Register.set_email(edit self, publisher: Str, address: Str) {
   claim identical(self, Register { ..old self, emails: @emails })
@@ -249,6 +258,7 @@ pub fn Register.set_email(edit self, publisher: Str, address: Str) {
     if name_key(name) != name_key(publisher) { @emails.get(name) == (old @emails).get(name) }
   }
 
+  @emails.retain((name, _) => name_key(name) != name_key(publisher))
   @emails[publisher] = address
 }
 
