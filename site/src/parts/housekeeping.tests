@@ -66,3 +66,14 @@ test "a damaged register is reported, and its text is kept" {
   tab.click("Stamp it in")
   expect tab.stored(:local, "register.unread") == "damaged"
 }
+
+test "closing Settings doesn't put back a name that another tab has changed" {
+  idle = open_library("/claims")
+  idle.click("Settings")
+  other = open_tab("/")
+  other.click("Settings")
+  other.type("Library's name, for signing claims", "Senate Library")
+  other.click("Done")
+  idle.click("Done")
+  expect idle.texts(css("pre"))[0].ends_with("Serials desk, Senate Library")
+}

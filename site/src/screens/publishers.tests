@@ -50,3 +50,11 @@ test "a publisher keeps its address when its name is respelled" {
   expect tab.texts(css("article hgroup"))[1]
     == "To LAW Press Claim for 1 missing issue · subs@law.example"
 }
+
+test "an address is kept if the clerk types it and goes straight back" {
+  tab = open_library("/claims")
+  tab.click("Publishers")
+  tab.type(in_row("Law Press", "Email for claims"), "subs@law.example")
+  tab.back()
+  expect tab.is_visible("Claim for 1 missing issue · subs@law.example")
+}
