@@ -17,6 +17,12 @@ pub var today = date_now()
 
 var history = undo.History<Register>.new(max_steps: 30)
 
+// The fields that save each key as it's typed.
+type Field = library_name | email(Text)
+
+// The field whose typing is the history's latest step.
+var typed_in: Field? = none
+
 // Undo would erase another tab's work, so that ends the history.
 live store = storage.slot("register", sample.library(@today), on.outside_change: forget_history())
 
@@ -68,11 +74,11 @@ pub fn mark_sent(letter: Letter) {
 
 pub fn set_sitting(chosen: [Day], sits: Bool) { change(it => it.set_sitting(chosen, sits)) }
 
-pub fn set_email(publisher: Str, address: Str) { change(it => it.set_email(publisher, address)) }
-
-pub fn set_name(name: Str) {
-  if name != @register.library { change(it => it.library = name) }
+pub fn set_email(publisher: Str, address: Str) {
+  change(it => it.set_email(publisher, address), field: :email(publisher))
 }
+
+pub fn set_name(name: Str) { change(it => it.library = name, field: :library_name) }
 
 pub fn adopt_sample() { change(it => it.is_sample = false) }
 
@@ -81,12 +87,15 @@ pub fn replace_register(replacement: Register) {
   offer_undo("The register was replaced.")
 }
 
-// Saves a change as one step that can be undone.
-fn change<R: Owned, E>(make_change: pure fn(edit Register) -> R fails E) -> R fails E {
+// Saves a change as one step that can be undone. A run of typing in one `field` is a single step.
+fn change<R: Owned, E>(make_change: pure fn(edit Register) -> R fails E, field: Field? = none) -> R
+    fails E {
   offer_undo.stop()
   before = copy @register
   answer = @store.change(it => make_change(edit it))
-  if @register != before { @history.record(before) }
+  if @register == before { return answer }
+  if field is none or field != @typed_in { @history.record(before) }
+  @typed_in = field
   answer
 }
 
@@ -105,6 +114,7 @@ pub fn undo() {
 fn step_back() {
   var restored = copy @register
   if not @history.undo(edit restored) { return }
+  @typed_in = none
   @store.set(restored)
   toasts.show("The last change was undone.")
 }
@@ -112,6 +122,7 @@ fn step_back() {
 fn forget_history() {
   offer_undo.stop()
   @history.clear()
+  @typed_in = none
 }
 
 fn date_now() -> Day {

@@ -44,19 +44,12 @@ pub view Settings() {
 }
 
 view SettingsDialog() {
-  var name = library.register.library
-
-  fn close() {
-    library.set_name(@name.trim())
-    @is_open = false
-  }
-
-  <dialog.Dialog aria-label="Settings" on.close={close()}>
+  <dialog.Dialog aria-label="Settings" on.close={@is_open = false}>
     <div class="stack">
       <h2>"Settings"</h2>
       <label>
         "Library's name, for signing claims"
-        <input value={edit @name} on.change={library.set_name(@name.trim())}/>
+        <input value={library.register.library} on.input={library.set_name(value)}/>
       </label>
       <h3>"Backup"</h3>
       <p>
@@ -79,7 +72,9 @@ view SettingsDialog() {
         <button on.click={start_empty()}>"Empty the register"</button>
         <button on.click={load_sample()}>"Load the sample"</button>
       </div>
-      <footer class="row"><button class="primary end" on.click={close()}>"Done"</button></footer>
+      <footer class="row">
+        <button class="primary end" on.click={@is_open = false}>"Done"</button>
+      </footer>
     </div>
   </dialog.Dialog>
 }

@@ -77,3 +77,19 @@ test "closing Settings doesn't put back a name that another tab has changed" {
   idle.click("Done")
   expect idle.texts(css("pre"))[0].ends_with("Serials desk, Senate Library")
 }
+
+test "a name that's typed a key at a time is one step to undo, each time" {
+  tab = open_library("/claims")
+  for _ in 0..2 {
+    tab.click("Settings")
+    for typed in ["Old", "Old ", "Old H", "Old Hall "] {
+      tab.type("Library's name, for signing claims", typed)
+      expect tab.value("Library's name, for signing claims") == typed
+    }
+
+    tab.click("Done")
+    expect tab.texts(css("pre"))[0].ends_with("Serials desk, Old Hall")
+    tab.click("Undo")
+    expect tab.texts(css("pre"))[0].ends_with("Assembly Library") and tab.is_disabled("Undo")
+  }
+}

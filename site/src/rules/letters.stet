@@ -122,7 +122,7 @@ pub fn Letter.text(self, library: Str, today: Day) -> Text {
   )
 
   text.add("\nWith thanks,\nSerials desk")
-  if not library.is_blank() { text.add(", {library}") }
+  if not library.is_blank() { text.add(", {library.trim()}") }
   text
 }
 

@@ -31,6 +31,8 @@ view Publishers() at "/publishers" in Frame {
 }
 
 view Publisher(name: Str, cards: [Card]) {
+  var is_typing = false
+
   live address = library.register.email_of(name)
 
   learned = cards.first()?.pace else return
@@ -49,8 +51,17 @@ view Publisher(name: Str, cards: [Card]) {
     <p class="verdict">{verdict(learned)}</p>
     <label>
       "Email for claims"
-      <input inputmode="email" value={@address} on.change={library.set_email(name, value.trim())}/>
-      if not @address.is_empty() and email.Email.read(@address) is none {
+      <input
+        inputmode="email"
+        value={@address}
+        on.input={
+          @is_typing = true
+          library.set_email(name, value.trim())
+        }
+        on.change={@is_typing = false}
+        on.blur={@is_typing = false}
+      />
+      if not @is_typing and not @address.is_empty() and email.Email.read(@address) is none {
         <small class="danger" role="alert">"That doesn't look like an email address."</small>
       }
     </label>
