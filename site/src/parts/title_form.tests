@@ -1,4 +1,4 @@
-import test_tabs { BrowserTab, css }
+import test_tabs { BrowserTab, css, open_tab }
 import ../fixture { open_library, open_with }
 import ../rules/register { Register }
 
@@ -71,4 +71,18 @@ test "a title is removed only after asking, and Undo brings it back" {
   expect tab.texts(css(".name a")) == ["Review", "Debates", "Reports"]
   tab.click(css(".toast button", text: "Undo"))
   expect tab.is_visible("1 skipped")
+}
+
+test "renaming a title doesn't undo a cancellation from another tab" {
+  tab = open_library("/titles/2")
+  tab.click("Edit")
+  other = open_tab("/titles/2")
+  other.click("Edit")
+  other.type("Last volume", "3")
+  other.type("Last number", "1")
+  other.click("Save")
+  tab.type("Name", "Law Review")
+  tab.click("Save")
+  expect tab.texts(css("hgroup"))
+    == ["Law Review Law Press · Quarterly, 4 numbers to a volume · Taken from v.3 no.1 to v.3 no.1"]
 }
