@@ -86,3 +86,45 @@ test "renaming a title doesn't undo a cancellation from another tab" {
   expect tab.texts(css("hgroup"))
     == ["Law Review Law Press · Quarterly, 4 numbers to a volume · Taken from v.3 no.1 to v.3 no.1"]
 }
+
+const edits: List<List<(Text, Text)>> = [
+  [("Name", "Papers")],
+  [("Publisher", "Clerk")],
+  [("Comes out", "Yearly")],
+  [("Starts a new volume", "Each calendar year")],
+  [("Starts a new volume", "After a set count"), ("Count", "7")],
+  [("First number", "2")],
+  [("Dated", "2027-06-01")],
+  [("Last volume", "8"), ("Last number", "1")],
+]
+
+fn finish_edit(tab: BrowserTab, entries: [(Text, Text)]) {
+  for (field, text) in entries {
+    tab.type(field, text)
+    tab.press("tab")
+  }
+
+  tab.click("Save")
+}
+
+test "two forms that are open at once save what they would have saved in turn" {
+  set_time_limit(120s)
+  at = each(0..edits.size)
+  (theirs, mine) = (edits[at], edits[(at + 2) % edits.size])
+  tab = open_library("/titles/3")
+  for entries in [theirs, mine] {
+    tab.click("Edit")
+    finish_edit(tab, entries)
+  }
+
+  in_turn = tab.stored(:local, "register")
+  tab.close()
+
+  (first, second) = (open_library("/titles/3"), open_tab("/titles/3"))
+  expect first.stored(:local, "register") != in_turn
+  first.click("Edit")
+  second.click("Edit")
+  finish_edit(second, theirs)
+  finish_edit(first, mine)
+  expect first.stored(:local, "register") == in_turn
+}
