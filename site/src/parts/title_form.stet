@@ -23,13 +23,15 @@ pub view AddTitleButton(...button) {
 
 pub view TitleDialog(edited: Title?, on.close) {
   var form = edited.map(Form.of) else Form { first_dated: days.date(library.today) }
+  var opened = copy @form
   var problem: Problem? = none
 
   live publishers =
     library.register.publishers().filter(it => text_search.contains(it, @form.publisher))
 
   fn save() {
-    subscription = @form.read(library.register, edited) catch refusal {
+    latest = if edited is some(title) { @form.merged(@opened, Form.of(title)) } else { @form }
+    subscription = latest.read(library.register, edited) catch refusal {
       @problem = refusal
       return
     }

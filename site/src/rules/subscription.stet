@@ -63,6 +63,23 @@ fn typed(issue: Issue) -> TypedIssue {
   TypedIssue { volume: "{issue.volume}", number: "{issue.number}" }
 }
 
+// Another tab may have changed the title since this form was `opened`. So the fields that the clerk
+// has left alone are taken from the `current` one.
+pub fn Form.merged(self, opened: Form, current: Form) -> Form {
+  var form = current
+  if @name != opened.name { form.name = @name }
+  if @publisher != opened.publisher { form.publisher = @publisher }
+  if @frequency != opened.frequency { form.frequency = @frequency }
+  if @volume_rule != opened.volume_rule or @volume_size != opened.volume_size {
+    (form.volume_rule, form.volume_size) = (@volume_rule, @volume_size)
+  }
+
+  if @first != opened.first { form.first = @first }
+  if @first_dated != opened.first_dated { form.first_dated = @first_dated }
+  if @last != opened.last { form.last = @last }
+  form
+}
+
 // Sets the volumes to what's most common for the form's frequency.
 pub fn Form.guess_volumes(edit self) {
   if usual_size(@frequency) is some(size) {
