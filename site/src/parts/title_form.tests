@@ -128,3 +128,17 @@ test "two forms that are open at once save what they would have saved in turn" {
   finish_edit(first, mine)
   expect first.stored(:local, "register") == in_turn
 }
+
+test "a new schedule that would make up missing issues is asked about first" {
+  tab = open_library("/titles/2")
+  tab.click("Edit")
+  tab.type("Comes out", "Monthly")
+  tab.click("Save")
+  expect tab.is_visible("Has it always come out like this?")
+  expect tab.has_text(css("body"), "That leaves 2 more issues missing.")
+  tab.press("escape")
+  expect tab.value("Comes out") == "monthly" and tab.texts(css("nav .badge")) == ["2"]
+  tab.click("Save")
+  tab.click("Yes, change it")
+  expect tab.texts(css("nav .badge")) == ["4"] and not tab.is_visible("Save")
+}
