@@ -142,3 +142,20 @@ test "a new schedule that would make up missing issues is asked about first" {
   tab.click("Yes, change it")
   expect tab.texts(css("nav .badge")) == ["4"] and not tab.is_visible("Save")
 }
+
+test "no edit adds a claim or changes the gaps without asking" {
+  set_time_limit(120s)
+  tab = open_library("/titles/1")
+  statement = tab.texts(css("dd.typed"))
+  tab.click("Edit")
+  entries: List<(Text, Text)> = each(
+    [("Comes out", "Every weekday")],
+    [("Comes out", "Monthly")],
+    [("Starts a new volume", "After a set count"), ("Count", "52")],
+    [("First volume", "8")],
+    [("First number", "12")],
+    [("First volume", "10"), ("Dated", "2027-02-01")],
+  )
+  finish_edit(tab, entries)
+  expect tab.texts(css("dd.typed")) == statement and tab.texts(css("nav .badge")) == ["2"]
+}
