@@ -9,7 +9,7 @@ import ../rules/days
 import ../rules/schedule { Frequency }
 import ../rules/sequence
 import ../rules/subscription { Form, Problem, TypedIssue, VolumeRule }
-import ../rules/title { Title }
+import ../rules/title { Pattern, Title }
 import ../wording
 
 pub view AddTitleButton(...button) {
@@ -29,7 +29,9 @@ pub view TitleDialog(edited: Title?, on.close) {
   live publishers =
     library.register.publishers().filter(it => text_search.contains(it, @form.publisher))
 
-  fn save() {
+  action save() {
+    skip if running
+
     latest = if edited is some(title) { @form.merged(@opened, Form.of(title)) } else { @form }
     subscription = latest.read(library.register, edited) catch refusal {
       @problem = refusal
@@ -37,12 +39,13 @@ pub view TitleDialog(edited: Title?, on.close) {
     }
 
     if edited is some(title) {
+      if not await is_meant(title.id, subscription.pattern) { return }
       library.edit_title(title.id, subscription)
     } else {
       router.push("/titles/{library.add_title(subscription)}")
     }
 
-    on.close()
+    await on.close()
   }
 
   heading = if edited is none { "Add a title" } else { "Edit this title" }
@@ -107,6 +110,25 @@ pub view TitleDialog(edited: Title?, on.close) {
       </footer>
     </form>
   </dialog.AlertDialog>
+}
+
+fn is_meant(id: Int, pattern: Pattern) -> Bool {
+  card = library.card(id) else panic("a title's form goes when the title does")
+  upshot = subscription.upshot(card, library.register.sittings, pattern)
+  var detail = ""
+  if upshot.missing > 0 {
+    detail.add("That leaves {upshot.missing.with_noun("more issue", "more issues")} missing. ")
+  }
+
+  if upshot.hidden > 0 {
+    detail.add("That takes {upshot.hidden.with_noun("issue", "issues")} off the list of gaps. ")
+  }
+
+  if detail.is_empty() { return true }
+  detail.add(
+    "If its publisher has changed the schedule, give this title its last issue instead, and add the new series as another."
+  )
+  await dialog.confirm("Has it always come out like this?", detail, accept: "Yes, change it")
 }
 
 view IssueFields(which: Str, edit typed: TypedIssue) {

@@ -1,10 +1,12 @@
-// Reads the form that describes a title.
+// Reads the form that describes a title, and says what an edit would do before it's saved.
 import time
 import unicode
+import ./card { Card }
 import ./days { Day }
+import ./holdings
 import ./issues { Issue, Number, Volume }
 import ./register { Register }
-import ./schedule { Frequency }
+import ./schedule { Frequency, Sittings }
 import ./title { Pattern, Title, VolumeSize, Volumes }
 
 pub table VolumeRule | label: Str {
@@ -123,6 +125,27 @@ pub fn Form.pattern(self) -> Pattern {
   if last is none and not (@last.volume + @last.number).is_blank() { fail Problem.last }
   if last is some(issue) and issue.precedes(first) { fail Problem.last_too_early }
   Pattern { frequency: @frequency, volumes, first, first_dated, last }
+}
+
+// How many issues would newly be claimed or lacking, and how many gaps would no longer show.
+pub data Upshot { missing: Size, hidden: Size }
+
+// A pattern describes the whole run, so a new one rewrites the past too.
+pub fn upshot(card: Card, sittings: Sittings, pattern: Pattern) -> Upshot {
+  var title = card.title
+  title.set_pattern(pattern) catch _ { panic("the form has checked the first volume") }
+  after = Card(title, sittings, card.pace, card.today)
+
+  (old_gaps, new_gaps) = (holdings.gaps(card), holdings.gaps(after))
+  missing = without(new_gaps, old_gaps) + without(claimed(after), claimed(card))
+  Upshot { missing: Set.of(missing).size, hidden: without(old_gaps, new_gaps).size }
+}
+
+fn claimed(card: Card) -> List<Issue> { card.to_claim().map(entry => entry.issue) }
+
+fn without(listed: [Issue], others: [Issue]) -> List<Issue> {
+  left_out = Set.of(others)
+  listed.filter(issue => not left_out.has(issue))
 }
 
 fn TypedIssue.issue(self) -> Issue? {
