@@ -128,3 +128,9 @@ test "two tabs both keep their check-ins, and neither can undo the other's" {
   second.click("Stamp it in")
   expect totals(first) == ["1", "0", "1", "2"] and first.is_disabled("Undo")
 }
+
+test "a cover's number and year aren't stamped as one combined issue without a question" {
+  tab = start_slip("Gazette", "8/2027")
+  tab.press("enter")
+  expect tab.is_visible("Does it really hold 2,020 issues?") and totals(tab)[3] == "0"
+}
