@@ -134,3 +134,17 @@ test "a cover's number and year aren't stamped as one combined issue without a q
   tab.press("enter")
   expect tab.is_visible("Does it really hold 2,020 issues?") and totals(tab)[3] == "0"
 }
+
+test "whatever the title, a copy only fills more than three issues after a yes" {
+  set_time_limit(120s)
+  (title, next) = each(("Gazette", 8), ("Review", 2), ("Debates", 1), ("Reports", 1))
+  count = each(3, 4, 27)
+  tab = start_slip(title, "{next}-{next + count - 1}")
+  tab.click("Stamp it in")
+  if count > 3 {
+    expect totals(tab)[3] == "0"
+    tab.click("Yes, check it in")
+  }
+
+  expect totals(tab)[3] == "1"
+}
