@@ -11,6 +11,9 @@ import ../wording
 // A copy that leaves more issues missing than this is more often mistyped than not.
 const most_missing_unasked = 3
 
+// A cover that says "8/2027" gives its year, but reads like a combined issue.
+const most_filled_unasked = 3
+
 pub data Stamped { title_id: Int, receipt_count: Size, plan: Plan }
 
 // The form starts with `issue`, or else with the one that's predicted.
@@ -89,6 +92,11 @@ fn is_meant(plan: Plan) -> Bool {
     (
       "Is it really dated {wording.date(plan.dated)}?",
       "That makes {issue_count(plan.overdue)} overdue.",
+    )
+  } else if plan.fills.size > most_filled_unasked {
+    (
+      "Does it really hold {issue_count(plan.span.issues())}?",
+      "That fills {issues.describe(plan.fills)}. If a year follows the number, leave it out.",
     )
   } else {
     return true
