@@ -66,3 +66,13 @@ test "a long run shows its latest volumes first" {
   tab.click("Show earlier volumes")
   expect tab.count(css("h3")) == 3 and not tab.is_visible("Show earlier volumes")
 }
+
+test "a box's Check it in gives the slip its number, the second time too" {
+  tab = open_library("/titles/1")
+  tab.click("v.9 no.5, Skipped")
+  tab.click("Check it in")
+  tab.type("Number", "9")
+  tab.click("v.9 no.5, Skipped")
+  tab.click("Check it in")
+  expect tab.value("Number") == "5"
+}
