@@ -76,3 +76,16 @@ test "a box's Check it in gives the slip its number, the second time too" {
   tab.click("Check it in")
   expect tab.value("Number") == "5"
 }
+
+test "a box starts a fresh slip, whatever was on the one before" {
+  tab = open_library("/titles/1")
+  (box, number, dated) =
+    each(("v.9 no.5, Skipped", "5", "2027-02-05"), ("v.9 no.8, Slow", "8", "2027-02-26"))
+  tab.click(each("v.9 no.5, Skipped", "v.9 no.8, Slow"))
+  tab.click("Check it in")
+  fields = ["Volume", "Number", "Issue date", "Arrived"]
+  for i, text in ["7", "1/2", "2025-01-03", "2025-01-06"] { tab.type(fields[i], text) }
+  tab.click(box)
+  tab.click("Check it in")
+  expect fields.map(field => tab.value(field)) == ["9", number, dated, "2027-03-01"]
+}
