@@ -30,9 +30,11 @@ view Details(card: Card) {
   var offered: Issue? = none
   var opened: Issue? = none
   var stamped: Stamped? = none
+  var slips_started = 0
 
   fn start_slip(issue: Issue?) {
     (@offered, @opened, @stamped) = (issue, none, none)
+    @slips_started += 1
     Window.focus("slip-number")
   }
 
@@ -66,7 +68,7 @@ view Details(card: Card) {
           </p>
         }
         <SlipForm
-          key={(@offered, title.pattern, card.next()?.issue, card.today)}
+          key={(@slips_started, title.pattern, card.next()?.issue, card.today)}
           card={card}
           issue={@offered}
           on.done={@stamped = value}
