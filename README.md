@@ -44,7 +44,7 @@ These are proved, for every title and every history of check-ins. Each line says
 **Holdings**
 - **The statement covers exactly the issues received.**
 - **"Lacks" lists exactly the gaps,** and so nothing that has arrived, is marked as never published or is still awaited. A gap is a number that a later arrival implies, an issue on the card that's written off, or a lost last issue of a volume that has no set count. Finding those last issues is only tested.
-- **A gap is marked between two ranges if there is one, and only then.** All three of these are proved of the ranges. Turning them into text is only tested.
+- **The ranges are in order, and a gap is marked between two of them if there is one, and only then.** All three of these are proved of the ranges. Turning them into text is only tested.
 - **A combined issue fills each number that it carries,** and no other. **A duplicate fills nothing new:** each number stays with the copy that first filled it. Reading the numbers that the clerk types is only tested.
 
 **Claims**
@@ -53,10 +53,12 @@ These are proved, for every title and every history of check-ins. Each line says
 - **Each publisher with an issue ready to claim gets one letter,** which asks for all of its own such issues and no others. The wording is only tested.
 - **An owed issue is called skipped exactly when a later one has arrived,** and is otherwise slow or overdue exactly as its date and its publisher's figures say.
 - **A publisher's figures come from its own ordinary arrivals alone.** The usual delay is their median, at least nine in ten of them came before they'd be overdue, and the wait is no longer than "How it decides" says. That they're the latest 20 is only tested.
+- **The next issue is the first on the card that's owed and hasn't been overtaken.** As the run is laid out, a predicted date is later than the latest arrival's, and a skipped issue's lies between those of its neighbors. The dates of a subscription's first issue and of a combined issue's later numbers are only tested.
 - **One step of months lands on the day that it's given,** and a weekend or a recess passes over no day on which the title could come out. That these steps add up to the right date for each issue is only tested, and so is where an uncounted volume ends.
 
 **Changes**
 - **A change does just what it says.** Editing a title keeps its copies, notes and claims. A check-in adds one copy, a note changes one issue's note, and marking a letter as sent records just its own issues. None of those touches another title or the calendar. No method of the register loses a copy, apart from the two that remove a copy or a title.
+- **An address that's set for a publisher is found under any spelling of its name,** and no other publisher's is changed.
 - **No two copies share an id,** even in a register that was edited by hand, so removing one never takes another. Mending a saved register changes nothing but ids, and leaves a sound one as it is.
 - **A title is only removed after a yes,** and the same goes for the function that replaces the whole register. Undo doesn't ask. This rests on Stet's experimental model of a page.
 

@@ -5,7 +5,7 @@ import ./pace { Pace }
 import ./run_spec { is_overtaken }
 import ./schedule { Sittings, can_fall_on }
 import ./sequence { Slot }
-import ./title { Receipt, Title }
+import ./title { Receipt, Title, first_carrying }
 
 // How long a publisher is given to answer a claim before it's sent again.
 pub const days_to_answer = 21
@@ -58,6 +58,11 @@ pub type Card {
   claim @entries.last() is some(end)
     and run_spec.can_end_run(@title, end.issue, end.dated, @today + days_ahead)
   claim every entry in @entries { is_rightly_marked(@title, entry) }
+  // An issue shows the copy that first filled it, and the claims that were really sent for it.
+  claim every entry in @entries {
+    entry.receipt == first_carrying(@title.receipts, entry.issue)
+      and entry.claims == (@title.claims.get(entry.issue) else [])
+  }
   // No claim is drafted for an issue that has arrived or was never due.
   claim every entry in @entries {
     if entry.is_to_claim(@today) { is_due(@title, @sittings, @pace, @today, entry) }
@@ -182,6 +187,16 @@ pub fn Card.entry(self, issue: Issue) -> Entry? { @entries.first_where(it => it.
 
 // The issue that's predicted next, which is the first that's awaited after the latest arrival.
 pub fn Card.next(self) -> Entry? {
+  claim if result is some(next) {
+    @entries.has(next) and is_owed(@title, next.issue) and not is_overtaken(@title, next.issue)
+  }
+
+  claim every entry in @entries {
+    if is_owed(@title, entry.issue) and not is_overtaken(@title, entry.issue) {
+      result is some(next) and not entry.issue.precedes(next.issue)
+    }
+  }
+
   @entries.first_where(entry => entry.standing is :awaited | :slow | :overdue)
 }
 

@@ -49,6 +49,11 @@ pub fn held(card: Card) -> Statement {
   // The statement covers exactly the issues received.
   claim every issue: Issue { result.covers(issue) == card.title.has(issue) }
 
+  // Its parts are in order, or a gap could hide by lying between none of them.
+  claim every i in 1..result.parts.size {
+    result.parts[i - 1].block.end().precedes(result.parts[i].block.start())
+  }
+
   // Two of its parts have a gap marked between them if there is one, and only then.
   claim every i in 1..result.parts.size {
     result.parts[i].follows_gap == any issue: Issue {
@@ -99,6 +104,7 @@ fn is_between(before: Block, issue: Issue, after: Block) -> Bool {
 
 fn received(card: Card) -> List<Issue> {
   claim every issue: Issue { result.has(issue) == card.title.has(issue) }
+  claim issues.is_ascending(result)
 
   card.entries.filter(entry => entry.standing is :held).map(entry => entry.issue)
 }
@@ -127,12 +133,18 @@ fn blocks_of(listed: [Issue], volumes: Volumes) -> List<Block> {
     result.any(block => block.covers(issue)) == listed.has(issue)
   }
 
+  claim if issues.is_ascending(listed) {
+    every i in 1..result.size { result[i - 1].end().precedes(result[i].start()) }
+  }
+
   var blocks = List<Block>()
   spans = issues.runs(listed)
   for i, span in spans {
     invariant every issue: Issue {
       blocks.any(block => block.covers(issue)) == spans[..i].any(done => done.covers(issue))
     }
+
+    invariant if i > 0 { blocks.last()?.end() == spans[i - 1].end() } else { blocks.is_empty() }
 
     Span { volume, first, last } = span
     block = Block { first_volume: volume, last_volume: volume, first, last }

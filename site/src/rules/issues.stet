@@ -87,9 +87,14 @@ pub fn in_order(issues: Set<Issue>) -> List<Issue> {
 pub fn runs(issues: [Issue]) -> List<Span> {
   claim every issue: Issue { result.any(span => span.covers(issue)) == issues.has(issue) }
   claim every i in 1..result.size { not touches(result[i - 1], result[i].start()) }
+  claim if is_ascending(issues) {
+    every i in 1..result.size { result[i - 1].end().precedes(result[i].start()) }
+  }
 
   var spans = List<Span>()
-  for issue in issues {
+  for at, issue in issues {
+    invariant if at > 0 { spans.last()?.end() == issues[at - 1] } else { spans.is_empty() }
+
     if spans.last() is some(span) and touches(span, issue) {
       spans[spans.size - 1] = Span { ..span, last: issue.number }
     } else {

@@ -23,6 +23,11 @@ pub spec fn is_well_dated(pattern: Pattern, sittings: Sittings, slot: Slot) -> B
   if slot.dated is some(day) { can_fall_on(pattern.frequency, sittings, day) }
 }
 
+// An issue that's dated too soon would be claimed before it was due.
+pub spec fn is_dated_after(slot: Slot, earlier: Slot) -> Bool {
+  if slot.dated is some(day) { earlier.dated is some(before) and before < day }
+}
+
 // A number past the end of a counted volume exists only if a higher one has turned up.
 pub spec fn is_real_number(title: Title, issue: Issue) -> Bool {
   fits_volume(title.pattern.volumes, issue) or any later: Issue {

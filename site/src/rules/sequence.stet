@@ -5,7 +5,7 @@ import ./days { Day, DayOfMonth }
 import ./issues { Issue }
 import ./run_spec {
   can_end_run, is_next, skips_nothing, fits_volume, is_complete, is_enclosed, is_implied,
-  is_in_order, is_known, is_sound, is_well_dated, lists,
+  is_dated_after, is_in_order, is_known, is_sound, is_well_dated, lists,
 }
 import ./schedule { Sittings }
 import ./title { Pattern, Receipt, Title, Volumes }
@@ -165,6 +165,11 @@ fn between(title: Title, sittings: Sittings, from: Slot, to: Slot) -> List<Slot>
     if from.issue.precedes(issue) and is_implied(volumes, issue, to.issue) { lists(result, issue) }
   }
 
+  claim every slot in result { is_dated_after(slot, from) }
+  claim every slot in result {
+    if slot.dated is some(day) { to.dated is some(end) and day < end }
+  }
+
   claim skips_nothing(volumes, [from] + result)
   claim if from.issue.precedes(to.issue) {
     is_next(volumes, (result.last() else from).issue, to.issue)
@@ -251,6 +256,7 @@ fn forecast(title: Title, sittings: Sittings, from: Slot, today: Day, until: Int
       and fits_volume(title.pattern.volumes, slot.issue)
   }
 
+  claim every slot in result { is_dated_after(slot, from) }
   claim skips_nothing(title.pattern.volumes, [from] + result)
   spec end = result.last() else from
   claim can_end_run(title, end.issue, end.dated, until)
