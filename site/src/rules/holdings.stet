@@ -106,7 +106,18 @@ fn received(card: Card) -> List<Issue> {
   claim every issue: Issue { result.has(issue) == card.title.has(issue) }
   claim issues.is_ascending(result)
 
-  card.entries.filter(entry => entry.standing is :held).map(entry => entry.issue)
+  var found = List<Issue>()
+  for at, entry in card.entries {
+    invariant every issue: Issue {
+      found.has(issue) == card.entries[..at].any(it => it.issue == issue and it.standing is :held)
+    }
+
+    invariant every issue in found { card.entries[at..].all(later => issue.precedes(later.issue)) }
+
+    if entry.standing is :held { found.push(entry.issue) }
+  }
+
+  found
 }
 
 // An issue that's late isn't a gap until a later one has arrived, or it's written off.
