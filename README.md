@@ -7,6 +7,17 @@ It's a web page with no server, written in Stet. Stet's pages are experimental, 
     stet run --watch    # serves it at http://127.0.0.1:8080, and needs Node 22.15 or later
     stet release        # writes it to site/dist, for a host that answers every path with index.html
 
+## Questions for the owner
+
+Each of the first three can draft a claim for an issue that never existed.
+
+- **Should a guess be claimed?** Where a volume has no set count, a pause before the next volume looks like lost issues. A daily that stops for Christmas lacks six, and they're claimed until each is marked as never published. The page could ask the clerk first, but then a real loss would wait for an answer.
+- **Do any titles number straight on across volumes,** as in v.1 no.1-4 and then v.2 no.5? The page would claim v.2 no.1-4. They'd need a numbering rule of their own.
+- **Should one title be able to change its schedule?** Today that takes two titles, and so two statements.
+- **Should a backlog teach the delay?** Old issues that are checked in singly, with today left as the day that they arrived, make their publisher look slow, which holds back its claims. Leaving out long delays would hide a publisher that's really slow.
+- **Should Email or Copy mark a letter as sent?** "Mark as sent" records the letter as it stands then, so a day later it may include an issue that wasn't in the email.
+- **Is the browser's storage safe enough?** It holds about 5 MB, and a browser that's killed can lose the last minute's check-ins. A register that can't be read is kept there, but the page can't download it, and "Download a backup" then gives the sample. Storage that outlasts a crash would mean moving every saved register.
+
 ## Using it
 
 The first visit opens a made-up library. "Start your own" empties it.
@@ -43,7 +54,7 @@ These are proved, for every title and every history of check-ins. Each line says
 
 **Holdings**
 - **The statement covers exactly the issues received.**
-- **"Lacks" lists exactly the gaps,** and so nothing that has arrived, is marked as never published or is still awaited. A gap is a number that a later arrival implies, an issue on the card that's written off, or a lost last issue of a volume that has no set count. Finding those last issues is only tested.
+- **"Lacks" lists exactly the gaps,** and so nothing that has arrived, is marked as never published or is still awaited. A gap is a number that a later arrival implies, an issue on the card that's written off, or a lost last issue of a volume that has no set count. Finding those last issues is only tested, and so is keeping a write-off on the card.
 - **The ranges are in order, and a gap is marked between two of them if there is one, and only then.** All three of these are proved of the ranges. Turning them into text is only tested.
 - **A combined issue fills each number that it carries,** and no other. **A duplicate fills nothing new:** each number stays with the copy that first filled it. Reading the numbers that the clerk types is only tested.
 
@@ -64,7 +75,7 @@ These are proved, for every title and every history of check-ins. Each line says
 
 The proofs stop at site/src/rules/. That the page passes the right title, date and register to the rules, all that the screens show, and saving, Undo and backups are tested and not proved. As a saved register is read, its dates, numbers and volumes are checked at run time, and one that fails is reported as unreadable.
 
-The predictions, claims and gaps are also compared with a make-believe publisher, for every frequency and every way of ending a volume. Its issues are lost, doubled, combined, postponed, written off or never published, some are dated at a month's end, and its subscription may be canceled. It has no back issues or extra numbers, and never slips unannounced, so those have only examples. Statements and their commas are read back by a separate parser.
+The predictions, claims and gaps are also compared with a make-believe publisher, for every frequency and every way of ending a volume. Its issues are lost, doubled, combined, postponed, written off or never published, some are dated at a month's end, and its subscription may be canceled. It has no back issues or extra numbers, and only slips unannounced at the new year, so the rest have only examples. Statements and their commas are read back by a separate parser.
 
     stet prove --thorough
     stet test --thorough --scripts
