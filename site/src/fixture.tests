@@ -1,5 +1,6 @@
 // A small library for the page tests, whose figures can be worked out by hand. The tests' clock
-// starts on Monday, March 1, 2027.
+// starts on Monday, March 1, 2027, unless one asks for `clock_on`.
+import clock { FakeClock }
 import json
 import test_tabs { BrowserTab, open_blank_tab }
 import ./rules/helpers { day, issue, span }
@@ -34,6 +35,19 @@ pub fn small_library() -> Register {
 
   register
 }
+
+// A weekly that came out on December 11 and 18, and then on January 8 with a new volume.
+pub fn christmas_pause() -> Register {
+  var register = Register()
+  weekly = Pattern { ..pattern(:weekly, :yearly, 9, "2026-12-11"), first: issue(9, 50) }
+  id = register.add_title("Gazette", "Printer", weekly)
+  register.check_in(id, span(9, 50, 50), day("2026-12-11"), day("2026-12-14"))
+  register.check_in(id, span(9, 51, 51), day("2026-12-18"), day("2026-12-21"))
+  register.check_in(id, span(10, 1, 1), day("2027-01-08"), day("2027-01-11"))
+  register
+}
+
+pub fn clock_on(date: Str) -> FakeClock { FakeClock { ms: (24h * day(date) + 9h).ms() } }
 
 pub fn open_with(register: Register, address: Str) -> BrowserTab {
   tab = open_blank_tab()

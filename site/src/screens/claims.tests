@@ -1,5 +1,5 @@
 import test_tabs { BrowserTab, css, in_row, open_tab, wait }
-import ../fixture { open_library, open_with, small_library }
+import ../fixture { christmas_pause, clock_on, open_library, open_with, small_library }
 import ../rules/helpers { day, issue }
 
 with test_tabs
@@ -79,4 +79,11 @@ test "the bar counts issues and not letters, and the wait runs from the latest c
   expect tab.texts(css(".claimed small")) == ["Claimed Feb 25. Chase again Mar 18."]
   tab.visit("/titles/2")
   expect tab.texts(css(".box span"))[1] == "claimed"
+}
+
+test "a week off at Christmas is a gap, but isn't claimed" with Clock = clock_on("2027-01-11") {
+  tab = open_with(christmas_pause(), "/titles/1")
+  expect tab.texts(css("dd.typed")) == ["v.9:no.50-51, v.10:no.1", "v.9:no.52"]
+  tab.visit("/claims")
+  expect addressees(tab) == []
 }
