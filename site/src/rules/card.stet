@@ -2,7 +2,7 @@
 import ./days { Day }
 import ./issues { Issue }
 import ./pace { Pace }
-import ./run_spec { is_overtaken }
+import ./run_spec { is_guess, is_overtaken }
 import ./schedule { Sittings, can_fall_on }
 import ./sequence { Slot }
 import ./title { Receipt, Title, first_carrying }
@@ -63,14 +63,15 @@ pub type Card {
     entry.receipt == first_carrying(@title.receipts, entry.issue)
       and entry.claims == (@title.claims.get(entry.issue) else [])
   }
-  // No claim is drafted for an issue that has arrived or was never due.
+  // No claim is drafted for an issue that has arrived, was never due or is only a guess.
   claim every entry in @entries {
     if entry.is_to_claim(@today) { is_due(@title, @sittings, @pace, @today, entry) }
   }
-  // One that is due gets its claim, unless its publisher has been given more time, and only then.
+  // Any other that's due gets its claim, unless its publisher has been given more time.
   claim every entry in @entries {
     if is_owed(@title, entry.issue) and has_fallen_due(@title, @sittings, @pace, @today, entry) {
-      entry.is_to_claim(@today) == not has_more_time(@title, @pace, @today, entry.issue)
+      entry.is_to_claim(@today)
+        == not (is_guess(@title, entry.issue) or has_more_time(@title, @pace, @today, entry.issue))
     }
   }
   // An issue that hasn't been overtaken is slow after the usual delay, until patience runs out.
@@ -130,6 +131,7 @@ pub spec fn is_due(title: Title, sittings: Sittings, pace: Pace, today: Day, ent
   not title.has(entry.issue)
     and is_owed(title, entry.issue)
     and run_spec.is_real_number(title, entry.issue)
+    and not is_guess(title, entry.issue)
     and has_fallen_due(title, sittings, pace, today, entry)
 }
 

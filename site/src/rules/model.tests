@@ -165,6 +165,14 @@ fn take_notes(edit title: Title, run: [Printed], today: Day) {
   }
 }
 
+// A pause looks just like the loss of a volume's last issues, unless there's news of one of them.
+fn is_guess(missing: Issue, run: [Printed], arrived: Set<Issue>) -> Bool {
+  rest = run.filter(it => it.issue.volume == missing.volume and it.issue.number >= missing.number)
+  missing.number > 1
+    and run.any(it => it.issue.volume > missing.volume and arrived.has(it.issue))
+    and not rest.any(it => arrived.has(it.issue) or it.fate is :postponed | :written_off)
+}
+
 // The library cancels after the issue at position `canceled_at`, though more may still be sent.
 fn compare(publisher: Publisher, turns: [Turn], canceled_at: Int?, is_backward: Bool) {
   run = publisher.print(turns)
@@ -199,7 +207,11 @@ fn compare(publisher: Publisher, turns: [Turn], canceled_at: Int?, is_backward: 
 
   end = run[min(canceled_at else run.size, run.size - 1)].dated
   overdue = ahead.filter(it => not is_irregular and it.dated + patience <= today)
-  to_claim = (gaps + overdue).filter(
+  guesses = gaps.filter(it => {
+    publisher.rule is not :counted and is_guess(it.issue, behind, arrived)
+  })
+
+  to_claim = (gaps.filter(it => not guesses.has(it)) + overdue).filter(
     it => it.dated <= end and match it.fate {
       :claimed | :written_off | :unpublished => false
       :postponed => it.dated + patience <= today

@@ -66,6 +66,21 @@ pub spec fn is_overtaken(title: Title, issue: Issue) -> Bool {
   any later: Issue { title.has(later) and issue.precedes(later) }
 }
 
+// A later volume has begun, and only the schedule says that this one got as far as this number.
+pub spec fn is_guess(title: Title, issue: Issue) -> Bool {
+  title.pattern.volumes is not :counted(_)
+    and (any later: Issue { title.has(later) and later.volume > issue.volume })
+    and issue.number != 1
+    and issue != title.pattern.first
+    and not any other: Issue {
+      other.volume == issue.volume and other.number >= issue.number and is_attested(title, other)
+    }
+}
+
+pub spec fn is_attested(title: Title, issue: Issue) -> Bool {
+  title.has(issue) or title.notes.get(issue) is some(:postponed(_) | :written_off)
+}
+
 pub spec fn is_sound(title: Title, sittings: Sittings, slot: Slot) -> Bool {
   belongs(title, slot) and (title.has(slot.issue) or is_well_dated(title.pattern, sittings, slot))
 }
