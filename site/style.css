@@ -59,7 +59,7 @@ dialog:not(.confirm) { width: 33rem }
 [data-standing] { --tone: var(--muted-foreground); --wash: var(--secondary) }
 [data-standing="held"] { --tone: var(--stamp); --wash: light-dark(#edeafb, #2d2947) }
 [data-standing="awaited"] { --tone: var(--primary-text); --wash: var(--sitting) }
-[data-standing="slow"] { --tone: var(--warning); --wash: light-dark(#fcecc8, #3d3015) }
+[data-standing="slow"], [data-standing="guessed"] { --tone: var(--warning); --wash: light-dark(#fcecc8, #3d3015) }
 [data-standing="overdue"], [data-standing="skipped"] {
   --tone: var(--destructive);
   --wash: light-dark(#fce4df, #452220);

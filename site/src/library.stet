@@ -57,11 +57,14 @@ pub fn remove_receipt(id: Int, receipt_id: Int) {
 }
 
 pub fn set_note(id: Int, issue: Issue, note: Note?) {
+  was_confirmed = card(id)?.title.notes.get(issue) == :confirmed
   change(it => it.set_note(id, issue, note))
   offer_undo(match note {
+    some(:confirmed) => "{issue.label()} is confirmed as published."
     some(:unpublished) => "{issue.label()} is marked as never published."
     some(:written_off) => "{issue.label()} is written off."
     some(:postponed(_)) => "{issue.label()} is postponed."
+    none if was_confirmed => "{issue.label()} is no longer confirmed."
     none => "{issue.label()} is back on its schedule."
   })
 }

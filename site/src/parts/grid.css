@@ -37,7 +37,7 @@ h3 small { display: block; font: 0.78rem var(--font-sans); color: var(--muted-fo
 .box[data-standing="held"]:nth-child(3n) span { rotate: 3deg }
 .box[data-standing="held"]:nth-child(5n + 2) span { rotate: -1deg }
 
-.box[data-standing="awaited"] { border: 1px dashed var(--tone); color: var(--tone) }
+.box:is([data-standing="awaited"], [data-standing="guessed"]) { border: 1px dashed var(--tone); color: var(--tone) }
 .box:is([data-standing="slow"], [data-standing="overdue"], [data-standing="skipped"]) {
   border-color: var(--tone);
   background: var(--wash);

@@ -31,6 +31,9 @@ pub view IssueDialog(card: Card, issue: Issue, on.close, children: view()) {
       if entry.standing is not :held and card.title.notes.has(issue) {
         <p><button on.click={set_note(none)}>{undo_label(card.title.notes[issue])}</button></p>
       }
+      if entry.standing is :guessed {
+        <p><button on.click={set_note(:confirmed)}>"It was published"</button></p>
+      }
       if entry.standing.is_outstanding() { <Answers entry={entry} on.note={set_note(value)}/> }
       <footer class="row">
         <button class="ghost end" autofocus on.click={on.close()}>"Close"</button>
@@ -40,8 +43,10 @@ pub view IssueDialog(card: Card, issue: Issue, on.close, children: view()) {
   </dialog.Dialog>
 }
 
-fn undo_label(note: Note) -> Str {
-  if note is :postponed(_) { "Cancel the postponement" } else { "Expect it again" }
+table undo_label(note: Note) -> Str {
+  :postponed(_) => "Cancel the postponement"
+  :confirmed    => "Take back the confirmation"
+  else          => "Expect it again"
 }
 
 view History(card: Card, entry: Entry, on.remove) {

@@ -1,5 +1,5 @@
 import test_tabs { BrowserTab, css }
-import ../fixture { open_library }
+import ../fixture { christmas_pause, clock_on, open_library, open_with }
 
 with test_tabs
 
@@ -59,4 +59,17 @@ test "a notice's Undo goes away at the next change" {
   expect tab.is_visible(css(".toast button", text: "Undo"))
   tab.click("Stamp it in")
   expect not tab.is_visible(css(".toast button", text: "Undo"))
+}
+
+test "a guess is claimed once it's confirmed, until that's taken back"
+    with Clock = clock_on("2027-01-11") {
+  tab = open_with(christmas_pause(), "/titles/1")
+  tab.click("v.9 no.52, Guessed")
+  tab.click("It was published")
+  expect tab.texts(css("nav .badge")) == ["1"]
+  tab.reload()
+  tab.click("v.9 no.52, Skipped")
+  tab.click("Take back the confirmation")
+  expect tab.is_visible("v.9 no.52 is no longer confirmed.")
+  expect tab.is_visible("v.9 no.52, Guessed") and tab.count(css("nav .badge")) == 0
 }

@@ -33,7 +33,8 @@
 .mark[data-standing="unpublished"], .mark[data-standing="not_ordered"] { height: 4px }
 .mark[data-standing="written_off"] { height: 0.6rem }
 
-.mark[data-standing="slow"], .mark[data-standing="overdue"], .mark[data-standing="skipped"] {
+.mark[data-standing="slow"], .mark[data-standing="overdue"], .mark[data-standing="skipped"],
+.mark[data-standing="guessed"] {
   z-index: 1;
   width: 0.8rem;
   height: 0.8rem;
@@ -42,7 +43,7 @@
 
 .mark[data-standing="slow"] { border: 3px solid var(--warning-mark); background: var(--paper) }
 
-.mark[data-standing="skipped"] {
+.mark[data-standing="skipped"], .mark[data-standing="guessed"] {
   border-radius: 0;
   clip-path: polygon(20% 0, 50% 30%, 80% 0, 100% 20%, 70% 50%, 100% 80%, 80% 100%, 50% 70%, 20% 100%, 0 80%, 30% 50%, 0 20%);
 }

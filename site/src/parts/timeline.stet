@@ -63,7 +63,7 @@ pub view Scale(today: Int) {
 
 pub view Legend() {
   <p class="legend" aria-hidden="true">
-    for standing in [Standing.held, :awaited, :slow, :overdue, :skipped] {
+    for standing in [Standing.held, :awaited, :slow, :overdue, :skipped, :guessed] {
       <span><span class="mark" data-standing={standing.name}></span>{standing.label}</span>
     }
     <span><span class="wait" data-standing="awaited"></span>"Time allowed"</span>

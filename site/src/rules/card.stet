@@ -1,6 +1,6 @@
 // A title's check-in card, which says where each issue stands today and when to chase it.
 import ./days { Day }
-import ./issues { Issue }
+import ./issues { Issue, Number, Volume }
 import ./pace { Pace }
 import ./run_spec { is_guess, is_overtaken }
 import ./schedule { Sittings, can_fall_on }
@@ -19,6 +19,7 @@ pub table Standing | label: Str {
   slow             | "Slow"
   overdue          | "Overdue"
   skipped          | "Skipped"
+  guessed          | "Guessed"
   written_off      | "Written off"
   unpublished      | "Never published"
   not_ordered      | "Not subscribed"
@@ -74,6 +75,10 @@ pub type Card {
         == not (is_guess(@title, entry.issue) or has_more_time(@title, @pace, @today, entry.issue))
     }
   }
+  // A number that the numbering itself shows to be missing never waits for an answer.
+  claim every entry in @entries {
+    if run_spec.is_enclosed(@title, entry.issue) { entry.standing is not :guessed }
+  }
   // An issue that hasn't been overtaken is slow after the usual delay, until patience runs out.
   claim every entry in @entries {
     if is_owed(@title, entry.issue) and not is_overtaken(@title, entry.issue) {
@@ -89,11 +94,14 @@ spec fn is_rightly_marked(title: Title, entry: Entry) -> Bool {
     and (standing is :unpublished)
       == (not title.has(issue) and title.notes.get(issue) == :unpublished)
     and standing.is_outstanding() == is_owed(title, issue)
-    and (standing is :skipped) == (is_owed(title, issue) and is_overtaken(title, issue))
+    and (standing is :guessed) == (is_owed(title, issue) and is_guess(title, issue))
+    and (standing is :skipped | :guessed) == (is_owed(title, issue) and is_overtaken(title, issue))
     and (entry.chase_on is none or is_owed(title, issue))
 }
 
-pub fn Standing.is_outstanding(self) -> Bool { self is :awaited | :slow | :overdue | :skipped }
+pub fn Standing.is_outstanding(self) -> Bool {
+  self is :awaited | :slow | :overdue | :skipped | :guessed
+}
 
 pub fn Standing.is_missing(self) -> Bool { self is :overdue | :skipped }
 
@@ -145,11 +153,10 @@ pub fn Card.new(title: Title, sittings: Sittings, pace: Pace, today: Day) -> Car
   claim identical(result.title, title) and result.pace == pace and result.today == today
   claim identical(result.sittings, sittings)
 
-  (filled, latest) = (title.filled(), title.latest_arrived())
+  (filled, latest, ends) = (title.filled(), title.latest_arrived(), attested_ends(title))
   entries = sequence.slots(title, sittings, today, today + days_ahead).map(slot => {
     receipt = filled.get(slot.issue)
-    is_behind = latest is some(newest) and slot.issue.precedes(newest)
-    standing = if receipt is none { judge(title, slot, is_behind, pace, today) } else { :held }
+    standing = if receipt is none { judge(title, slot, latest, ends, pace, today) } else { :held }
     claims = title.claims.get(slot.issue) else []
     chase_on = chase_date(title, slot, standing, claims, pace)
     Entry { issue: slot.issue, dated: slot.dated, standing, receipt, claims, chase_on }
@@ -158,13 +165,41 @@ pub fn Card.new(title: Title, sittings: Sittings, pace: Pace, today: Day) -> Car
   Card { title, pace, today, sittings: proof_only(sittings), entries }
 }
 
-// Where an issue that hasn't arrived stands. It's behind if a later one has.
-fn judge(title: Title, slot: Slot, is_behind: Bool, pace: Pace, today: Day) -> Standing {
+// The highest number of each volume that has arrived, or been confirmed, postponed or written off.
+fn attested_ends(title: Title) -> Map<Volume, Number> {
+  claim every volume, number in result { run_spec.is_attested(title, Issue { volume, number }) }
+  claim every issue: Issue {
+    if run_spec.is_attested(title, issue) { issue.number <= (result.get(issue.volume) else 0) }
+  }
+
+  var ends = Map<Volume, Number>()
+  noted = title.notes.keys().filter(issue => title.notes[issue] is not :unpublished)
+  for issue in title.receipts.map(receipt => receipt.span.end()) + noted {
+    ends[issue.volume] = max(issue.number, ends.get(issue.volume) else 1)
+  }
+
+  ends
+}
+
+// Where an issue that hasn't arrived stands.
+fn judge(
+  title: Title,
+  slot: Slot,
+  latest: Issue?,
+  ends: Map<Volume, Number>,
+  pace: Pace,
+  today: Day,
+) -> Standing {
   note = title.notes.get(slot.issue)
   if note is some(:unpublished) { return :unpublished }
   if not title.pattern.includes(slot.issue) { return :not_ordered }
   if note is some(:written_off) { return :written_off }
-  if is_behind { return :skipped }
+  if latest is some(newest) and slot.issue.precedes(newest) {
+    is_sure = title.pattern.volumes is :counted(_)
+      or slot.issue == title.pattern.first
+      or slot.issue.number <= (ends.get(slot.issue.volume) else 1)
+    return if is_sure { :skipped } else { :guessed }
+  }
 
   waited = today - (slot.dated else return :awaited)
   if waited >= pace.patience { :overdue } else if waited > pace.usual { :slow } else { :awaited }
@@ -173,7 +208,7 @@ fn judge(title: Title, slot: Slot, is_behind: Bool, pace: Pace, today: Day) -> S
 // The first day on which a claim is drafted. A skipped issue doesn't wait for the publisher's
 // delay, since the one after it has already made the trip.
 fn chase_date(title: Title, slot: Slot, standing: Standing, claims: [Day], pace: Pace) -> Int? {
-  if not standing.is_outstanding() { return none }
+  if not standing.is_outstanding() or standing is :guessed { return none }
   var earliest: Int = if standing is :skipped {
     slot.dated else days.first_day
   } else {

@@ -1,5 +1,5 @@
 import ./helpers { day, issue, receive, span, subscribed }
-import ./title { Pattern }
+import ./title { Note, Pattern }
 
 // This publisher usually takes 5 days, and is chased after 12.
 fn card_on(title: Title, today: Str, sittings: [Str] = []) -> Card {
@@ -90,6 +90,48 @@ test "a combined issue with more numbers than the session has days leaves nothin
   var debates = subscribed(:sitting_days, :open, "2027-03-02")
   receive(edit debates, span(1, 1, 3), "2027-03-02", "2027-03-05")
   expect drafted(debates, "2027-04-05", ["2027-03-02", "2027-03-03"]) == []
+}
+
+// This lacks nos. 2 to 5 of its first volume, if it came out every week.
+fn cut_short() -> Title {
+  var title = subscribed(:weekly, :open, "2027-01-08")
+  receive(edit title, span(1, 1, 1), "2027-01-08", "2027-01-10")
+  receive(edit title, span(2, 1, 1), "2027-02-12", "2027-02-14")
+  title
+}
+
+fn guessed(title: Title) -> List<Int> {
+  card_on(title, "2027-02-14").entries
+    .filter(entry => entry.standing is :guessed)
+    .map(entry => Int(entry.issue.number))
+}
+
+test "news of a number settles the guesses below it, unless it was never published" {
+  (note, numbers, guesses): (Note?, List<Int>, List<Int>) = each(
+    (none, [], [2, 3, 4, 5]),
+    (:confirmed, [2, 3], [4, 5]),
+    (:written_off, [2], [4, 5]),
+    (:postponed(day("2027-03-01")), [2], [4, 5]),
+    (:unpublished, [], [2, 4, 5]),
+  )
+  var title = cut_short()
+  title.set_note(issue(1, 3), note)
+  expect (drafted(title, "2027-02-14"), guessed(title)) == (numbers, guesses)
+}
+
+test "a guess that was claimed before is neither chased again nor awaiting an answer" {
+  var title = cut_short()
+  title.record_claim(issue(1, 2), day(each("2027-01-20", "2027-02-10")))
+  card = card_on(title, "2027-02-14")
+  expect (card.to_claim() + card.awaiting_answer() + card.too_early_to_claim()).is_empty()
+  expect guessed(title) == [2, 3, 4, 5]
+}
+
+test "the subscription's first issue is no guess, nor is a number outside the subscription" {
+  var title = cut_short()
+  (first, last) = (issue(1, 3), issue(1, 4))
+  title.set_pattern(Pattern { ..title.pattern, first, first_dated: day("2027-01-22"), last })
+  expect (drafted(title, "2027-02-14"), guessed(title)) == ([3], [4])
 }
 
 type Few = Int where 1 <= it <= 9

@@ -23,7 +23,7 @@ pub table Problem | message: Str {
 }
 
 // `fills` and `repeats` divide up the numbers that the copy carries. `skips` and `overdue` have
-// the other issues that it would newly mark in those ways.
+// the other issues that it would newly mark in those ways. A guess counts as a skip.
 pub data Plan {
   span: Span,
   dated: Day,
@@ -63,8 +63,8 @@ pub fn plan(card: Card, sittings: Sittings, slip: Slip) -> Plan {
     received,
     fills: span.issues().filter(issue => not card.title.has(issue)),
     repeats: span.issues().filter(issue => card.title.has(issue)),
-    skips: newly(:skipped, card, after),
-    overdue: newly(:overdue, card, after),
+    skips: newly([:skipped, :guessed], card, after),
+    overdue: newly([:overdue], card, after),
   }
 }
 
@@ -74,10 +74,10 @@ fn card_with(card: Card, sittings: Sittings, receipt: Receipt) -> Card {
   Card(title, sittings, card.pace, card.today)
 }
 
-fn newly(standing: Standing, before: Card, after: Card) -> List<Issue> {
-  already = Set.of(before.entries.filter(it => it.standing == standing).map(it => it.issue))
+fn newly(standings: [Standing], before: Card, after: Card) -> List<Issue> {
+  already = Set.of(before.entries.filter(it => standings.has(it.standing)).map(it => it.issue))
   after.entries
-    .filter(it => it.standing == standing and not already.has(it.issue))
+    .filter(it => standings.has(it.standing) and not already.has(it.issue))
     .map(it => it.issue)
 }
 

@@ -47,3 +47,12 @@ test "a date is offered for up to a year ahead" {
   expect likely_date(monthly(), Set(), issue(2, 1)) == day("2028-01-01")
   expect likely_date(monthly(), Set(), issue(3, 1)) is none
 }
+
+test "a new volume's guesses count as skips, in case its number is mistyped" {
+  var title = subscribed(:weekly, :open, "2027-01-08")
+  receive(edit title, span(1, 1, 1), "2027-01-08", "2027-01-10")
+  today = day("2027-01-29")
+  slip = Slip { volume: "2", numbers: "1", dated: days.date(today), received: days.date(today) }
+  expect plan(Card(title, Set(), pace.learn([]), today), Set(), slip).skips
+    == [issue(1, 2), issue(1, 3)]
+}

@@ -19,6 +19,7 @@ type Fate =
   | joins_next
   | lost
   | claimed
+  | confirmed
   | postponed
   | written_off
   | unpublished
@@ -157,6 +158,7 @@ fn take_notes(edit title: Title, run: [Printed], today: Day) {
   for printed in run {
     match printed.fate {
       :claimed => title.record_claim(printed.issue, today - 1)
+      :confirmed => title.set_note(printed.issue, :confirmed)
       :postponed => title.set_note(printed.issue, :postponed(printed.dated))
       :written_off => title.set_note(printed.issue, :written_off)
       :unpublished => title.set_note(printed.issue, :unpublished)
@@ -170,7 +172,9 @@ fn is_guess(missing: Issue, run: [Printed], arrived: Set<Issue>) -> Bool {
   rest = run.filter(it => it.issue.volume == missing.volume and it.issue.number >= missing.number)
   missing.number > 1
     and run.any(it => it.issue.volume > missing.volume and arrived.has(it.issue))
-    and not rest.any(it => arrived.has(it.issue) or it.fate is :postponed | :written_off)
+    and not rest.any(
+      it => arrived.has(it.issue) or it.fate is :confirmed | :postponed | :written_off
+    )
 }
 
 // The library cancels after the issue at position `canceled_at`, though more may still be sent.
@@ -229,6 +233,8 @@ fn compare(publisher: Publisher, turns: [Turn], canceled_at: Int?, is_backward: 
   card = Card(title, sittings, Pace { usual: 2, patience, delays: [] }, today)
   expect card.to_claim().map(it => (it.issue, it.dated))
     == to_claim.map(it => (it.issue, if is_irregular { none } else { some(it.dated) }))
+  expect card.entries.filter(it => it.standing is :guessed).map(it => it.issue)
+    == guesses.filter(it => it.dated <= end).map(it => it.issue)
   expect card.next().map(it => (it.issue, it.dated))
     == next.map(it => (it.issue, if is_irregular { none } else { some(it.dated) }))
   given_up = ahead.filter(it => not is_irregular and it.dated <= end and it.fate is :written_off)

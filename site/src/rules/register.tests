@@ -90,3 +90,21 @@ test "two titles with one id are refused" {
   expect json.try_decode<Register>(saved_text([3, 4, 5], 6, review_id: 1)) is none
   expect json.try_decode<Register>(saved_text([3, 4, 5], 6, review_id: Int.max_value())) is none
 }
+
+// The page wrote this before it asked about guesses.
+const older_backup = `{"titles":[{"id":1,"name":"Gazette","publisher":"Printer","pattern":`
+  + `{"frequency":"monthly","volumes":"yearly","first":{"volume":1,"number":1},`
+  + `"first_dated":20454},"receipts":[{"id":2,"span":{"volume":1,"first":1,"last":1},`
+  + `"dated":20454,"received":20826}],"notes":[[{"volume":1,"number":2},"unpublished"],`
+  + `[{"volume":1,"number":3},"written_off"],[{"volume":1,"number":4},{"postponed":20939}]],`
+  + `"claims":[[{"volume":1,"number":5},[20826]]]}],"sittings":[],"library":"","emails":{},`
+  + `"is_sample":false,"next_id":3}`
+
+test "an older backup keeps its copies, its notes and its claims" {
+  title = json.decode<Register>(older_backup).titles[0]
+  expect title.receipts == [
+    Receipt { id: 2, span: span(1, 1, 1), dated: day("2026-01-01"), received: day("2027-01-08") },
+  ]
+  expect title.notes.values() == [:unpublished, :written_off, :postponed(day("2027-05-01"))]
+  expect title.claims.get(issue(1, 5)) == [day("2027-01-08")]
+}

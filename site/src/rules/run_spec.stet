@@ -78,7 +78,7 @@ pub spec fn is_guess(title: Title, issue: Issue) -> Bool {
 }
 
 pub spec fn is_attested(title: Title, issue: Issue) -> Bool {
-  title.has(issue) or title.notes.get(issue) is some(:postponed(_) | :written_off)
+  title.has(issue) or title.notes.get(issue) is some(:confirmed | :postponed(_) | :written_off)
 }
 
 pub spec fn is_sound(title: Title, sittings: Sittings, slot: Slot) -> Bool {

@@ -113,7 +113,14 @@ fn tell(edit register: Register, story: Story, today: Day) {
     day = dated else continue
     if replace(edit is_combined_with_last, false) { continue }
     arrival = day + story.delay + min(rng.below(story.spread + 1), rng.below(story.spread + 2))
-    match story.mishaps.first_where(mishap => mishap.0 == slots.size - 1 - i)?.1 {
+    mishap = story.mishaps.first_where(it => it.0 == slots.size - 1 - i)?.1
+
+    // A volume's last issue would only be a guess, and the story needs it claimed.
+    if mishap is some(:lost | :claimed) and slots.get(i + 1)?.issue.number == 1 {
+      register.set_note(id, issue, :confirmed)
+    }
+
+    match mishap {
       none => register.check_in(id, issue.span(), day, arrival)
       some(:lost) => {}
       some(:claimed) => register.record_claim(id, issue, max(today - 6, arrival))

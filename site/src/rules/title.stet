@@ -26,8 +26,9 @@ pub data Pattern {
 // One physical copy. A combined issue is `dated` by its first number.
 pub data Receipt { key id: Int, span: Span, dated: Day, received: Day }
 
-// What the clerk has learned or decided about an issue that hasn't come.
-pub type Note = unpublished | written_off | postponed(Day)
+// What the clerk has learned or decided about an issue that hasn't come. One that's `confirmed` is
+// known to have been published.
+pub type Note = unpublished | written_off | postponed(Day) | confirmed
 
 pub data OutOfReach {}
 
