@@ -2,7 +2,7 @@
 import icons { Icon }
 import ../library
 import ../rules/agenda
-import ../rules/card { Card }
+import ../rules/card { Card, Standing }
 import ../wording
 import ./timeline { Legend, Scale, Timeline }
 import ./title_form { AddTitleButton }
@@ -23,15 +23,15 @@ pub view Board(on.pick: Int) {
 
 view Row(card: Card, on.pick: Int) {
   title = card.title
-  skipped = card.count(:skipped)
 
   <li class="line">
     <div class="name">
       <a href="/titles/{title.id}">{title.name}</a>
       <small>
         {title.pattern.frequency.label}
-        if skipped > 0 {
-          " " <span class="badge" data-standing="skipped">"{skipped} skipped"</span>
+        for standing in [Standing.skipped, :guessed] if card.count(standing) > 0 {
+          " "
+          <span class="badge" data-standing={standing.name}>"{card.count(standing)} {standing.name}"</span>
         }
       </small>
     </div>

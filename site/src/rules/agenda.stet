@@ -1,11 +1,12 @@
 // What the desk shows of the whole library.
 import ./card { Card }
 
-pub data Totals { to_claim: Int, slow: Int, due_this_week: Int, checked_in_today: Int }
+pub data Totals { to_claim: Int, guessed: Int, slow: Int, due_this_week: Int, checked_in_today: Int }
 
 pub fn totals(cards: [Card]) -> Totals {
   Totals {
     to_claim: cards.sum(card => card.to_claim().size),
+    guessed: cards.sum(card => card.count(:guessed)),
     slow: cards.sum(card => card.count(:slow)),
     due_this_week: cards.sum(due_this_week),
     checked_in_today: cards.sum(card => card.title.receipts.count(it => it.received == card.today)),

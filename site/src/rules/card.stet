@@ -34,6 +34,9 @@ pub data Entry {
   chase_on: Int?,
 }
 
+// One volume's guesses.
+pub data Question { title_id: Int, title_name: Text, volume: Volume, guesses: List<Entry> }
+
 pub type Card {
   pub readonly title: Title,
   pub readonly pace: Pace,
@@ -243,6 +246,31 @@ pub fn Card.to_claim(self) -> List<Entry> {
   }
 
   @entries.filter(entry => entry.is_to_claim(@today))
+}
+
+pub fn Card.questions(self) -> List<Question> {
+  claim every question in result {
+    question.title_id == @title.id and not question.guesses.is_empty() and every entry: Entry {
+      question.guesses.has(entry)
+        == (@entries.has(entry) and entry.standing is :guessed and entry.issue.volume == question.volume)
+    }
+  }
+
+  // No guess is left with neither a claim nor a question.
+  claim every entry in @entries {
+    if is_owed(@title, entry.issue) and is_guess(@title, entry.issue) {
+      result.any(question => question.volume == entry.issue.volume)
+    }
+  }
+
+  guessed = @entries.filter(entry => entry.standing is :guessed)
+  var questions = List<Question>()
+  for volume in Set.of(guessed.map(entry => entry.issue.volume)) {
+    guesses = guessed.filter(entry => entry.issue.volume == volume)
+    questions.push(Question { title_id: @title.id, title_name: @title.name, volume, guesses })
+  }
+
+  questions
 }
 
 pub fn Card.awaiting_answer(self) -> List<Entry> {

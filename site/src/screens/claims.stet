@@ -4,6 +4,7 @@ import ../clipboard
 import ../library
 import ../parts/frame { Frame }
 import ../parts/issue_dialog { IssueDialog }
+import ../parts/questions { Questions }
 import ../rules/card { Card, Entry }
 import ../rules/issues { Issue }
 import ../rules/letters { Letter }
@@ -21,6 +22,7 @@ view Claims() at "/claims" in Frame {
   </header>
   <div class="with-aside">
     <div class="stack">
+      <Questions on.open={@opened = value}/>
       for letter in library.drafts { <Draft letter={letter} on.open={@opened = value}/> }
       if library.drafts.is_empty() {
         <p class="paper empty">"There's nothing to claim. No issue is overdue or newly skipped."</p>

@@ -10,6 +10,7 @@
   .totals > div { padding-inline: 0.8rem }
 }
 
+.alert { max-width: none }
 .search :global(input) { width: 100% }
 .welcome { justify-items: center; padding-block: 4rem; text-align: center }
 .welcome > p { max-width: 30rem }

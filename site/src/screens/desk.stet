@@ -52,6 +52,14 @@ view Desk() at "/" in Frame {
     <Welcome/>
     return
   }
+  if @totals.guessed > 0 {
+    <p class="alert warning">
+      <span>
+        "{@totals.guessed.with_noun("guess is", "guesses are")} waiting for your answer. "
+        <a href="/claims">"Answer in Claims"</a>
+      </span>
+    </p>
+  }
   <div class="with-aside">
     <Board on.pick={pick(value)}/>
     <aside class="paper" aria-label="Check in">

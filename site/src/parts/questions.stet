@@ -1,0 +1,54 @@
+// The guesses, which wait for the clerk to say whether they were published.
+import ../library
+import ../rules/card { Question }
+import ../rules/issues { Issue }
+import ../wording
+
+pub view Questions(on.open: (Int, Issue)) {
+  live questions = library.cards.flat_map(card => card.questions())
+
+  if @questions.is_empty() { return }
+
+  <section class="paper questions" aria-label="Questions">
+    <hgroup>
+      <h2>"Were these published?"</h2>
+      <p>
+        "A new volume has begun, and the old one may have ended before these numbers. Confirm one, and it's claimed along with those below it."
+      </p>
+    </hgroup>
+    for question in @questions key (question.title_id, question.volume) {
+      <Guesses question={question} on.open={on.open((question.title_id, value))}/>
+    }
+  </section>
+}
+
+view Guesses(question: Question, on.open: Issue) {
+  <div class="volume">
+    <div class="row"><h3>"{question.title_name}, v.{question.volume}"</h3></div>
+    <ul>
+      for entry in question.guesses {
+        name = "{question.title_name}, {entry.issue.label()}"
+        <li>
+          <button
+            class="plain badge"
+            data-standing="guessed"
+            aria-label={name}
+            on.click={on.open(entry.issue)}
+          >
+            {entry.issue.label()}
+          </button>
+          <small class="muted">
+            if entry.dated is some(day) { "Scheduled for {wording.date(day)}" }
+          </small>
+          <button
+            class="small end"
+            aria-label="Confirm {name} as published"
+            on.click={library.set_note(question.title_id, entry.issue, :confirmed)}
+          >
+            "Confirm"
+          </button>
+        </li>
+      }
+    </ul>
+  </div>
+}

@@ -1,0 +1,88 @@
+import test_tabs { BrowserTab, css }
+import ../fixture { christmas_pause, clock_on, open_with }
+import ../rules/helpers { day, issue, span }
+import ../rules/register { Register }
+import ../rules/title { Pattern }
+
+with test_tabs
+
+fn asked(tab: BrowserTab) -> List<Text> { tab.texts(css(".questions .badge")) }
+
+fn claimed(tab: BrowserTab) -> List<Text> { tab.texts(css(".requests button")) }
+
+// A weekly whose next volume began five weeks after its first issue.
+fn short_volume() -> Register {
+  var register = Register()
+  first_dated = day("2027-01-08")
+  weekly = Pattern { frequency: :weekly, volumes: :open, first: issue(3, 1), first_dated }
+  id = register.add_title("Digest", "Printer", weekly)
+  register.check_in(id, span(3, 1, 1), first_dated, day("2027-01-10"))
+  register.check_in(id, span(4, 1, 1), day("2027-02-12"), day("2027-02-14"))
+  register
+}
+
+test "the desk leads to a question, and a yes is claimed for good"
+    with Clock = clock_on("2027-01-11") {
+  tab = open_with(christmas_pause(), "/")
+  expect tab.texts(css(".name small")) == ["Weekly 1 guessed"]
+  expect tab.texts(css(".alert")) == ["1 guess is waiting for your answer. Answer in Claims"]
+  tab.click("Answer in Claims")
+  expect tab.texts(css(".questions li > *"))
+    == ["v.9 no.52", "Scheduled for Dec 25, 2026", "Confirm"]
+  expect claimed(tab) == []
+  tab.click("Confirm Gazette, v.9 no.52 as published")
+  tab.reload()
+  expect claimed(tab) == ["v.9 no.52"] and not tab.is_visible("Were these published?")
+  expect tab.has_text(css("pre"), "v.9 no.52, due out 25 December 2026.")
+  tab.click("Desk")
+  expect tab.texts(css(".name small")) == ["Weekly 1 skipped"] and tab.count(css(".alert")) == 0
+}
+
+test "a yes claims the numbers below it too, and can be undone"
+    with Clock = clock_on("2027-02-14") {
+  tab = open_with(short_volume(), "/claims")
+  all: List<Text> = ["v.3 no.2", "v.3 no.3", "v.3 no.4", "v.3 no.5"]
+  expect tab.is_visible("Were these published?") and asked(tab) == all and claimed(tab) == []
+  tab.click("Confirm Digest, v.3 no.3 as published")
+  expect claimed(tab) == all[..2] and asked(tab) == all[2..]
+  tab.click(css(".toast button", text: "Undo"))
+  expect asked(tab) == all and claimed(tab) == []
+}
+
+test "a guess that arrives answers for the numbers below it" with Clock = clock_on("2027-02-14") {
+  tab = open_with(short_volume(), "/titles/1")
+  expect tab.texts(css("dd.typed"))[1] == "v.3:no.2-5"
+  tab.click("v.3 no.3, Guessed")
+  tab.click("Check it in")
+  expect tab.value("Issue date") == "2027-01-22"
+  tab.click("Stamp it in")
+  tab.visit("/claims")
+  expect claimed(tab) == ["v.3 no.2"] and asked(tab) == ["v.3 no.4", "v.3 no.5"]
+}
+
+// The Digest's v.4 ends in guesses too, and so does the Review's.
+fn many_guesses() -> Register {
+  var register = short_volume()
+  register.check_in(1, span(5, 1, 1), day("2027-02-26"), day("2027-02-28"))
+  weekly = Pattern {
+    ..register.titles[0].pattern,
+    first: issue(4, 1),
+    first_dated: day("2027-02-05"),
+  }
+
+  id = register.add_title("Review", "Printer", weekly)
+  register.check_in(id, span(4, 1, 1), day("2027-02-05"), day("2027-02-07"))
+  register.check_in(id, span(5, 1, 1), day("2027-02-26"), day("2027-02-28"))
+  register
+}
+
+test "the questions are listed by title and volume, and each opens its own issue" {
+  tab = open_with(many_guesses(), "/")
+  expect tab.has_text(css(".alert"), "7 guesses are waiting")
+  tab.click("Answer in Claims")
+  expect tab.texts(css(".questions h3")) == ["Digest, v.3", "Digest, v.4", "Review, v.4"]
+  expect asked(tab)[4..] == ["v.4 no.2", "v.4 no.2", "v.4 no.3"]
+  tab.click("Review, v.4 no.2")
+  tab.click("It was never published")
+  expect tab.texts(css(".questions h3")).size == 3 and asked(tab)[4..] == ["v.4 no.2", "v.4 no.3"]
+}
