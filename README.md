@@ -24,7 +24,7 @@ The first visit opens a made-up library. "Start your own" empties it.
 
 - **Desk.** Type a few letters of a title and press Enter. The expected issue is filled in, with what it would fill or skip, and Enter again stamps it in. Type a combined issue as `7/8`.
 - **A title's page** has its statement and its check-in card. Click a box to see why the issue stands as it does, or to postpone it, write it off, or mark it as never published.
-- **Claims** has a letter for each publisher, to email or copy and then mark as sent. It also asks whether each guessed issue was published, and the desk says when some are waiting.
+- **Claims** has a letter for each publisher, to email or copy and then mark as sent. It also asks whether each guessed issue was published, and the desk says when some are waiting. Confirm one, or mark the rest of its volume as never published in one step. To take an answer back, click the issue's box on its title's page.
 - **Holdings** has every statement, and **Log** every copy. **Publishers** plots the delays. **Sittings** is the calendar that sitting-only titles follow.
 
 Undo takes back the last 30 changes, until the page is reloaded or another tab changes something. The register is kept in this browser alone, so download a backup from Settings now and then.

@@ -3,7 +3,7 @@ import locale
 import storage
 import extra/undo
 import widgets/toasts
-import ./rules/card { Card }
+import ./rules/card { Card, Question }
 import ./rules/days { Day }
 import ./rules/intake { Plan }
 import ./rules/issues { Issue }
@@ -67,6 +67,13 @@ pub fn set_note(id: Int, issue: Issue, note: Note?) {
     none if was_confirmed => "{issue.label()} is no longer confirmed."
     none => "{issue.label()} is back on its schedule."
   })
+}
+
+pub fn mark_unpublished(question: Question) {
+  guessed = question.guesses.map(entry => entry.issue)
+  change(it => it.mark_unpublished(question.title_id, guessed))
+  verb = if guessed.size == 1 { "is" } else { "are" }
+  offer_undo("{issues.describe(guessed)} {verb} marked as never published.")
 }
 
 pub fn mark_sent(letter: Letter) {

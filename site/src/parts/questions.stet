@@ -13,7 +13,7 @@ pub view Questions(on.open: (Int, Issue)) {
     <hgroup>
       <h2>"Were these published?"</h2>
       <p>
-        "A new volume has begun, and the old one may have ended before these numbers. Confirm one, and it's claimed along with those below it."
+        "A new volume has begun, and the old one may have ended before these numbers. Confirm one, and it's claimed along with any before it."
       </p>
     </hgroup>
     for question in @questions key (question.title_id, question.volume) {
@@ -24,7 +24,17 @@ pub view Questions(on.open: (Int, Issue)) {
 
 view Guesses(question: Question, on.open: Issue) {
   <div class="volume">
-    <div class="row"><h3>"{question.title_name}, v.{question.volume}"</h3></div>
+    heading = "{question.title_name}, v.{question.volume}"
+    <div class="row">
+      <h3>{heading}</h3>
+      <button
+        class="small end"
+        aria-label="None of these was published: {heading}"
+        on.click={library.mark_unpublished(question)}
+      >
+        "None of these was published"
+      </button>
+    </div>
     <ul>
       for entry in question.guesses {
         name = "{question.title_name}, {entry.issue.label()}"
@@ -42,10 +52,10 @@ view Guesses(question: Question, on.open: Issue) {
           </small>
           <button
             class="small end"
-            aria-label="Confirm {name} as published"
+            aria-label="It was published: {name}"
             on.click={library.set_note(question.title_id, entry.issue, :confirmed)}
           >
-            "Confirm"
+            "It was published"
           </button>
         </li>
       }

@@ -1,4 +1,4 @@
-import test_tabs { BrowserTab, css }
+import test_tabs { BrowserTab, css, open_tab }
 import ../fixture { christmas_pause, clock_on, open_with }
 import ../rules/helpers { day, issue, span }
 import ../rules/register { Register }
@@ -28,9 +28,9 @@ test "the desk leads to a question, and a yes is claimed for good"
   expect tab.texts(css(".alert")) == ["1 guess is waiting for your answer. Answer in Claims"]
   tab.click("Answer in Claims")
   expect tab.texts(css(".questions li > *"))
-    == ["v.9 no.52", "Scheduled for Dec 25, 2026", "Confirm"]
+    == ["v.9 no.52", "Scheduled for Dec 25, 2026", "It was published"]
   expect claimed(tab) == []
-  tab.click("Confirm Gazette, v.9 no.52 as published")
+  tab.click("It was published: Gazette, v.9 no.52")
   tab.reload()
   expect claimed(tab) == ["v.9 no.52"] and not tab.is_visible("Were these published?")
   expect tab.has_text(css("pre"), "v.9 no.52, due out 25 December 2026.")
@@ -43,7 +43,7 @@ test "a yes claims the numbers below it too, and can be undone"
   tab = open_with(short_volume(), "/claims")
   all: List<Text> = ["v.3 no.2", "v.3 no.3", "v.3 no.4", "v.3 no.5"]
   expect tab.is_visible("Were these published?") and asked(tab) == all and claimed(tab) == []
-  tab.click("Confirm Digest, v.3 no.3 as published")
+  tab.click("It was published: Digest, v.3 no.3")
   expect claimed(tab) == all[..2] and asked(tab) == all[2..]
   tab.click(css(".toast button", text: "Undo"))
   expect asked(tab) == all and claimed(tab) == []
@@ -85,4 +85,39 @@ test "the questions are listed by title and volume, and each opens its own issue
   tab.click("Review, v.4 no.2")
   tab.click("It was never published")
   expect tab.texts(css(".questions h3")).size == 3 and asked(tab)[4..] == ["v.4 no.2", "v.4 no.3"]
+}
+
+test "a no leaves a break with no gap, until it's taken back" with Clock = clock_on("2027-01-11") {
+  tab = open_with(christmas_pause(), "/claims")
+  tab.click("None of these was published: Gazette, v.9")
+  tab.reload()
+  expect asked(tab) == [] and claimed(tab) == []
+  tab.visit("/titles/1")
+  expect tab.texts(css("dd.typed")) == ["v.9:no.50-51; v.10:no.1", "No gaps"]
+  tab.click("v.9 no.52, Never published")
+  tab.click("Expect it again")
+  tab.visit("/claims")
+  expect asked(tab) == ["v.9 no.52"] and claimed(tab) == []
+}
+
+test "a volume's remaining guesses are one step to mark, and one to undo"
+    with Clock = clock_on("2027-02-14") {
+  tab = open_with(short_volume(), "/claims")
+  tab.click("It was published: Digest, v.3 no.3")
+  tab.click("None of these was published: Digest, v.3")
+  expect tab.is_visible("v.3 no.4-5 are marked as never published.")
+  expect asked(tab) == [] and claimed(tab) == ["v.3 no.2", "v.3 no.3"]
+  expect open_tab("/titles/1").texts(css("dd.typed"))[1] == "v.3:no.2-3"
+  tab.click(css("header button", text: "Undo"))
+  expect asked(tab) == ["v.3 no.4", "v.3 no.5"] and claimed(tab) == ["v.3 no.2", "v.3 no.3"]
+}
+
+test "that step leaves other volumes, other titles and another tab's yes alone" {
+  tab = open_with(many_guesses(), "/claims")
+  open_tab("/claims").click("It was published: Digest, v.3 no.4")
+  tab.click("None of these was published: Digest, v.4")
+  expect asked(tab) == ["v.3 no.5", "v.4 no.2", "v.4 no.3"]
+  tab.click("None of these was published: Digest, v.3")
+  expect tab.texts(css(".questions h3")) == ["Review, v.4"]
+  expect claimed(tab) == ["v.3 no.2", "v.3 no.3", "v.3 no.4"]
 }

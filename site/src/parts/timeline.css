@@ -43,7 +43,9 @@
 
 .mark[data-standing="slow"] { border: 3px solid var(--warning-mark); background: var(--paper) }
 
-.mark[data-standing="skipped"], .mark[data-standing="guessed"] {
+.mark[data-standing="guessed"] { border-radius: 0; clip-path: polygon(50% 0, 100% 50%, 50% 100%, 0 50%) }
+
+.mark[data-standing="skipped"] {
   border-radius: 0;
   clip-path: polygon(20% 0, 50% 30%, 80% 0, 100% 20%, 70% 50%, 100% 80%, 80% 100%, 50% 70%, 20% 100%, 0 80%, 30% 50%, 0 20%);
 }

@@ -9,7 +9,7 @@ import ./pace
 import ./saved { Saved }
 import ./schedule { Sittings }
 import ./title {
-  Note, Pattern, Receipt, Title, differs_only_in_claims, differs_only_in_copies, is_claimed,
+  Note, Pattern, Receipt, Title, differs_only_in_claims, differs_only_in_copies, differs_only_in_notes, is_claimed,
   is_noted,
 }
 
@@ -200,6 +200,22 @@ pub fn Register.set_note(edit self, id: Int, issue: Issue, note: Note?) {
   }
 
   @titles[@position_of(id)].set_note(issue, note)
+}
+
+pub fn Register.mark_unpublished(edit self, id: Int, listed: [Issue]) {
+  claim succeeds == (old self).has_title(id)
+  claim changes_only(id, self, old self)
+  claim every i, title in old @titles {
+    if title.id == id {
+      differs_only_in_notes(@titles[i], title) and every issue: Issue {
+        @titles[i].notes.get(issue)
+          == if listed.has(issue) { some(Note.unpublished) } else { title.notes.get(issue) }
+      }
+    }
+  }
+
+  edit title = @titles[@position_of(id)]
+  for issue in listed { title.set_note(issue, :unpublished) }
 }
 
 pub fn Register.record_claim(edit self, id: Int, issue: Issue, sent: Day) {

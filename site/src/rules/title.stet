@@ -193,9 +193,13 @@ pub fn Title.set_note(edit self, issue: Issue, note: Note?) {
 
 // The one note is all that has changed.
 pub spec fn is_noted(title: Title, was: Title, issue: Issue, note: Note?) -> Bool {
-  identical(title, Title { ..was, notes: title.notes }) and every other: Issue {
+  differs_only_in_notes(title, was) and every other: Issue {
     title.notes.get(other) == if other == issue { note } else { was.notes.get(other) }
   }
+}
+
+pub spec fn differs_only_in_notes(title: Title, was: Title) -> Bool {
+  identical(title, Title { ..was, notes: title.notes })
 }
 
 pub spec fn Title.was_claimed(self, issue: Issue, day: Day) -> Bool {
