@@ -1,7 +1,13 @@
 // What the desk shows of the whole library.
 import ./card { Card }
 
-pub data Totals { to_claim: Int, guessed: Int, slow: Int, due_this_week: Int, checked_in_today: Int }
+pub data Totals {
+  to_claim: Int,
+  guessed: Int,
+  slow: Int,
+  due_this_week: Int,
+  checked_in_today: Int,
+}
 
 pub fn totals(cards: [Card]) -> Totals {
   Totals {

@@ -252,7 +252,9 @@ pub fn Card.questions(self) -> List<Question> {
   claim every question in result {
     question.title_id == @title.id and not question.guesses.is_empty() and every entry: Entry {
       question.guesses.has(entry)
-        == (@entries.has(entry) and entry.standing is :guessed and entry.issue.volume == question.volume)
+        == (@entries.has(entry)
+          and entry.standing is :guessed
+          and entry.issue.volume == question.volume)
     }
   }
 

@@ -1,4 +1,5 @@
 import ./helpers { day, issue, receive, span, subscribed }
+import ./holdings
 import ./title { Note, Pattern }
 
 // This publisher usually takes 5 days, and is chased after 12.
@@ -134,6 +135,13 @@ test "the subscription's first issue is no guess, nor is a number outside the su
   expect (drafted(title, "2027-02-14"), guessed(title)) == ([3], [4])
 }
 
+test "a confirmed issue is still claimed when a postponement takes its date" {
+  var title = cut_short()
+  title.set_note(issue(1, 5), :confirmed)
+  title.set_note(issue(1, 2), :postponed(day("2027-02-05")))
+  expect drafted(title, "2027-02-14") == [3, 4, 5]
+}
+
 type Few = Int where 1 <= it <= 9
 type Several = List<Few> where 1 <= it.size <= 8
 
@@ -161,4 +169,21 @@ test "each number that arrives settles one sitting, and just the sittings left o
 
   card = Card(title, Set.of(sittings), pace.learn([]), day("2030-01-01"))
   expect card.to_claim().filter_map(it => it.dated) == sittings[min(arrived, sittings.size)..]
+}
+
+test "a confirmed issue stays lacking and claimed, whatever dates the later volumes turn out to have" (
+  confirmed: Few,
+  later: (Few, Few, Few),
+  is_yearly: Bool,
+) {
+  (overtaking, dated) = (issue(later.0 + 1, later.1), Day(day("2026-12-01") + 7 * later.2))
+  for frequency in schedule.Frequency.all {
+    var title = subscribed(frequency, if is_yearly { :yearly } else { :open }, "2026-12-01")
+    title.set_note(issue(1, confirmed), :confirmed)
+    title.check_in(Receipt { id: 0, span: overtaking.span(), dated, received: dated })
+    card = Card(title, Set(), pace.learn([]), dated)
+    owed = List.filled_by(confirmed, i => issue(1, i + 1))
+    expect card.to_claim().map(it => it.issue).filter(it => it.volume == 1) == owed
+    expect holdings.gaps(card)[..confirmed] == owed
+  }
 }

@@ -37,11 +37,11 @@ spec fn is_gap(card: Card, issue: Issue) -> Bool {
     and title.notes.get(issue) != :unpublished
 }
 
-// Where volumes have no set count, only the schedule or a write-off can show that one went on.
+// Where volumes have no set count, only the schedule or a note can show that one went on.
 spec fn is_lost_end(card: Card, issue: Issue) -> Bool {
   card.title.pattern.volumes is not :counted(_) and any entry in card.entries {
     entry.issue == issue
-      and (entry.dated is not none or run_spec.is_shown_by_write_off(card.title, issue))
+      and (entry.dated is not none or run_spec.is_shown_by_note(card.title, issue))
   }
 }
 

@@ -201,7 +201,7 @@ fn compare(publisher: Publisher, turns: [Turn], canceled_at: Int?, is_backward: 
       or publisher.rule is :counted
       or it.issue.number == 1
       or behind.any(other => {
-        (arrived.has(other.issue) or other.fate is :written_off)
+        (arrived.has(other.issue) or other.fate is :written_off | :confirmed)
           and other.issue.volume == it.issue.volume
           and other.dated >= it.dated
       })

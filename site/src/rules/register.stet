@@ -9,8 +9,8 @@ import ./pace
 import ./saved { Saved }
 import ./schedule { Sittings }
 import ./title {
-  Note, Pattern, Receipt, Title, differs_only_in_claims, differs_only_in_copies, differs_only_in_notes, is_claimed,
-  is_noted,
+  Note, Pattern, Receipt, Title, differs_only_in_claims, differs_only_in_copies,
+  differs_only_in_notes, is_claimed, is_noted,
 }
 
 pub data NoSuchTitle {}

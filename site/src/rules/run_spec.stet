@@ -44,10 +44,13 @@ pub spec fn is_known(title: Title, issue: Issue) -> Bool {
   title.has(issue) or issue == title.pattern.first
 }
 
-// The clerk has written off this issue of an irregular title, or a later one in its volume.
-pub spec fn is_shown_by_write_off(title: Title, issue: Issue) -> Bool {
-  title.pattern.frequency is :irregular and any later, note in title.notes {
-    note is :written_off and later.volume == issue.volume and later.number >= issue.number
+// The clerk has confirmed this issue or a later one in its volume, or has written one off and the
+// title is irregular.
+pub spec fn is_shown_by_note(title: Title, issue: Issue) -> Bool {
+  any later, note in title.notes {
+    (note is :confirmed or (note is :written_off and title.pattern.frequency is :irregular))
+      and later.volume == issue.volume
+      and later.number >= issue.number
   }
 }
 
@@ -55,7 +58,7 @@ pub spec fn is_shown_by_write_off(title: Title, issue: Issue) -> Bool {
 pub spec fn has_grounds(title: Title, slot: Slot) -> Bool {
   slot.dated is not none
     or is_known(title, slot.issue)
-    or is_shown_by_write_off(title, slot.issue)
+    or is_shown_by_note(title, slot.issue)
     or any later: Issue {
       is_known(title, later) and is_implied(title.pattern.volumes, slot.issue, later)
     }

@@ -158,7 +158,7 @@ fn between(title: Title, sittings: Sittings, from: Slot, to: Slot) -> List<Slot>
       and (fits_volume(volumes, slot.issue) or slot.issue.volume == to.issue.volume)
       and (slot.dated is not none
         or is_implied(volumes, slot.issue, to.issue)
-        or run_spec.is_shown_by_write_off(title, slot.issue))
+        or run_spec.is_shown_by_note(title, slot.issue))
   }
 
   claim every issue: Issue {
@@ -188,7 +188,7 @@ fn between(title: Title, sittings: Sittings, from: Slot, to: Slot) -> List<Slot>
     scheduled = only_before(date_after(pattern, sittings, slot), to.dated)
     stays = slot.issue.volume == to.issue.volume
       or has_lost_end(pattern, sittings, slot, scheduled, to)
-      or has_written_off_end(title, slot.issue)
+      or has_noted_end(title, slot.issue)
     issue = slot.issue.next(stays) else return found
     if not issue.precedes(to.issue) { return found }
     dated = skipped_date(title, sittings, issue, scheduled, to.dated)
@@ -216,13 +216,14 @@ fn has_lost_end(pattern: Pattern, sittings: Sittings, slot: Slot, dated: Day?, t
   not has_slipped(pattern, slot, day, to)
 }
 
-// With neither a schedule nor a count, only a write-off shows that a volume went on after `issue`.
-fn has_written_off_end(title: Title, issue: Issue) -> Bool {
-  title.pattern.frequency is :irregular
-    and title.pattern.volumes is not :counted(_)
-    and title.notes.any((later, note) => {
-      note is :written_off and later.volume == issue.volume and later.number > issue.number
-    })
+// A confirmation shows that an uncounted volume went on after `issue`, whatever the dates say. With
+// no schedule, so does a write-off.
+fn has_noted_end(title: Title, issue: Issue) -> Bool {
+  title.pattern.volumes is not :counted(_) and title.notes.any((later, note) => {
+    (note is :confirmed or (note is :written_off and title.pattern.frequency is :irregular))
+      and later.volume == issue.volume
+      and later.number > issue.number
+  })
 }
 
 // An issue that's dated no more than half a turn after `day` is that day's own, come out late.
@@ -269,8 +270,8 @@ fn forecast(title: Title, sittings: Sittings, from: Slot, today: Day, until: Int
     invariant skips_nothing(pattern.volumes, [from] + found)
 
     scheduled = date_after(pattern, sittings, slot)
-    stays = has_room(pattern.volumes, slot, scheduled else today)
-      or has_written_off_end(title, slot.issue)
+    stays =
+      has_room(pattern.volumes, slot, scheduled else today) or has_noted_end(title, slot.issue)
     issue = slot.issue.next(stays) else break
     if not pattern.includes(issue) { break }
     slot = slot.followed_by(issue, scheduled, planned_date(title, sittings, issue, scheduled))
