@@ -1,5 +1,8 @@
-import test_tabs { css, in_row }
-import ../fixture { open_library }
+import test_tabs { BrowserTab, css, in_row, open_tab, wait }
+import ../fixture { clock_on, open_library, open_with }
+import ../rules/days
+import ../rules/helpers { day }
+import ../rules/register { Register }
 
 with test_tabs
 
@@ -57,4 +60,57 @@ test "an address is kept if the clerk types it and goes straight back" {
   tab.type(in_row("Law Press", "Email for claims"), "subs@law.example")
   tab.back()
   expect tab.is_visible("Claim for 1 missing issue · subs@law.example")
+}
+
+// Adds a weekly that began 20 weeks before January 8, and leaves its page open.
+fn add_old_weekly() -> BrowserTab {
+  tab = open_with(Register(), "/")
+  tab.click("Add a title")
+  tab.type("Name", "Gazette")
+  tab.type("Publisher", "Printer")
+  tab.type("Comes out", "Weekly")
+  tab.type("Starts a new volume", "When the publisher likes")
+  tab.type("First volume", "9")
+  tab.type("Dated", "2026-08-21")
+  tab.click("Save")
+  tab
+}
+
+fn stamp_next(tab: BrowserTab) {
+  tab.press_in("Number", "enter")
+  tab.press_in("Check in another", "enter")
+}
+
+test "a backlog that's entered as arriving today doesn't hold back the claims"
+    with Clock = clock_on("2027-01-08") {
+  set_time_limit(120s)
+  first = add_old_weekly()
+  for _ in 1..=20 { stamp_next(first) }
+  first.close()
+  for days_on in [2, 7, 7] {
+    wait(24h * days_on)
+    later = open_tab("/titles/1")
+    stamp_next(later)
+    later.close()
+  }
+
+  wait(24h * 36)
+  tab = open_tab("/publishers")
+  expect tab.texts(css(".verdict"))
+    == ["It usually takes 2 days. With only 3 arrivals to go by, it isn't chased for 21 days."]
+  tab.visit("/claims")
+  expect tab.has_text(css("pre"), "1 March 2027")
+  expect tab.texts(css(".requests button")) == ["v.9 no.24", "v.9 no.25"]
+}
+
+test "a backlog with its true arrival days teaches the delay" with Clock = clock_on("2027-01-08") {
+  set_time_limit(120s)
+  tab = add_old_weekly()
+  for weeks in 0..20 {
+    tab.type("Arrived", "{days.date(day("2026-08-24") + 7 * weeks)}")
+    stamp_next(tab)
+  }
+
+  tab.click("Publishers")
+  expect tab.texts(css(".verdict")) == ["It usually takes 3 days, and is chased after 6 days."]
 }
