@@ -3,7 +3,7 @@
 import clock { FakeClock }
 import json
 import test_tabs { BrowserTab, open_blank_tab }
-import ./rules/helpers { day, issue, span }
+import ./rules/helpers { add, day, issue, span }
 import ./rules/issues { Volume }
 import ./rules/register { Register }
 import ./rules/schedule { Frequency }
@@ -23,10 +23,10 @@ pub fn small_library() -> Register {
   var register = Register()
   register.library = "Assembly Library"
   register.set_sitting([day("2027-03-02"), day("2027-03-03")], true)
-  _ = register.add_title("Gazette", "Printer", pattern(:weekly, :yearly, 9, "2027-01-08"))
-  _ = register.add_title("Review", "Law Press", pattern(:quarterly, :counted(4), 3, "2026-11-01"))
-  _ = register.add_title("Debates", "Hansard", pattern(:sitting_days, :open, 5, "2027-03-01"))
-  _ = register.add_title("Reports", "Printer", pattern(:irregular, :open, 1, "2027-01-01"))
+  _ = add(edit register, "Gazette", "Printer", pattern(:weekly, :yearly, 9, "2027-01-08"))
+  _ = add(edit register, "Review", "Law Press", pattern(:quarterly, :counted(4), 3, "2026-11-01"))
+  _ = add(edit register, "Debates", "Hansard", pattern(:sitting_days, :open, 5, "2027-03-01"))
+  _ = add(edit register, "Reports", "Printer", pattern(:irregular, :open, 1, "2027-01-01"))
   register.check_in(2, span(3, 1, 1), day("2026-11-01"), day("2026-11-11"))
   for (number, delay) in [(1, 2), (2, 2), (3, 3), (4, 2), (6, 4), (7, 2)] {
     dated = day("2027-01-01") + 7 * number
@@ -40,7 +40,7 @@ pub fn small_library() -> Register {
 pub fn christmas_pause() -> Register {
   var register = Register()
   weekly = Pattern { ..pattern(:weekly, :yearly, 9, "2026-12-11"), first: issue(9, 50) }
-  id = register.add_title("Gazette", "Printer", weekly)
+  id = add(edit register, "Gazette", "Printer", weekly)
   register.check_in(id, span(9, 50, 50), day("2026-12-11"), day("2026-12-14"))
   register.check_in(id, span(9, 51, 51), day("2026-12-18"), day("2026-12-21"))
   register.check_in(id, span(10, 1, 1), day("2027-01-08"), day("2027-01-11"))

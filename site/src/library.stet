@@ -35,7 +35,8 @@ pub live can_undo = @history.can_undo()
 pub fn card(id: Int) -> Card? { @cards.first_where(card => card.title.id == id) }
 
 pub fn add_title(new: Subscription) -> Int {
-  change(it => it.add_title(new.name, new.publisher, new.pattern))
+  added = @today
+  change(it => it.add_title(new.name, new.publisher, new.pattern, added))
 }
 
 pub fn edit_title(id: Int, new: Subscription) {

@@ -62,8 +62,7 @@ pub fn explain(card: Card, entry: Entry) -> Text {
     :unpublished => "This number was never published, so it isn't a gap."
     :not_ordered => "It's outside the subscription, so it isn't claimed."
     :skipped => "A later issue has arrived, so this one isn't just slow. {chase(card, entry)}"
-    :guessed =>
-      "A later volume has begun, and this one may have ended sooner. It's only claimed if you confirm that it was published."
+    :guessed => "A later volume has begun, and this one may have ended sooner. It's only claimed if you confirm that it was published."
     :awaited | :slow | :overdue => explain_wait(card, entry)
   }
 }

@@ -31,7 +31,9 @@ view Row(card: Card, on.pick: Int) {
         {title.pattern.frequency.label}
         for standing in [Standing.skipped, :guessed] if card.count(standing) > 0 {
           " "
-          <span class="badge" data-standing={standing.name}>"{card.count(standing)} {standing.name}"</span>
+          <span class="badge" data-standing={standing.name}>
+            "{card.count(standing)} {standing.name}"
+          </span>
         }
       </small>
     </div>

@@ -1,6 +1,6 @@
 import test_tabs { BrowserTab, css, open_tab }
 import ../fixture { christmas_pause, clock_on, open_with }
-import ../rules/helpers { day, issue, span }
+import ../rules/helpers { add, day, issue, span }
 import ../rules/register { Register }
 import ../rules/title { Pattern }
 
@@ -15,7 +15,7 @@ fn short_volume() -> Register {
   var register = Register()
   first_dated = day("2027-01-08")
   weekly = Pattern { frequency: :weekly, volumes: :open, first: issue(3, 1), first_dated }
-  id = register.add_title("Digest", "Printer", weekly)
+  id = add(edit register, "Digest", "Printer", weekly)
   register.check_in(id, span(3, 1, 1), first_dated, day("2027-01-10"))
   register.check_in(id, span(4, 1, 1), day("2027-02-12"), day("2027-02-14"))
   register
@@ -70,7 +70,7 @@ fn many_guesses() -> Register {
     first_dated: day("2027-02-05"),
   }
 
-  id = register.add_title("Review", "Printer", weekly)
+  id = add(edit register, "Review", "Printer", weekly)
   register.check_in(id, span(4, 1, 1), day("2027-02-05"), day("2027-02-07"))
   register.check_in(id, span(5, 1, 1), day("2027-02-26"), day("2027-02-28"))
   register

@@ -1,6 +1,7 @@
 import time
 import ./days { Day }
 import ./issues { Issue, Number, Span, Volume }
+import ./register { Register }
 import ./schedule { Frequency }
 import ./title { Pattern, Receipt, Title, Volumes }
 
@@ -17,6 +18,11 @@ pub fn span(volume: Volume, first: Number, last: Number) -> Span { Span { volume
 pub fn subscribed(frequency: Frequency, volumes: Volumes, first_dated: Str) -> Title {
   pattern = Pattern { frequency, volumes, first: issue(1, 1), first_dated: day(first_dated) }
   Title(1, "The Gazette", "Government Printer", pattern)
+}
+
+// Adds a title on its first issue's date.
+pub fn add(edit register: Register, name: Str, publisher: Str, pattern: Pattern) -> Int {
+  register.add_title(name, publisher, pattern, pattern.first_dated)
 }
 
 pub fn receive(edit title: Title, carried: Span, dated: Str, received: Str) {

@@ -36,6 +36,18 @@ pub fn of_publisher(titles: [Title], publisher: Str) -> Pace {
     }
   }
 
+  // Time that a copy may have spent on the shelf, before its title was added, is never a delay.
+  claim every delay in result.delays {
+    any title in titles {
+      title.publisher == publisher and any receipt in title.receipts {
+        delay == max(receipt.received - receipt.dated, 0)
+          and if title.added is some(day) {
+            receipt.received < day or delay <= receipt.received - day
+          }
+      }
+    }
+  }
+
   claim every title in titles {
     if title.publisher == publisher and title.receipts.any(it => is_ordinary(title, it)) {
       not result.delays.is_empty()
@@ -83,6 +95,7 @@ spec fn is_ordinary(title: Title, receipt: Receipt) -> Bool {
   title.pattern.frequency is not :irregular
     and receipt.span.first == receipt.span.last
     and title.pattern.includes(issue)
+    and (if title.added is some(day) { receipt.dated >= day or receipt.received < day })
     and first_carrying(title.receipts, issue) == receipt
     and every later: Issue {
       if issue.precedes(later) and first_carrying(title.receipts, later) is some(other) {

@@ -108,16 +108,23 @@ fn Register.spelling_of(self, publisher: Str, except: Int) -> Text {
 // Names are the same if they differ only in case and spacing.
 fn name_key(name: Str) -> Text { unicode.name_key(name.words().list().join(" ")) }
 
-pub fn Register.add_title(edit self, name: Str, publisher: Str, pattern: Pattern) -> Int {
+pub fn Register.add_title(
+  edit self,
+  name: Str,
+  publisher: Str,
+  pattern: Pattern,
+  today: Day,
+) -> Int {
   claim identical(self, Register { ..old self, titles: @titles, next_id: @next_id })
-  claim @titles.last() is some(added)
-    and identical(@titles, old @titles + [added])
-    and (added.id, added.name, added.pattern) == (result, name, pattern)
-    and name_key(added.publisher) == name_key(publisher)
-    and added.receipts.is_empty()
+  claim @titles.last() is some(new)
+    and identical(@titles, old @titles + [new])
+    and (new.id, new.name, new.pattern) == (result, name, pattern)
+    and name_key(new.publisher) == name_key(publisher)
+    and new.added == today
+    and new.receipts.is_empty()
 
   id = @next_id
-  title = Title(id, name, @spelling_of(publisher, id), pattern)
+  title = Title(id, name, @spelling_of(publisher, id), pattern, added: today)
   @next_id += 1
   @titles.push(title)
   id
@@ -127,12 +134,13 @@ pub fn Register.edit_title(edit self, id: Int, name: Str, publisher: Str, patter
   claim succeeds == (old @titles).any(title => title.id == id and title.can_follow(pattern))
   claim if fails { identical(self, old self) } else { changes_only(id, self, old self) }
 
-  // The title keeps its copies, its notes and its claims.
+  // The title keeps its copies, its notes, its claims and the day on which it was added.
   claim every i, title in old @titles {
     if succeeds and title.id == id {
       edited = @titles[i]
       (edited.id, edited.name, edited.pattern) == (id, name, pattern)
         and name_key(edited.publisher) == name_key(publisher)
+        and edited.added == title.added
         and identical(edited.receipts, title.receipts)
         and identical(edited.notes, title.notes)
         and identical(edited.claims, title.claims)

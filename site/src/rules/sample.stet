@@ -103,7 +103,7 @@ fn pattern(frequency: Frequency, volumes: Volumes, volume: Volume, first_dated: 
 }
 
 fn tell(edit register: Register, story: Story, today: Day) {
-  id = register.add_title(story.name, story.publisher, story.pattern)
+  id = register.add_title(story.name, story.publisher, story.pattern, story.pattern.first_dated)
   title = register.titles[register.titles.size - 1]
   slots = sequence.slots(title, register.sittings, today, today)
     .filter(slot => (slot.dated else today) + story.delay + story.spread <= today)
@@ -146,7 +146,12 @@ fn tell(edit register: Register, story: Story, today: Day) {
 
 fn add_committee_reports(edit register: Register, today: Day) {
   reports = pattern(:irregular, :open, 31, today - 290)
-  id = register.add_title("Public Accounts Committee Reports", "Government Printer", reports)
+  id = register.add_title(
+    "Public Accounts Committee Reports",
+    "Government Printer",
+    reports,
+    reports.first_dated,
+  )
   for i, age in [290, 251, 240, 166, 118, 97, 41, 12] {
     register.check_in(id, Issue { volume: 31, number: i + 1 }.span(), today - age, today - age + 4)
   }

@@ -1,4 +1,4 @@
-import ./helpers { day, span }
+import ./helpers { add, day, span }
 
 fn filled_in() -> Form {
   Form { name: " Gazette ", publisher: "Printer", first_dated: days.date(day("2027-01-01")) }
@@ -35,7 +35,7 @@ test "each mistake is named" {
 
 test "a title keeps its own name, and stays within reach of its copies" {
   var register = Register()
-  id = register.add_title("gazette", "Printer", filled_in().pattern())
+  id = add(edit register, "gazette", "Printer", filled_in().pattern())
   register.check_in(id, span(1, 1, 1), 0, 0)
   expect filled_in().read(register, none) fails Problem.name_taken
   expect filled_in().read(register, register.titles[0]).name == "Gazette"

@@ -37,6 +37,8 @@ pub type Title {
   pub name: Text,
   pub publisher: Text,
   pub readonly pattern: Pattern,
+  // The day on which it was added to the register, which older registers didn't record.
+  pub readonly added: Day? = none,
   pub readonly receipts: List<Receipt> = [],
   pub readonly notes: Map<Issue, Note> = Map(),
   pub readonly claims: Map<Issue, List<Day>> = Map(),
@@ -61,8 +63,14 @@ pub fn Volumes.size(self) -> VolumeSize? {
   if self is :counted(size) { size } else { none }
 }
 
-pub fn Title.new(id: Int, name: Str, publisher: Str, pattern: Pattern) -> Title {
-  Title { id, name, publisher, pattern }
+pub fn Title.new(
+  id: Int,
+  name: Str,
+  publisher: Str,
+  pattern: Pattern,
+  added: Day? = none,
+) -> Title {
+  Title { id, name, publisher, pattern, added }
 }
 
 // Whether an issue has arrived. All the claims about holdings and letters rest on this.
