@@ -39,7 +39,7 @@ The brief leaves these open, so they're this page's choices.
 - **A yearly volume keeps its year** if it opens in the December before, or if an issue runs into January, or into the first turn of a slower schedule. A copy that's later still, and wasn't postponed, shows that the volume goes on. A journal that runs months behind is better given a set count.
 - **Where a volume has no set count,** its lost last issues are guessed from the turns of the schedule that nothing filled. A new volume that's up to half a turn late has only slipped. A longer pause looks like a loss.
 - **So a guess is a gap, but isn't claimed,** even if it was before. Once a later volume has arrived, such a volume's missing number is a guess, unless it's no.1 or the subscription's first, or it or a higher number of its volume has arrived or been confirmed, postponed or written off. An issue keeps only the latest of those notes. A number outside the subscription is never asked about.
-- **The usual delay** is the median of a publisher's last 20 ordinary arrivals. Duplicates, combined issues, back issues, irregular titles and copies that came after a later issue don't count.
+- **The usual delay** is the median of a publisher's last 20 ordinary arrivals. Duplicates, combined issues, back issues, irregular titles and copies that came after a later issue don't count. Nor does a new title's backlog, which is any copy that's dated before the day on which the title was added, and is logged as arriving on or after it. A title that was saved before the page recorded that day has no backlog.
 - **An issue is slow** once the usual delay has passed. **It's overdue** after as long as nine in ten have taken, plus half the usual delay or 3 days, whichever is more. Until five arrivals are known, that's at least 21 days.
 - **An issue is skipped** once a later one has arrived, unless it's a guess, and is claimed without waiting for the delay. A claim is drafted again every 21 days.
 - **An issue was never due** if it's outside the subscription, was never published, or is still to come. For a sitting-only title, nothing falls due in a recess. An irregular title is only claimed when it skips a number.

@@ -106,7 +106,7 @@ spec fn is_ordinary(title: Title, receipt: Receipt) -> Bool {
 
 // The copies that show how the post usually goes. That leaves out duplicates, combined issues, back
 // issues and an irregular title's. It also leaves out any that came after a later issue, since
-// that's how a replacement comes.
+// that's how a replacement comes, and a new title's backlog, which may have been on the shelf.
 fn telling_receipts(title: Title) -> List<Receipt> {
   claim every receipt: Receipt { result.has(receipt) == is_ordinary(title, receipt) }
 
@@ -125,6 +125,7 @@ fn telling_receipts(title: Title) -> List<Receipt> {
     receipt = filled[issue]
     if receipt.received > overtaken_on { continue }
     overtaken_on = receipt.received
+    if title.added is some(day) and receipt.dated < day <= receipt.received { continue }
     if title.pattern.includes(issue) and not receipt.span.is_combined() { telling.push(receipt) }
   }
 

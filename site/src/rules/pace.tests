@@ -1,4 +1,4 @@
-import ./helpers { issue, receive, span, subscribed }
+import ./helpers { day, issue, receive, span, subscribed }
 import ./title { Pattern }
 
 fn figures(delays: [Delay]) -> (Int, Int) {
@@ -42,4 +42,17 @@ test "a publisher's titles are pooled, and its oldest arrivals are forgotten" {
   other.publisher = "Someone Else"
   delays = of_publisher([monthly, daily, other], "Government Printer").delays
   expect delays == List.filled_by(19, i => Delay(12 + i)) + [2]
+}
+
+test "a copy is backlog only if it's dated before its title was added, and logged from that day on" {
+  (dated, received, delays): (Str, Str, List<Delay>) = each(
+    ("2027-01-04", "2027-01-07", [3]),
+    ("2027-01-07", "2027-01-08", []),
+    ("2027-01-07", "2027-02-01", []),
+    ("2027-01-08", "2027-01-10", [2]),
+  )
+  pattern = subscribed(:weekly, :open, dated).pattern
+  var title = Title(1, "Gazette", "Printer", pattern, added: day("2027-01-08"))
+  receive(edit title, span(1, 1, 1), dated, received)
+  expect of_publisher([title], "Printer").delays == delays
 }
