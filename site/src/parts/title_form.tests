@@ -1,5 +1,5 @@
 import test_tabs { BrowserTab, css, open_tab }
-import ../fixture { open_library, open_with }
+import ../fixture { clock_on, open_library, open_with }
 import ../rules/register { Register }
 
 with test_tabs
@@ -158,4 +158,24 @@ test "no edit adds a claim or changes the gaps without asking" {
   )
   finish_edit(tab, entries)
   expect tab.texts(css("dd.typed")) == statement and tab.texts(css("nav .badge")) == ["2"]
+}
+
+test "a mistyped year is asked about, and Cancel keeps the form"
+    with Clock = clock_on("2027-01-08") {
+  tab = open_with(Register(), "/")
+  empty = tab.stored(:local, "register")
+  start_adding(tab, "Gazette")
+  tab.type("Comes out", "Weekly")
+  tab.type("First volume", "9")
+  tab.type("Dated", "2017-01-06")
+  tab.click("Save")
+  expect tab.has_text(css("body"), "That means 520 issues would be claimed at once.")
+  tab.click(css("dialog.confirm button", text: "Cancel"))
+  fields = ["Name", "Publisher", "Comes out", "Starts a new volume", "First volume", "Dated"]
+  expect fields.map(field => tab.value(field))
+    == ["Gazette", "printer", "weekly", "yearly", "9", "2017-01-06"]
+  expect tab.stored(:local, "register") == empty
+  tab.type("Dated", "2027-01-08")
+  tab.click("Save")
+  expect tab.address() == "/titles/1" and tab.count(css("nav .badge")) == 0
 }
