@@ -1,5 +1,6 @@
 import test_tabs { BrowserTab, css, open_tab }
-import ../fixture { clock_on, open_library, open_with }
+import ../fixture { clock_on, open_library, open_with, small_library }
+import ../rules/helpers { day }
 import ../rules/register { Register }
 
 with test_tabs
@@ -178,4 +179,38 @@ test "a mistyped year is asked about, and Cancel keeps the form"
   tab.type("Dated", "2027-01-08")
   tab.click("Save")
   expect tab.address() == "/titles/1" and tab.count(css("nav .badge")) == 0
+}
+
+fn claim_count(tab: BrowserTab) -> Int {
+  tab.texts(css("nav .badge"))[0].to_int() else panic("it's a count")
+}
+
+// The printer is chased after 7 days, however its name is typed, and a new publisher after 21.
+test "no new title adds a claim without asking, and the question has their number" {
+  set_time_limit(120s)
+  (publisher, frequency, dated, count) = each(
+    ("PRINTER", "Weekly", "2027-02-22", 1),
+    ("PRINTER", "Weekly", "2027-02-23", 0),
+    ("Clerk", "Weekly", "2027-02-22", 0),
+    ("Clerk", "Every weekday", "2027-02-01", 6),
+    ("Clerk", "Monthly", "2026-01-01", 14),
+    ("Clerk", "Every sitting day", "2026-01-01", 1),
+    ("Clerk", "Irregular", "2017-01-06", 0),
+  )
+  var register = small_library()
+  register.set_sitting([day("2026-12-01")], true)
+  tab = open_with(register, "/")
+  before = claim_count(tab)
+  start_adding(tab, "Statutes")
+  tab.type("Publisher", publisher)
+  tab.type("Comes out", frequency)
+  tab.type("Dated", dated)
+  tab.click("Save")
+  expect claim_count(tab) == before
+  if count > 0 {
+    expect tab.has_text(css("dialog.confirm"), "That means {count} issue")
+    tab.click("Yes, add it")
+  }
+
+  expect tab.is_visible("Check-in card") and claim_count(tab) == before + count
 }
