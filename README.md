@@ -43,6 +43,7 @@ The brief leaves these open, so they're this page's choices.
 - **An issue is slow** once the usual delay has passed. **It's overdue** after as long as nine in ten have taken, plus half the usual delay or 3 days, whichever is more. Until five arrivals are known, that's at least 21 days.
 - **An issue is skipped** once a later one has arrived, unless it's a guess, and is claimed without waiting for the delay. A claim is drafted again every 21 days.
 - **An issue was never due** if it's outside the subscription, was never published, or is still to come. For a sitting-only title, nothing falls due in a recess. An irregular title is only claimed when it skips a number.
+- **A new title that would have a claim at once is asked about first,** with the number of claims, in case its date is mistyped.
 - **A title has one schedule for its whole run,** so an edit that would add a claim or change the gaps is asked about first. When a publisher changes its schedule, give the title its last issue and add the new series as another.
 - **A saved register or a backup whose copies' ids clash** is renumbered as it's read, and loses no copy. One in which two titles share an id can't be read.
 - **A statement** reads like `v.14-16; v.17:no.1-3, v.18`. A comma marks a gap, and a semicolon a break where nothing is missing. A late issue isn't a gap until a later one has come, or it's written off. An irregular title's write-off also shows that its volume got that far. A scheduled title's is dropped if the next volume's dates leave no room for it, but a confirmed issue never is.

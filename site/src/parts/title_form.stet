@@ -8,7 +8,7 @@ import ../library
 import ../rules/days
 import ../rules/schedule { Frequency }
 import ../rules/sequence
-import ../rules/subscription { Form, Problem, TypedIssue, VolumeRule }
+import ../rules/subscription { Form, Problem, Subscription, TypedIssue, VolumeRule }
 import ../rules/title { Pattern, Title }
 import ../wording
 
@@ -29,20 +29,27 @@ pub view TitleDialog(edited: Title?, on.close) {
   live publishers =
     library.register.publishers().filter(it => text_search.contains(it, @form.publisher))
 
+  fn read_form() -> Subscription? {
+    latest = if edited is some(title) { @form.merged(@opened, Form.of(title)) } else { @form }
+    some(latest.read(library.register, edited)) catch refusal {
+      @problem = refusal
+      none
+    }
+  }
+
   action save() {
     skip if running
 
-    latest = if edited is some(title) { @form.merged(@opened, Form.of(title)) } else { @form }
-    subscription = latest.read(library.register, edited) catch refusal {
-      @problem = refusal
-      return
-    }
-
+    subscription = read_form() else return
     if edited is some(title) {
       if not await is_meant(title.id, subscription.pattern) { return }
       library.edit_title(title.id, subscription)
     } else {
-      router.push("/titles/{library.add_title(subscription)}")
+      if not await is_start_meant(subscription) { return }
+
+      // Another tab may have taken the name while the question was open.
+      id = library.add_title(read_form() else return)
+      router.push("/titles/{id}")
     }
 
     await on.close()
@@ -110,6 +117,16 @@ pub view TitleDialog(edited: Title?, on.close) {
       </footer>
     </form>
   </dialog.AlertDialog>
+}
+
+fn is_start_meant(new: Subscription) -> Bool {
+  count = new.claims_at_once(library.register, library.today)
+  if count == 0 { return true }
+  await dialog.confirm(
+    "Does it really start on {wording.date(new.pattern.first_dated)}?",
+    "That means {count.with_noun("issue", "issues")} would be claimed at once.",
+    accept: "Yes, add it",
+  )
 }
 
 fn is_meant(id: Int, pattern: Pattern) -> Bool {

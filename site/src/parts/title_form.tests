@@ -214,3 +214,14 @@ test "no new title adds a claim without asking, and the question has their numbe
 
   expect tab.is_visible("Check-in card") and claim_count(tab) == before + count
 }
+
+test "a name that another tab takes while the question is open is still refused" {
+  (slow, quick) = (open_library("/"), open_tab("/"))
+  start_adding(slow, "Statutes")
+  slow.type("Dated", "2026-01-01")
+  slow.click("Save")
+  start_adding(quick, "Statutes")
+  quick.click("Save")
+  slow.click("Yes, add it")
+  expect slow.is_visible("Another title has that name.") and slow.count(css(".name")) == 5
+}

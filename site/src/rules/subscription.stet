@@ -1,4 +1,4 @@
-// Reads the form that describes a title, and says what an edit would do before it's saved.
+// Reads the form that describes a title, and says what it would do before it's saved.
 import time
 import unicode
 import ./card { Card }
@@ -125,6 +125,13 @@ pub fn Form.pattern(self) -> Pattern {
   if last is none and not (@last.volume + @last.number).is_blank() { fail Problem.last }
   if last is some(issue) and issue.precedes(first) { fail Problem.last_too_early }
   Pattern { frequency: @frequency, volumes, first, first_dated, last }
+}
+
+// How many of a new title's issues would be claimed as soon as it's added.
+pub fn Subscription.claims_at_once(self, register: Register, today: Day) -> Size {
+  var after = register
+  _ = after.add_title(@name, @publisher, @pattern, today)
+  after.cards(today)[register.titles.size].to_claim().size
 }
 
 // How many issues would newly be claimed or lacking, and how many gaps would no longer show.

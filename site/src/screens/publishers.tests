@@ -73,6 +73,7 @@ fn add_old_weekly() -> BrowserTab {
   tab.type("First volume", "9")
   tab.type("Dated", "2026-08-21")
   tab.click("Save")
+  tab.click("Yes, add it")
   tab
 }
 
