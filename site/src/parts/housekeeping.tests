@@ -1,5 +1,6 @@
+import json
 import test_tabs { BrowserTab, css, open_blank_tab, open_tab }
-import ../fixture { open_library }
+import ../fixture { open_library, small_library }
 
 with test_tabs
 
@@ -92,4 +93,38 @@ test "a name that's typed a key at a time is one step to undo, each time" {
     tab.click("Undo")
     expect tab.texts(css("pre"))[0].ends_with("Assembly Library") and tab.is_disabled("Undo")
   }
+}
+
+const rescue = "Download the unreadable register"
+
+fn open_damaged(text: Str) -> BrowserTab {
+  tab = open_blank_tab()
+  tab.store(:local, "register", text)
+  tab.visit("/")
+  tab
+}
+
+fn check_in_on_sample(tab: BrowserTab) {
+  tab.click("Check in Bills Digest")
+  tab.click("Stamp it in")
+}
+
+test "a register that has lost its last character can be downloaded, now and later" {
+  whole = json.encode(small_library())
+  damaged = whole.first_bytes(whole.size - 1)
+  tab = open_damaged(damaged)
+  tab.click(css(".alert button", text: "Download it"))
+  file = tab.downloads()[0]
+  expect file.text() == damaged
+  check_in_on_sample(tab)
+  tab.reload()
+  tab.click("Settings")
+  tab.click(rescue)
+  expect tab.downloads().last() == file
+}
+
+test "a browser that holds nothing unreadable makes no such offer" {
+  tab = if each(true, false) { open_tab("/") } else { open_library("/") }
+  tab.click("Settings")
+  expect not tab.is_visible("Download it") and not tab.is_visible(rescue)
 }
