@@ -128,3 +128,62 @@ test "a browser that holds nothing unreadable makes no such offer" {
   tab.click("Settings")
   expect not tab.is_visible("Download it") and not tab.is_visible(rescue)
 }
+
+type Later = renames | empties | undoes | reloads | is_damaged_again | fills_storage
+type History = List<Later> where it.size <= 5
+
+fn live_through(tab: BrowserTab, step: Later, edit damaged: List<Text>) {
+  match step {
+    :renames => {
+      tab.click("Settings")
+      tab.type("Library's name, for signing claims", "Senate Library")
+      tab.click("Done")
+    }
+    :empties => {
+      tab.click("Settings")
+      tab.click("Empty the register")
+      tab.click("Empty it")
+    }
+    :undoes => if tab.is_enabled(css("header button", text: "Undo")) {
+      tab.click(css("header button", text: "Undo"))
+    }
+    :reloads => tab.reload()
+    :is_damaged_again => {
+      // Damage to text that the page hasn't yet set aside would destroy it.
+      if tab.stored(:local, "register") == damaged.last() { return }
+      damaged.push("{damaged[0]} and {damaged.size}")
+      tab.store(:local, "register", damaged.last())
+    }
+    :fills_storage => tab.set_storage_full(true)
+  }
+}
+
+fn expect_all_rescued(text: Str, history: [Later]) {
+  var damaged: List<Text> = [text]
+  tab = open_damaged(text)
+  for step in history { live_through(tab, step, edit damaged) }
+  tab.click("Settings")
+  offers = tab.texts(css("dialog button")).filter(label => label.starts_with(rescue))
+  for offer in offers { tab.click(offer) }
+  expect tab.downloads().map(file => file.text()) == damaged
+}
+
+test "Settings gives back each unreadable text unchanged, whatever has happened since" (
+  text: Text,
+  history: History,
+) {
+  set_time_limit(120s)
+  expect_all_rescued(text, history)
+}
+
+test "it does so for odd text, with storage full, and after a second loss" {
+  set_time_limit(120s)
+  (text, history): (Str, List<Later>) = each(
+    ("", [:renames]),
+    ("\u{feff} é\r\n\n", [:empties, :undoes]),
+    ("damaged", [:fills_storage, :renames]),
+    ("damaged", [:renames, :is_damaged_again]),
+    ("damaged", [:renames, :is_damaged_again, :empties, :reloads]),
+  )
+  expect_all_rescued(text, history)
+}
