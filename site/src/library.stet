@@ -23,8 +23,10 @@ type Field = library_name | email(Text)
 // The field whose typing is the history's latest step.
 var typed_in: Field? = none
 
+const storage_key = "register"
+
 // Undo would erase another tab's work, so that ends the history.
-live store = storage.slot("register", sample.library(@today), on.outside_change: forget_history())
+live store = storage.slot(storage_key, sample.library(@today), on.outside_change: forget_history())
 
 pub live register = @store.value
 pub live cards: List<Card> = @register.cards(@today)
@@ -33,6 +35,14 @@ pub live is_unreadable = @store.is_unreadable
 pub live can_undo = @history.can_undo()
 
 pub fn card(id: Int) -> Card? { @cards.first_where(card => card.title.id == id) }
+
+// Each saved text that couldn't be read, ending with any that's still in the register's place. The
+// next save moves that one to "register.unread", or to "register.unread.2" if that's taken.
+pub fn unreadable_texts() -> List<Text> {
+  var keys = Storage.keys(:local).filter(key => key.starts_with("{storage_key}.unread"))
+  if @is_unreadable { keys.push(storage_key) }
+  keys.filter_map(key => Storage.get(:local, key))
+}
 
 pub fn add_title(new: Subscription) -> Int {
   added = @today

@@ -14,7 +14,15 @@ import ../rules/sample
 pub view Notices() {
   if library.is_unreadable {
     <p class="alert danger" role="alert">
-      "The register that this browser had saved can't be read, so this is the sample. Restore a backup from Settings."
+      <span>
+        "The register that this browser had saved can't be read, so this is the sample. Restore a backup from Settings. "
+        <button
+          class="link"
+          on.click={download_unreadable(library.unreadable_texts().last() else return)}
+        >
+          "Download the saved text"
+        </button>
+      </span>
     </p>
   } else if library.register.is_sample {
     <div class="sample">
@@ -67,6 +75,7 @@ view SettingsDialog() {
           <Icon name={icons.upload}/>"Restore a backup"
         </uploads.FileButton>
       </div>
+      <Rescue key={library.is_unreadable}/>
       <h3>"Start again"</h3>
       <div class="row">
         <button on.click={start_empty()}>"Empty the register"</button>
@@ -78,6 +87,28 @@ view SettingsDialog() {
     </div>
   </dialog.Dialog>
 }
+
+view Rescue() {
+  var texts = library.unreadable_texts()
+
+  if @texts.is_empty() { return }
+
+  <h3>"Rescue"</h3>
+  <p>
+    "This browser still holds saved text that couldn't be read, and a backup leaves it out. If it can be mended, restore it as a backup."
+  </p>
+  <div class="row">
+    for i, text in @texts key i {
+      <button on.click={download_unreadable(text)}>
+        <Icon name={icons.download}/>
+        "Download the unreadable register"
+        if @texts.size > 1 { " ({i + 1} of {@texts.size})" }
+      </button>
+    }
+  </div>
+}
+
+fn download_unreadable(text: Str) { Files.download(File([text], "unreadable-register.json")) }
 
 fn download_backup() {
   Files.download(File([json.encode(library.register)], "register-{days.date(library.today)}.json"))

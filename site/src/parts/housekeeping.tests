@@ -113,7 +113,7 @@ test "a register that has lost its last character can be downloaded, now and lat
   whole = json.encode(small_library())
   damaged = whole.first_bytes(whole.size - 1)
   tab = open_damaged(damaged)
-  tab.click(css(".alert button", text: "Download it"))
+  tab.click(css(".alert button", text: "Download the saved text"))
   file = tab.downloads()[0]
   expect file.text() == damaged
   check_in_on_sample(tab)
@@ -126,7 +126,7 @@ test "a register that has lost its last character can be downloaded, now and lat
 test "a browser that holds nothing unreadable makes no such offer" {
   tab = if each(true, false) { open_tab("/") } else { open_library("/") }
   tab.click("Settings")
-  expect not tab.is_visible("Download it") and not tab.is_visible(rescue)
+  expect not tab.is_visible("Download the saved text") and not tab.is_visible(rescue)
 }
 
 type Later = renames | empties | undoes | reloads | is_damaged_again | fills_storage
