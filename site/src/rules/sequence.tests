@@ -203,6 +203,28 @@ test "a yearly volume that's still coming in February is taken to go on" {
   expect unfilled(title, "2027-02-09") == ["v.1 no.4 2027-03-01"]
 }
 
+test "a quarterly's last issue that's dated in February still ends its own year's volume" {
+  var title = subscribed(:quarterly, :yearly, "2026-08-15")
+  title.set_pattern(Pattern { ..title.pattern, first: issue(9, 3) })
+  receive(edit title, span(9, 3, 3), "2026-08-15", "2026-08-20")
+  receive(edit title, span(9, 4, 4), "2027-02-10", "2027-02-15")
+  expect unfilled(title, "2027-02-15") == ["v.10 no.1 2027-05-10"]
+}
+
+test "a late issue keeps its volume's year for just the first turn of any schedule" {
+  (frequency, months_apart): (schedule.Frequency, Int) =
+    each((:monthly, 1), (:bimonthly, 2), (:quarterly, 3), (:half_yearly, 6), (:yearly, 12))
+  month = each(1..13)
+  var title = subscribed(frequency, :yearly, "2026-06-10")
+  receive(edit title, span(1, 1, 1), "2026-06-10", "2026-06-10")
+  dated = "2027-{month.zero_pad(2)}-10"
+  receive(edit title, span(1, 2, 2), dated, dated)
+
+  // After that turn, the volume goes on for as long as the new year has dates.
+  goes_on = months_apart < month <= 12 - months_apart
+  expect unfilled(title, dated)[0].starts_with(if goes_on { "v.1 no.3 " } else { "v.2 no.1 " })
+}
+
 test "a skipped first issue isn't dated after the issue that overtook it" {
   var title = subscribed(:sitting_days, :open, "2026-12-01")
   receive(edit title, span(1, 2, 2), "2026-12-02", "2026-12-05")
