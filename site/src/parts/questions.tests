@@ -10,14 +10,20 @@ fn asked(tab: BrowserTab) -> List<Text> { tab.texts(css(".questions .badge")) }
 
 fn claimed(tab: BrowserTab) -> List<Text> { tab.texts(css(".requests button")) }
 
-// A weekly whose next volume began five weeks after its first issue.
-fn short_volume() -> Register {
+// A weekly that has only had v.3 no.1.
+fn digest() -> Register {
   var register = Register()
   first_dated = day("2027-01-08")
   weekly = Pattern { frequency: :weekly, volumes: :open, first: issue(3, 1), first_dated }
   id = add(edit register, "Digest", "Printer", weekly)
   register.check_in(id, span(3, 1, 1), first_dated, day("2027-01-10"))
-  register.check_in(id, span(4, 1, 1), day("2027-02-12"), day("2027-02-14"))
+  register
+}
+
+// Its next volume began five weeks later.
+fn short_volume() -> Register {
+  var register = digest()
+  register.check_in(1, span(4, 1, 1), day("2027-02-12"), day("2027-02-14"))
   register
 }
 
@@ -120,4 +126,14 @@ test "that step leaves other volumes, other titles and another tab's yes alone" 
   tab.click("None of these was published: Digest, v.3")
   expect tab.texts(css(".questions h3")) == ["Review, v.4"]
   expect claimed(tab) == ["v.3 no.2", "v.3 no.3", "v.3 no.4"]
+}
+
+test "a wholly lost volume's first issue is claimed with no question"
+    with Clock = clock_on("2027-01-24") {
+  var register = digest()
+  register.check_in(1, span(5, 1, 1), day("2027-01-22"), day("2027-01-24"))
+  tab = open_with(register, "/titles/1")
+  expect tab.texts(css("dd.typed"))[1] == "v.4:no.1"
+  tab.visit("/claims")
+  expect claimed(tab) == ["v.4 no.1"] and asked(tab) == []
 }

@@ -72,6 +72,21 @@ test "a new session's lost first issue isn't also counted as the old session's l
   expect unfilled(later, "2027-01-25")[..2] == ["v.1 no.2 2027-01-08", "v.2 no.1 2027-01-15"]
 }
 
+test "each wholly lost open volume takes a turn, and only the turns left over extend the old one" {
+  (lost_volumes, lost_first, spare_turns) = (each(0..4), each(0..3), each(0..3))
+  var title = subscribed(:weekly, :open, "2027-01-08")
+  receive(edit title, span(1, 1, 1), "2027-01-08", "2027-01-10")
+  latest = issue(2 + lost_volumes, 1 + lost_first)
+  dated = Day(day("2027-01-15") + 7 * (spare_turns + lost_volumes + lost_first))
+  title.check_in(Receipt { id: 1, span: latest.span(), dated, received: dated })
+
+  lost = List.filled_by(spare_turns, i => issue(1, 2 + i))
+    + List.filled_by(lost_volumes, i => issue(2 + i, 1))
+    + List.filled_by(lost_first, i => issue(latest.volume, 1 + i))
+  expect dates_before(latest, title, Set())[1..]
+    == List.filled_by(lost.size, i => (lost[i], Day.of(day("2027-01-15") + 7 * i)))
+}
+
 test "even the first issue waits for a sitting" {
   title = subscribed(:sitting_days, :open, "2027-01-04")
   expect unfilled(title, "2027-01-10", ["2027-02-02"]) == ["v.1 no.1 2027-02-02"]
