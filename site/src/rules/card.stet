@@ -177,7 +177,10 @@ fn attested_ends(title: Title) -> Map<Volume, Number> {
 
   var ends = Map<Volume, Number>()
   noted = title.notes.keys().filter(issue => title.notes[issue] is not :unpublished)
-  for issue in title.receipts.map(receipt => receipt.span.end()) + noted {
+  attested = title.receipts.map(receipt => receipt.span.end()) + noted
+  for at, issue in attested {
+    invariant every done in attested[..at] { done.number <= (ends.get(done.volume) else 0) }
+
     ends[issue.volume] = max(issue.number, ends.get(issue.volume) else 1)
   }
 
@@ -267,7 +270,12 @@ pub fn Card.questions(self) -> List<Question> {
 
   guessed = @entries.filter(entry => entry.standing is :guessed)
   var questions = List<Question>()
-  for volume in Set.of(guessed.map(entry => entry.issue.volume)) {
+  volumes = Set.of(guessed.map(entry => entry.issue.volume))
+  for volume in volumes {
+    invariant every entry in guessed {
+      _rest.has(entry.issue.volume) or questions.any(it => it.volume == entry.issue.volume)
+    }
+
     guesses = guessed.filter(entry => entry.issue.volume == volume)
     questions.push(Question { title_id: @title.id, title_name: @title.name, volume, guesses })
   }

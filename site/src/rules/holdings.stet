@@ -82,6 +82,11 @@ pub fn lacking(card: Card) -> Statement {
     }
   }
 
+  // So is a guess, while it waits for its answer.
+  claim every entry in card.entries {
+    if entry.standing is :guessed { result.covers(entry.issue) }
+  }
+
   // Nobody is sent looking for an issue that's on the shelf, never existed or is still to come.
   claim every issue: Issue {
     if result.covers(issue) {

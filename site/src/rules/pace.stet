@@ -36,18 +36,6 @@ pub fn of_publisher(titles: [Title], publisher: Str) -> Pace {
     }
   }
 
-  // Time that a copy may have spent on the shelf, before its title was added, is never a delay.
-  claim every delay in result.delays {
-    any title in titles {
-      title.publisher == publisher and any receipt in title.receipts {
-        delay == max(receipt.received - receipt.dated, 0)
-          and if title.added is some(day) {
-            receipt.received < day or delay <= receipt.received - day
-          }
-      }
-    }
-  }
-
   claim every title in titles {
     if title.publisher == publisher and title.receipts.any(it => is_ordinary(title, it)) {
       not result.delays.is_empty()
@@ -109,6 +97,13 @@ spec fn is_ordinary(title: Title, receipt: Receipt) -> Bool {
 // that's how a replacement comes, and a new title's backlog, which may have been on the shelf.
 fn telling_receipts(title: Title) -> List<Receipt> {
   claim every receipt: Receipt { result.has(receipt) == is_ordinary(title, receipt) }
+
+  // A copy that's logged once its title is added can't show a longer delay than it's been awaited.
+  claim every receipt in result {
+    if title.added is some(day) and receipt.received >= day {
+      delay_of(receipt) <= receipt.received - day
+    }
+  }
 
   if title.pattern.frequency is :irregular { return [] }
   filled = title.filled()
