@@ -7,16 +7,14 @@ It's a web page with no server, written in Stet. Stet's pages are experimental, 
     stet run --watch    # serves it at http://127.0.0.1:8080, and needs Node 22.15 or later
     stet release        # writes it to site/dist, for a host that answers every path with index.html
 
-## Questions for the owner
+## Limits
 
-Each of the first three can draft a claim for an issue that never existed.
-
-- **Should a guess be claimed?** Where a volume has no set count, a pause before the next volume looks like lost issues. A daily that stops for Christmas lacks six, and they're claimed until each is marked as never published. The page could ask the clerk first, but then a real loss would wait for an answer.
-- **Do any titles number straight on across volumes,** as in v.1 no.1-4 and then v.2 no.5? The page would claim v.2 no.1-4. They'd need a numbering rule of their own.
-- **Should one title be able to change its schedule?** Today that takes two titles, and so two statements.
-- **Should a backlog teach the delay?** Old issues that are checked in singly, with today left as the day that they arrived, make their publisher look slow, which holds back its claims. Leaving out long delays would hide a publisher that's really slow.
-- **Should Email or Copy mark a letter as sent?** "Mark as sent" records the letter as it stands then, so a day later it may include an issue that wasn't in the email.
-- **Is the browser's storage safe enough?** It holds about 5 MB, and a browser that's killed can lose the last minute's check-ins. A register that can't be read is kept there, but the page can't download it, and "Download a backup" then gives the sample. Storage that outlasts a crash would mean moving every saved register.
+- **A pause can still be claimed as overdue before the next volume comes.** Its numbers only become guesses once a later volume has arrived.
+- **Numbers can't run on across volumes.** After v.1 no.1-4, a v.2 no.5 leads to claims for v.2 no.1-4.
+- **A title can't change its schedule.** That takes two titles, and so two statements.
+- **A later backlog needs its true arrival days.** Copies that are dated since their title was added teach the delay, so logging them as arriving today makes their publisher look slow, and holds back its claims.
+- **Email and Copy don't mark a letter as sent.** "Mark as sent" records the letter as it stands then, so a day later it may include an issue that wasn't in the email.
+- **The register stays in the browser's storage.** That holds about 5 MB, and a browser that's killed can lose the last minute's check-ins. Unreadable text takes up that room too, and if there's no room to set it aside, it's kept and nothing new is saved.
 
 ## Using it
 
@@ -56,28 +54,29 @@ These are proved, for every title and every history of check-ins. Each line says
 
 **Holdings**
 - **The statement covers exactly the issues received.**
-- **"Lacks" lists exactly the gaps,** and so nothing that has arrived, is marked as never published or is still awaited. A gap is a number that a later arrival implies, an issue on the card that's written off, or a lost last issue of a volume that has no set count. Finding those last issues is only tested, and so is keeping a write-off on the card.
+- **"Lacks" lists exactly the gaps,** and so nothing that has arrived, is marked as never published or is still awaited. A gap is a number that a later arrival implies, an issue on the card that's written off, or a lost last issue of a volume that has no set count, guessed or not. Finding those last issues is only tested, and so is keeping a write-off or a confirmed issue on the card.
 - **The ranges are in order, and a gap is marked between two of them if there is one, and only then.** All three of these are proved of the ranges. Turning them into text is only tested.
 - **A combined issue fills each number that it carries,** and no other. **A duplicate fills nothing new:** each number stays with the copy that first filled it. Reading the numbers that the clerk types is only tested.
 
 **Claims**
-- **No claim is drafted for an issue that has arrived or was never due.** This is proved all the way from the register to each letter's list of issues. A claimed issue is inside the subscription, isn't written off or unpublished, and isn't past the end of a counted volume unless a higher number is known. If it has a date, that's a day on which the title can come out by the register's own calendar, and isn't in the future. If it has none, it's the subscription's first, or a higher number that has come or is written off implies it. Unless a later issue has come, its own publisher has had its full time.
-- **An issue on the card that's due does get its claim,** unless it was postponed or was claimed in the last 21 days, and then it doesn't. The card skips no number, and runs on past the next 35 days unless the dates or the subscription end.
+- **No claim is drafted for an issue that has arrived or was never due.** This is proved all the way from the register to each letter's list of issues. A claimed issue is inside the subscription, isn't written off or unpublished, and isn't past the end of a counted volume unless a higher number is known. If it has a date, that's a day on which the title can come out by the register's own calendar, and isn't in the future. If it has none, it's the subscription's first, or is confirmed, or a higher number that has come, is confirmed or is written off implies it. Unless a later issue has come, its own publisher has had its full time.
+- **No letter asks for a guess,** even one that was claimed before. That's proved from the register to each letter too. An owed issue on the card is a guess exactly as "How it decides" says, and each guess is in a question about its own title and volume, which has nothing else.
+- **Any other issue on the card that's due does get its claim,** unless it was postponed or was claimed in the last 21 days, and then it doesn't. The card skips no number, and runs on past the next 35 days unless the dates or the subscription end.
 - **Each publisher with an issue ready to claim gets one letter,** which asks for all of its own such issues and no others. The wording is only tested.
-- **An owed issue is called skipped exactly when a later one has arrived,** and is otherwise slow or overdue exactly as its date and its publisher's figures say.
-- **A publisher's figures come from its own ordinary arrivals alone.** The usual delay is their median, at least nine in ten of them came before they'd be overdue, and the wait is no longer than "How it decides" says. That they're the latest 20 is only tested.
+- **An owed issue is called skipped or guessed exactly when a later one has arrived,** and is otherwise slow or overdue exactly as its date and its publisher's figures say.
+- **A publisher's figures come from its own ordinary arrivals alone,** and so never from a new title's backlog. The usual delay is their median, at least nine in ten of them came before they'd be overdue, and the wait is no longer than "How it decides" says. That they're the latest 20 is only tested.
 - **The next issue is the first on the card that's owed and hasn't been overtaken.** As the run is laid out, a predicted date is later than the latest arrival's, and a skipped issue's lies between those of its neighbors. The dates of a subscription's first issue and of a combined issue's later numbers are only tested.
 - **One step of months lands on the day that it's given,** and a weekend or a recess passes over no day on which the title could come out. That these steps add up to the right date for each issue is only tested, and so is where an uncounted volume ends.
 
 **Changes**
-- **A change does just what it says.** Editing a title keeps its copies, notes and claims. A check-in adds one copy, a note changes one issue's note, and marking a letter as sent records just its own issues. None of those touches another title or the calendar. No method of the register loses a copy, apart from the two that remove a copy or a title.
+- **A change does just what it says.** A new title records the day that it's added, and editing it keeps that day, its copies, its notes and its claims. A check-in adds one copy, a note changes one issue's note, marking several as never published changes just theirs, and marking a letter as sent records just its own issues. None of those touches another title or the calendar. No method of the register loses a copy, apart from the two that remove a copy or a title.
 - **An address that's set for a publisher is found under any spelling of its name,** and no other publisher's is changed.
 - **No two copies share an id,** even in a register that was edited by hand, so removing one never takes another. Mending a saved register changes nothing but ids, and leaves a sound one as it is.
 - **A title is only removed after a yes,** and the same goes for the function that replaces the whole register. Undo doesn't ask. This rests on Stet's experimental model of a page.
 
-The proofs stop at site/src/rules/. That the page passes the right title, date and register to the rules, all that the screens show, and saving, Undo and backups are tested and not proved. As a saved register is read, its dates, numbers and volumes are checked at run time, and one that fails is reported as unreadable.
+The proofs stop at site/src/rules/. That the page passes the right title, date and register to the rules, all that the screens show, the question about a new title's claims, and saving, Undo, backups and the download of unreadable text are tested and not proved. As a saved register is read, its dates, numbers and volumes are checked at run time, and one that fails is reported as unreadable.
 
-The predictions, claims and gaps are also compared with a make-believe publisher, for every frequency and every way of ending a volume. Its issues are lost, doubled, combined, postponed, written off or never published, some are dated at a month's end, and its subscription may be canceled. It has no back issues or extra numbers, and only slips unannounced at the new year, so the rest have only examples. Statements and their commas are read back by a separate parser.
+The predictions, claims, guesses and gaps are also compared with a make-believe publisher, for every frequency and every way of ending a volume. Its issues are lost, doubled, combined, confirmed, postponed, written off or never published, some are dated at a month's end, and its subscription may be canceled. It has no back issues or extra numbers, never loses a whole open volume, and only slips unannounced at the new year, so the rest have only examples and tables of cases. Statements and their commas are read back by a separate parser.
 
     stet prove --thorough
     stet test --thorough --scripts
@@ -86,4 +85,4 @@ The predictions, claims and gaps are also compared with a make-believe publisher
 
 site/src/rules/ has the rules and their claims, with no state or views. Read title, sequence and card first. promises.stet has the proof that joins the register to its letters. library.stet has the state, screens/ has a file for each address, and parts/ has their pieces.
 
-It uses Stet's look, data table, combobox, dialogs, toasts, tooltips, file button, icons and undo. The arrivals board, the check-in card and the calendar are drawings, so they aren't data tables. Tabs and menus are left out because each screen has its own address and few commands, and shortcuts because checking in needs only typing and Enter.
+It uses Stet's look, data table, combobox, dialogs, toasts, tooltips, file button, icons and undo. The arrivals board, the check-in card and the calendar are drawings, so they aren't data tables, and the questions are short lists under each volume's own button. Tabs and menus are left out because each screen has its own address and few commands, and shortcuts because checking in needs only typing and Enter.
