@@ -10,8 +10,9 @@ It's a web page with no server, written in Stet. Stet's pages are experimental, 
 ## Limits
 
 - **A pause can still be claimed as overdue before the next volume comes.** Its numbers only become guesses once a later volume has arrived.
-- **Numbers can't run on across volumes.** After v.1 no.1-4, a v.2 no.5 leads to claims for v.2 no.1-4.
-- **A title can't change its schedule.** That takes two titles, and so two statements.
+- **Numbers run on for a title's whole life, or not at all.** One that switches takes two titles.
+- **A number can reach 99,999, but a copy must be within 9,999 of its title's first number,** and within 300 of its first volume. So must a change's first issue, since it could never be checked in otherwise.
+- **A break falls on the same dates every year.** One that moves, such as Easter's, needs a postponement.
 - **A later backlog needs its true arrival days.** Copies that are dated since their title was added teach the delay, so logging them as arriving today makes their publisher look slow, and holds back its claims.
 - **Email and Copy don't mark a letter as sent.** "Mark as sent" records the letter as it stands then, so a day later it may include an issue that wasn't in the email.
 - **The register stays in the browser's storage.** That holds about 5 MB, and a browser that's killed can lose the last minute's check-ins. Unreadable text takes up that room too, and if there's no room to set it aside, it's kept and nothing new is saved.
@@ -21,7 +22,7 @@ It's a web page with no server, written in Stet. Stet's pages are experimental, 
 The first visit opens a made-up library. "Start your own" empties it.
 
 - **Desk.** Type a few letters of a title and press Enter. The expected issue is filled in, with what it would fill or skip, and Enter again stamps it in. Type a combined issue as `7/8`.
-- **A title's page** has its statement and its check-in card. Click a box to see why the issue stands as it does, or to postpone it, write it off, or mark it as never published.
+- **A title's page** has its statement and its check-in card. Click a box to see why the issue stands as it does, or to postpone it, write it off, or mark it as never published. It lists the title's schedules too, and there you record, edit or remove a change. Edit corrects the original schedule, and says whether the numbers run on.
 - **Claims** has a letter for each publisher, to email or copy and then mark as sent. It also asks whether each guessed issue was published, and the desk says when some are waiting. Confirm one, or mark the rest of its volume as never published in one step. To take an answer back, click the issue's box on its title's page.
 - **Holdings** has every statement, and **Log** every copy. **Publishers** plots the delays. **Sittings** is the calendar that sitting-only titles follow.
 
@@ -31,22 +32,45 @@ Undo takes back the last 30 changes, until the page is reloaded or another tab c
 
 The brief leaves these open, so they're this page's choices.
 
-- **The next issue** is dated one turn of the schedule after the latest that has arrived, past any recess. A combined issue takes a turn for each number. An irregular title has a next number but no date.
+- **The next issue** is dated one turn of the schedule after the latest that has arrived, past any recess or break. A combined issue takes a turn for each number. An irregular title has a next number but no date.
 - **A title that comes out by the month keeps its day** through a short month, so 28 January leads to 28 February and then 28 March. If all that's known is a month's last day, it's taken as the month's end until a copy shows otherwise.
-- **A postponement** puts back the issues after it too, unless one of those has come out first. It doesn't move an issue into another year's volume.
+- **A postponement** puts back the issues after it too, unless one of those has come out first. It doesn't move an issue into another year's volume, unless the numbers run on.
 - **A yearly volume keeps its year** if it opens in the December before, or if an issue runs into January, or into the first turn of a slower schedule. A copy that's later still, and wasn't postponed, shows that the volume goes on. A journal that runs months behind is better given a set count.
 - **Where a volume has no set count,** its lost last issues are guessed from the turns of the schedule that nothing filled. A new volume that's up to half a turn late has only slipped. A longer pause looks like a loss.
-- **So a guess is a gap, but isn't claimed,** even if it was before. Once a later volume has arrived, such a volume's missing number is a guess, unless it's no.1 or the subscription's first, or it or a higher number of its volume has arrived or been confirmed, postponed or written off. An issue keeps only the latest of those notes. A number outside the subscription is never asked about.
-- **The usual delay** is the median of a publisher's last 20 ordinary arrivals. Duplicates, combined issues, back issues, irregular titles and copies that came after a later issue don't count. Nor does a new title's backlog, which is any copy that's dated before the day on which the title was added, and is logged as arriving on or after it. A title that was saved before the page recorded that day has no backlog.
+- **So a guess is a gap, but isn't claimed,** even if it was before. Once a later volume has arrived, such a volume's missing number is a guess, unless it's no.1, or it or a higher number of its volume has arrived, begins a schedule, or has been confirmed, postponed or written off. An issue keeps only the latest of those notes. A number outside the subscription is never asked about.
+- **The usual delay** is the median of a publisher's last 20 ordinary arrivals. Duplicates, combined issues, back issues, issues of an irregular schedule and copies that came after a later issue don't count. Nor does a new title's backlog, which is any copy that's dated before the day on which the title was added, and is logged as arriving on or after it. A title that was saved before the page recorded that day has no backlog.
 - **An issue is slow** once the usual delay has passed. **It's overdue** after as long as nine in ten have taken, plus half the usual delay or 3 days, whichever is more. Until five arrivals are known, that's at least 21 days.
 - **An issue is skipped** once a later one has arrived, unless it's a guess, and is claimed without waiting for the delay. A claim is drafted again every 21 days.
 - **An issue was never due** if it's outside the subscription, was never published, or is still to come. For a sitting-only title, nothing falls due in a recess. An irregular title is only claimed when it skips a number.
 - **A new title that would have a claim at once is asked about first,** with the number of claims, in case its date is mistyped.
-- **A title has one schedule for its whole run,** so an edit that would add a claim or change the gaps is asked about first. When a publisher changes its schedule, give the title its last issue and add the new series as another.
+- **An edit that would add a claim or change the gaps is asked about first.** So is recording, editing or removing a change of schedule.
 - **A saved register or a backup whose copies' ids clash** is renumbered as it's read, and loses no copy. One in which two titles share an id can't be read.
 - **A statement** reads like `v.14-16; v.17:no.1-3, v.18`. A comma marks a gap, and a semicolon a break where nothing is missing. A late issue isn't a gap until a later one has come, or it's written off. An irregular title's write-off also shows that its volume got that far. A scheduled title's is dropped if the next volume's dates leave no room for it, but a confirmed issue never is.
 
-Numbers start again from 1 in each volume. A copy that spans two volumes is checked in once for each. A back run goes in a volume at a time, as in `1-12`, and the page asks before one copy fills more than three numbers.
+Unless they run on, numbers start again from 1 in each volume. A copy that spans two volumes is checked in once for each. A back run goes in a volume at a time, as in `1-12`, and the page asks before one copy fills more than three numbers.
+
+### Changes of schedule
+
+- **A change's first issue is known to exist,** and is dated as the subscription's first is. If it comes as a combined issue's later number, it takes the change's date, unless the copy is already that late.
+- **Each issue follows its own schedule,** for its date and for whether it teaches the delay. The desk and the title's heading name the next issue's schedule.
+- **Before a change, nothing is predicted on or after its date.** A number that the count or the numbering still calls for has no date, and is claimed once a later one comes. One that's postponed that far keeps its scheduled date, and its claim waits. A change is never taken for the old schedule's issue come out late.
+- **A volume ends by the rule of the last schedule that begins in it or before it.** Whole counted volumes join in the statement even if their counts differ. When volumes first become yearly, the change's date gives the year.
+- **The subscription's first issue and the changes must rise in both issue and date,** and none may start past its own count.
+- **Recording a change alters no date, gap or question up to the last held issue before it.**
+
+### Breaks
+
+- **Any schedule but an irregular one can have breaks.** Each runs from one day and month to another, inclusive, and may cross the new year or overlap another.
+- **A turn that falls in a break is passed over, and uses no number.** The title keeps its weekday or its day of the month. If the breaks leave no turn, the next issue has no date.
+- **No issue is dated in a break of its schedule unless you gave that date,** for a copy, a first issue or a postponement. If a weekend or a recess moves one of the last two, it's no longer your date, and waits out the break too.
+
+### Running numbers
+
+- **The number alone identifies an issue,** and no schedule of the title may have a set count. Notes and sent claims follow the number, and the subscription ends at its last issue's number, whichever volume that turns out to be in.
+- **The numbers between two arrivals are exactly what's missing between them.** They're skipped, and never guesses. A number that has arrived is never lacking or claimed, under any volume.
+- **A number that hasn't come is shown in its date's volume if volumes are yearly,** and otherwise in that of the number before it, but never out of order. If the next issue has no date, today's year stands in.
+- **A copy, change or edit is refused if it would put a known number in two volumes,** or a higher number in an earlier volume. A number is known if it has arrived or begins a schedule.
+- **Turning them on loses no note or claim.** A number that had claims under two volumes shows them all. If it had two notes, "never published" gives way to the other.
 
 ## The rules that it keeps
 
