@@ -5,7 +5,7 @@ import ./days { Day }
 import ./issues { Issue, Span, Volume }
 import ./schedule { Sittings }
 import ./sequence
-import ./title { Receipt }
+import ./title { Misfit, Receipt }
 
 // A journal can come ahead of its cover date, but not by more than this.
 const most_days_early = 366
@@ -16,10 +16,16 @@ pub table Problem | message: Str {
   volume          | "The volume is a whole number, such as 12."
   numbers         | "The number is one such as 7, or 7/8 for a combined issue."
   far_volume      | "That volume is hundreds away from this title's. Is it a year?"
+  far_number      | "That number is more than 9,999 from this title's first."
   no_date         | "Give the date that's printed on the issue."
   far_date        | "That issue date is more than a year ahead. Check its year."
   no_arrival      | "Give the date on which it arrived."
   future_arrival  | "It can't have arrived after today."
+}
+
+table problem_with(misfit: Misfit) -> Problem {
+  :far_volume => :far_volume
+  :far_number => :far_number
 }
 
 // `fills` and `repeats` divide up the numbers that the copy carries. `skips` and `overdue` have
@@ -50,7 +56,7 @@ pub fn plan(card: Card, sittings: Sittings, slip: Slip) -> Plan {
   claim if succeeds { result.received <= card.today }
 
   span = slip.span()
-  if not card.title.pattern.reaches(span.volume) { fail Problem.far_volume }
+  if card.title.copy_misfit(span) is some(misfit) { fail problem_with(misfit) }
   dated = days.of_entry(slip.dated) else fail Problem.no_date
   received = days.of_entry(slip.received) else fail Problem.no_arrival
   if received > card.today { fail Problem.future_arrival }
@@ -70,7 +76,7 @@ pub fn plan(card: Card, sittings: Sittings, slip: Slip) -> Plan {
 
 fn card_with(card: Card, sittings: Sittings, receipt: Receipt) -> Card {
   var title = card.title
-  title.check_in(receipt) catch _ { panic("the volume has been checked") }
+  title.check_in(receipt) catch _ { panic("the numbers have been checked") }
   Card(title, sittings, card.pace, card.today)
 }
 

@@ -36,6 +36,7 @@ test "a slip with a mistake is refused" {
   expect plan_for("", "6") fails Problem.volume
   expect plan_for("1", "6/5") fails Problem.numbers
   expect plan_for("2027", "6") fails Problem.far_volume
+  expect plan_for("1", "10001") fails Problem.far_number
   expect plan_for("1", "6", dated: "0027-06-01") fails Problem.no_date
   expect plan_for("1", "6", dated: "2072-06-01") fails Problem.far_date
   expect plan_for("1", "6", received: "") fails Problem.no_arrival

@@ -1,10 +1,10 @@
 // How issues are numbered, and how those numbers are typed and written.
 
 pub const max_volume = 9999
-pub const max_number = 9999
+pub const max_number = 99_999
 
 pub type Volume = Int where 1 <= it <= max_volume, "A volume is a whole number from 1 to 9999."
-pub type Number = Int where 1 <= it <= max_number, "A number is a whole number from 1 to 9999."
+pub type Number = Int where 1 <= it <= max_number, "A number is a whole number from 1 to 99999."
 
 pub data Issue { volume: Volume, number: Number }
 

@@ -6,10 +6,11 @@ test "a cover's numbers are read with a slash or a dash" {
   expect read_span(3, "7 - 9") == span(3, 7, 9)
   expect read_span(3, "7–9") == span(3, 7, 9)
   expect read_span(3, "7/8/9") == span(3, 7, 9)
+  expect read_span(3, "99999") == span(3, 99_999, 99_999)
 }
 
 test "anything else is refused" {
-  typed = each("", "0", "-1", "7/", "8/7", "7/9/12", "7,8", "7.5", "seven", "10000")
+  typed = each("", "0", "-1", "7/", "8/7", "7/9/12", "7,8", "7.5", "seven", "100000")
   expect read_span(3, typed) is none
 }
 

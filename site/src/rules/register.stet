@@ -131,7 +131,7 @@ pub fn Register.add_title(
 }
 
 pub fn Register.edit_title(edit self, id: Int, name: Str, publisher: Str, pattern: Pattern) {
-  claim succeeds == (old @titles).any(title => title.id == id and title.can_follow(pattern))
+  claim succeeds == (old @titles).any(title => title.id == id and title.misfit(pattern) is none)
   claim if fails { identical(self, old self) } else { changes_only(id, self, old self) }
 
   // The title keeps its copies, its notes, its claims and the day on which it was added.
@@ -161,8 +161,7 @@ pub fn Register.remove_title(edit self, id: Int) {
 }
 
 pub fn Register.check_in(edit self, id: Int, span: Span, dated: Day, received: Day) {
-  claim succeeds
-    == (old @titles).any(title => title.id == id and title.pattern.reaches(span.volume))
+  claim succeeds == (old @titles).any(title => title.id == id and title.copy_misfit(span) is none)
   claim if fails { identical(self, old self) } else { changes_only(id, self, old self) }
   claim every i, title in old @titles {
     if succeeds and title.id == id {

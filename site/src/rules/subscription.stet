@@ -7,7 +7,7 @@ import ./holdings
 import ./issues { Issue, Number, Volume }
 import ./register { Register }
 import ./schedule { Frequency, Sittings }
-import ./title { Pattern, Title, VolumeSize, Volumes }
+import ./title { Misfit, Pattern, Title, VolumeSize, Volumes }
 
 pub table VolumeRule | label: Str {
   counted            | "After a set count"
@@ -38,9 +38,15 @@ pub table Problem | message: Str {
   first           | "The first issue needs a volume and a number, each a whole number."
   first_too_high  | "The first issue's number is past the end of a volume."
   first_too_far   | "That first volume is hundreds away from the issues that are checked in."
+  number_too_far  | "That first number is more than 9,999 from an issue that's checked in."
   first_dated     | "Give the first issue's date."
   last            | "The last issue needs both a volume and a number, or neither."
   last_too_early  | "The last issue can't come before the first."
+}
+
+table problem_with(misfit: Misfit) -> Problem {
+  :far_volume => :first_too_far
+  :far_number => :number_too_far
 }
 
 pub fn Form.of(title: Title) -> Form {
@@ -106,7 +112,7 @@ pub fn Form.read(self, register: Register, edited: Title?) -> Subscription {
   if publisher.is_empty() { fail Problem.no_publisher }
 
   pattern = @pattern()
-  if edited is some(title) and not title.can_follow(pattern) { fail Problem.first_too_far }
+  if edited is some(title) and title.misfit(pattern) is some(misfit) { fail problem_with(misfit) }
   Subscription { name, publisher, pattern }
 }
 

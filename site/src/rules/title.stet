@@ -8,6 +8,7 @@ import ./schedule { Frequency }
 // Every number between two received issues is accounted for, so a volume that's typed as 2027
 // in place of 27 would bury the page in gaps. No real run is this long.
 pub const max_volumes_apart = 300
+pub const max_numbers_apart = 9999
 
 pub type VolumeSize = Int where 1 <= it <= 366, "A volume can have from 1 to 366 numbers."
 
@@ -30,7 +31,8 @@ pub data Receipt { key id: Int, span: Span, dated: Day, received: Day }
 // known to have been published.
 pub type Note = unpublished | written_off | postponed(Day) | confirmed
 
-pub data OutOfReach {}
+// Why a title can't take a copy, or follow a pattern.
+pub type Misfit = far_volume | far_number
 
 pub type Title {
   pub key id: Int,
@@ -43,11 +45,17 @@ pub type Title {
   pub readonly notes: Map<Issue, Note> = Map(),
   pub readonly claims: Map<Issue, List<Day>> = Map(),
 }
-  claim every receipt in @receipts { @pattern.reaches(receipt.span.volume) }
+  claim every receipt in @receipts { @pattern.reaches(receipt.span) }
 
 pub Title is Json
 
-pub fn Pattern.reaches(self, volume: Volume) -> Bool {
+pub fn Pattern.reaches(self, span: Span) -> Bool {
+  @reaches_volume(span.volume)
+    and @first.number - span.first <= max_numbers_apart
+    and span.last - @first.number <= max_numbers_apart
+}
+
+fn Pattern.reaches_volume(self, volume: Volume) -> Bool {
   (volume - @first.volume).abs() <= max_volumes_apart
 }
 
@@ -129,8 +137,16 @@ pub spec fn first_carrying(receipts: [Receipt], issue: Issue) -> Receipt? {
   if last.span.covers(issue) { last } else { none }
 }
 
+pub fn Title.copy_misfit(self, span: Span) -> Misfit? {
+  claim (result is none) == @pattern.reaches(span)
+
+  if not @pattern.reaches_volume(span.volume) { return :far_volume }
+  if not @pattern.reaches(span) { return :far_number }
+  none
+}
+
 pub fn Title.check_in(edit self, receipt: Receipt) {
-  claim succeeds == @pattern.reaches(receipt.span.volume)
+  claim succeeds == ((old self).copy_misfit(receipt.span) is none)
   claim if fails { identical(self, old self) }
   claim if succeeds {
     identical(self, Title { ..old self, receipts: old @receipts + [receipt] })
@@ -148,7 +164,7 @@ pub fn Title.check_in(edit self, receipt: Receipt) {
     if (old self).has(issue) { @filled().get(issue) == (old self).filled().get(issue) }
   }
 
-  if not @pattern.reaches(receipt.span.volume) { fail OutOfReach {} }
+  if @copy_misfit(receipt.span) is some(misfit) { fail misfit }
   @receipts.push(receipt)
 }
 
@@ -177,15 +193,19 @@ pub spec fn differs_only_in_ids(title: Title, was: Title) -> Bool {
     }
 }
 
-pub fn Title.can_follow(self, pattern: Pattern) -> Bool {
-  @receipts.all(receipt => pattern.reaches(receipt.span.volume))
+pub fn Title.misfit(self, pattern: Pattern) -> Misfit? {
+  claim (result is none) == @receipts.all(receipt => pattern.reaches(receipt.span))
+
+  if not @receipts.all(it => pattern.reaches_volume(it.span.volume)) { return :far_volume }
+  if not @receipts.all(it => pattern.reaches(it.span)) { return :far_number }
+  none
 }
 
 pub fn Title.set_pattern(edit self, pattern: Pattern) {
-  claim succeeds == @can_follow(pattern)
+  claim succeeds == ((old self).misfit(pattern) is none)
   claim identical(self, if fails { old self } else { Title { ..old self, pattern } })
 
-  if not @can_follow(pattern) { fail OutOfReach {} }
+  if @misfit(pattern) is some(misfit) { fail misfit }
   @pattern = pattern
 }
 
