@@ -49,6 +49,11 @@ dialog:not(.confirm) { width: 33rem }
 .with-aside > aside { position: sticky; top: 4.5rem; max-height: calc(100dvh - 5.5rem); overflow-y: auto }
 .pair { display: grid; grid-template-columns: repeat(2, minmax(0, 1fr)); gap: 0.75rem; align-items: start }
 .pair input, .pair select { width: 100%; min-width: 0 }
+.fields { display: flex; flex-wrap: wrap; gap: 0.75rem }
+.fields > label { flex: 2 1 9rem; min-width: 0 }
+.fields > label:has([inputmode]) { flex: 1 1 5.5rem }
+.fields input, .fields select { width: 100%; min-width: 0 }
+legend { font-weight: 600 }
 
 @media (max-width: 62rem) {
   .with-aside { grid-template-columns: minmax(0, 1fr) }

@@ -1,8 +1,9 @@
 // Dates and standings, in the words that the screens share.
 import locale
+import ./rules/breaks { DayOfYear }
 import ./rules/card { Card, Entry }
 import ./rules/days
-import ./rules/title { Pattern }
+import ./rules/title { Pattern, Schedule }
 
 pub fn date(day: Int) -> Text { locale.date(days.date(day)) }
 
@@ -38,20 +39,29 @@ pub fn outlook(card: Card, entry: Entry) -> Text {
   }
 }
 
-pub fn pattern(subscribed: Pattern) -> Text {
-  volumes = match subscribed.volumes {
+pub fn schedule(kept: Schedule) -> Text {
+  volumes = match kept.volumes {
     :counted(size) => "{size.with_noun("number", "numbers")} to a volume"
     :yearly => "a new volume each year"
     :open => "volumes of any length"
   }
 
+  rests = kept.breaks.map(it => "{day_of_year(it.from)} to {day_of_year(it.to)}").join(" and ")
+  "{kept.frequency.label}, {volumes}{if rests.is_empty() { "" } else { ", resting {rests}" }}"
+}
+
+fn day_of_year(end: DayOfYear) -> Text {
+  locale.date(end.in_leap_year(), :month_and_day)
+}
+
+pub fn pattern(subscribed: Pattern) -> Text {
   span = if subscribed.last is some(last) {
     "Taken from {subscribed.first.label()} to {last.label()}"
   } else {
     "Taken since {subscribed.first.label()}"
   }
 
-  "{subscribed.frequency.label}, {volumes} · {span}"
+  "{schedule(subscribed.schedule())} · {span}"
 }
 
 // Why an issue stands as it does, in a few sentences.

@@ -6,11 +6,11 @@ import widgets/combobox
 import widgets/dialog
 import ../library
 import ../rules/days
-import ../rules/schedule { Frequency }
 import ../rules/sequence
-import ../rules/subscription { Form, Problem, Subscription, TypedIssue, VolumeRule }
+import ../rules/subscription { Form, Problem, ScheduleForm, Subscription }
 import ../rules/title { Pattern, Title }
 import ../wording
+import ./schedule_fields { IssueFields, ScheduleFields }
 
 pub view AddTitleButton(...button) {
   var is_open = false
@@ -22,7 +22,8 @@ pub view AddTitleButton(...button) {
 }
 
 pub view TitleDialog(edited: Title?, on.close) {
-  var form = edited.map(Form.of) else Form { first_dated: days.date(library.today) }
+  var form = edited.map(Form.of)
+    else Form { schedule: ScheduleForm { first_dated: days.date(library.today) } }
   var opened = copy @form
   var problem: Problem? = none
 
@@ -73,35 +74,9 @@ pub view TitleDialog(edited: Title?, on.close) {
           view row(name) { {name} }
         </combobox.Combobox>
       </label>
-      <div class="fields">
-        <label>
-          "Comes out"
-          <select
-            value={edit @form.frequency}
-            on.change={if edited is none { @form.guess_volumes() }}
-          >
-            for frequency in Frequency.all {
-              <option value={frequency.name}>{frequency.label}</option>
-            }
-          </select>
-        </label>
-        <label>
-          "Starts a new volume"
-          <select value={edit @form.volume_rule}>
-            for rule in VolumeRule.all { <option value={rule.name}>{rule.label}</option> }
-          </select>
-        </label>
-        if @form.volume_rule is :counted {
-          <label>"Count" <input inputmode="numeric" value={edit @form.volume_size}/></label>
-        }
-      </div>
-      <fieldset>
-        <legend>"The first issue that you're owed"</legend>
-        <div class="fields">
-          <IssueFields which="First" typed={edit @form.first}/>
-          <label>"Dated" <input type="date" value={edit @form.first_dated}/></label>
-        </div>
-      </fieldset>
+      <ScheduleFields form={edit @form.schedule} is_new={edited is none}>
+        "The first issue that you're owed"
+      </ScheduleFields>
       if edited is none {
         <Forecast form={@form}/>
       } else {
@@ -146,11 +121,6 @@ fn is_meant(id: Int, pattern: Pattern) -> Bool {
     "If its publisher has changed the schedule, give this title its last issue instead, and add the new series as another."
   )
   await dialog.confirm("Has it always come out like this?", detail, accept: "Yes, change it")
-}
-
-view IssueFields(which: Str, edit typed: TypedIssue) {
-  <label>"{which} volume" <input inputmode="numeric" value={edit @typed.volume}/></label>
-  <label>"{which} number" <input inputmode="numeric" value={edit @typed.number}/></label>
 }
 
 // The first few issues, so that a wrong pattern shows before it's saved.

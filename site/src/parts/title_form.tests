@@ -225,3 +225,29 @@ test "a name that another tab takes while the question is open is still refused"
   slow.click("Yes, add it")
   expect slow.is_visible("Another title has that name.") and slow.count(css(".name")) == 5
 }
+
+test "a title's breaks are typed with it, passed over in its preview, and kept" {
+  tab = open_with(Register(), "/")
+  start_adding(tab, "Journal")
+  tab.type("Dated", "2027-06-01")
+  for i, (first, from, last, to) in [("9", "March", "9", "May"), ("1", "July", "32", "August")] {
+    tab.click("Add a break")
+    tab.type("Break {i + 1} from day", first)
+    tab.type("Break {i + 1} from month", from)
+    tab.type("Break {i + 1} to day", last)
+    tab.type("Break {i + 1} to month", to)
+  }
+
+  tab.click("Remove break 1")
+  tab.click("Save")
+  expect tab.is_visible("Each end of a break needs a day that its month has.")
+  tab.type("Break 1 to day", "31")
+  expect tab.texts(css(".forecast small")) == ["Jun 1, 2027", "Sep 1, 2027", "Oct 1, 2027"]
+  tab.click("Save")
+  tab.reload()
+  expect tab.has_text(css("hgroup"), "Monthly, 12 numbers to a volume, resting Jul 1 to Aug 31 ·")
+  tab.click("Edit")
+  expect tab.value("Break 1 to day") == "31"
+  tab.type("Comes out", "Irregular")
+  expect not tab.is_visible("Add a break")
+}

@@ -3,7 +3,7 @@ import ./days { Day }
 import ./issues { Issue, Number, Volume }
 import ./pace { Pace }
 import ./run_spec { is_guess, is_overtaken }
-import ./schedule { Sittings, can_fall_on }
+import ./schedule { Sittings }
 import ./sequence { Slot }
 import ./title { Receipt, Title, first_carrying }
 
@@ -62,6 +62,13 @@ pub type Card {
   claim @entries.last() is some(end)
     and run_spec.can_end_run(@title, end.issue, end.dated, @today + days_ahead)
   claim every entry in @entries { is_rightly_marked(@title, entry) }
+  // No issue is expected on a weekend or in a recess that stops it, or in a break unless the clerk
+  // gave that date.
+  claim every entry in @entries {
+    if not @title.has(entry.issue) and entry.dated is some(day) {
+      run_spec.can_come_out(@title, @sittings, entry.issue, day)
+    }
+  }
   // An issue shows the copy that first filled it, and the claims that were really sent for it.
   claim every entry in @entries {
     entry.receipt == first_carrying(@title.receipts, entry.issue)
@@ -134,7 +141,7 @@ spec fn has_fallen_due(
   is_behind = is_overtaken(title, entry.issue)
   undated = Slot { issue: entry.issue, dated: none }
   day = entry.dated else return is_behind and run_spec.has_grounds(title, undated)
-  can_fall_on(title.pattern.frequency, sittings, day)
+  run_spec.can_come_out(title, sittings, entry.issue, day)
     and day + (if is_behind { 0 } else { pace.patience }) <= today
 }
 

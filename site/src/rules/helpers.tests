@@ -1,4 +1,5 @@
 import time
+import ./breaks { Break, DayOfYear }
 import ./days { Day }
 import ./issues { Issue, Number, Span, Volume }
 import ./register { Register }
@@ -13,6 +14,16 @@ pub fn day(text: Str) -> Day {
 pub fn issue(volume: Volume, number: Number) -> Issue { Issue { volume, number } }
 
 pub fn span(volume: Volume, first: Number, last: Number) -> Span { Span { volume, first, last } }
+
+// Each end is written as in "12-24".
+pub fn resting(from: Str, to: Str) -> Break {
+  Break { from: day_of_year(from), to: day_of_year(to) }
+}
+
+fn day_of_year(text: Str) -> DayOfYear {
+  date = days.date(day("2000-{text}"))
+  DayOfYear { month: date.month, day: date.day }
+}
 
 // A title whose subscription starts with v.1 no.1.
 pub fn subscribed(frequency: Frequency, volumes: Volumes, first_dated: Str) -> Title {

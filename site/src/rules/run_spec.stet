@@ -1,10 +1,11 @@
 // What it means for a title's run to be laid out rightly. Only claims use these definitions, and
 // none of them is built into the page.
+import ./breaks
 import ./days { Day }
 import ./issues { Issue, max_number, max_volume }
 import ./schedule { Sittings, can_fall_on }
 import ./sequence { Slot }
-import ./title { Pattern, Title, Volumes }
+import ./title { Title, Volumes }
 
 pub spec fn is_in_order(slots: [Slot]) -> Bool {
   every later in 0..slots.size {
@@ -19,8 +20,15 @@ pub spec fn is_implied(volumes: Volumes, issue: Issue, later: Issue) -> Bool {
 }
 
 // A slot that hasn't arrived is never dated on a day when the title doesn't come out.
-pub spec fn is_well_dated(pattern: Pattern, sittings: Sittings, slot: Slot) -> Bool {
-  if slot.dated is some(day) { can_fall_on(pattern.frequency, sittings, day) }
+pub spec fn is_well_dated(title: Title, sittings: Sittings, slot: Slot) -> Bool {
+  if slot.dated is some(day) { can_come_out(title, sittings, slot.issue, day) }
+}
+
+// A day in a break will only do if the clerk gave it.
+pub spec fn can_come_out(title: Title, sittings: Sittings, issue: Issue, day: Day) -> Bool {
+  own = title.pattern.schedule()
+  is_given = (issue == own.first and day == own.first_dated) or title.postponed_to(issue) == day
+  can_fall_on(own.frequency, sittings, day) and (is_given or not breaks.cover(own.breaks, day))
 }
 
 // An issue that's dated too soon would be claimed before it was due.
@@ -85,7 +93,7 @@ pub spec fn is_attested(title: Title, issue: Issue) -> Bool {
 }
 
 pub spec fn is_sound(title: Title, sittings: Sittings, slot: Slot) -> Bool {
-  belongs(title, slot) and (title.has(slot.issue) or is_well_dated(title.pattern, sittings, slot))
+  belongs(title, slot) and (title.has(slot.issue) or is_well_dated(title, sittings, slot))
 }
 
 pub spec fn lists(slots: [Slot], issue: Issue) -> Bool {

@@ -8,7 +8,7 @@ import ./run_spec {
   is_dated_after, is_in_order, is_known, is_sound, is_well_dated, lists,
 }
 import ./schedule { Sittings }
-import ./title { Pattern, Receipt, Title, Volumes }
+import ./title { Pattern, Receipt, Schedule, Title, Volumes }
 
 // An issue's place in the run. It has no date if nothing says when it came out, or will.
 pub data Slot {
@@ -50,7 +50,8 @@ fn so_far(title: Title, sittings: Sittings) -> List<Slot> {
   known.add(title.pattern.first)
 
   fixed_points = issues.in_order(known)
-  Pattern { first, first_dated, .. } = title.pattern
+  schedule = title.pattern.schedule()
+  Schedule { first, first_dated, .. } = schedule
   start = Slot {
     issue: first,
     dated: none,
@@ -71,11 +72,11 @@ fn so_far(title: Title, sittings: Sittings) -> List<Slot> {
 
     before = run.last() else start
     slot = if filled.get(issue) is some(receipt) {
-      dated = cover_date(title.pattern, sittings, receipt, issue, before)
+      dated = cover_date(schedule, sittings, receipt, issue, before)
       year = volume_year(title, before, receipt.span.start(), receipt.dated)
       Slot { ..before.followed_by(issue, dated, dated), year }
     } else {
-      scheduled = title.pattern.frequency.on_or_after(first_dated, sittings)
+      scheduled = schedule.on_or_after(first_dated, sittings)
       dated = if fixed_points.get(at + 1) is some(next) and filled.get(next) is some(later) {
         skipped_date(title, sittings, issue, scheduled, later.dated)
       } else {
@@ -114,24 +115,24 @@ fn volume_year(title: Title, before: Slot, issue: Issue, dated: Day) -> Int {
 // Each further number of a combined issue takes up one more turn of the schedule. If the calendar
 // has no more, it shares the last.
 fn cover_date(
-  pattern: Pattern,
+  schedule: Schedule,
   sittings: Sittings,
   receipt: Receipt,
   issue: Issue,
   previous: Slot,
 ) -> Day {
   if issue.number == receipt.span.first { return receipt.dated }
-  date_after(pattern, sittings, previous) else previous.dated else receipt.dated
+  date_after(schedule, sittings, previous) else previous.dated else receipt.dated
 }
 
-fn date_after(pattern: Pattern, sittings: Sittings, previous: Slot) -> Day? {
-  pattern.frequency.after(try previous.dated, previous.day_of_month, sittings)
+fn date_after(schedule: Schedule, sittings: Sittings, previous: Slot) -> Day? {
+  schedule.after(try previous.dated, previous.day_of_month, sittings)
 }
 
 // The date that's scheduled for an issue, unless its publisher has put it off.
 fn planned_date(title: Title, sittings: Sittings, issue: Issue, scheduled: Day?) -> Day? {
   day = try scheduled
-  title.pattern.frequency.on_or_after(max(day, title.postponed_to(issue) else day), sittings)
+  title.pattern.schedule().on_or_after(max(day, title.postponed_to(issue) else day), sittings)
 }
 
 // An issue is only dated before the one that overtook it. If it was put off until after that, it
@@ -154,7 +155,7 @@ fn between(title: Title, sittings: Sittings, from: Slot, to: Slot) -> List<Slot>
   claim every slot in result {
     from.issue.precedes(slot.issue)
       and slot.issue.precedes(to.issue)
-      and is_well_dated(title.pattern, sittings, slot)
+      and is_well_dated(title, sittings, slot)
       and (fits_volume(volumes, slot.issue) or slot.issue.volume == to.issue.volume)
       and (slot.dated is not none
         or is_implied(volumes, slot.issue, to.issue)
@@ -175,7 +176,7 @@ fn between(title: Title, sittings: Sittings, from: Slot, to: Slot) -> List<Slot>
     is_next(volumes, (result.last() else from).issue, to.issue)
   }
 
-  pattern = title.pattern
+  schedule = title.pattern.schedule()
   var found = List<Slot>(), slot = from
   loop {
     invariant slot == (found.last() else from) and skips_nothing(volumes, [from] + found)
@@ -185,9 +186,9 @@ fn between(title: Title, sittings: Sittings, from: Slot, to: Slot) -> List<Slot>
       }
     }
 
-    scheduled = only_before(date_after(pattern, sittings, slot), to.dated)
+    scheduled = only_before(date_after(schedule, sittings, slot), to.dated)
     stays = slot.issue.volume == to.issue.volume
-      or has_lost_end(pattern, sittings, slot, scheduled, to)
+      or has_lost_end(schedule, sittings, slot, scheduled, to)
       or has_noted_end(title, slot.issue)
     issue = slot.issue.next(stays) else return found
     if not issue.precedes(to.issue) { return found }
@@ -199,21 +200,21 @@ fn between(title: Title, sittings: Sittings, from: Slot, to: Slot) -> List<Slot>
 
 // Whether a volume that's over had another issue after `slot`. Unless it's counted, it only goes on
 // while the schedule has dates to fill.
-fn has_lost_end(pattern: Pattern, sittings: Sittings, slot: Slot, dated: Day?, to: Slot) -> Bool {
-  if pattern.volumes is :counted(size) { return slot.issue.number < size }
+fn has_lost_end(schedule: Schedule, sittings: Sittings, slot: Slot, dated: Day?, to: Slot) -> Bool {
+  if schedule.volumes is :counted(size) { return slot.issue.number < size }
   var day = dated else return false
-  if pattern.volumes is :yearly {
+  if schedule.volumes is :yearly {
     return has_room(:yearly, slot, day)
-      and not (to.issue.number == 1 and has_slipped(pattern, slot, day, to))
+      and not (to.issue.number == 1 and has_slipped(schedule, slot, day, to))
   }
 
   // An open volume can end on any day, so the last dates are left for the new one's first numbers.
   for _ in 0..to.issue.number - 1 + to.issue.volume - slot.issue.volume - 1 {
-    next = pattern.frequency.after(day, slot.day_of_month, sittings)
+    next = schedule.after(day, slot.day_of_month, sittings)
     day = only_before(next, to.dated) else return false
   }
 
-  not has_slipped(pattern, slot, day, to)
+  not has_slipped(schedule, slot, day, to)
 }
 
 // A confirmation shows that an uncounted volume went on after `issue`, whatever the dates say. With
@@ -227,8 +228,8 @@ fn has_noted_end(title: Title, issue: Issue) -> Bool {
 }
 
 // An issue that's dated no more than half a turn after `day` is that day's own, come out late.
-fn has_slipped(pattern: Pattern, slot: Slot, day: Day, to: Slot) -> Bool {
-  next = pattern.frequency.turn_after(day, slot.day_of_month) else return false
+fn has_slipped(schedule: Schedule, slot: Slot, day: Day, to: Slot) -> Bool {
+  next = schedule.frequency.turn_after(day, slot.day_of_month) else return false
   to.dated is some(dated) and dated - day <= next - dated
 }
 
@@ -253,7 +254,7 @@ fn forecast(title: Title, sittings: Sittings, from: Slot, today: Day, until: Int
   claim is_in_order(result)
   claim every slot in result {
     from.issue.precedes(slot.issue)
-      and is_well_dated(title.pattern, sittings, slot)
+      and is_well_dated(title, sittings, slot)
       and fits_volume(title.pattern.volumes, slot.issue)
   }
 
@@ -262,14 +263,14 @@ fn forecast(title: Title, sittings: Sittings, from: Slot, today: Day, until: Int
   spec end = result.last() else from
   claim can_end_run(title, end.issue, end.dated, until)
 
-  pattern = title.pattern
+  (pattern, schedule) = (title.pattern, title.pattern.schedule())
   var found = List<Slot>(), slot = from
   var goes_on = title.has(from.issue) or is_passed_over(title, from, until)
   while goes_on {
     invariant slot == (found.last() else from) and not slot.issue.precedes(from.issue)
     invariant skips_nothing(pattern.volumes, [from] + found)
 
-    scheduled = date_after(pattern, sittings, slot)
+    scheduled = date_after(schedule, sittings, slot)
     stays =
       has_room(pattern.volumes, slot, scheduled else today) or has_noted_end(title, slot.issue)
     issue = slot.issue.next(stays) else break

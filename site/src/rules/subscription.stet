@@ -1,13 +1,14 @@
 // Reads the form that describes a title, and says what it would do before it's saved.
 import time
 import unicode
+import ./breaks { Break, DayOfYear }
 import ./card { Card }
 import ./days { Day }
 import ./holdings
 import ./issues { Issue, Number, Volume }
 import ./register { Register }
 import ./schedule { Frequency, Sittings }
-import ./title { Misfit, Pattern, Title, VolumeSize, Volumes }
+import ./title { Misfit, Pattern, Schedule, Title, VolumeSize, Volumes }
 
 pub table VolumeRule | label: Str {
   counted            | "After a set count"
@@ -17,14 +18,23 @@ pub table VolumeRule | label: Str {
 
 pub data TypedIssue { volume: Text = "", number: Text = "" }
 
-pub data Form {
-  name: Text = "",
-  publisher: Text = "",
+pub data TypedDay { day: Text = "", month: Int = 1 }
+
+pub data TypedBreak { from: TypedDay = TypedDay {}, to: TypedDay = TypedDay {} }
+
+pub data ScheduleForm {
   frequency: Frequency = :monthly,
   volume_rule: VolumeRule = :counted,
   volume_size: Text = "12",
   first: TypedIssue = TypedIssue { volume: "1", number: "1" },
   first_dated: time.Date?,
+  breaks: List<TypedBreak> = [],
+}
+
+pub data Form {
+  name: Text = "",
+  publisher: Text = "",
+  schedule: ScheduleForm,
   last: TypedIssue = TypedIssue {},
 }
 
@@ -40,6 +50,7 @@ pub table Problem | message: Str {
   first_too_far   | "That first volume is hundreds away from the issues that are checked in."
   number_too_far  | "That first number is more than 9,999 from an issue that's checked in."
   first_dated     | "Give the first issue's date."
+  break_day       | "Each end of a break needs a day that its month has."
   last            | "The last issue needs both a volume and a number, or neither."
   last_too_early  | "The last issue can't come before the first."
 }
@@ -50,22 +61,30 @@ table problem_with(misfit: Misfit) -> Problem {
 }
 
 pub fn Form.of(title: Title) -> Form {
-  pattern = title.pattern
   Form {
     name: title.name,
     publisher: title.publisher,
-    frequency: pattern.frequency,
-    volume_rule: match pattern.volumes {
+    schedule: ScheduleForm.of(title.pattern.schedule()),
+    last: title.pattern.last.map(typed) else TypedIssue {},
+  }
+}
+
+pub fn ScheduleForm.of(saved: Schedule) -> ScheduleForm {
+  ScheduleForm {
+    frequency: saved.frequency,
+    volume_rule: match saved.volumes {
       :counted(_) => :counted
       :yearly => :yearly
       :open => :open
     },
-    volume_size: "{pattern.volumes.size() else usual_size(pattern.frequency) else 12}",
-    first: typed(pattern.first),
-    first_dated: days.date(pattern.first_dated),
-    last: pattern.last.map(typed) else TypedIssue {},
+    volume_size: "{saved.volumes.size() else usual_size(saved.frequency) else 12}",
+    first: typed(saved.first),
+    first_dated: days.date(saved.first_dated),
+    breaks: saved.breaks.map(it => TypedBreak { from: typed_day(it.from), to: typed_day(it.to) }),
   }
 }
+
+fn typed_day(end: DayOfYear) -> TypedDay { TypedDay { day: "{end.day}", month: end.month } }
 
 fn typed(issue: Issue) -> TypedIssue {
   TypedIssue { volume: "{issue.volume}", number: "{issue.number}" }
@@ -77,6 +96,13 @@ pub fn Form.merged(self, opened: Form, current: Form) -> Form {
   var form = current
   if @name != opened.name { form.name = @name }
   if @publisher != opened.publisher { form.publisher = @publisher }
+  form.schedule = @schedule.merged(opened.schedule, current.schedule)
+  if @last != opened.last { form.last = @last }
+  form
+}
+
+pub fn ScheduleForm.merged(self, opened: ScheduleForm, current: ScheduleForm) -> ScheduleForm {
+  var form = current
   if @frequency != opened.frequency { form.frequency = @frequency }
   if @volume_rule != opened.volume_rule or @volume_size != opened.volume_size {
     (form.volume_rule, form.volume_size) = (@volume_rule, @volume_size)
@@ -84,12 +110,12 @@ pub fn Form.merged(self, opened: Form, current: Form) -> Form {
 
   if @first != opened.first { form.first = @first }
   if @first_dated != opened.first_dated { form.first_dated = @first_dated }
-  if @last != opened.last { form.last = @last }
+  if @breaks != opened.breaks { form.breaks = @breaks }
   form
 }
 
 // Sets the volumes to what's most common for the form's frequency.
-pub fn Form.guess_volumes(edit self) {
+pub fn ScheduleForm.guess_volumes(edit self) {
   if usual_size(@frequency) is some(size) {
     (@volume_rule, @volume_size) = (:counted, "{size}")
   } else {
@@ -117,6 +143,14 @@ pub fn Form.read(self, register: Register, edited: Title?) -> Subscription {
 }
 
 pub fn Form.pattern(self) -> Pattern {
+  Schedule { frequency, volumes, first, first_dated, breaks } = @schedule.read()
+  last = @last.issue()
+  if last is none and not (@last.volume + @last.number).is_blank() { fail Problem.last }
+  if last is some(issue) and issue.precedes(first) { fail Problem.last_too_early }
+  Pattern { frequency, volumes, first, first_dated, last, breaks }
+}
+
+pub fn ScheduleForm.read(self) -> Schedule {
   volumes: Volumes = match @volume_rule {
     :counted => :counted(VolumeSize.of(whole(@volume_size)) else fail Problem.volume_size)
     :yearly => :yearly
@@ -127,10 +161,19 @@ pub fn Form.pattern(self) -> Pattern {
   if volumes is :counted(size) and first.number > size { fail Problem.first_too_high }
   first_dated: Day = days.of_entry(@first_dated) else fail Problem.first_dated
 
-  last = @last.issue()
-  if last is none and not (@last.volume + @last.number).is_blank() { fail Problem.last }
-  if last is some(issue) and issue.precedes(first) { fail Problem.last_too_early }
-  Pattern { frequency: @frequency, volumes, first, first_dated, last }
+  // An irregular schedule has no turns to pass over, so the form doesn't show its breaks.
+  var breaks = List<Break>()
+  if @frequency is not :irregular {
+    for entry in @breaks {
+      breaks.push(Break { from: entry.from.read(), to: entry.to.read() })
+    }
+  }
+
+  Schedule { frequency: @frequency, volumes, first, first_dated, breaks }
+}
+
+fn TypedDay.read(self) -> DayOfYear {
+  DayOfYear.on(@month, whole(@day)) else fail Problem.break_day
 }
 
 // How many of a new title's issues would be claimed as soon as it's added.

@@ -1,7 +1,12 @@
 import ./helpers { add, day, span }
 
-fn filled_in() -> Form {
-  Form { name: " Gazette ", publisher: "Printer", first_dated: days.date(day("2027-01-01")) }
+fn filled_in(volume: Str = "1", number: Str = "1") -> Form {
+  schedule = ScheduleForm {
+    first: TypedIssue { volume, number },
+    first_dated: days.date(day("2027-01-01")),
+  }
+
+  Form { name: " Gazette ", publisher: "Printer", schedule }
 }
 
 fn read(form: Form) -> Subscription { form.read(Register(), none) }
@@ -10,7 +15,9 @@ test "a title's form reads back as that title" (pattern: Pattern) {
   is_possible = pattern.first.number <= (pattern.volumes.size() else pattern.first.number)
     and pattern.includes(pattern.first)
   if is_possible {
-    expect Form.of(Title(1, "Gazette", "Printer", pattern)).pattern() == pattern
+    breaks = if pattern.frequency is :irregular { [] } else { pattern.breaks }
+    expect Form.of(Title(1, "Gazette", "Printer", pattern)).pattern()
+      == Pattern { ..pattern, breaks }
   }
 }
 
@@ -19,18 +26,32 @@ test "each mistake is named" {
   expect read(form).name == "Gazette"
   expect read(Form { ..form, name: " " }) fails Problem.no_name
   expect read(Form { ..form, publisher: "" }) fails Problem.no_publisher
-  expect read(Form { ..form, volume_size: "0" }) fails Problem.volume_size
-  expect read(Form { ..form, first: TypedIssue { volume: "1" } }) fails Problem.first
   expect read(Form {
     ..form,
-    first: TypedIssue { volume: "1", number: "13" },
-  }) fails Problem.first_too_high
+    schedule: ScheduleForm { ..form.schedule, volume_size: "0" },
+  }) fails Problem.volume_size
 
-  expect read(Form { ..form, first_dated: none }) fails Problem.first_dated
+  expect read(filled_in(number: "")) fails Problem.first
+  expect read(filled_in(number: "13")) fails Problem.first_too_high
+  expect read(Form {
+    ..form,
+    schedule: ScheduleForm { first_dated: none },
+  }) fails Problem.first_dated
+
   expect read(Form { ..form, last: TypedIssue { number: "3" } }) fails Problem.last
+  expect read(Form {
+    ..filled_in(volume: "2"),
+    last: form.schedule.first,
+  }) fails Problem.last_too_early
+}
 
-  later = TypedIssue { volume: "2", number: "1" }
-  expect read(Form { ..form, first: later, last: form.first }) fails Problem.last_too_early
+test "a break needs days that the calendar has, and an irregular title has none" {
+  var form = filled_in()
+  to = TypedDay { day: each("", "0", "30", "x"), month: 2 }
+  form.schedule.breaks = [TypedBreak { from: TypedDay { day: "1" }, to }]
+  expect read(form) fails Problem.break_day
+  form.schedule.frequency = :irregular
+  expect read(form).pattern.breaks.is_empty()
 }
 
 test "a title keeps its own name, and stays within reach of its copies" {
@@ -39,6 +60,6 @@ test "a title keeps its own name, and stays within reach of its copies" {
   register.check_in(id, span(1, 1, 1), 0, 0)
   expect filled_in().read(register, none) fails Problem.name_taken
   expect filled_in().read(register, register.titles[0]).name == "Gazette"
-  far = Form { ..filled_in(), first: TypedIssue { volume: "2027", number: "1" } }
+  far = filled_in(volume: "2027")
   expect far.read(register, register.titles[0]) fails Problem.first_too_far
 }

@@ -1,9 +1,10 @@
 // A publication, and all that the clerk has recorded about it. Whatever else the page says about a
 // title is worked out from this, and is never saved.
 import json { Json }
-import ./days { Day }
+import ./breaks { Break }
+import ./days { Day, DayOfMonth }
 import ./issues { Issue, Span, Volume }
-import ./schedule { Frequency }
+import ./schedule { Frequency, Sittings, can_fall_on }
 
 // Every number between two received issues is accounted for, so a volume that's typed as 2027
 // in place of 27 would bury the page in gaps. No real run is this long.
@@ -22,6 +23,16 @@ pub data Pattern {
   first: Issue,
   first_dated: Day,
   last: Issue? = none,
+  breaks: List<Break> = [],
+}
+
+// How a title comes out, from its `first` issue on.
+pub data Schedule {
+  frequency: Frequency,
+  volumes: Volumes,
+  first: Issue,
+  first_dated: Day,
+  breaks: List<Break> = [],
 }
 
 // One physical copy. A combined issue is `dated` by its first number.
@@ -65,6 +76,51 @@ pub fn Pattern.includes(self, issue: Issue) -> Bool {
   claim result == ((@first.volume, @first.number) <= place and place <= (end.volume, end.number))
 
   not issue.precedes(@first) and not (@last is some(last) and last.precedes(issue))
+}
+
+// The original schedule.
+pub fn Pattern.schedule(self) -> Schedule {
+  Schedule {
+    frequency: @frequency,
+    volumes: @volumes,
+    first: @first,
+    first_dated: @first_dated,
+    breaks: @breaks,
+  }
+}
+
+// The date of the issue that follows one dated `day`.
+pub fn Schedule.after(self, day: Day, day_of_month: DayOfMonth, sittings: Sittings) -> Day? {
+  claim if result is some(next) {
+    next > day and can_fall_on(@frequency, sittings, next) and not breaks.cover(@breaks, next)
+  }
+
+  // Only a break holds it up.
+  claim if @frequency.after(day, day_of_month, sittings) is some(turn) {
+    result == turn or breaks.cover(@breaks, turn)
+  }
+
+  var turn = try @frequency.after(day, day_of_month, sittings)
+  if not breaks.cover(@breaks, turn) { return turn }
+
+  // This saves a search to the end of the calendar.
+  if breaks.fill_the_year(@breaks) { return none }
+  while breaks.cover(@breaks, turn) { turn = try @frequency.after(turn, day_of_month, sittings) }
+  turn
+}
+
+// A date that the clerk gave stands in a break. One that a weekend or a recess has moved doesn't.
+pub fn Schedule.on_or_after(self, given: Day, sittings: Sittings) -> Day? {
+  claim if can_fall_on(@frequency, sittings, given) { result == given }
+  claim if result is some(day) {
+    day >= given
+      and can_fall_on(@frequency, sittings, day)
+      and (day == given or not breaks.cover(@breaks, day))
+  }
+
+  day = try @frequency.on_or_after(given, sittings)
+  if day == given or not breaks.cover(@breaks, day) { return day }
+  @after(day, days.day_kept(day, days.month_end), sittings)
 }
 
 pub fn Volumes.size(self) -> VolumeSize? {

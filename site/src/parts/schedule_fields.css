@@ -1,0 +1,2 @@
+.break { display: grid; grid-template-columns: 3.5rem minmax(0, 1fr) auto 3.5rem minmax(0, 1fr) auto; gap: 0.4rem; align-items: center }
+.break input, .break select { width: 100%; min-width: 0 }
