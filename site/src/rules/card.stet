@@ -57,7 +57,7 @@ pub type Card {
   claim issues.is_ascending(@entries.map(entry => entry.issue))
   // It skips no number, and runs on past today for as long as there are dates to predict.
   claim every i in 1..@entries.size {
-    run_spec.is_next(@title.pattern.volumes, @entries[i - 1].issue, @entries[i].issue)
+    run_spec.is_next(@title, @entries[i - 1].issue, @entries[i].issue)
   }
   claim @entries.last() is some(end)
     and run_spec.can_end_run(@title, end.issue, end.dated, @today + days_ahead)
@@ -175,7 +175,8 @@ pub fn Card.new(title: Title, sittings: Sittings, pace: Pace, today: Day) -> Car
   Card { title, pace, today, sittings: proof_only(sittings), entries }
 }
 
-// The highest number of each volume that has arrived, or been confirmed, postponed or written off.
+// The highest number of each volume that has arrived or begins a schedule, or has been confirmed,
+// postponed or written off.
 fn attested_ends(title: Title) -> Map<Volume, Number> {
   claim every volume, number in result { run_spec.is_attested(title, Issue { volume, number }) }
   claim every issue: Issue {
@@ -184,7 +185,7 @@ fn attested_ends(title: Title) -> Map<Volume, Number> {
 
   var ends = Map<Volume, Number>()
   noted = title.notes.keys().filter(issue => title.notes[issue] is not :unpublished)
-  attested = title.receipts.map(receipt => receipt.span.end()) + noted
+  attested = title.receipts.map(receipt => receipt.span.end()) + title.firsts() + noted
   for at, issue in attested {
     invariant every done in attested[..at] { done.number <= (ends.get(done.volume) else 0) }
 
@@ -208,8 +209,7 @@ fn judge(
   if not title.pattern.includes(slot.issue) { return :not_ordered }
   if note is some(:written_off) { return :written_off }
   if latest is some(newest) and slot.issue.precedes(newest) {
-    is_sure = title.pattern.volumes is :counted(_)
-      or slot.issue == title.pattern.first
+    is_sure = title.rule_of(slot.issue.volume) is :counted(_)
       or slot.issue.number <= (ends.get(slot.issue.volume) else 1)
     return if is_sure { :skipped } else { :guessed }
   }

@@ -4,7 +4,7 @@ import ./days { Day }
 import ./issues { Issue, Number, Span, Volume }
 import ./register { Register }
 import ./schedule { Frequency }
-import ./title { Pattern, Receipt, Title, Volumes }
+import ./title { Pattern, Receipt, Schedule, Title, Volumes }
 
 pub fn day(text: Str) -> Day {
   date = time.Date.parse(text) else panic("that isn't a date")
@@ -29,6 +29,14 @@ fn day_of_year(text: Str) -> DayOfYear {
 pub fn subscribed(frequency: Frequency, volumes: Volumes, first_dated: Str) -> Title {
   pattern = Pattern { frequency, volumes, first: issue(1, 1), first_dated: day(first_dated) }
   Title(1, "The Gazette", "Government Printer", pattern)
+}
+
+pub fn change(frequency: Frequency, volumes: Volumes, first: Issue, first_dated: Str) -> Schedule {
+  Schedule { frequency, volumes, first, first_dated: day(first_dated) }
+}
+
+pub fn record(edit title: Title, new: Schedule) {
+  title.set_changes(title.changes_after(none, new))
 }
 
 // Adds a title on its first issue's date.

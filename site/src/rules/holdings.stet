@@ -3,25 +3,35 @@
 import ./card { Card, Entry }
 import ./issues { Issue, Number, Span, Volume }
 import ./run_spec
-import ./title { Volumes }
+import ./title { Title }
 
-// The same numbers of one or more volumes. Only whole volumes are ever joined.
-data Block { first_volume: Volume, last_volume: Volume, first: Number, last: Number }
-  where first_volume <= last_volume and first <= last
+// Some numbers of one volume, or else whole volumes, each of which runs to its own count. `last` is
+// in the last volume.
+data Block {
+  first_volume: Volume,
+  last_volume: Volume,
+  first: Number,
+  last: Number,
+  is_whole: Bool,
+} where first_volume <= last_volume and first <= last and (is_whole or first_volume == last_volume)
 
 data Part { block: Block, follows_gap: Bool }
 
-pub type Statement { volumes: Volumes, parts: List<Part> }
+pub type Statement { parts: List<Part> }
 
-spec fn Block.covers(self, issue: Issue) -> Bool {
-  @first_volume <= issue.volume <= @last_volume and @first <= issue.number <= @last
+// A whole volume is written with no numbers, so a reader takes it to run to its count.
+spec fn Block.covers(self, title: Title, issue: Issue) -> Bool {
+  @first_volume <= issue.volume <= @last_volume
+    and if @is_whole {
+      issue.number <= (title.rule_of(issue.volume).size() else 0)
+    } else {
+      @first <= issue.number <= @last
+    }
 }
 
-spec fn Statement.covers(self, issue: Issue) -> Bool {
-  any part in @parts { part.block.covers(issue) }
+spec fn Statement.covers(self, title: Title, issue: Issue) -> Bool {
+  any part in @parts { part.block.covers(title, issue) }
 }
-
-fn Block.is_whole(self, volumes: Volumes) -> Bool { @first == 1 and volumes.size() == @last }
 
 fn Block.start(self) -> Issue { Issue { volume: @first_volume, number: @first } }
 
@@ -32,14 +42,16 @@ spec fn is_gap(card: Card, issue: Issue) -> Bool {
   title = card.title
   if title.has(issue) { return false }
   if title.notes.get(issue) == :written_off { return card.entries.any(it => it.issue == issue) }
-  (issue == title.pattern.first or run_spec.is_enclosed(title, issue) or is_lost_end(card, issue))
+  (run_spec.is_first(title, issue)
+      or run_spec.is_enclosed(title, issue)
+      or is_lost_end(card, issue))
     and run_spec.is_overtaken(title, issue)
     and title.notes.get(issue) != :unpublished
 }
 
 // Where volumes have no set count, only the schedule or a note can show that one went on.
 spec fn is_lost_end(card: Card, issue: Issue) -> Bool {
-  card.title.pattern.volumes is not :counted(_) and any entry in card.entries {
+  card.title.rule_of(issue.volume) is not :counted(_) and any entry in card.entries {
     entry.issue == issue
       and (entry.dated is not none or run_spec.is_shown_by_note(card.title, issue))
   }
@@ -47,7 +59,7 @@ spec fn is_lost_end(card: Card, issue: Issue) -> Bool {
 
 pub fn held(card: Card) -> Statement {
   // The statement covers exactly the issues received.
-  claim every issue: Issue { result.covers(issue) == card.title.has(issue) }
+  claim every issue: Issue { result.covers(card.title, issue) == card.title.has(issue) }
 
   // Its parts are in order, or a gap could hide by lying between none of them.
   claim every i in 1..result.parts.size {
@@ -61,35 +73,34 @@ pub fn held(card: Card) -> Statement {
     }
   }
 
-  volumes = card.title.pattern.volumes
-  (blocks, missing) = (blocks_of(received(card), volumes), gaps(card))
+  (blocks, missing) = (blocks_of(received(card), card.title), gaps(card))
   parts = List.filled_by(blocks.size, i => Part {
     block: blocks[i],
     follows_gap: i > 0 and missing.any(issue => is_between(blocks[i - 1], issue, blocks[i])),
   })
 
-  Statement { volumes, parts }
+  Statement { parts }
 }
 
 // The gaps themselves, in the same notation.
 pub fn lacking(card: Card) -> Statement {
-  claim every issue: Issue { result.covers(issue) == is_gap(card, issue) }
+  claim every issue: Issue { result.covers(card.title, issue) == is_gap(card, issue) }
 
   // An issue on the card that has been given up as lost is always listed.
   claim every entry in card.entries {
     if card.title.notes.get(entry.issue) == :written_off and not card.title.has(entry.issue) {
-      result.covers(entry.issue)
+      result.covers(card.title, entry.issue)
     }
   }
 
   // So is a guess, while it waits for its answer.
   claim every entry in card.entries {
-    if entry.standing is :guessed { result.covers(entry.issue) }
+    if entry.standing is :guessed { result.covers(card.title, entry.issue) }
   }
 
   // Nobody is sent looking for an issue that's on the shelf, never existed or is still to come.
   claim every issue: Issue {
-    if result.covers(issue) {
+    if result.covers(card.title, issue) {
       not card.title.has(issue)
         and card.title.notes.get(issue) != :unpublished
         and run_spec.is_real_number(card.title, issue)
@@ -98,9 +109,8 @@ pub fn lacking(card: Card) -> Statement {
     }
   }
 
-  volumes = card.title.pattern.volumes
-  parts = blocks_of(gaps(card), volumes).map(block => Part { block, follows_gap: true })
-  Statement { volumes, parts }
+  parts = blocks_of(gaps(card), card.title).map(block => Part { block, follows_gap: true })
+  Statement { parts }
 }
 
 fn is_between(before: Block, issue: Issue, after: Block) -> Bool {
@@ -144,9 +154,9 @@ fn is_lacking(card: Card, entry: Entry, latest: Issue?) -> Bool {
     or (latest is some(newest) and entry.issue.precedes(newest))
 }
 
-fn blocks_of(listed: [Issue], volumes: Volumes) -> List<Block> {
+fn blocks_of(listed: [Issue], title: Title) -> List<Block> {
   claim every issue: Issue {
-    result.any(block => block.covers(issue)) == listed.has(issue)
+    result.any(block => block.covers(title, issue)) == listed.has(issue)
   }
 
   claim if issues.is_ascending(listed) {
@@ -157,19 +167,20 @@ fn blocks_of(listed: [Issue], volumes: Volumes) -> List<Block> {
   spans = issues.runs(listed)
   for i, span in spans {
     invariant every issue: Issue {
-      blocks.any(block => block.covers(issue)) == spans[..i].any(done => done.covers(issue))
+      blocks.any(block => block.covers(title, issue)) == spans[..i].any(done => done.covers(issue))
     }
 
     invariant if i > 0 { blocks.last()?.end() == spans[i - 1].end() } else { blocks.is_empty() }
 
     Span { volume, first, last } = span
-    block = Block { first_volume: volume, last_volume: volume, first, last }
+    is_whole = first == 1 and title.rule_of(volume).size() == last
+    block = Block { first_volume: volume, last_volume: volume, first, last, is_whole }
     if blocks.last() is some(previous)
-        and previous.is_whole(volumes)
-        and block.is_whole(volumes)
+        and previous.is_whole
+        and is_whole
         and previous.last_volume + 1 == volume
         and spans.get(i + 1)?.volume != volume {
-      blocks[blocks.size - 1] = Block { ..previous, last_volume: volume }
+      blocks[blocks.size - 1] = Block { ..previous, last_volume: volume, last }
     } else {
       blocks.push(block)
     }
@@ -195,7 +206,7 @@ pub fn Statement.text(self) -> Text {
 
     // A volume that has an extra number further on is spelled out.
     goes_on = @parts.get(i + 1)?.block.first_volume == block.last_volume
-    if goes_on or not block.is_whole(@volumes) { text.add(":no.{range(block.first, block.last)}") }
+    if goes_on or not block.is_whole { text.add(":no.{range(block.first, block.last)}") }
   }
 
   text

@@ -23,9 +23,12 @@ pub table Problem | message: Str {
   future_arrival  | "It can't have arrived after today."
 }
 
-table problem_with(misfit: Misfit) -> Problem {
-  :far_volume => :far_volume
-  :far_number => :far_number
+fn problem_with(misfit: Misfit) -> Problem {
+  match misfit {
+    :far_volume => :far_volume
+    :far_number => :far_number
+    else => panic("only a schedule can be wrong in that way")
+  }
 }
 
 // `fills` and `repeats` divide up the numbers that the copy carries. `skips` and `overdue` have
@@ -91,5 +94,5 @@ fn newly(standings: [Standing], before: Card, after: Card) -> List<Issue> {
 pub fn likely_date(card: Card, sittings: Sittings, issue: Issue) -> Day? {
   slots = sequence.slots(card.title, sittings, card.today, card.today + most_days_early)
   if slots.first_where(slot => slot.issue == issue)?.dated is some(day) { return day }
-  if card.title.pattern.frequency is :irregular { card.today } else { none }
+  if card.title.schedule_of(issue).frequency is :irregular { card.today } else { none }
 }

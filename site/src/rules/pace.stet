@@ -80,7 +80,7 @@ pub fn learn(delays: [Delay]) -> Pace {
 
 spec fn is_ordinary(title: Title, receipt: Receipt) -> Bool {
   issue = receipt.span.start()
-  title.pattern.frequency is not :irregular
+  title.schedule_of(issue).frequency is not :irregular
     and receipt.span.first == receipt.span.last
     and title.pattern.includes(issue)
     and (if title.added is some(day) { receipt.dated >= day or receipt.received < day })
@@ -93,7 +93,7 @@ spec fn is_ordinary(title: Title, receipt: Receipt) -> Bool {
 }
 
 // The copies that show how the post usually goes. That leaves out duplicates, combined issues, back
-// issues and an irregular title's. It also leaves out any that came after a later issue, since
+// issues and an irregular schedule's. It also leaves out any that came after a later issue, since
 // that's how a replacement comes, and a new title's backlog, which may have been on the shelf.
 fn telling_receipts(title: Title) -> List<Receipt> {
   claim every receipt: Receipt { result.has(receipt) == is_ordinary(title, receipt) }
@@ -105,7 +105,6 @@ fn telling_receipts(title: Title) -> List<Receipt> {
     }
   }
 
-  if title.pattern.frequency is :irregular { return [] }
   filled = title.filled()
   var telling = List<Receipt>(), overtaken_on: Day = days.last_day
   held = issues.in_order(Set.of(filled.keys()))
@@ -120,6 +119,7 @@ fn telling_receipts(title: Title) -> List<Receipt> {
     receipt = filled[issue]
     if receipt.received > overtaken_on { continue }
     overtaken_on = receipt.received
+    if title.schedule_of(issue).frequency is :irregular { continue }
     if title.added is some(day) and receipt.dated < day <= receipt.received { continue }
     if title.pattern.includes(issue) and not receipt.span.is_combined() { telling.push(receipt) }
   }

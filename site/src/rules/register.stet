@@ -9,8 +9,8 @@ import ./pace
 import ./saved { Saved }
 import ./schedule { Sittings }
 import ./title {
-  Note, Pattern, Receipt, Title, differs_only_in_claims, differs_only_in_copies,
-  differs_only_in_notes, is_claimed, is_noted,
+  Note, Pattern, Receipt, Schedule, Title, differs_only_in_changes, differs_only_in_claims,
+  differs_only_in_copies, differs_only_in_notes, is_claimed, is_noted,
 }
 
 pub data NoSuchTitle {}
@@ -131,10 +131,12 @@ pub fn Register.add_title(
 }
 
 pub fn Register.edit_title(edit self, id: Int, name: Str, publisher: Str, pattern: Pattern) {
-  claim succeeds == (old @titles).any(title => title.id == id and title.misfit(pattern) is none)
+  claim succeeds
+    == (old @titles).any(title => title.id == id and title.misfit(pattern, title.changes) is none)
   claim if fails { identical(self, old self) } else { changes_only(id, self, old self) }
 
-  // The title keeps its copies, its notes, its claims and the day on which it was added.
+  // The title keeps its copies, its notes, its claims, its changes and the day on which it was
+  // added.
   claim every i, title in old @titles {
     if succeeds and title.id == id {
       edited = @titles[i]
@@ -144,6 +146,7 @@ pub fn Register.edit_title(edit self, id: Int, name: Str, publisher: Str, patter
         and identical(edited.receipts, title.receipts)
         and identical(edited.notes, title.notes)
         and identical(edited.claims, title.claims)
+        and identical(edited.changes, title.changes)
     }
   }
 
@@ -151,6 +154,19 @@ pub fn Register.edit_title(edit self, id: Int, name: Str, publisher: Str, patter
   edit title = @titles[@position_of(id)]
   title.set_pattern(pattern)
   (title.name, title.publisher) = (name, spelling)
+}
+
+pub fn Register.set_changes(edit self, id: Int, changes: List<Schedule>) {
+  claim succeeds
+    == (old @titles).any(title => title.id == id and title.misfit(title.pattern, changes) is none)
+  claim if fails { identical(self, old self) } else { changes_only(id, self, old self) }
+  claim every i, title in old @titles {
+    if succeeds and title.id == id {
+      differs_only_in_changes(@titles[i], title) and @titles[i].changes == changes
+    }
+  }
+
+  @titles[@position_of(id)].set_changes(changes)
 }
 
 pub fn Register.remove_title(edit self, id: Int) {

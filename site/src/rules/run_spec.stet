@@ -5,7 +5,7 @@ import ./days { Day }
 import ./issues { Issue, max_number, max_volume }
 import ./schedule { Sittings, can_fall_on }
 import ./sequence { Slot }
-import ./title { Title, Volumes }
+import ./title { Title }
 
 pub spec fn is_in_order(slots: [Slot]) -> Bool {
   every later in 0..slots.size {
@@ -14,9 +14,10 @@ pub spec fn is_in_order(slots: [Slot]) -> Bool {
 }
 
 // The numbering alone shows that `issue` comes somewhere before `later`, which has been seen.
-pub spec fn is_implied(volumes: Volumes, issue: Issue, later: Issue) -> Bool {
+pub spec fn is_implied(title: Title, issue: Issue, later: Issue) -> Bool {
   issue.precedes(later)
-    and (issue.volume == later.volume or issue.number <= (volumes.size() else 1))
+    and (issue.volume == later.volume
+      or issue.number <= (title.rule_of(issue.volume).size() else 1))
 }
 
 // A slot that hasn't arrived is never dated on a day when the title doesn't come out.
@@ -26,7 +27,7 @@ pub spec fn is_well_dated(title: Title, sittings: Sittings, slot: Slot) -> Bool 
 
 // A day in a break will only do if the clerk gave it.
 pub spec fn can_come_out(title: Title, sittings: Sittings, issue: Issue, day: Day) -> Bool {
-  own = title.pattern.schedule()
+  own = title.schedule_of(issue)
   is_given = (issue == own.first and day == own.first_dated) or title.postponed_to(issue) == day
   can_fall_on(own.frequency, sittings, day) and (is_given or not breaks.cover(own.breaks, day))
 }
@@ -38,25 +39,30 @@ pub spec fn is_dated_after(slot: Slot, earlier: Slot) -> Bool {
 
 // A number past the end of a counted volume exists only if a higher one has turned up.
 pub spec fn is_real_number(title: Title, issue: Issue) -> Bool {
-  fits_volume(title.pattern.volumes, issue) or any later: Issue {
+  fits_volume(title, issue) or any later: Issue {
     is_known(title, later) and later.volume == issue.volume and later.number >= issue.number
   }
 }
 
-pub spec fn fits_volume(volumes: Volumes, issue: Issue) -> Bool {
-  if volumes is :counted(size) { issue.number <= size }
+pub spec fn fits_volume(title: Title, issue: Issue) -> Bool {
+  if title.rule_of(issue.volume) is :counted(size) { issue.number <= size }
 }
 
 // The clerk has told the register that this issue exists.
 pub spec fn is_known(title: Title, issue: Issue) -> Bool {
-  title.has(issue) or issue == title.pattern.first
+  title.has(issue) or is_first(title, issue)
 }
 
-// The clerk has confirmed this issue or a later one in its volume, or has written one off and the
-// title is irregular.
+pub spec fn is_first(title: Title, issue: Issue) -> Bool {
+  issue == title.pattern.first or any change in title.changes { change.first == issue }
+}
+
+// The clerk has confirmed this issue or a later one in its volume, or has written one off and
+// that one's schedule is irregular.
 pub spec fn is_shown_by_note(title: Title, issue: Issue) -> Bool {
   any later, note in title.notes {
-    (note is :confirmed or (note is :written_off and title.pattern.frequency is :irregular))
+    (note is :confirmed
+        or (note is :written_off and title.schedule_of(later).frequency is :irregular))
       and later.volume == issue.volume
       and later.number >= issue.number
   }
@@ -68,7 +74,7 @@ pub spec fn has_grounds(title: Title, slot: Slot) -> Bool {
     or is_known(title, slot.issue)
     or is_shown_by_note(title, slot.issue)
     or any later: Issue {
-      is_known(title, later) and is_implied(title.pattern.volumes, slot.issue, later)
+      is_known(title, later) and is_implied(title, slot.issue, later)
     }
 }
 
@@ -79,17 +85,17 @@ pub spec fn is_overtaken(title: Title, issue: Issue) -> Bool {
 
 // A later volume has begun, and only the schedule says that this one got as far as this number.
 pub spec fn is_guess(title: Title, issue: Issue) -> Bool {
-  title.pattern.volumes is not :counted(_)
+  title.rule_of(issue.volume) is not :counted(_)
     and (any later: Issue { title.has(later) and later.volume > issue.volume })
     and issue.number != 1
-    and issue != title.pattern.first
     and not any other: Issue {
       other.volume == issue.volume and other.number >= issue.number and is_attested(title, other)
     }
 }
 
 pub spec fn is_attested(title: Title, issue: Issue) -> Bool {
-  title.has(issue) or title.notes.get(issue) is some(:confirmed | :postponed(_) | :written_off)
+  is_known(title, issue)
+    or title.notes.get(issue) is some(:confirmed | :postponed(_) | :written_off)
 }
 
 pub spec fn is_sound(title: Title, sittings: Sittings, slot: Slot) -> Bool {
@@ -110,16 +116,13 @@ pub spec fn is_complete(title: Title, slots: [Slot]) -> Bool {
 // The numbering puts this issue between two that are known.
 pub spec fn is_enclosed(title: Title, issue: Issue) -> Bool {
   (any earlier: Issue { is_known(title, earlier) and earlier.precedes(issue) })
-    and (any later: Issue {
-      is_known(title, later) and is_implied(title.pattern.volumes, issue, later)
-    })
+    and (any later: Issue { is_known(title, later) and is_implied(title, issue, later) })
 }
 
 pub spec fn implies_all_between(title: Title, from: Issue, to: Issue) -> Bool {
   every issue: Issue {
     if from.precedes(issue) and issue.precedes(to) {
-      not is_known(title, issue)
-        and (is_implied(title.pattern.volumes, issue, to) or not is_enclosed(title, issue))
+      not is_known(title, issue) and (is_implied(title, issue, to) or not is_enclosed(title, issue))
     }
   }
 }
@@ -142,25 +145,25 @@ pub spec fn belongs(title: Title, slot: Slot) -> Bool {
 }
 
 // The volume may have no issue after this one.
-spec fn can_end_volume(volumes: Volumes, issue: Issue) -> Bool {
-  issue.number >= (volumes.size() else 1)
+spec fn can_end_volume(title: Title, issue: Issue) -> Bool {
+  issue.number >= (title.rule_of(issue.volume).size() else 1)
 }
 
-pub spec fn skips_nothing(volumes: Volumes, slots: [Slot]) -> Bool {
-  every i in 1..slots.size { is_next(volumes, slots[i - 1].issue, slots[i].issue) }
+pub spec fn skips_nothing(title: Title, slots: [Slot]) -> Bool {
+  every i in 1..slots.size { is_next(title, slots[i - 1].issue, slots[i].issue) }
 }
 
-pub spec fn is_next(volumes: Volumes, issue: Issue, next: Issue) -> Bool {
+pub spec fn is_next(title: Title, issue: Issue, next: Issue) -> Bool {
   (next.volume == issue.volume and next.number == issue.number + 1)
-    or (next.volume == issue.volume + 1 and next.number == 1 and can_end_volume(volumes, issue))
+    or (next.volume == issue.volume + 1 and next.number == 1 and can_end_volume(title, issue))
 }
 
 // A run may end with an issue that's awaited after `until` or has no date, or where the
 // subscription or the numbering ends.
 pub spec fn can_end_run(title: Title, issue: Issue, dated: Day?, until: Int) -> Bool {
-  volumes = title.pattern.volumes
+  volumes = title.rule_of(issue.volume)
   is_volume_over =
-    can_end_volume(volumes, issue) and (volumes is not :open or issue.number == max_number)
+    can_end_volume(title, issue) and (volumes is not :open or issue.number == max_number)
   end = title.pattern.last else Issue { volume: max_volume, number: max_number }
   (not title.has(issue) and (dated is none or (dated is some(day) and day > until)))
     or not issue.precedes(end)

@@ -1,6 +1,6 @@
 // Lays out every issue that a title has had or is about to have. The issues that have arrived are
-// the fixed points. The numbers between them are filled in, and the prediction runs on from the
-// last, so a publisher who slips a week moves all the later dates too.
+// the fixed points, along with each schedule's first. The numbers between them are filled in, and
+// the prediction runs on from the last, so a publisher who slips a week moves the later dates too.
 import ./days { Day, DayOfMonth }
 import ./issues { Issue }
 import ./run_spec {
@@ -8,7 +8,7 @@ import ./run_spec {
   is_dated_after, is_in_order, is_known, is_sound, is_well_dated, lists,
 }
 import ./schedule { Sittings }
-import ./title { Pattern, Receipt, Schedule, Title, Volumes }
+import ./title { Receipt, Schedule, Title, Volumes }
 
 // An issue's place in the run. It has no date if nothing says when it came out, or will.
 pub data Slot {
@@ -30,7 +30,7 @@ fn Slot.followed_by(self, issue: Issue, scheduled: Day?, dated: Day?) -> Slot {
 // The slots run to the first that's dated after `until`, or else to where the dates give out.
 pub fn slots(title: Title, sittings: Sittings, today: Day, until: Int) -> List<Slot> {
   claim is_in_order(result)
-  claim is_complete(title, result) and skips_nothing(title.pattern.volumes, result)
+  claim is_complete(title, result) and skips_nothing(title, result)
   claim every slot in result { is_sound(title, sittings, slot) }
   claim result.last() is some(end) and can_end_run(title, end.issue, end.dated, until)
 
@@ -39,29 +39,17 @@ pub fn slots(title: Title, sittings: Sittings, today: Day, until: Int) -> List<S
   run + forecast(title, sittings, last, today, until)
 }
 
-// The run up to the latest issue that has arrived, or to the subscription's first if that's later.
+// The run up to the latest issue that has arrived, or to the last schedule's first if that's later.
 fn so_far(title: Title, sittings: Sittings) -> List<Slot> {
   claim is_in_order(result)
-  claim is_complete(title, result) and skips_nothing(title.pattern.volumes, result)
+  claim is_complete(title, result) and skips_nothing(title, result)
   claim every slot in result { is_sound(title, sittings, slot) }
 
   filled = title.filled()
-  var known = Set.of(filled.keys())
-  known.add(title.pattern.first)
-
-  fixed_points = issues.in_order(known)
-  schedule = title.pattern.schedule()
-  Schedule { first, first_dated, .. } = schedule
-  start = Slot {
-    issue: first,
-    dated: none,
-    day_of_month: days.day_kept(first_dated, days.month_end),
-    year: days.year(first_dated),
-  }
-
+  fixed_points = issues.in_order(Set.of(filled.keys() + title.firsts()))
   var run = List<Slot>()
   for at, issue in fixed_points {
-    invariant is_in_order(run) and skips_nothing(title.pattern.volumes, run)
+    invariant is_in_order(run) and skips_nothing(title, run)
     invariant every slot in run { is_sound(title, sittings, slot) }
     invariant if at == 0 { run.is_empty() } else { run.last()?.issue == fixed_points[at - 1] }
     invariant every other: Issue {
@@ -70,38 +58,89 @@ fn so_far(title: Title, sittings: Sittings) -> List<Slot> {
       }
     }
 
-    before = run.last() else start
+    before = run.last() else opening(title.pattern.schedule())
     slot = if filled.get(issue) is some(receipt) {
-      dated = cover_date(schedule, sittings, receipt, issue, before)
-      year = volume_year(title, before, receipt.span.start(), receipt.dated)
-      Slot { ..before.followed_by(issue, dated, dated), year }
+      held_slot(title, sittings, before, issue, receipt)
     } else {
-      scheduled = schedule.on_or_after(first_dated, sittings)
-      dated = if fixed_points.get(at + 1) is some(next) and filled.get(next) is some(later) {
-        skipped_date(title, sittings, issue, scheduled, later.dated)
-      } else {
-        planned_date(title, sittings, issue, first_dated)
-      }
+      first_slot(title, sittings, before, issue, deadline(title, filled, fixed_points[at + 1..]))
+    }
 
-      year = volume_year(title, before, issue, scheduled else first_dated)
-      Slot { ..before.followed_by(issue, scheduled, dated), year }
+    limit = if title.change_at(issue) is none {
+      slot.dated
+    } else {
+      deadline(title, filled, fixed_points[at..])
     }
 
     prove if at > 0 { run_spec.implies_all_between(title, before.issue, issue) } by {
       run_spec.neighbors_imply(title, fixed_points, at)
     }
 
-    if at > 0 { run += between(title, sittings, before, slot) }
+    if at > 0 {
+      run += between(title, sittings, before, Slot { ..slot, dated: limit })
+    }
+
     run.push(slot)
   }
 
   run
 }
 
+// What a schedule's first issue starts from.
+fn opening(schedule: Schedule) -> Slot {
+  Slot {
+    issue: schedule.first,
+    dated: none,
+    day_of_month: days.day_kept(schedule.first_dated, days.month_end),
+    year: days.year(schedule.first_dated),
+  }
+}
+
+// A change brings its own day of the month. It brings its year too, unless volumes already had one.
+fn leading_to(title: Title, before: Slot, issue: Issue) -> Slot {
+  start = opening(title.change_at(issue) else return before)
+  if title.schedule_of(before.issue).volumes is not :yearly { return start }
+  Slot { ..before, day_of_month: start.day_of_month }
+}
+
+fn held_slot(
+  title: Title,
+  sittings: Sittings,
+  before: Slot,
+  issue: Issue,
+  receipt: Receipt,
+) -> Slot {
+  dated = cover_date(title, sittings, receipt, issue, before)
+  lead = leading_to(title, before, issue)
+  year = volume_year(title, lead, receipt.span.start(), receipt.dated)
+  Slot { ..lead.followed_by(issue, dated, dated), year }
+}
+
+// A schedule's first issue, which hasn't come. Whatever is known to follow it sets a `limit`.
+fn first_slot(title: Title, sittings: Sittings, before: Slot, issue: Issue, limit: Day?) -> Slot {
+  schedule = title.schedule_of(issue)
+  scheduled = schedule.on_or_after(schedule.first_dated, sittings)
+  dated = if limit is none {
+    planned_date(title, sittings, issue, schedule.first_dated)
+  } else {
+    skipped_date(title, sittings, issue, scheduled, limit)
+  }
+
+  lead = leading_to(title, before, issue)
+  year = volume_year(title, lead, issue, scheduled else schedule.first_dated)
+  Slot { ..lead.followed_by(issue, scheduled, dated), year }
+}
+
+// The date of the next copy among these fixed points, or of the next change if that's sooner.
+fn deadline(title: Title, filled: Map<Issue, Receipt>, ahead: [Issue]) -> Day? {
+  changed = title.change_at(try ahead.first())?.first_dated
+  held = ahead.first_where(issue => filled.has(issue)) else return changed
+  min(filled[held].dated, changed else filled[held].dated)
+}
+
 // An issue counts in the year of its date, unless it has only slipped across the new year from the
 // one that its volume's number gives. Any further off, the date is the better guide.
 fn volume_year(title: Title, before: Slot, issue: Issue, dated: Day) -> Int {
-  (date, frequency) = (days.date(dated), title.pattern.frequency)
+  (date, frequency) = (days.date(dated), title.schedule_of(issue).frequency)
   by_number = (before.year else return date.year) + issue.volume - before.issue.volume
   months_apart = if frequency.step is some(:months(count)) { count } else { 1 }
   can_be_late = date.month <= months_apart or title.postponed_to(issue) is not none
@@ -113,16 +152,21 @@ fn volume_year(title: Title, before: Slot, issue: Issue, dated: Day) -> Int {
 }
 
 // Each further number of a combined issue takes up one more turn of the schedule. If the calendar
-// has no more, it shares the last.
+// has no more, it shares the last. A change's first turn is the date that was given for it.
 fn cover_date(
-  schedule: Schedule,
+  title: Title,
   sittings: Sittings,
   receipt: Receipt,
   issue: Issue,
   previous: Slot,
 ) -> Day {
   if issue.number == receipt.span.first { return receipt.dated }
-  date_after(schedule, sittings, previous) else previous.dated else receipt.dated
+  (schedule, last) = (title.schedule_of(issue), previous.dated else receipt.dated)
+  if title.change_at(issue) is some(change) and change.first_dated > last {
+    return change.on_or_after(change.first_dated, sittings) else change.first_dated
+  }
+
+  date_after(schedule, sittings, previous) else last
 }
 
 fn date_after(schedule: Schedule, sittings: Sittings, previous: Slot) -> Day? {
@@ -132,7 +176,7 @@ fn date_after(schedule: Schedule, sittings: Sittings, previous: Slot) -> Day? {
 // The date that's scheduled for an issue, unless its publisher has put it off.
 fn planned_date(title: Title, sittings: Sittings, issue: Issue, scheduled: Day?) -> Day? {
   day = try scheduled
-  title.pattern.schedule().on_or_after(max(day, title.postponed_to(issue) else day), sittings)
+  title.schedule_of(issue).on_or_after(max(day, title.postponed_to(issue) else day), sittings)
 }
 
 // An issue is only dated before the one that overtook it. If it was put off until after that, it
@@ -148,22 +192,21 @@ fn skipped_date(
   only_before(planned_date(title, sittings, issue, day), overtaken) else day
 }
 
-// The issues that lie strictly between two known ones.
+// The issues that lie strictly between two known ones, which all follow the schedule of the first.
 fn between(title: Title, sittings: Sittings, from: Slot, to: Slot) -> List<Slot> {
-  spec volumes = title.pattern.volumes
   claim is_in_order(result)
   claim every slot in result {
     from.issue.precedes(slot.issue)
       and slot.issue.precedes(to.issue)
       and is_well_dated(title, sittings, slot)
-      and (fits_volume(volumes, slot.issue) or slot.issue.volume == to.issue.volume)
+      and (fits_volume(title, slot.issue) or slot.issue.volume == to.issue.volume)
       and (slot.dated is not none
-        or is_implied(volumes, slot.issue, to.issue)
+        or is_implied(title, slot.issue, to.issue)
         or run_spec.is_shown_by_note(title, slot.issue))
   }
 
   claim every issue: Issue {
-    if from.issue.precedes(issue) and is_implied(volumes, issue, to.issue) { lists(result, issue) }
+    if from.issue.precedes(issue) and is_implied(title, issue, to.issue) { lists(result, issue) }
   }
 
   claim every slot in result { is_dated_after(slot, from) }
@@ -171,24 +214,24 @@ fn between(title: Title, sittings: Sittings, from: Slot, to: Slot) -> List<Slot>
     if slot.dated is some(day) { to.dated is some(end) and day < end }
   }
 
-  claim skips_nothing(volumes, [from] + result)
+  claim skips_nothing(title, [from] + result)
   claim if from.issue.precedes(to.issue) {
-    is_next(volumes, (result.last() else from).issue, to.issue)
+    is_next(title, (result.last() else from).issue, to.issue)
   }
 
-  schedule = title.pattern.schedule()
+  schedule = title.schedule_of(from.issue)
   var found = List<Slot>(), slot = from
   loop {
-    invariant slot == (found.last() else from) and skips_nothing(volumes, [from] + found)
+    invariant slot == (found.last() else from) and skips_nothing(title, [from] + found)
     invariant every issue: Issue {
       if from.issue.precedes(issue) and not slot.issue.precedes(issue) {
-        if is_implied(volumes, issue, to.issue) { lists(found, issue) }
+        if is_implied(title, issue, to.issue) { lists(found, issue) }
       }
     }
 
     scheduled = only_before(date_after(schedule, sittings, slot), to.dated)
     stays = slot.issue.volume == to.issue.volume
-      or has_lost_end(schedule, sittings, slot, scheduled, to)
+      or has_lost_end(title, sittings, slot, scheduled, to)
       or has_noted_end(title, slot.issue)
     issue = slot.issue.next(stays) else return found
     if not issue.precedes(to.issue) { return found }
@@ -200,12 +243,13 @@ fn between(title: Title, sittings: Sittings, from: Slot, to: Slot) -> List<Slot>
 
 // Whether a volume that's over had another issue after `slot`. Unless it's counted, it only goes on
 // while the schedule has dates to fill.
-fn has_lost_end(schedule: Schedule, sittings: Sittings, slot: Slot, dated: Day?, to: Slot) -> Bool {
+fn has_lost_end(title: Title, sittings: Sittings, slot: Slot, dated: Day?, to: Slot) -> Bool {
+  schedule = title.schedule_of(slot.issue)
   if schedule.volumes is :counted(size) { return slot.issue.number < size }
   var day = dated else return false
   if schedule.volumes is :yearly {
     return has_room(:yearly, slot, day)
-      and not (to.issue.number == 1 and has_slipped(schedule, slot, day, to))
+      and not (to.issue.number == 1 and has_slipped(title, slot, day, to))
   }
 
   // An open volume can end on any day, so the last dates are left for the new one's first numbers.
@@ -214,22 +258,26 @@ fn has_lost_end(schedule: Schedule, sittings: Sittings, slot: Slot, dated: Day?,
     day = only_before(next, to.dated) else return false
   }
 
-  not has_slipped(schedule, slot, day, to)
+  not has_slipped(title, slot, day, to)
 }
 
 // A confirmation shows that an uncounted volume went on after `issue`, whatever the dates say. With
 // no schedule, so does a write-off.
 fn has_noted_end(title: Title, issue: Issue) -> Bool {
-  title.pattern.volumes is not :counted(_) and title.notes.any((later, note) => {
-    (note is :confirmed or (note is :written_off and title.pattern.frequency is :irregular))
-      and later.volume == issue.volume
+  title.rule_of(issue.volume) is not :counted(_) and title.notes.any((later, note) => {
+    later.volume == issue.volume
       and later.number > issue.number
+      and (note is :confirmed
+        or (note is :written_off and title.schedule_of(later).frequency is :irregular))
   })
 }
 
-// An issue that's dated no more than half a turn after `day` is that day's own, come out late.
-fn has_slipped(schedule: Schedule, slot: Slot, day: Day, to: Slot) -> Bool {
-  next = schedule.frequency.turn_after(day, slot.day_of_month) else return false
+// An issue that's dated no more than half a turn after `day` is that day's own, come out late. That
+// doesn't go for a change, which has a date of its own.
+fn has_slipped(title: Title, slot: Slot, day: Day, to: Slot) -> Bool {
+  if title.change_at(to.issue) is not none { return false }
+  next =
+    title.schedule_of(slot.issue).frequency.turn_after(day, slot.day_of_month) else return false
   to.dated is some(dated) and dated - day <= next - dated
 }
 
@@ -255,24 +303,24 @@ fn forecast(title: Title, sittings: Sittings, from: Slot, today: Day, until: Int
   claim every slot in result {
     from.issue.precedes(slot.issue)
       and is_well_dated(title, sittings, slot)
-      and fits_volume(title.pattern.volumes, slot.issue)
+      and fits_volume(title, slot.issue)
   }
 
   claim every slot in result { is_dated_after(slot, from) }
-  claim skips_nothing(title.pattern.volumes, [from] + result)
+  claim skips_nothing(title, [from] + result)
   spec end = result.last() else from
   claim can_end_run(title, end.issue, end.dated, until)
 
-  (pattern, schedule) = (title.pattern, title.pattern.schedule())
+  (pattern, schedule) = (title.pattern, title.schedule_of(from.issue))
   var found = List<Slot>(), slot = from
   var goes_on = title.has(from.issue) or is_passed_over(title, from, until)
   while goes_on {
     invariant slot == (found.last() else from) and not slot.issue.precedes(from.issue)
-    invariant skips_nothing(pattern.volumes, [from] + found)
+    invariant skips_nothing(title, [from] + found)
 
     scheduled = date_after(schedule, sittings, slot)
     stays =
-      has_room(pattern.volumes, slot, scheduled else today) or has_noted_end(title, slot.issue)
+      has_room(schedule.volumes, slot, scheduled else today) or has_noted_end(title, slot.issue)
     issue = slot.issue.next(stays) else break
     if not pattern.includes(issue) { break }
     slot = slot.followed_by(issue, scheduled, planned_date(title, sittings, issue, scheduled))

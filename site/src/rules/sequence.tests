@@ -1,4 +1,5 @@
 import ./helpers { day, issue, receive, span, subscribed }
+import ./title { Pattern }
 
 // Lists the slots that haven't arrived, as far as the first that's dated after today.
 fn unfilled(title: Title, today: Str, sittings: [Str] = []) -> List<Text> {

@@ -47,17 +47,22 @@ pub table Problem | message: Str {
   volume_size     | "A volume has from 1 to 366 numbers."
   first           | "The first issue needs a volume and a number, each a whole number."
   first_too_high  | "The first issue's number is past the end of a volume."
-  first_too_far   | "That first volume is hundreds away from the issues that are checked in."
-  number_too_far  | "That first number is more than 9,999 from an issue that's checked in."
+  first_too_far   | "That first volume is hundreds away from this title's other issues."
+  number_too_far  | "That first number is more than 9,999 from another of this title's issues."
   first_dated     | "Give the first issue's date."
+  issue_order     | "Each schedule has to begin with a later issue than the one before it."
+  date_order      | "A schedule that begins with a later issue has to begin on a later date too."
   break_day       | "Each end of a break needs a day that its month has."
   last            | "The last issue needs both a volume and a number, or neither."
   last_too_early  | "The last issue can't come before the first."
 }
 
 table problem_with(misfit: Misfit) -> Problem {
-  :far_volume => :first_too_far
-  :far_number => :number_too_far
+  :far_volume       => :first_too_far
+  :far_number       => :number_too_far
+  :past_count       => :first_too_high
+  :issues_dont_rise => :issue_order
+  :dates_dont_rise  => :date_order
 }
 
 pub fn Form.of(title: Title) -> Form {
@@ -138,7 +143,10 @@ pub fn Form.read(self, register: Register, edited: Title?) -> Subscription {
   if publisher.is_empty() { fail Problem.no_publisher }
 
   pattern = @pattern()
-  if edited is some(title) and title.misfit(pattern) is some(misfit) { fail problem_with(misfit) }
+  if edited is some(title) and title.misfit(pattern, title.changes) is some(misfit) {
+    fail problem_with(misfit)
+  }
+
   Subscription { name, publisher, pattern }
 }
 

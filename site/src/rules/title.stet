@@ -3,7 +3,7 @@
 import json { Json }
 import ./breaks { Break }
 import ./days { Day, DayOfMonth }
-import ./issues { Issue, Span, Volume }
+import ./issues { Issue, Span, Volume, max_number }
 import ./schedule { Frequency, Sittings, can_fall_on }
 
 // Every number between two received issues is accounted for, so a volume that's typed as 2027
@@ -42,8 +42,8 @@ pub data Receipt { key id: Int, span: Span, dated: Day, received: Day }
 // known to have been published.
 pub type Note = unpublished | written_off | postponed(Day) | confirmed
 
-// Why a title can't take a copy, or follow a pattern.
-pub type Misfit = far_volume | far_number
+// Why a title can't take a copy, or follow a pattern or its changes.
+pub type Misfit = far_volume | far_number | past_count | issues_dont_rise | dates_dont_rise
 
 pub type Title {
   pub key id: Int,
@@ -55,8 +55,25 @@ pub type Title {
   pub readonly receipts: List<Receipt> = [],
   pub readonly notes: Map<Issue, Note> = Map(),
   pub readonly claims: Map<Issue, List<Day>> = Map(),
+  // The schedules that follow the pattern's own, in order.
+  pub readonly changes: List<Schedule> = [],
 }
   claim every receipt in @receipts { @pattern.reaches(receipt.span) }
+  // allow(slow-guard): each change is typed by hand, so a title has few.
+  claim can_change(@pattern, @changes)
+
+// The first issues rise in both issue and date, and each is one that could be checked in.
+spec fn can_change(pattern: Pattern, changes: [Schedule]) -> Bool {
+  every i, change in changes {
+    pattern.reaches(change.first.span())
+      and (if change.volumes is :counted(size) { change.first.number <= size })
+      and pattern.first.precedes(change.first)
+      and pattern.first_dated < change.first_dated
+      and every earlier in changes[..i] {
+        earlier.first.precedes(change.first) and earlier.first_dated < change.first_dated
+      }
+  }
+}
 
 pub Title is Json
 
@@ -136,6 +153,28 @@ pub fn Title.new(
 ) -> Title {
   Title { id, name, publisher, pattern, added }
 }
+
+// A back issue follows the original schedule.
+pub fn Title.schedule_of(self, issue: Issue) -> Schedule {
+  claim result == @pattern.schedule() or (@changes.has(result) and not issue.precedes(result.first))
+  claim every change in @changes {
+    issue.precedes(change.first) or change == result or change.first.precedes(result.first)
+  }
+
+  @changes.last_where(change => not issue.precedes(change.first)) else @pattern.schedule()
+}
+
+// A volume ends by the rule of the last schedule that begins in it or before it.
+pub fn Title.rule_of(self, volume: Volume) -> Volumes {
+  @schedule_of(Issue { volume, number: max_number }).volumes
+}
+
+pub fn Title.change_at(self, issue: Issue) -> Schedule? {
+  @changes.first_where(change => change.first == issue)
+}
+
+// The first issue of each schedule.
+pub fn Title.firsts(self) -> List<Issue> { [@pattern.first] + @changes.map(change => change.first) }
 
 // Whether an issue has arrived. All the claims about holdings and letters rest on this.
 pub fn Title.has(self, issue: Issue) -> Bool {
@@ -249,20 +288,55 @@ pub spec fn differs_only_in_ids(title: Title, was: Title) -> Bool {
     }
 }
 
-pub fn Title.misfit(self, pattern: Pattern) -> Misfit? {
-  claim (result is none) == @receipts.all(receipt => pattern.reaches(receipt.span))
+pub fn Title.misfit(self, pattern: Pattern, changes: [Schedule]) -> Misfit? {
+  claim (result is none)
+    == (can_change(pattern, changes) and @receipts.all(receipt => pattern.reaches(receipt.span)))
 
-  if not @receipts.all(it => pattern.reaches_volume(it.span.volume)) { return :far_volume }
-  if not @receipts.all(it => pattern.reaches(it.span)) { return :far_number }
+  for i, change in changes {
+    if change.volumes is :counted(size) and change.first.number > size { return :past_count }
+    earlier = changes[..i] + [pattern.schedule()]
+    if not earlier.all(it => it.first.precedes(change.first)) { return :issues_dont_rise }
+    if not earlier.all(it => it.first_dated < change.first_dated) { return :dates_dont_rise }
+  }
+
+  spans = @receipts.map(receipt => receipt.span) + changes.map(change => change.first.span())
+  if not spans.all(span => pattern.reaches_volume(span.volume)) { return :far_volume }
+  if not spans.all(span => pattern.reaches(span)) { return :far_number }
   none
 }
 
 pub fn Title.set_pattern(edit self, pattern: Pattern) {
-  claim succeeds == ((old self).misfit(pattern) is none)
+  claim succeeds == ((old self).misfit(pattern, @changes) is none)
   claim identical(self, if fails { old self } else { Title { ..old self, pattern } })
 
-  if @misfit(pattern) is some(misfit) { fail misfit }
+  if @misfit(pattern, @changes) is some(misfit) { fail misfit }
   @pattern = pattern
+}
+
+pub fn Title.set_changes(edit self, changes: List<Schedule>) {
+  claim succeeds == ((old self).misfit(@pattern, changes) is none)
+  claim identical(self, if fails { old self } else { Title { ..old self, changes } })
+
+  if @misfit(@pattern, changes) is some(misfit) { fail misfit }
+  @changes = changes
+}
+
+pub spec fn differs_only_in_changes(title: Title, was: Title) -> Bool {
+  identical(title, Title { ..was, changes: title.changes })
+}
+
+// The changes in order, without the one that begins at `removed`, and with the one that's `added`.
+pub fn Title.changes_after(self, removed: Issue?, added: Schedule?) -> List<Schedule> {
+  claim every change: Schedule {
+    result.has(change) == (added == change or (@changes.has(change) and change.first != removed))
+  }
+
+  var changes = @changes.filter(change => change.first != removed)
+  if added is some(new) {
+    changes.insert(changes.count(it => it.first.precedes(new.first)), new)
+  }
+
+  changes
 }
 
 pub fn Title.postponed_to(self, issue: Issue) -> Day? {
