@@ -11,7 +11,7 @@ import ./rules/letters { Letter }
 import ./rules/register { Register }
 import ./rules/sample
 import ./rules/subscription { Subscription }
-import ./rules/title { Note }
+import ./rules/title { Note, Title }
 
 pub var today = date_now()
 
@@ -51,6 +51,11 @@ pub fn add_title(new: Subscription) -> Int {
 
 pub fn edit_title(id: Int, new: Subscription) {
   change(it => it.edit_title(id, new.name, new.publisher, new.pattern))
+}
+
+pub fn set_changes(revised: Title, news: Str) {
+  change(it => it.set_changes(revised.id, revised.changes))
+  offer_undo(news)
 }
 
 pub fn remove_title(id: Int) {

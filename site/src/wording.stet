@@ -3,7 +3,8 @@ import locale
 import ./rules/breaks { DayOfYear }
 import ./rules/card { Card, Entry }
 import ./rules/days
-import ./rules/title { Pattern, Schedule }
+import ./rules/subscription { Upshot }
+import ./rules/title { Schedule }
 
 pub fn date(day: Int) -> Text { locale.date(days.date(day)) }
 
@@ -32,7 +33,7 @@ pub fn outlook(card: Card, entry: Entry) -> Text {
   }
 
   if card.expected_on(entry) is some(day) { return "Expected {near_date(day, today)}" }
-  if card.title.pattern.frequency.follows_sittings() {
+  if card.title.schedule_of(entry.issue).frequency.follows_sittings() {
     "No sitting in sight"
   } else {
     "No fixed date"
@@ -50,18 +51,31 @@ pub fn schedule(kept: Schedule) -> Text {
   "{kept.frequency.label}, {volumes}{if rests.is_empty() { "" } else { ", resting {rests}" }}"
 }
 
-fn day_of_year(end: DayOfYear) -> Text {
-  locale.date(end.in_leap_year(), :month_and_day)
-}
+fn day_of_year(end: DayOfYear) -> Text { locale.date(end.in_leap_year(), :month_and_day) }
 
-pub fn pattern(subscribed: Pattern) -> Text {
+pub fn pattern(card: Card) -> Text {
+  subscribed = card.title.pattern
   span = if subscribed.last is some(last) {
     "Taken from {subscribed.first.label()} to {last.label()}"
   } else {
     "Taken since {subscribed.first.label()}"
   }
 
-  "{schedule(subscribed.schedule())} · {span}"
+  "{schedule(card.schedule())} · {span}"
+}
+
+// What a new pattern or a change would do, if it's anything to ask about.
+pub fn warning(upshot: Upshot) -> Text? {
+  var lines = List<Text>()
+  if upshot.missing > 0 {
+    lines.push("That leaves {upshot.missing.with_noun("more issue", "more issues")} missing.")
+  }
+
+  if upshot.hidden > 0 {
+    lines.push("That takes {upshot.hidden.with_noun("issue", "issues")} off the list of gaps.")
+  }
+
+  if lines.is_empty() { none } else { lines.join(" ") }
 }
 
 // Why an issue stands as it does, in a few sentences.
@@ -79,7 +93,7 @@ pub fn explain(card: Card, entry: Entry) -> Text {
 
 fn explain_wait(card: Card, entry: Entry) -> Text {
   dated = entry.dated
-    else return if card.title.pattern.frequency.follows_sittings() {
+    else return if card.title.schedule_of(entry.issue).frequency.follows_sittings() {
       "It isn't due until there's another sitting in the calendar."
     } else {
       "It has no fixed date, so it's only claimed if a later issue arrives first."

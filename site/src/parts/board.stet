@@ -28,7 +28,7 @@ view Row(card: Card, on.pick: Int) {
     <div class="name">
       <a href="/titles/{title.id}">{title.name}</a>
       <small>
-        {title.pattern.frequency.label}
+        {card.schedule().frequency.label}
         for standing in [Standing.skipped, :guessed] if card.count(standing) > 0 {
           " "
           <span class="badge" data-standing={standing.name}>

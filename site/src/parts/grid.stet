@@ -1,5 +1,5 @@
 // The check-in card itself, which has a row for each volume and a box for each number.
-import ../rules/card { Card, Entry }
+import ../rules/card { Card, Entry, days_ahead }
 import ../rules/days
 import ../rules/issues { Issue, Volume }
 import ../wording
@@ -11,9 +11,14 @@ data Row { key volume: Volume, entries: List<Entry> }
 
 pub view Grid(card: Card, on.pick: Issue) {
   var most_boxes = boxes_at_first
+  var shows_far_ahead = false
 
-  live rows = latest_rows(card, @most_boxes)
+  live end = if @shows_far_ahead { card.entries.size } else { near_count(card) }
+  live rows = latest_rows(card.entries[..@end], @most_boxes)
 
+  if @end < card.entries.size {
+    <button class="link" on.click={@shows_far_ahead = true}>"Show later issues"</button>
+  }
   <ol class="volumes">
     for row in @rows {
       <li>
@@ -26,16 +31,25 @@ pub view Grid(card: Card, on.pick: Issue) {
       </li>
     }
   </ol>
-  if @rows.sum(row => row.entries.size) < card.entries.size {
+  if @rows.sum(row => row.entries.size) < @end {
     <button class="link" on.click={@most_boxes = 4 * @rows.sum(row => row.entries.size)}>
       "Show earlier volumes"
     </button>
   }
 }
 
-fn latest_rows(card: Card, most_boxes: Int) -> List<Row> {
+// The card runs on to a change that's announced, which could crowd out the current volume.
+fn near_count(card: Card) -> Size {
+  far = card.entries.find_where(entry => {
+    entry.standing is :awaited and entry.dated is some(day) and day > card.today + days_ahead
+  })
+
+  (far else return card.entries.size) + 1
+}
+
+fn latest_rows(entries: [Entry], most_boxes: Int) -> List<Row> {
   var rows = List<Row>(), boxes = 0
-  for entry in reverse card.entries {
+  for entry in reverse entries {
     if rows.last()?.volume != entry.issue.volume {
       if boxes >= most_boxes { break }
       rows.push(Row { volume: entry.issue.volume, entries: [] })

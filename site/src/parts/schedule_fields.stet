@@ -4,12 +4,12 @@ import locale
 import ../rules/schedule { Frequency }
 import ../rules/subscription { ScheduleForm, TypedBreak, TypedDay, TypedIssue, VolumeRule }
 
-// `children` say what the first issue is. A new schedule's volumes follow its frequency.
-pub view ScheduleFields(edit form: ScheduleForm, is_new: Bool, children: view()) {
+// `children` say what the first issue is.
+pub view ScheduleFields(edit form: ScheduleForm, on.frequency, children: view()) {
   <div class="fields">
     <label>
       "Comes out"
-      <select value={edit @form.frequency} on.change={if is_new { @form.guess_volumes() }}>
+      <select value={edit @form.frequency} on.change={on.frequency()}>
         for frequency in Frequency.all {
           <option value={frequency.name}>{frequency.label}</option>
         }
@@ -69,6 +69,8 @@ view Breaks(edit typed: List<TypedBreak>) {
 view DayFields(name: Str, edit typed: TypedDay) {
   <input inputmode="numeric" aria-label="{name} day" placeholder="Day" value={edit @typed.day}/>
   <select aria-label="{name} month" value={edit @typed.month}>
-    for month in 1..=12 { <option value="{month}">{locale.month_name(month)}</option> }
+    for month in 1..=12 {
+      <option value="{month}">{locale.month_name(month)}</option>
+    }
   </select>
 }

@@ -118,7 +118,7 @@ view Preview(card: Card, plan: Plan) {
     if not card.title.pattern.includes(plan.span.start()) {
       <p data-standing="slow">"It's outside the subscription."</p>
     }
-    if card.title.pattern.volumes is :counted(size) and plan.span.last > size {
+    if card.title.rule_of(plan.span.volume) is :counted(size) and plan.span.last > size {
       <p data-standing="slow">"A volume of this title usually ends at no.{size}."</p>
     }
   }

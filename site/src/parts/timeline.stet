@@ -21,7 +21,7 @@ pub view Timeline(card: Card) {
   today = card.today
 
   <div class="strip" aria-hidden="true">
-    if card.title.pattern.frequency.follows_sittings() {
+    if card.schedule().frequency.follows_sittings() {
       for day in library.register.sittings if is_in_view(day, today) {
         <span class="sitting" style.left="{place(day, today)}%" style.width="{day_width}%"></span>
       }

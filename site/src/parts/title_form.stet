@@ -31,8 +31,9 @@ pub view TitleDialog(edited: Title?, on.close) {
     library.register.publishers().filter(it => text_search.contains(it, @form.publisher))
 
   fn read_form() -> Subscription? {
-    latest = if edited is some(title) { @form.merged(@opened, Form.of(title)) } else { @form }
-    some(latest.read(library.register, edited)) catch refusal {
+    current = if edited is some(title) { some((try library.card(title.id)).title) } else { none }
+    latest = if current is some(title) { @form.merged(@opened, Form.of(title)) } else { @form }
+    some(latest.read(library.register, current)) catch refusal {
       @problem = refusal
       none
     }
@@ -43,8 +44,10 @@ pub view TitleDialog(edited: Title?, on.close) {
 
     subscription = read_form() else return
     if edited is some(title) {
-      if not await is_meant(title.id, subscription.pattern) { return }
-      library.edit_title(title.id, subscription)
+      if not await is_meant(title, subscription.pattern) { return }
+
+      // Another tab may have recorded a change while the question was open.
+      library.edit_title(title.id, read_form() else return)
     } else {
       if not await is_start_meant(subscription) { return }
 
@@ -74,7 +77,10 @@ pub view TitleDialog(edited: Title?, on.close) {
           view row(name) { {name} }
         </combobox.Combobox>
       </label>
-      <ScheduleFields form={edit @form.schedule} is_new={edited is none}>
+      <ScheduleFields
+        form={edit @form.schedule}
+        on.frequency={if edited is none { @form.schedule.guess_volumes() }}
+      >
         "The first issue that you're owed"
       </ScheduleFields>
       if edited is none {
@@ -104,23 +110,16 @@ fn is_start_meant(new: Subscription) -> Bool {
   )
 }
 
-fn is_meant(id: Int, pattern: Pattern) -> Bool {
-  card = library.card(id) else panic("a title's form goes when the title does")
-  upshot = subscription.upshot(card, library.register.sittings, pattern)
-  var detail = ""
-  if upshot.missing > 0 {
-    detail.add("That leaves {upshot.missing.with_noun("more issue", "more issues")} missing. ")
-  }
-
-  if upshot.hidden > 0 {
-    detail.add("That takes {upshot.hidden.with_noun("issue", "issues")} off the list of gaps. ")
-  }
-
-  if detail.is_empty() { return true }
-  detail.add(
-    "If its publisher has changed the schedule, give this title its last issue instead, and add the new series as another."
+fn is_meant(title: Title, pattern: Pattern) -> Bool {
+  var revised = title
+  revised.set_pattern(pattern) catch _ { panic("the form has checked the pattern") }
+  upshot = subscription.upshot(library.register, revised, library.today)
+  warning = wording.warning(upshot) else return true
+  await dialog.confirm(
+    "Has it always come out like this?",
+    "{warning} Edit corrects the original schedule. If its publisher has changed the schedule, use “Record a change” on this page instead.",
+    accept: "Yes, change it",
   )
-  await dialog.confirm("Has it always come out like this?", detail, accept: "Yes, change it")
 }
 
 // The first few issues, so that a wrong pattern shows before it's saved.

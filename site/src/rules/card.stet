@@ -5,7 +5,7 @@ import ./pace { Pace }
 import ./run_spec { is_guess, is_overtaken }
 import ./schedule { Sittings }
 import ./sequence { Slot }
-import ./title { Receipt, Title, first_carrying }
+import ./title { Receipt, Schedule, Title, first_carrying }
 
 // How long a publisher is given to answer a claim before it's sent again.
 pub const days_to_answer = 21
@@ -248,6 +248,12 @@ pub fn Card.next(self) -> Entry? {
   }
 
   @entries.first_where(entry => entry.standing is :awaited | :slow | :overdue)
+}
+
+// The schedule that's in force, which is the next issue's, or the last's if there are no more.
+pub fn Card.schedule(self) -> Schedule {
+  end = @entries[@entries.size - 1].issue
+  @title.schedule_of(@next()?.issue else @title.pattern.last else end)
 }
 
 pub fn Card.to_claim(self) -> List<Entry> {

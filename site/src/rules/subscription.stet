@@ -6,8 +6,9 @@ import ./card { Card }
 import ./days { Day }
 import ./holdings
 import ./issues { Issue, Number, Volume }
+import ./pace
 import ./register { Register }
-import ./schedule { Frequency, Sittings }
+import ./schedule { Frequency }
 import ./title { Misfit, Pattern, Schedule, Title, VolumeSize, Volumes }
 
 pub table VolumeRule | label: Str {
@@ -86,6 +87,16 @@ pub fn ScheduleForm.of(saved: Schedule) -> ScheduleForm {
     first: typed(saved.first),
     first_dated: days.date(saved.first_dated),
     breaks: saved.breaks.map(it => TypedBreak { from: typed_day(it.from), to: typed_day(it.to) }),
+  }
+}
+
+// A new change starts as the schedule that's in force, from the next issue.
+pub fn ScheduleForm.for_change(card: Card) -> ScheduleForm {
+  next = card.next()
+  ScheduleForm {
+    ..ScheduleForm.of(card.schedule()),
+    first: next.map(it => typed(it.issue)) else TypedIssue {},
+    first_dated: days.date(next?.dated else card.today),
   }
 }
 
@@ -180,6 +191,16 @@ pub fn ScheduleForm.read(self) -> Schedule {
   Schedule { frequency: @frequency, volumes, first, first_dated, breaks }
 }
 
+// The title as it would be with this change, in place of any that begins at `replaced`.
+pub fn ScheduleForm.recorded_in(self, title: Title, replaced: Issue?) -> Title {
+  var revised = title
+  revised.set_changes(title.changes_after(replaced, @read())) catch Misfit(misfit) {
+    fail problem_with(misfit)
+  }
+
+  revised
+}
+
 fn TypedDay.read(self) -> DayOfYear {
   DayOfYear.on(@month, whole(@day)) else fail Problem.break_day
 }
@@ -194,15 +215,25 @@ pub fn Subscription.claims_at_once(self, register: Register, today: Day) -> Size
 // How many issues would newly be claimed or lacking, and how many gaps would no longer show.
 pub data Upshot { missing: Size, hidden: Size }
 
-// A pattern describes the whole run, so a new one rewrites the past too.
-pub fn upshot(card: Card, sittings: Sittings, pattern: Pattern) -> Upshot {
-  var title = card.title
-  title.set_pattern(pattern) catch _ { panic("the form has checked the first volume") }
-  after = Card(title, sittings, card.pace, card.today)
+// A schedule may rewrite the past too. It also decides which copies teach the delay, and so can
+// bring on claims for the publisher's other titles.
+pub fn upshot(register: Register, revised: Title, today: Day) -> Upshot {
+  was = register.titles.filter(title => title.publisher == revised.publisher)
+  now = was.map(title => if title.id == revised.id { revised } else { title })
+  (old_pace, new_pace) =
+    (pace.of_publisher(was, revised.publisher), pace.of_publisher(now, revised.publisher))
 
-  (old_gaps, new_gaps) = (holdings.gaps(card), holdings.gaps(after))
-  missing = without(new_gaps, old_gaps) + without(claimed(after), claimed(card))
-  Upshot { missing: Set.of(missing).size, hidden: without(old_gaps, new_gaps).size }
+  var total = Upshot { missing: 0, hidden: 0 }
+  for i, title in was {
+    before = Card(title, register.sittings, old_pace, today)
+    after = Card(now[i], register.sittings, new_pace, today)
+    (old_gaps, new_gaps) = (holdings.gaps(before), holdings.gaps(after))
+    missing = without(new_gaps, old_gaps) + without(claimed(after), claimed(before))
+    total.missing += Set.of(missing).size
+    total.hidden += without(old_gaps, new_gaps).size
+  }
+
+  total
 }
 
 fn claimed(card: Card) -> List<Issue> { card.to_claim().map(entry => entry.issue) }

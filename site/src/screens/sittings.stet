@@ -127,7 +127,7 @@ view RunForm() {
 // The titles that follow the calendar, so that the effect of a change shows at once.
 view Followers() {
   <ul class="list">
-    for card in library.cards if card.title.pattern.frequency.follows_sittings() key card.title.id {
+    for card in library.cards if card.schedule().frequency.follows_sittings() key card.title.id {
       next = card.next() else continue
       <li>
         <div>

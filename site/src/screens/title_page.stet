@@ -6,6 +6,7 @@ import ../library
 import ../parts/frame { Frame }
 import ../parts/grid { Grid }
 import ../parts/issue_dialog { IssueDialog }
+import ../parts/schedules { Schedules }
 import ../parts/slip { SlipForm, Stamp, Stamped }
 import ../parts/statement { Statement }
 import ../parts/title_form { TitleDialog }
@@ -44,7 +45,7 @@ view Details(card: Card) {
   <header>
     <hgroup>
       <h1>{title.name}</h1>
-      <p>"{title.publisher} · {wording.pattern(title.pattern)}"</p>
+      <p>"{title.publisher} · {wording.pattern(card)}"</p>
     </hgroup>
     <TitleButtons title={title}/>
   </header>
@@ -55,6 +56,7 @@ view Details(card: Card) {
         <h2>"Check-in card"</h2>
         <Grid card={card} on.pick={@opened = value}/>
       </section>
+      <Schedules card={card}/>
     </div>
     <aside class="paper" aria-label="Check in">
       <h2>"Check in"</h2>
@@ -68,7 +70,7 @@ view Details(card: Card) {
           </p>
         }
         <SlipForm
-          key={(@slips_started, title.pattern, card.next()?.issue, card.today)}
+          key={(@slips_started, copy title.pattern, card.next()?.issue, card.today)}
           card={card}
           issue={@offered}
           on.done={@stamped = value}
