@@ -73,7 +73,7 @@ pub fn remove_receipt(id: Int, receipt_id: Int) {
 }
 
 pub fn set_note(id: Int, issue: Issue, note: Note?) {
-  was_confirmed = card(id)?.title.notes.get(issue) == :confirmed
+  was_confirmed = card(id)?.title.note(issue) == :confirmed
   change(it => it.set_note(id, issue, note))
   offer_undo(match note {
     some(:confirmed) => "{issue.label()} is confirmed as published."

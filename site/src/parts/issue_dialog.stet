@@ -28,8 +28,8 @@ pub view IssueDialog(card: Card, issue: Issue, on.close, children: view()) {
       </hgroup>
       <p>{wording.explain(card, entry)}</p>
       <History card={card} entry={entry} on.remove={on.close()}/>
-      if entry.standing is not :held and card.title.notes.has(issue) {
-        <p><button on.click={set_note(none)}>{undo_label(card.title.notes[issue])}</button></p>
+      if entry.standing is not :held and card.title.note(issue) is some(note) {
+        <p><button on.click={set_note(none)}>{undo_label(note)}</button></p>
       }
       if entry.standing is :guessed {
         <p><button on.click={set_note(:confirmed)}>"It was published"</button></p>

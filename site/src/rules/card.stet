@@ -72,7 +72,10 @@ pub type Card {
   // An issue shows the copy that first filled it, and the claims that were really sent for it.
   claim every entry in @entries {
     entry.receipt == first_carrying(@title.receipts, entry.issue)
-      and entry.claims == (@title.claims.get(entry.issue) else [])
+      and (@title.pattern.runs_on or entry.claims == (@title.claims.get(entry.issue) else []))
+      and every day: Day {
+        entry.claims.has(day) == @title.was_asked_for(entry.issue, day)
+      }
   }
   // No claim is drafted for an issue that has arrived, was never due or is only a guess.
   claim every entry in @entries {
@@ -101,8 +104,7 @@ pub type Card {
 spec fn is_rightly_marked(title: Title, entry: Entry) -> Bool {
   (issue, standing) = (entry.issue, entry.standing)
   (standing is :held) == title.has(issue)
-    and (standing is :unpublished)
-      == (not title.has(issue) and title.notes.get(issue) == :unpublished)
+    and (standing is :unpublished) == (not title.has(issue) and title.note(issue) == :unpublished)
     and standing.is_outstanding() == is_owed(title, issue)
     and (standing is :guessed) == (is_owed(title, issue) and is_guess(title, issue))
     and (standing is :skipped | :guessed) == (is_owed(title, issue) and is_overtaken(title, issue))
@@ -126,7 +128,7 @@ pub fn Entry.is_awaiting_answer(self, today: Day) -> Bool {
 pub spec fn is_owed(title: Title, issue: Issue) -> Bool {
   not title.has(issue)
     and title.pattern.includes(issue)
-    and title.notes.get(issue) is not some(:unpublished | :written_off)
+    and title.note(issue) is not some(:unpublished | :written_off)
 }
 
 // An issue is never due on a day when its title doesn't come out, or before its date. After that,
@@ -146,7 +148,7 @@ spec fn has_fallen_due(
 }
 
 pub spec fn is_due(title: Title, sittings: Sittings, pace: Pace, today: Day, entry: Entry) -> Bool {
-  not title.has(entry.issue)
+  not run_spec.has_come(title, entry.issue)
     and is_owed(title, entry.issue)
     and run_spec.is_real_number(title, entry.issue)
     and not is_guess(title, entry.issue)
@@ -155,8 +157,9 @@ pub spec fn is_due(title: Title, sittings: Sittings, pace: Pace, today: Day, ent
 
 // The issue has been postponed, or was claimed too lately to expect an answer.
 pub spec fn has_more_time(title: Title, pace: Pace, today: Day, issue: Issue) -> Bool {
-  (title.notes.get(issue) is some(:postponed(day)) and today < day + pace.patience)
-    or (title.claims.get(issue) else []).any(sent => today < sent + days_to_answer)
+  (title.note(issue) is some(:postponed(day)) and today < day + pace.patience) or any sent: Day {
+    title.was_asked_for(issue, sent) and today < sent + days_to_answer
+  }
 }
 
 pub fn Card.new(title: Title, sittings: Sittings, pace: Pace, today: Day) -> Card {
@@ -164,10 +167,11 @@ pub fn Card.new(title: Title, sittings: Sittings, pace: Pace, today: Day) -> Car
   claim identical(result.sittings, sittings)
 
   (filled, latest, ends) = (title.filled(), title.latest_arrived(), attested_ends(title))
+  sent = title.claim_days()
   entries = sequence.slots(title, sittings, today, today + days_ahead).map(slot => {
     receipt = filled.get(slot.issue)
     standing = if receipt is none { judge(title, slot, latest, ends, pace, today) } else { :held }
-    claims = title.claims.get(slot.issue) else []
+    claims = sent.get(title.pattern.identity(slot.issue)) else []
     chase_on = chase_date(title, slot, standing, claims, pace)
     Entry { issue: slot.issue, dated: slot.dated, standing, receipt, claims, chase_on }
   })
@@ -204,12 +208,13 @@ fn judge(
   pace: Pace,
   today: Day,
 ) -> Standing {
-  note = title.notes.get(slot.issue)
+  note = title.note(slot.issue)
   if note is some(:unpublished) { return :unpublished }
   if not title.pattern.includes(slot.issue) { return :not_ordered }
   if note is some(:written_off) { return :written_off }
   if latest is some(newest) and slot.issue.precedes(newest) {
-    is_sure = title.rule_of(slot.issue.volume) is :counted(_)
+    is_sure = title.pattern.runs_on
+      or title.rule_of(slot.issue.volume) is :counted(_)
       or slot.issue.number <= (ends.get(slot.issue.volume) else 1)
     return if is_sure { :skipped } else { :guessed }
   }

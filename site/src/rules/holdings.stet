@@ -41,12 +41,14 @@ fn Block.end(self) -> Issue { Issue { volume: @last_volume, number: @last } }
 spec fn is_gap(card: Card, issue: Issue) -> Bool {
   title = card.title
   if title.has(issue) { return false }
-  if title.notes.get(issue) == :written_off { return card.entries.any(it => it.issue == issue) }
-  (run_spec.is_first(title, issue)
+  if title.note(issue) == :written_off { return card.entries.any(it => it.issue == issue) }
+  is_running = title.pattern.runs_on and card.entries.any(it => it.issue == issue)
+  (is_running
+      or run_spec.is_first(title, issue)
       or run_spec.is_enclosed(title, issue)
       or is_lost_end(card, issue))
     and run_spec.is_overtaken(title, issue)
-    and title.notes.get(issue) != :unpublished
+    and title.note(issue) != :unpublished
 }
 
 // Where volumes have no set count, only the schedule or a note can show that one went on.
@@ -88,7 +90,7 @@ pub fn lacking(card: Card) -> Statement {
 
   // An issue on the card that has been given up as lost is always listed.
   claim every entry in card.entries {
-    if card.title.notes.get(entry.issue) == :written_off and not card.title.has(entry.issue) {
+    if card.title.note(entry.issue) == :written_off and not card.title.has(entry.issue) {
       result.covers(card.title, entry.issue)
     }
   }
@@ -101,11 +103,10 @@ pub fn lacking(card: Card) -> Statement {
   // Nobody is sent looking for an issue that's on the shelf, never existed or is still to come.
   claim every issue: Issue {
     if result.covers(card.title, issue) {
-      not card.title.has(issue)
-        and card.title.notes.get(issue) != :unpublished
+      not run_spec.has_come(card.title, issue)
+        and card.title.note(issue) != :unpublished
         and run_spec.is_real_number(card.title, issue)
-        and (run_spec.is_overtaken(card.title, issue)
-          or card.title.notes.get(issue) == :written_off)
+        and (run_spec.is_overtaken(card.title, issue) or card.title.note(issue) == :written_off)
     }
   }
 
@@ -150,7 +151,7 @@ pub fn gaps(card: Card) -> List<Issue> {
 
 fn is_lacking(card: Card, entry: Entry, latest: Issue?) -> Bool {
   if entry.standing is :held | :unpublished { return false }
-  card.title.notes.get(entry.issue) == :written_off
+  card.title.note(entry.issue) == :written_off
     or (latest is some(newest) and entry.issue.precedes(newest))
 }
 

@@ -17,6 +17,7 @@ pub table Problem | message: Str {
   numbers         | "The number is one such as 7, or 7/8 for a combined issue."
   far_volume      | "That volume is hundreds away from this title's. Is it a year?"
   far_number      | "That number is more than 9,999 from this title's first."
+  numbers_clash   | "This title's numbers run on, and that would put a number in two volumes, or a higher number in an earlier volume."
   no_date         | "Give the date that's printed on the issue."
   far_date        | "That issue date is more than a year ahead. Check its year."
   no_arrival      | "Give the date on which it arrived."
@@ -27,6 +28,7 @@ fn problem_with(misfit: Misfit) -> Problem {
   match misfit {
     :far_volume => :far_volume
     :far_number => :far_number
+    :numbers_clash => :numbers_clash
     else => panic("only a schedule can be wrong in that way")
   }
 }
@@ -84,15 +86,21 @@ fn card_with(card: Card, sittings: Sittings, receipt: Receipt) -> Card {
 }
 
 fn newly(standings: [Standing], before: Card, after: Card) -> List<Issue> {
-  already = Set.of(before.entries.filter(it => standings.has(it.standing)).map(it => it.issue))
+  pattern = before.title.pattern
+  already = Set.of(
+    before.entries.filter(it => standings.has(it.standing)).map(it => pattern.identity(it.issue))
+  )
   after.entries
-    .filter(it => standings.has(it.standing) and not already.has(it.issue))
+    .filter(it => standings.has(it.standing) and not already.has(pattern.identity(it.issue)))
     .map(it => it.issue)
 }
 
 // The date to offer for an issue. An irregular title has no schedule to upset, so today will do.
 pub fn likely_date(card: Card, sittings: Sittings, issue: Issue) -> Day? {
   slots = sequence.slots(card.title, sittings, card.today, card.today + most_days_early)
-  if slots.first_where(slot => slot.issue == issue)?.dated is some(day) { return day }
+  if slots.first_where(slot => card.title.pattern.is_same(slot.issue, issue))?.dated is some(day) {
+    return day
+  }
+
   if card.title.schedule_of(issue).frequency is :irregular { card.today } else { none }
 }

@@ -105,6 +105,20 @@ pub fn runs(issues: [Issue]) -> List<Span> {
   spans
 }
 
+// No number is in two volumes, and no higher number is in an earlier volume.
+pub fn run_on(spans: [Span]) -> Bool {
+  claim result == every earlier in spans {
+    every later in spans { earlier.volume >= later.volume or earlier.last < later.first }
+  }
+
+  var ends = Map<Volume, Number>()
+  for span in spans {
+    ends[span.volume] = max(span.last, ends.get(span.volume) else 1)
+  }
+
+  spans.all(span => ends.all((volume, end) => volume >= span.volume or end < span.first))
+}
+
 // Names some issues briefly, as in "v.3 no.1-4, v.3 no.7".
 pub fn describe(issues: [Issue]) -> Text {
   runs(issues)

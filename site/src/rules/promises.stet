@@ -5,6 +5,7 @@ import ./days { Day }
 import ./letters { Request }
 import ./pace
 import ./register { Register }
+import ./run_spec
 import ./title { Title }
 
 // A letter only asks for its own publisher's issues, which haven't arrived and have fallen due.
@@ -24,7 +25,7 @@ pub proof fn letters_ask_for_what_is_due(register: Register, today: Day) {
 
 spec fn is_fair(request: Request, title: Title, register: Register, today: Day) -> Bool {
   (request.title_id, request.title_name) == (title.id, title.name)
-    and not title.has(request.entry.issue)
+    and not run_spec.has_come(title, request.entry.issue)
     and if pace.of_publisher(register.titles, title.publisher) returns own {
       is_due(title, register.sittings, own, today, request.entry)
         and not has_more_time(title, own, today, request.entry.issue)

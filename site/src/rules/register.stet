@@ -231,8 +231,11 @@ pub fn Register.mark_unpublished(edit self, id: Int, listed: [Issue]) {
   claim every i, title in old @titles {
     if title.id == id {
       differs_only_in_notes(@titles[i], title) and every issue: Issue {
-        @titles[i].notes.get(issue)
-          == if listed.has(issue) { some(Note.unpublished) } else { title.notes.get(issue) }
+        if listed.any(it => title.pattern.is_same(it, issue)) {
+          @titles[i].note(issue) == :unpublished
+        } else {
+          @titles[i].notes.get(issue) == title.notes.get(issue)
+        }
       }
     }
   }

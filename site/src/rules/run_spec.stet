@@ -13,9 +13,11 @@ pub spec fn is_in_order(slots: [Slot]) -> Bool {
   }
 }
 
-// The numbering alone shows that `issue` comes somewhere before `later`, which has been seen.
+// The numbering alone shows that `issue` comes somewhere before `later`, which has been seen. Where
+// numbers run on, it shows the number but not its volume, so that has claims of its own.
 pub spec fn is_implied(title: Title, issue: Issue, later: Issue) -> Bool {
-  issue.precedes(later)
+  not title.pattern.runs_on
+    and issue.precedes(later)
     and (issue.volume == later.volume
       or issue.number <= (title.rule_of(issue.volume).size() else 1))
 }
@@ -60,7 +62,7 @@ pub spec fn is_first(title: Title, issue: Issue) -> Bool {
 // The clerk has confirmed this issue or a later one in its volume, or has written one off and
 // that one's schedule is irregular.
 pub spec fn is_shown_by_note(title: Title, issue: Issue) -> Bool {
-  any later, note in title.notes {
+  not title.pattern.runs_on and any later, note in title.notes {
     (note is :confirmed
         or (note is :written_off and title.schedule_of(later).frequency is :irregular))
       and later.volume == issue.volume
@@ -74,8 +76,15 @@ pub spec fn has_grounds(title: Title, slot: Slot) -> Bool {
     or is_known(title, slot.issue)
     or is_shown_by_note(title, slot.issue)
     or any later: Issue {
-      is_known(title, later) and is_implied(title, slot.issue, later)
+      is_known(title, later)
+        and (is_implied(title, slot.issue, later)
+          or (title.pattern.runs_on and slot.issue.number < later.number))
     }
+}
+
+// Where numbers run on, a copy under any volume counts.
+pub spec fn has_come(title: Title, issue: Issue) -> Bool {
+  any other: Issue { title.has(other) and title.pattern.is_same(other, issue) }
 }
 
 // A later issue has arrived.
@@ -85,7 +94,8 @@ pub spec fn is_overtaken(title: Title, issue: Issue) -> Bool {
 
 // A later volume has begun, and only the schedule says that this one got as far as this number.
 pub spec fn is_guess(title: Title, issue: Issue) -> Bool {
-  title.rule_of(issue.volume) is not :counted(_)
+  not title.pattern.runs_on
+    and title.rule_of(issue.volume) is not :counted(_)
     and (any later: Issue { title.has(later) and later.volume > issue.volume })
     and issue.number != 1
     and not any other: Issue {
@@ -154,6 +164,10 @@ pub spec fn skips_nothing(title: Title, slots: [Slot]) -> Bool {
 }
 
 pub spec fn is_next(title: Title, issue: Issue, next: Issue) -> Bool {
+  if title.pattern.runs_on {
+    return next.volume >= issue.volume and next.number == issue.number + 1
+  }
+
   (next.volume == issue.volume and next.number == issue.number + 1)
     or (next.volume == issue.volume + 1 and next.number == 1 and can_end_volume(title, issue))
 }
@@ -166,6 +180,6 @@ pub spec fn can_end_run(title: Title, issue: Issue, dated: Day?, until: Int) -> 
     can_end_volume(title, issue) and (volumes is not :open or issue.number == max_number)
   end = title.pattern.last else Issue { volume: max_volume, number: max_number }
   (not title.has(issue) and (dated is none or (dated is some(day) and day > until)))
-    or not issue.precedes(end)
-    or (issue.volume == end.volume and is_volume_over)
+    or not title.pattern.is_before(issue, end)
+    or (issue.volume == end.volume and is_volume_over and not title.pattern.runs_on)
 }

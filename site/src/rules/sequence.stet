@@ -2,7 +2,7 @@
 // the fixed points, along with each schedule's first. The numbers between them are filled in, and
 // the prediction runs on from the last, so a publisher who slips a week moves the later dates too.
 import ./days { Day, DayOfMonth }
-import ./issues { Issue }
+import ./issues { Issue, Volume, max_number, max_volume }
 import ./run_spec {
   can_end_run, is_next, skips_nothing, fits_volume, is_complete, is_enclosed, is_implied,
   is_dated_after, is_in_order, is_known, is_sound, is_well_dated, lists,
@@ -25,6 +25,24 @@ fn Slot.followed_by(self, issue: Issue, scheduled: Day?, dated: Day?) -> Slot {
   day_of_month = if dated is some(day) { days.day_kept(day, @day_of_month) } else { @day_of_month }
   year = if issue.volume == @issue.volume { @year } else { scheduled.map(days.year) }
   Slot { issue, dated, day_of_month, year }
+}
+
+// Where numbers run on, a yearly volume goes by the day that's `shown`, but never goes back, or
+// past the `highest` that the next known number allows. Any other volume stays as it is.
+fn Slot.run_on(self, volumes: Volumes, next: Slot, shown: Day?, highest: Volume) -> Slot {
+  proved require @issue.volume <= highest and next.issue.volume == @issue.volume
+  claim (result.issue.number, result.dated) == (next.issue.number, next.dated)
+  claim @issue.volume <= result.issue.volume <= highest
+  claim volumes is :yearly or result.issue.volume == @issue.volume
+
+  if volumes is not :yearly { return next }
+  year = @year else return next
+  years_on = (days.year(shown else return next) - year).clamp(0, highest - @issue.volume)
+  Slot {
+    ..next,
+    issue: Issue { ..next.issue, volume: @issue.volume + years_on },
+    year: year + years_on,
+  }
 }
 
 // The slots run to the first that's dated after `until`, or else to where the dates give out.
@@ -144,7 +162,11 @@ fn volume_year(title: Title, before: Slot, issue: Issue, dated: Day) -> Int {
   by_number = (before.year else return date.year) + issue.volume - before.issue.volume
   months_apart = if frequency.step is some(:months(count)) { count } else { 1 }
   can_be_late = date.month <= months_apart or title.postponed_to(issue) is not none
-  if by_number < date.year and issue.number > 1 and can_be_late { return date.year - 1 }
+  opens_volume = issue.number == 1
+    or (title.pattern.runs_on
+      and issue.volume > before.issue.volume
+      and issue.number == before.issue.number + 1)
+  if by_number < date.year and not opens_volume and can_be_late { return date.year - 1 }
 
   // An annual is next due in December again, and that will be a new volume.
   can_be_early = date.month == 12 and frequency is not :yearly
@@ -202,6 +224,7 @@ fn between(title: Title, sittings: Sittings, from: Slot, to: Slot) -> List<Slot>
       and (fits_volume(title, slot.issue) or slot.issue.volume == to.issue.volume)
       and (slot.dated is not none
         or is_implied(title, slot.issue, to.issue)
+        or (title.pattern.runs_on and slot.issue.number < to.issue.number)
         or run_spec.is_shown_by_note(title, slot.issue))
   }
 
@@ -230,13 +253,20 @@ fn between(title: Title, sittings: Sittings, from: Slot, to: Slot) -> List<Slot>
     }
 
     scheduled = only_before(date_after(schedule, sittings, slot), to.dated)
-    stays = slot.issue.volume == to.issue.volume
+    stays = title.pattern.runs_on
+      or slot.issue.volume == to.issue.volume
       or has_lost_end(title, sittings, slot, scheduled, to)
       or has_noted_end(title, slot.issue)
     issue = slot.issue.next(stays) else return found
-    if not issue.precedes(to.issue) { return found }
+    if not title.pattern.is_before(issue, to.issue) { return found }
     dated = skipped_date(title, sittings, issue, scheduled, to.dated)
-    slot = slot.followed_by(issue, scheduled, dated)
+    next = slot.followed_by(issue, scheduled, dated)
+    slot = if title.pattern.runs_on {
+      slot.run_on(schedule.volumes, next, dated, to.issue.volume)
+    } else {
+      next
+    }
+
     found.push(slot)
   }
 }
@@ -319,11 +349,19 @@ fn forecast(title: Title, sittings: Sittings, from: Slot, today: Day, until: Int
     invariant skips_nothing(title, [from] + found)
 
     scheduled = date_after(schedule, sittings, slot)
-    stays =
-      has_room(schedule.volumes, slot, scheduled else today) or has_noted_end(title, slot.issue)
+    if pattern.runs_on and slot.issue.number == max_number { break }
+    stays = pattern.runs_on
+      or has_room(schedule.volumes, slot, scheduled else today)
+      or has_noted_end(title, slot.issue)
     issue = slot.issue.next(stays) else break
     if not pattern.includes(issue) { break }
-    slot = slot.followed_by(issue, scheduled, planned_date(title, sittings, issue, scheduled))
+    next = slot.followed_by(issue, scheduled, planned_date(title, sittings, issue, scheduled))
+    slot = if pattern.runs_on {
+      slot.run_on(schedule.volumes, next, next.dated else today, max_volume)
+    } else {
+      next
+    }
+
     found.push(slot)
     goes_on = is_passed_over(title, slot, until)
   }
@@ -334,5 +372,5 @@ fn forecast(title: Title, sittings: Sittings, from: Slot, today: Day, until: Int
 // The forecast doesn't end on an issue that nobody is waiting for.
 fn is_passed_over(title: Title, slot: Slot, until: Int) -> Bool {
   (slot.dated is some(day) and day <= until)
-    or title.notes.get(slot.issue) is some(:unpublished | :written_off)
+    or title.note(slot.issue) is some(:unpublished | :written_off)
 }

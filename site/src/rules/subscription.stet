@@ -36,6 +36,7 @@ pub data Form {
   name: Text = "",
   publisher: Text = "",
   schedule: ScheduleForm,
+  runs_on: Bool = false,
   last: TypedIssue = TypedIssue {},
 }
 
@@ -53,6 +54,8 @@ pub table Problem | message: Str {
   first_dated     | "Give the first issue's date."
   issue_order     | "Each schedule has to begin with a later issue than the one before it."
   date_order      | "A schedule that begins with a later issue has to begin on a later date too."
+  counted         | "Where numbers run on, no schedule can have a set count."
+  numbers_clash   | "Where numbers run on, a number can't be in two volumes, nor a higher number in an earlier volume."
   break_day       | "Each end of a break needs a day that its month has."
   last            | "The last issue needs both a volume and a number, or neither."
   last_too_early  | "The last issue can't come before the first."
@@ -64,6 +67,8 @@ table problem_with(misfit: Misfit) -> Problem {
   :past_count       => :first_too_high
   :issues_dont_rise => :issue_order
   :dates_dont_rise  => :date_order
+  :counted          => :counted
+  :numbers_clash    => :numbers_clash
 }
 
 pub fn Form.of(title: Title) -> Form {
@@ -71,6 +76,7 @@ pub fn Form.of(title: Title) -> Form {
     name: title.name,
     publisher: title.publisher,
     schedule: ScheduleForm.of(title.pattern.schedule()),
+    runs_on: title.pattern.runs_on,
     last: title.pattern.last.map(typed) else TypedIssue {},
   }
 }
@@ -113,6 +119,7 @@ pub fn Form.merged(self, opened: Form, current: Form) -> Form {
   if @name != opened.name { form.name = @name }
   if @publisher != opened.publisher { form.publisher = @publisher }
   form.schedule = @schedule.merged(opened.schedule, current.schedule)
+  if @runs_on != opened.runs_on { form.runs_on = @runs_on }
   if @last != opened.last { form.last = @last }
   form
 }
@@ -162,14 +169,18 @@ pub fn Form.read(self, register: Register, edited: Title?) -> Subscription {
 }
 
 pub fn Form.pattern(self) -> Pattern {
-  Schedule { frequency, volumes, first, first_dated, breaks } = @schedule.read()
+  Schedule { frequency, volumes, first, first_dated, breaks } = @schedule.read(@runs_on)
   last = @last.issue()
   if last is none and not (@last.volume + @last.number).is_blank() { fail Problem.last }
-  if last is some(issue) and issue.precedes(first) { fail Problem.last_too_early }
-  Pattern { frequency, volumes, first, first_dated, last, breaks }
+  if last is some(issue) and (issue.precedes(first) or (@runs_on and issue.number < first.number)) {
+    fail Problem.last_too_early
+  }
+
+  Pattern { frequency, volumes, first, first_dated, last, breaks, runs_on: @runs_on }
 }
 
-pub fn ScheduleForm.read(self) -> Schedule {
+fn ScheduleForm.read(self, runs_on: Bool) -> Schedule {
+  if runs_on and @volume_rule is :counted { fail Problem.counted }
   volumes: Volumes = match @volume_rule {
     :counted => :counted(VolumeSize.of(whole(@volume_size)) else fail Problem.volume_size)
     :yearly => :yearly
@@ -194,7 +205,9 @@ pub fn ScheduleForm.read(self) -> Schedule {
 // The title as it would be with this change, in place of any that begins at `replaced`.
 pub fn ScheduleForm.recorded_in(self, title: Title, replaced: Issue?) -> Title {
   var revised = title
-  revised.set_changes(title.changes_after(replaced, @read())) catch Misfit(misfit) {
+  revised.set_changes(
+    title.changes_after(replaced, @read(title.pattern.runs_on))
+  ) catch Misfit(misfit) {
     fail problem_with(misfit)
   }
 

@@ -14,6 +14,7 @@ fn read(form: Form) -> Subscription { form.read(Register(), none) }
 test "a title's form reads back as that title" (pattern: Pattern) {
   is_possible = pattern.first.number <= (pattern.volumes.size() else pattern.first.number)
     and pattern.includes(pattern.first)
+    and not (pattern.last else pattern.first).precedes(pattern.first)
   if is_possible {
     breaks = if pattern.frequency is :irregular { [] } else { pattern.breaks }
     expect Form.of(Title(1, "Gazette", "Printer", pattern)).pattern()

@@ -3,7 +3,7 @@
 import json { Json }
 import ./breaks { Break }
 import ./days { Day, DayOfMonth }
-import ./issues { Issue, Span, Volume, max_number }
+import ./issues { Issue, Number, Span, Volume, max_number }
 import ./schedule { Frequency, Sittings, can_fall_on }
 
 // Every number between two received issues is accounted for, so a volume that's typed as 2027
@@ -13,7 +13,7 @@ pub const max_numbers_apart = 9999
 
 pub type VolumeSize = Int where 1 <= it <= 366, "A volume can have from 1 to 366 numbers."
 
-// When the numbers start again from 1. An `open` volume goes on until a later one arrives.
+// When a new volume begins. An `open` volume goes on until a later one arrives.
 pub type Volumes = counted(VolumeSize) | yearly | open
 
 // What the library subscribes to. `last` is set once the title has ceased or been canceled.
@@ -24,7 +24,9 @@ pub data Pattern {
   first_dated: Day,
   last: Issue? = none,
   breaks: List<Break> = [],
-}
+  // The numbers don't start again in each volume, so a number alone identifies an issue.
+  runs_on: Bool = false,
+} where not (runs_on and volumes is :counted(_))
 
 // How a title comes out, from its `first` issue on.
 pub data Schedule {
@@ -43,7 +45,14 @@ pub data Receipt { key id: Int, span: Span, dated: Day, received: Day }
 pub type Note = unpublished | written_off | postponed(Day) | confirmed
 
 // Why a title can't take a copy, or follow a pattern or its changes.
-pub type Misfit = far_volume | far_number | past_count | issues_dont_rise | dates_dont_rise
+pub type Misfit =
+  | far_volume
+  | far_number
+  | past_count
+  | issues_dont_rise
+  | dates_dont_rise
+  | counted
+  | numbers_clash
 
 pub type Title {
   pub key id: Int,
@@ -61,12 +70,20 @@ pub type Title {
   claim every receipt in @receipts { @pattern.reaches(receipt.span) }
   // allow(slow-guard): each change is typed by hand, so a title has few.
   claim can_change(@pattern, @changes)
+  claim if @pattern.runs_on { issues.run_on(known_spans(@pattern, @changes, @receipts)) }
+
+// The numbers whose volumes the clerk has given.
+fn known_spans(pattern: Pattern, changes: [Schedule], receipts: [Receipt]) -> List<Span> {
+  [pattern.first.span()] + changes.map(it => it.first.span()) + receipts.map(it => it.span)
+}
 
 // The first issues rise in both issue and date, and each is one that could be checked in.
 spec fn can_change(pattern: Pattern, changes: [Schedule]) -> Bool {
   every i, change in changes {
     pattern.reaches(change.first.span())
-      and (if change.volumes is :counted(size) { change.first.number <= size })
+      and (if change.volumes is :counted(size) {
+        change.first.number <= size and not pattern.runs_on
+      })
       and pattern.first.precedes(change.first)
       and pattern.first_dated < change.first_dated
       and every earlier in changes[..i] {
@@ -87,12 +104,35 @@ fn Pattern.reaches_volume(self, volume: Volume) -> Bool {
   (volume - @first.volume).abs() <= max_volumes_apart
 }
 
+// Two issues are the same if this is. Where numbers run on, it leaves out the volume.
+pub fn Pattern.identity(self, issue: Issue) -> Issue {
+  claim if not @runs_on { result == issue }
+  claim result.number == issue.number
+
+  if @runs_on { Issue { ..issue, volume: 1 } } else { issue }
+}
+
+pub fn Pattern.is_same(self, one: Issue, other: Issue) -> Bool {
+  claim result == (one.number == other.number and (@runs_on or one.volume == other.volume))
+
+  @identity(one) == @identity(other)
+}
+
+pub fn Pattern.is_before(self, one: Issue, other: Issue) -> Bool {
+  @identity(one).precedes(@identity(other))
+}
+
 pub fn Pattern.includes(self, issue: Issue) -> Bool {
   spec place = (issue.volume, issue.number)
   spec end = @last else issue
-  claim result == ((@first.volume, @first.number) <= place and place <= (end.volume, end.number))
+  claim result
+    == if @runs_on {
+      @first.number <= issue.number <= end.number
+    } else {
+      (@first.volume, @first.number) <= place and place <= (end.volume, end.number)
+    }
 
-  not issue.precedes(@first) and not (@last is some(last) and last.precedes(issue))
+  not @is_before(issue, @first) and not (@last is some(last) and @is_before(last, issue))
 }
 
 // The original schedule.
@@ -233,10 +273,16 @@ pub spec fn first_carrying(receipts: [Receipt], issue: Issue) -> Receipt? {
 }
 
 pub fn Title.copy_misfit(self, span: Span) -> Misfit? {
-  claim (result is none) == @pattern.reaches(span)
+  spec known = known_spans(@pattern, @changes, @receipts) + [span]
+  claim (result is none)
+    == (@pattern.reaches(span) and if @pattern.runs_on { issues.run_on(known) })
 
   if not @pattern.reaches_volume(span.volume) { return :far_volume }
   if not @pattern.reaches(span) { return :far_number }
+  if @pattern.runs_on and not issues.run_on(known_spans(@pattern, @changes, @receipts) + [span]) {
+    return :numbers_clash
+  }
+
   none
 }
 
@@ -290,18 +336,22 @@ pub spec fn differs_only_in_ids(title: Title, was: Title) -> Bool {
 
 pub fn Title.misfit(self, pattern: Pattern, changes: [Schedule]) -> Misfit? {
   claim (result is none)
-    == (can_change(pattern, changes) and @receipts.all(receipt => pattern.reaches(receipt.span)))
+    == (can_change(pattern, changes)
+      and @receipts.all(receipt => pattern.reaches(receipt.span))
+      and if pattern.runs_on { issues.run_on(known_spans(pattern, changes, @receipts)) })
 
   for i, change in changes {
+    if change.volumes is :counted(_) and pattern.runs_on { return :counted }
     if change.volumes is :counted(size) and change.first.number > size { return :past_count }
     earlier = changes[..i] + [pattern.schedule()]
     if not earlier.all(it => it.first.precedes(change.first)) { return :issues_dont_rise }
     if not earlier.all(it => it.first_dated < change.first_dated) { return :dates_dont_rise }
   }
 
-  spans = @receipts.map(receipt => receipt.span) + changes.map(change => change.first.span())
+  spans = known_spans(pattern, changes, @receipts)
   if not spans.all(span => pattern.reaches_volume(span.volume)) { return :far_volume }
   if not spans.all(span => pattern.reaches(span)) { return :far_number }
+  if pattern.runs_on and not issues.run_on(spans) { return :numbers_clash }
   none
 }
 
@@ -339,20 +389,53 @@ pub fn Title.changes_after(self, removed: Issue?, added: Schedule?) -> List<Sche
   changes
 }
 
+// A note is kept under the volume that its issue was shown in, and follows a number that runs on.
+pub fn Title.note(self, issue: Issue) -> Note? {
+  if @pattern.runs_on { note_on(@notes, issue.number) } else { @notes.get(issue) }
+}
+
+// A number may have had a note in each of two volumes, before its title's numbers ran on. That it
+// was never published in one says nothing of the other.
+fn note_on(notes: Map<Issue, Note>, number: Number) -> Note? {
+  claim if result is some(found) {
+    any issue, note in notes { issue.number == number and note == found }
+  }
+
+  claim every issue, note in notes {
+    if issue.number == number {
+      result is some(found) and (found is not :unpublished or note is :unpublished)
+    }
+  }
+
+  var found: Note? = none
+  for issue, note in notes {
+    if issue.number == number and found is none | some(:unpublished) { found = note }
+  }
+
+  found
+}
+
 pub fn Title.postponed_to(self, issue: Issue) -> Day? {
-  if @notes.get(issue) is some(:postponed(day)) { day } else { none }
+  if @note(issue) is some(:postponed(day)) { day } else { none }
 }
 
 pub fn Title.set_note(edit self, issue: Issue, note: Note?) {
   claim is_noted(self, old self, issue, note)
+  claim every other: Issue {
+    if @pattern.is_same(other, issue) { @note(other) == note }
+  }
 
+  if @pattern.runs_on { @notes.retain((other, _) => other.number != issue.number) }
   if note is some(given) { @notes[issue] = given } else { _ = @notes.swap_remove(issue) }
 }
 
-// The one note is all that has changed.
+// The one note is all that has changed, though it may have been kept under another volume.
 pub spec fn is_noted(title: Title, was: Title, issue: Issue, note: Note?) -> Bool {
-  differs_only_in_notes(title, was) and every other: Issue {
-    title.notes.get(other) == if other == issue { note } else { was.notes.get(other) }
+  differs_only_in_notes(title, was) and title.notes.get(issue) == note and every other: Issue {
+    if other != issue {
+      title.notes.get(other)
+        == if was.pattern.is_same(other, issue) { none } else { was.notes.get(other) }
+    }
   }
 }
 
@@ -362,6 +445,30 @@ pub spec fn differs_only_in_notes(title: Title, was: Title) -> Bool {
 
 pub spec fn Title.was_claimed(self, issue: Issue, day: Day) -> Bool {
   @claims.get(issue) is some(dates) and dates.has(day)
+}
+
+// Where numbers run on, a claim under any volume counts.
+pub spec fn Title.was_asked_for(self, issue: Issue, day: Day) -> Bool {
+  any other: Issue { @pattern.is_same(other, issue) and @was_claimed(other, day) }
+}
+
+// The days on which each issue was claimed, by its identity.
+pub fn Title.claim_days(self) -> Map<Issue, List<Day>> {
+  claim if not @pattern.runs_on { result == @claims }
+  claim every issue: Issue {
+    every day: Day {
+      (result.get(@pattern.identity(issue)) else []).has(day) == @was_asked_for(issue, day)
+    }
+  }
+
+  if not @pattern.runs_on { return @claims }
+  var merged = Map<Issue, List<Day>>()
+  for issue, sent in @claims {
+    known = merged.get(@pattern.identity(issue)) else []
+    merged[@pattern.identity(issue)] = (known + sent.filter(day => not known.has(day))).sorted()
+  }
+
+  merged
 }
 
 // A letter that's marked as sent twice in a day is still one claim.

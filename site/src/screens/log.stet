@@ -66,7 +66,7 @@ view CheckInLog() at "/log" in Frame {
 }
 
 fn rows_for(title: Title) -> List<Row> {
-  filled = title.filled()
+  (filled, claimed) = (title.filled(), title.claim_days())
   title.receipts.map(receipt => Row {
     id: receipt.id,
     title_id: title.id,
@@ -76,15 +76,15 @@ fn rows_for(title: Title) -> List<Row> {
     dated: days.date(receipt.dated),
     days_taken: receipt.received - receipt.dated,
     remark: remark(
-      title,
       receipt,
       receipt.span.issues().any(issue => filled[issue].id == receipt.id),
+      claimed.has(title.pattern.identity(receipt.span.start())),
     ),
   })
 }
 
-fn remark(title: Title, receipt: Receipt, fills_any: Bool) -> Text {
+fn remark(receipt: Receipt, fills_any: Bool, was_claimed: Bool) -> Text {
   if not fills_any { return "Duplicate" }
   if receipt.span.is_combined() { return "Combined" }
-  if title.claims.has(receipt.span.start()) { "Came after a claim" } else { "" }
+  if was_claimed { "Came after a claim" } else { "" }
 }
