@@ -61,7 +61,7 @@ pub fn pattern(card: Card) -> Text {
     "Taken since {subscribed.first.label()}"
   }
 
-  "{schedule(card.schedule())} · {span}"
+  "{schedule(card.schedule())}{if subscribed.runs_on { " · Numbers run on" } else { "" }} · {span}"
 }
 
 // What a new pattern or a change would do, if it's anything to ask about.
@@ -73,6 +73,10 @@ pub fn warning(upshot: Upshot) -> Text? {
 
   if upshot.hidden > 0 {
     lines.push("That takes {upshot.hidden.with_noun("issue", "issues")} off the list of gaps.")
+  }
+
+  if upshot.moved > 0 {
+    lines.push("That lists {upshot.moved.with_noun("gap", "gaps")} under another volume.")
   }
 
   if lines.is_empty() { none } else { lines.join(" ") }

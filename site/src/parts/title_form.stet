@@ -79,10 +79,13 @@ pub view TitleDialog(edited: Title?, on.close) {
       </label>
       <ScheduleFields
         form={edit @form.schedule}
-        on.frequency={if edited is none { @form.schedule.guess_volumes() }}
+        on.frequency={if edited is none and not @form.runs_on { @form.schedule.guess_volumes() }}
       >
         "The first issue that you're owed"
       </ScheduleFields>
+      <label>
+        <input type="checkbox" checked={edit @form.runs_on}/>"Its numbers run on across volumes"
+      </label>
       if edited is none {
         <Forecast form={@form}/>
       } else {

@@ -225,8 +225,9 @@ pub fn Subscription.claims_at_once(self, register: Register, today: Day) -> Size
   after.cards(today)[register.titles.size].to_claim().size
 }
 
-// How many issues would newly be claimed or lacking, and how many gaps would no longer show.
-pub data Upshot { missing: Size, hidden: Size }
+// How many issues would newly be claimed or lacking, how many gaps would no longer show, and how
+// many would show in another volume, which can happen where numbers run on.
+pub data Upshot { missing: Size, hidden: Size, moved: Size = 0 }
 
 // A schedule may rewrite the past too. It also decides which copies teach the delay, and so can
 // bring on claims for the publisher's other titles.
@@ -241,9 +242,15 @@ pub fn upshot(register: Register, revised: Title, today: Day) -> Upshot {
     before = Card(title, register.sittings, old_pace, today)
     after = Card(now[i], register.sittings, new_pace, today)
     (old_gaps, new_gaps) = (holdings.gaps(before), holdings.gaps(after))
-    missing = without(new_gaps, old_gaps) + without(claimed(after), claimed(before))
+
+    // The volume is only left out if the numbers run on both before and after.
+    numbering = if title.pattern.runs_on { now[i].pattern } else { title.pattern }
+    missing =
+      without(new_gaps, old_gaps, numbering) + without(claimed(after), claimed(before), numbering)
+    (hidden, still_listed) = (without(old_gaps, new_gaps, numbering).size, Set.of(new_gaps))
     total.missing += Set.of(missing).size
-    total.hidden += without(old_gaps, new_gaps).size
+    total.hidden += hidden
+    total.moved += old_gaps.count(issue => not still_listed.has(issue)) - hidden
   }
 
   total
@@ -251,9 +258,9 @@ pub fn upshot(register: Register, revised: Title, today: Day) -> Upshot {
 
 fn claimed(card: Card) -> List<Issue> { card.to_claim().map(entry => entry.issue) }
 
-fn without(listed: [Issue], others: [Issue]) -> List<Issue> {
-  left_out = Set.of(others)
-  listed.filter(issue => not left_out.has(issue))
+fn without(listed: [Issue], others: [Issue], numbering: Pattern) -> List<Issue> {
+  left_out = Set.of(others.map(issue => numbering.identity(issue)))
+  listed.filter(issue => not left_out.has(numbering.identity(issue)))
 }
 
 fn TypedIssue.issue(self) -> Issue? {

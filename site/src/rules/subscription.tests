@@ -80,3 +80,12 @@ test "a change that quickens its publisher's pace counts the claims for its othe
   expect upshot(register, form.recorded_in(register.titles[0], none), day("2027-04-01"))
     == Upshot { missing: 2, hidden: 0 }
 }
+
+test "where numbers run on, the last issue can't have a lower number or an earlier volume" {
+  var form = Form { ..filled_in(volume: "5", number: "50"), runs_on: true }
+  expect read(form) fails Problem.counted
+  form.schedule.volume_rule = :yearly
+  form.last =
+    each(TypedIssue { volume: "6", number: "49" }, TypedIssue { volume: "4", number: "51" })
+  expect read(form) fails Problem.last_too_early
+}
