@@ -124,3 +124,10 @@ test "the next issue has no date if the breaks leave no turn, however long a tur
   expect second_date(rested(:weekly, "2027-07-02", [resting("03-01", "02-28")]))
     == day("2036-02-29")
 }
+
+test "with no turn left, a combined issue doesn't take another copy's date from a break" {
+  var title = rested(:yearly, "2027-07-01", [resting("07-01", "08-31")])
+  receive(edit title, span(1, 1, 1), "2027-07-01", "2027-07-05")
+  receive(edit title, span(1, 1, 2), "2027-07-02", "2027-07-06")
+  expect second_date(title) == day("2027-07-02")
+}

@@ -1,6 +1,7 @@
 // Lays out every issue that a title has had or is about to have. The issues that have arrived are
 // the fixed points, along with each schedule's first. The numbers between them are filled in, and
 // the prediction runs on from the last, so a publisher who slips a week moves the later dates too.
+import ./breaks
 import ./days { Day, DayOfMonth }
 import ./issues { Issue, Volume, max_number, max_volume }
 import ./run_spec {
@@ -174,7 +175,8 @@ fn volume_year(title: Title, before: Slot, issue: Issue, dated: Day) -> Int {
 }
 
 // Each further number of a combined issue takes up one more turn of the schedule. If the calendar
-// has no more, it shares the last. A change's first turn is the date that was given for it.
+// has no more, it shares the last, or the copy's own date if the last is in a break. A change's
+// first turn is the date that was given for it.
 fn cover_date(
   title: Title,
   sittings: Sittings,
@@ -188,7 +190,8 @@ fn cover_date(
     return change.on_or_after(change.first_dated, sittings) else change.first_dated
   }
 
-  date_after(schedule, sittings, previous) else last
+  shared = if breaks.cover(schedule.breaks, last) { receipt.dated } else { last }
+  date_after(schedule, sittings, previous) else shared
 }
 
 fn date_after(schedule: Schedule, sittings: Sittings, previous: Slot) -> Day? {
