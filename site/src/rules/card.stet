@@ -61,7 +61,14 @@ pub type Card {
   }
   claim @entries.last() is some(end)
     and run_spec.can_end_run(@title, end.issue, end.dated, @today + days_ahead)
+  claim if @title.pattern.runs_on {
+    every i, entry in @entries { entry.issue.number == @entries[0].issue.number + i }
+  }
   claim every entry in @entries { is_rightly_marked(@title, entry) }
+  // Where numbers run on, one that has arrived is on the card as held, and in no other way.
+  claim every entry in @entries {
+    (entry.standing is :held) == run_spec.has_come(@title, entry.issue)
+  }
   // No issue is expected on a weekend or in a recess that stops it, or in a break unless the clerk
   // gave that date.
   claim every entry in @entries {
@@ -168,13 +175,25 @@ pub fn Card.new(title: Title, sittings: Sittings, pace: Pace, today: Day) -> Car
 
   (filled, latest, ends) = (title.filled(), title.latest_arrived(), attested_ends(title))
   sent = title.claim_days()
-  entries = sequence.slots(title, sittings, today, today + days_ahead).map(slot => {
+  slots = sequence.slots(title, sittings, today, today + days_ahead)
+  entries = slots.map(slot => {
     receipt = filled.get(slot.issue)
     standing = if receipt is none { judge(title, slot, latest, ends, pace, today) } else { :held }
     claims = sent.get(title.pattern.identity(slot.issue)) else []
     chase_on = chase_date(title, slot, standing, claims, pace)
     Entry { issue: slot.issue, dated: slot.dated, standing, receipt, claims, chase_on }
   })
+
+  prove every i, slot in slots { entries[i].issue == slot.issue }
+  prove every issue: Issue {
+    if run_spec.lists(slots, issue) {
+      any entry in entries { entry.issue == issue }
+    }
+  }
+
+  prove every entry in entries {
+    if entry.claims.max() is some(day) { title.was_asked_for(entry.issue, day) }
+  }
 
   Card { title, pace, today, sittings: proof_only(sittings), entries }
 }

@@ -59,6 +59,14 @@ spec fn is_lost_end(card: Card, issue: Issue) -> Bool {
   }
 }
 
+spec fn is_missing_between_arrivals(title: Title, number: Number) -> Bool {
+  issue = Issue { volume: 1, number }
+  (any earlier: Issue { title.has(earlier) and earlier.number < number })
+    and (any later: Issue { title.has(later) and later.number > number })
+    and not run_spec.has_come(title, issue)
+    and title.note(issue) != :unpublished
+}
+
 pub fn held(card: Card) -> Statement {
   // The statement covers exactly the issues received.
   claim every issue: Issue { result.covers(card.title, issue) == card.title.has(issue) }
@@ -100,6 +108,13 @@ pub fn lacking(card: Card) -> Statement {
     if entry.standing is :guessed { result.covers(card.title, entry.issue) }
   }
 
+  // Where numbers run on, so is each number between two arrivals, unless it was never published.
+  claim every number: Number {
+    if card.title.pattern.runs_on and is_missing_between_arrivals(card.title, number) {
+      any volume: Volume { result.covers(card.title, Issue { volume, number }) }
+    }
+  }
+
   // Nobody is sent looking for an issue that's on the shelf, never existed or is still to come.
   claim every issue: Issue {
     if result.covers(card.title, issue) {
@@ -107,6 +122,13 @@ pub fn lacking(card: Card) -> Statement {
         and card.title.note(issue) != :unpublished
         and run_spec.is_real_number(card.title, issue)
         and (run_spec.is_overtaken(card.title, issue) or card.title.note(issue) == :written_off)
+    }
+  }
+
+  prove every number: Number {
+    if card.title.pattern.runs_on and is_missing_between_arrivals(card.title, number) {
+      entry = card.entries.get(number - card.entries[0].issue.number)
+      entry is some(found) and found.issue.number == number and is_gap(card, found.issue)
     }
   }
 

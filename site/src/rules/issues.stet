@@ -35,6 +35,12 @@ pub fn Span.end(self) -> Issue { Issue { volume: @volume, number: @last } }
 
 pub fn Span.is_combined(self) -> Bool { @first < @last }
 
+// Between the two, no number is in two volumes, and no higher number is in an earlier volume.
+pub fn Span.runs_on_with(self, other: Span) -> Bool {
+  (@volume >= other.volume or @last < other.first)
+    and (other.volume >= @volume or other.last < @first)
+}
+
 pub fn Span.issues(self) -> List<Issue> {
   claim every issue: Issue { result.has(issue) == @covers(issue) }
 
@@ -103,20 +109,6 @@ pub fn runs(issues: [Issue]) -> List<Span> {
   }
 
   spans
-}
-
-// No number is in two volumes, and no higher number is in an earlier volume.
-pub fn run_on(spans: [Span]) -> Bool {
-  claim result == every earlier in spans {
-    every later in spans { earlier.volume >= later.volume or earlier.last < later.first }
-  }
-
-  var ends = Map<Volume, Number>()
-  for span in spans {
-    ends[span.volume] = max(span.last, ends.get(span.volume) else 1)
-  }
-
-  spans.all(span => ends.all((volume, end) => volume >= span.volume or end < span.first))
 }
 
 // Names some issues briefly, as in "v.3 no.1-4, v.3 no.7".

@@ -241,7 +241,18 @@ pub fn Register.mark_unpublished(edit self, id: Int, listed: [Issue]) {
   }
 
   edit title = @titles[@position_of(id)]
-  for issue in listed { title.set_note(issue, :unpublished) }
+  spec was = title
+  for at, issue in listed {
+    invariant differs_only_in_notes(title, was) and every other: Issue {
+      if listed[..at].any(it => was.pattern.is_same(it, other)) {
+        title.note(other) == :unpublished
+      } else {
+        title.notes.get(other) == was.notes.get(other)
+      }
+    }
+
+    title.set_note(issue, :unpublished)
+  }
 }
 
 pub fn Register.record_claim(edit self, id: Int, issue: Issue, sent: Day) {

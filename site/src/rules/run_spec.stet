@@ -137,6 +137,32 @@ pub spec fn implies_all_between(title: Title, from: Issue, to: Issue) -> Bool {
   }
 }
 
+// No change begins after `from` and before `to`.
+pub spec fn keeps_schedule(title: Title, from: Issue, to: Issue) -> Bool {
+  every change in title.changes {
+    not (from.precedes(change.first) and change.first.precedes(to))
+  }
+}
+
+pub proof fn shares_schedule(title: Title, one: Issue, other: Issue) {
+  require every change in title.changes {
+    one.precedes(change.first) == other.precedes(change.first)
+  }
+
+  claim title.schedule_of(one) == title.schedule_of(other)
+}
+
+// Known numbers that run on rise with their volumes.
+pub proof fn known_numbers_rise(title: Title) {
+  claim every earlier: Issue {
+    every later: Issue {
+      if is_known(title, earlier) and is_known(title, later) and earlier.precedes(later) {
+        title.pattern.is_before(earlier, later)
+      }
+    }
+  }
+}
+
 // Nothing is known between two neighbors, so the later one implies whatever lies there.
 pub proof fn neighbors_imply(title: Title, known: [Issue], at: Int) {
   require issues.is_ascending(known) and 0 < at < known.size
@@ -170,6 +196,18 @@ pub spec fn is_next(title: Title, issue: Issue, next: Issue) -> Bool {
 
   (next.volume == issue.volume and next.number == issue.number + 1)
     or (next.volume == issue.volume + 1 and next.number == 1 and can_end_volume(title, issue))
+}
+
+// Each number is one more than the one before, whatever its volume.
+pub spec fn counts_up(slots: [Slot]) -> Bool {
+  every i, slot in slots { slot.issue.number == slots[0].issue.number + i }
+}
+
+pub proof fn steps_add_up(title: Title, slots: [Slot]) {
+  require title.pattern.runs_on and skips_nothing(title, slots)
+  claim counts_up(slots)
+
+  if slots.size > 1 { steps_add_up(title, slots[..slots.size - 1]) }
 }
 
 // A run may end with an issue that's awaited after `until` or has no date, or where the

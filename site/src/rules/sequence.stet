@@ -52,10 +52,17 @@ pub fn slots(title: Title, sittings: Sittings, today: Day, until: Int) -> List<S
   claim is_complete(title, result) and skips_nothing(title, result)
   claim every slot in result { is_sound(title, sittings, slot) }
   claim result.last() is some(end) and can_end_run(title, end.issue, end.dated, until)
+  claim if title.pattern.runs_on { run_spec.counts_up(result) }
 
   run = so_far(title, sittings)
   last = run.last() else panic("the subscription's first issue is always there")
-  run + forecast(title, sittings, last, today, until)
+  proof run_spec.known_numbers_rise(title)
+  whole = run + forecast(title, sittings, last, today, until)
+  prove if title.pattern.runs_on { run_spec.counts_up(whole) } by {
+    run_spec.steps_add_up(title, whole)
+  }
+
+  whole
 }
 
 // The run up to the latest issue that has arrived, or to the last schedule's first if that's later.
@@ -63,9 +70,11 @@ fn so_far(title: Title, sittings: Sittings) -> List<Slot> {
   claim is_in_order(result)
   claim is_complete(title, result) and skips_nothing(title, result)
   claim every slot in result { is_sound(title, sittings, slot) }
+  claim result.last() is some(end) and is_known(title, end.issue)
 
   filled = title.filled()
   fixed_points = issues.in_order(Set.of(filled.keys() + title.firsts()))
+  prove every issue: Issue { fixed_points.has(issue) == is_known(title, issue) }
   var run = List<Slot>()
   for at, issue in fixed_points {
     invariant is_in_order(run) and skips_nothing(title, run)
@@ -94,6 +103,7 @@ fn so_far(title: Title, sittings: Sittings) -> List<Slot> {
       run_spec.neighbors_imply(title, fixed_points, at)
     }
 
+    proof run_spec.known_numbers_rise(title)
     if at > 0 {
       run += between(title, sittings, before, Slot { ..slot, dated: limit })
     }
@@ -128,6 +138,8 @@ fn held_slot(
   issue: Issue,
   receipt: Receipt,
 ) -> Slot {
+  claim result.issue == issue
+
   dated = cover_date(title, sittings, receipt, issue, before)
   lead = leading_to(title, before, issue)
   year = volume_year(title, lead, receipt.span.start(), receipt.dated)
@@ -136,6 +148,9 @@ fn held_slot(
 
 // A schedule's first issue, which hasn't come. Whatever is known to follow it sets a `limit`.
 fn first_slot(title: Title, sittings: Sittings, before: Slot, issue: Issue, limit: Day?) -> Slot {
+  proved require run_spec.is_first(title, issue)
+  claim result.issue == issue and is_well_dated(title, sittings, result)
+
   schedule = title.schedule_of(issue)
   scheduled = schedule.on_or_after(schedule.first_dated, sittings)
   dated = if limit is none {
@@ -219,6 +234,9 @@ fn skipped_date(
 
 // The issues that lie strictly between two known ones, which all follow the schedule of the first.
 fn between(title: Title, sittings: Sittings, from: Slot, to: Slot) -> List<Slot> {
+  proved require from.issue.precedes(to.issue) and title.pattern.is_before(from.issue, to.issue)
+  proved require run_spec.keeps_schedule(title, from.issue, to.issue)
+
   claim is_in_order(result)
   claim every slot in result {
     from.issue.precedes(slot.issue)
@@ -241,14 +259,26 @@ fn between(title: Title, sittings: Sittings, from: Slot, to: Slot) -> List<Slot>
   }
 
   claim skips_nothing(title, [from] + result)
-  claim if from.issue.precedes(to.issue) {
-    is_next(title, (result.last() else from).issue, to.issue)
-  }
+  claim is_next(title, (result.last() else from).issue, to.issue)
 
   schedule = title.schedule_of(from.issue)
+  prove every issue: Issue {
+    if not issue.precedes(from.issue) and issue.precedes(to.issue) {
+      title.schedule_of(issue) == schedule
+    }
+  } by {
+    run_spec.shares_schedule(title, from.issue, issue)
+  }
+
+  prove every volume: Volume {
+    if from.issue.volume <= volume < to.issue.volume { title.rule_of(volume) == schedule.volumes }
+  }
+
   var found = List<Slot>(), slot = from
   loop {
     invariant slot == (found.last() else from) and skips_nothing(title, [from] + found)
+    invariant not slot.issue.precedes(from.issue)
+    invariant slot.issue.precedes(to.issue) and title.pattern.is_before(slot.issue, to.issue)
     invariant every issue: Issue {
       if from.issue.precedes(issue) and not slot.issue.precedes(issue) {
         if is_implied(title, issue, to.issue) { lists(found, issue) }
@@ -332,6 +362,8 @@ fn forecast(title: Title, sittings: Sittings, from: Slot, today: Day, until: Int
     if is_known(title, issue) { not from.issue.precedes(issue) }
   }
 
+  proved require not title.pattern.is_before(from.issue, title.pattern.first)
+
   claim is_in_order(result)
   claim every slot in result {
     from.issue.precedes(slot.issue)
@@ -345,11 +377,23 @@ fn forecast(title: Title, sittings: Sittings, from: Slot, today: Day, until: Int
   claim can_end_run(title, end.issue, end.dated, until)
 
   (pattern, schedule) = (title.pattern, title.schedule_of(from.issue))
+  prove every change in title.changes { not from.issue.precedes(change.first) }
+  prove every issue: Issue {
+    if not issue.precedes(from.issue) { title.schedule_of(issue) == schedule }
+  } by {
+    run_spec.shares_schedule(title, from.issue, issue)
+  }
+
+  prove every volume: Volume {
+    if from.issue.volume <= volume { title.rule_of(volume) == schedule.volumes }
+  }
+
   var found = List<Slot>(), slot = from
   var goes_on = title.has(from.issue) or is_passed_over(title, from, until)
   while goes_on {
     invariant slot == (found.last() else from) and not slot.issue.precedes(from.issue)
     invariant skips_nothing(title, [from] + found)
+    invariant not pattern.is_before(slot.issue, pattern.first)
 
     scheduled = date_after(schedule, sittings, slot)
     if pattern.runs_on and slot.issue.number == max_number { break }

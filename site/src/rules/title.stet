@@ -3,7 +3,7 @@
 import json { Json }
 import ./breaks { Break }
 import ./days { Day, DayOfMonth }
-import ./issues { Issue, Number, Span, Volume, max_number }
+import ./issues { Issue, Number, Span, Volume, max_number, max_volume }
 import ./schedule { Frequency, Sittings, can_fall_on }
 
 // Every number between two received issues is accounted for, so a volume that's typed as 2027
@@ -70,11 +70,39 @@ pub type Title {
   claim every receipt in @receipts { @pattern.reaches(receipt.span) }
   // allow(slow-guard): each change is typed by hand, so a title has few.
   claim can_change(@pattern, @changes)
-  claim if @pattern.runs_on { issues.run_on(known_spans(@pattern, @changes, @receipts)) }
+  claim if @pattern.runs_on { can_run_on(@pattern, @changes, @receipts) }
 
-// The numbers whose volumes the clerk has given.
-fn known_spans(pattern: Pattern, changes: [Schedule], receipts: [Receipt]) -> List<Span> {
-  [pattern.first.span()] + changes.map(it => it.first.span()) + receipts.map(it => it.span)
+// The numbers whose volumes the clerk has given all agree.
+fn can_run_on(pattern: Pattern, changes: [Schedule], receipts: [Receipt]) -> Bool {
+  fits_known(pattern, changes, receipts, pattern.first.span())
+    and changes.all(change => fits_known(pattern, changes, receipts, change.first.span()))
+    and copies_run_on(receipts)
+}
+
+fn fits_known(pattern: Pattern, changes: [Schedule], receipts: [Receipt], span: Span) -> Bool {
+  span.runs_on_with(pattern.first.span())
+    and changes.all(change => span.runs_on_with(change.first.span()))
+    and receipts.all(receipt => span.runs_on_with(receipt.span))
+}
+
+// This runs whenever a register is read, and a long run has too many copies to try each pair.
+fn copies_run_on(receipts: [Receipt]) -> Bool {
+  claim result == every one in receipts {
+    every other in receipts { one.span.runs_on_with(other.span) }
+  }
+
+  var ends = [0; max_volume + 1]
+  for at, receipt in receipts {
+    invariant every done in receipts[..at] { done.span.last <= ends[done.span.volume] }
+    invariant every volume, end in ends {
+      end == 0
+        or any done in receipts[..at] { done.span.volume == volume and done.span.last == end }
+    }
+
+    ends[receipt.span.volume] = max(receipt.span.last, ends[receipt.span.volume])
+  }
+
+  receipts.all(receipt => ends[..receipt.span.volume].all(end => end < receipt.span.first))
 }
 
 // The first issues rise in both issue and date, and each is one that could be checked in.
@@ -273,13 +301,13 @@ pub spec fn first_carrying(receipts: [Receipt], issue: Issue) -> Receipt? {
 }
 
 pub fn Title.copy_misfit(self, span: Span) -> Misfit? {
-  spec known = known_spans(@pattern, @changes, @receipts) + [span]
   claim (result is none)
-    == (@pattern.reaches(span) and if @pattern.runs_on { issues.run_on(known) })
+    == (@pattern.reaches(span)
+      and if @pattern.runs_on { fits_known(@pattern, @changes, @receipts, span) })
 
   if not @pattern.reaches_volume(span.volume) { return :far_volume }
   if not @pattern.reaches(span) { return :far_number }
-  if @pattern.runs_on and not issues.run_on(known_spans(@pattern, @changes, @receipts) + [span]) {
+  if @pattern.runs_on and not fits_known(@pattern, @changes, @receipts, span) {
     return :numbers_clash
   }
 
@@ -338,7 +366,7 @@ pub fn Title.misfit(self, pattern: Pattern, changes: [Schedule]) -> Misfit? {
   claim (result is none)
     == (can_change(pattern, changes)
       and @receipts.all(receipt => pattern.reaches(receipt.span))
-      and if pattern.runs_on { issues.run_on(known_spans(pattern, changes, @receipts)) })
+      and if pattern.runs_on { can_run_on(pattern, changes, @receipts) })
 
   for i, change in changes {
     if change.volumes is :counted(_) and pattern.runs_on { return :counted }
@@ -348,10 +376,10 @@ pub fn Title.misfit(self, pattern: Pattern, changes: [Schedule]) -> Misfit? {
     if not earlier.all(it => it.first_dated < change.first_dated) { return :dates_dont_rise }
   }
 
-  spans = known_spans(pattern, changes, @receipts)
+  spans = @receipts.map(receipt => receipt.span) + changes.map(change => change.first.span())
   if not spans.all(span => pattern.reaches_volume(span.volume)) { return :far_volume }
   if not spans.all(span => pattern.reaches(span)) { return :far_number }
-  if pattern.runs_on and not issues.run_on(spans) { return :numbers_clash }
+  if pattern.runs_on and not can_run_on(pattern, changes, @receipts) { return :numbers_clash }
   none
 }
 
@@ -454,7 +482,7 @@ pub spec fn Title.was_asked_for(self, issue: Issue, day: Day) -> Bool {
 
 // The days on which each issue was claimed, by its identity.
 pub fn Title.claim_days(self) -> Map<Issue, List<Day>> {
-  claim if not @pattern.runs_on { result == @claims }
+  claim if not @pattern.runs_on { identical(result, @claims) }
   claim every issue: Issue {
     every day: Day {
       (result.get(@pattern.identity(issue)) else []).has(day) == @was_asked_for(issue, day)
@@ -464,6 +492,14 @@ pub fn Title.claim_days(self) -> Map<Issue, List<Day>> {
   if not @pattern.runs_on { return @claims }
   var merged = Map<Issue, List<Day>>()
   for issue, sent in @claims {
+    invariant every asked: Issue {
+      every day: Day {
+        (merged.get(@pattern.identity(asked)) else []).has(day) == any other: Issue {
+          other.number == asked.number and not _rest.has(other) and @was_claimed(other, day)
+        }
+      }
+    }
+
     known = merged.get(@pattern.identity(issue)) else []
     merged[@pattern.identity(issue)] = (known + sent.filter(day => not known.has(day))).sorted()
   }
