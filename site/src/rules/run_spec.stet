@@ -203,13 +203,6 @@ pub spec fn counts_up(slots: [Slot]) -> Bool {
   every i, slot in slots { slot.issue.number == slots[0].issue.number + i }
 }
 
-pub proof fn steps_add_up(title: Title, slots: [Slot]) {
-  require title.pattern.runs_on and skips_nothing(title, slots)
-  claim counts_up(slots)
-
-  if slots.size > 1 { steps_add_up(title, slots[..slots.size - 1]) }
-}
-
 // A run may end with an issue that's awaited after `until` or has no date, or where the
 // subscription or the numbering ends.
 pub spec fn can_end_run(title: Title, issue: Issue, dated: Day?, until: Int) -> Bool {

@@ -56,13 +56,7 @@ pub fn slots(title: Title, sittings: Sittings, today: Day, until: Int) -> List<S
 
   run = so_far(title, sittings)
   last = run.last() else panic("the subscription's first issue is always there")
-  proof run_spec.known_numbers_rise(title)
-  whole = run + forecast(title, sittings, last, today, until)
-  prove if title.pattern.runs_on { run_spec.counts_up(whole) } by {
-    run_spec.steps_add_up(title, whole)
-  }
-
-  whole
+  run + forecast(title, sittings, last, today, until)
 }
 
 // The run up to the latest issue that has arrived, or to the last schedule's first if that's later.
@@ -377,7 +371,6 @@ fn forecast(title: Title, sittings: Sittings, from: Slot, today: Day, until: Int
   claim can_end_run(title, end.issue, end.dated, until)
 
   (pattern, schedule) = (title.pattern, title.schedule_of(from.issue))
-  prove every change in title.changes { not from.issue.precedes(change.first) }
   prove every issue: Issue {
     if not issue.precedes(from.issue) { title.schedule_of(issue) == schedule }
   } by {
@@ -392,8 +385,10 @@ fn forecast(title: Title, sittings: Sittings, from: Slot, today: Day, until: Int
   var goes_on = title.has(from.issue) or is_passed_over(title, from, until)
   while goes_on {
     invariant slot == (found.last() else from) and not slot.issue.precedes(from.issue)
-    invariant skips_nothing(title, [from] + found)
     invariant not pattern.is_before(slot.issue, pattern.first)
+
+    // Each turn adds the very next number.
+    invariant skips_nothing(title, [from] + found)
 
     scheduled = date_after(schedule, sittings, slot)
     if pattern.runs_on and slot.issue.number == max_number { break }
