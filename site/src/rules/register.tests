@@ -1,4 +1,5 @@
-import ./helpers { add, day, issue, span, subscribed }
+import ./helpers { add, change, day, issue, resting, span, subscribed }
+import ./holdings
 
 fn pattern() -> Pattern { subscribed(:monthly, :counted(12), "2027-01-01").pattern }
 
@@ -113,4 +114,49 @@ test "an older backup's copies all teach the delay, as they did, even after an e
   var register = json.decode<Register>(older_backup)
   register.edit_title(1, "Papers", "Printer", register.titles[0].pattern)
   expect register.cards(day("2027-03-01"))[0].pace.delays == [372]
+}
+
+// The page wrote this before it had changes, breaks or running numbers, and gave these answers.
+const one_schedule = `{"titles":[{"id":1,"name":"Gazette","publisher":"Printer","pattern":`
+  + `{"frequency":"weekly","volumes":"yearly","first":{"volume":9,"number":49},`
+  + `"first_dated":20791},"added":20791,"receipts":[{"id":2,"span":{"volume":9,"first":49,`
+  + `"last":49},"dated":20791,"received":20794},{"id":3,"span":{"volume":10,"first":2,"last":3},`
+  + `"dated":20826,"received":20835}],"notes":[[{"volume":9,"number":50},"confirmed"]],`
+  + `"claims":[[{"volume":10,"number":1},[20836]]]}],"sittings":[],"library":"","emails":{},`
+  + `"is_sample":false,"next_id":4}`
+
+test "a register from before schedules could change gives the answers that it gave" {
+  card = json.decode<Register>(one_schedule).cards(day("2027-01-27"))[0]
+  expect holdings.held(card).text() == "v.9:no.49, v.10:no.2-3"
+  expect holdings.lacking(card).text() == "v.9:no.50-52, v.10:no.1"
+  expect card.to_claim().map(it => it.issue) == [issue(9, 50)]
+  expect card.entries[..8].map(it => it.standing)
+    == [:held, :skipped, :guessed, :guessed, :skipped, :held, :held, :slow]
+  expect card.entries.filter_map(it => it.dated)
+    == List.filled_by(14, i => Day(day("2026-12-04") + 7 * i))
+}
+
+test "changes, breaks and running numbers read back, and text that breaks their rules is refused" {
+  var register = Register()
+  weekly = subscribed(:weekly, :yearly, "2027-01-01").pattern
+  id = add(edit register, "Gazette", "Printer", Pattern {
+    ..weekly,
+    runs_on: true,
+    breaks: [resting("12-24", "01-02")],
+  })
+
+  register.set_changes(id, [change(:monthly, :open, issue(2, 70), "2028-05-01")])
+  register.check_in(id, span(1, 44, 45), 0, 0)
+  register.check_in(id, span(2, 60, 60), 0, 0)
+  text = json.encode(register)
+  expect json.try_decode<Register>(text) == register
+
+  (was, edited) = each(
+    (`"first":60`, `"first":45`),
+    (`"number":70`, `"number":45`),
+    (`"yearly"`, `{"counted":12}`),
+    (`"first_dated":21305`, `"first_dated":5`),
+    (`"day":24`, `"day":32`),
+  )
+  expect text.contains(was) and json.try_decode<Register>(text.replace(was, edited)) is none
 }
