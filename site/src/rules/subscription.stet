@@ -165,7 +165,17 @@ pub fn Form.read(self, register: Register, edited: Title?) -> Subscription {
     fail problem_with(misfit)
   }
 
+  if edited is some(title) and misplaces_last(title, pattern) { fail Problem.numbers_clash }
   Subscription { name, publisher, pattern }
+}
+
+// A last issue may still be to come, and then its volume is only a forecast. So it has to agree
+// with the known numbers when it's given, but a copy that shows it to be wrong holds up no later
+// edit.
+fn misplaces_last(title: Title, pattern: Pattern) -> Bool {
+  last = pattern.last else return false
+  is_given = pattern.last != title.pattern.last or not title.pattern.runs_on
+  pattern.runs_on and is_given and not title.would_fit(pattern, last)
 }
 
 pub fn Form.pattern(self) -> Pattern {

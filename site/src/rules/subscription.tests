@@ -89,3 +89,14 @@ test "where numbers run on, the last issue can't have a lower number or an earli
     each(TypedIssue { volume: "6", number: "49" }, TypedIssue { volume: "4", number: "51" })
   expect read(form) fails Problem.last_too_early
 }
+
+test "a last issue can't be given in the wrong volume, though its copy may turn out to be in another" {
+  var form = Form { ..filled_in(), runs_on: true, last: TypedIssue { volume: "1", number: "9" } }
+  form.schedule.volume_rule = :yearly
+  var register = Register()
+  id = add(edit register, "Gazette", "Printer", form.pattern())
+  register.check_in(id, span(2, 9, 9), 0, 0)
+  expect form.read(register, register.titles[0]) succeeds
+  form.last.number = "10"
+  expect form.read(register, register.titles[0]) fails Problem.numbers_clash
+}

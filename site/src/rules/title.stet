@@ -383,6 +383,11 @@ pub fn Title.misfit(self, pattern: Pattern, changes: [Schedule]) -> Misfit? {
   none
 }
 
+// Whether an issue would agree with the known numbers, if they ran on under this pattern.
+pub fn Title.would_fit(self, pattern: Pattern, issue: Issue) -> Bool {
+  fits_known(pattern, @changes, @receipts, issue.span())
+}
+
 pub fn Title.set_pattern(edit self, pattern: Pattern) {
   claim succeeds == ((old self).misfit(pattern, @changes) is none)
   claim identical(self, if fails { old self } else { Title { ..old self, pattern } })
