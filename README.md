@@ -11,7 +11,8 @@ It's a web page with no server, written in Stet. Stet's pages are experimental, 
 
 - **A pause can still be claimed as overdue before the next volume comes.** Its numbers only become guesses once a later volume has arrived.
 - **Numbers run on for a title's whole life, or not at all.** One that switches takes two titles.
-- **A number can reach 99,999, but a copy must be within 9,999 of its title's first number,** and within 300 of its first volume. So must a change's first issue, since it could never be checked in otherwise.
+- **A number can reach 99,999, but a copy must be within 9,999 of its title's first number,** and within 300 of its first volume. So must a change's first issue, since it could never be checked in otherwise. A daily whose numbers run on gets there in about 38 years. It's still predicted and claimed after that, so give it a last issue and add the rest as another title.
+- **An irregular title with a change ahead predicts only the numbers that the change implies,** so its next issue may be the change's first. The same goes for one that has run out of sittings. Any other number can still be typed in.
 - **A break falls on the same dates every year.** One that moves, such as Easter's, needs a postponement.
 - **A later backlog needs its true arrival days.** Copies that are dated since their title was added teach the delay, so logging them as arriving today makes their publisher look slow, and holds back its claims.
 - **Email and Copy don't mark a letter as sent.** "Mark as sent" records the letter as it stands then, so a day later it may include an issue that wasn't in the email.
@@ -43,9 +44,9 @@ The brief leaves these open, so they're this page's choices.
 - **An issue is skipped** once a later one has arrived, unless it's a guess, and is claimed without waiting for the delay. A claim is drafted again every 21 days.
 - **An issue was never due** if it's outside the subscription, was never published, or is still to come. For a sitting-only title, nothing falls due in a recess. An irregular title is only claimed when it skips a number.
 - **A new title that would have a claim at once is asked about first,** with the number of claims, in case its date is mistyped.
-- **An edit that would add a claim or change the gaps is asked about first.** So is recording, editing or removing a change of schedule.
+- **An edit that would add a claim or change the gaps is asked about first.** So is recording, editing or removing a change of schedule. That counts any claims for the publisher's other titles, since a schedule decides which copies teach the delay.
 - **A saved register or a backup whose copies' ids clash** is renumbered as it's read, and loses no copy. One in which two titles share an id can't be read.
-- **A statement** reads like `v.14-16; v.17:no.1-3, v.18`. A comma marks a gap, and a semicolon a break where nothing is missing. A late issue isn't a gap until a later one has come, or it's written off. An irregular title's write-off also shows that its volume got that far. A scheduled title's is dropped if the next volume's dates leave no room for it, but a confirmed issue never is.
+- **A statement** reads like `v.14-16; v.17:no.1-3, v.18`. A comma marks a gap, and a semicolon a break where nothing is missing. A late issue isn't a gap until a later one has come, or it's written off. An irregular issue's write-off also shows that its volume got that far. A scheduled one's is dropped if the next volume's dates leave no room for it, but a confirmed issue never is.
 
 Unless they run on, numbers start again from 1 in each volume. A copy that spans two volumes is checked in once for each. A back run goes in a volume at a time, as in `1-12`, and the page asks before one copy fills more than three numbers.
 
@@ -53,7 +54,7 @@ Unless they run on, numbers start again from 1 in each volume. A copy that spans
 
 - **A change's first issue is known to exist,** and is dated as the subscription's first is. If it comes as a combined issue's later number, it takes the change's date, unless the copy is already that late.
 - **Each issue follows its own schedule,** for its date and for whether it teaches the delay. The desk and the title's heading name the next issue's schedule.
-- **Before a change, nothing is predicted on or after its date.** A number that the count or the numbering still calls for has no date, and is claimed once a later one comes. One that's postponed that far keeps its scheduled date, and its claim waits. A change is never taken for the old schedule's issue come out late.
+- **Before a change, nothing is predicted on or after its date.** A number that the count or the numbering still calls for has no date, and is claimed once a later one comes. One that's postponed that far keeps its scheduled date, and its claim waits. A change is never taken for the old schedule's issue come out late. The card runs on to the last change, and its far-off boxes are under "Show later issues".
 - **A volume ends by the rule of the last schedule that begins in it or before it.** Whole counted volumes join in the statement even if their counts differ. When volumes first become yearly, the change's date gives the year.
 - **The subscription's first issue and the changes must rise in both issue and date,** and none may start past its own count.
 - **Recording a change alters no date, gap or question up to the last held issue before it.**
@@ -69,7 +70,7 @@ Unless they run on, numbers start again from 1 in each volume. A copy that spans
 - **The number alone identifies an issue,** and no schedule of the title may have a set count. Notes and sent claims follow the number, and the subscription ends at its last issue's number, whichever volume that turns out to be in.
 - **The numbers between two arrivals are exactly what's missing between them.** They're skipped, and never guesses. A number that has arrived is never lacking or claimed, under any volume.
 - **A number that hasn't come is shown in its date's volume if volumes are yearly,** and otherwise in that of the number before it, but never out of order. If the next issue has no date, today's year stands in.
-- **A copy, change or edit is refused if it would put a known number in two volumes,** or a higher number in an earlier volume. A number is known if it has arrived or begins a schedule.
+- **A copy, change or edit is refused if it would put a known number in two volumes,** or a higher number in an earlier volume. A number is known if it has arrived or begins a schedule. A last issue has to agree with those when it's given, but never refuses a copy.
 - **Turning them on loses no note or claim.** A number that had claims under two volumes shows them all. If it had two notes, "never published" gives way to the other.
 
 ## The rules that it keeps
@@ -78,29 +79,32 @@ These are proved, for every title and every history of check-ins. Each line says
 
 **Holdings**
 - **The statement covers exactly the issues received.**
-- **"Lacks" lists exactly the gaps,** and so nothing that has arrived, is marked as never published or is still awaited. A gap is a number that a later arrival implies, an issue on the card that's written off, or a lost last issue of a volume that has no set count, guessed or not. Finding those last issues is only tested, and so is keeping a write-off or a confirmed issue on the card.
-- **The ranges are in order, and a gap is marked between two of them if there is one, and only then.** All three of these are proved of the ranges. Turning them into text is only tested.
+- **"Lacks" lists exactly the gaps,** and so nothing that has arrived, is marked as never published or is still awaited. A gap is a number that a later arrival has overtaken and that the numbering or a schedule's first issue implies, an issue on the card that's written off, or a lost last issue of a volume that has no set count, guessed or not. Finding those last issues is only tested, and so is keeping a write-off or a confirmed issue on the card.
+- **Where numbers run on, each number between two arrivals is in "Lacks",** unless it has come or was never published, and none is a guess. **A number that has arrived is never lacking or claimed, under any volume.** A missing number is proved to be shown in order, and the choice of its volume is only tested.
+- **The ranges are in order, and a gap is marked between two of them if there is one, and only then.** These are all proved of the ranges, reading a whole volume as running to its own count. Turning them into text is only tested.
 - **A combined issue fills each number that it carries,** and no other. **A duplicate fills nothing new:** each number stays with the copy that first filled it. Reading the numbers that the clerk types is only tested.
 
 **Claims**
-- **No claim is drafted for an issue that has arrived or was never due.** This is proved all the way from the register to each letter's list of issues. A claimed issue is inside the subscription, isn't written off or unpublished, and isn't past the end of a counted volume unless a higher number is known. If it has a date, that's a day on which the title can come out by the register's own calendar, and isn't in the future. If it has none, it's the subscription's first, or is confirmed, or a higher number that has come, is confirmed or is written off implies it. Unless a later issue has come, its own publisher has had its full time.
+- **No claim is drafted for an issue that has arrived or was never due.** This is proved all the way from the register to each letter's list of issues. A claimed issue is inside the subscription, isn't written off or unpublished, and isn't past the end of a counted volume unless a higher number is known. If it has a date, that's a day on which its own schedule can come out by the register's own calendar, and isn't in the future. If it has none, it's a schedule's first, or is confirmed, or a higher number that has come, begins a schedule, is confirmed or is written off implies it. Unless a later issue has come, its own publisher has had its full time.
+- **An issue that hasn't come is never dated in a break of its schedule,** unless that's the date given for it as a first issue or in a postponement. Which days a break covers is only tested. So are the dates of a combined issue's later numbers, and that no turn outside a break is passed over.
 - **No letter asks for a guess,** even one that was claimed before. That's proved from the register to each letter too. An owed issue on the card is a guess exactly as "How it decides" says, and each guess is in a question about its own title and volume, which has nothing else.
-- **Any other issue on the card that's due does get its claim,** unless it was postponed or was claimed in the last 21 days, and then it doesn't. The card skips no number, and runs on past the next 35 days unless the dates or the subscription end.
+- **Any other issue on the card that's due does get its claim,** unless it was postponed or was claimed in the last 21 days, and then it doesn't. Where numbers run on, a note or a claim under any volume counts. The card skips no number, and runs on past the next 35 days unless the dates or the subscription end.
 - **Each publisher with an issue ready to claim gets one letter,** which asks for all of its own such issues and no others. The wording is only tested.
 - **An owed issue is called skipped or guessed exactly when a later one has arrived,** and is otherwise slow or overdue exactly as its date and its publisher's figures say.
 - **A publisher's figures come from its own ordinary arrivals alone,** and so never from a new title's backlog. The usual delay is their median, at least nine in ten of them came before they'd be overdue, and the wait is no longer than "How it decides" says. That they're the latest 20 is only tested.
-- **The next issue is the first on the card that's owed and hasn't been overtaken.** As the run is laid out, a predicted date is later than the latest arrival's, and a skipped issue's lies between those of its neighbors. The dates of a subscription's first issue and of a combined issue's later numbers are only tested.
+- **The next issue is the first on the card that's owed and hasn't been overtaken.** As the run is laid out, a predicted date is later than that of the arrival or the schedule's first issue before it, and a skipped issue's is earlier than the next arrival's if no change comes first. The dates of a schedule's first issue and of a combined issue's later numbers are only tested. So are the rules that nothing before a change is predicted on or after its date, and that recording a change alters nothing up to the last held issue before it.
 - **One step of months lands on the day that it's given,** and a weekend or a recess passes over no day on which the title could come out. That these steps add up to the right date for each issue is only tested, and so is where an uncounted volume ends.
 
 **Changes**
-- **A change does just what it says.** A new title records the day that it's added, and editing it keeps that day, its copies, its notes and its claims. A check-in adds one copy, a note changes one issue's note, marking several as never published changes just theirs, and marking a letter as sent records just its own issues. None of those touches another title or the calendar. No method of the register loses a copy, apart from the two that remove a copy or a title.
+- **A change does just what it says.** A new title records the day that it's added, and editing it keeps that day, its copies, its notes, its claims and its changes of schedule. Saving those changes touches none of its other records. A check-in adds one copy, a note changes one issue's note, marking several as never published changes just theirs, and marking a letter as sent records just its own issues. None of those touches another title or the calendar. No method of the register loses a copy, apart from the two that remove a copy or a title.
+- **A title's schedules always rise in both issue and date,** and no change starts past its count. Where numbers run on, no change has a count, and no known number is in two volumes or out of order. The register refuses a copy, an edit or a change exactly when it would break one of those, or be out of reach. How far that reach goes is only tested, as are the form's own checks of the original count and the last issue.
 - **An address that's set for a publisher is found under any spelling of its name,** and no other publisher's is changed.
 - **No two copies share an id,** even in a register that was edited by hand, so removing one never takes another. Mending a saved register changes nothing but ids, and leaves a sound one as it is.
 - **A title is only removed after a yes,** and the same goes for the function that replaces the whole register. Undo doesn't ask. This rests on Stet's experimental model of a page.
 
-The proofs stop at site/src/rules/. That the page passes the right title, date and register to the rules, all that the screens show, the question about a new title's claims, and saving, Undo, backups and the download of unreadable text are tested and not proved. As a saved register is read, its dates, numbers and volumes are checked at run time, and one that fails is reported as unreadable.
+The proofs stop at site/src/rules/. That the page passes the right title, date and register to the rules, all that the screens show, the questions about a new title, an edit or a change, and saving, Undo, backups and the download of unreadable text are tested and not proved. As a saved register is read, its dates, numbers, volumes and schedules are checked at run time, and one that fails is reported as unreadable.
 
-The predictions, claims, guesses and gaps are also compared with a make-believe publisher, for every frequency and every way of ending a volume. Its issues are lost, doubled, combined, confirmed, postponed, written off or never published, some are dated at a month's end, and its subscription may be canceled. It has no back issues or extra numbers, never loses a whole open volume, and only slips unannounced at the new year, so the rest have only examples and tables of cases. Statements and their commas are read back by a separate parser.
+The predictions, claims, guesses and gaps are also compared with a make-believe publisher, for every frequency and every way of ending a volume. Its issues are lost, doubled, combined, confirmed, postponed, written off or never published, some are dated at a month's end, and its subscription may be canceled. It has no back issues or extra numbers, never loses a whole open volume, and only slips unannounced at the new year, so the rest have only examples and tables of cases. A second publisher changes its schedule, takes breaks and may run its numbers on, but only loses issues. The three rules about recording a change, dates in a break and numbers that have arrived are also tried on generated histories of copies, notes and changes. Statements and their commas are read back by a separate parser.
 
     stet prove --thorough
     stet test --thorough --scripts
@@ -109,4 +113,4 @@ The predictions, claims, guesses and gaps are also compared with a make-believe 
 
 site/src/rules/ has the rules and their claims, with no state or views. Read title, sequence and card first. promises.stet has the proof that joins the register to its letters. library.stet has the state, screens/ has a file for each address, and parts/ has their pieces.
 
-It uses Stet's look, data table, combobox, dialogs, toasts, tooltips, file button, icons and undo. The arrivals board, the check-in card and the calendar are drawings, so they aren't data tables, and the questions are short lists under each volume's own button. Tabs and menus are left out because each screen has its own address and few commands, and shortcuts because checking in needs only typing and Enter.
+It uses Stet's look, data table, combobox, dialogs, toasts, tooltips, file button, icons and undo. The arrivals board, the check-in card and the calendar are drawings, so they aren't data tables, and the questions and a title's schedules are short lists with their own buttons. Tabs and menus are left out because each screen has its own address and few commands, and shortcuts because checking in needs only typing and Enter.
