@@ -24,7 +24,7 @@ The first visit opens a made-up library. "Start your own" empties it.
 
 - **Desk.** Type a few letters of a title and press Enter. The expected issue is filled in, with what it would fill or skip, and Enter again stamps it in. Type a combined issue as `7/8`.
 - **A title's page** has its statement and its check-in card. Click a box to see why the issue stands as it does, or to postpone it, write it off, or mark it as never published. It lists the title's schedules too, and there you record, edit or remove a change. Edit corrects the original schedule, and says whether the numbers run on.
-- **Claims** has a letter for each publisher, to email or copy and then mark as sent. It also asks whether each guessed issue was published, and the desk says when some are waiting. Confirm one, or mark the rest of its volume as never published in one step. To take an answer back, click the issue's box on its title's page.
+- **Claims** has a letter for each publisher, to email or copy and then mark as sent. It also asks whether each guessed issue was published, and the desk says when some are waiting. Confirm one, or mark the rest of its volume as never published in one step. To take an answer back, click the issue's box on its title's page. Under those are the sent letters, ten to a page, and "Send again" opens one as a draft.
 - **Holdings** has every statement, and **Log** every copy. **Publishers** plots the delays. **Sittings** is the calendar that sitting-only titles follow.
 
 Undo takes back the last 30 changes, until the page is reloaded or another tab changes something. The register is kept in this browser alone, so download a backup from Settings now and then. If the saved register can't be read, the page shows the sample, and its notice offers the saved text for download, unchanged. Settings goes on offering each such text for as long as the browser holds it.
@@ -72,6 +72,14 @@ Unless they run on, numbers start again from 1 in each volume. A copy that spans
 - **A number that hasn't come is shown in its date's volume if volumes are yearly,** and otherwise in that of the number before it, but never out of order. If the next issue has no date, today's year stands in.
 - **A copy, change or edit is refused if it would put a known number in two volumes,** or a higher number in an earlier volume. A number is known if it has arrived or begins a schedule. A last issue has to agree with those when it's given, but never refuses a copy.
 - **Turning them on loses no note or claim.** A number that had claims under two volumes shows them all. If it had two notes, "never published" gives way to the other.
+
+### Sent letters
+
+- **All that was marked as sent to one publisher on one day is one letter,** going by each title's present publisher and name. They're listed newest first, and within a day by publisher, whatever its capitals or accents. A removed title's claims go with it.
+- **The list shows all that a letter asked for,** even what has come since. A running number is listed under the volume that it was claimed in.
+- **"Send again" waives the 21 days, and nothing else.** The draft asks for those of the letter's issues that would otherwise be claimed today. So it leaves out one that has arrived, is written off, was never published, has become a guess, is outside the subscription, has been postponed or is no longer overdue. If that leaves none, it says so, and there's nothing to send.
+- **The draft is worded as any other,** with today's date, the publisher's present address, and each issue's present date and volume. After the greeting it names the date of the letter that was picked.
+- **Marking it as sent records a claim today for its issues,** and closing it records nothing. One that's sent again on its own day adds no claim, but is still a step of its own to undo.
 
 ## The rules that it keeps
 
