@@ -1,8 +1,8 @@
 import test_tabs { BrowserTab, css, open_tab }
 import ../fixture { clock_on, open_library, open_with }
-import ../rules/helpers { add, change, day, issue, span, subscribed }
+import ../rules/helpers { add, change, day, issue, resting, span, subscribed }
 import ../rules/register { Register }
-import ../rules/title { Pattern }
+import ../rules/title { Pattern, Schedule }
 
 with test_tabs
 
@@ -160,4 +160,27 @@ test "a change that's announced for years ahead doesn't hide this year's boxes" 
   expect tab.texts(css("h3")) == ["Vol. 9 2027"]
   tab.click("Show later issues")
   expect tab.is_visible("v.12 no.1, Expected")
+}
+
+test "a phone shows a schedule's breaks in full" with Clock = clock_on("2027-02-05") {
+  var register = weekly()
+  breaks = [resting("12-24", "01-02"), resting("07-01", "08-31")]
+  register.edit_title(1, "Gazette", "Printer", Pattern { ..register.titles[0].pattern, breaks })
+  register.set_changes(1, [
+    Schedule { ..change(:monthly, :yearly, issue(9, 6), "2027-03-01"), breaks },
+  ])
+  tab = open_with(register, "/titles/1")
+  tab.resize(390, 800)
+  rests = "a new volume each year, resting Dec 24 to Jan 2 and Jul 1 to Aug 31"
+  expect tab.texts(css(".schedules small")) == ["Weekly, {rests}", "Monthly, {rests}"]
+  for row in [
+    css(".schedules li:first-child > div"),
+    css(".schedules li:first-child small"),
+    css(".schedules li:last-child > div"),
+    css(".schedules li:last-child small"),
+  ] {
+    expect not tab.overflows_horizontally(row)
+  }
+
+  expect not tab.overflows_horizontally(css("html"))
 }
