@@ -1,6 +1,5 @@
 import ./helpers { add, day, issue, subscribed }
 import ./register { Register }
-import ./title { Pattern }
 
 // The titles' ids count up from 1, and their names are "Title 1" and so on.
 fn register_of(publishers: [Text]) -> Register {

@@ -5,6 +5,7 @@ import ../library
 import ../parts/frame { Frame }
 import ../parts/issue_dialog { IssueDialog }
 import ../parts/questions { Questions }
+import ../parts/sent_letters { SentLetters }
 import ../rules/card { Card, Entry }
 import ../rules/issues { Issue }
 import ../rules/letters { Letter }
@@ -27,6 +28,7 @@ view Claims() at "/claims" in Frame {
       if library.drafts.is_empty() {
         <p class="paper empty">"There's nothing to claim. No issue is overdue or newly skipped."</p>
       }
+      <SentLetters/>
     </div>
     <aside class="paper" aria-label="Waiting">
       <h2>"Awaiting an answer"</h2>
