@@ -288,6 +288,17 @@ pub fn Card.to_claim(self) -> List<Entry> {
   @entries.filter(entry => entry.is_to_claim(@today))
 }
 
+// The issues that were claimed on that day, and would be today if it weren't for the wait for an
+// answer.
+pub fn Card.to_claim_again(self, sent: Day) -> List<Entry> {
+  @entries.filter(entry => {
+    slot = Slot { issue: entry.issue, dated: entry.dated }
+    entry.claims.has(sent)
+      and chase_date(@title, slot, entry.standing, [], @pace) is some(day)
+      and day <= @today
+  })
+}
+
 pub fn Card.questions(self) -> List<Question> {
   claim every question in result {
     question.title_id == @title.id and not question.guesses.is_empty() and every entry: Entry {

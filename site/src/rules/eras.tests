@@ -6,8 +6,10 @@ import ./days { Day }
 import ./helpers { day, issue }
 import ./holdings
 import ./issues { Issue, Span }
+import ./letters
 import ./pace { Pace }
 import ./schedule { Frequency }
+import ./sent
 import ./subscription { VolumeRule }
 import ./title { Note, Pattern, Receipt, Schedule, Title, Volumes, max_volumes_apart }
 
@@ -309,5 +311,29 @@ test "no issue is dated in a break unless that date was typed, and no number tha
   for wanted in holdings.gaps(card) + card.to_claim().map(it => it.issue) {
     expect not (runs_on
       and title.receipts.any(it => it.span.first <= wanted.number <= it.span.last))
+  }
+}
+
+test "a letter that's sent again has those of its issues that a first letter would have today" (
+  original: (Era, Few),
+  events: Events,
+  claims: [(Place, Few); 12],
+  waited: Length,
+  runs_on: Bool,
+) {
+  set_time_limit(120s)
+  (unclaimed, today) = (muddle(original.0, original.1, events, runs_on), start + 500 + waited)
+  var title = copy unclaimed
+  for (place, days_ago) in claims {
+    title.record_claim(place.issue(runs_on), today - days_ago + 1)
+  }
+
+  (card, due) = (card_on(title, today), card_on(unclaimed, today).to_claim().map(it => it.issue))
+  for picked in sent.letters([title]) {
+    asked = claims.filter(it => today - it.1 + 1 == picked.day).map(it => it.0.issue(runs_on))
+    requests = letters.draft_again(picked, [card])?.requests else []
+    expect requests.map(it => it.entry.issue) == due.filter(
+      it => asked.any(other => other == it or (runs_on and other.number == it.number))
+    )
   }
 }

@@ -1,10 +1,12 @@
 // Claims are drafted as one letter to each publisher.
 import ./card { Card, Entry }
 import ./days { Day }
+import ./sent { SentLetter }
 
 pub data Request { title_id: Int, title_name: Text, entry: Entry }
 
-pub data Letter { key publisher: Text, requests: List<Request> }
+// One that's sent again `follows` the letter of that day.
+pub data Letter { key publisher: Text, requests: List<Request>, follows: Day? = none }
 
 pub fn draft(cards: [Card]) -> List<Letter> {
   // A letter asks for just its own publisher's issues that are ready to claim, and each once.
@@ -97,6 +99,27 @@ fn requests_for(card: Card) -> List<Request> {
   card.to_claim().map(entry => Request { title_id: title.id, title_name: title.name, entry })
 }
 
+// There's no letter if none of the picked one's issues can be claimed now.
+pub fn draft_again(picked: SentLetter, cards: [Card]) -> Letter? {
+  var requests = List<Request>()
+  for card in cards {
+    if card.title.publisher == picked.publisher { requests += repeats_for(picked, card) }
+  }
+
+  if requests.is_empty() { return none }
+  Letter { publisher: picked.publisher, requests, follows: picked.day }
+}
+
+// Another tab may have added to that day's claims since the letter was picked.
+fn repeats_for(picked: SentLetter, card: Card) -> List<Request> {
+  title = card.title
+  listed = picked.titles.filter(it => it.title_id == title.id).flat_map(it => it.issues)
+  asked = Set.of(listed.map(issue => title.pattern.identity(issue)))
+  card.to_claim_again(picked.day)
+    .filter(entry => asked.has(title.pattern.identity(entry.issue)))
+    .map(entry => Request { title_id: title.id, title_name: title.name, entry })
+}
+
 pub fn Letter.subject(self) -> Text {
   "Claim for {@requests.size.with_noun("missing issue", "missing issues")}"
 }
@@ -104,6 +127,10 @@ pub fn Letter.subject(self) -> Text {
 pub fn Letter.text(self, library: Str, today: Day) -> Text {
   is_one = @requests.size == 1
   var text = "{days.written(today)}\n\nDear {@publisher},\n\n"
+  if @follows is some(day) {
+    text.add("This follows our letter of {days.written(day)}.\n\n")
+  }
+
   text.add("We have not received {if is_one { "this issue" } else { "these issues" }}:\n")
   for i, request in @requests {
     if i == 0 or @requests[i - 1].title_id != request.title_id {
