@@ -1,7 +1,6 @@
-// The letters that are ready to send, and the claims that are waiting for an answer.
-import icons { Icon }
-import ../clipboard
+// The letters that are ready to send or have been sent, and the claims that await an answer.
 import ../library
+import ../parts/draft { Draft }
 import ../parts/frame { Frame }
 import ../parts/issue_dialog { IssueDialog }
 import ../parts/questions { Questions }
@@ -24,7 +23,7 @@ view Claims() at "/claims" in Frame {
   <div class="with-aside">
     <div class="stack">
       <Questions on.open={@opened = value}/>
-      for letter in library.drafts { <Draft letter={letter} on.open={@opened = value}/> }
+      for letter in library.drafts { <ReadyLetter letter={letter} on.open={@opened = value}/> }
       if library.drafts.is_empty() {
         <p class="paper empty">"There's nothing to claim. No issue is overdue or newly skipped."</p>
       }
@@ -42,43 +41,24 @@ view Claims() at "/claims" in Frame {
   }
 }
 
-view Draft(letter: Letter, on.open: (Int, Issue)) {
-  live text = letter.text(library.register.library, library.today)
-  live address = library.register.email_of(letter.publisher)
-
+view ReadyLetter(letter: Letter, on.open: (Int, Issue)) {
   <article class="paper" aria-label="Letter to {letter.publisher}">
-    <hgroup>
-      <h2>"To {letter.publisher}"</h2>
-      <p>
-        {letter.subject()} if not @address.is_empty() { " · {@address}" }
-      </p>
-    </hgroup>
-    <pre class="typed">{@text}</pre>
-    <div class="row requests">
-      <small class="muted">"To postpone or drop one, open it:"</small>
-      for request in letter.requests key (request.title_id, request.entry.issue) {
-        <button
-          class="plain badge"
-          data-standing={request.entry.standing.name}
-          aria-label="{request.title_name}, {request.entry.issue.label()}"
-          data-tip={request.title_name}
-          on.click={on.open((request.title_id, request.entry.issue))}
-        >
-          {request.entry.issue.label()}
-        </button>
-      }
-    </div>
-    <div class="row">
-      <a class="button" href="mailto:{@address}?subject={letter.subject()}&body={@text}">
-        <Icon name={icons.mail}/>"Email"
-      </a>
-      <button on.click={clipboard.copy_text(@text, "letter")}>
-        <Icon name={icons.clipboard_copy}/>"Copy"
-      </button>
-      <button class="primary end" on.click={library.mark_sent(letter)}>
-        <Icon name={icons.check}/>"Mark as sent"
-      </button>
-    </div>
+    <Draft letter={letter} on.mark={library.mark_sent(letter)}>
+      <div class="row requests">
+        <small class="muted">"To postpone or drop one, open it:"</small>
+        for request in letter.requests key (request.title_id, request.entry.issue) {
+          <button
+            class="plain badge"
+            data-standing={request.entry.standing.name}
+            aria-label="{request.title_name}, {request.entry.issue.label()}"
+            data-tip={request.title_name}
+            on.click={on.open((request.title_id, request.entry.issue))}
+          >
+            {request.entry.issue.label()}
+          </button>
+        }
+      </div>
+    </Draft>
   </article>
 }
 
