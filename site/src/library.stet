@@ -92,9 +92,11 @@ pub fn mark_unpublished(question: Question) {
   offer_undo("{issues.describe(guessed)} {verb} marked as never published.")
 }
 
+// A letter that's sent again on its own day adds no claim. It's still a step, or its Undo would
+// take back the change before it.
 pub fn mark_sent(letter: Letter) {
   sent = @today
-  change(it => it.record_letter(letter, sent))
+  change(it => it.record_letter(letter, sent), is_always_a_step: true)
   offer_undo("The claim to {letter.publisher} is marked as sent.")
 }
 
@@ -114,12 +116,15 @@ pub fn replace_register(replacement: Register) {
 }
 
 // Saves a change as one step that can be undone. A run of typing in one `field` is a single step.
-fn change<R: Owned, E>(make_change: pure fn(edit Register) -> R fails E, field: Field? = none) -> R
-    fails E {
+fn change<R: Owned, E>(
+  make_change: pure fn(edit Register) -> R fails E,
+  field: Field? = none,
+  is_always_a_step: Bool = false,
+) -> R fails E {
   offer_undo.stop()
   before = copy @register
   answer = @store.change(it => make_change(edit it))
-  if @register == before { return answer }
+  if @register == before and not is_always_a_step { return answer }
   if field is none or field != @typed_in { @history.record(before) }
   @typed_in = field
   answer

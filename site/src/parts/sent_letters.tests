@@ -1,4 +1,4 @@
-import test_tabs { BrowserTab, css, in_row, open_tab }
+import test_tabs { BrowserTab, css, in_row, open_tab, wait }
 import ../fixture { clock_on, open_library, open_with }
 import ../rules/helpers { add, day, issue, span, subscribed }
 import ../rules/register { Register }
@@ -33,6 +33,28 @@ fn three_titles() -> Register {
 fn listed(tab: BrowserTab) -> List<Text> {
   cells = tab.texts(css(".sent tbody td:nth-child(-n+3)"))
   cells.chunks(3).map(row => row.join(" | "))
+}
+
+const send_first_again = "Send again: Printer, Jan 31, 2027"
+const first_letter = "Printer | Jan 31, 2027 | Gazette, v.9 no.2-3"
+
+fn draft(tab: BrowserTab) -> Text { tab.texts(css("dialog pre")).join("") }
+
+// The titles and the numbers that the open draft names.
+fn asked(tab: BrowserTab) -> List<Text> {
+  words = draft(tab).replace(",", "").words().list().map(word => Text(word))
+  words.filter(word => word.starts_with("no.") or word is "Gazette" | "Bulletin" | "Digest")
+}
+
+fn mark(tab: BrowserTab) { tab.click(css("dialog button", text: "Mark as sent")) }
+
+fn ordinary(tab: BrowserTab) -> List<Text> { tab.texts(css(".requests button")) }
+
+// No tab is left open, since it would check the date each minute.
+fn days_later(tab: BrowserTab, count: Int) -> BrowserTab {
+  tab.close()
+  wait(24h * count)
+  open_tab("/claims")
 }
 
 test "a letter is listed once it's marked as sent, until that's undone" {
@@ -71,11 +93,145 @@ fn restored() -> BrowserTab {
   tab
 }
 
-test "an older backup's latest ten letters are listed, and the rest are a page on"
+test "an older backup's latest ten letters are listed, and the oldest can be sent again"
     with Clock = clock_on("2027-02-15") {
   tab = restored()
   all = List.filled_by(12, i => "Printer | Feb {12 - i}, 2027 | Gazette, v.9 no.2")
   expect listed(tab) == all[..10]
   tab.click("Next page")
   expect listed(tab) == all[10..]
+  tab.click("Send again: Printer, Feb 1, 2027")
+  expect draft(tab).contains("This follows our letter of 1 February 2027.")
+  expect asked(tab) == ["Gazette", "no.2"]
+  mark(tab)
+  tab.click("Previous page")
+  expect listed(tab) == ["Printer | Feb 15, 2027 | Gazette, v.9 no.2"] + all[..9]
+}
+
+test "a draft that's copied and closed, or marked and undone, records nothing"
+    with Clock = clock_on("2027-02-05") {
+  set_time_limit(120s)
+  tab = open_with(gazette(), "/claims")
+  saved = tab.stored(:local, "register")
+  expect ordinary(tab) == [] and listed(tab) == [first_letter]
+  tab.click(send_first_again)
+  tab.click("Copy")
+  expect tab.copied() == """
+    5 February 2027
+
+    Dear Printer,
+
+    This follows our letter of 31 January 2027.
+
+    We have not received these issues:
+
+    Gazette
+      - v.9 no.2, due out 15 January 2027. A later issue has reached us. First claimed 31 January 2027.
+      - v.9 no.3, due out 22 January 2027. A later issue has reached us. First claimed 31 January 2027.
+
+    Please send copies, or tell us if any has been delayed or was never published.
+
+    With thanks,
+    Serials desk
+    """
+  if each(true, false) {
+    tab.click("Close")
+  } else {
+    mark(tab)
+    tab.click(css(".toast button", text: "Undo"))
+  }
+
+  expect draft(tab) == "" and listed(tab) == [first_letter]
+  expect tab.stored(:local, "register") == saved and tab.is_disabled("Undo")
+  eve = days_later(tab, 15)
+  expect ordinary(eve) == []
+  expect ordinary(days_later(eve, 1)) == ["v.9 no.2", "v.9 no.3"]
+}
+
+test "marking it starts the 21 days again" with Clock = clock_on("2027-02-05") {
+  tab = open_with(gazette(), "/claims")
+  tab.click(send_first_again)
+  mark(tab)
+  both: List<Text> = ["Printer | Feb 5, 2027 | Gazette, v.9 no.2-3", first_letter]
+  expect draft(tab) == "" and listed(tab) == both
+  tab.reload()
+  expect listed(tab) == both
+  eve = days_later(tab, 20)
+  expect ordinary(eve) == []
+  expect ordinary(days_later(eve, 1)) == ["v.9 no.2", "v.9 no.3", "v.9 no.5"]
+}
+
+test "an issue that has fallen due since stays in the ordinary letter"
+    with Clock = clock_on("2027-02-14") {
+  var register = gazette()
+  register.check_in(1, span(9, 6, 6), day("2027-02-12"), day("2027-02-14"))
+  tab = open_with(register, "/claims")
+  before = tab.texts(css("article pre"))
+  expect ordinary(tab) == ["v.9 no.5"]
+  tab.click(send_first_again)
+  expect asked(tab) == ["Gazette", "no.2", "no.3"]
+  expect tab.texts(css("article pre")) == before
+  mark(tab)
+  expect tab.texts(css("article pre")) == before
+  wait(1s)
+  tab.click("Mark as sent")
+  expect listed(tab) == ["Printer | Feb 14, 2027 | Gazette, v.9 no.2-3, v.9 no.5", first_letter]
+}
+
+test "it can be sent in place of the reminder" with Clock = clock_on("2027-02-21") {
+  tab = open_with(gazette(), "/claims")
+  tab.click(send_first_again)
+  expect ordinary(tab) == ["v.9 no.2", "v.9 no.3"]
+  mark(tab)
+  expect ordinary(tab) == []
+}
+
+test "it has its own publisher's titles, and goes to the present address"
+    with Clock = clock_on("2027-02-05") {
+  var register = three_titles()
+  register.set_email("Printer", "old@printer.example")
+  tab = open_with(register, "/publishers")
+  tab.type(in_row("Printer", "Email for claims"), "new@printer.example")
+  tab.click(css("nav a[href='/claims']"))
+  tab.click(send_first_again)
+  expect asked(tab) == ["Gazette", "no.2", "no.3", "Bulletin", "no.2", "no.3"]
+  link = tab.attribute("Email", "href") else ""
+  expect link.starts_with("mailto:new@printer.example?subject=Claim%20for%204%20missing%20issues&")
+  expect link.contains("This%20follows%20our%20letter%20of%2031%20January%202027.")
+}
+
+test "Undo takes back no earlier change after a letter is sent again on its own day" {
+  tab = open_library("/claims")
+  tab.click(in_row("To Law Press", "Mark as sent"))
+  tab.click("Send again: Law Press, Mar 1, 2027")
+  mark(tab)
+  tab.click(css(each(".toast button", "header button"), text: "Undo"))
+  expect listed(tab) == ["Law Press | Mar 1, 2027 | Review, v.3 no.2"]
+}
+
+test "an open draft drops each issue that another tab checks in, until nothing is left"
+    with Clock = clock_on("2027-02-05") {
+  (tab, other) = (open_with(gazette(), "/claims"), open_tab("/titles/1"))
+  tab.click(send_first_again)
+  other.type("Number", "2")
+  other.click("Stamp it in")
+  expect asked(tab) == ["Gazette", "no.3"] and tab.is_visible("Mark as sent")
+  other.click("Check in another")
+  other.type("Number", "3")
+  other.click("Stamp it in")
+  expect tab.is_visible("Nothing to send again") and not tab.is_visible("Mark as sent")
+  tab.click("Close")
+  expect listed(tab) == [first_letter]
+}
+
+test "the list and the draft fit a phone" with Clock = clock_on("2027-02-05") {
+  tab = open_with(three_titles(), "/claims")
+  tab.resize(360, 800)
+  expect not tab.overflows_horizontally(css("html"))
+  tab.click(send_first_again)
+  expect not tab.overflows_horizontally(css("dialog"))
+  box = tab.bounding_box(css("dialog"))
+  expect box.x >= 0.0 and box.x + box.width <= 360.0
+  button = tab.bounding_box(css("dialog button", text: "Mark as sent"))
+  expect button.y + button.height <= box.y + box.height
 }
