@@ -164,9 +164,13 @@ pub spec fn is_due(title: Title, sittings: Sittings, pace: Pace, today: Day, ent
 
 // The issue has been postponed, or was claimed too lately to expect an answer.
 pub spec fn has_more_time(title: Title, pace: Pace, today: Day, issue: Issue) -> Bool {
-  (title.note(issue) is some(:postponed(day)) and today < day + pace.patience) or any sent: Day {
+  is_put_off(title, pace, today, issue) or any sent: Day {
     title.was_asked_for(issue, sent) and today < sent + days_to_answer
   }
+}
+
+pub spec fn is_put_off(title: Title, pace: Pace, today: Day, issue: Issue) -> Bool {
+  title.note(issue) is some(:postponed(day)) and today < day + pace.patience
 }
 
 pub fn Card.new(title: Title, sittings: Sittings, pace: Pace, today: Day) -> Card {
@@ -291,12 +295,21 @@ pub fn Card.to_claim(self) -> List<Entry> {
 // The issues that were claimed on that day, and would be today if it weren't for the wait for an
 // answer.
 pub fn Card.to_claim_again(self, sent: Day) -> List<Entry> {
+  claim every entry: Entry { result.has(entry) == @can_claim_again(entry, sent) }
+
   @entries.filter(entry => {
     slot = Slot { issue: entry.issue, dated: entry.dated }
     entry.claims.has(sent)
       and chase_date(@title, slot, entry.standing, [], @pace) is some(day)
       and day <= @today
   })
+}
+
+pub spec fn Card.can_claim_again(self, entry: Entry, sent: Day) -> Bool {
+  @entries.has(entry)
+    and @title.was_asked_for(entry.issue, sent)
+    and is_due(@title, @sittings, @pace, @today, entry)
+    and not is_put_off(@title, @pace, @today, entry.issue)
 }
 
 pub fn Card.questions(self) -> List<Question> {

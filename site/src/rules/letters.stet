@@ -101,6 +101,19 @@ fn requests_for(card: Card) -> List<Request> {
 
 // There's no letter if none of the picked one's issues can be claimed now.
 pub fn draft_again(picked: SentLetter, cards: [Card]) -> Letter? {
+  claim if result is some(letter) {
+    letter.publisher == picked.publisher
+      and letter.follows == picked.day
+      and not letter.requests.is_empty()
+  }
+
+  // It asks for each of those issues that's still due, and for no other.
+  claim every request: Request {
+    (result is some(letter) and letter.requests.has(request)) == any card in cards {
+      card.title.publisher == picked.publisher and is_repeat(picked, card, request)
+    }
+  }
+
   var requests = List<Request>()
   for card in cards {
     if card.title.publisher == picked.publisher { requests += repeats_for(picked, card) }
@@ -110,14 +123,25 @@ pub fn draft_again(picked: SentLetter, cards: [Card]) -> Letter? {
   Letter { publisher: picked.publisher, requests, follows: picked.day }
 }
 
+spec fn is_repeat(picked: SentLetter, card: Card, request: Request) -> Bool {
+  (request.title_id, request.title_name) == (card.title.id, card.title.name)
+    and picked.asks_for(card.title, request.entry.issue)
+    and card.can_claim_again(request.entry, picked.day)
+}
+
 // Another tab may have added to that day's claims since the letter was picked.
 fn repeats_for(picked: SentLetter, card: Card) -> List<Request> {
+  claim every request: Request { result.has(request) == is_repeat(picked, card, request) }
+
   title = card.title
-  listed = picked.titles.filter(it => it.title_id == title.id).flat_map(it => it.issues)
-  asked = Set.of(listed.map(issue => title.pattern.identity(issue)))
-  card.to_claim_again(picked.day)
-    .filter(entry => asked.has(title.pattern.identity(entry.issue)))
-    .map(entry => Request { title_id: title.id, title_name: title.name, entry })
+  asked = picked.identities(title)
+  due = card.to_claim_again(picked.day).filter(it => asked.has(title.pattern.identity(it.issue)))
+  prove every entry: Entry {
+    due.has(entry)
+      == (card.can_claim_again(entry, picked.day) and picked.asks_for(title, entry.issue))
+  }
+
+  due.map(entry => Request { title_id: title.id, title_name: title.name, entry })
 }
 
 pub fn Letter.subject(self) -> Text {

@@ -1,11 +1,12 @@
 // What the rules promise when they're put together as the page does it, from the saved register to
 // the letters. Nothing here is built into the page.
-import ./card { has_more_time, is_due }
+import ./card { has_more_time, is_due, is_put_off }
 import ./days { Day }
 import ./letters { Request }
 import ./pace
 import ./register { Register }
 import ./run_spec
+import ./sent { SentLetter }
 import ./title { Title }
 
 // A letter only asks for its own publisher's issues, which haven't arrived and have fallen due.
@@ -29,5 +30,33 @@ spec fn is_fair(request: Request, title: Title, register: Register, today: Day) 
     and if pace.of_publisher(register.titles, title.publisher) returns own {
       is_due(title, register.sittings, own, today, request.entry)
         and not has_more_time(title, own, today, request.entry.issue)
+    }
+}
+
+// A letter that's sent again asks for nothing that the picked one didn't, or that has arrived or
+// isn't due. That holds however the register has changed since the letter was picked.
+pub proof fn repeats_ask_for_no_more(register: Register, today: Day, picked: SentLetter) {
+  claim if register.cards(today) returns cards {
+    if letters.draft_again(picked, cards) returns again {
+      if again is some(letter) {
+        every request in letter.requests {
+          any title in register.titles {
+            title.publisher == letter.publisher
+              and picked.asks_for(title, request.entry.issue)
+              and title.was_asked_for(request.entry.issue, picked.day)
+              and is_fair_again(request, title, register, today)
+          }
+        }
+      }
+    }
+  }
+}
+
+spec fn is_fair_again(request: Request, title: Title, register: Register, today: Day) -> Bool {
+  (request.title_id, request.title_name) == (title.id, title.name)
+    and not run_spec.has_come(title, request.entry.issue)
+    and if pace.of_publisher(register.titles, title.publisher) returns own {
+      is_due(title, register.sittings, own, today, request.entry)
+        and not is_put_off(title, own, today, request.entry.issue)
     }
 }
