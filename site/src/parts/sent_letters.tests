@@ -224,6 +224,16 @@ test "an open draft drops each issue that another tab checks in, until nothing i
   expect listed(tab) == [first_letter]
 }
 
+test "a double click marks nothing but the letter that's sent again"
+    with Clock = clock_on("2027-02-21") {
+  tab = open_with(three_titles(), "/claims")
+  tab.double_click(send_first_again)
+  expect listed(tab).size == 2
+  wait(1s)
+  tab.double_click(css("dialog button", text: "Mark as sent"))
+  expect listed(tab).size == 3 and tab.texts(css("article h2")) == ["To Abbey Press"]
+}
+
 test "the list and the draft fit a phone" with Clock = clock_on("2027-02-05") {
   tab = open_with(three_titles(), "/claims")
   tab.resize(360, 800)
