@@ -16,6 +16,7 @@ It's a web page with no server, written in Stet. Stet's pages are experimental, 
 - **A break falls on the same dates every year.** One that moves, such as Easter's, needs a postponement.
 - **A later backlog needs its true arrival days.** Copies that are dated since their title was added teach the delay, so logging them as arriving today makes their publisher look slow, and holds back its claims.
 - **Email and Copy don't mark a letter as sent.** "Mark as sent" records the letter as it stands then, so a day later it may include an issue that wasn't in the email.
+- **A sent letter's text isn't kept,** only which issues were claimed on which day. So one that's sent again is drafted afresh.
 - **The register stays in the browser's storage.** That holds about 5 MB, and a browser that's killed can lose the last minute's check-ins. Unreadable text takes up that room too, and if there's no room to set it aside, it's kept and nothing new is saved.
 
 ## Using it
@@ -77,7 +78,7 @@ Unless they run on, numbers start again from 1 in each volume. A copy that spans
 
 - **All that was marked as sent to one publisher on one day is one letter,** going by each title's present publisher and name. They're listed newest first, and within a day by publisher, whatever its capitals or accents. A removed title's claims go with it.
 - **The list shows all that a letter asked for,** even what has come since. A running number is listed under the volume that it was claimed in.
-- **"Send again" waives the 21 days, and nothing else.** The draft asks for those of the letter's issues that would otherwise be claimed today. So it leaves out one that has arrived, is written off, was never published, has become a guess, is outside the subscription, has been postponed or is no longer overdue. If that leaves none, it says so, and there's nothing to send.
+- **"Send again" waives the 21 days, and nothing else.** The draft asks for those of the letter's issues that would otherwise be claimed today. So it leaves out one that has arrived, is written off, was never published, has become a guess, is outside the subscription or is no longer overdue. A postponed one waits as it does for an ordinary letter. If that leaves none, it says so, and there's nothing to send.
 - **The draft is worded as any other,** with today's date, the publisher's present address, and each issue's present date and volume. After the greeting it names the date of the letter that was picked.
 - **Marking it as sent records a claim today for its issues,** and closing it records nothing. One that's sent again on its own day adds no claim, but is still a step of its own to undo.
 
@@ -96,8 +97,10 @@ These are proved, for every title and every history of check-ins. Each line says
 - **No claim is drafted for an issue that has arrived or was never due.** This is proved all the way from the register to each letter's list of issues. A claimed issue is inside the subscription, isn't written off or unpublished, and isn't past the end of a counted volume unless a higher number is known. If it has a date, that's a day on which its own schedule can come out by the register's own calendar, and isn't in the future. If it has none, it's a schedule's first, or is confirmed, or a higher number that has come, begins a schedule, is confirmed or is written off implies it. Unless a later issue has come, its own publisher has had its full time.
 - **An issue that hasn't come is never dated in a break of its schedule,** unless that's the date given for it as a first issue or in a postponement. Which days a break covers is only tested. So are the dates of a combined issue's later numbers, and that no turn outside a break is passed over.
 - **No letter asks for a guess,** even one that was claimed before. That's proved from the register to each letter too. An owed issue on the card is a guess exactly as "How it decides" says, and each guess is in a question about its own title and volume, which has nothing else.
-- **Any other issue on the card that's due does get its claim,** unless it was postponed or was claimed in the last 21 days, and then it doesn't. Where numbers run on, a note or a claim under any volume counts. The card skips no number, and runs on past the next 35 days unless the dates or the subscription end.
-- **Each publisher with an issue ready to claim gets one letter,** which asks for all of its own such issues and no others. The wording is only tested.
+- **Any other issue on the card that's due does get its claim in the ordinary letter,** unless it was postponed or was claimed in the last 21 days, and then it doesn't. Where numbers run on, a note or a claim under any volume counts. The card skips no number, and runs on past the next 35 days unless the dates or the subscription end.
+- **Each publisher with an issue ready to claim gets one ordinary letter,** which asks for all of its own such issues and no others. The wording is only tested.
+- **A letter that's sent again asks for nothing that the picked one didn't,** however the register has changed since it was picked. Where numbers run on, that goes by the number. Nor does it ask for a guess, or an issue that has arrived, isn't due or is still postponed. That's proved from the register to its list of issues. It does ask for each of the others that's on the card, as long as the title is still that publisher's and the claim is still recorded. That it names each just once is only tested.
+- **The sent letters show every recorded claim, and no other,** as one letter for each present publisher and day, with the newest first. The order within a day is only tested, and so is that listing a letter or opening its draft changes nothing.
 - **An owed issue is called skipped or guessed exactly when a later one has arrived,** and is otherwise slow or overdue exactly as its date and its publisher's figures say.
 - **A publisher's figures come from its own ordinary arrivals alone,** and so never from a new title's backlog. The usual delay is their median, at least nine in ten of them came before they'd be overdue, and the wait is no longer than "How it decides" says. That they're the latest 20 is only tested.
 - **The next issue is the first on the card that's owed and hasn't been overtaken.** As the run is laid out, a predicted date is later than that of the arrival or the schedule's first issue before it, and a skipped issue's is earlier than the next arrival's if no change comes first. The dates of a schedule's first issue and of a combined issue's later numbers are only tested. So are the rules that nothing before a change is predicted on or after its date, and that recording a change alters nothing up to the last held issue before it.
@@ -112,13 +115,13 @@ These are proved, for every title and every history of check-ins. Each line says
 
 The proofs stop at site/src/rules/. That the page passes the right title, date and register to the rules, all that the screens show, the questions about a new title, an edit or a change, and saving, Undo, backups and the download of unreadable text are tested and not proved. As a saved register is read, its dates, numbers, volumes and schedules are checked at run time, and one that fails is reported as unreadable.
 
-The predictions, claims, guesses and gaps are also compared with a make-believe publisher, for every frequency and every way of ending a volume. Its issues are lost, doubled, combined, confirmed, postponed, written off or never published, some are dated at a month's end, and its subscription may be canceled. It has no back issues or extra numbers, never loses a whole open volume, and only slips unannounced at the new year, so the rest have only examples and tables of cases. A second publisher changes its schedule, takes breaks and may run its numbers on, but only loses issues. The three rules about recording a change, dates in a break and numbers that have arrived are also tried on generated histories of copies, notes and changes. Statements and their commas are read back by a separate parser.
+The predictions, claims, guesses and gaps are also compared with a make-believe publisher, for every frequency and every way of ending a volume. Its issues are lost, doubled, combined, confirmed, postponed, written off or never published, some are dated at a month's end, and its subscription may be canceled. It has no back issues or extra numbers, never loses a whole open volume, and only slips unannounced at the new year, so the rest have only examples and tables of cases. A second publisher changes its schedule, takes breaks and may run its numbers on, but only loses issues. The three rules about recording a change, dates in a break and numbers that have arrived are also tried on generated histories of copies, notes and changes. On those, a letter that's sent again is compared with what a first letter would ask for. Statements and their commas are read back by a separate parser.
 
     stet prove --thorough
     stet test --thorough --scripts
 
 ## The code
 
-site/src/rules/ has the rules and their claims, with no state or views. Read title, sequence and card first. promises.stet has the proof that joins the register to its letters. library.stet has the state, screens/ has a file for each address, and parts/ has their pieces.
+site/src/rules/ has the rules and their claims, with no state or views. Read title, sequence and card first. promises.stet has the proofs that join the register to its letters. library.stet has the state, screens/ has a file for each address, and parts/ has their pieces.
 
 It uses Stet's look, data table, combobox, dialogs, toasts, tooltips, file button, icons and undo. The arrivals board, the check-in card and the calendar are drawings, so they aren't data tables, and the questions and a title's schedules are short lists with their own buttons. Tabs and menus are left out because each screen has its own address and few commands, and shortcuts because checking in needs only typing and Enter.
