@@ -84,36 +84,50 @@ Unless they run on, numbers start again from 1 in each volume. A copy that spans
 
 ## The rules that it keeps
 
-These are proved, for every title and every history of check-ins. Each line says where its proof stops.
+These are proved, for every title and every history of check-ins, apart from the parts that are called tested. "The card" is a title's check-in card, which has a box for each issue that has come, is missing or is predicted. An issue is "owed" if it's in the subscription, hasn't come, and isn't written off or marked as never published.
+
+Three gaps are shared by all of them:
+- **The proofs take the card's predictions as given.** That a predicted issue has the right date, and where a volume with no set count ends, are only tested. So a wrong prediction can still bring a claim for an issue that doesn't exist, or hide a lost one. REVIEWS.md has cases of both.
+- **They cover the rules in site/src/rules/, and not the page around them.** These are only tested: reading what the clerk types, passing the right title and date to the rules, the text of statements and letters, all that the screens show, the questions about a new title, an edit or a change, and saving, Undo, backups and the download of unreadable text.
+- **They use the code's own limits,** such as the 21 days, so those figures are only tested.
 
 **Holdings**
-- **The statement covers exactly the issues received.**
-- **"Lacks" lists exactly the gaps,** and so nothing that has arrived, is marked as never published or is still awaited. A gap is a number that a later arrival has overtaken and that the numbering or a schedule's first issue implies, an issue on the card that's written off, or a lost last issue of a volume that has no set count, guessed or not. Finding those last issues is only tested, and so is keeping a write-off or a confirmed issue on the card.
-- **Where numbers run on, each number between two arrivals is in "Lacks",** unless it has come or was never published, and none is a guess. **A number that has arrived is never lacking or claimed, under any volume.** A missing number is proved to be shown in order, and the choice of its volume is only tested.
-- **The ranges are in order, and a gap is marked between two of them if there is one, and only then.** These are all proved of the ranges, reading a whole volume as running to its own count. Turning them into text is only tested.
-- **A combined issue fills each number that it carries,** and no other. **A duplicate fills nothing new:** each number stays with the copy that first filled it. Reading the numbers that the clerk types is only tested.
+- **The statement covers exactly the issues received.** A volume that's written without numbers stands for all of its count.
+- **"Lacks" lists exactly the gaps,** and so nothing that has arrived, is marked as never published or is still awaited. A gap is an issue on the card that's written off, or a missing one that comes before an arrival. That includes the lost last issues of a volume with no set count, guessed or not, but finding those is only tested. So is keeping a write-off or a confirmed issue on the card.
+- **Where numbers run on, each number between two arrivals is in "Lacks",** unless it has come or was never published, and none is a guess. **A number that has arrived is never lacking or claimed, under any volume.** Missing numbers are shown in order, but the choice of their volume is only tested.
+- **The statement's ranges are in order, and a gap is marked between two of them if there is one, and only then.**
+- **A combined issue fills each number that it carries,** and no other. **A duplicate fills nothing new:** each number stays with the copy that first filled it.
 
 **Claims**
-- **No claim is drafted for an issue that has arrived or was never due.** This is proved all the way from the register to each letter's list of issues. A claimed issue is inside the subscription, isn't written off or unpublished, and isn't past the end of a counted volume unless a higher number is known. If it has a date, that's a day on which its own schedule can come out by the register's own calendar, and isn't in the future. If it has none, it's a schedule's first, or is confirmed, or a higher number that has come, begins a schedule, is confirmed or is written off implies it. Unless a later issue has come, its own publisher has had its full time.
-- **An issue that hasn't come is never dated in a break of its schedule,** unless that's the date given for it as a first issue or in a postponement. Which days a break covers is only tested. So are the dates of a combined issue's later numbers, and that no turn outside a break is passed over.
-- **No letter asks for a guess,** even one that was claimed before. That's proved from the register to each letter too. An owed issue on the card is a guess exactly as "How it decides" says, and each guess is in a question about its own title and volume, which has nothing else.
-- **Any other issue on the card that's due does get its claim in the ordinary letter,** unless it was postponed or was claimed in the last 21 days, and then it doesn't. Where numbers run on, a note or a claim under any volume counts. The card skips no number, and runs on past the next 35 days unless the dates or the subscription end.
-- **Each publisher with an issue ready to claim gets one ordinary letter,** which asks for all of its own such issues and no others. The wording is only tested.
-- **A letter that's sent again asks for nothing that the picked one didn't,** however the register has changed since it was picked. Where numbers run on, that goes by the number. Nor does it ask for a guess, or an issue that has arrived, isn't due or is still postponed. That's proved from the register to its list of issues. It does ask for each of the others that's on the card, as long as the title is still that publisher's and the claim is still recorded. That it names each just once is only tested.
+- **No claim is drafted for an issue that has arrived, or that was never due by the card.** This is proved from the register to each letter's list of issues. A claimed issue is owed, and its publisher has had its full time unless a later issue has come.
+  - If it has a date, that isn't in the future, and is a day on which its schedule can come out by the register's calendar.
+  - If it has none, something else shows that it exists: it begins a schedule or is confirmed, or a later number has come, begins a schedule, or is confirmed or written off.
+  - It isn't past the end of a counted volume, unless it or a higher number of that volume is known.
+- **No letter asks for a guess,** even one that was claimed before. An owed issue on the card is a guess exactly as "How it decides" says, and each guess is in a question about just its own title and volume.
+- **Any other issue on the card that's due does get its claim in the ordinary letter,** with two exceptions. One that's been claimed waits 21 days, and one that's postponed waits until its new date is overdue. Where numbers run on, a note or a claim under any volume counts.
+- **Each publisher with an issue ready to claim gets one ordinary letter,** which asks for all of its own such issues and no others.
+- **A letter that's sent again asks for nothing that the picked one didn't,** however the register has changed since it was picked. Where numbers now run on, that goes by the number alone, so the volume may differ. Nor does it ask for a guess, or an issue that has arrived, isn't due or is still postponed. It does ask for each of the others that's on the card, as long as the title is still that publisher's and the claim is still recorded. That it names each just once is only tested.
 - **The sent letters show every recorded claim, and no other,** as one letter for each present publisher and day, with the newest first. The order within a day is only tested, and so is that listing a letter or opening its draft changes nothing.
+
+**Predictions**
+- **The card skips no number,** and runs on past the next 35 days unless the dates or the subscription end.
+- **The next issue is the first on the card that's owed and has no arrival after it.**
 - **An owed issue is called skipped or guessed exactly when a later one has arrived,** and is otherwise slow or overdue exactly as its date and its publisher's figures say.
-- **A publisher's figures come from its own ordinary arrivals alone,** and so never from a new title's backlog. The usual delay is their median, at least nine in ten of them came before they'd be overdue, and the wait is no longer than "How it decides" says. That they're the latest 20 is only tested.
-- **The next issue is the first on the card that's owed and hasn't been overtaken.** As the run is laid out, a predicted date is later than that of the arrival or the schedule's first issue before it, and a skipped issue's is earlier than the next arrival's if no change comes first. The dates of a schedule's first issue and of a combined issue's later numbers are only tested. So are the rules that nothing before a change is predicted on or after its date, and that recording a change alters nothing up to the last held issue before it.
-- **One step of months lands on the day that it's given,** and a weekend or a recess passes over no day on which the title could come out. That these steps add up to the right date for each issue is only tested, and so is where an uncounted volume ends.
+- **A publisher's figures come from its own ordinary arrivals alone,** and so never from a new title's backlog. The usual delay is their median, at least nine in ten of them came before they'd be overdue, and the wait is no longer than "How it decides" says. That they're the latest 20, and that the wait is no shorter, are only tested.
+- **An issue that hasn't come is never dated in a break of its schedule,** unless you gave that date, for a first issue or a postponement. Which days a break covers is only tested, and so is that no turn outside a break is passed over.
+- **Predicted dates are in order.** Each is later than that of the arrival or the schedule's first issue before it, and a skipped issue's is earlier than the next arrival's if no change comes first. That leaves out a schedule's first issue and a combined issue's later numbers, whose dates are only tested.
+- **One step of months lands on the day of the month that it's given,** and a weekend or a recess passes over no day on which the title could come out.
+- Two rules are only tested: that nothing before a change of schedule is predicted on or after its date, and that recording a change alters nothing up to the last held issue before it.
 
 **Changes**
-- **A change does just what it says.** A new title records the day that it's added, and editing it keeps that day, its copies, its notes, its claims and its changes of schedule. Saving those changes touches none of its other records. A check-in adds one copy, a note changes one issue's note, marking several as never published changes just theirs, and marking a letter as sent records just its own issues. None of those touches another title or the calendar. No method of the register loses a copy, apart from the two that remove a copy or a title.
-- **A title's schedules always rise in both issue and date,** and no change starts past its count. Where numbers run on, no change has a count, and no known number is in two volumes or out of order. The register refuses a copy, an edit or a change exactly when it would break one of those, or be out of reach. How far that reach goes is only tested, as are the form's own checks of the original count and the last issue.
-- **An address that's set for a publisher is found under any spelling of its name,** and no other publisher's is changed.
+- **A change does just what it says.** A new title records the day that it's added, and editing it keeps that day, its copies, its notes, its claims and its changes of schedule. Saving those changes touches none of its other records. A check-in adds one copy, a note changes one issue's note, marking several as never published changes just theirs, and marking a letter as sent records just its own issues. None of those touches another title or the calendar.
+- **No change loses a copy, apart from removing that copy or its title.** This doesn't cover Undo, restoring a backup or starting again, which each replace the whole register.
+- **A title's schedules always rise in both issue and date,** and no change starts past its count. Where numbers run on, no change has a count, and no known number is in two volumes or out of order. The register refuses a copy, an edit or a change exactly when it would break one of those, or is too far from the title's first issue (see "Limits"). The form's own checks of the original count and the last issue are only tested.
+- **An address that's set for a publisher is found under its name,** and no other publisher's is changed. That capitals and spacing make no difference to a name is only tested. Any other respelling needs the address again.
 - **No two copies share an id,** even in a register that was edited by hand, so removing one never takes another. Mending a saved register changes nothing but ids, and leaves a sound one as it is.
-- **A title is only removed after a yes,** and the same goes for the function that replaces the whole register. Undo doesn't ask. This rests on Stet's experimental model of a page.
+- **A title is only removed, and the whole register only replaced, after a yes.** Undo can do either without asking. This rests on Stet's experimental model of a page.
 
-The proofs stop at site/src/rules/. That the page passes the right title, date and register to the rules, all that the screens show, the questions about a new title, an edit or a change, and saving, Undo, backups and the download of unreadable text are tested and not proved. As a saved register is read, its dates, numbers, volumes and schedules are checked at run time, and one that fails is reported as unreadable.
+As a saved register is read, its dates, numbers, volumes and schedules are checked, and one that fails is reported as unreadable.
 
 The predictions, claims, guesses and gaps are also compared with a make-believe publisher, for every frequency and every way of ending a volume. Its issues are lost, doubled, combined, confirmed, postponed, written off or never published, some are dated at a month's end, and its subscription may be canceled. It has no back issues or extra numbers, never loses a whole open volume, and only slips unannounced at the new year, so the rest have only examples and tables of cases. A second publisher changes its schedule, takes breaks and may run its numbers on, but only loses issues. The three rules about recording a change, dates in a break and numbers that have arrived are also tried on generated histories of copies, notes and changes. On those, a letter that's sent again is compared with what a first letter would ask for. Statements and their commas are read back by a separate parser.
 
