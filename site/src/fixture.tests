@@ -2,7 +2,7 @@
 // starts on Monday, March 1, 2027, unless one asks for `clock_on`.
 import clock { FakeClock }
 import json
-import test_tabs { BrowserTab, open_blank_tab }
+import test_tabs { BrowserTab, css, open_blank_tab }
 import ./rules/helpers { add, day, issue, span }
 import ./rules/issues { Volume }
 import ./rules/register { Register }
@@ -36,6 +36,20 @@ pub fn small_library() -> Register {
   register
 }
 
+// Each is a weekly that holds v.9:no.1-4,6-7, and whose copies took 2 days. The first's id is 1.
+pub fn gazettes(names: [Str]) -> Register {
+  var register = Register()
+  for name in names {
+    id = add(edit register, name, "Printer", pattern(:weekly, :yearly, 9, "2027-01-08"))
+    for number in [1, 2, 3, 4, 6, 7] {
+      dated = day("2027-01-01") + 7 * number
+      register.check_in(id, span(9, number, number), dated, dated + 2)
+    }
+  }
+
+  register
+}
+
 // A weekly that came out on December 11 and 18, and then on January 8 with a new volume.
 pub fn christmas_pause() -> Register {
   var register = Register()
@@ -57,3 +71,9 @@ pub fn open_with(register: Register, address: Str) -> BrowserTab {
 }
 
 pub fn open_library(address: Str) -> BrowserTab { open_with(small_library(), address) }
+
+// What each title holds, in order of name.
+pub fn held(tab: BrowserTab) -> List<Text> {
+  tab.click("Holdings")
+  tab.texts(css("td .typed:not(.danger)"))
+}
