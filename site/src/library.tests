@@ -1,6 +1,7 @@
 import json
 import test_tabs { BrowserTab, css, wait }
 import ./fixture { clock_on, gazettes, held, open_with }
+import ./rules/helpers { day, issue }
 
 with test_tabs
 
@@ -50,4 +51,121 @@ test "check-ins that can't be saved have a warning and a backup, until there's r
   expect not is_warning(tab)
   tab.reload()
   expect held(tab) == ["v.9:no.1-9"]
+}
+
+// The Gazette has a change ahead, its no.5 is postponed to 1 April, and its no.3 is to be claimed.
+fn busy_gazette() -> Register {
+  var busy = gazettes(["Gazette"])
+  busy.set_changes(1, [helpers.change(:weekly, :yearly, issue(10, 1), "2028-01-07")])
+  busy.set_note(1, issue(9, 5), :postponed(day("2027-04-01")))
+  busy.remove_receipt(1, busy.titles[0].receipts[2].id)
+  busy
+}
+
+// What the clerk can do to the register. With a false, it's saved as it is in `busy_gazette`.
+type Deed =
+  | checks_in
+  | postpones(Bool)
+  | edits_change(Bool)
+  | edits_title(Bool)
+  | restores(Bool)
+  | names_library
+  | marks_sitting
+  | marks_sent
+  | undoes
+
+const deeds: List<Deed> = [Deed.checks_in, :names_library, :marks_sitting, :marks_sent, :undoes]
+  + [true, false].flat_map(it => [
+    Deed.postpones(it),
+    :edits_change(it),
+    :edits_title(it),
+    :restores(it),
+  ])
+
+const pages_undo = css("header button", text: "Undo")
+
+fn open_gazette(tab: BrowserTab) {
+  go_to(tab, "/")
+  tab.click(css(".name a"))
+}
+
+fn restore(tab: BrowserTab, backup: Register) {
+  tab.add_file("backup.json", "application/json", json.encode(backup).bytes)
+  tab.click("Settings")
+  tab.type(css("input[type=file]"), "backup.json")
+  tab.click("Restore it")
+}
+
+fn Deed.perform(self, tab: BrowserTab) {
+  match self {
+    :checks_in => stamp_in(tab, 8)
+    :postpones(differs) => {
+      open_gazette(tab)
+      tab.click("v.9 no.5, Skipped")
+      tab.type("The publisher's new date", if differs { "2027-04-08" } else { "2027-04-01" })
+      tab.click("Postpone")
+    }
+    :edits_change(differs) => {
+      open_gazette(tab)
+      tab.click("Edit the change from v.10 no.1")
+      tab.type("Comes out", if differs { "Monthly" } else { "Weekly" })
+      tab.click("Save")
+    }
+    :edits_title(differs) => {
+      open_gazette(tab)
+      tab.click("Edit")
+      tab.type("Publisher", if differs { "Press" } else { "Printer" })
+      tab.click("Save")
+    }
+    :restores(differs) => {
+      var backup = busy_gazette()
+      if differs { backup.library = "House Library" }
+      restore(tab, backup)
+    }
+    :names_library => {
+      tab.click("Settings")
+      tab.type("Library's name, for signing claims", "Senate Library")
+      tab.click("Done")
+    }
+    :marks_sitting => {
+      go_to(tab, "/sittings")
+      tab.click("Mar 2, 2027")
+    }
+    :marks_sent => {
+      go_to(tab, "/claims")
+      if tab.is_visible("Mark as sent") { tab.click("Mark as sent") }
+    }
+    :undoes => if tab.is_enabled(pages_undo) { tab.click(pages_undo) }
+  }
+
+  // Or the next press could be taken for the second half of a double click.
+  wait(1s)
+}
+
+// The register as the page has it, whether or not that's saved.
+fn shown(tab: BrowserTab) -> Register {
+  tab.click("Settings")
+  tab.click(css("dialog button", text: "Download a backup"))
+  tab.click("Done")
+  last_download(tab)
+}
+
+fn stored(tab: BrowserTab) -> Register {
+  json.decode<Register>(tab.stored(:local, "register") else "")
+}
+
+test "there's a warning just while the page has what a reload would lose, whatever is dismissed" {
+  set_time_limit(120s)
+  (tab, tried) = (open_with(busy_gazette(), "/"), deeds[each(0..deeds.size)])
+  for (deed, is_full) in [
+    (tried, true),
+    (Deed.checks_in, true),
+    (tried, false),
+    (Deed.undoes, true),
+  ] {
+    tab.set_storage_full(is_full)
+    deed.perform(tab)
+    dismiss_all(tab)
+    expect is_warning(tab) == (shown(tab) != stored(tab))
+  }
 }
