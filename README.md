@@ -18,6 +18,7 @@ It's a web page with no server, written in Stet. Stet's pages are experimental, 
 - **Email and Copy don't mark a letter as sent.** "Mark as sent" records the letter as it stands then, so a day later it may include an issue that wasn't in the email.
 - **A sent letter's text isn't kept,** only which issues were claimed on which day. So one that's sent again is drafted afresh.
 - **The register stays in the browser's storage.** That holds about 5 MB, and a browser that's killed can lose the last minute's check-ins. Unreadable text takes up that room too, and if there's no room to set it aside, it's kept and nothing new is saved.
+- **Unsaved changes aren't merged with another tab's.** If another tab saves while this one has some, this one keeps its warning and saves nothing more. Download its backup, and reload.
 
 ## Using it
 
@@ -29,6 +30,8 @@ The first visit opens a made-up library. "Start your own" empties it.
 - **Holdings** has every statement, and **Log** every copy. **Publishers** plots the delays. **Sittings** is the calendar that sitting-only titles follow.
 
 Undo takes back the last 30 changes, until the page is reloaded or another tab changes something. The register is kept in this browser alone, so download a backup from Settings now and then. If the saved register can't be read, the page shows the sample, and its notice offers the saved text for download, unchanged. Settings goes on offering each such text for as long as the browser holds it.
+
+While the register has changes that couldn't be saved, every screen says so, in a warning that can't be dismissed or scrolled away. It offers a backup, which includes those changes. Once there's room, the next change saves them all, and the warning goes.
 
 ## How it decides
 

@@ -22,6 +22,10 @@ body, .shell { background: var(--desk) }
   background: var(--paper);
 }
 
+/* The warning about unsaved changes takes the bar's place at the top, so it can't be scrolled away. */
+.shell:has(> .unsaved) > header { position: relative }
+.shell > .unsaved { position: sticky; top: 0; z-index: 5 }
+
 .brand { font-family: var(--font-heading); font-size: 1.2rem }
 .brand img { width: 1.6rem; height: 1.6rem }
 main.flow { max-width: 82rem; padding-inline: var(--gutter) }

@@ -25,13 +25,20 @@ var typed_in: Field? = none
 
 const storage_key = "register"
 
-// Undo would erase another tab's work, so that ends the history.
-live store = storage.slot(storage_key, sample.library(@today), on.outside_change: forget_history())
+// Undo would erase another tab's work, so that ends the history. The slot's own notice of a failed
+// save can be dismissed for good, so the page draws `is_unsaved` in its place.
+live store = storage.slot(
+  storage_key,
+  sample.library(@today),
+  shows_notice: false,
+  on.outside_change: forget_history(),
+)
 
 pub live register = @store.value
 pub live cards: List<Card> = @register.cards(@today)
 pub live drafts = letters.draft(@cards)
 pub live is_unreadable = @store.is_unreadable
+pub live is_unsaved = @store.has_failed
 pub live can_undo = @history.can_undo()
 
 pub fn card(id: Int) -> Card? { @cards.first_where(card => card.title.id == id) }

@@ -157,15 +157,22 @@ fn stored(tab: BrowserTab) -> Register {
 test "there's a warning just while the page has what a reload would lose, whatever is dismissed" {
   set_time_limit(120s)
   (tab, tried) = (open_with(busy_gazette(), "/"), deeds[each(0..deeds.size)])
-  for (deed, is_full) in [
-    (tried, true),
-    (Deed.checks_in, true),
-    (tried, false),
-    (Deed.undoes, true),
-  ] {
+  steps = [(tried, true), (Deed.checks_in, true), (tried, false), (Deed.undoes, true)]
+  for (deed, is_full) in steps {
     tab.set_storage_full(is_full)
     deed.perform(tab)
     dismiss_all(tab)
     expect is_warning(tab) == (shown(tab) != stored(tab))
   }
+}
+
+test "the warning stays in sight at the foot of a long screen, and is in Settings too" {
+  tab = open_with(busy_gazette(), "/sittings")
+  tab.resize(each(360, 1280), 600)
+  tab.set_storage_full(true)
+  tab.click("Dec 31, 2027")
+  expect tab.bounding_box(css("h1")).y < 0.0 and tab.bounding_box(css(".unsaved")).y == 0.0
+  expect not tab.overflows_horizontally(css("html"))
+  tab.click("Settings")
+  expect tab.has_text(css("dialog [role=alert]"), "couldn't be saved")
 }

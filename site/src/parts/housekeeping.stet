@@ -11,7 +11,17 @@ import ../rules/days
 import ../rules/register { Register }
 import ../rules/sample
 
+const unsaved_warning = "Your changes couldn't be saved on this device, and will be lost if this page is closed or reloaded."
+
 pub view Notices() {
+  if library.is_unsaved {
+    <p class="alert danger unsaved" role="alert">
+      <span>
+        "{unsaved_warning} "
+        <button class="link" on.click={download_backup()}>"Download a backup"</button>
+      </span>
+    </p>
+  }
   if library.is_unreadable {
     <p class="alert danger" role="alert">
       <span>
@@ -55,6 +65,8 @@ view SettingsDialog() {
   <dialog.Dialog aria-label="Settings" on.close={@is_open = false}>
     <div class="stack">
       <h2>"Settings"</h2>
+      // The name is saved as it's typed, while this dialog covers the page's warning.
+      if library.is_unsaved { <p class="alert danger" role="alert">{unsaved_warning}</p> }
       <label>
         "Library's name, for signing claims"
         <input value={library.register.library} on.input={library.set_name(value)}/>
