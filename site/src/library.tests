@@ -1,7 +1,8 @@
 import json
 import test_tabs { BrowserTab, css, wait }
 import ./fixture { clock_on, gazettes, held, open_with }
-import ./rules/helpers { day, issue }
+import ./rules/helpers { day, issue, span }
+import ./rules/title { Pattern }
 
 with test_tabs
 
@@ -83,6 +84,7 @@ const deeds: List<Deed> = [Deed.checks_in, :names_library, :marks_sitting, :mark
   ])
 
 const pages_undo = css("header button", text: "Undo")
+const notices_undo = css(".toast button", text: "Undo")
 
 fn open_gazette(tab: BrowserTab) {
   go_to(tab, "/")
@@ -175,4 +177,68 @@ test "the warning stays in sight at the foot of a long screen, and is in Setting
   expect not tab.overflows_horizontally(css("html"))
   tab.click("Settings")
   expect tab.has_text(css("dialog [role=alert]"), "couldn't be saved")
+}
+
+test "a save that alters nothing offers no Undo, and adds no step" {
+  tab = open_with(gazettes(["Gazette"]), "/titles/1")
+  tab.click("Record a change")
+  tab.type("First volume", "10")
+  tab.type("First number", "1")
+  tab.type("Dated", "2028-01-07")
+  tab.click("Save")
+  Deed.postpones(false).perform(tab)
+  stamp_in(tab, 8)
+  (deed, news) = each(
+    (Deed.edits_change(false), "The change of schedule was saved."),
+    (Deed.postpones(false), "v.9 no.5 is postponed."),
+    (Deed.restores(false), "The register was replaced."),
+  )
+  if deed is :restores(_) { restore(tab, shown(tab)) } else { deed.perform(tab) }
+  expect tab.is_visible(news) and not tab.is_visible(notices_undo)
+  expect held(tab) == ["v.9:no.1-4,6-8"]
+  tab.click(pages_undo)
+  expect held(tab) == ["v.9:no.1-4,6-7"]
+}
+
+test "nor does postponing a running number to the same date, from another volume" {
+  var running = gazettes(["Gazette"])
+  running.edit_title(1, "Gazette", "Printer", Pattern {
+    ..running.titles[0].pattern,
+    runs_on: true,
+  })
+
+  running.set_note(1, issue(8, 5), :postponed(day("2027-04-01")))
+  tab = open_with(running, "/")
+  Deed.postpones(false).perform(tab)
+  expect not tab.is_visible(notices_undo) and tab.is_disabled(pages_undo)
+}
+
+test "nor does a space in an empty address" {
+  tab = open_with(gazettes(["Gazette"]), "/publishers")
+  tab.type("Email for claims", " ")
+  expect tab.is_disabled(pages_undo)
+}
+
+// When another tab saves, as against this one's change. A frozen tab doesn't hear of it.
+type Meanwhile = unheard_before | unheard_after | after_failure
+
+test "a notice's Undo keeps a check-in that another tab saved, though this one hasn't taken it in" {
+  var elsewhere = busy_gazette()
+  elsewhere.check_in(1, span(9, 8, 8), day("2027-02-26"), day("2027-03-01"))
+  tab = open_with(busy_gazette(), "/")
+  meanwhile = each(Meanwhile.unheard_before, :unheard_after, :after_failure)
+  if meanwhile == :unheard_before {
+    tab.store(:local, "register", json.encode(elsewhere), is_heard: false)
+  }
+
+  tab.set_storage_full(meanwhile == :after_failure)
+  Deed.postpones(true).perform(tab)
+  tab.set_storage_full(false)
+  if meanwhile != :unheard_before {
+    tab.store(:local, "register", json.encode(elsewhere), is_heard: meanwhile != :unheard_after)
+  }
+
+  tab.click(notices_undo)
+  expect stored(tab) == elsewhere
+  expect is_warning(tab) == (shown(tab) != elsewhere)
 }
