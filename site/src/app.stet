@@ -1,6 +1,7 @@
 // A check-in log for periodicals. The rules are in rules/, the state is in library.stet, and each
 // address has a file in screens/.
 import calls { CallError }
+import extra/undo
 import widgets/dialog
 import ./library
 import ./parts/frame { Frame }
@@ -17,6 +18,9 @@ import ./screens/title_page
 claim before library.remove_title(_) { dialog.confirm returned true }
 claim never uses Register.remove_title except [library.remove_title]
 claim before library.replace_register(_) { dialog.confirm returned true }
+
+// A notice only offers Undo for a step that its own change has just added.
+claim before library.offer_undo(_) { undo.History.record called }
 
 view NotFound(error: CallError) at else in Frame {
   <title>"Not found · Arrival Register"</title>

@@ -242,3 +242,17 @@ test "a notice's Undo keeps a check-in that another tab saved, though this one h
   expect stored(tab) == elsewhere
   expect is_warning(tab) == (shown(tab) != elsewhere)
 }
+
+test "Undo takes back just the latest change that altered something, and only its notice offers to" {
+  set_time_limit(120s)
+  deed = deeds[each(0..deeds.size)]
+  if deed is :undoes { return }
+  tab = open_with(busy_gazette(), "/")
+  stamp_in(tab, 8)
+  before = shown(tab)
+  deed.perform(tab)
+  (is_altered, is_offered) = (shown(tab) != before, tab.is_visible(notices_undo))
+  expect is_altered or not is_offered
+  tab.click(if is_offered { notices_undo } else { pages_undo })
+  expect stored(tab) == if is_altered { before } else { busy_gazette() }
+}
