@@ -29,7 +29,7 @@ The first visit opens a made-up library. "Start your own" empties it.
 - **Claims** has a letter for each publisher, to email or copy and then mark as sent. It also asks whether each guessed issue was published, and the desk says when some are waiting. Confirm one, or mark the rest of its volume as never published in one step. To take an answer back, click the issue's box on its title's page. Under those are the sent letters, ten to a page, and "Send again" opens one as a draft.
 - **Holdings** has every statement, and **Log** every copy. **Publishers** plots the delays. **Sittings** is the calendar that sitting-only titles follow.
 
-Undo takes back the last 30 changes, until the page is reloaded or another tab changes something. The register is kept in this browser alone, so download a backup from Settings now and then. If the saved register can't be read, the page shows the sample, and its notice offers the saved text for download, unchanged. Settings goes on offering each such text for as long as the browser holds it.
+Undo takes back the last 30 changes, until the page is reloaded or another tab changes something. A notice's Undo takes back only what that notice names, and a save that alters nothing offers none and adds no step. The register is kept in this browser alone, so download a backup from Settings now and then. If the saved register can't be read, the page shows the sample, and its notice offers the saved text for download, unchanged. Settings goes on offering each such text for as long as the browser holds it.
 
 While the register has changes that couldn't be saved, every screen says so, in a warning that can't be dismissed or scrolled away. It offers a backup, which includes those changes. Once there's room, the next change saves them all, and the warning goes.
 

@@ -61,13 +61,11 @@ pub fn edit_title(id: Int, new: Subscription) {
 }
 
 pub fn set_changes(revised: Title, news: Str) {
-  change(it => it.set_changes(revised.id, revised.changes))
-  offer_undo(news)
+  change(it => it.set_changes(revised.id, revised.changes), news: news)
 }
 
 pub fn remove_title(id: Int) {
-  change(it => it.remove_title(id))
-  offer_undo("The title was removed.")
+  change(it => it.remove_title(id), news: "The title was removed.")
 }
 
 pub fn check_in(id: Int, plan: Plan) {
@@ -75,42 +73,49 @@ pub fn check_in(id: Int, plan: Plan) {
 }
 
 pub fn remove_receipt(id: Int, receipt_id: Int) {
-  change(it => it.remove_receipt(id, receipt_id))
-  offer_undo("The copy was removed.")
+  change(it => it.remove_receipt(id, receipt_id), news: "The copy was removed.")
 }
 
 pub fn set_note(id: Int, issue: Issue, note: Note?) {
   was_confirmed = card(id)?.title.note(issue) == :confirmed
-  change(it => it.set_note(id, issue, note))
-  offer_undo(match note {
+  news = match note {
     some(:confirmed) => "{issue.label()} is confirmed as published."
     some(:unpublished) => "{issue.label()} is marked as never published."
     some(:written_off) => "{issue.label()} is written off."
     some(:postponed(_)) => "{issue.label()} is postponed."
     none if was_confirmed => "{issue.label()} is no longer confirmed."
     none => "{issue.label()} is back on its schedule."
-  })
+  }
+
+  // A running number may have this note already, under another volume.
+  change(it => {
+    if not it.titles.any(title => title.id == id and title.note(issue) == note) {
+      it.set_note(id, issue, note)
+    }
+  }, news: news)
 }
 
 pub fn mark_unpublished(question: Question) {
   guessed = question.guesses.map(entry => entry.issue)
-  change(it => it.mark_unpublished(question.title_id, guessed))
   verb = if guessed.size == 1 { "is" } else { "are" }
-  offer_undo("{issues.describe(guessed)} {verb} marked as never published.")
+  news = "{issues.describe(guessed)} {verb} marked as never published."
+  change(it => it.mark_unpublished(question.title_id, guessed), news: news)
 }
 
-// A letter that's sent again on its own day adds no claim. It's still a step, or its Undo would
-// take back the change before it.
+// A letter that's sent again on its own day adds no claim, but is still a step.
 pub fn mark_sent(letter: Letter) {
   sent = @today
-  change(it => it.record_letter(letter, sent), is_always_a_step: true)
-  offer_undo("The claim to {letter.publisher} is marked as sent.")
+  news = "The claim to {letter.publisher} is marked as sent."
+  change(it => it.record_letter(letter, sent), news: news, is_always_a_step: true)
 }
 
 pub fn set_sitting(chosen: [Day], sits: Bool) { change(it => it.set_sitting(chosen, sits)) }
 
 pub fn set_email(publisher: Str, address: Str) {
-  change(it => it.set_email(publisher, address), field: :email(publisher))
+  change(
+    it => if it.email_of(publisher) != address { it.set_email(publisher, address) },
+    field: :email(publisher),
+  )
 }
 
 pub fn set_name(name: Str) { change(it => it.library = name, field: :library_name) }
@@ -118,22 +123,31 @@ pub fn set_name(name: Str) { change(it => it.library = name, field: :library_nam
 pub fn adopt_sample() { change(it => it.is_sample = false) }
 
 pub fn replace_register(replacement: Register) {
-  change(it => it = copy replacement)
-  offer_undo("The register was replaced.")
+  change(it => it = copy replacement, news: "The register was replaced.")
 }
 
 // Saves a change as one step that can be undone. A run of typing in one `field` is a single step.
+// Any `news` is shown in a notice, which offers Undo if the change was a step.
 fn change<R: Owned, E>(
   make_change: pure fn(edit Register) -> R fails E,
+  news: Str? = none,
   field: Field? = none,
   is_always_a_step: Bool = false,
 ) -> R fails E {
   offer_undo.stop()
+
+  // Or Undo would also take back what another tab has saved unheard.
+  @store.read_again()
   before = copy @register
   answer = @store.change(it => make_change(edit it))
-  if @register == before and not is_always_a_step { return answer }
+  if @register == before and not is_always_a_step {
+    if news is some(text) { toasts.show(text) }
+    return answer
+  }
+
   if field is none or field != @typed_in { @history.record(before) }
   @typed_in = field
+  if news is some(text) { offer_undo(text) }
   answer
 }
 
@@ -150,10 +164,13 @@ pub fn undo() {
 }
 
 fn step_back() {
+  @store.read_again()
   var restored = copy @register
   if not @history.undo(edit restored) { return }
   @typed_in = none
-  @store.set(restored)
+
+  // While this tab has unsaved changes, `set` would write over whatever another has saved since.
+  @store.change(it => it = copy restored)
   toasts.show("The last change was undone.")
 }
 
