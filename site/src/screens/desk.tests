@@ -1,5 +1,5 @@
 import test_tabs { BrowserTab, css, open_blank_tab, wait }
-import ../fixture { open_library, open_with, small_library }
+import ../fixture { gazettes, held, open_library, open_with, small_library }
 import ../rules/helpers { day }
 
 with test_tabs
@@ -65,4 +65,25 @@ test "a strip puts each issue on its own date" {
   expect days_from_today(tab, ".sitting", row: 3) == [1, 2]
   expect tab.bounding_box(css(".month", text: "Mar")).x.round()
     == tab.bounding_box(css("li:nth-child(2) .today")).x.round()
+}
+
+fn open_gazettes() -> BrowserTab {
+  open_with(gazettes(["Gazette Part II", "Gazette Part I", "Gazette"]), "/")
+}
+
+test "Enter picks the title whose whole name was typed" {
+  tab = open_gazettes()
+  for typed in ["gazette", "gazette part ", "gazette part i"] { tab.type("Title", typed) }
+  tab.press("enter")
+  tab.press("enter")
+  expect held(tab) == ["v.9:no.1-4,6-7", "v.9:no.1-4,6-8", "v.9:no.1-4,6-7"]
+  expect tab.texts(css("td a")) == ["Gazette", "Gazette Part I", "Gazette Part II"]
+}
+
+test "that title is listed first, and the other matches keep their order" {
+  tab = open_gazettes()
+  tab.type("Title", "Gazette")
+  expect tab.texts(css("[role=option]")) == ["Gazette", "Gazette Part II", "Gazette Part I"]
+  tab.type("Title", "Gaz")
+  expect tab.texts(css("[role=option]")) == ["Gazette Part II", "Gazette Part I", "Gazette"]
 }
