@@ -1,5 +1,6 @@
 // The whole register, which is all that the page saves.
 import json { Json }
+import text_search
 import unicode
 import ./card { Card }
 import ./days { Day }
@@ -80,6 +81,22 @@ pub fn Register.publishers(self) -> List<Text> {
 
 pub fn Register.title_named(self, name: Str) -> read Title? {
   @titles.first_where(title => name_key(title.name) == name_key(name))
+}
+
+// The id and name of each title that matches what the clerk has typed. Enter picks the first.
+pub fn Register.search(self, typed: Str) -> List<(Int, Text)> {
+  // A title's whole name never picks a title of another name.
+  claim every title in @titles {
+    if name_key(title.name) == name_key(typed) {
+      result.first() is some((_, name)) and name_key(name) == name_key(typed)
+    }
+  }
+
+  claim every found in result { @titles.any(title => found == (title.id, title.name)) }
+
+  @titles
+    .filter(title => text_search.contains(title.name, typed))
+    .map(title => (title.id, title.name))
 }
 
 spec fn Register.has_title(self, id: Int) -> Bool { @titles.any(title => title.id == id) }

@@ -1,7 +1,6 @@
 // The first screen: what needs doing today, and what's on its way.
 import icons { Icon }
 import locale
-import text_search
 import widgets/combobox
 import ../library
 import ../parts/board { Board }
@@ -19,9 +18,7 @@ view Desk() at "/" in Frame {
   var stamped: Stamped? = none
 
   live totals = agenda.totals(library.cards)
-  live matches = library.register.titles
-    .filter(title => text_search.contains(title.name, @search))
-    .map(title => (title.id, title.name))
+  live matches = library.register.search(@search)
 
   fn pick(id: Int) {
     card = library.card(id) else return
