@@ -24,7 +24,7 @@ It's a web page with no server, written in Stet. Stet's pages are experimental, 
 
 The first visit opens a made-up library. "Start your own" empties it.
 
-- **Desk.** Type a few letters of a title and press Enter. The expected issue is filled in, with what it would fill or skip, and Enter again stamps it in. Type a combined issue as `7/8`.
+- **Desk.** Type a few letters of a title and press Enter. A title whose whole name you've typed, whatever the capitals or spacing, is listed first and is the one that Enter picks. The expected issue is filled in, with what it would fill or skip, and Enter again stamps it in. Type a combined issue as `7/8`.
 - **A title's page** has its statement and its check-in card. Click a box to see why the issue stands as it does, or to postpone it, write it off, or mark it as never published. It lists the title's schedules too, and there you record, edit or remove a change. Edit corrects the original schedule, and says whether the numbers run on.
 - **Claims** has a letter for each publisher, to email or copy and then mark as sent. It also asks whether each guessed issue was published, and the desk says when some are waiting. Confirm one, or mark the rest of its volume as never published in one step. To take an answer back, click the issue's box on its title's page. Under those are the sent letters, ten to a page, and "Send again" opens one as a draft.
 - **Holdings** has every statement, and **Log** every copy. **Publishers** plots the delays. **Sittings** is the calendar that sitting-only titles follow.

@@ -94,9 +94,9 @@ pub fn Register.search(self, typed: Str) -> List<(Int, Text)> {
 
   claim every found in result { @titles.any(title => found == (title.id, title.name)) }
 
-  @titles
-    .filter(title => text_search.contains(title.name, typed))
-    .map(title => (title.id, title.name))
+  (listed, key) = (@titles.map(title => (title.id, title.name)), name_key(typed))
+  listed.filter(((_, name)) => name_key(name) == key)
+    + listed.filter(((_, name)) => name_key(name) != key and text_search.contains(name, typed))
 }
 
 spec fn Register.has_title(self, id: Int) -> Bool { @titles.any(title => title.id == id) }

@@ -160,3 +160,19 @@ test "changes, breaks and running numbers read back, and text that breaks their 
   )
   expect text.contains(was) and json.try_decode<Register>(text.replace(was, edited)) is none
 }
+
+test "a whole name is found first whatever its capitals or spacing, but its accents count" {
+  var register = Register()
+  for name in ["Résumé weekly", "Résumé", "Resume", "Review"] {
+    _ = add(edit register, name, "Printer", pattern())
+  }
+
+  (typed, ids): (Str, List<Int>) = each(
+    ("RÉSUMÉ", [2, 1, 3]),
+    ("resume", [3, 1, 2]),
+    ("résumé ", [2, 1]),
+    ("", [1, 2, 3, 4]),
+    ("gazette", []),
+  )
+  expect register.search(typed).map(it => it.0) == ids
+}
