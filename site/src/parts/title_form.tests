@@ -1,4 +1,4 @@
-import test_tabs { BrowserTab, css, open_tab }
+import test_tabs { BrowserTab, css, open_tab, wait }
 import ../fixture { clock_on, open_library, open_with, small_library }
 import ../rules/helpers { day }
 import ../rules/register { Register }
@@ -250,4 +250,28 @@ test "a title's breaks are typed with it, passed over in its preview, and kept" 
   expect tab.value("Break 1 to day") == "31"
   tab.type("Comes out", "Irregular")
   expect not tab.is_visible("Add a break")
+}
+
+test "a yearly volume that a subscription opens in December goes on in the new year"
+    with Clock = clock_on("2026-12-30") {
+  tab = open_with(Register(), "/")
+  start_adding(tab, "Gazette")
+  tab.type("Comes out", "Weekly")
+  tab.type("First volume", "10")
+  expect tab.texts(css(".forecast li"))[1] == "v.10 no.2 Jan 6, 2027"
+  tab.click("Save")
+  tab.click("Stamp it in")
+  tab.close()
+
+  wait(24h * 9)
+  slip = open_tab("/titles/1")
+  expect ["Volume", "Number", "Issue date", "Arrived"].map(field => slip.value(field))
+    == ["10", "2", "2027-01-06", "2027-01-08"]
+  slip.click("Stamp it in")
+  slip.close()
+
+  wait(24h * 27)
+  letter = open_tab("/claims").texts(css("pre"))[0]
+  expect letter.starts_with("4 February 2027")
+  expect letter.contains("this issue: Gazette - v.10 no.3, due out 13 January 2027. Please")
 }

@@ -1,4 +1,4 @@
-import ./helpers { day, issue, receive, span, subscribed }
+import ./helpers { change, day, issue, receive, record, span, subscribed }
 import ./title { Pattern }
 
 // Lists the slots that haven't arrived, as far as the first that's dated after today.
@@ -210,6 +210,68 @@ test "a yearly volume that opens in December isn't over at the new year" {
   receive(edit title, span(1, 1, 12), "2026-01-01", "2026-12-09")
   receive(edit title, span(2, 1, 1), "2026-12-30", "2027-01-02")
   expect unfilled(title, "2027-01-02") == ["v.2 no.2 2027-01-30"]
+}
+
+// This began with v.10 no.1 on 30 December 2026, and has it.
+fn december_start(frequency: schedule.Frequency) -> Title {
+  var title = subscribed(frequency, :yearly, "2026-12-30")
+  title.set_pattern(Pattern { ..title.pattern, first: issue(10, 1) })
+  receive(edit title, span(10, 1, 1), "2026-12-30", "2026-12-30")
+  title
+}
+
+test "a subscription's first volume is for the coming year if its no.1 is dated in December" {
+  var title = december_start(:weekly)
+  if each(false, true) {
+    receive(edit title, span(9, 2, 2), "2026-01-14", "2027-01-02")
+  }
+
+  expect unfilled(title, "2027-01-02").last() == "v.10 no.2 2027-01-06"
+  expect unfilled(title, "2027-12-29").last() == "v.11 no.1 2028-01-05"
+}
+
+test "a later volume's copy can show that it was for the old year" {
+  var title = december_start(:weekly)
+  var later = copy title
+  receive(edit title, span(11, 1, 1), "2027-01-06", "2027-01-08")
+  expect unfilled(title, "2027-01-08") == ["v.11 no.2 2027-01-13"]
+  receive(edit later, span(11, 2, 2), "2027-01-13", "2027-01-15")
+  expect unfilled(later, "2027-01-15") == ["v.11 no.1 2027-01-06", "v.11 no.3 2027-01-20"]
+}
+
+test "one that opens in the next December doesn't, and nor does one that isn't yearly" {
+  var title = december_start(:quarterly)
+  lost: List<Text> = ["v.10 no.2 2027-03-30", "v.10 no.3 2027-06-30"]
+  var counted = copy title
+  receive(edit title, span(11, 1, 1), "2027-12-30", "2027-12-30")
+  expect unfilled(title, "2027-12-30") == lost + ["v.10 no.4 2027-09-30", "v.11 no.2 2028-03-30"]
+  record(edit counted, change(:monthly, :counted(12), issue(11, 1), "2027-09-01"))
+  receive(edit counted, span(11, 1, 1), "2027-09-01", "2027-09-01")
+  expect unfilled(counted, "2027-09-01") == lost + ["v.11 no.2 2027-10-01"]
+}
+
+test "an annual, an irregular title and running numbers keep the year of their December" {
+  expect unfilled(december_start(:yearly), "2027-01-02") == ["v.11 no.1 2027-12-30"]
+  expect unfilled(december_start(:irregular), "2027-01-02") == ["v.11 no.1"]
+  var running = december_start(:weekly)
+  running.set_pattern(Pattern { ..running.pattern, runs_on: true })
+  expect unfilled(running, "2027-01-02") == ["v.11 no.2 2027-01-06"]
+}
+
+test "a change that opens in December is for the coming year if it first makes volumes yearly" {
+  (was, number, next): (Volumes, issues.Number, Str) = each(
+    (:counted(1), 1, "v.2 no.2 2027-01-06"),
+    (:open, 1, "v.2 no.2 2027-01-06"),
+    (:open, 2, "v.3 no.1 2027-01-06"),
+    (:yearly, 1, "v.3 no.1 2027-01-06"),
+  )
+  var title = subscribed(:yearly, was, "2025-12-30")
+  record(edit title, change(:weekly, :yearly, issue(2, number), "2026-12-30"))
+  if each(false, true) {
+    receive(edit title, span(2, number, number), "2026-12-30", "2026-12-30")
+  }
+
+  expect unfilled(title, "2027-01-02").last() == next
 }
 
 test "a yearly volume that's still coming in February is taken to go on" {
