@@ -1,5 +1,6 @@
 // Runs a make-believe publisher day by day, through changes of schedule and breaks, with or without
 // running numbers. Then it tries the rules that must hold on histories that make no sense at all.
+import time
 import ./breaks { Break, DayOfYear }
 import ./card { Card, Entry }
 import ./days { Day }
@@ -30,7 +31,8 @@ data Era {
 
 type Eras = List<Era> where 1 <= it.size <= 4
 
-data Printed { issue: Issue, dated: Day }
+// `year` is the one that its volume is for, if volumes are yearly.
+data Printed { issue: Issue, dated: Day, year: Int }
 
 const start: Day = 20_790  // 3 December 2026
 const patience = 10
@@ -86,7 +88,7 @@ fn Era.volumes(self, least_count: Int, runs_on: Bool) -> Volumes {
 }
 
 fn following(last: Printed, on: Day, volumes: Volumes, opens: Bool, runs_on: Bool) -> Issue {
-  years_on = days.year(on) - days.year(last.dated)
+  years_on = max(days.year(on) - last.year, 0)
   volumes_on = match volumes {
     :counted(size) => Int(last.issue.number == size)
     :yearly => if runs_on { years_on } else { min(years_on, 1) }
@@ -97,6 +99,14 @@ fn following(last: Printed, on: Day, volumes: Volumes, opens: Bool, runs_on: Boo
     last.issue.volume + volumes_on,
     if volumes_on > 0 and not runs_on { 1 } else { last.issue.number + 1 },
   )
+}
+
+// When volumes first become yearly, a no.1 in December is for the coming year.
+fn first_year(new: Schedule, earlier: [Schedule], run: [Printed], runs_on: Bool) -> Int {
+  time.Date { year, month, .. } = days.date(new.first_dated)
+  if new.frequency is :yearly or runs_on { return year }
+  if earlier.last()?.volumes == :yearly { return max(year, run[run.size - 1].year) }
+  year + Int(month == 12 and new.first.number == 1 and new.frequency is not :irregular)
 }
 
 fn publish(eras: [Era], runs_on: Bool) -> (List<Schedule>, List<Printed>, Day) {
@@ -119,22 +129,25 @@ fn publish(eras: [Era], runs_on: Bool) -> (List<Schedule>, List<Printed>, Day) {
         era.volumes(min(first.number, 366), runs_on)
       }
 
-      schedules.push(Schedule {
+      new = Schedule {
         frequency: era.frequency,
         volumes,
         first,
         first_dated: on,
         breaks: era.rests,
-      })
+      }
 
-      run.push(Printed { issue: first, dated: on })
+      run.push(Printed { issue: first, dated: on, year: first_year(new, schedules, run, runs_on) })
+      schedules.push(new)
       next_era = on + era.length
     } else if schedules.last() is some(now)
         and is_turn(now.frequency, now.first_dated, on)
         and not is_resting(now.breaks, on) {
+      last = run[run.size - 1]
       run.push(Printed {
-        issue: following(run[run.size - 1], on, now.volumes, false, runs_on),
+        issue: following(last, on, now.volumes, false, runs_on),
         dated: on,
+        year: max(days.year(on), last.year),
       })
     }
 
@@ -166,7 +179,7 @@ test "the card, the claims and the gaps match a publisher that changes its sched
   (schedules, run, today) = publish(eras, runs_on)
   var title = title_with(schedules, runs_on), arrived = List<Issue>()
   title.set_changes(schedules[1..])
-  for id, Printed { issue: sent, dated } in run {
+  for id, Printed { issue: sent, dated, .. } in run {
     if comes.is_empty() or not comes[id % comes.size] { continue }
     title.check_in(Receipt { id, span: sent.span(), dated, received: dated })
     arrived.push(sent)

@@ -39,7 +39,11 @@ table Start   | day: Int {
   month_end   | 31
 }
 
-data Publisher { frequency: Frequency, rule: VolumeRule, start: Day }
+// A yearly volume in which the subscription starts is for 2026, from its no.1 or its no.2, or else
+// has opened early for 2027.
+type Opening = late | midway | early
+
+data Publisher { frequency: Frequency, rule: VolumeRule, start: Day, opening: Opening = :late }
 
 data Printed { issue: Issue, dated: Day, fate: Fate }
 
@@ -47,6 +51,10 @@ const patience = 10
 const volume_size = 3
 
 fn Fate.comes(self) -> Bool { self is :arrives | :comes_twice | :joins_next }
+
+fn Publisher.first(self) -> Issue {
+  issue(1, if @opening is :midway { 2 } else { 1 })
+}
 
 fn Publisher.sits(self, on: Int) -> Bool { (on - @start) % 21 is 0 | 1 | 3 | 9 }
 
@@ -82,7 +90,7 @@ fn Publisher.next_day(self, after: Day) -> Day {
 
 // The turns, and then four more whose issues haven't come.
 fn Publisher.print(self, turns: [Turn]) -> List<Printed> {
-  var run = List<Printed>(), number = issue(1, 1), scheduled = @start
+  var run = List<Printed>(), number = @first(), scheduled = @start
   for i in 0..turns.size + 4 {
     fate = turns.get(i)?.fate else :lost
     misses_turn = fate is :postponed and @frequency is not :irregular
@@ -92,6 +100,7 @@ fn Publisher.print(self, turns: [Turn]) -> List<Printed> {
     next = @next_day(dated)
     is_new_volume = match @rule {
       :counted => number.number == volume_size
+      :yearly if @opening is :early and number.volume == 1 => days.year(next) > 2027
       :yearly => days.year(next) > days.year(scheduled)
       :open => opens_volume(turns[min(i + 1, turns.size)..])
     }
@@ -126,7 +135,7 @@ fn Publisher.subscribe(self, last: Issue?) -> Title {
       :yearly => :yearly
       :open => :open
     },
-    first: issue(1, 1),
+    first: @first(),
     first_dated: @start,
     last,
   }
@@ -171,6 +180,7 @@ fn take_notes(edit title: Title, run: [Printed], today: Day) {
 fn is_guess(missing: Issue, run: [Printed], arrived: Set<Issue>) -> Bool {
   rest = run.filter(it => it.issue.volume == missing.volume and it.issue.number >= missing.number)
   missing.number > 1
+    and missing != run[0].issue
     and run.any(it => it.issue.volume > missing.volume and arrived.has(it.issue))
     and not rest.any(
       it => arrived.has(it.issue) or it.fate is :confirmed | :postponed | :written_off
@@ -183,6 +193,12 @@ fn compare(publisher: Publisher, turns: [Turn], canceled_at: Int?, is_backward: 
   last = run.get(canceled_at else run.size)?.issue
   var title = publisher.subscribe(last)
   arrived = deliver(edit title, run, is_backward)
+
+  // A no.1 in December is taken for an early opening, until a later volume shows that it wasn't.
+  if can_open_early(publisher.frequency, publisher.rule) and publisher.opening is :late {
+    if not run.any(it => it.issue.volume > 1 and arrived.has(it.issue)) { return }
+  }
+
   after_latest = run.find_last_where(it => arrived.has(it.issue)).map(i => i + 1) else 0
   (behind, ahead) = (run[..after_latest], run[after_latest..])
 
@@ -241,11 +257,18 @@ fn compare(publisher: Publisher, turns: [Turn], canceled_at: Int?, is_backward: 
   expect holdings.gaps(card) == (gaps + given_up).map(it => it.issue)
 }
 
+fn can_open_early(frequency: Frequency, rule: VolumeRule) -> Bool {
+  rule is :yearly and frequency is not :yearly | :irregular
+}
+
 fn compare_every_kind(start: Start, turns: [Turn], canceled_at: Int?, is_backward: Bool) {
   for frequency in Frequency.all {
     for rule in VolumeRule.all {
-      publisher = Publisher { frequency, rule, start: day("2026-12-01") + start.day - 1 }
-      compare(publisher, turns, canceled_at, is_backward)
+      for opening in Opening.all {
+        if opening is not :late and not can_open_early(frequency, rule) { continue }
+        publisher = Publisher { frequency, rule, start: day("2026-12-01") + start.day - 1, opening }
+        compare(publisher, turns, canceled_at, is_backward)
+      }
     }
   }
 }
