@@ -10,6 +10,7 @@ It's a web page with no server, written in Stet. Stet's pages are experimental, 
 ## Limits
 
 - **A pause can still be claimed as overdue before the next volume comes.** Its numbers only become guesses once a later volume has arrived.
+- **One issue can't show which year its volume is for.** If a title really begins in December with a short volume for the old year, its January issues are predicted and claimed in that volume until a copy of the next one is checked in. And a volume that opens in December is taken to run to the end of the next year, so a monthly is expected to have a no.13. Such a title is better given a set count.
 - **Numbers run on for a title's whole life, or not at all.** One that switches takes two titles.
 - **A number can reach 99,999, but a copy must be within 9,999 of its title's first number,** and within 300 of its first volume. So must a change's first issue, since it could never be checked in otherwise. A daily whose numbers run on gets there in about 38 years. It's still predicted and claimed after that, so give it a last issue and add the rest as another title.
 - **An irregular title with a change ahead predicts only the numbers that the change implies,** so its next issue may be the change's first. The same goes for one that has run out of sittings. Any other number can still be typed in.
@@ -41,6 +42,7 @@ The brief leaves these open, so they're this page's choices.
 - **A title that comes out by the month keeps its day** through a short month, so 28 January leads to 28 February and then 28 March. If all that's known is a month's last day, it's taken as the month's end until a copy shows otherwise.
 - **A postponement** puts back the issues after it too, unless one of those has come out first. It doesn't move an issue into another year's volume, unless the numbers run on.
 - **A yearly volume keeps its year** if it opens in the December before, or if an issue runs into January, or into the first turn of a slower schedule. A copy that's later still, and wasn't postponed, shows that the volume goes on. A journal that runs months behind is better given a set count.
+- **If a subscription begins with no.1 of a yearly volume, dated in December, that volume is for the coming year.** The same goes for a change of schedule that first makes volumes yearly. It doesn't go for an annual, an irregular schedule or a title whose numbers run on. If a later yearly volume's copy is dated too soon for that, the first volume was for the old year after all.
 - **Where a volume has no set count,** its lost last issues are guessed from the turns of the schedule that nothing filled. A new volume that's up to half a turn late has only slipped. A longer pause looks like a loss.
 - **So a guess is a gap, but isn't claimed,** even if it was before. Once a later volume has arrived, such a volume's missing number is a guess, unless it's no.1, or it or a higher number of its volume has arrived, begins a schedule, or has been confirmed, postponed or written off. An issue keeps only the latest of those notes. A number outside the subscription is never asked about.
 - **The usual delay** is the median of a publisher's last 20 ordinary arrivals. Duplicates, combined issues, back issues, issues of an irregular schedule and copies that came after a later issue don't count. Nor does a new title's backlog, which is any copy that's dated before the day on which the title was added, and is logged as arriving on or after it. A title that was saved before the page recorded that day has no backlog.

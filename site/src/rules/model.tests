@@ -195,8 +195,10 @@ fn compare(publisher: Publisher, turns: [Turn], canceled_at: Int?, is_backward: 
   arrived = deliver(edit title, run, is_backward)
 
   // A no.1 in December is taken for an early opening, until a later volume shows that it wasn't.
+  // Another no.1 in December shows nothing.
   if can_open_early(publisher.frequency, publisher.rule) and publisher.opening is :late {
-    if not run.any(it => it.issue.volume > 1 and arrived.has(it.issue)) { return }
+    later = run.first_where(it => it.issue.volume > 1 and arrived.has(it.issue)) else return
+    if later.issue.number == 1 and days.date(later.dated).month == 12 { return }
   }
 
   after_latest = run.find_last_where(it => arrived.has(it.issue)).map(i => i + 1) else 0

@@ -120,9 +120,46 @@ fn opening(schedule: Schedule) -> Slot {
 
 // A change brings its own day of the month. It brings its year too, unless volumes already had one.
 fn leading_to(title: Title, before: Slot, issue: Issue) -> Slot {
-  start = opening(title.change_at(issue) else return before)
-  if title.schedule_of(before.issue).volumes is not :yearly { return start }
+  if issue == title.pattern.first {
+    return with_first_year(title, title.pattern.schedule(), before)
+  }
+
+  change = title.change_at(issue) else return before
+  start = opening(change)
+  if title.schedule_of(before.issue).volumes is not :yearly {
+    return with_first_year(title, change, start)
+  }
+
   Slot { ..before, day_of_month: start.day_of_month }
+}
+
+// No volume before the first yearly one can give its year. So if it opens in December, it's taken
+// to be for the coming year, until a copy shows otherwise.
+fn with_first_year(title: Title, schedule: Schedule, lead: Slot) -> Slot {
+  (first, year) = (schedule.first, days.year(schedule.first_dated) + 1)
+  is_early = schedule.volumes is :yearly
+    and schedule.frequency is not :yearly | :irregular
+    and not title.pattern.runs_on
+    and opens_in_december(first, schedule.first_dated)
+    and not is_followed_too_soon(title, first, year)
+  if is_early { Slot { ..lead, issue: first, year } } else { lead }
+}
+
+fn opens_in_december(issue: Issue, dated: Day) -> Bool {
+  issue.number == 1 and days.date(dated).month == 12
+}
+
+// Whether the first copy of a later volume shows that the volume of `first` was for an earlier
+// `year`. It shows nothing if volumes stopped being yearly on the way.
+fn is_followed_too_soon(title: Title, first: Issue, year: Int) -> Bool {
+  Receipt { span, dated, .. } = title.receipts
+      .filter(it => it.span.volume > first.volume)
+      .min_by(it => (it.span.volume, it.span.first))
+    else return false
+  on_the_way =
+    title.changes.filter(it => first.precedes(it.first) and not span.start().precedes(it.first))
+  its_year = days.year(dated) + Int(opens_in_december(span.end(), dated))
+  on_the_way.all(it => it.volumes is :yearly) and its_year < year + span.volume - first.volume
 }
 
 fn held_slot(

@@ -46,11 +46,12 @@ test "a missing extra number has no date, since the schedule has no room for it"
 
 test "a yearly volume turns with the year, and its lost last issue is still noticed" {
   var title = subscribed(:weekly, :yearly, "2026-12-18")
-  receive(edit title, span(1, 1, 1), "2026-12-18", "2026-12-21")
-  expect unfilled(title, "2026-12-26") == ["v.1 no.2 2026-12-25", "v.2 no.1 2027-01-01"]
+  title.set_pattern(Pattern { ..title.pattern, first: issue(1, 51) })
+  receive(edit title, span(1, 51, 51), "2026-12-18", "2026-12-21")
+  expect unfilled(title, "2026-12-26") == ["v.1 no.52 2026-12-25", "v.2 no.1 2027-01-01"]
   receive(edit title, span(2, 2, 2), "2027-01-08", "2027-01-11")
   expect unfilled(title, "2027-01-12")
-    == ["v.1 no.2 2026-12-25", "v.2 no.1 2027-01-01", "v.2 no.3 2027-01-15"]
+    == ["v.1 no.52 2026-12-25", "v.2 no.1 2027-01-01", "v.2 no.3 2027-01-15"]
 }
 
 test "a new session's volume leaves no gap behind it" {
@@ -275,10 +276,10 @@ test "a change that opens in December is for the coming year if it first makes v
 }
 
 test "a yearly volume that's still coming in February is taken to go on" {
-  var title = subscribed(:monthly, :yearly, "2026-12-01")
-  receive(edit title, span(1, 1, 2), "2026-12-01", "2027-01-09")
-  receive(edit title, span(1, 3, 3), "2027-02-01", "2027-02-09")
-  expect unfilled(title, "2027-02-09") == ["v.1 no.4 2027-03-01"]
+  var title = subscribed(:monthly, :yearly, "2026-11-01")
+  receive(edit title, span(1, 1, 3), "2026-11-01", "2027-01-09")
+  receive(edit title, span(1, 4, 4), "2027-02-01", "2027-02-09")
+  expect unfilled(title, "2027-02-09") == ["v.1 no.5 2027-03-01"]
 }
 
 test "a quarterly's last issue that's dated in February still ends its own year's volume" {
