@@ -176,3 +176,53 @@ test "only the issues of a regular schedule teach the delay" {
 
   expect card_on(title, "2027-04-01").pace.delays == [11]
 }
+
+// Its no.1, of 1 October, is postponed past the change on 1 January. It's overdue on 5 February.
+fn held_up(runs_on: Bool) -> Title {
+  var title = subscribed(:monthly, :open, "2027-10-01")
+  title.set_pattern(Pattern { ..title.pattern, runs_on })
+  record(edit title, change(:quarterly, :open, issue(1, 4), "2028-01-01"))
+  title.set_note(issue(1, 1), :postponed(day("2028-01-15")))
+  title
+}
+
+// The day on which each of nos. 2 to 4 is chased, if the publisher is given 21 days.
+fn chased(title: Title) -> List<Text> {
+  Card(title, Set(), pace.learn([]), day("2028-01-20")).entries[1..4]
+    .map(it => it.chase_on.map(on => "{days.date(on)}") else "never")
+}
+
+test "the issues after one that's postponed past a change keep their dates, and wait for it" {
+  var title = held_up(each(false, true))
+  expect unfilled(title, "2027-12-27")[1..4]
+    == ["v.1 no.2 2027-11-01", "v.1 no.3 2027-12-01", "v.1 no.4 2028-01-01"]
+  expect chased(title) == ["2028-02-05", "2028-02-05", "2028-02-05"]
+
+  // A second postponement only holds up what comes after it.
+  title.set_note(issue(1, 3), :postponed(day("2028-02-01")))
+  expect chased(title) == ["2028-02-05", "2028-02-22", "2028-02-22"]
+  title.set_note(issue(1, 1), each(none, :written_off))
+  expect chased(title) == ["2027-11-22", "2028-02-22", "2028-02-22"]
+}
+
+test "they wait though it has come, unless it came before the change after all" {
+  var title = held_up(each(false, true))
+  (received, first_chased) =
+    each(("2028-01-17", "2028-02-05"), ("2028-01-01", "2028-02-05"), ("2027-12-31", "2027-11-22"))
+  receive(edit title, span(1, 1, 1), "2027-10-01", received)
+  expect chased(title)[0] == first_chased
+}
+
+test "a later number that's combined with it ends the wait" {
+  var title = held_up(each(false, true))
+  receive(edit title, span(1, 1, 2), "2027-10-01", "2028-01-17")
+  expect chased(title) == ["never", "2027-12-22", "2028-01-22"]
+}
+
+test "a letter that's sent again waits too" {
+  var title = held_up(each(false, true))
+  title.record_claim(issue(1, 2), day("2027-11-22"))
+  expect card_on(title, "2028-02-04").to_claim_again(day("2027-11-22")).is_empty()
+  expect lines(card_on(title, "2028-02-05").to_claim_again(day("2027-11-22")))
+    == ["v.1 no.2 2027-11-01"]
+}

@@ -1,6 +1,8 @@
 import test_tabs { BrowserTab, css, in_row, open_tab, wait }
 import ../fixture { christmas_pause, clock_on, open_library, open_with, small_library }
-import ../rules/helpers { day, issue }
+import ../rules/helpers { add, change, day, issue, span, subscribed }
+import ../rules/register { Register }
+import ../rules/title { Pattern }
 
 with test_tabs
 
@@ -86,4 +88,52 @@ test "a week off at Christmas is a gap, but isn't claimed" with Clock = clock_on
   expect tab.texts(css("dd.typed")) == ["v.9:no.50-51, v.10:no.1", "v.9:no.52"]
   tab.visit("/claims")
   expect addressees(tab) == []
+}
+
+// A monthly that turns quarterly on 1 January, and whose October issue is put off to 15 January.
+fn postponed_past_a_change() -> Register {
+  var register = Register()
+  monthly = subscribed(:monthly, :counted(12), "2027-10-01").pattern
+  id = add(edit register, "Review", "Press", Pattern { ..monthly, first: issue(9, 10) })
+  register.set_changes(id, [change(:quarterly, :counted(4), issue(10, 1), "2028-01-01")])
+  register.set_note(id, issue(9, 10), :postponed(day("2028-01-15")))
+  register
+}
+
+fn requests_on_opening() -> List<Text> {
+  tab = open_tab("/claims")
+  asked = tab.texts(css(".requests button"))
+  tab.close()
+  asked
+}
+
+test "the issues after one that's postponed past a change wait until it's overdue"
+    with Clock = clock_on("2027-12-27") {
+  tab = open_with(postponed_past_a_change(), "/claims")
+  expect addressees(tab).is_empty()
+  expect tab.texts(css(".early small")) == ["Chase Feb 5.", "Chase Feb 5.", "Chase Feb 5."]
+  tab.visit("/titles/1")
+  tab.click("v.10 no.1, Expected")
+  expect tab.has_text(css("dialog"), "It's dated Jan 1")
+  expect tab.has_text(css("dialog"), "a claim is drafted Feb 5.")
+  tab.close()
+  wait(24h * 39)
+  expect requests_on_opening().is_empty()
+  wait(24h)
+  expect requests_on_opening() == ["v.9 no.10", "v.9 no.11", "v.9 no.12", "v.10 no.1"]
+}
+
+test "they stop waiting once one of them has come" with Clock = clock_on("2028-01-05") {
+  var register = postponed_past_a_change()
+  register.check_in(1, span(10, 1, 1), day("2028-01-01"), day("2028-01-05"))
+  tab = open_with(register, "/claims")
+  expect tab.texts(css(".requests button")) == ["v.9 no.11", "v.9 no.12"]
+  expect tab.texts(css(".early button > *")) == ["Review, v.9 no.10", "Chase Feb 5."]
+}
+
+test "the desk draws the time allowed up to that day" with Clock = clock_on("2027-11-20") {
+  var register = postponed_past_a_change()
+  register.set_note(1, issue(9, 10), each(:postponed(day("2028-01-15")), none))
+  is_postponed = register.titles[0].note(issue(9, 10)) is not none
+  expect open_with(register, "/").count(css(".strip .wait.runs-on")) == Int(is_postponed)
 }
