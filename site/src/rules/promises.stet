@@ -2,8 +2,9 @@
 // the letters. Nothing here is built into the page.
 import ./card { has_more_time, is_due, is_put_off }
 import ./days { Day }
+import ./issues { Issue }
 import ./letters { Request }
-import ./pace
+import ./pace { Pace }
 import ./register { Register }
 import ./run_spec
 import ./sent { SentLetter }
@@ -30,6 +31,7 @@ spec fn is_fair(request: Request, title: Title, register: Register, today: Day) 
     and if pace.of_publisher(register.titles, title.publisher) returns own {
       is_due(title, register.sittings, own, today, request.entry)
         and not has_more_time(title, own, today, request.entry.issue)
+        and not jumps_a_postponement(title, own, today, request.entry.issue)
     }
 }
 
@@ -58,5 +60,19 @@ spec fn is_fair_again(request: Request, title: Title, register: Register, today:
     and if pace.of_publisher(register.titles, title.publisher) returns own {
       is_due(title, register.sittings, own, today, request.entry)
         and not is_put_off(title, own, today, request.entry.issue)
+        and not jumps_a_postponement(title, own, today, request.entry.issue)
     }
+}
+
+// An earlier issue of the subscription is waiting out a postponement, and nothing has come from
+// that one on. Whatever date the card gives this one, it may not have come out.
+spec fn jumps_a_postponement(title: Title, own: Pace, today: Day, issue: Issue) -> Bool {
+  any earlier: Issue {
+    title.pattern.includes(earlier)
+      and title.pattern.is_before(earlier, issue)
+      and is_put_off(title, own, today, earlier)
+      and every held: Issue {
+        if title.has(held) { title.pattern.is_before(held, earlier) }
+      }
+  }
 }
