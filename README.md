@@ -14,6 +14,7 @@ It's a web page with no server, written in Stet. Stet's pages are experimental, 
 - **Numbers run on for a title's whole life, or not at all.** One that switches takes two titles.
 - **A number can reach 99,999, but a copy must be within 9,999 of its title's first number,** and within 300 of its first volume. So must a change's first issue, since it could never be checked in otherwise. A daily whose numbers run on gets there in about 38 years. It's still predicted and claimed after that, so give it a last issue and add the rest as another title.
 - **An irregular title with a change ahead predicts only the numbers that the change implies,** so its next issue may be the change's first. The same goes for one that has run out of sittings. Any other number can still be typed in.
+- **Nothing says when the issues after one that's postponed past a change will come out.** They keep their old dates, and so may be called overdue while they wait. Once the postponed issue's new date is overdue they're claimed along with it, though they may not be out yet. If the publisher gives dates for them, postpone them too.
 - **A break falls on the same dates every year.** One that moves, such as Easter's, needs a postponement.
 - **A later backlog needs its true arrival days.** Copies that are dated since their title was added teach the delay, so logging them as arriving today makes their publisher look slow, and holds back its claims.
 - **Email and Copy don't mark a letter as sent.** "Mark as sent" records the letter as it stands then, so a day later it may include an issue that wasn't in the email.
@@ -61,6 +62,7 @@ Unless they run on, numbers start again from 1 in each volume. A copy that spans
 - **A change's first issue is known to exist,** and is dated as the subscription's first is. If it comes as a combined issue's later number, it takes the change's date, unless the copy is already that late.
 - **Each issue follows its own schedule,** for its date and for whether it teaches the delay. The desk and the title's heading name the next issue's schedule.
 - **Before a change, nothing is predicted on or after its date.** A number that the count or the numbering still calls for has no date, and is claimed once a later one comes. One that's postponed that far keeps its scheduled date, and its claim waits. A change is never taken for the old schedule's issue come out late. The card runs on to the last change, and its far-off boxes are under "Show later issues".
+- **When an issue is postponed to a change's date or beyond, the issues after it keep their dates, but none is claimed until its new date is overdue.** That includes the change's own issues, and letters that are sent again, and the page gives that later day wherever it says when a claim will be drafted. The wait ends once any issue after the postponed one has arrived. The postponed issue's own arrival only ends it if that's before the change's date.
 - **A volume ends by the rule of the last schedule that begins in it or before it.** Whole counted volumes join in the statement even if their counts differ. When volumes first become yearly, the change's date gives the year.
 - **The subscription's first issue and the changes must rise in both issue and date,** and none may start past its own count.
 - **Recording a change alters no date, gap or question up to the last held issue before it.**
@@ -83,7 +85,7 @@ Unless they run on, numbers start again from 1 in each volume. A copy that spans
 
 - **All that was marked as sent to one publisher on one day is one letter,** going by each title's present publisher and name. They're listed newest first, and within a day by publisher, whatever its capitals or accents. A removed title's claims go with it.
 - **The list shows all that a letter asked for,** even what has come since. A running number is listed under the volume that it was claimed in.
-- **"Send again" waives the 21 days, and nothing else.** The draft asks for those of the letter's issues that would otherwise be claimed today. So it leaves out one that has arrived, is written off, was never published, has become a guess, is outside the subscription or is no longer overdue. A postponed one waits as it does for an ordinary letter. If that leaves none, it says so, and there's nothing to send.
+- **"Send again" waives the 21 days, and nothing else.** The draft asks for those of the letter's issues that would otherwise be claimed today. So it leaves out one that has arrived, is written off, was never published, has become a guess, is outside the subscription or is no longer overdue. One that's postponed, or comes after one that is, waits as it does for an ordinary letter. If that leaves none, it says so, and there's nothing to send.
 - **The draft is worded as any other,** with today's date, the publisher's present address, and each issue's present date and volume. After the greeting it names the date of the letter that was picked.
 - **Marking it as sent records a claim today for its issues,** and closing it records nothing. One that's sent again on its own day adds no claim, but is still a step of its own to undo.
 
@@ -109,9 +111,10 @@ Three gaps are shared by all of them:
   - If it has none, something else shows that it exists: it begins a schedule or is confirmed, or a later number has come, begins a schedule, or is confirmed or written off.
   - It isn't past the end of a counted volume, unless it or a higher number of that volume is known.
 - **No letter asks for a guess,** even one that was claimed before. An owed issue on the card is a guess exactly as "How it decides" says, and each guess is in a question about just its own title and volume.
-- **Any other issue on the card that's due does get its claim in the ordinary letter,** with two exceptions. One that's been claimed waits 21 days, and one that's postponed waits until its new date is overdue. Where numbers run on, a note or a claim under any volume counts.
+- **Any other issue on the card that's due does get its claim in the ordinary letter,** with three exceptions. One that's been claimed waits 21 days, one that's postponed waits until its new date is overdue, and one that comes after a postponed issue waits for that day too, until the wait ends as "Changes of schedule" says. Where numbers run on, a note or a claim under any volume counts.
+- **No letter, first or sent again, asks for an issue while an earlier one of the subscription is waiting out a postponement,** unless an issue after the postponed one has arrived. That holds with or without a change of schedule. The day that the page gives for the claim is only tested.
 - **Each publisher with an issue ready to claim gets one ordinary letter,** which asks for all of its own such issues and no others.
-- **A letter that's sent again asks for nothing that the picked one didn't,** however the register has changed since it was picked. Where numbers now run on, that goes by the number alone, so the volume may differ. Nor does it ask for a guess, or an issue that has arrived, isn't due or is still postponed. It does ask for each of the others that's on the card, as long as the title is still that publisher's and the claim is still recorded. That it names each just once is only tested.
+- **A letter that's sent again asks for nothing that the picked one didn't,** however the register has changed since it was picked. Where numbers now run on, that goes by the number alone, so the volume may differ. Nor does it ask for a guess, or an issue that has arrived, isn't due or is still waiting for a postponement. It does ask for each of the others that's on the card, as long as the title is still that publisher's and the claim is still recorded. That it names each just once is only tested.
 - **The sent letters show every recorded claim, and no other,** as one letter for each present publisher and day, with the newest first. The order within a day is only tested, and so is that listing a letter or opening its draft changes nothing.
 
 **Predictions**

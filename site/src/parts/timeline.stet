@@ -27,14 +27,17 @@ pub view Timeline(card: Card) {
       }
     }
     <span class="today" style.left="{place(today, today)}%"></span>
-    if card.next() is some(next) and next.dated is some(dated) and is_in_view(dated, today) {
+    if card.next() is some(next)
+        and next.dated is some(dated)
+        and is_in_view(dated, today)
+        and card.allowed_until(next) is some(end) {
       start = place(dated, today)
       <span
         class="wait"
-        class.runs-on={not is_in_view(dated + card.pace.patience, today)}
+        class.runs-on={not is_in_view(end, today)}
         data-standing={next.standing.name}
         style.left="{start}%"
-        style.width="{place(dated + card.pace.patience, today) - start}%"
+        style.width="{place(end, today) - start}%"
       ></span>
     }
     for entry in card.entries if is_in_view(entry.dated else days.first_day, today) {

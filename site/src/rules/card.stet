@@ -1,5 +1,6 @@
 // A title's check-in card, which says where each issue stands today and when to chase it.
 import ./days { Day }
+import ./holdups { Holdup }
 import ./issues { Issue, Number, Volume }
 import ./pace { Pace }
 import ./run_spec { is_guess, is_overtaken }
@@ -162,9 +163,9 @@ pub spec fn is_due(title: Title, sittings: Sittings, pace: Pace, today: Day, ent
     and has_fallen_due(title, sittings, pace, today, entry)
 }
 
-// The issue has been postponed, or was claimed too lately to expect an answer.
+// The issue is waiting for a postponement, or was claimed too lately to expect an answer.
 pub spec fn has_more_time(title: Title, pace: Pace, today: Day, issue: Issue) -> Bool {
-  is_put_off(title, pace, today, issue) or any sent: Day {
+  is_put_off(title, pace, today, issue) or is_held_up(title, pace, today, issue) or any sent: Day {
     title.was_asked_for(issue, sent) and today < sent + days_to_answer
   }
 }
@@ -173,18 +174,24 @@ pub spec fn is_put_off(title: Title, pace: Pace, today: Day, issue: Issue) -> Bo
   title.note(issue) is some(:postponed(day)) and today < day + pace.patience
 }
 
+pub spec fn is_held_up(title: Title, pace: Pace, today: Day, issue: Issue) -> Bool {
+  any day: Day {
+    holdups.waits_for(title, issue, day) and today < day + pace.patience
+  }
+}
+
 pub fn Card.new(title: Title, sittings: Sittings, pace: Pace, today: Day) -> Card {
   claim identical(result.title, title) and result.pace == pace and result.today == today
   claim identical(result.sittings, sittings)
 
   (filled, latest, ends) = (title.filled(), title.latest_arrived(), attested_ends(title))
-  sent = title.claim_days()
+  (sent, held_up_by) = (title.claim_days(), holdups.of(title))
   slots = sequence.slots(title, sittings, today, today + days_ahead)
   entries = slots.map(slot => {
     receipt = filled.get(slot.issue)
     standing = if receipt is none { judge(title, slot, latest, ends, pace, today) } else { :held }
     claims = sent.get(title.pattern.identity(slot.issue)) else []
-    chase_on = chase_date(title, slot, standing, claims, pace)
+    chase_on = chase_date(title, slot, standing, claims, held_up_by, pace)
     Entry { issue: slot.issue, dated: slot.dated, standing, receipt, claims, chase_on }
   })
 
@@ -248,7 +255,16 @@ fn judge(
 
 // The first day on which a claim is drafted. A skipped issue doesn't wait for the publisher's
 // delay, since the one after it has already made the trip.
-fn chase_date(title: Title, slot: Slot, standing: Standing, claims: [Day], pace: Pace) -> Int? {
+fn chase_date(
+  title: Title,
+  slot: Slot,
+  standing: Standing,
+  claims: [Day],
+  held_up_by: [Holdup],
+  pace: Pace,
+) -> Int? {
+  proved require holdups.are_all(title, held_up_by)
+
   if not standing.is_outstanding() or standing is :guessed { return none }
   var earliest: Int = if standing is :skipped {
     slot.dated else days.first_day
@@ -257,6 +273,10 @@ fn chase_date(title: Title, slot: Slot, standing: Standing, claims: [Day], pace:
   }
 
   if title.postponed_to(slot.issue) is some(day) { earliest = max(earliest, day + pace.patience) }
+  if holdups.until(title, held_up_by, slot.issue) is some(day) {
+    earliest = max(earliest, day + pace.patience)
+  }
+
   if claims.max() is some(sent) { earliest = max(earliest, sent + days_to_answer) }
   earliest
 }
@@ -297,19 +317,42 @@ pub fn Card.to_claim(self) -> List<Entry> {
 pub fn Card.to_claim_again(self, sent: Day) -> List<Entry> {
   claim every entry: Entry { result.has(entry) == @can_claim_again(entry, sent) }
 
-  @entries.filter(entry => {
-    slot = Slot { issue: entry.issue, dated: entry.dated }
-    entry.claims.has(sent)
-      and chase_date(@title, slot, entry.standing, [], @pace) is some(day)
-      and day <= @today
-  })
+  held_up_by = holdups.of(@title)
+  var due = List<Entry>()
+  for at, entry in @entries {
+    invariant every other: Entry {
+      due.has(other) == (@entries[..at].has(other) and @can_claim_again(other, sent))
+    }
+
+    if entry.claims.has(sent) and @first_chase(entry, held_up_by) is some(day) and day <= @today {
+      due.push(entry)
+    }
+  }
+
+  due
+}
+
+// The day on which the publisher's time runs out, whether or not the issue has been claimed since.
+pub fn Card.allowed_until(self, entry: Entry) -> Int? { @first_chase(entry, holdups.of(@title)) }
+
+fn Card.first_chase(self, entry: Entry, held_up_by: [Holdup]) -> Int? {
+  proved require holdups.are_all(@title, held_up_by)
+  claim if @entries.has(entry) {
+    (result is some(day) and day <= @today) == @has_run_out(entry)
+  }
+
+  slot = Slot { issue: entry.issue, dated: entry.dated }
+  chase_date(@title, slot, entry.standing, [], held_up_by, @pace)
 }
 
 pub spec fn Card.can_claim_again(self, entry: Entry, sent: Day) -> Bool {
-  @entries.has(entry)
-    and @title.was_asked_for(entry.issue, sent)
-    and is_due(@title, @sittings, @pace, @today, entry)
+  @entries.has(entry) and @title.was_asked_for(entry.issue, sent) and @has_run_out(entry)
+}
+
+spec fn Card.has_run_out(self, entry: Entry) -> Bool {
+  is_due(@title, @sittings, @pace, @today, entry)
     and not is_put_off(@title, @pace, @today, entry.issue)
+    and not is_held_up(@title, @pace, @today, entry.issue)
 }
 
 pub fn Card.questions(self) -> List<Question> {

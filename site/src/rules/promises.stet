@@ -1,6 +1,6 @@
 // What the rules promise when they're put together as the page does it, from the saved register to
 // the letters. Nothing here is built into the page.
-import ./card { has_more_time, is_due, is_put_off }
+import ./card { has_more_time, is_due, is_held_up, is_put_off }
 import ./days { Day }
 import ./issues { Issue }
 import ./letters { Request }
@@ -23,6 +23,8 @@ pub proof fn letters_ask_for_what_is_due(register: Register, today: Day) {
       }
     }
   }
+
+  holdups_stop_jumps(register, today)
 }
 
 spec fn is_fair(request: Request, title: Title, register: Register, today: Day) -> Bool {
@@ -52,6 +54,8 @@ pub proof fn repeats_ask_for_no_more(register: Register, today: Day, picked: Sen
       }
     }
   }
+
+  holdups_stop_jumps(register, today)
 }
 
 spec fn is_fair_again(request: Request, title: Title, register: Register, today: Day) -> Bool {
@@ -74,5 +78,19 @@ spec fn jumps_a_postponement(title: Title, own: Pace, today: Day, issue: Issue) 
       and every held: Issue {
         if title.has(held) { title.pattern.is_before(held, earlier) }
       }
+  }
+}
+
+proof fn holdups_stop_jumps(register: Register, today: Day) {
+  claim every title in register.titles {
+    every own: Pace {
+      every issue: Issue {
+        if jumps_a_postponement(title, own, today, issue) { is_held_up(title, own, today, issue) }
+      }
+    }
+  }
+
+  prove every title in register.titles {
+    every receipt in title.receipts { title.has(receipt.span.end()) }
   }
 }
