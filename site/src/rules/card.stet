@@ -202,6 +202,7 @@ pub fn Card.new(title: Title, sittings: Sittings, pace: Pace, today: Day) -> Car
     }
   }
 
+  prove every entry in entries { is_rightly_marked(title, entry) }
   prove every entry in entries {
     if entry.claims.max() is some(day) { title.was_asked_for(entry.issue, day) }
   }
@@ -264,6 +265,12 @@ fn chase_date(
   pace: Pace,
 ) -> Int? {
   proved require holdups.are_all(title, held_up_by)
+  claim every today: Day {
+    if result is some(day) and day <= today {
+      not is_put_off(title, pace, today, slot.issue)
+        and not is_held_up(title, pace, today, slot.issue)
+    }
+  }
 
   if not standing.is_outstanding() or standing is :guessed { return none }
   var earliest: Int = if standing is :skipped {

@@ -8,6 +8,7 @@ pub data Holdup { issue: Issue, postponed_to: Day }
 
 // An earlier issue is postponed to `day`, and holds this one up.
 pub spec fn waits_for(title: Title, issue: Issue, day: Day) -> Bool {
+  opaque
   any earlier: Issue {
     title.pattern.is_before(earlier, issue) and holds_up(title, earlier, day)
   }
@@ -28,6 +29,7 @@ spec fn holds_up(title: Title, issue: Issue, day: Day) -> Bool {
 }
 
 pub spec fn are_all(title: Title, listed: [Holdup]) -> Bool {
+  opaque
   (every holdup in listed { holds_up(title, holdup.issue, holdup.postponed_to) })
     and every issue: Issue {
       every day: Day {

@@ -67,6 +67,10 @@ pub fn Register.cards(self, today: Day) -> List<Card> {
   }
 
   paces = Map.of(@publishers(), name => (name, pace.of_publisher(@titles, name)))
+  prove every name, known in paces {
+    if pace.of_publisher(@titles, name) returns own { known == own }
+  }
+
   @titles.map(title => Card(title, @sittings, paces[title.publisher], today))
 }
 
