@@ -94,8 +94,8 @@ Unless they run on, numbers start again from 1 in each volume. A copy that spans
 These are proved, for every title and every history of check-ins, apart from the parts that are called tested. "The card" is a title's check-in card, which has a box for each issue that has come, is missing or is predicted. An issue is "owed" if it's in the subscription, hasn't come, and isn't written off or marked as never published.
 
 Three gaps are shared by all of them:
-- **The proofs take the card's predictions as given.** That a predicted issue has the right date, and where a volume with no set count ends, are only tested. So a wrong prediction can still bring a claim for an issue that doesn't exist, or hide a lost one. REVIEWS.md has cases of both.
-- **They cover the rules in site/src/rules/, and not the page around them.** These are only tested: reading what the clerk types, passing the right title and date to the rules, the text of statements and letters, all that the screens show, the questions about a new title, an edit or a change, and saving, Undo, backups and the download of unreadable text.
+- **The proofs take the card's predictions as given.** That a predicted issue has the right date, which year a volume is for, and where a volume with no set count ends, are only tested. So a wrong prediction can still bring a claim for an issue that doesn't exist, or hide a lost one. REVIEWS.md has cases of both.
+- **They cover the rules in site/src/rules/, and not the page around them.** These are only tested: reading what the clerk types, passing the right title and date to the rules, the text of statements and letters, all that the screens show, the questions about a new title, an edit or a change, and saving, the warning about unsaved changes, what Undo takes back, backups and the download of unreadable text.
 - **They use the code's own limits,** such as the 21 days, so those figures are only tested.
 
 **Holdings**
@@ -134,10 +134,12 @@ Three gaps are shared by all of them:
 - **An address that's set for a publisher is found under its name,** and no other publisher's is changed. That capitals and spacing make no difference to a name is only tested. Any other respelling needs the address again.
 - **No two copies share an id,** even in a register that was edited by hand, so removing one never takes another. Mending a saved register changes nothing but ids, and leaves a sound one as it is.
 - **A title is only removed, and the whole register only replaced, after a yes.** Undo can do either without asking. This rests on Stet's experimental model of a page.
+- **A notice only offers Undo after its own change has added a step.** This rests on that model too. That the offer goes at the next change, and that a save that alters nothing adds no step, are only tested.
+- **If what's typed on the desk is a title's whole name, the first match has that name.** That capitals and spacing make no difference, the other matches and their order, and that Enter picks the first are only tested.
 
 As a saved register is read, its dates, numbers, volumes and schedules are checked, and one that fails is reported as unreadable.
 
-The predictions, claims, guesses and gaps are also compared with a make-believe publisher, for every frequency and every way of ending a volume. Its issues are lost, doubled, combined, confirmed, postponed, written off or never published, some are dated at a month's end, and its subscription may be canceled. It has no back issues or extra numbers, never loses a whole open volume, and only slips unannounced at the new year, so the rest have only examples and tables of cases. A second publisher changes its schedule, takes breaks and may run its numbers on, but only loses issues. The three rules about recording a change, dates in a break and numbers that have arrived are also tried on generated histories of copies, notes and changes. On those, a letter that's sent again is compared with what a first letter would ask for. Statements and their commas are read back by a separate parser.
+The predictions, claims, guesses and gaps are also compared with a make-believe publisher, for every frequency and every way of ending a volume. Its issues are lost, doubled, combined, confirmed, postponed, written off or never published, some are dated at a month's end, and its subscription may be canceled. Its first yearly volume opens in December, for either year, but a no.1 for the old year is only compared once a later copy has shown that. It has no back issues or extra numbers, never loses a whole open volume, and only slips unannounced at the new year, so the rest have only examples and tables of cases. A second publisher changes its schedule, takes breaks and may run its numbers on, but only loses issues. The three rules about recording a change, dates in a break and numbers that have arrived are also tried on generated histories of copies, notes and changes. On those, a letter that's sent again is compared with what a first letter would ask for. Statements and their commas are read back by a separate parser.
 
     stet prove --thorough
     stet test --thorough --scripts

@@ -1,5 +1,7 @@
 # Reviews
 
+Since these were written, the first review's bugs 1 and 2 and the second's bug 1 have been mended. So have "A full storage is only reported once" and "Typing a title's exact name can pick another".
+
 ## 9 January 2027, at cae50d6
 
 All of this was tried on the page, in Chromium. Nothing was mended.
