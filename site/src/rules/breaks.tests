@@ -1,22 +1,11 @@
-import ./card { Card }
-import ./helpers { day, issue, receive, resting, span, subscribed }
+import ./helpers { card_on, day, issue, next_on, receive, resting, span, subscribed }
 import ./holdings
-import ./pace
 import ./schedule { Frequency }
 import ./title { Pattern, Title }
 
 fn rested(frequency: Frequency, first_dated: Str, breaks: [Break]) -> Title {
   pattern = subscribed(frequency, :open, first_dated).pattern
   Title(1, "Gazette", "Printer", Pattern { ..pattern, breaks })
-}
-
-fn card_on(title: Title, today: Str, sittings: [Str] = []) -> Card {
-  Card(title, Set.of(sittings.map(day)), pace.of_publisher([title], "Printer"), day(today))
-}
-
-fn next_on(title: Title, today: Str) -> Text {
-  next = card_on(title, today).next() else return "none"
-  "{next.issue.label()} {next.dated.map(days.written) else "undated"}"
 }
 
 fn second_date(title: Title, sittings: [Str] = []) -> Day? {

@@ -3,12 +3,12 @@ import ./holdings
 import ./title { Note, Pattern }
 
 // This publisher usually takes 5 days, and is chased after 12.
-fn card_on(title: Title, today: Str, sittings: [Str] = []) -> Card {
+fn paced_card(title: Title, today: Str, sittings: [Str] = []) -> Card {
   Card(title, Set.of(sittings.map(day)), Pace { usual: 5, patience: 12, delays: [] }, day(today))
 }
 
-fn drafted(title: Title, today: Str, sittings: [Str] = []) -> List<Int> {
-  card_on(title, today, sittings).to_claim().map(entry => Int(entry.issue.number))
+fn numbers_due(title: Title, today: Str, sittings: [Str] = []) -> List<Int> {
+  paced_card(title, today, sittings).to_claim().map(entry => Int(entry.issue.number))
 }
 
 fn monthly() -> Title {
@@ -24,57 +24,57 @@ test "an issue is expected, then slow, and then overdue and claimed" {
     ("2027-02-12", :slow, []),
     ("2027-02-13", :overdue, [2]),
   )
-  expect card_on(monthly(), today).next()?.standing == standing
-  expect drafted(monthly(), today) == numbers
+  expect paced_card(monthly(), today).next()?.standing == standing
+  expect numbers_due(monthly(), today) == numbers
 }
 
 test "a skipped issue is claimed at once, until it turns up" {
   var title = subscribed(:weekdays, :yearly, "2027-03-01")
   receive(edit title, span(1, 2, 2), "2027-03-02", "2027-03-03")
-  expect card_on(title, "2027-03-03").entry(issue(1, 1))?.standing == :skipped
-  expect card_on(title, "2027-03-03").next()?.issue == issue(1, 3)
-  expect drafted(title, "2027-03-03") == [1]
+  expect paced_card(title, "2027-03-03").entry(issue(1, 1))?.standing == :skipped
+  expect paced_card(title, "2027-03-03").next()?.issue == issue(1, 3)
+  expect numbers_due(title, "2027-03-03") == [1]
   receive(edit title, span(1, 1, 2), "2027-03-01", "2027-03-03")
-  expect drafted(title, "2027-03-03") == []
+  expect numbers_due(title, "2027-03-03") == []
 }
 
 test "a mistyped number doesn't draft claims for issues that are still to come" {
   var title = monthly()
   receive(edit title, span(1, 11, 11), "2027-11-01", "2027-02-06")
-  expect drafted(title, "2027-02-06") == [2]
+  expect numbers_due(title, "2027-02-06") == [2]
 }
 
 test "a claim is repeated after three weeks" {
   var title = monthly()
   title.set_pattern(Pattern { ..title.pattern, last: issue(1, 2) })
   title.record_claim(issue(1, 2), day("2027-02-13"))
-  expect drafted(title, "2027-03-05") == []
-  expect card_on(title, "2027-03-05").awaiting_answer().size == 1
-  expect drafted(title, "2027-03-06") == [2]
-  expect card_on(title, "2027-03-06").awaiting_answer().is_empty()
+  expect numbers_due(title, "2027-03-05") == []
+  expect paced_card(title, "2027-03-05").awaiting_answer().size == 1
+  expect numbers_due(title, "2027-03-06") == [2]
+  expect paced_card(title, "2027-03-06").awaiting_answer().is_empty()
 }
 
 test "a note stops the claim, and the prediction moves on" {
   var title = monthly()
   title.set_note(issue(1, 2), each(:unpublished, :written_off))
-  expect drafted(title, "2027-02-20") == []
-  expect card_on(title, "2027-02-20").next()?.issue == issue(1, 3)
+  expect numbers_due(title, "2027-02-20") == []
+  expect paced_card(title, "2027-02-20").next()?.issue == issue(1, 3)
 }
 
 test "a postponed issue is left alone even when it's overtaken" {
   var title = monthly()
   title.set_note(issue(1, 2), :postponed(day("2027-03-20")))
   receive(edit title, span(1, 3, 3), "2027-03-01", "2027-03-06")
-  expect drafted(title, "2027-03-31") == []
-  expect drafted(title, "2027-04-01") == [2]
+  expect numbers_due(title, "2027-03-31") == []
+  expect numbers_due(title, "2027-04-01") == [2]
 }
 
 test "nothing falls due in a recess, or for an irregular title" {
   var debates = subscribed(:sitting_days, :open, "2027-01-05")
   receive(edit debates, span(1, 1, 1), "2027-01-05", "2027-01-06")
-  expect drafted(debates, "2027-09-01", ["2027-01-05", "2027-09-14"]) == []
-  expect drafted(debates, "2027-09-01", ["2027-01-05", "2027-01-06"]) == [2]
-  expect drafted(subscribed(:irregular, :open, "2020-01-01"), "2027-09-01") == []
+  expect numbers_due(debates, "2027-09-01", ["2027-01-05", "2027-09-14"]) == []
+  expect numbers_due(debates, "2027-09-01", ["2027-01-05", "2027-01-06"]) == [2]
+  expect numbers_due(subscribed(:irregular, :open, "2020-01-01"), "2027-09-01") == []
 }
 
 test "a back issue is held, but the numbers after it were never ordered" {
@@ -82,15 +82,15 @@ test "a back issue is held, but the numbers after it were never ordered" {
   title.set_pattern(Pattern { ..title.pattern, first: issue(1, 4) })
   receive(edit title, span(1, 1, 1), "2027-01-01", "2027-04-02")
   receive(edit title, span(1, 4, 4), "2027-04-01", "2027-04-05")
-  expect card_on(title, "2027-04-05").entries[..4].map(entry => entry.standing)
+  expect paced_card(title, "2027-04-05").entries[..4].map(entry => entry.standing)
     == [:held, :not_ordered, :not_ordered, :held]
-  expect drafted(title, "2027-04-05") == []
+  expect numbers_due(title, "2027-04-05") == []
 }
 
 test "a combined issue with more numbers than the session has days leaves nothing to claim" {
   var debates = subscribed(:sitting_days, :open, "2027-03-02")
   receive(edit debates, span(1, 1, 3), "2027-03-02", "2027-03-05")
-  expect drafted(debates, "2027-04-05", ["2027-03-02", "2027-03-03"]) == []
+  expect numbers_due(debates, "2027-04-05", ["2027-03-02", "2027-03-03"]) == []
 }
 
 // This lacks nos. 2 to 5 of its first volume, if it came out every week.
@@ -102,7 +102,7 @@ fn cut_short() -> Title {
 }
 
 fn guessed(title: Title) -> List<Int> {
-  card_on(title, "2027-02-14").entries
+  paced_card(title, "2027-02-14").entries
     .filter(entry => entry.standing is :guessed)
     .map(entry => Int(entry.issue.number))
 }
@@ -117,13 +117,13 @@ test "news of a number settles the guesses below it, unless it was never publish
   )
   var title = cut_short()
   title.set_note(issue(1, 3), note)
-  expect (drafted(title, "2027-02-14"), guessed(title)) == (numbers, guesses)
+  expect (numbers_due(title, "2027-02-14"), guessed(title)) == (numbers, guesses)
 }
 
 test "a guess that was claimed before is neither chased again nor awaiting an answer" {
   var title = cut_short()
   title.record_claim(issue(1, 2), day(each("2027-01-20", "2027-02-10")))
-  card = card_on(title, "2027-02-14")
+  card = paced_card(title, "2027-02-14")
   expect (card.to_claim() + card.awaiting_answer() + card.too_early_to_claim()).is_empty()
   expect guessed(title) == [2, 3, 4, 5]
 }
@@ -132,14 +132,14 @@ test "the subscription's first issue is no guess, nor is a number outside the su
   var title = cut_short()
   (first, last) = (issue(1, 3), issue(1, 4))
   title.set_pattern(Pattern { ..title.pattern, first, first_dated: day("2027-01-22"), last })
-  expect (drafted(title, "2027-02-14"), guessed(title)) == ([3], [4])
+  expect (numbers_due(title, "2027-02-14"), guessed(title)) == ([3], [4])
 }
 
 test "a confirmed issue is still claimed when a postponement takes its date" {
   var title = cut_short()
   title.set_note(issue(1, 5), :confirmed)
   title.set_note(issue(1, 2), :postponed(day("2027-02-05")))
-  expect drafted(title, "2027-02-14") == [3, 4, 5]
+  expect numbers_due(title, "2027-02-14") == [3, 4, 5]
 }
 
 type Few = Int where 1 <= it <= 9

@@ -1,26 +1,21 @@
 // A title's changes of schedule, from its records to its card and its statement.
 import ./card { Card }
 import ./days
-import ./helpers { change, day, issue, receive, record, resting, span, subscribed }
+import ./helpers {
+  card_on, change, day, issue, receive, record, resting, span, statements, subscribed,
+}
 import ./holdings
 import ./issues
 import ./pace
 import ./title { Misfit, Pattern, Schedule, Title }
 
-fn card_on(title: Title, today: Str) -> Card {
-  Card(title, Set(), pace.of_publisher([title], title.publisher), day(today))
-}
-
-fn statements(title: Title, today: Str) -> (Text, Text) {
-  card = card_on(title, today)
-  (holdings.held(card).text(), holdings.lacking(card).text())
-}
-
 fn lines(entries: [card.Entry]) -> List<Text> {
   entries.map(it => "{it.issue.label()} {it.dated.map(on => "{days.date(on)}") else "undated"}")
 }
 
-fn drafted(title: Title, today: Str) -> List<Text> { lines(card_on(title, today).to_claim()) }
+fn drafted_with_dates(title: Title, today: Str) -> List<Text> {
+  lines(card_on(title, today).to_claim())
+}
 
 fn unfilled(title: Title, today: Str) -> List<Text> {
   lines(card_on(title, today).entries.filter(it => it.standing is not :held))
@@ -35,13 +30,13 @@ test "a quarterly that turns monthly keeps one statement, and gets no false clai
 
   record(edit title, change(:monthly, :counted(12), issue(3, 1), "2027-01-15"))
   expect statements(title, "2026-12-20") == ("v.1-2", "")
-  expect drafted(title, "2026-12-20").is_empty()
+  expect drafted_with_dates(title, "2026-12-20").is_empty()
   expect unfilled(title, "2026-12-20")[0] == "v.3 no.1 2027-01-15"
 
   receive(edit title, span(3, 1, 1), "2027-01-15", "2027-01-24")
   receive(edit title, span(3, 3, 3), "2027-03-15", "2027-03-24")
   expect statements(title, "2027-03-24") == ("v.1-2; v.3:no.1,3", "v.3:no.2")
-  expect drafted(title, "2027-03-24") == ["v.3 no.2 2027-02-15"]
+  expect drafted_with_dates(title, "2027-03-24") == ["v.3 no.2 2027-02-15"]
 
   receive(edit title, span(3, 1, 4), "2027-01-15", "2027-04-24")
   expect statements(title, "2027-04-24") == ("v.1-2; v.3:no.1-4", "")
@@ -61,7 +56,7 @@ fn weekly() -> Title {
 test "a change in mid-volume leaves the issues before it on their own schedule" {
   var title = weekly()
   record(edit title, change(:monthly, :yearly, issue(1, 6), "2027-03-01"))
-  expect drafted(title, "2027-03-10") == ["v.1 no.3 2027-01-22", "v.1 no.5 2027-02-05"]
+  expect drafted_with_dates(title, "2027-03-10") == ["v.1 no.3 2027-01-22", "v.1 no.5 2027-02-05"]
   expect statements(title, "2027-03-10").1 == "v.1:no.3"
   record(edit title, change(:fortnightly, :yearly, issue(1, 8), "2027-05-07"))
   expect unfilled(title, "2027-05-01")[2..6]

@@ -39,7 +39,7 @@ const patience = 10
 
 fn sits(on: Int) -> Bool { on % 21 is 0 | 1 | 5 | 12 }
 
-fn card_on(title: Title, today: Day) -> Card {
+fn model_card(title: Title, today: Day) -> Card {
   calendar = List.filled_by(2200, i => Day(start + i)).filter(sits)
   Card(title, Set.of(calendar), Pace { usual: 2, patience, delays: [] }, today)
 }
@@ -189,7 +189,7 @@ test "the card, the claims and the gaps match a publisher that changes its sched
   undated = schedules
     .filter(it => it.frequency is :irregular and not arrived.has(it.first))
     .map(it => it.first)
-  card = card_on(title, today)
+  card = model_card(title, today)
   expect card.entries[..run.size].map(it => (it.issue, it.dated))
     == run.map(it => (it.issue, if undated.has(it.issue) { none } else { some(it.dated) }))
 
@@ -283,7 +283,7 @@ test "recording a change alters no date, gap or question up to the last held iss
 ) {
   set_time_limit(120s)
   title = muddle(original.0, original.1, events, runs_on)
-  before = card_on(title, start + 900)
+  before = model_card(title, start + 900)
   for (place, era) in changes {
     var changed = copy title
     Event.change(place, era).happen(edit changed)
@@ -291,7 +291,7 @@ test "recording a change alters no date, gap or question up to the last held iss
       it => it.standing is :held and it.issue.precedes(place.issue(runs_on))
     )
     if held is some(last) and changed != title {
-      expect answers_up_to(last.issue, card_on(changed, start + 900))
+      expect answers_up_to(last.issue, model_card(changed, start + 900))
         == answers_up_to(last.issue, before)
     }
   }
@@ -312,7 +312,7 @@ test "no issue is dated in a break unless that date was typed, and no number tha
 ) {
   set_time_limit(120s)
   title = muddle(original.0, original.1, events, runs_on)
-  card = card_on(title, start + 900)
+  card = model_card(title, start + 900)
   for entry in card.entries {
     rests = title.changes.filter(it => not entry.issue.precedes(it.first)).last()?.breaks
       else title.pattern.breaks
@@ -341,7 +341,8 @@ test "a letter that's sent again has those of its issues that a first letter wou
     title.record_claim(place.issue(runs_on), today - days_ago + 1)
   }
 
-  (card, due) = (card_on(title, today), card_on(unclaimed, today).to_claim().map(it => it.issue))
+  (card, due) =
+    (model_card(title, today), model_card(unclaimed, today).to_claim().map(it => it.issue))
   for picked in sent.letters([title]) {
     asked = claims.filter(it => today - it.1 + 1 == picked.day).map(it => it.0.issue(runs_on))
     requests = letters.draft_again(picked, [card])?.requests else []

@@ -1,7 +1,10 @@
 import time
 import ./breaks { Break, DayOfYear }
+import ./card { Card }
 import ./days { Day }
+import ./holdings
 import ./issues { Issue, Number, Span, Volume }
+import ./pace
 import ./register { Register }
 import ./schedule { Frequency }
 import ./title { Pattern, Receipt, Schedule, Title, Volumes }
@@ -47,4 +50,25 @@ pub fn add(edit register: Register, name: Str, publisher: Str, pattern: Pattern)
 pub fn receive(edit title: Title, carried: Span, dated: Str, received: Str) {
   id = title.receipts.size
   title.check_in(Receipt { id, span: carried, dated: day(dated), received: day(received) })
+}
+
+// Its publisher's pace is learned from this title alone.
+pub fn card_on(title: Title, today: Str, sittings: [Str] = []) -> Card {
+  Card(title, Set.of(sittings.map(day)), pace.of_publisher([title], title.publisher), day(today))
+}
+
+// What the title holds, and what it lacks.
+pub fn statements(title: Title, today: Str = "2030-01-01") -> (Text, Text) {
+  drawn = card_on(title, today)
+  (holdings.held(drawn).text(), holdings.lacking(drawn).text())
+}
+
+// The issues that a letter would ask for.
+pub fn drafted(title: Title, today: Str) -> List<Text> {
+  card_on(title, today).to_claim().map(it => it.issue.label())
+}
+
+pub fn next_on(title: Title, today: Str) -> Text {
+  next = card_on(title, today).next() else return "none"
+  "{next.issue.label()} {next.dated.map(days.written) else "undated"}"
 }

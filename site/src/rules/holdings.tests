@@ -1,11 +1,6 @@
-import ./helpers { day, issue, receive, span, subscribed }
+import ./helpers { day, issue, receive, span, statements, subscribed }
 import ./pace
 import ./title { Pattern, Receipt, Title }
-
-fn statements(title: Title) -> (Text, Text) {
-  card = Card(title, Set(), pace.learn([]), day("2030-01-01"))
-  (held(card).text(), lacking(card).text())
-}
 
 fn quarterly(spans: [Span]) -> Title {
   var title = subscribed(:quarterly, :counted(4), "2020-01-01")

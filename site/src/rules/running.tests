@@ -1,30 +1,19 @@
 // Titles whose numbers run on across volumes.
 import ./card { Card }
 import ./days
-import ./helpers { change, day, issue, receive, record, span, subscribed }
+import ./helpers {
+  card_on, change, day, drafted, issue, next_on, receive, record, span, statements, subscribed,
+}
 import ./holdings
 import ./issues { Span }
 import ./pace
 import ./schedule
 import ./title { Misfit, Pattern, Title }
 
-fn card_on(title: Title, today: Str, sittings: [Str] = []) -> Card {
-  Card(title, Set.of(sittings.map(day)), pace.of_publisher([title], title.publisher), day(today))
-}
-
-fn statements(title: Title, today: Str) -> (Text, Text) {
-  card = card_on(title, today)
-  expect card.questions().is_empty()
-  (holdings.held(card).text(), holdings.lacking(card).text())
-}
-
-fn drafted(title: Title, today: Str) -> List<Text> {
-  card_on(title, today).to_claim().map(it => it.issue.label())
-}
-
-fn next_on(title: Title, today: Str) -> Text {
-  next = card_on(title, today).next() else return "none"
-  "{next.issue.label()} {next.dated.map(days.written) else "undated"}"
+// A running number is never a guess, so each reading checks that too.
+fn sure_statements(title: Title, today: Str) -> (Text, Text) {
+  expect card_on(title, today).questions().is_empty()
+  statements(title, today)
 }
 
 fn run_on(edit title: Title) {
@@ -44,7 +33,7 @@ test "a gazette's numbers run on into the new year's volume" {
   receive(edit title, span(61, 53_121, 53_121), "2026-12-25", "2026-12-28")
   expect next_on(title, "2026-12-28") == "v.62 no.53122 1 January 2027"
   receive(edit title, span(62, 53_122, 53_122), "2027-01-01", "2027-01-04")
-  expect statements(title, "2027-01-04") == ("v.61:no.53120-53121; v.62:no.53122", "")
+  expect sure_statements(title, "2027-01-04") == ("v.61:no.53120-53121; v.62:no.53122", "")
   expect drafted(title, "2027-01-04").is_empty()
 
   (carried, misfit): (Span, Misfit?) = each(
@@ -61,14 +50,15 @@ test "a gazette's numbers run on into the new year's volume" {
 test "a copy fills its number whichever volume was predicted, and keeps its claim" {
   var title = gazette()
   receive(edit title, span(62, 53_123, 53_123), "2027-01-08", "2027-01-11")
-  expect statements(title, "2027-01-11").1 == "v.61:no.53121, v.62:no.53122"
+  expect sure_statements(title, "2027-01-11").1 == "v.61:no.53121, v.62:no.53122"
   expect drafted(title, "2027-01-11") == ["v.61 no.53121", "v.62 no.53122"]
   for entry in card_on(title, "2027-01-11").to_claim() {
     title.record_claim(entry.issue, day("2027-01-11"))
   }
 
   receive(edit title, span(61, 53_122, 53_122), "2026-12-31", "2027-01-15")
-  expect statements(title, "2027-01-15") == ("v.61:no.53120,53122; v.62:no.53123", "v.61:no.53121")
+  expect sure_statements(title, "2027-01-15")
+    == ("v.61:no.53120,53122; v.62:no.53123", "v.61:no.53121")
   expect card_on(title, "2027-01-15").entry(issue(61, 53_122))?.claims == [day("2027-01-11")]
   expect drafted(title, "2027-02-01") == ["v.61 no.53121"]
 }
@@ -87,7 +77,7 @@ test "a note and a claim follow a number that moves to another volume" {
 test "a missing number is never shown out of order" {
   var title = gazette()
   receive(edit title, span(61, 53_124, 53_124), "2027-01-15", "2027-01-18")
-  expect statements(title, "2027-01-18").1 == "v.61:no.53121-53123"
+  expect sure_statements(title, "2027-01-18").1 == "v.61:no.53121-53123"
   expect next_on(title, "2027-01-18") == "v.62 no.53125 22 January 2027"
 
   var early = gazette()
@@ -147,7 +137,7 @@ fn restarting() -> Title {
 test "a title can be told that its numbers run on, unless one of them has come twice" {
   var title = restarting()
   run_on(edit title)
-  expect statements(title, "2027-02-14") == ("v.3:no.40, v.4:no.43", "v.3:no.41-42")
+  expect sure_statements(title, "2027-02-14") == ("v.3:no.40, v.4:no.43", "v.3:no.41-42")
   expect drafted(title, "2027-02-14") == ["v.3 no.41", "v.3 no.42"]
 
   var other = subscribed(:weekly, :open, "2027-01-08")
@@ -168,6 +158,6 @@ test "what was recorded under two volumes is brought together, and no gap is hid
   }
 
   run_on(edit title)
-  expect statements(title, "2027-02-14").1 == "v.3:no.41-42"
+  expect sure_statements(title, "2027-02-14").1 == "v.3:no.41-42"
   expect card_on(title, "2027-02-14").entry(issue(3, 42))?.claims == [5, 7, 9]
 }
