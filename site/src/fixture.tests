@@ -2,7 +2,7 @@
 // starts on Monday, March 1, 2027, unless one asks for `clock_on`.
 import clock { FakeClock }
 import json
-import test_tabs { BrowserTab, css, open_blank_tab }
+import test_tabs { BrowserTab, css, open_blank_tab, open_tab }
 import ./rules/helpers { add, day, issue, span }
 import ./rules/issues { Volume }
 import ./rules/register { Register }
@@ -76,4 +76,28 @@ pub fn open_library(address: Str) -> BrowserTab { open_with(small_library(), add
 pub fn held(tab: BrowserTab) -> List<Text> {
   tab.click("Holdings")
   tab.texts(css("td .typed:not(.danger)"))
+}
+
+// What a title's page says that it holds, and what it lacks.
+pub fn statement(tab: BrowserTab) -> List<Text> { tab.texts(css("dd.typed")) }
+
+// The issues that the letters on Claims ask for.
+pub fn requests(tab: BrowserTab) -> List<Text> { tab.texts(css(".requests button")) }
+
+pub fn requests_in_new_tab() -> List<Text> {
+  tab = open_tab("/claims")
+  asked = requests(tab)
+  tab.close()
+  asked
+}
+
+pub fn choose_backup(tab: BrowserTab, text: Str) {
+  tab.add_file("backup.json", "application/json", text.bytes)
+  tab.click("Settings")
+  tab.type(css("input[type=file]"), "backup.json")
+}
+
+pub fn restore(tab: BrowserTab, text: Str) {
+  choose_backup(tab, text)
+  tab.click("Restore it")
 }

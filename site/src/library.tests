@@ -1,6 +1,6 @@
 import json
 import test_tabs { BrowserTab, css, wait }
-import ./fixture { clock_on, gazettes, held, open_with }
+import ./fixture { clock_on, gazettes, held, open_with, restore }
 import ./rules/helpers { day, issue, span }
 import ./rules/title { Pattern }
 
@@ -91,13 +91,6 @@ fn open_gazette(tab: BrowserTab) {
   tab.click(css(".name a"))
 }
 
-fn restore(tab: BrowserTab, backup: Register) {
-  tab.add_file("backup.json", "application/json", json.encode(backup).bytes)
-  tab.click("Settings")
-  tab.type(css("input[type=file]"), "backup.json")
-  tab.click("Restore it")
-}
-
 fn Deed.perform(self, tab: BrowserTab) {
   match self {
     :checks_in => stamp_in(tab, 8)
@@ -122,7 +115,7 @@ fn Deed.perform(self, tab: BrowserTab) {
     :restores(differs) => {
       var backup = busy_gazette()
       if differs { backup.library = "House Library" }
-      restore(tab, backup)
+      restore(tab, json.encode(backup))
     }
     :names_library => {
       tab.click("Settings")
@@ -193,7 +186,7 @@ test "a save that alters nothing offers no Undo, and adds no step" {
     (Deed.postpones(false), "v.9 no.5 is postponed."),
     (Deed.restores(false), "The register was replaced."),
   )
-  if deed is :restores(_) { restore(tab, shown(tab)) } else { deed.perform(tab) }
+  if deed is :restores(_) { restore(tab, json.encode(shown(tab))) } else { deed.perform(tab) }
   expect tab.is_visible(news) and not tab.is_visible(notices_undo)
   expect held(tab) == ["v.9:no.1-4,6-8"]
   tab.click(pages_undo)

@@ -1,14 +1,8 @@
 import json
 import test_tabs { BrowserTab, css, open_blank_tab, open_tab }
-import ../fixture { open_library, small_library }
+import ../fixture { choose_backup, open_library, restore, small_library }
 
 with test_tabs
-
-fn choose_backup(tab: BrowserTab, text: Str) {
-  tab.add_file("backup.json", "application/json", text.bytes)
-  tab.click("Settings")
-  tab.type(css("input[type=file]"), "backup.json")
-}
 
 test "the first visit has a sample, which gives way to an empty register for good" {
   tab = open_tab("/")
@@ -35,8 +29,7 @@ test "a backup carries the register to another browser" {
   tab.click("Download a backup")
 
   other = open_tab("/", browser: "home")
-  choose_backup(other, tab.downloads()[0].text())
-  other.click("Restore it")
+  restore(other, tab.downloads()[0].text())
   expect other.texts(css(".line")) == board and not other.is_visible("Download a backup")
 }
 

@@ -1,5 +1,5 @@
 import test_tabs { BrowserTab, css }
-import ../fixture { christmas_pause, clock_on, open_library, open_with }
+import ../fixture { christmas_pause, clock_on, open_library, open_with, statement }
 
 with test_tabs
 
@@ -8,8 +8,6 @@ fn open_issue(label: Str) -> BrowserTab {
   tab.click(label)
   tab
 }
-
-fn statement(tab: BrowserTab) -> List<Text> { tab.texts(css("dd.typed")) }
 
 test "a number that was never published stops being a gap, until it's expected again" {
   tab = open_issue("v.9 no.5, Skipped")

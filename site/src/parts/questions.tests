@@ -1,5 +1,5 @@
 import test_tabs { BrowserTab, css, open_tab }
-import ../fixture { christmas_pause, clock_on, open_with }
+import ../fixture { christmas_pause, clock_on, open_with, requests, statement }
 import ../rules/helpers { add, day, issue, span }
 import ../rules/register { Register }
 import ../rules/title { Pattern }
@@ -7,8 +7,6 @@ import ../rules/title { Pattern }
 with test_tabs
 
 fn asked(tab: BrowserTab) -> List<Text> { tab.texts(css(".questions .badge")) }
-
-fn claimed(tab: BrowserTab) -> List<Text> { tab.texts(css(".requests button")) }
 
 // A weekly that has only had v.3 no.1.
 fn digest() -> Register {
@@ -35,10 +33,10 @@ test "the desk leads to a question, and a yes is claimed for good"
   tab.click("Answer in Claims")
   expect tab.texts(css(".questions li > *"))
     == ["v.9 no.52", "Scheduled for Dec 25, 2026", "It was published"]
-  expect claimed(tab) == []
+  expect requests(tab) == []
   tab.click("It was published: Gazette, v.9 no.52")
   tab.reload()
-  expect claimed(tab) == ["v.9 no.52"] and not tab.is_visible("Were these published?")
+  expect requests(tab) == ["v.9 no.52"] and not tab.is_visible("Were these published?")
   expect tab.has_text(css("pre"), "v.9 no.52, due out 25 December 2026.")
   tab.click("Desk")
   expect tab.texts(css(".name small")) == ["Weekly 1 skipped"] and tab.count(css(".alert")) == 0
@@ -48,22 +46,22 @@ test "a yes claims the numbers below it too, and can be undone"
     with Clock = clock_on("2027-02-14") {
   tab = open_with(short_volume(), "/claims")
   all: List<Text> = ["v.3 no.2", "v.3 no.3", "v.3 no.4", "v.3 no.5"]
-  expect tab.is_visible("Were these published?") and asked(tab) == all and claimed(tab) == []
+  expect tab.is_visible("Were these published?") and asked(tab) == all and requests(tab) == []
   tab.click("It was published: Digest, v.3 no.3")
-  expect claimed(tab) == all[..2] and asked(tab) == all[2..]
+  expect requests(tab) == all[..2] and asked(tab) == all[2..]
   tab.click(css(".toast button", text: "Undo"))
-  expect asked(tab) == all and claimed(tab) == []
+  expect asked(tab) == all and requests(tab) == []
 }
 
 test "a guess that arrives answers for the numbers below it" with Clock = clock_on("2027-02-14") {
   tab = open_with(short_volume(), "/titles/1")
-  expect tab.texts(css("dd.typed"))[1] == "v.3:no.2-5"
+  expect statement(tab)[1] == "v.3:no.2-5"
   tab.click("v.3 no.3, Guessed")
   tab.click("Check it in")
   expect tab.value("Issue date") == "2027-01-22"
   tab.click("Stamp it in")
   tab.visit("/claims")
-  expect claimed(tab) == ["v.3 no.2"] and asked(tab) == ["v.3 no.4", "v.3 no.5"]
+  expect requests(tab) == ["v.3 no.2"] and asked(tab) == ["v.3 no.4", "v.3 no.5"]
 }
 
 // The Digest's v.4 ends in guesses too, and so does the Review's.
@@ -97,13 +95,13 @@ test "a no leaves a break with no gap, until it's taken back" with Clock = clock
   tab = open_with(christmas_pause(), "/claims")
   tab.click("None of these was published: Gazette, v.9")
   tab.reload()
-  expect asked(tab) == [] and claimed(tab) == []
+  expect asked(tab) == [] and requests(tab) == []
   tab.visit("/titles/1")
-  expect tab.texts(css("dd.typed")) == ["v.9:no.50-51; v.10:no.1", "No gaps"]
+  expect statement(tab) == ["v.9:no.50-51; v.10:no.1", "No gaps"]
   tab.click("v.9 no.52, Never published")
   tab.click("Expect it again")
   tab.visit("/claims")
-  expect asked(tab) == ["v.9 no.52"] and claimed(tab) == []
+  expect asked(tab) == ["v.9 no.52"] and requests(tab) == []
 }
 
 test "a volume's remaining guesses are one step to mark, and one to undo"
@@ -112,10 +110,10 @@ test "a volume's remaining guesses are one step to mark, and one to undo"
   tab.click("It was published: Digest, v.3 no.3")
   tab.click("None of these was published: Digest, v.3")
   expect tab.is_visible("v.3 no.4-5 are marked as never published.")
-  expect asked(tab) == [] and claimed(tab) == ["v.3 no.2", "v.3 no.3"]
-  expect open_tab("/titles/1").texts(css("dd.typed"))[1] == "v.3:no.2-3"
+  expect asked(tab) == [] and requests(tab) == ["v.3 no.2", "v.3 no.3"]
+  expect statement(open_tab("/titles/1"))[1] == "v.3:no.2-3"
   tab.click(css("header button", text: "Undo"))
-  expect asked(tab) == ["v.3 no.4", "v.3 no.5"] and claimed(tab) == ["v.3 no.2", "v.3 no.3"]
+  expect asked(tab) == ["v.3 no.4", "v.3 no.5"] and requests(tab) == ["v.3 no.2", "v.3 no.3"]
 }
 
 test "that step leaves other volumes, other titles and another tab's yes alone" {
@@ -125,7 +123,7 @@ test "that step leaves other volumes, other titles and another tab's yes alone" 
   expect asked(tab) == ["v.3 no.5", "v.4 no.2", "v.4 no.3"]
   tab.click("None of these was published: Digest, v.3")
   expect tab.texts(css(".questions h3")) == ["Review, v.4"]
-  expect claimed(tab) == ["v.3 no.2", "v.3 no.3", "v.3 no.4"]
+  expect requests(tab) == ["v.3 no.2", "v.3 no.3", "v.3 no.4"]
 }
 
 test "a wholly lost volume's first issue is claimed with no question"
@@ -133,7 +131,7 @@ test "a wholly lost volume's first issue is claimed with no question"
   var register = digest()
   register.check_in(1, span(5, 1, 1), day("2027-01-22"), day("2027-01-24"))
   tab = open_with(register, "/titles/1")
-  expect tab.texts(css("dd.typed"))[1] == "v.4:no.1"
+  expect statement(tab)[1] == "v.4:no.1"
   tab.visit("/claims")
-  expect claimed(tab) == ["v.4 no.1"] and asked(tab) == []
+  expect requests(tab) == ["v.4 no.1"] and asked(tab) == []
 }

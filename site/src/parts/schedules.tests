@@ -1,5 +1,5 @@
 import test_tabs { BrowserTab, css, open_tab }
-import ../fixture { clock_on, open_library, open_with }
+import ../fixture { clock_on, open_library, open_with, requests_in_new_tab, statement }
 import ../rules/helpers { add, change, day, issue, resting, span, subscribed }
 import ../rules/register { Register }
 import ../rules/title { Pattern, Schedule }
@@ -21,13 +21,6 @@ fn record(tab: BrowserTab, frequency: Str, volume: Int, number: Int, dated: Str)
 
 fn schedules(tab: BrowserTab) -> List<Text> { tab.texts(css(".schedules li > div")) }
 
-fn requests() -> List<Text> {
-  tab = open_tab("/claims")
-  asked = tab.texts(css(".requests button"))
-  tab.close()
-  asked
-}
-
 test "an announced change is saved without a question, listed, and named on the desk"
     with Clock = clock_on("2026-12-20") {
   var register = Register()
@@ -48,7 +41,7 @@ test "an announced change is saved without a question, listed, and named on the 
     "From v.1 no.1, dated Jan 1, 2025 Quarterly, 4 numbers to a volume",
     "From v.3 no.1, dated Jan 15, 2027 Monthly, 12 numbers to a volume",
   ]
-  expect tab.texts(css("dd.typed")) == ["v.1-2", "No gaps"] and requests().is_empty()
+  expect statement(tab) == ["v.1-2", "No gaps"] and requests_in_new_tab().is_empty()
   expect tab.has_text(css(".prediction"), "Next is v.3 no.1. It's dated Jan 15")
   expect tab.value("Issue date") == "2027-01-15"
   tab.click("Desk")
@@ -77,17 +70,17 @@ fn turned_monthly() -> Register {
 test "a change takes an issue out of the letter, and removing it asks first and can be undone"
     with Clock = clock_on("2027-03-10") {
   tab = open_with(weekly(), "/titles/1")
-  expect requests() == ["v.9 no.3", "v.9 no.5", "v.9 no.6"]
+  expect requests_in_new_tab() == ["v.9 no.3", "v.9 no.5", "v.9 no.6"]
   record(tab, "Monthly", 9, 6, "2027-03-01")
   tab.reload()
-  expect requests() == ["v.9 no.3", "v.9 no.5"] and tab.texts(css("dd.typed"))[1] == "v.9:no.3"
+  expect requests_in_new_tab() == ["v.9 no.3", "v.9 no.5"] and statement(tab)[1] == "v.9:no.3"
   tab.click("Remove the change from v.9 no.6")
   expect tab.has_text(css("dialog.confirm"), "That leaves 1 more issue missing.")
-  expect requests() == ["v.9 no.3", "v.9 no.5"]
+  expect requests_in_new_tab() == ["v.9 no.3", "v.9 no.5"]
   tab.click("Yes, remove it")
-  expect requests() == ["v.9 no.3", "v.9 no.5", "v.9 no.6"]
+  expect requests_in_new_tab() == ["v.9 no.3", "v.9 no.5", "v.9 no.6"]
   tab.click(css(".toast button", text: "Undo"))
-  expect requests() == ["v.9 no.3", "v.9 no.5"]
+  expect requests_in_new_tab() == ["v.9 no.3", "v.9 no.5"]
   tab.click("Desk")
   expect tab.texts(css(".name small")) == ["Weekly 1 skipped"]
 }

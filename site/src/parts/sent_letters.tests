@@ -1,5 +1,5 @@
 import test_tabs { BrowserTab, css, in_row, open_tab, wait }
-import ../fixture { clock_on, open_library, open_with }
+import ../fixture { clock_on, open_library, open_with, requests, restore }
 import ../rules/helpers { add, day, issue, span, subscribed }
 import ../rules/register { Register }
 import ../rules/title { Pattern }
@@ -48,8 +48,6 @@ fn asked(tab: BrowserTab) -> List<Text> {
 
 fn mark(tab: BrowserTab) { tab.click(css("dialog button", text: "Mark as sent")) }
 
-fn ordinary(tab: BrowserTab) -> List<Text> { tab.texts(css(".requests button")) }
-
 // No tab is left open, since it would check the date each minute.
 fn days_later(tab: BrowserTab, count: Int) -> BrowserTab {
   tab.close()
@@ -83,19 +81,11 @@ const old_backup = `{"titles":[{"id":1,"name":"Gazette","publisher":"Printer","p
   + `[20850,20851,20852,20853,20854,20855,20856,20857,20858,20859,20860,20861]]]}],`
   + `"sittings":[],"library":"","emails":{},"is_sample":false,"next_id":4}`
 
-fn restored() -> BrowserTab {
-  tab = open_tab("/claims")
-  tab.add_file("backup.json", "application/json", old_backup.bytes)
-  tab.click("Settings")
-  tab.type(css("input[type=file]"), "backup.json")
-  tab.click("Restore it")
-  tab.click(css("nav a[href='/claims']"))
-  tab
-}
-
 test "an older backup's latest ten letters are listed, and the oldest can be sent again"
     with Clock = clock_on("2027-02-15") {
-  tab = restored()
+  tab = open_tab("/claims")
+  restore(tab, old_backup)
+  tab.click(css("nav a[href='/claims']"))
   all = List.filled_by(12, i => "Printer | Feb {12 - i}, 2027 | Gazette, v.9 no.2")
   expect listed(tab) == all[..10]
   tab.click("Next page")
@@ -113,7 +103,7 @@ test "a draft that's copied and closed, or marked and undone, records nothing"
   set_time_limit(120s)
   tab = open_with(gazette(), "/claims")
   saved = tab.stored(:local, "register")
-  expect ordinary(tab) == [] and listed(tab) == [first_letter]
+  expect requests(tab) == [] and listed(tab) == [first_letter]
   tab.click(send_first_again)
   tab.click("Copy")
   expect tab.copied() == """
@@ -144,8 +134,8 @@ test "a draft that's copied and closed, or marked and undone, records nothing"
   expect draft(tab) == "" and listed(tab) == [first_letter]
   expect tab.stored(:local, "register") == saved and tab.is_disabled("Undo")
   eve = days_later(tab, 15)
-  expect ordinary(eve) == []
-  expect ordinary(days_later(eve, 1)) == ["v.9 no.2", "v.9 no.3"]
+  expect requests(eve) == []
+  expect requests(days_later(eve, 1)) == ["v.9 no.2", "v.9 no.3"]
 }
 
 test "marking it starts the 21 days again" with Clock = clock_on("2027-02-05") {
@@ -157,8 +147,8 @@ test "marking it starts the 21 days again" with Clock = clock_on("2027-02-05") {
   tab.reload()
   expect listed(tab) == both
   eve = days_later(tab, 20)
-  expect ordinary(eve) == []
-  expect ordinary(days_later(eve, 1)) == ["v.9 no.2", "v.9 no.3", "v.9 no.5"]
+  expect requests(eve) == []
+  expect requests(days_later(eve, 1)) == ["v.9 no.2", "v.9 no.3", "v.9 no.5"]
 }
 
 test "an issue that has fallen due since stays in the ordinary letter"
@@ -167,7 +157,7 @@ test "an issue that has fallen due since stays in the ordinary letter"
   register.check_in(1, span(9, 6, 6), day("2027-02-12"), day("2027-02-14"))
   tab = open_with(register, "/claims")
   before = tab.texts(css("article pre"))
-  expect ordinary(tab) == ["v.9 no.5"]
+  expect requests(tab) == ["v.9 no.5"]
   tab.click(send_first_again)
   expect asked(tab) == ["Gazette", "no.2", "no.3"]
   expect tab.texts(css("article pre")) == before
@@ -181,9 +171,9 @@ test "an issue that has fallen due since stays in the ordinary letter"
 test "it can be sent in place of the reminder" with Clock = clock_on("2027-02-21") {
   tab = open_with(gazette(), "/claims")
   tab.click(send_first_again)
-  expect ordinary(tab) == ["v.9 no.2", "v.9 no.3"]
+  expect requests(tab) == ["v.9 no.2", "v.9 no.3"]
   mark(tab)
-  expect ordinary(tab) == []
+  expect requests(tab) == []
 }
 
 test "it has its own publisher's titles, and goes to the present address"

@@ -1,5 +1,5 @@
 import test_tabs { BrowserTab, css, open_tab, wait }
-import ../fixture { clock_on, open_library, open_with, small_library }
+import ../fixture { clock_on, open_library, open_with, small_library, statement }
 import ../rules/helpers { day }
 import ../rules/register { Register }
 
@@ -57,7 +57,7 @@ test "a canceled subscription keeps its holdings, and stops being expected" {
   tab.type("Last volume", "3")
   tab.type("Last number", "1")
   tab.click("Save")
-  expect tab.texts(css("dd.typed")) == ["v.3:no.1", "No gaps"]
+  expect statement(tab) == ["v.3:no.1", "No gaps"]
   tab.click("Desk")
   expect tab.texts(css(".next")).last() == "Subscription ended"
   expect tab.texts(css(".totals dd"))[0] == "1"
@@ -147,7 +147,7 @@ test "a new schedule that would make up missing issues is asked about first" {
 test "no edit adds a claim or changes the gaps without asking" {
   set_time_limit(120s)
   tab = open_library("/titles/1")
-  statement = tab.texts(css("dd.typed"))
+  before = statement(tab)
   tab.click("Edit")
   entries: List<(Text, Text)> = each(
     [("Comes out", "Every weekday")],
@@ -158,7 +158,7 @@ test "no edit adds a claim or changes the gaps without asking" {
     [("First volume", "10"), ("Dated", "2027-02-01")],
   )
   finish_edit(tab, entries)
-  expect tab.texts(css("dd.typed")) == statement and tab.texts(css("nav .badge")) == ["2"]
+  expect statement(tab) == before and tab.texts(css("nav .badge")) == ["2"]
 }
 
 test "a mistyped year is asked about, and Cancel keeps the form"

@@ -1,5 +1,8 @@
 import test_tabs { BrowserTab, css, in_row, open_tab, wait }
-import ../fixture { christmas_pause, clock_on, open_library, open_with, small_library }
+import ../fixture {
+  christmas_pause, clock_on, open_library, open_with, requests, requests_in_new_tab, small_library,
+  statement,
+}
 import ../rules/helpers { add, change, day, issue, span, subscribed }
 import ../rules/register { Register }
 import ../rules/title { Pattern }
@@ -85,7 +88,7 @@ test "the bar counts issues and not letters, and the wait runs from the latest c
 
 test "a week off at Christmas is a gap, but isn't claimed" with Clock = clock_on("2027-01-11") {
   tab = open_with(christmas_pause(), "/titles/1")
-  expect tab.texts(css("dd.typed")) == ["v.9:no.50-51, v.10:no.1", "v.9:no.52"]
+  expect statement(tab) == ["v.9:no.50-51, v.10:no.1", "v.9:no.52"]
   tab.visit("/claims")
   expect addressees(tab) == []
 }
@@ -100,13 +103,6 @@ fn postponed_past_a_change() -> Register {
   register
 }
 
-fn requests_on_opening() -> List<Text> {
-  tab = open_tab("/claims")
-  asked = tab.texts(css(".requests button"))
-  tab.close()
-  asked
-}
-
 test "the issues after one that's postponed past a change wait until it's overdue"
     with Clock = clock_on("2027-12-27") {
   tab = open_with(postponed_past_a_change(), "/claims")
@@ -118,16 +114,16 @@ test "the issues after one that's postponed past a change wait until it's overdu
   expect tab.has_text(css("dialog"), "a claim is drafted Feb 5.")
   tab.close()
   wait(24h * 39)
-  expect requests_on_opening().is_empty()
+  expect requests_in_new_tab().is_empty()
   wait(24h)
-  expect requests_on_opening() == ["v.9 no.10", "v.9 no.11", "v.9 no.12", "v.10 no.1"]
+  expect requests_in_new_tab() == ["v.9 no.10", "v.9 no.11", "v.9 no.12", "v.10 no.1"]
 }
 
 test "they stop waiting once one of them has come" with Clock = clock_on("2028-01-05") {
   var register = postponed_past_a_change()
   register.check_in(1, span(10, 1, 1), day("2028-01-01"), day("2028-01-05"))
   tab = open_with(register, "/claims")
-  expect tab.texts(css(".requests button")) == ["v.9 no.11", "v.9 no.12"]
+  expect requests(tab) == ["v.9 no.11", "v.9 no.12"]
   expect tab.texts(css(".early button > *")) == ["Review, v.9 no.10", "Chase Feb 5."]
 }
 

@@ -1,5 +1,5 @@
 import test_tabs { BrowserTab, css, in_row, open_tab, wait }
-import ../fixture { clock_on, open_library, open_with }
+import ../fixture { clock_on, open_library, open_with, requests }
 import ../rules/days
 import ../rules/helpers { day }
 import ../rules/register { Register }
@@ -101,7 +101,7 @@ test "a backlog that's entered as arriving today doesn't hold back the claims"
     == ["It usually takes 2 days. With only 3 arrivals to go by, it isn't chased for 21 days."]
   tab.visit("/claims")
   expect tab.has_text(css("pre"), "1 March 2027")
-  expect tab.texts(css(".requests button")) == ["v.9 no.24", "v.9 no.25"]
+  expect requests(tab) == ["v.9 no.24", "v.9 no.25"]
 }
 
 test "a backlog with its true arrival days teaches the delay" with Clock = clock_on("2027-01-08") {

@@ -1,6 +1,6 @@
 // A title whose numbers run on, across the screens.
 import test_tabs { BrowserTab, css }
-import ../fixture { clock_on, open_with }
+import ../fixture { clock_on, open_with, requests, statement }
 import ../rules/helpers { add, day, issue, span, subscribed }
 import ../rules/intake { Problem }
 import ../rules/register { Register }
@@ -9,12 +9,11 @@ import ../rules/title { Pattern }
 
 with test_tabs
 
-fn statement(tab: BrowserTab) -> List<Text> { tab.texts(css("dd.typed")) }
-
-fn requests(tab: BrowserTab) -> List<Text> {
+// A running number is never a guess, so each reading checks that too.
+fn sure_requests(tab: BrowserTab) -> List<Text> {
   tab.visit("/claims")
   expect not tab.is_visible("Were these published?")
-  tab.texts(css(".requests button"))
+  requests(tab)
 }
 
 // This has just no.53120.
@@ -73,7 +72,7 @@ test "the new year's first number is stamped in without a question, and only onc
     expect tab.texts(css(".preview")) == [preview]
   }
 
-  expect tab.is_disabled("Stamp it in") and requests(tab).is_empty()
+  expect tab.is_disabled("Stamp it in") and sure_requests(tab).is_empty()
 }
 
 fn with_two_missing() -> Register {
@@ -86,7 +85,7 @@ test "a claimed number that comes in another volume keeps its claim"
     with Clock = clock_on("2027-01-11") {
   tab = open_with(with_two_missing(), "/titles/1")
   expect statement(tab)[1] == "v.61:no.53121, v.62:no.53122"
-  expect requests(tab) == ["v.61 no.53121", "v.62 no.53122"]
+  expect sure_requests(tab) == ["v.61 no.53121", "v.62 no.53122"]
   tab.click("Mark as sent")
   tab.visit("/titles/1")
   tab.type("Volume", "61")
@@ -139,5 +138,5 @@ test "an edit that makes the numbers run on is asked about, or refused if one ha
 
   tab.click("Yes, change it")
   expect statement(tab) == ["v.3:no.40, v.4:no.43", "v.3:no.41-42"]
-  expect requests(tab) == ["v.3 no.41", "v.3 no.42"]
+  expect sure_requests(tab) == ["v.3 no.41", "v.3 no.42"]
 }

@@ -1,10 +1,8 @@
 import test_tabs { BrowserTab, css }
-import ../fixture { open_library, open_with, small_library }
+import ../fixture { open_library, open_with, small_library, statement }
 import ../rules/helpers { day, span }
 
 with test_tabs
-
-fn statement(tab: BrowserTab) -> List<Text> { tab.texts(css("dd.typed")) }
 
 test "a title's page shows what's held, what's lacking and what's next" {
   tab = open_library("/")
