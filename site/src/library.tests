@@ -249,3 +249,16 @@ test "Undo takes back just the latest change that altered something, and only it
   tab.click(if is_offered { notices_undo } else { pages_undo })
   expect stored(tab) == if is_altered { before } else { busy_gazette() }
 }
+
+test "Undo takes back 30 changes and no more" with Clock = clock_on("2027-10-01") {
+  set_time_limit(120s)
+  tab = open_with(gazettes(["Gazette"]), "/titles/1")
+  for _ in 8..=38 {
+    tab.press_in("Number", "enter")
+    tab.press_in("Check in another", "enter")
+  }
+
+  expect held(tab) == ["v.9:no.1-4,6-38"]
+  for _ in 0..30 { tab.press_in(pages_undo, "enter") }
+  expect tab.is_disabled(pages_undo) and held(tab) == ["v.9:no.1-4,6-8"]
+}

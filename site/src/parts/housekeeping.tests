@@ -33,6 +33,24 @@ test "a backup carries the register to another browser" {
   expect other.texts(css(".line")) == board and not other.is_visible("Download a backup")
 }
 
+// This has every field of a title's pattern, and of a change.
+const full_backup = `{"titles":[{"id":1,"name":"Gazette","publisher":"Printer","pattern":`
+  + `{"frequency":"weekly","volumes":"yearly","first":{"volume":61,"number":53120},`
+  + `"first_dated":20805,"last":{"volume":62,"number":53135},"breaks":[{"from":{"month":12,`
+  + `"day":24},"to":{"month":1,"day":2}}],"runs_on":true},"added":20805,"receipts":[{"id":2,`
+  + `"span":{"volume":61,"first":53120,"last":53120},"dated":20805,"received":20807}],"notes":[],`
+  + `"claims":[],"changes":[{"frequency":"monthly","volumes":"open","first":{"volume":62,`
+  + `"number":53130},"first_dated":20909,"breaks":[]}]}],"sittings":[],"library":"L","emails":{},`
+  + `"is_sample":false,"next_id":3}`
+
+test "a backup that's restored is downloaded with the same fields and values" {
+  tab = open_tab("/")
+  restore(tab, full_backup)
+  tab.click("Settings")
+  tab.click("Download a backup")
+  expect json.decode<json.Tree>(tab.downloads()[0].text()) == json.decode<json.Tree>(full_backup)
+}
+
 test "a file that isn't a backup changes nothing" {
   tab = open_library("/")
   choose_backup(tab, each("", `{}`, `{"titles": 3}`, "Title,Publisher"))

@@ -1,5 +1,5 @@
 import test_tabs { BrowserTab, css, open_tab }
-import ../fixture { clock_on, open_library, open_with, requests_in_new_tab, statement }
+import ../fixture { clock_on, gazettes, open_library, open_with, requests_in_new_tab, statement }
 import ../rules/helpers { add, change, day, issue, resting, span, subscribed }
 import ../rules/register { Register }
 import ../rules/title { Pattern, Schedule }
@@ -176,4 +176,48 @@ test "a phone shows a schedule's breaks in full" with Clock = clock_on("2027-02-
   }
 
   expect not tab.overflows_horizontally(css("html"))
+}
+
+test "a change that's dated on a month's last day keeps to the month's end"
+    with Clock = clock_on("2027-04-30") {
+  var register = Register()
+  id = add(edit register, "Review", "Press", subscribed(:monthly, :yearly, "2027-01-30").pattern)
+  for i, dated in ["2027-01-30", "2027-02-28", "2027-03-30"] {
+    register.check_in(id, span(1, i + 1, i + 1), day(dated), day(dated))
+  }
+
+  tab = open_with(register, "/titles/1")
+  record(tab, "Quarterly", 1, 4, "2027-04-30")
+  tab.click("Stamp it in")
+  tab.click("Check in another")
+  expect ["Volume", "Number", "Issue date"].map(it => tab.value(it)) == ["1", "5", "2027-07-31"]
+}
+
+test "an edit of a change keeps the date that another tab has given it meanwhile" {
+  var register = gazettes(["Gazette"])
+  register.set_changes(1, [change(:weekly, :yearly, issue(10, 1), "2028-01-07")])
+  (tab, other) = (open_with(register, "/titles/1"), open_tab("/titles/1"))
+  tab.click("Edit the change from v.10 no.1")
+  tab.type("Comes out", "Monthly")
+  other.click("Edit the change from v.10 no.1")
+  other.type("Dated", "2028-01-14")
+  other.click("Save")
+  tab.click("Save")
+  expect schedules(tab)[1] == "From v.10 no.1, dated Jan 14, 2028 Monthly, a new volume each year"
+}
+
+fn question(tab: BrowserTab) -> List<Text> { tab.texts(css("dialog.confirm :is(h2, p)")) }
+
+test "recording a change that leaves issues missing asks when it changed" {
+  tab = open_with(gazettes(["Gazette"]), "/titles/1")
+  record(tab, "Every weekday", 9, 8, "2027-02-22")
+  expect question(tab) == ["Is that when it changed?", "That leaves 3 more issues missing."]
+}
+
+test "removing one names it, and counts the issues" with Clock = clock_on("2027-03-15") {
+  var register = gazettes(["Gazette"])
+  register.set_changes(1, [change(:monthly, :yearly, issue(9, 8), "2027-04-01")])
+  tab = open_with(register, "/titles/1")
+  tab.click("Remove the change from v.9 no.8")
+  expect question(tab) == ["Remove the change from v.9 no.8?", "That leaves 2 more issues missing."]
 }

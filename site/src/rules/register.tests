@@ -161,6 +161,15 @@ test "changes, breaks and running numbers read back, and text that breaks their 
   expect text.contains(was) and json.try_decode<Register>(text.replace(was, edited)) is none
 }
 
+test "a saved title may start past its count, though no change may" {
+  var register = Register()
+  id = add(edit register, "Gazette", "Printer", pattern())
+  register.set_changes(id, [change(:monthly, :counted(12), issue(2, 2), "2028-02-01")])
+  text = json.encode(register)
+  expect json.try_decode<Register>(text.replace(`"number":1}`, `"number":13}`)) is not none
+  expect json.try_decode<Register>(text.replace(`"number":2}`, `"number":13}`)) is none
+}
+
 test "a whole name is found first whatever its capitals or spacing, but its accents count" {
   var register = Register()
   for name in ["Résumé weekly", "Résumé", "Resume", "Review"] {

@@ -275,6 +275,17 @@ test "a change that opens in December is for the coming year if it first makes v
   expect unfilled(title, "2027-01-02").last() == next
 }
 
+test "a back issue gives the subscription's first issue its day of the month, and its year" {
+  (first_dated, back_dated, next) = each(
+    ("2027-02-28", "2027-01-28", "v.1 no.13 2027-03-28"),
+    ("2027-01-05", "2026-11-05", "v.2 no.1 2027-02-05"),
+  )
+  var title = subscribed(:monthly, :yearly, first_dated)
+  title.set_pattern(Pattern { ..title.pattern, first: issue(1, 12) })
+  receive(edit title, span(1, 11, 11), back_dated, first_dated)
+  expect unfilled(title, first_dated)[1] == next
+}
+
 test "a yearly volume that's still coming in February is taken to go on" {
   var title = subscribed(:monthly, :yearly, "2026-11-01")
   receive(edit title, span(1, 1, 3), "2026-11-01", "2027-01-09")

@@ -133,3 +133,17 @@ test "the desk draws the time allowed up to that day" with Clock = clock_on("202
   is_postponed = register.titles[0].note(issue(9, 10)) is not none
   expect open_with(register, "/").count(css(".strip .wait.runs-on")) == Int(is_postponed)
 }
+
+test "a postponed issue holds nothing up once the subscription begins after it"
+    with Clock = clock_on("2027-10-01") {
+  tab = open_with(postponed_past_a_change(), "/titles/1")
+  tab.click("Edit")
+  tab.type("First number", "11")
+  tab.type("Dated", "2027-11-01")
+  tab.click("Save")
+  tab.close()
+  wait(24h * 51)
+  expect requests_in_new_tab().is_empty()
+  wait(24h)
+  expect requests_in_new_tab() == ["v.9 no.11"]
+}
