@@ -6,8 +6,8 @@ import test_tabs { BrowserTab, css, open_blank_tab, open_tab }
 import ./rules/helpers { add, day, issue, span }
 import ./rules/issues { Volume }
 import ./rules/register { Register }
-import ./rules/schedule { Frequency }
-import ./rules/title { Pattern, Volumes }
+import ./rules/schedule { Frequency, Volumes }
+import ./rules/title { Pattern }
 
 fn pattern(frequency: Frequency, volumes: Volumes, volume: Volume, dated: Str) -> Pattern {
   Pattern { frequency, volumes, first: issue(volume, 1), first_dated: day(dated) }

@@ -3,8 +3,8 @@ import locale
 import ./rules/breaks { DayOfYear }
 import ./rules/card { Card, Entry }
 import ./rules/days
+import ./rules/schedule { Schedule }
 import ./rules/subscription { Upshot }
-import ./rules/title { Schedule }
 
 pub fn date(day: Int) -> Text { locale.date(days.date(day)) }
 

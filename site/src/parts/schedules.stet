@@ -4,8 +4,9 @@ import widgets/dialog
 import ../library
 import ../rules/card { Card }
 import ../rules/issues { Issue }
+import ../rules/schedule { Schedule }
 import ../rules/subscription { Problem, ScheduleForm }
-import ../rules/title { Schedule, Title }
+import ../rules/title { Title }
 import ../wording
 import ./schedule_fields { ScheduleFields }
 

@@ -2,7 +2,8 @@ import test_tabs { BrowserTab, css, open_tab }
 import ../fixture { clock_on, gazettes, open_library, open_with, requests_in_new_tab, statement }
 import ../rules/helpers { add, change, day, issue, resting, span, subscribed }
 import ../rules/register { Register }
-import ../rules/title { Pattern, Schedule }
+import ../rules/schedule { Schedule }
+import ../rules/title { Pattern }
 
 with test_tabs
 

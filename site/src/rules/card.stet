@@ -4,9 +4,9 @@ import ./holdups { Holdup }
 import ./issues { Issue, Number, Volume }
 import ./pace { Pace }
 import ./run_spec { is_guess, is_overtaken }
-import ./schedule { Sittings }
+import ./schedule { Schedule, Sittings }
 import ./sequence { Slot }
-import ./title { Receipt, Schedule, Title, first_carrying }
+import ./title { Receipt, Title, first_carrying }
 
 // How long a publisher is given to answer a claim before it's sent again.
 pub const days_to_answer = 21

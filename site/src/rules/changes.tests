@@ -7,7 +7,8 @@ import ./helpers {
 import ./holdings
 import ./issues
 import ./pace
-import ./title { Misfit, Pattern, Schedule, Title }
+import ./schedule { Schedule }
+import ./title { Misfit, Pattern, Title }
 
 fn lines(entries: [card.Entry]) -> List<Text> {
   entries.map(it => "{it.issue.label()} {it.dated.map(on => "{days.date(on)}") else "undated"}")

@@ -9,10 +9,10 @@ import ./holdings
 import ./issues { Issue, Span }
 import ./letters
 import ./pace { Pace }
-import ./schedule { Frequency }
+import ./schedule { Frequency, Schedule, Volumes }
 import ./sent
 import ./subscription { VolumeRule }
-import ./title { Note, Pattern, Receipt, Schedule, Title, Volumes, max_volumes_apart }
+import ./title { Note, Pattern, Receipt, Title, max_volumes_apart }
 
 type Few = Int where 1 <= it <= 5
 type Length = Int where 1 <= it <= 400

@@ -6,8 +6,8 @@ import ./holdings
 import ./issues { Issue, Number, Span, Volume }
 import ./pace
 import ./register { Register }
-import ./schedule { Frequency }
-import ./title { Pattern, Receipt, Schedule, Title, Volumes }
+import ./schedule { Frequency, Schedule, Volumes }
+import ./title { Pattern, Receipt, Title }
 
 pub fn day(text: Str) -> Day {
   date = time.Date.parse(text) else panic("that isn't a date")

@@ -8,9 +8,9 @@ import ./issues { Issue, Span }
 import ./letters { Letter, Request }
 import ./pace
 import ./saved { Saved }
-import ./schedule { Sittings }
+import ./schedule { Schedule, Sittings }
 import ./title {
-  Note, Pattern, Receipt, Schedule, Title, differs_only_in_changes, differs_only_in_claims,
+  Note, Pattern, Receipt, Title, differs_only_in_changes, differs_only_in_claims,
   differs_only_in_copies, differs_only_in_notes, is_claimed, is_noted,
 }
 

@@ -5,9 +5,9 @@ import time
 import ./days { Day }
 import ./issues { Issue, Span, Volume }
 import ./register { Register }
-import ./schedule { Frequency }
+import ./schedule { Frequency, Volumes }
 import ./sequence { Slot }
-import ./title { Pattern, Volumes }
+import ./title { Pattern }
 
 // What went wrong with an issue.
 type Mishap = lost | claimed | replaced | written_off | unpublished | doubled | combined

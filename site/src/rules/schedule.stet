@@ -1,6 +1,8 @@
-// The days on which a publication comes out.
+// A publication's schedule, and the days on which it comes out.
 import time
+import ./breaks { Break }
 import ./days { Day, DayOfMonth }
+import ./issues { Issue }
 
 // The days on which the legislature sits.
 pub type Sittings = Set<Day>
@@ -19,6 +21,58 @@ pub table Frequency | label: Str             | step: Step? {
   sitting_days      | "Every sitting day"    | :days(1)
   sitting_weeks     | "Weekly while sitting" | :days(7)
   irregular         | "Irregular"            | none
+}
+
+pub type VolumeSize = Int where 1 <= it <= 366, "A volume can have from 1 to 366 numbers."
+
+// When a new volume begins. An `open` volume goes on until a later one arrives.
+pub type Volumes = counted(VolumeSize) | yearly | open
+
+// How a title comes out, from its `first` issue on.
+pub data Schedule {
+  frequency: Frequency,
+  volumes: Volumes,
+  first: Issue,
+  first_dated: Day,
+  breaks: List<Break> = [],
+}
+
+pub fn Volumes.size(self) -> VolumeSize? {
+  if self is :counted(size) { size } else { none }
+}
+
+// The date of the issue that follows one dated `day`.
+pub fn Schedule.after(self, day: Day, day_of_month: DayOfMonth, sittings: Sittings) -> Day? {
+  claim if result is some(next) {
+    next > day and can_fall_on(@frequency, sittings, next) and not breaks.cover(@breaks, next)
+  }
+
+  // Only a break holds it up.
+  claim if @frequency.after(day, day_of_month, sittings) is some(turn) {
+    result == turn or breaks.cover(@breaks, turn)
+  }
+
+  var turn = try @frequency.after(day, day_of_month, sittings)
+  if not breaks.cover(@breaks, turn) { return turn }
+
+  // This saves a search to the end of the calendar.
+  if breaks.fill_the_year(@breaks) { return none }
+  while breaks.cover(@breaks, turn) { turn = try @frequency.after(turn, day_of_month, sittings) }
+  turn
+}
+
+// A date that the clerk gave stands in a break. One that a weekend or a recess has moved doesn't.
+pub fn Schedule.on_or_after(self, given: Day, sittings: Sittings) -> Day? {
+  claim if can_fall_on(@frequency, sittings, given) { result == given }
+  claim if result is some(day) {
+    day >= given
+      and can_fall_on(@frequency, sittings, day)
+      and (day == given or not breaks.cover(@breaks, day))
+  }
+
+  day = try @frequency.on_or_after(given, sittings)
+  if day == given or not breaks.cover(@breaks, day) { return day }
+  @after(day, days.day_kept(day, days.month_end), sittings)
 }
 
 pub fn Frequency.follows_sittings(self) -> Bool { self is :sitting_days | :sitting_weeks }

@@ -8,8 +8,8 @@ import ./run_spec {
   can_end_run, is_next, skips_nothing, fits_volume, is_complete, is_enclosed, is_implied,
   is_dated_after, is_in_order, is_known, is_sound, is_well_dated, lists,
 }
-import ./schedule { Sittings }
-import ./title { Receipt, Schedule, Title, Volumes }
+import ./schedule { Schedule, Sittings, Volumes }
+import ./title { Receipt, Title }
 
 // An issue's place in the run. It has no date if nothing says when it came out, or will.
 pub data Slot {

@@ -8,8 +8,8 @@ import ./holdings
 import ./issues { Issue, Number, Volume }
 import ./pace
 import ./register { Register }
-import ./schedule { Frequency }
-import ./title { Misfit, Pattern, Schedule, Title, VolumeSize, Volumes }
+import ./schedule { Frequency, Schedule, VolumeSize, Volumes }
+import ./title { Misfit, Pattern, Title }
 
 pub table VolumeRule | label: Str {
   counted            | "After a set count"

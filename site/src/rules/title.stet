@@ -2,19 +2,14 @@
 // title is worked out from this, and is never saved.
 import json { Json }
 import ./breaks { Break }
-import ./days { Day, DayOfMonth }
+import ./days { Day }
 import ./issues { Issue, Number, Span, Volume, max_number, max_volume }
-import ./schedule { Frequency, Sittings, can_fall_on }
+import ./schedule { Frequency, Schedule, Volumes }
 
 // Every number between two received issues is accounted for, so a volume that's typed as 2027
 // in place of 27 would bury the page in gaps. No real run is this long.
 pub const max_volumes_apart = 300
 pub const max_numbers_apart = 9999
-
-pub type VolumeSize = Int where 1 <= it <= 366, "A volume can have from 1 to 366 numbers."
-
-// When a new volume begins. An `open` volume goes on until a later one arrives.
-pub type Volumes = counted(VolumeSize) | yearly | open
 
 // What the library subscribes to. `last` is set once the title has ceased or been canceled.
 pub data Pattern {
@@ -27,15 +22,6 @@ pub data Pattern {
   // The numbers don't start again in each volume, so a number alone identifies an issue.
   runs_on: Bool = false,
 } where not (runs_on and volumes is :counted(_))
-
-// How a title comes out, from its `first` issue on.
-pub data Schedule {
-  frequency: Frequency,
-  volumes: Volumes,
-  first: Issue,
-  first_dated: Day,
-  breaks: List<Break> = [],
-}
 
 // One physical copy. A combined issue is `dated` by its first number.
 pub data Receipt { key id: Int, span: Span, dated: Day, received: Day }
@@ -172,44 +158,6 @@ pub fn Pattern.schedule(self) -> Schedule {
     first_dated: @first_dated,
     breaks: @breaks,
   }
-}
-
-// The date of the issue that follows one dated `day`.
-pub fn Schedule.after(self, day: Day, day_of_month: DayOfMonth, sittings: Sittings) -> Day? {
-  claim if result is some(next) {
-    next > day and can_fall_on(@frequency, sittings, next) and not breaks.cover(@breaks, next)
-  }
-
-  // Only a break holds it up.
-  claim if @frequency.after(day, day_of_month, sittings) is some(turn) {
-    result == turn or breaks.cover(@breaks, turn)
-  }
-
-  var turn = try @frequency.after(day, day_of_month, sittings)
-  if not breaks.cover(@breaks, turn) { return turn }
-
-  // This saves a search to the end of the calendar.
-  if breaks.fill_the_year(@breaks) { return none }
-  while breaks.cover(@breaks, turn) { turn = try @frequency.after(turn, day_of_month, sittings) }
-  turn
-}
-
-// A date that the clerk gave stands in a break. One that a weekend or a recess has moved doesn't.
-pub fn Schedule.on_or_after(self, given: Day, sittings: Sittings) -> Day? {
-  claim if can_fall_on(@frequency, sittings, given) { result == given }
-  claim if result is some(day) {
-    day >= given
-      and can_fall_on(@frequency, sittings, day)
-      and (day == given or not breaks.cover(@breaks, day))
-  }
-
-  day = try @frequency.on_or_after(given, sittings)
-  if day == given or not breaks.cover(@breaks, day) { return day }
-  @after(day, days.day_kept(day, days.month_end), sittings)
-}
-
-pub fn Volumes.size(self) -> VolumeSize? {
-  if self is :counted(size) { size } else { none }
 }
 
 pub fn Title.new(
