@@ -3,15 +3,8 @@
 import clock { FakeClock }
 import json
 import test_tabs { BrowserTab, css, open_blank_tab, open_tab }
-import ./rules/helpers { add, day, issue, span }
-import ./rules/issues { Volume }
+import ./rules/helpers { add, day, issue, pattern_of, span }
 import ./rules/register { Register }
-import ./rules/schedule { Frequency, Volumes }
-import ./rules/title { Pattern }
-
-fn pattern(frequency: Frequency, volumes: Volumes, volume: Volume, dated: Str) -> Pattern {
-  Pattern { frequency, volumes, first: issue(volume, 1), first_dated: day(dated) }
-}
 
 // The titles' ids are 1 to 4, in this order.
 // - The Gazette has nos. 1 to 4 and 6 to 7, and has skipped no. 5. They took 2, 2, 3, 2, 4 and 2
@@ -23,10 +16,30 @@ pub fn small_library() -> Register {
   var register = Register()
   register.library = "Assembly Library"
   register.set_sitting([day("2027-03-02"), day("2027-03-03")], true)
-  _ = add(edit register, "Gazette", "Printer", pattern(:weekly, :yearly, 9, "2027-01-08"))
-  _ = add(edit register, "Review", "Law Press", pattern(:quarterly, :counted(4), 3, "2026-11-01"))
-  _ = add(edit register, "Debates", "Hansard", pattern(:sitting_days, :open, 5, "2027-03-01"))
-  _ = add(edit register, "Reports", "Printer", pattern(:irregular, :open, 1, "2027-01-01"))
+  _ = add(
+    edit register,
+    "Gazette",
+    "Printer",
+    pattern_of(:weekly, :yearly, issue(9, 1), "2027-01-08"),
+  )
+  _ = add(
+    edit register,
+    "Review",
+    "Law Press",
+    pattern_of(:quarterly, :counted(4), issue(3, 1), "2026-11-01"),
+  )
+  _ = add(
+    edit register,
+    "Debates",
+    "Hansard",
+    pattern_of(:sitting_days, :open, issue(5, 1), "2027-03-01"),
+  )
+  _ = add(
+    edit register,
+    "Reports",
+    "Printer",
+    pattern_of(:irregular, :open, issue(1, 1), "2027-01-01"),
+  )
   register.check_in(2, span(3, 1, 1), day("2026-11-01"), day("2026-11-11"))
   for (number, delay) in [(1, 2), (2, 2), (3, 3), (4, 2), (6, 4), (7, 2)] {
     dated = day("2027-01-01") + 7 * number
@@ -40,7 +53,12 @@ pub fn small_library() -> Register {
 pub fn gazettes(names: [Str]) -> Register {
   var register = Register()
   for name in names {
-    id = add(edit register, name, "Printer", pattern(:weekly, :yearly, 9, "2027-01-08"))
+    id = add(
+      edit register,
+      name,
+      "Printer",
+      pattern_of(:weekly, :yearly, issue(9, 1), "2027-01-08"),
+    )
     for number in [1, 2, 3, 4, 6, 7] {
       dated = day("2027-01-01") + 7 * number
       register.check_in(id, span(9, number, number), dated, dated + 2)
@@ -53,7 +71,7 @@ pub fn gazettes(names: [Str]) -> Register {
 // A weekly that came out on December 11 and 18, and then on January 8 with a new volume.
 pub fn christmas_pause() -> Register {
   var register = Register()
-  weekly = Pattern { ..pattern(:weekly, :yearly, 9, "2026-12-11"), first: issue(9, 50) }
+  weekly = pattern_of(:weekly, :yearly, issue(9, 50), "2026-12-11")
   id = add(edit register, "Gazette", "Printer", weekly)
   register.check_in(id, span(9, 50, 50), day("2026-12-11"), day("2026-12-14"))
   register.check_in(id, span(9, 51, 51), day("2026-12-18"), day("2026-12-21"))

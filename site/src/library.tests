@@ -2,7 +2,7 @@ import json
 import test_tabs { BrowserTab, css, wait }
 import ./fixture { clock_on, gazettes, held, open_with, restore }
 import ./rules/helpers { day, issue, span }
-import ./rules/title { Pattern }
+import ./rules/pattern { Pattern }
 
 with test_tabs
 

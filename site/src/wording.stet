@@ -56,9 +56,9 @@ fn day_of_year(end: DayOfYear) -> Text { locale.date(end.in_leap_year(), :month_
 pub fn pattern(card: Card) -> Text {
   subscribed = card.title.pattern
   span = if subscribed.last is some(last) {
-    "Taken from {subscribed.first.label()} to {last.label()}"
+    "Taken from {subscribed.original.first.label()} to {last.label()}"
   } else {
-    "Taken since {subscribed.first.label()}"
+    "Taken since {subscribed.original.first.label()}"
   }
 
   "{schedule(card.schedule())}{if subscribed.runs_on { " · Numbers run on" } else { "" }} · {span}"

@@ -48,7 +48,16 @@ test "a backup that's restored is downloaded with the same fields and values" {
   restore(tab, full_backup)
   tab.click("Settings")
   tab.click("Download a backup")
-  expect json.decode<json.Tree>(tab.downloads()[0].text()) == json.decode<json.Tree>(full_backup)
+  expect tab.downloads()[0].text() == full_backup
+}
+
+test "a register that was saved before isn't kept twice after a check-in" {
+  tab = open_blank_tab()
+  tab.store(:local, "register", full_backup)
+  tab.visit("/titles/1")
+  tab.click("Stamp it in")
+  expect tab.stored(:local, "register") != full_backup
+  expect tab.stored(:local, "register.replaced") is none
 }
 
 test "a file that isn't a backup changes nothing" {

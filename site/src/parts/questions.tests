@@ -1,8 +1,7 @@
 import test_tabs { BrowserTab, css, open_tab }
 import ../fixture { christmas_pause, clock_on, open_with, requests, statement }
-import ../rules/helpers { add, day, issue, span }
+import ../rules/helpers { add, day, issue, pattern_of, span }
 import ../rules/register { Register }
-import ../rules/title { Pattern }
 
 with test_tabs
 
@@ -11,10 +10,9 @@ fn asked(tab: BrowserTab) -> List<Text> { tab.texts(css(".questions .badge")) }
 // A weekly that has only had v.3 no.1.
 fn digest() -> Register {
   var register = Register()
-  first_dated = day("2027-01-08")
-  weekly = Pattern { frequency: :weekly, volumes: :open, first: issue(3, 1), first_dated }
+  weekly = pattern_of(:weekly, :open, issue(3, 1), "2027-01-08")
   id = add(edit register, "Digest", "Printer", weekly)
-  register.check_in(id, span(3, 1, 1), first_dated, day("2027-01-10"))
+  register.check_in(id, span(3, 1, 1), day("2027-01-08"), day("2027-01-10"))
   register
 }
 
@@ -68,12 +66,7 @@ test "a guess that arrives answers for the numbers below it" with Clock = clock_
 fn many_guesses() -> Register {
   var register = short_volume()
   register.check_in(1, span(5, 1, 1), day("2027-02-26"), day("2027-02-28"))
-  weekly = Pattern {
-    ..register.titles[0].pattern,
-    first: issue(4, 1),
-    first_dated: day("2027-02-05"),
-  }
-
+  weekly = pattern_of(:weekly, :open, issue(4, 1), "2027-02-05")
   id = add(edit register, "Review", "Printer", weekly)
   register.check_in(id, span(4, 1, 1), day("2027-02-05"), day("2027-02-07"))
   register.check_in(id, span(5, 1, 1), day("2027-02-26"), day("2027-02-28"))

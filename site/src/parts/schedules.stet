@@ -21,7 +21,7 @@ pub view Schedules(card: Card) {
       </button>
     </div>
     <ul class="list schedules">
-      <li><Summary schedule={card.title.pattern.schedule()}/></li>
+      <li><Summary schedule={card.title.pattern.original}/></li>
       for change in card.title.changes key change.first { <Change card={card} change={change}/> }
     </ul>
   </section>

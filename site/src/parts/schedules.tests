@@ -1,9 +1,8 @@
 import test_tabs { BrowserTab, css, open_tab }
 import ../fixture { clock_on, gazettes, open_library, open_with, requests_in_new_tab, statement }
-import ../rules/helpers { add, change, day, issue, resting, span, subscribed }
+import ../rules/helpers { add, change, day, issue, pattern_of, resting, span, subscribed }
 import ../rules/register { Register }
 import ../rules/schedule { Schedule }
-import ../rules/title { Pattern }
 
 with test_tabs
 
@@ -52,7 +51,7 @@ test "an announced change is saved without a question, listed, and named on the 
 // This has nos. 1, 2 and 4.
 fn weekly() -> Register {
   var register = Register()
-  pattern = Pattern { ..subscribed(:weekly, :yearly, "2027-01-08").pattern, first: issue(9, 1) }
+  pattern = pattern_of(:weekly, :yearly, issue(9, 1), "2027-01-08")
   id = add(edit register, "Gazette", "Printer", pattern)
   for number in [1, 2, 4] {
     dated = day("2027-01-01") + 7 * number
@@ -159,7 +158,8 @@ test "a change that's announced for years ahead doesn't hide this year's boxes" 
 test "a phone shows a schedule's breaks in full" with Clock = clock_on("2027-02-05") {
   var register = weekly()
   breaks = [resting("12-24", "01-02"), resting("07-01", "08-31")]
-  register.edit_title(1, "Gazette", "Printer", Pattern { ..register.titles[0].pattern, breaks })
+  pattern = pattern_of(:weekly, :yearly, issue(9, 1), "2027-01-08", breaks)
+  register.edit_title(1, "Gazette", "Printer", pattern)
   register.set_changes(1, [
     Schedule { ..change(:monthly, :yearly, issue(9, 6), "2027-03-01"), breaks },
   ])

@@ -1,14 +1,13 @@
 import test_tabs { BrowserTab, css, in_row, open_tab, wait }
 import ../fixture { clock_on, open_library, open_with, requests, restore }
-import ../rules/helpers { add, day, issue, span, subscribed }
+import ../rules/helpers { add, day, issue, pattern_of, span, subscribed }
 import ../rules/register { Register }
-import ../rules/title { Pattern }
 
 with test_tabs
 
 // A weekly whose nos. 1 and 4 have come, and whose nos. 2 and 3 were claimed on 31 January.
 fn add_weekly(edit register: Register, name: Str, publisher: Str) {
-  pattern = Pattern { ..subscribed(:weekly, :yearly, "2027-01-08").pattern, first: issue(9, 1) }
+  pattern = pattern_of(:weekly, :yearly, issue(9, 1), "2027-01-08")
   id = add(edit register, name, publisher, pattern)
   register.check_in(id, span(9, 1, 1), day("2027-01-08"), day("2027-01-10"))
   register.check_in(id, span(9, 4, 4), day("2027-01-29"), day("2027-01-31"))

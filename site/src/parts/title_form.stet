@@ -6,9 +6,10 @@ import widgets/combobox
 import widgets/dialog
 import ../library
 import ../rules/days
+import ../rules/pattern { Pattern }
 import ../rules/sequence
 import ../rules/subscription { Form, Problem, ScheduleForm, Subscription }
-import ../rules/title { Pattern, Title }
+import ../rules/title { Title }
 import ../wording
 import ./schedule_fields { IssueFields, ScheduleFields }
 
@@ -107,7 +108,7 @@ fn is_start_meant(new: Subscription) -> Bool {
   count = new.claims_at_once(library.register, library.today)
   if count == 0 { return true }
   await dialog.confirm(
-    "Does it really start on {wording.date(new.pattern.first_dated)}?",
+    "Does it really start on {wording.date(new.pattern.original.first_dated)}?",
     "That means {count.with_noun("issue", "issues")} would be claimed at once.",
     accept: "Yes, add it",
   )
@@ -132,7 +133,7 @@ view Forecast(form: Form) {
     Title(0, "", "", pattern),
     library.register.sittings,
     library.today,
-    pattern.first_dated + 400,
+    pattern.original.first_dated + 400,
   )
 
   <ol class="forecast" aria-label="The first issues">
@@ -142,7 +143,7 @@ view Forecast(form: Form) {
         <small>
           if slot.dated is some(day) {
             {wording.date(day)}
-          } else if pattern.frequency.follows_sittings() {
+          } else if pattern.original.frequency.follows_sittings() {
             "needs a sitting"
           } else {
             "no fixed date"

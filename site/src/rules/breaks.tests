@@ -1,11 +1,10 @@
-import ./helpers { card_on, day, issue, next_on, receive, resting, span, subscribed }
+import ./helpers { card_on, day, issue, next_on, pattern_of, receive, resting, span, subscribed }
 import ./holdings
 import ./schedule { Frequency }
-import ./title { Pattern, Title }
+import ./title { Title }
 
 fn rested(frequency: Frequency, first_dated: Str, breaks: [Break]) -> Title {
-  pattern = subscribed(frequency, :open, first_dated).pattern
-  Title(1, "Gazette", "Printer", Pattern { ..pattern, breaks })
+  Title(1, "Gazette", "Printer", pattern_of(frequency, :open, issue(1, 1), first_dated, breaks))
 }
 
 fn second_date(title: Title, sittings: [Str] = []) -> Day? {
@@ -24,14 +23,8 @@ test "a break includes both ends, and may cross the new year or be one day long"
 }
 
 fn summer_journal() -> Title {
-  pattern = Pattern {
-    frequency: :monthly,
-    volumes: :counted(10),
-    first: issue(5, 6),
-    first_dated: day("2027-06-01"),
-    breaks: [resting("07-01", "08-31")],
-  }
-
+  pattern =
+    pattern_of(:monthly, :counted(10), issue(5, 6), "2027-06-01", [resting("07-01", "08-31")])
   var title = Title(1, "Journal", "Printer", pattern)
   receive(edit title, span(5, 6, 6), "2027-06-01", "2027-06-08")
   title
@@ -58,14 +51,7 @@ test "a combined issue's later number takes the turn after the break" {
 }
 
 fn christmas_weekly() -> Title {
-  pattern = Pattern {
-    frequency: :weekly,
-    volumes: :yearly,
-    first: issue(9, 50),
-    first_dated: day("2026-12-11"),
-    breaks: [resting("12-24", "01-02")],
-  }
-
+  pattern = pattern_of(:weekly, :yearly, issue(9, 50), "2026-12-11", [resting("12-24", "01-02")])
   var title = Title(1, "Gazette", "Printer", pattern)
   receive(edit title, span(9, 50, 50), "2026-12-11", "2026-12-14")
   title

@@ -1,6 +1,7 @@
-import ./helpers { day, issue, receive, span, subscribed }
+import ./helpers { day, issue, receive, span, starting_at, subscribed }
 import ./holdings
-import ./title { Note, Pattern }
+import ./pattern { Pattern }
+import ./title { Note }
 
 // This publisher usually takes 5 days, and is chased after 12.
 fn paced_card(title: Title, today: Str, sittings: [Str] = []) -> Card {
@@ -79,7 +80,7 @@ test "nothing falls due in a recess, or for an irregular title" {
 
 test "a back issue is held, but the numbers after it were never ordered" {
   var title = subscribed(:monthly, :counted(12), "2027-04-01")
-  title.set_pattern(Pattern { ..title.pattern, first: issue(1, 4) })
+  title.set_pattern(starting_at(title.pattern, issue(1, 4)))
   receive(edit title, span(1, 1, 1), "2027-01-01", "2027-04-02")
   receive(edit title, span(1, 4, 4), "2027-04-01", "2027-04-05")
   expect paced_card(title, "2027-04-05").entries[..4].map(entry => entry.standing)
@@ -131,7 +132,7 @@ test "a guess that was claimed before is neither chased again nor awaiting an an
 test "the subscription's first issue is no guess, nor is a number outside the subscription" {
   var title = cut_short()
   (first, last) = (issue(1, 3), issue(1, 4))
-  title.set_pattern(Pattern { ..title.pattern, first, first_dated: day("2027-01-22"), last })
+  title.set_pattern(Pattern { ..starting_at(title.pattern, first, day("2027-01-22")), last })
   expect (numbers_due(title, "2027-02-14"), guessed(title)) == ([3], [4])
 }
 

@@ -2,13 +2,14 @@
 import ./card { Card }
 import ./days
 import ./helpers {
-  card_on, change, day, issue, receive, record, resting, span, statements, subscribed,
+  card_on, change, day, issue, receive, record, resting, span, starting_at, statements, subscribed,
 }
 import ./holdings
 import ./issues
 import ./pace
+import ./pattern { Pattern }
 import ./schedule { Schedule }
-import ./title { Misfit, Pattern, Title }
+import ./title { Misfit, Title }
 
 fn lines(entries: [card.Entry]) -> List<Text> {
   entries.map(it => "{it.issue.label()} {it.dated.map(on => "{days.date(on)}") else "undated"}")
@@ -81,10 +82,7 @@ test "the schedules have to rise in both issue and date, and start within their 
   )
   changes = title.changes_after(none, change(:monthly, :counted(12), first, dated))
   expect title.misfit(title.pattern, changes) == misfit
-  expect title.set_pattern(Pattern {
-    ..title.pattern,
-    first: issue(1, 6),
-  }) fails Misfit.issues_dont_rise
+  expect title.set_pattern(starting_at(title.pattern, issue(1, 6))) fails Misfit.issues_dont_rise
 }
 
 test "nothing is predicted on or after a change's date, whatever the change's own date becomes" {

@@ -9,10 +9,11 @@ import ./holdings
 import ./issues { Issue, Span }
 import ./letters
 import ./pace { Pace }
+import ./pattern { Pattern }
 import ./schedule { Frequency, Schedule, Volumes }
 import ./sent
 import ./subscription { VolumeRule }
-import ./title { Note, Pattern, Receipt, Title, max_volumes_apart }
+import ./title { Note, Receipt, Title, max_volumes_apart }
 
 type Few = Int where 1 <= it <= 5
 type Length = Int where 1 <= it <= 400
@@ -157,16 +158,8 @@ fn publish(eras: [Era], runs_on: Bool) -> (List<Schedule>, List<Printed>, Day) {
   (schedules, run, on - 1)
 }
 
-fn title_with(schedules: [Schedule], runs_on: Bool) -> Title {
-  Schedule { frequency, volumes, first, first_dated, breaks } = schedules[0]
-  Title(1, "Gazette", "Printer", Pattern {
-    frequency,
-    volumes,
-    first,
-    first_dated,
-    breaks,
-    runs_on,
-  })
+fn title_with(original: Schedule, runs_on: Bool) -> Title {
+  Title(1, "Gazette", "Printer", Pattern { original, runs_on })
 }
 
 // `comes` says in turn whether each issue arrives, and starts over when it runs out.
@@ -177,7 +170,7 @@ test "the card, the claims and the gaps match a publisher that changes its sched
 ) {
   set_time_limit(120s)
   (schedules, run, today) = publish(eras, runs_on)
-  var title = title_with(schedules, runs_on), arrived = List<Issue>()
+  var title = title_with(schedules[0], runs_on), arrived = List<Issue>()
   title.set_changes(schedules[1..])
   for id, Printed { issue: sent, dated, .. } in run {
     if comes.is_empty() or not comes[id % comes.size] { continue }
@@ -262,7 +255,7 @@ fn Event.happen(self, edit title: Title) {
 }
 
 fn muddle(original: Era, number: Few, events: [Event], runs_on: Bool) -> Title {
-  var title = title_with([original.from(Place { volume: 1, number, days_on: 1 }, runs_on)], runs_on)
+  var title = title_with(original.from(Place { volume: 1, number, days_on: 1 }, runs_on), runs_on)
   for event in events { event.happen(edit title) }
   title
 }
@@ -299,7 +292,7 @@ test "recording a change alters no date, gap or question up to the last held iss
 
 // The dates that the clerk typed for an issue, or for a combined issue that carries it.
 fn typed_dates(title: Title, entry: Entry) -> List<Day> {
-  schedules = [title.pattern.schedule()] + title.changes
+  schedules = [title.pattern.original] + title.changes
   title.copies_of(entry.issue).map(it => it.dated)
     + schedules.filter(it => it.first == entry.issue).map(it => it.first_dated)
     + [title.postponed_to(entry.issue)].filter_map(it => it)
@@ -315,7 +308,7 @@ test "no issue is dated in a break unless that date was typed, and no number tha
   card = model_card(title, start + 900)
   for entry in card.entries {
     rests = title.changes.filter(it => not entry.issue.precedes(it.first)).last()?.breaks
-      else title.pattern.breaks
+      else title.pattern.original.breaks
     if entry.dated is some(dated) and is_resting(rests, dated) {
       expect typed_dates(title, entry).has(dated)
     }

@@ -5,9 +5,10 @@ import ./days { Day }
 import ./holdings
 import ./issues { Issue, Number, Span, Volume }
 import ./pace
+import ./pattern { Pattern }
 import ./register { Register }
 import ./schedule { Frequency, Schedule, Volumes }
-import ./title { Pattern, Receipt, Title }
+import ./title { Receipt, Title }
 
 pub fn day(text: Str) -> Day {
   date = time.Date.parse(text) else panic("that isn't a date")
@@ -28,14 +29,30 @@ fn day_of_year(text: Str) -> DayOfYear {
   DayOfYear { month: date.month, day: date.day }
 }
 
+pub fn change(frequency: Frequency, volumes: Volumes, first: Issue, first_dated: Str) -> Schedule {
+  Schedule { frequency, volumes, first, first_dated: day(first_dated) }
+}
+
+pub fn pattern_of(
+  frequency: Frequency,
+  volumes: Volumes,
+  first: Issue,
+  first_dated: Str,
+  breaks: [Break] = [],
+) -> Pattern {
+  Pattern { original: Schedule { ..change(frequency, volumes, first, first_dated), breaks } }
+}
+
 // A title whose subscription starts with v.1 no.1.
 pub fn subscribed(frequency: Frequency, volumes: Volumes, first_dated: Str) -> Title {
-  pattern = Pattern { frequency, volumes, first: issue(1, 1), first_dated: day(first_dated) }
+  pattern = pattern_of(frequency, volumes, issue(1, 1), first_dated)
   Title(1, "The Gazette", "Government Printer", pattern)
 }
 
-pub fn change(frequency: Frequency, volumes: Volumes, first: Issue, first_dated: Str) -> Schedule {
-  Schedule { frequency, volumes, first, first_dated: day(first_dated) }
+// The same pattern from another first issue, which may have another date.
+pub fn starting_at(pattern: Pattern, first: Issue, dated: Day? = none) -> Pattern {
+  first_dated = dated else pattern.original.first_dated
+  Pattern { ..pattern, original: Schedule { ..pattern.original, first, first_dated } }
 }
 
 pub fn record(edit title: Title, new: Schedule) {
@@ -44,7 +61,7 @@ pub fn record(edit title: Title, new: Schedule) {
 
 // Adds a title on its first issue's date.
 pub fn add(edit register: Register, name: Str, publisher: Str, pattern: Pattern) -> Int {
-  register.add_title(name, publisher, pattern, pattern.first_dated)
+  register.add_title(name, publisher, pattern, pattern.original.first_dated)
 }
 
 pub fn receive(edit title: Title, carried: Span, dated: Str, received: Str) {

@@ -1,6 +1,7 @@
 import ./helpers { day, issue, receive, span, statements, subscribed }
 import ./pace
-import ./title { Pattern, Receipt, Title }
+import ./pattern { Pattern }
+import ./title { Receipt, Title }
 
 fn quarterly(spans: [Span]) -> Title {
   var title = subscribed(:quarterly, :counted(4), "2020-01-01")

@@ -1,6 +1,7 @@
 import ./helpers { day, issue, receive, span, subscribed }
 import ./pace
-import ./title { Note, Pattern, Title }
+import ./pattern { Pattern }
+import ./title { Note, Title }
 
 fn letters_for(titles: [Title]) -> List<Letter> {
   draft(titles.map(title => Card(title, Set(), pace.learn([]), day("2027-03-25"))))

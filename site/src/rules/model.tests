@@ -7,9 +7,10 @@ import ./helpers { day, issue }
 import ./holdings
 import ./issues { Issue, Span }
 import ./pace { Pace }
-import ./schedule { Frequency }
+import ./pattern { Pattern }
+import ./schedule { Frequency, Schedule }
 import ./subscription { VolumeRule }
-import ./title { Pattern, Receipt, Title }
+import ./title { Receipt, Title }
 
 // Only the first three come. On a schedule, one that's postponed misses a turn and holds up the
 // rest.
@@ -128,7 +129,7 @@ fn opens_volume(rest: [Turn]) -> Bool {
 }
 
 fn Publisher.subscribe(self, last: Issue?) -> Title {
-  pattern = Pattern {
+  original = Schedule {
     frequency: @frequency,
     volumes: match @rule {
       :counted => :counted(volume_size)
@@ -137,10 +138,9 @@ fn Publisher.subscribe(self, last: Issue?) -> Title {
     },
     first: @first(),
     first_dated: @start,
-    last,
   }
 
-  Title(1, "The Gazette", "Government Printer", pattern)
+  Title(1, "The Gazette", "Government Printer", Pattern { original, last })
 }
 
 fn deliver(edit title: Title, run: [Printed], is_backward: Bool) -> Set<Issue> {

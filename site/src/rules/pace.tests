@@ -1,5 +1,5 @@
-import ./helpers { day, issue, receive, span, subscribed }
-import ./title { Pattern }
+import ./helpers { day, issue, receive, span, starting_at, subscribed }
+import ./title
 
 fn figures(delays: [Delay]) -> (Int, Int) {
   pace = learn(delays)
@@ -20,7 +20,7 @@ test "one straggler in ten changes nothing, but two do" {
 
 test "only ordinary arrivals teach anything" {
   var title = subscribed(:monthly, :counted(12), "2026-02-01")
-  title.set_pattern(Pattern { ..title.pattern, first: issue(1, 2) })
+  title.set_pattern(starting_at(title.pattern, issue(1, 2)))
   receive(edit title, span(1, 1, 1), "2026-01-01", "2026-02-02")  // A back issue.
   receive(edit title, span(1, 2, 2), "2026-02-01", "2026-02-06")
   receive(edit title, span(1, 2, 2), "2026-02-01", "2026-02-27")  // A duplicate.

@@ -7,11 +7,12 @@ import ./days { Day }
 import ./issues { Issue, Span }
 import ./letters { Letter, Request }
 import ./pace
+import ./pattern { Pattern }
 import ./saved { Saved }
 import ./schedule { Schedule, Sittings }
 import ./title {
-  Note, Pattern, Receipt, Title, differs_only_in_changes, differs_only_in_claims,
-  differs_only_in_copies, differs_only_in_notes, is_claimed, is_noted,
+  Note, Receipt, Title, differs_only_in_changes, differs_only_in_claims, differs_only_in_copies,
+  differs_only_in_notes, is_claimed, is_noted,
 }
 
 pub data NoSuchTitle {}

@@ -1,4 +1,4 @@
-import ./helpers { add, change, day, issue, resting, span, subscribed }
+import ./helpers { add, change, day, issue, pattern_of, resting, span, subscribed }
 import ./holdings
 
 fn pattern() -> Pattern { subscribed(:monthly, :counted(12), "2027-01-01").pattern }
@@ -138,13 +138,8 @@ test "a register from before schedules could change gives the answers that it ga
 
 test "changes, breaks and running numbers read back, and text that breaks their rules is refused" {
   var register = Register()
-  weekly = subscribed(:weekly, :yearly, "2027-01-01").pattern
-  id = add(edit register, "Gazette", "Printer", Pattern {
-    ..weekly,
-    runs_on: true,
-    breaks: [resting("12-24", "01-02")],
-  })
-
+  weekly = pattern_of(:weekly, :yearly, issue(1, 1), "2027-01-01", [resting("12-24", "01-02")])
+  id = add(edit register, "Gazette", "Printer", Pattern { ..weekly, runs_on: true })
   register.set_changes(id, [change(:monthly, :open, issue(2, 70), "2028-05-01")])
   register.check_in(id, span(1, 44, 45), 0, 0)
   register.check_in(id, span(2, 60, 60), 0, 0)

@@ -56,7 +56,7 @@ pub spec fn is_known(title: Title, issue: Issue) -> Bool {
 }
 
 pub spec fn is_first(title: Title, issue: Issue) -> Bool {
-  issue == title.pattern.first or any change in title.changes { change.first == issue }
+  issue == title.pattern.original.first or any change in title.changes { change.first == issue }
 }
 
 // The clerk has confirmed this issue or a later one in its volume, or has written one off and

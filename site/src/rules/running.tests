@@ -2,13 +2,15 @@
 import ./card { Card }
 import ./days
 import ./helpers {
-  card_on, change, day, drafted, issue, next_on, receive, record, span, statements, subscribed,
+  card_on, change, day, drafted, issue, next_on, receive, record, span, starting_at, statements,
+  subscribed,
 }
 import ./holdings
 import ./issues { Span }
 import ./pace
+import ./pattern { Pattern }
 import ./schedule
-import ./title { Misfit, Pattern, Title }
+import ./title { Misfit, Title }
 
 // A running number is never a guess, so each reading checks that too.
 fn sure_statements(title: Title, today: Str) -> (Text, Text) {
@@ -23,7 +25,7 @@ fn run_on(edit title: Title) {
 // This has just its first issue.
 fn gazette(frequency: schedule.Frequency = :weekly) -> Title {
   var title = subscribed(frequency, :yearly, "2026-12-18")
-  title.set_pattern(Pattern { ..title.pattern, first: issue(61, 53_120), runs_on: true })
+  title.set_pattern(Pattern { ..starting_at(title.pattern, issue(61, 53_120)), runs_on: true })
   receive(edit title, span(61, 53_120, 53_120), "2026-12-18", "2026-12-20")
   title
 }
@@ -106,7 +108,7 @@ test "a subscription ends at its last number, whichever volume that's in" {
 
 test "the numbering ends at 99,999" {
   var title = subscribed(:weekly, :open, "2027-01-01")
-  title.set_pattern(Pattern { ..title.pattern, first: issue(1, 99_998), runs_on: true })
+  title.set_pattern(Pattern { ..starting_at(title.pattern, issue(1, 99_998)), runs_on: true })
   expect drafted(title, "2029-01-01") == ["v.1 no.99998", "v.1 no.99999"]
 }
 
@@ -128,7 +130,7 @@ test "a change can't have a count, or put a number out of order, and nor can a c
 
 fn restarting() -> Title {
   var title = subscribed(:weekly, :open, "2027-01-08")
-  title.set_pattern(Pattern { ..title.pattern, first: issue(3, 40) })
+  title.set_pattern(starting_at(title.pattern, issue(3, 40)))
   receive(edit title, span(3, 40, 40), "2027-01-08", "2027-01-10")
   receive(edit title, span(4, 43, 43), "2027-02-12", "2027-02-14")
   title

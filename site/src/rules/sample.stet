@@ -4,10 +4,10 @@ import random
 import time
 import ./days { Day }
 import ./issues { Issue, Span, Volume }
+import ./pattern { Pattern }
 import ./register { Register }
-import ./schedule { Frequency, Volumes }
+import ./schedule { Frequency, Schedule, Volumes }
 import ./sequence { Slot }
-import ./title { Pattern }
 
 // What went wrong with an issue.
 type Mishap = lost | claimed | replaced | written_off | unpublished | doubled | combined
@@ -99,11 +99,14 @@ fn stories(today: Day) -> List<Story> {
 }
 
 fn pattern(frequency: Frequency, volumes: Volumes, volume: Volume, first_dated: Day) -> Pattern {
-  Pattern { frequency, volumes, first: Issue { volume, number: 1 }, first_dated }
+  first = Issue { volume, number: 1 }
+  Pattern { original: Schedule { frequency, volumes, first, first_dated } }
 }
 
 fn tell(edit register: Register, story: Story, today: Day) {
-  id = register.add_title(story.name, story.publisher, story.pattern, story.pattern.first_dated)
+  id = register.add_title(
+    story.name, story.publisher, story.pattern, story.pattern.original.first_dated,
+  )
   title = register.titles[register.titles.size - 1]
   slots = sequence.slots(title, register.sittings, today, today)
     .filter(slot => (slot.dated else today) + story.delay + story.spread <= today)
@@ -150,7 +153,7 @@ fn add_committee_reports(edit register: Register, today: Day) {
     "Public Accounts Committee Reports",
     "Government Printer",
     reports,
-    reports.first_dated,
+    reports.original.first_dated,
   )
   for i, age in [290, 251, 240, 166, 118, 97, 41, 12] {
     register.check_in(id, Issue { volume: 31, number: i + 1 }.span(), today - age, today - age + 4)

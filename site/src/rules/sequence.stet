@@ -80,7 +80,7 @@ fn so_far(title: Title, sittings: Sittings) -> List<Slot> {
       }
     }
 
-    before = run.last() else opening(title.pattern.schedule())
+    before = run.last() else opening(title.pattern.original)
     slot = if filled.get(issue) is some(receipt) {
       held_slot(title, sittings, before, issue, receipt)
     } else {
@@ -120,8 +120,8 @@ fn opening(schedule: Schedule) -> Slot {
 
 // A change brings its own day of the month. It brings its year too, unless volumes already had one.
 fn leading_to(title: Title, before: Slot, issue: Issue) -> Slot {
-  if issue == title.pattern.first {
-    return with_first_year(title, title.pattern.schedule(), before)
+  if issue == title.pattern.original.first {
+    return with_first_year(title, title.pattern.original, before)
   }
 
   change = title.change_at(issue) else return before
@@ -393,7 +393,7 @@ fn forecast(title: Title, sittings: Sittings, from: Slot, today: Day, until: Int
     if is_known(title, issue) { not from.issue.precedes(issue) }
   }
 
-  proved require not title.pattern.is_before(from.issue, title.pattern.first)
+  proved require not title.pattern.is_before(from.issue, title.pattern.original.first)
 
   claim is_in_order(result)
   claim every slot in result {
@@ -422,7 +422,7 @@ fn forecast(title: Title, sittings: Sittings, from: Slot, today: Day, until: Int
   var goes_on = title.has(from.issue) or is_passed_over(title, from, until)
   while goes_on {
     invariant slot == (found.last() else from) and not slot.issue.precedes(from.issue)
-    invariant not pattern.is_before(slot.issue, pattern.first)
+    invariant not pattern.is_before(slot.issue, pattern.original.first)
 
     // Each turn adds the very next number.
     invariant skips_nothing(title, [from] + found)

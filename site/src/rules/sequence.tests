@@ -1,5 +1,6 @@
-import ./helpers { change, day, issue, receive, record, span, subscribed }
-import ./title { Pattern }
+import ./helpers { change, day, issue, receive, record, span, starting_at, subscribed }
+import ./pattern { Pattern }
+import ./title
 
 // Lists the slots that haven't arrived, as far as the first that's dated after today.
 fn unfilled(title: Title, today: Str, sittings: [Str] = []) -> List<Text> {
@@ -46,7 +47,7 @@ test "a missing extra number has no date, since the schedule has no room for it"
 
 test "a yearly volume turns with the year, and its lost last issue is still noticed" {
   var title = subscribed(:weekly, :yearly, "2026-12-18")
-  title.set_pattern(Pattern { ..title.pattern, first: issue(1, 51) })
+  title.set_pattern(starting_at(title.pattern, issue(1, 51)))
   receive(edit title, span(1, 51, 51), "2026-12-18", "2026-12-21")
   expect unfilled(title, "2026-12-26") == ["v.1 no.52 2026-12-25", "v.2 no.1 2027-01-01"]
   receive(edit title, span(2, 2, 2), "2027-01-08", "2027-01-11")
@@ -216,7 +217,7 @@ test "a yearly volume that opens in December isn't over at the new year" {
 // This began with v.10 no.1 on 30 December 2026, and has it.
 fn december_start(frequency: schedule.Frequency) -> Title {
   var title = subscribed(frequency, :yearly, "2026-12-30")
-  title.set_pattern(Pattern { ..title.pattern, first: issue(10, 1) })
+  title.set_pattern(starting_at(title.pattern, issue(10, 1)))
   receive(edit title, span(10, 1, 1), "2026-12-30", "2026-12-30")
   title
 }
@@ -281,7 +282,7 @@ test "a back issue gives the subscription's first issue its day of the month, an
     ("2027-01-05", "2026-11-05", "v.2 no.1 2027-02-05"),
   )
   var title = subscribed(:monthly, :yearly, first_dated)
-  title.set_pattern(Pattern { ..title.pattern, first: issue(1, 12) })
+  title.set_pattern(starting_at(title.pattern, issue(1, 12)))
   receive(edit title, span(1, 11, 11), back_dated, first_dated)
   expect unfilled(title, first_dated)[1] == next
 }
@@ -295,7 +296,7 @@ test "a yearly volume that's still coming in February is taken to go on" {
 
 test "a quarterly's last issue that's dated in February still ends its own year's volume" {
   var title = subscribed(:quarterly, :yearly, "2026-08-15")
-  title.set_pattern(Pattern { ..title.pattern, first: issue(9, 3) })
+  title.set_pattern(starting_at(title.pattern, issue(9, 3)))
   receive(edit title, span(9, 3, 3), "2026-08-15", "2026-08-20")
   receive(edit title, span(9, 4, 4), "2027-02-10", "2027-02-15")
   expect unfilled(title, "2027-02-15") == ["v.10 no.1 2027-05-10"]
@@ -347,7 +348,7 @@ test "skipped issues and their dates are the same if the subscription began with
       title.check_in(Receipt { id: 0, span: overtaking.span(), dated, received: dated })
       var newer = copy title
       first_dated = frequency.turn_after(start, 7) else start
-      newer.set_pattern(Pattern { ..title.pattern, first: issue(1, 2), first_dated })
+      newer.set_pattern(starting_at(title.pattern, issue(1, 2), first_dated))
       receive(edit title, span(1, 1, 1), "2026-09-07", "2026-09-07")
 
       // Without a set count, the older subscription may see no sign of a second issue.

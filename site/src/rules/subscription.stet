@@ -7,9 +7,10 @@ import ./days { Day }
 import ./holdings
 import ./issues { Issue, Number, Volume }
 import ./pace
+import ./pattern { Pattern }
 import ./register { Register }
 import ./schedule { Frequency, Schedule, VolumeSize, Volumes }
-import ./title { Misfit, Pattern, Title }
+import ./title { Misfit, Title }
 
 pub table VolumeRule | label: Str {
   counted            | "After a set count"
@@ -75,7 +76,7 @@ pub fn Form.of(title: Title) -> Form {
   Form {
     name: title.name,
     publisher: title.publisher,
-    schedule: ScheduleForm.of(title.pattern.schedule()),
+    schedule: ScheduleForm.of(title.pattern.original),
     runs_on: title.pattern.runs_on,
     last: title.pattern.last.map(typed) else TypedIssue {},
   }
@@ -179,14 +180,14 @@ fn misplaces_last(title: Title, pattern: Pattern) -> Bool {
 }
 
 pub fn Form.pattern(self) -> Pattern {
-  Schedule { frequency, volumes, first, first_dated, breaks } = @schedule.read(@runs_on)
-  last = @last.issue()
+  original = @schedule.read(@runs_on)
+  (first, last) = (original.first, @last.issue())
   if last is none and not (@last.volume + @last.number).is_blank() { fail Problem.last }
   if last is some(issue) and (issue.precedes(first) or (@runs_on and issue.number < first.number)) {
     fail Problem.last_too_early
   }
 
-  Pattern { frequency, volumes, first, first_dated, last, breaks, runs_on: @runs_on }
+  Pattern { original, last, runs_on: @runs_on }
 }
 
 fn ScheduleForm.read(self, runs_on: Bool) -> Schedule {

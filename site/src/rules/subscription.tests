@@ -12,13 +12,14 @@ fn filled_in(volume: Str = "1", number: Str = "1") -> Form {
 fn read(form: Form) -> Subscription { form.read(Register(), none) }
 
 test "a title's form reads back as that title" (pattern: Pattern) {
-  is_possible = pattern.first.number <= (pattern.volumes.size() else pattern.first.number)
-    and pattern.includes(pattern.first)
-    and not (pattern.last else pattern.first).precedes(pattern.first)
+  (original, first) = (pattern.original, pattern.original.first)
+  is_possible = first.number <= (original.volumes.size() else first.number)
+    and pattern.includes(first)
+    and not (pattern.last else first).precedes(first)
   if is_possible {
-    breaks = if pattern.frequency is :irregular { [] } else { pattern.breaks }
+    breaks = if original.frequency is :irregular { [] } else { original.breaks }
     expect Form.of(Title(1, "Gazette", "Printer", pattern)).pattern()
-      == Pattern { ..pattern, breaks }
+      == Pattern { ..pattern, original: Schedule { ..original, breaks } }
   }
 }
 
@@ -52,7 +53,7 @@ test "a break needs days that the calendar has, and an irregular title has none"
   form.schedule.breaks = [TypedBreak { from: TypedDay { day: "1" }, to }]
   expect read(form) fails Problem.break_day
   form.schedule.frequency = :irregular
-  expect read(form).pattern.breaks.is_empty()
+  expect read(form).pattern.original.breaks.is_empty()
 }
 
 test "a title keeps its own name, and stays within reach of its copies" {

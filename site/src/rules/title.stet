@@ -1,27 +1,15 @@
 // A publication, and all that the clerk has recorded about it. Whatever else the page says about a
 // title is worked out from this, and is never saved.
 import json { Json }
-import ./breaks { Break }
 import ./days { Day }
 import ./issues { Issue, Number, Span, Volume, max_number, max_volume }
+import ./pattern { Pattern }
 import ./schedule { Frequency, Schedule, Volumes }
 
 // Every number between two received issues is accounted for, so a volume that's typed as 2027
 // in place of 27 would bury the page in gaps. No real run is this long.
 pub const max_volumes_apart = 300
 pub const max_numbers_apart = 9999
-
-// What the library subscribes to. `last` is set once the title has ceased or been canceled.
-pub data Pattern {
-  frequency: Frequency,
-  volumes: Volumes,
-  first: Issue,
-  first_dated: Day,
-  last: Issue? = none,
-  breaks: List<Break> = [],
-  // The numbers don't start again in each volume, so a number alone identifies an issue.
-  runs_on: Bool = false,
-} where not (runs_on and volumes is :counted(_))
 
 // One physical copy. A combined issue is `dated` by its first number.
 pub data Receipt { key id: Int, span: Span, dated: Day, received: Day }
@@ -53,22 +41,26 @@ pub type Title {
   // The schedules that follow the pattern's own, in order.
   pub readonly changes: List<Schedule> = [],
 }
-  claim every receipt in @receipts { @pattern.reaches(receipt.span) }
+  claim every receipt in @receipts { reaches(@pattern, receipt.span) }
   // allow(slow-guard): each change is typed by hand, so a title has few.
   claim can_change(@pattern, @changes)
   claim if @pattern.runs_on { can_run_on(@pattern, @changes, @receipts) }
 
 // The numbers whose volumes the clerk has given all agree.
 fn can_run_on(pattern: Pattern, changes: [Schedule], receipts: [Receipt]) -> Bool {
-  fits_known(pattern, changes, receipts, pattern.first.span())
-    and changes.all(change => fits_known(pattern, changes, receipts, change.first.span()))
+  all_firsts(pattern, changes, first => fits_known(pattern, changes, receipts, first.span()))
     and copies_run_on(receipts)
 }
 
 fn fits_known(pattern: Pattern, changes: [Schedule], receipts: [Receipt], span: Span) -> Bool {
-  span.runs_on_with(pattern.first.span())
-    and changes.all(change => span.runs_on_with(change.first.span()))
+  all_firsts(pattern, changes, first => span.runs_on_with(first.span()))
     and receipts.all(receipt => span.runs_on_with(receipt.span))
+}
+
+// Whether each schedule's first issue passes. Title's claims rest on this, and would only hold
+// where it's known to return, so it builds no list.
+fn all_firsts(pattern: Pattern, changes: [Schedule], passes: fn(Issue) -> Bool) -> Bool {
+  passes(pattern.original.first) and changes.all(change => passes(change.first))
 }
 
 // This runs whenever a register is read, and a long run has too many copies to try each pair.
@@ -91,73 +83,37 @@ fn copies_run_on(receipts: [Receipt]) -> Bool {
   receipts.all(receipt => ends[..receipt.span.volume].all(end => end < receipt.span.first))
 }
 
-// The first issues rise in both issue and date, and each is one that could be checked in.
+// Each change's first issue is one that could be checked in. Only the form holds the original
+// schedule to its count, so a saved title that starts past it still has to open.
 spec fn can_change(pattern: Pattern, changes: [Schedule]) -> Bool {
-  every i, change in changes {
-    pattern.reaches(change.first.span())
-      and (if change.volumes is :counted(size) {
+  are_rising([pattern.original] + changes) and every change in changes {
+    reaches(pattern, change.first.span())
+      and if change.volumes is :counted(size) {
         change.first.number <= size and not pattern.runs_on
-      })
-      and pattern.first.precedes(change.first)
-      and pattern.first_dated < change.first_dated
-      and every earlier in changes[..i] {
-        earlier.first.precedes(change.first) and earlier.first_dated < change.first_dated
       }
+  }
+}
+
+// The first issues rise in both issue and date.
+spec fn are_rising(schedules: [Schedule]) -> Bool {
+  every i, later in schedules {
+    every earlier in schedules[..i] {
+      earlier.first.precedes(later.first) and earlier.first_dated < later.first_dated
+    }
   }
 }
 
 pub Title is Json
 
-pub fn Pattern.reaches(self, span: Span) -> Bool {
-  @reaches_volume(span.volume)
-    and @first.number - span.first <= max_numbers_apart
-    and span.last - @first.number <= max_numbers_apart
+fn reaches(pattern: Pattern, span: Span) -> Bool {
+  first = pattern.original.first
+  reaches_volume(pattern, span.volume)
+    and first.number - span.first <= max_numbers_apart
+    and span.last - first.number <= max_numbers_apart
 }
 
-fn Pattern.reaches_volume(self, volume: Volume) -> Bool {
-  (volume - @first.volume).abs() <= max_volumes_apart
-}
-
-// Two issues are the same if this is. Where numbers run on, it leaves out the volume.
-pub fn Pattern.identity(self, issue: Issue) -> Issue {
-  claim if not @runs_on { result == issue }
-  claim result.number == issue.number
-
-  if @runs_on { Issue { ..issue, volume: 1 } } else { issue }
-}
-
-pub fn Pattern.is_same(self, one: Issue, other: Issue) -> Bool {
-  claim result == (one.number == other.number and (@runs_on or one.volume == other.volume))
-
-  @identity(one) == @identity(other)
-}
-
-pub fn Pattern.is_before(self, one: Issue, other: Issue) -> Bool {
-  @identity(one).precedes(@identity(other))
-}
-
-pub fn Pattern.includes(self, issue: Issue) -> Bool {
-  spec place = (issue.volume, issue.number)
-  spec end = @last else issue
-  claim result
-    == if @runs_on {
-      @first.number <= issue.number <= end.number
-    } else {
-      (@first.volume, @first.number) <= place and place <= (end.volume, end.number)
-    }
-
-  not @is_before(issue, @first) and not (@last is some(last) and @is_before(last, issue))
-}
-
-// The original schedule.
-pub fn Pattern.schedule(self) -> Schedule {
-  Schedule {
-    frequency: @frequency,
-    volumes: @volumes,
-    first: @first,
-    first_dated: @first_dated,
-    breaks: @breaks,
-  }
+fn reaches_volume(pattern: Pattern, volume: Volume) -> Bool {
+  (volume - pattern.original.first.volume).abs() <= max_volumes_apart
 }
 
 pub fn Title.new(
@@ -172,12 +128,12 @@ pub fn Title.new(
 
 // A back issue follows the original schedule.
 pub fn Title.schedule_of(self, issue: Issue) -> Schedule {
-  claim result == @pattern.schedule() or (@changes.has(result) and not issue.precedes(result.first))
+  claim result == @pattern.original or (@changes.has(result) and not issue.precedes(result.first))
   claim every change in @changes {
     issue.precedes(change.first) or change == result or change.first.precedes(result.first)
   }
 
-  @changes.last_where(change => not issue.precedes(change.first)) else @pattern.schedule()
+  @changes.last_where(change => not issue.precedes(change.first)) else @pattern.original
 }
 
 // A volume ends by the rule of the last schedule that begins in it or before it.
@@ -190,7 +146,9 @@ pub fn Title.change_at(self, issue: Issue) -> Schedule? {
 }
 
 // The first issue of each schedule.
-pub fn Title.firsts(self) -> List<Issue> { [@pattern.first] + @changes.map(change => change.first) }
+pub fn Title.firsts(self) -> List<Issue> {
+  [@pattern.original.first] + @changes.map(change => change.first)
+}
 
 // Whether an issue has arrived. All the claims about holdings and letters rest on this.
 pub fn Title.has(self, issue: Issue) -> Bool {
@@ -250,11 +208,11 @@ pub spec fn first_carrying(receipts: [Receipt], issue: Issue) -> Receipt? {
 
 pub fn Title.copy_misfit(self, span: Span) -> Misfit? {
   claim (result is none)
-    == (@pattern.reaches(span)
+    == (reaches(@pattern, span)
       and if @pattern.runs_on { fits_known(@pattern, @changes, @receipts, span) })
 
-  if not @pattern.reaches_volume(span.volume) { return :far_volume }
-  if not @pattern.reaches(span) { return :far_number }
+  if not reaches_volume(@pattern, span.volume) { return :far_volume }
+  if not reaches(@pattern, span) { return :far_number }
   if @pattern.runs_on and not fits_known(@pattern, @changes, @receipts, span) {
     return :numbers_clash
   }
@@ -313,20 +271,21 @@ pub spec fn differs_only_in_ids(title: Title, was: Title) -> Bool {
 pub fn Title.misfit(self, pattern: Pattern, changes: [Schedule]) -> Misfit? {
   claim (result is none)
     == (can_change(pattern, changes)
-      and @receipts.all(receipt => pattern.reaches(receipt.span))
+      and @receipts.all(receipt => reaches(pattern, receipt.span))
       and if pattern.runs_on { can_run_on(pattern, changes, @receipts) })
 
+  schedules = [pattern.original] + changes
   for i, change in changes {
     if change.volumes is :counted(_) and pattern.runs_on { return :counted }
     if change.volumes is :counted(size) and change.first.number > size { return :past_count }
-    earlier = changes[..i] + [pattern.schedule()]
+    earlier = schedules[..i + 1]
     if not earlier.all(it => it.first.precedes(change.first)) { return :issues_dont_rise }
     if not earlier.all(it => it.first_dated < change.first_dated) { return :dates_dont_rise }
   }
 
   spans = @receipts.map(receipt => receipt.span) + changes.map(change => change.first.span())
-  if not spans.all(span => pattern.reaches_volume(span.volume)) { return :far_volume }
-  if not spans.all(span => pattern.reaches(span)) { return :far_number }
+  if not spans.all(span => reaches_volume(pattern, span.volume)) { return :far_volume }
+  if not spans.all(span => reaches(pattern, span)) { return :far_number }
   if pattern.runs_on and not can_run_on(pattern, changes, @receipts) { return :numbers_clash }
   none
 }

@@ -1,4 +1,4 @@
-import ./helpers { day, issue, receive, span, subscribed }
+import ./helpers { day, issue, receive, span, starting_at, subscribed }
 
 test "a combined issue fills each number that it carries" {
   var title = subscribed(:monthly, :counted(12), "2027-01-01")
@@ -19,7 +19,7 @@ test "a volume that's centuries away is refused, from either side" {
   var title = subscribed(:monthly, :counted(12), "2027-01-01")
   expect receive(edit title, span(2027, 1, 1), "2027-01-01", "2027-01-09") fails Misfit.far_volume
   receive(edit title, span(1, 1, 1), "2027-01-01", "2027-01-09")
-  far = Pattern { ..title.pattern, first: issue(2027, 1) }
+  far = starting_at(title.pattern, issue(2027, 1))
   expect title.set_pattern(far) fails Misfit.far_volume
 }
 
@@ -31,11 +31,11 @@ test "a claim is recorded once a day" {
 
 test "a number may be 9,999 from the title's first, on either side, and no further" {
   var title = subscribed(:weekly, :open, "2027-01-01")
-  title.set_pattern(Pattern { ..title.pattern, first: issue(1, 53_120) })
+  title.set_pattern(starting_at(title.pattern, issue(1, 53_120)))
   expect title.copy_misfit(span(1, 43_121, 63_119)) is none
   expect title.copy_misfit(span(1, 43_120, 53_120)) == :far_number
   expect title.copy_misfit(span(1, 53_120, 63_120)) == :far_number
   receive(edit title, span(1, 53_120, 53_120), "2027-01-01", "2027-01-09")
-  far = Pattern { ..title.pattern, first: issue(1, 43_120) }
+  far = starting_at(title.pattern, issue(1, 43_120))
   expect title.set_pattern(far) fails Misfit.far_number
 }

@@ -3,9 +3,8 @@ import ../fixture {
   christmas_pause, clock_on, open_library, open_with, requests, requests_in_new_tab, small_library,
   statement,
 }
-import ../rules/helpers { add, change, day, issue, span, subscribed }
+import ../rules/helpers { add, change, day, issue, pattern_of, span, subscribed }
 import ../rules/register { Register }
-import ../rules/title { Pattern }
 
 with test_tabs
 
@@ -96,8 +95,8 @@ test "a week off at Christmas is a gap, but isn't claimed" with Clock = clock_on
 // A monthly that turns quarterly on 1 January, and whose October issue is put off to 15 January.
 fn postponed_past_a_change() -> Register {
   var register = Register()
-  monthly = subscribed(:monthly, :counted(12), "2027-10-01").pattern
-  id = add(edit register, "Review", "Press", Pattern { ..monthly, first: issue(9, 10) })
+  monthly = pattern_of(:monthly, :counted(12), issue(9, 10), "2027-10-01")
+  id = add(edit register, "Review", "Press", monthly)
   register.set_changes(id, [change(:quarterly, :counted(4), issue(10, 1), "2028-01-01")])
   register.set_note(id, issue(9, 10), :postponed(day("2028-01-15")))
   register

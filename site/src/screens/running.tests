@@ -1,11 +1,12 @@
 // A title whose numbers run on, across the screens.
 import test_tabs { BrowserTab, css }
 import ../fixture { clock_on, open_with, requests, statement }
-import ../rules/helpers { add, day, issue, span, subscribed }
+import ../rules/helpers { add, day, issue, pattern_of, span, subscribed }
 import ../rules/intake { Problem }
+import ../rules/pattern { Pattern }
 import ../rules/register { Register }
 import ../rules/subscription
-import ../rules/title { Pattern }
+import ../rules/title
 
 with test_tabs
 
@@ -19,13 +20,8 @@ fn sure_requests(tab: BrowserTab) -> List<Text> {
 // This has just no.53120.
 fn gazette() -> Register {
   var register = Register()
-  weekly = subscribed(:weekly, :yearly, "2026-12-18").pattern
-  id = add(edit register, "Gazette", "Printer", Pattern {
-    ..weekly,
-    first: issue(61, 53_120),
-    runs_on: true,
-  })
-
+  weekly = pattern_of(:weekly, :yearly, issue(61, 53_120), "2026-12-18")
+  id = add(edit register, "Gazette", "Printer", Pattern { ..weekly, runs_on: true })
   register.check_in(id, span(61, 53_120, 53_120), day("2026-12-18"), day("2026-12-20"))
   register
 }
@@ -123,7 +119,7 @@ test "an edit that only moves a gap to another volume says so" with Clock = cloc
 test "an edit that makes the numbers run on is asked about, or refused if one has come twice"
     with Clock = clock_on("2027-02-14") {
   var register = Register()
-  weekly = Pattern { ..subscribed(:weekly, :open, "2027-01-08").pattern, first: issue(3, 40) }
+  weekly = pattern_of(:weekly, :open, issue(3, 40), "2027-01-08")
   (id, later) = (add(edit register, "Gazette", "Printer", weekly), each(43, 40))
   register.check_in(id, span(3, 40, 40), day("2027-01-08"), day("2027-01-10"))
   register.check_in(id, span(4, later, later), day("2027-02-12"), day("2027-02-14"))
