@@ -1,6 +1,7 @@
 // A title's changes of schedule, from its records to its card and its statement.
 import ./card { Card }
 import ./days
+import ./fit { Misfit }
 import ./helpers {
   card_on, change, day, issue, receive, record, resting, span, starting_at, statements, subscribed,
 }
@@ -9,7 +10,7 @@ import ./issues
 import ./pace
 import ./pattern { Pattern }
 import ./schedule { Schedule }
-import ./title { Misfit, Title }
+import ./title { Title }
 
 fn lines(entries: [card.Entry]) -> List<Text> {
   entries.map(it => "{it.issue.label()} {it.dated.map(on => "{days.date(on)}") else "undated"}")
@@ -81,7 +82,7 @@ test "the schedules have to rise in both issue and date, and start within their 
     (issue(1, 5), "2027-02-28", none),
   )
   changes = title.changes_after(none, change(:monthly, :counted(12), first, dated))
-  expect title.misfit(title.pattern, changes) == misfit
+  expect fit.misfit(title, title.pattern, changes) == misfit
   expect title.set_pattern(starting_at(title.pattern, issue(1, 6))) fails Misfit.issues_dont_rise
 }
 

@@ -4,6 +4,7 @@ import time
 import ./breaks { Break, DayOfYear }
 import ./card { Card, Entry }
 import ./days { Day }
+import ./fit { max_volumes_apart }
 import ./helpers { day, issue }
 import ./holdings
 import ./issues { Issue, Span }
@@ -13,7 +14,7 @@ import ./pattern { Pattern }
 import ./schedule { Frequency, Schedule, Volumes }
 import ./sent
 import ./subscription { VolumeRule }
-import ./title { Note, Receipt, Title, max_volumes_apart }
+import ./title { Note, Receipt, Title }
 
 type Few = Int where 1 <= it <= 5
 type Length = Int where 1 <= it <= 400

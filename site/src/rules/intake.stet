@@ -2,10 +2,11 @@
 import time
 import ./card { Card, Standing }
 import ./days { Day }
+import ./fit { Misfit }
 import ./issues { Issue, Span, Volume }
 import ./schedule { Sittings }
 import ./sequence
-import ./title { Misfit, Receipt }
+import ./title { Receipt }
 
 // A journal can come ahead of its cover date, but not by more than this.
 const most_days_early = 366
@@ -61,7 +62,7 @@ pub fn plan(card: Card, sittings: Sittings, slip: Slip) -> Plan {
   claim if succeeds { result.received <= card.today }
 
   span = slip.span()
-  if card.title.copy_misfit(span) is some(misfit) { fail problem_with(misfit) }
+  if fit.copy_misfit(card.title, span) is some(misfit) { fail problem_with(misfit) }
   dated = days.of_entry(slip.dated) else fail Problem.no_date
   received = days.of_entry(slip.received) else fail Problem.no_arrival
   if received > card.today { fail Problem.future_arrival }

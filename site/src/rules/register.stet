@@ -4,6 +4,7 @@ import text_search
 import unicode
 import ./card { Card }
 import ./days { Day }
+import ./fit
 import ./issues { Issue, Span }
 import ./letters { Letter, Request }
 import ./pace
@@ -153,8 +154,9 @@ pub fn Register.add_title(
 }
 
 pub fn Register.edit_title(edit self, id: Int, name: Str, publisher: Str, pattern: Pattern) {
-  claim succeeds
-    == (old @titles).any(title => title.id == id and title.misfit(pattern, title.changes) is none)
+  claim succeeds == (old @titles).any(
+    title => title.id == id and fit.misfit(title, pattern, title.changes) is none
+  )
   claim if fails { identical(self, old self) } else { changes_only(id, self, old self) }
 
   // The title keeps its copies, its notes, its claims, its changes and the day on which it was
@@ -179,8 +181,9 @@ pub fn Register.edit_title(edit self, id: Int, name: Str, publisher: Str, patter
 }
 
 pub fn Register.set_changes(edit self, id: Int, changes: List<Schedule>) {
-  claim succeeds
-    == (old @titles).any(title => title.id == id and title.misfit(title.pattern, changes) is none)
+  claim succeeds == (old @titles).any(
+    title => title.id == id and fit.misfit(title, title.pattern, changes) is none
+  )
   claim if fails { identical(self, old self) } else { changes_only(id, self, old self) }
   claim every i, title in old @titles {
     if succeeds and title.id == id {
@@ -199,7 +202,8 @@ pub fn Register.remove_title(edit self, id: Int) {
 }
 
 pub fn Register.check_in(edit self, id: Int, span: Span, dated: Day, received: Day) {
-  claim succeeds == (old @titles).any(title => title.id == id and title.copy_misfit(span) is none)
+  claim succeeds
+    == (old @titles).any(title => title.id == id and fit.copy_misfit(title, span) is none)
   claim if fails { identical(self, old self) } else { changes_only(id, self, old self) }
   claim every i, title in old @titles {
     if succeeds and title.id == id {

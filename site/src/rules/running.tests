@@ -1,6 +1,7 @@
 // Titles whose numbers run on across volumes.
 import ./card { Card }
 import ./days
+import ./fit { Misfit }
 import ./helpers {
   card_on, change, day, drafted, issue, next_on, receive, record, span, starting_at, statements,
   subscribed,
@@ -10,7 +11,7 @@ import ./issues { Span }
 import ./pace
 import ./pattern { Pattern }
 import ./schedule
-import ./title { Misfit, Title }
+import ./title { Title }
 
 // A running number is never a guess, so each reading checks that too.
 fn sure_statements(title: Title, today: Str) -> (Text, Text) {
@@ -46,7 +47,7 @@ test "a gazette's numbers run on into the new year's volume" {
     (span(62, 53_119, 53_119), :numbers_clash),
     (span(62, 63_120, 63_120), :far_number),
   )
-  expect title.copy_misfit(carried) == misfit
+  expect fit.copy_misfit(title, carried) == misfit
 }
 
 test "a copy fills its number whichever volume was predicted, and keeps its claim" {
@@ -123,7 +124,7 @@ test "a change can't have a count, or put a number out of order, and nor can a c
     change(:monthly, :open, issue(62, 53_120), "2027-02-01"),
   ) fails Misfit.numbers_clash
   record(edit title, change(:monthly, :open, issue(62, 53_124), "2027-02-01"))
-  expect title.copy_misfit(span(61, 53_124, 53_124)) == :numbers_clash
+  expect fit.copy_misfit(title, span(61, 53_124, 53_124)) == :numbers_clash
   expect drafted(title, "2027-03-22")
     == ["v.61 no.53121", "v.62 no.53122", "v.62 no.53123", "v.62 no.53124", "v.62 no.53125"]
 }

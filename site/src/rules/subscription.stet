@@ -4,13 +4,14 @@ import unicode
 import ./breaks { Break, DayOfYear }
 import ./card { Card }
 import ./days { Day }
+import ./fit { Misfit }
 import ./holdings
 import ./issues { Issue, Number, Volume }
 import ./pace
 import ./pattern { Pattern }
 import ./register { Register }
 import ./schedule { Frequency, Schedule, VolumeSize, Volumes }
-import ./title { Misfit, Title }
+import ./title { Title }
 
 pub table VolumeRule | label: Str {
   counted            | "After a set count"
@@ -162,7 +163,7 @@ pub fn Form.read(self, register: Register, edited: Title?) -> Subscription {
   if publisher.is_empty() { fail Problem.no_publisher }
 
   pattern = @pattern()
-  if edited is some(title) and title.misfit(pattern, title.changes) is some(misfit) {
+  if edited is some(title) and fit.misfit(title, pattern, title.changes) is some(misfit) {
     fail problem_with(misfit)
   }
 
@@ -176,7 +177,7 @@ pub fn Form.read(self, register: Register, edited: Title?) -> Subscription {
 fn misplaces_last(title: Title, pattern: Pattern) -> Bool {
   last = pattern.last else return false
   is_given = pattern.last != title.pattern.last or not title.pattern.runs_on
-  pattern.runs_on and is_given and not title.would_fit(pattern, last)
+  pattern.runs_on and is_given and not fit.would_fit(title, pattern, last)
 }
 
 pub fn Form.pattern(self) -> Pattern {

@@ -2,14 +2,10 @@
 // title is worked out from this, and is never saved.
 import json { Json }
 import ./days { Day }
-import ./issues { Issue, Number, Span, Volume, max_number, max_volume }
+import ./fit
+import ./issues { Issue, Number, Span, Volume, max_number }
 import ./pattern { Pattern }
 import ./schedule { Frequency, Schedule, Volumes }
-
-// Every number between two received issues is accounted for, so a volume that's typed as 2027
-// in place of 27 would bury the page in gaps. No real run is this long.
-pub const max_volumes_apart = 300
-pub const max_numbers_apart = 9999
 
 // One physical copy. A combined issue is `dated` by its first number.
 pub data Receipt { key id: Int, span: Span, dated: Day, received: Day }
@@ -17,16 +13,6 @@ pub data Receipt { key id: Int, span: Span, dated: Day, received: Day }
 // What the clerk has learned or decided about an issue that hasn't come. One that's `confirmed` is
 // known to have been published.
 pub type Note = unpublished | written_off | postponed(Day) | confirmed
-
-// Why a title can't take a copy, or follow a pattern or its changes.
-pub type Misfit =
-  | far_volume
-  | far_number
-  | past_count
-  | issues_dont_rise
-  | dates_dont_rise
-  | counted
-  | numbers_clash
 
 pub type Title {
   pub key id: Int,
@@ -41,80 +27,12 @@ pub type Title {
   // The schedules that follow the pattern's own, in order.
   pub readonly changes: List<Schedule> = [],
 }
-  claim every receipt in @receipts { reaches(@pattern, receipt.span) }
+  claim every receipt in @receipts { fit.reaches(@pattern, receipt.span) }
   // allow(slow-guard): each change is typed by hand, so a title has few.
-  claim can_change(@pattern, @changes)
-  claim if @pattern.runs_on { can_run_on(@pattern, @changes, @receipts) }
-
-// The numbers whose volumes the clerk has given all agree.
-fn can_run_on(pattern: Pattern, changes: [Schedule], receipts: [Receipt]) -> Bool {
-  all_firsts(pattern, changes, first => fits_known(pattern, changes, receipts, first.span()))
-    and copies_run_on(receipts)
-}
-
-fn fits_known(pattern: Pattern, changes: [Schedule], receipts: [Receipt], span: Span) -> Bool {
-  all_firsts(pattern, changes, first => span.runs_on_with(first.span()))
-    and receipts.all(receipt => span.runs_on_with(receipt.span))
-}
-
-// Whether each schedule's first issue passes. Title's claims rest on this, and would only hold
-// where it's known to return, so it builds no list.
-fn all_firsts(pattern: Pattern, changes: [Schedule], passes: fn(Issue) -> Bool) -> Bool {
-  passes(pattern.original.first) and changes.all(change => passes(change.first))
-}
-
-// This runs whenever a register is read, and a long run has too many copies to try each pair.
-fn copies_run_on(receipts: [Receipt]) -> Bool {
-  claim result == every one in receipts {
-    every other in receipts { one.span.runs_on_with(other.span) }
-  }
-
-  var ends = [0; max_volume + 1]
-  for at, receipt in receipts {
-    invariant every done in receipts[..at] { done.span.last <= ends[done.span.volume] }
-    invariant every volume, end in ends {
-      end == 0
-        or any done in receipts[..at] { done.span.volume == volume and done.span.last == end }
-    }
-
-    ends[receipt.span.volume] = max(receipt.span.last, ends[receipt.span.volume])
-  }
-
-  receipts.all(receipt => ends[..receipt.span.volume].all(end => end < receipt.span.first))
-}
-
-// Each change's first issue is one that could be checked in. Only the form holds the original
-// schedule to its count, so a saved title that starts past it still has to open.
-spec fn can_change(pattern: Pattern, changes: [Schedule]) -> Bool {
-  are_rising([pattern.original] + changes) and every change in changes {
-    reaches(pattern, change.first.span())
-      and if change.volumes is :counted(size) {
-        change.first.number <= size and not pattern.runs_on
-      }
-  }
-}
-
-// The first issues rise in both issue and date.
-spec fn are_rising(schedules: [Schedule]) -> Bool {
-  every i, later in schedules {
-    every earlier in schedules[..i] {
-      earlier.first.precedes(later.first) and earlier.first_dated < later.first_dated
-    }
-  }
-}
+  claim fit.can_change(@pattern, @changes)
+  claim if @pattern.runs_on { fit.can_run_on(@pattern, @changes, @receipts) }
 
 pub Title is Json
-
-fn reaches(pattern: Pattern, span: Span) -> Bool {
-  first = pattern.original.first
-  reaches_volume(pattern, span.volume)
-    and first.number - span.first <= max_numbers_apart
-    and span.last - first.number <= max_numbers_apart
-}
-
-fn reaches_volume(pattern: Pattern, volume: Volume) -> Bool {
-  (volume - pattern.original.first.volume).abs() <= max_volumes_apart
-}
 
 pub fn Title.new(
   id: Int,
@@ -206,22 +124,8 @@ pub spec fn first_carrying(receipts: [Receipt], issue: Issue) -> Receipt? {
   if last.span.covers(issue) { last } else { none }
 }
 
-pub fn Title.copy_misfit(self, span: Span) -> Misfit? {
-  claim (result is none)
-    == (reaches(@pattern, span)
-      and if @pattern.runs_on { fits_known(@pattern, @changes, @receipts, span) })
-
-  if not reaches_volume(@pattern, span.volume) { return :far_volume }
-  if not reaches(@pattern, span) { return :far_number }
-  if @pattern.runs_on and not fits_known(@pattern, @changes, @receipts, span) {
-    return :numbers_clash
-  }
-
-  none
-}
-
 pub fn Title.check_in(edit self, receipt: Receipt) {
-  claim succeeds == ((old self).copy_misfit(receipt.span) is none)
+  claim succeeds == (fit.copy_misfit(old self, receipt.span) is none)
   claim if fails { identical(self, old self) }
   claim if succeeds {
     identical(self, Title { ..old self, receipts: old @receipts + [receipt] })
@@ -239,7 +143,7 @@ pub fn Title.check_in(edit self, receipt: Receipt) {
     if (old self).has(issue) { @filled().get(issue) == (old self).filled().get(issue) }
   }
 
-  if @copy_misfit(receipt.span) is some(misfit) { fail misfit }
+  if fit.copy_misfit(self, receipt.span) is some(misfit) { fail misfit }
   @receipts.push(receipt)
 }
 
@@ -268,46 +172,19 @@ pub spec fn differs_only_in_ids(title: Title, was: Title) -> Bool {
     }
 }
 
-pub fn Title.misfit(self, pattern: Pattern, changes: [Schedule]) -> Misfit? {
-  claim (result is none)
-    == (can_change(pattern, changes)
-      and @receipts.all(receipt => reaches(pattern, receipt.span))
-      and if pattern.runs_on { can_run_on(pattern, changes, @receipts) })
-
-  schedules = [pattern.original] + changes
-  for i, change in changes {
-    if change.volumes is :counted(_) and pattern.runs_on { return :counted }
-    if change.volumes is :counted(size) and change.first.number > size { return :past_count }
-    earlier = schedules[..i + 1]
-    if not earlier.all(it => it.first.precedes(change.first)) { return :issues_dont_rise }
-    if not earlier.all(it => it.first_dated < change.first_dated) { return :dates_dont_rise }
-  }
-
-  spans = @receipts.map(receipt => receipt.span) + changes.map(change => change.first.span())
-  if not spans.all(span => reaches_volume(pattern, span.volume)) { return :far_volume }
-  if not spans.all(span => reaches(pattern, span)) { return :far_number }
-  if pattern.runs_on and not can_run_on(pattern, changes, @receipts) { return :numbers_clash }
-  none
-}
-
-// Whether an issue would agree with the known numbers, if they ran on under this pattern.
-pub fn Title.would_fit(self, pattern: Pattern, issue: Issue) -> Bool {
-  fits_known(pattern, @changes, @receipts, issue.span())
-}
-
 pub fn Title.set_pattern(edit self, pattern: Pattern) {
-  claim succeeds == ((old self).misfit(pattern, @changes) is none)
+  claim succeeds == (fit.misfit(old self, pattern, @changes) is none)
   claim identical(self, if fails { old self } else { Title { ..old self, pattern } })
 
-  if @misfit(pattern, @changes) is some(misfit) { fail misfit }
+  if fit.misfit(self, pattern, @changes) is some(misfit) { fail misfit }
   @pattern = pattern
 }
 
 pub fn Title.set_changes(edit self, changes: List<Schedule>) {
-  claim succeeds == ((old self).misfit(@pattern, changes) is none)
+  claim succeeds == (fit.misfit(old self, @pattern, changes) is none)
   claim identical(self, if fails { old self } else { Title { ..old self, changes } })
 
-  if @misfit(@pattern, changes) is some(misfit) { fail misfit }
+  if fit.misfit(self, @pattern, changes) is some(misfit) { fail misfit }
   @changes = changes
 }
 

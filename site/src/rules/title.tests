@@ -1,3 +1,4 @@
+import ./fit { Misfit }
 import ./helpers { day, issue, receive, span, starting_at, subscribed }
 
 test "a combined issue fills each number that it carries" {
@@ -32,9 +33,9 @@ test "a claim is recorded once a day" {
 test "a number may be 9,999 from the title's first, on either side, and no further" {
   var title = subscribed(:weekly, :open, "2027-01-01")
   title.set_pattern(starting_at(title.pattern, issue(1, 53_120)))
-  expect title.copy_misfit(span(1, 43_121, 63_119)) is none
-  expect title.copy_misfit(span(1, 43_120, 53_120)) == :far_number
-  expect title.copy_misfit(span(1, 53_120, 63_120)) == :far_number
+  expect fit.copy_misfit(title, span(1, 43_121, 63_119)) is none
+  expect fit.copy_misfit(title, span(1, 43_120, 53_120)) == :far_number
+  expect fit.copy_misfit(title, span(1, 53_120, 63_120)) == :far_number
   receive(edit title, span(1, 53_120, 53_120), "2027-01-01", "2027-01-09")
   far = starting_at(title.pattern, issue(1, 43_120))
   expect title.set_pattern(far) fails Misfit.far_number
