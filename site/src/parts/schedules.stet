@@ -7,6 +7,7 @@ import ../rules/issues { Issue }
 import ../rules/schedule { Schedule }
 import ../rules/subscription { Problem, ScheduleForm }
 import ../rules/title { Title }
+import ../rules/upshot
 import ../wording
 import ./schedule_fields { ScheduleFields }
 
@@ -147,6 +148,6 @@ fn without_change(id: Int, first: Issue) -> Title? {
 }
 
 fn is_meant(revised: Title, question: Str, accept: Str) -> Bool {
-  upshot = subscription.upshot(library.register, revised, library.today)
-  await dialog.confirm(question, wording.warning(upshot) else return true, accept: accept)
+  outcome = upshot.of(library.register, revised, library.today)
+  await dialog.confirm(question, wording.warning(outcome) else return true, accept: accept)
 }

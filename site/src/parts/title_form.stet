@@ -10,6 +10,7 @@ import ../rules/pattern { Pattern }
 import ../rules/sequence
 import ../rules/subscription { Form, Problem, ScheduleForm, Subscription }
 import ../rules/title { Title }
+import ../rules/upshot
 import ../wording
 import ./schedule_fields { IssueFields, ScheduleFields }
 
@@ -105,7 +106,7 @@ pub view TitleDialog(edited: Title?, on.close) {
 }
 
 fn is_start_meant(new: Subscription) -> Bool {
-  count = new.claims_at_once(library.register, library.today)
+  count = upshot.claims_at_once(new, library.register, library.today)
   if count == 0 { return true }
   await dialog.confirm(
     "Does it really start on {wording.date(new.pattern.original.first_dated)}?",
@@ -117,8 +118,8 @@ fn is_start_meant(new: Subscription) -> Bool {
 fn is_meant(title: Title, pattern: Pattern) -> Bool {
   var revised = title
   revised.set_pattern(pattern) catch _ { panic("the form has checked the pattern") }
-  upshot = subscription.upshot(library.register, revised, library.today)
-  warning = wording.warning(upshot) else return true
+  outcome = upshot.of(library.register, revised, library.today)
+  warning = wording.warning(outcome) else return true
   await dialog.confirm(
     "Has it always come out like this?",
     "{warning} Edit corrects the original schedule. If its publisher has changed the schedule, use “Record a change” on this page instead.",

@@ -66,22 +66,6 @@ test "a title keeps its own name, and stays within reach of its copies" {
   expect far.read(register, register.titles[0]) fails Problem.first_too_far
 }
 
-test "a change that quickens its publisher's pace counts the claims for its other titles" {
-  var register = Register()
-  slow = add(edit register, "Review", "Printer", filled_in().pattern())
-  _ = add(edit register, "Gazette", "Printer", filled_in().pattern())
-  register.check_in(slow, span(1, 2, 2), day("2027-02-01"), day("2027-04-01"))
-  form = ScheduleForm {
-    frequency: :irregular,
-    first: TypedIssue { volume: "1", number: "2" },
-    first_dated: days.date(day("2027-02-01")),
-  }
-
-  // The Gazette's January issue was already claimed, and now February's and March's are too.
-  expect upshot(register, form.recorded_in(register.titles[0], none), day("2027-04-01"))
-    == Upshot { missing: 2, hidden: 0 }
-}
-
 test "where numbers run on, the last issue can't have a lower number or an earlier volume" {
   var form = Form { ..filled_in(volume: "5", number: "50"), runs_on: true }
   expect read(form) fails Problem.counted
