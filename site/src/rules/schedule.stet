@@ -41,6 +41,9 @@ pub fn Volumes.size(self) -> VolumeSize? {
   if self is :counted(size) { size } else { none }
 }
 
+// The day of the month that its first date suggests.
+pub fn Schedule.day_of_month(self) -> DayOfMonth { days.day_kept(@first_dated, days.month_end) }
+
 // The date of the issue that follows one dated `day`.
 pub fn Schedule.after(self, day: Day, day_of_month: DayOfMonth, sittings: Sittings) -> Day? {
   claim if result is some(next) {

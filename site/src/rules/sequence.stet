@@ -3,13 +3,14 @@
 // the prediction runs on from the last, so a publisher who slips a week moves the later dates too.
 import ./breaks
 import ./days { Day, DayOfMonth }
-import ./issues { Issue, Volume, max_number, max_volume }
+import ./issues { Issue, Number, Volume, max_volume }
 import ./run_spec {
   can_end_run, is_next, skips_nothing, fits_volume, is_complete, is_enclosed, is_implied,
   is_dated_after, is_in_order, is_known, is_sound, is_well_dated, lists,
 }
 import ./schedule { Schedule, Sittings, Volumes }
 import ./title { Receipt, Title }
+import ./years
 
 // An issue's place in the run. It has no date if nothing says when it came out, or will.
 pub data Slot {
@@ -17,33 +18,59 @@ pub data Slot {
   dated: Day?,
   // The day that the title has kept to so far, which a short month's date can hide.
   day_of_month: DayOfMonth = days.month_end,
-  // The year that its volume is for, even if it has come out in another.
+  // The year that its volume is for, which years.stet decides.
   year: Int? = none,
 }
 
-// The next slot is `dated` later than it was `scheduled` if it has been postponed.
-fn Slot.followed_by(self, issue: Issue, scheduled: Day?, dated: Day?) -> Slot {
-  day_of_month = if dated is some(day) { days.day_kept(day, @day_of_month) } else { @day_of_month }
-  year = if issue.volume == @issue.volume { @year } else { scheduled.map(days.year) }
-  Slot { issue, dated, day_of_month, year }
+// The next number, which stays in this volume if that `goes_on` or a note shows that it did. A
+// running number stays for now, since its volume depends on its date.
+fn Slot.next_issue(self, title: Title, goes_on: fn() -> Bool) -> Issue? {
+  if title.pattern.runs_on {
+    return Issue { ..@issue, number: try Number.of(@issue.number + 1) }
+  }
+
+  @issue.next(goes_on() or has_noted_end(title, @issue))
 }
 
-// Where numbers run on, a yearly volume goes by the day that's `shown`, but never goes back, or
-// past the `highest` that the next known number allows. Any other volume stays as it is.
-fn Slot.run_on(self, volumes: Volumes, next: Slot, shown: Day?, highest: Volume) -> Slot {
-  proved require @issue.volume <= highest and next.issue.volume == @issue.volume
-  claim (result.issue.number, result.dated) == (next.issue.number, next.dated)
-  claim @issue.volume <= result.issue.volume <= highest
-  claim volumes is :yearly or result.issue.volume == @issue.volume
-
-  if volumes is not :yearly { return next }
-  year = @year else return next
-  years_on = (days.year(shown else return next) - year).clamp(0, highest - @issue.volume)
-  Slot {
-    ..next,
-    issue: Issue { ..next.issue, volume: @issue.volume + years_on },
-    year: year + years_on,
+// The slot for the `next` issue, which is `dated` later than it was `scheduled` if it has been
+// postponed. A running number may move on as far as the `highest` volume, and if it has no date,
+// any `today` stands in.
+fn Slot.followed_by(
+  self,
+  title: Title,
+  next: Issue,
+  scheduled: Day?,
+  dated: Day?,
+  highest: Volume,
+  today: Day? = none,
+) -> Slot {
+  proved require if title.pattern.runs_on { next.volume == @issue.volume <= highest }
+  claim (result.issue.number, result.dated) == (next.number, dated)
+  claim if title.pattern.runs_on {
+    @issue.volume <= result.issue.volume <= highest
+  } else {
+    result.issue == next
   }
+
+  claim title.schedule_of(@issue).volumes is :yearly or result.issue == next
+
+  volume = if title.pattern.runs_on {
+    years.running_volume(title, self, dated else today, highest)
+  } else {
+    next.volume
+  }
+
+  year = years.of_predicted(title, self, volume, scheduled)
+  Slot {
+    issue: Issue { ..next, volume },
+    dated,
+    day_of_month: day_kept(dated, @day_of_month),
+    year,
+  }
+}
+
+fn day_kept(dated: Day?, before: DayOfMonth) -> DayOfMonth {
+  days.day_kept(dated else return before, before)
 }
 
 // The slots run to the first that's dated after `until`, or else to where the dates give out.
@@ -69,6 +96,8 @@ fn so_far(title: Title, sittings: Sittings) -> List<Slot> {
   filled = title.filled()
   fixed_points = issues.in_order(Set.of(filled.keys() + title.firsts()))
   prove every issue: Issue { fixed_points.has(issue) == is_known(title, issue) }
+  original = title.pattern.original
+  start = Slot { issue: original.first, dated: none, day_of_month: original.day_of_month() }
   var run = List<Slot>()
   for at, issue in fixed_points {
     invariant is_in_order(run) and skips_nothing(title, run)
@@ -80,7 +109,7 @@ fn so_far(title: Title, sittings: Sittings) -> List<Slot> {
       }
     }
 
-    before = run.last() else opening(title.pattern.original)
+    before = run.last() else start
     slot = if filled.get(issue) is some(receipt) {
       held_slot(title, sittings, before, issue, receipt)
     } else {
@@ -108,60 +137,6 @@ fn so_far(title: Title, sittings: Sittings) -> List<Slot> {
   run
 }
 
-// What a schedule's first issue starts from.
-fn opening(schedule: Schedule) -> Slot {
-  Slot {
-    issue: schedule.first,
-    dated: none,
-    day_of_month: days.day_kept(schedule.first_dated, days.month_end),
-    year: days.year(schedule.first_dated),
-  }
-}
-
-// A change brings its own day of the month. It brings its year too, unless volumes already had one.
-fn leading_to(title: Title, before: Slot, issue: Issue) -> Slot {
-  if issue == title.pattern.original.first {
-    return with_first_year(title, title.pattern.original, before)
-  }
-
-  change = title.change_at(issue) else return before
-  start = opening(change)
-  if title.schedule_of(before.issue).volumes is not :yearly {
-    return with_first_year(title, change, start)
-  }
-
-  Slot { ..before, day_of_month: start.day_of_month }
-}
-
-// No volume before the first yearly one can give its year. So if it opens in December, it's taken
-// to be for the coming year, until a copy shows otherwise.
-fn with_first_year(title: Title, schedule: Schedule, lead: Slot) -> Slot {
-  (first, year) = (schedule.first, days.year(schedule.first_dated) + 1)
-  is_early = schedule.volumes is :yearly
-    and schedule.frequency is not :yearly | :irregular
-    and not title.pattern.runs_on
-    and opens_in_december(first, schedule.first_dated)
-    and not is_followed_too_soon(title, first, year)
-  if is_early { Slot { ..lead, issue: first, year } } else { lead }
-}
-
-fn opens_in_december(issue: Issue, dated: Day) -> Bool {
-  issue.number == 1 and days.date(dated).month == 12
-}
-
-// Whether the first copy of a later volume shows that the volume of `first` was for an earlier
-// `year`. It shows nothing if volumes stopped being yearly on the way.
-fn is_followed_too_soon(title: Title, first: Issue, year: Int) -> Bool {
-  Receipt { span, dated, .. } = title.receipts
-      .filter(it => it.span.volume > first.volume)
-      .min_by(it => (it.span.volume, it.span.first))
-    else return false
-  on_the_way =
-    title.changes.filter(it => first.precedes(it.first) and not span.start().precedes(it.first))
-  its_year = days.year(dated) + Int(opens_in_december(span.end(), dated))
-  on_the_way.all(it => it.volumes is :yearly) and its_year < year + span.volume - first.volume
-}
-
 fn held_slot(
   title: Title,
   sittings: Sittings,
@@ -172,9 +147,8 @@ fn held_slot(
   claim result.issue == issue
 
   dated = cover_date(title, sittings, receipt, issue, before)
-  lead = leading_to(title, before, issue)
-  year = volume_year(title, lead, receipt.span.start(), receipt.dated)
-  Slot { ..lead.followed_by(issue, dated, dated), year }
+  year = years.of_known(title, before, issue, receipt.span.start(), receipt.dated)
+  known_slot(title, before, issue, dated, year)
 }
 
 // A schedule's first issue, which hasn't come. Whatever is known to follow it sets a `limit`.
@@ -190,9 +164,14 @@ fn first_slot(title: Title, sittings: Sittings, before: Slot, issue: Issue, limi
     skipped_date(title, sittings, issue, scheduled, limit)
   }
 
-  lead = leading_to(title, before, issue)
-  year = volume_year(title, lead, issue, scheduled else schedule.first_dated)
-  Slot { ..lead.followed_by(issue, scheduled, dated), year }
+  year = years.of_known(title, before, issue, issue, scheduled else schedule.first_dated)
+  known_slot(title, before, issue, dated, year)
+}
+
+// A change brings its own day of the month.
+fn known_slot(title: Title, before: Slot, issue: Issue, dated: Day?, year: Int) -> Slot {
+  usual = title.change_at(issue)?.day_of_month() else before.day_of_month
+  Slot { issue, dated, day_of_month: day_kept(dated, usual), year }
 }
 
 // The date of the next copy among these fixed points, or of the next change if that's sooner.
@@ -200,24 +179,6 @@ fn deadline(title: Title, filled: Map<Issue, Receipt>, ahead: [Issue]) -> Day? {
   changed = title.change_at(try ahead.first())?.first_dated
   held = ahead.first_where(issue => filled.has(issue)) else return changed
   min(filled[held].dated, changed else filled[held].dated)
-}
-
-// An issue counts in the year of its date, unless it has only slipped across the new year from the
-// one that its volume's number gives. Any further off, the date is the better guide.
-fn volume_year(title: Title, before: Slot, issue: Issue, dated: Day) -> Int {
-  (date, frequency) = (days.date(dated), title.schedule_of(issue).frequency)
-  by_number = (before.year else return date.year) + issue.volume - before.issue.volume
-  months_apart = if frequency.step is some(:months(count)) { count } else { 1 }
-  can_be_late = date.month <= months_apart or title.postponed_to(issue) is not none
-  opens_volume = issue.number == 1
-    or (title.pattern.runs_on
-      and issue.volume > before.issue.volume
-      and issue.number == before.issue.number + 1)
-  if by_number < date.year and not opens_volume and can_be_late { return date.year - 1 }
-
-  // An annual is next due in December again, and that will be a new volume.
-  can_be_early = date.month == 12 and frequency is not :yearly
-  if by_number > date.year and can_be_early { date.year + 1 } else { date.year }
 }
 
 // Each further number of a combined issue takes up one more turn of the schedule. If the calendar
@@ -317,20 +278,13 @@ fn between(title: Title, sittings: Sittings, from: Slot, to: Slot) -> List<Slot>
     }
 
     scheduled = only_before(date_after(schedule, sittings, slot), to.dated)
-    stays = title.pattern.runs_on
-      or slot.issue.volume == to.issue.volume
-      or has_lost_end(title, sittings, slot, scheduled, to)
-      or has_noted_end(title, slot.issue)
-    issue = slot.issue.next(stays) else return found
+    issue = slot.next_issue(title, () => {
+      slot.issue.volume == to.issue.volume or has_lost_end(title, sittings, slot, scheduled, to)
+    }) else return found
+
     if not title.pattern.is_before(issue, to.issue) { return found }
     dated = skipped_date(title, sittings, issue, scheduled, to.dated)
-    next = slot.followed_by(issue, scheduled, dated)
-    slot = if title.pattern.runs_on {
-      slot.run_on(schedule.volumes, next, dated, to.issue.volume)
-    } else {
-      next
-    }
-
+    slot = slot.followed_by(title, issue, scheduled, dated, to.issue.volume)
     found.push(slot)
   }
 }
@@ -342,7 +296,7 @@ fn has_lost_end(title: Title, sittings: Sittings, slot: Slot, dated: Day?, to: S
   if schedule.volumes is :counted(size) { return slot.issue.number < size }
   var day = dated else return false
   if schedule.volumes is :yearly {
-    return has_room(:yearly, slot, day)
+    return not years.has_ended(slot, day)
       and not (to.issue.number == 1 and has_slipped(title, slot, day, to))
   }
 
@@ -380,10 +334,10 @@ fn only_before(day: Day?, limit: Day?) -> Day? {
 }
 
 // Whether the volume that `slot` is in has room for another issue, with this date.
-fn has_room(volumes: Volumes, slot: Slot, dated: Day?) -> Bool {
+fn has_room(volumes: Volumes, slot: Slot, dated: Day) -> Bool {
   match volumes {
     :counted(size) => slot.issue.number < size
-    :yearly => days.year(dated else return true) <= (slot.year else return true)
+    :yearly => not years.has_ended(slot, dated)
     :open => true
   }
 }
@@ -428,19 +382,11 @@ fn forecast(title: Title, sittings: Sittings, from: Slot, today: Day, until: Int
     invariant skips_nothing(title, [from] + found)
 
     scheduled = date_after(schedule, sittings, slot)
-    if pattern.runs_on and slot.issue.number == max_number { break }
-    stays = pattern.runs_on
-      or has_room(schedule.volumes, slot, scheduled else today)
-      or has_noted_end(title, slot.issue)
-    issue = slot.issue.next(stays) else break
+    issue = slot.next_issue(title, () => has_room(schedule.volumes, slot, scheduled else today))
+      else break
     if not pattern.includes(issue) { break }
-    next = slot.followed_by(issue, scheduled, planned_date(title, sittings, issue, scheduled))
-    slot = if pattern.runs_on {
-      slot.run_on(schedule.volumes, next, next.dated else today, max_volume)
-    } else {
-      next
-    }
-
+    dated = planned_date(title, sittings, issue, scheduled)
+    slot = slot.followed_by(title, issue, scheduled, dated, max_volume, today: today)
     found.push(slot)
     goes_on = is_passed_over(title, slot, until)
   }

@@ -45,7 +45,7 @@ pub fn Title.new(
 }
 
 // A back issue follows the original schedule.
-pub fn Title.schedule_of(self, issue: Issue) -> Schedule {
+pub fn Title.schedule_of(self, issue: Issue) -> read Schedule {
   claim result == @pattern.original or (@changes.has(result) and not issue.precedes(result.first))
   claim every change in @changes {
     issue.precedes(change.first) or change == result or change.first.precedes(result.first)
