@@ -22,6 +22,10 @@ pub data Slot {
   year: Int? = none,
 }
 
+// The known issue that ends a stretch of missing ones, which are all dated before its `deadline`.
+// With no deadline, none of them has a date.
+data Bound { issue: Issue, deadline: Day? }
+
 // The next number, which stays in this volume if that `goes_on` or a note shows that it did. A
 // running number stays for now, since its volume depends on its date.
 fn Slot.next_issue(self, title: Title, goes_on: fn() -> Bool) -> Issue? {
@@ -113,14 +117,14 @@ fn so_far(title: Title, sittings: Sittings) -> List<Slot> {
     slot = if filled.get(issue) is some(receipt) {
       held_slot(title, sittings, before, issue, receipt)
     } else {
-      first_slot(title, sittings, before, issue, deadline(title, filled, fixed_points[at + 1..]))
+      limit = deadline_from(title, filled, fixed_points[at + 1..])
+      first_slot(title, sittings, before, issue, limit)
     }
 
-    limit = if title.change_at(issue) is none {
-      slot.dated
-    } else {
-      deadline(title, filled, fixed_points[at..])
-    }
+    // The old schedule stops on the date that was given for a change, even if the change's first
+    // issue is postponed, comes late or has no date.
+    is_change = title.change_at(issue) is not none
+    deadline = if is_change { deadline_from(title, filled, fixed_points[at..]) } else { slot.dated }
 
     prove if at > 0 { run_spec.implies_all_between(title, before.issue, issue) } by {
       run_spec.neighbors_imply(title, fixed_points, at)
@@ -128,7 +132,7 @@ fn so_far(title: Title, sittings: Sittings) -> List<Slot> {
 
     proof run_spec.known_numbers_rise(title)
     if at > 0 {
-      run += between(title, sittings, before, Slot { ..slot, dated: limit })
+      run += between(title, sittings, before, Bound { issue, deadline })
     }
 
     run.push(slot)
@@ -175,7 +179,7 @@ fn known_slot(title: Title, before: Slot, issue: Issue, dated: Day?, year: Int) 
 }
 
 // The date of the next copy among these fixed points, or of the next change if that's sooner.
-fn deadline(title: Title, filled: Map<Issue, Receipt>, ahead: [Issue]) -> Day? {
+fn deadline_from(title: Title, filled: Map<Issue, Receipt>, ahead: [Issue]) -> Day? {
   changed = title.change_at(try ahead.first())?.first_dated
   held = ahead.first_where(issue => filled.has(issue)) else return changed
   min(filled[held].dated, changed else filled[held].dated)
@@ -225,7 +229,7 @@ fn skipped_date(
 }
 
 // The issues that lie strictly between two known ones, which all follow the schedule of the first.
-fn between(title: Title, sittings: Sittings, from: Slot, to: Slot) -> List<Slot> {
+fn between(title: Title, sittings: Sittings, from: Slot, to: Bound) -> List<Slot> {
   proved require from.issue.precedes(to.issue) and title.pattern.is_before(from.issue, to.issue)
   proved require run_spec.keeps_schedule(title, from.issue, to.issue)
 
@@ -247,7 +251,7 @@ fn between(title: Title, sittings: Sittings, from: Slot, to: Slot) -> List<Slot>
 
   claim every slot in result { is_dated_after(slot, from) }
   claim every slot in result {
-    if slot.dated is some(day) { to.dated is some(end) and day < end }
+    if slot.dated is some(day) { to.deadline is some(end) and day < end }
   }
 
   claim skips_nothing(title, [from] + result)
@@ -277,13 +281,13 @@ fn between(title: Title, sittings: Sittings, from: Slot, to: Slot) -> List<Slot>
       }
     }
 
-    scheduled = only_before(date_after(schedule, sittings, slot), to.dated)
+    scheduled = only_before(date_after(schedule, sittings, slot), to.deadline)
     issue = slot.next_issue(title, () => {
       slot.issue.volume == to.issue.volume or has_lost_end(title, sittings, slot, scheduled, to)
     }) else return found
 
     if not title.pattern.is_before(issue, to.issue) { return found }
-    dated = skipped_date(title, sittings, issue, scheduled, to.dated)
+    dated = skipped_date(title, sittings, issue, scheduled, to.deadline)
     slot = slot.followed_by(title, issue, scheduled, dated, to.issue.volume)
     found.push(slot)
   }
@@ -291,7 +295,7 @@ fn between(title: Title, sittings: Sittings, from: Slot, to: Slot) -> List<Slot>
 
 // Whether a volume that's over had another issue after `slot`. Unless it's counted, it only goes on
 // while the schedule has dates to fill.
-fn has_lost_end(title: Title, sittings: Sittings, slot: Slot, dated: Day?, to: Slot) -> Bool {
+fn has_lost_end(title: Title, sittings: Sittings, slot: Slot, dated: Day?, to: Bound) -> Bool {
   schedule = title.schedule_of(slot.issue)
   if schedule.volumes is :counted(size) { return slot.issue.number < size }
   var day = dated else return false
@@ -303,7 +307,7 @@ fn has_lost_end(title: Title, sittings: Sittings, slot: Slot, dated: Day?, to: S
   // An open volume can end on any day, so the last dates are left for the new one's first numbers.
   for _ in 0..to.issue.number - 1 + to.issue.volume - slot.issue.volume - 1 {
     next = schedule.after(day, slot.day_of_month, sittings)
-    day = only_before(next, to.dated) else return false
+    day = only_before(next, to.deadline) else return false
   }
 
   not has_slipped(title, slot, day, to)
@@ -322,11 +326,11 @@ fn has_noted_end(title: Title, issue: Issue) -> Bool {
 
 // An issue that's dated no more than half a turn after `day` is that day's own, come out late. That
 // doesn't go for a change, which has a date of its own.
-fn has_slipped(title: Title, slot: Slot, day: Day, to: Slot) -> Bool {
+fn has_slipped(title: Title, slot: Slot, day: Day, to: Bound) -> Bool {
   if title.change_at(to.issue) is not none { return false }
   next =
     title.schedule_of(slot.issue).frequency.turn_after(day, slot.day_of_month) else return false
-  to.dated is some(dated) and dated - day <= next - dated
+  to.deadline is some(dated) and dated - day <= next - dated
 }
 
 fn only_before(day: Day?, limit: Day?) -> Day? {
