@@ -30,7 +30,7 @@ pub view Timeline(card: Card) {
     if card.next() is some(next)
         and next.dated is some(dated)
         and is_in_view(dated, today)
-        and card.allowed_until(next) is some(end) {
+        and next.allowed_until is some(end) {
       start = place(dated, today)
       <span
         class="wait"

@@ -1,15 +1,13 @@
 // A title's check-in card, which says where each issue stands today and when to chase it.
 import ./days { Day }
-import ./holdups { Holdup }
+import ./holdups
 import ./issues { Issue, Number, Volume }
 import ./pace { Pace }
 import ./run_spec { is_guess, is_overtaken }
 import ./schedule { Schedule, Sittings }
 import ./sequence { Slot }
 import ./title { Receipt, Title, first_carrying }
-
-// How long a publisher is given to answer a claim before it's sent again.
-pub const days_to_answer = 21
+import ./waits
 
 // How far ahead issues are predicted.
 pub const days_ahead = 35
@@ -32,6 +30,9 @@ pub data Entry {
   standing: Standing,
   receipt: Receipt?,
   claims: List<Day>,
+  // The day on which its publisher's time runs out, whether or not it has been claimed since.
+  allowed_until: Int?,
+  // The first day on which a claim is drafted, which also waits for the answer to any earlier one.
   chase_on: Int?,
 }
 
@@ -89,12 +90,19 @@ pub type Card {
   claim every entry in @entries {
     if entry.is_to_claim(@today) { is_due(@title, @sittings, @pace, @today, entry) }
   }
-  // Any other that's due gets its claim, unless its publisher has been given more time.
+  // Any other that's due gets its claim, unless one of the three waits holds it back.
   claim every entry in @entries {
     if is_owed(@title, entry.issue) and has_fallen_due(@title, @sittings, @pace, @today, entry) {
       entry.is_to_claim(@today)
-        == not (is_guess(@title, entry.issue) or has_more_time(@title, @pace, @today, entry.issue))
+        == not (is_guess(@title, entry.issue)
+          or waits.for_either_postponement(@title, @pace, @today, entry.issue)
+          or waits.for_answer(@title, @today, entry.issue))
     }
+  }
+  // The time that's allowed takes in the postponements, but not the wait for an answer.
+  claim every entry in @entries {
+    entry.is_out_of_time(@today)
+      == is_due_after_postponements(@title, @sittings, @pace, @today, entry)
   }
   // A number that the numbering itself shows to be missing never waits for an answer.
   claim every entry in @entries {
@@ -127,6 +135,8 @@ pub fn Standing.is_missing(self) -> Bool { self is :overdue | :skipped }
 
 pub fn Entry.is_to_claim(self, today: Day) -> Bool { @chase_on is some(day) and day <= today }
 
+fn Entry.is_out_of_time(self, today: Day) -> Bool { @allowed_until is some(day) and day <= today }
+
 // It's missing and has been claimed, and its publisher still has time to answer.
 pub fn Entry.is_awaiting_answer(self, today: Day) -> Bool {
   @standing.is_missing() and not @claims.is_empty() and not @is_to_claim(today)
@@ -155,7 +165,7 @@ spec fn has_fallen_due(
     and day + (if is_behind { 0 } else { pace.patience }) <= today
 }
 
-pub spec fn is_due(title: Title, sittings: Sittings, pace: Pace, today: Day, entry: Entry) -> Bool {
+spec fn is_due(title: Title, sittings: Sittings, pace: Pace, today: Day, entry: Entry) -> Bool {
   not run_spec.has_come(title, entry.issue)
     and is_owed(title, entry.issue)
     and run_spec.is_real_number(title, entry.issue)
@@ -163,21 +173,16 @@ pub spec fn is_due(title: Title, sittings: Sittings, pace: Pace, today: Day, ent
     and has_fallen_due(title, sittings, pace, today, entry)
 }
 
-// The issue is waiting for a postponement, or was claimed too lately to expect an answer.
-pub spec fn has_more_time(title: Title, pace: Pace, today: Day, issue: Issue) -> Bool {
-  is_put_off(title, pace, today, issue) or is_held_up(title, pace, today, issue) or any sent: Day {
-    title.was_asked_for(issue, sent) and today < sent + days_to_answer
-  }
-}
-
-pub spec fn is_put_off(title: Title, pace: Pace, today: Day, issue: Issue) -> Bool {
-  title.note(issue) is some(:postponed(day)) and today < day + pace.patience
-}
-
-pub spec fn is_held_up(title: Title, pace: Pace, today: Day, issue: Issue) -> Bool {
-  any day: Day {
-    holdups.waits_for(title, issue, day) and today < day + pace.patience
-  }
+// Only the wait for an answer can still hold back its claim.
+pub spec fn is_due_after_postponements(
+  title: Title,
+  sittings: Sittings,
+  pace: Pace,
+  today: Day,
+  entry: Entry,
+) -> Bool {
+  is_due(title, sittings, pace, today, entry)
+    and not waits.for_either_postponement(title, pace, today, entry.issue)
 }
 
 pub fn Card.new(title: Title, sittings: Sittings, pace: Pace, today: Day) -> Card {
@@ -191,8 +196,18 @@ pub fn Card.new(title: Title, sittings: Sittings, pace: Pace, today: Day) -> Car
     receipt = filled.get(slot.issue)
     standing = if receipt is none { judge(title, slot, latest, ends, pace, today) } else { :held }
     claims = sent.get(title.pattern.identity(slot.issue)) else []
-    chase_on = chase_date(title, slot, standing, claims, held_up_by, pace)
-    Entry { issue: slot.issue, dated: slot.dated, standing, receipt, claims, chase_on }
+    allowed_until = due_date(slot, standing, pace)
+      .map(due => waits.after_postponements(title, held_up_by, pace, slot.issue, due))
+    chase_on = allowed_until.map(day => waits.after_answers(claims, day))
+    Entry {
+      issue: slot.issue,
+      dated: slot.dated,
+      standing,
+      receipt,
+      claims,
+      allowed_until,
+      chase_on,
+    }
   })
 
   prove every i, slot in slots { entries[i].issue == slot.issue }
@@ -254,38 +269,14 @@ fn judge(
   if waited >= pace.patience { :overdue } else if waited > pace.usual { :slow } else { :awaited }
 }
 
-// The first day on which a claim is drafted. A skipped issue doesn't wait for the publisher's
-// delay, since the one after it has already made the trip.
-fn chase_date(
-  title: Title,
-  slot: Slot,
-  standing: Standing,
-  claims: [Day],
-  held_up_by: [Holdup],
-  pace: Pace,
-) -> Int? {
-  proved require holdups.are_all(title, held_up_by)
-  claim every today: Day {
-    if result is some(day) and day <= today {
-      not is_put_off(title, pace, today, slot.issue)
-        and not is_held_up(title, pace, today, slot.issue)
-    }
+// The day on which an issue falls due for a claim, before any wait. A skipped one isn't given the
+// publisher's delay, since the one after it has already made the trip.
+fn due_date(slot: Slot, standing: Standing, pace: Pace) -> Int? {
+  match standing {
+    :skipped => slot.dated else days.first_day
+    :awaited | :slow | :overdue => (try slot.dated) + pace.patience
+    else => none
   }
-
-  if not standing.is_outstanding() or standing is :guessed { return none }
-  var earliest: Int = if standing is :skipped {
-    slot.dated else days.first_day
-  } else {
-    (try slot.dated) + pace.patience
-  }
-
-  if title.postponed_to(slot.issue) is some(day) { earliest = max(earliest, day + pace.patience) }
-  if holdups.until(title, held_up_by, slot.issue) is some(day) {
-    earliest = max(earliest, day + pace.patience)
-  }
-
-  if claims.max() is some(sent) { earliest = max(earliest, sent + days_to_answer) }
-  earliest
 }
 
 pub fn Card.entry(self, issue: Issue) -> Entry? { @entries.first_where(it => it.issue == issue) }
@@ -324,42 +315,13 @@ pub fn Card.to_claim(self) -> List<Entry> {
 pub fn Card.to_claim_again(self, sent: Day) -> List<Entry> {
   claim every entry: Entry { result.has(entry) == @can_claim_again(entry, sent) }
 
-  held_up_by = holdups.of(@title)
-  var due = List<Entry>()
-  for at, entry in @entries {
-    invariant every other: Entry {
-      due.has(other) == (@entries[..at].has(other) and @can_claim_again(other, sent))
-    }
-
-    if entry.claims.has(sent) and @first_chase(entry, held_up_by) is some(day) and day <= @today {
-      due.push(entry)
-    }
-  }
-
-  due
-}
-
-// The day on which the publisher's time runs out, whether or not the issue has been claimed since.
-pub fn Card.allowed_until(self, entry: Entry) -> Int? { @first_chase(entry, holdups.of(@title)) }
-
-fn Card.first_chase(self, entry: Entry, held_up_by: [Holdup]) -> Int? {
-  proved require holdups.are_all(@title, held_up_by)
-  claim if @entries.has(entry) {
-    (result is some(day) and day <= @today) == @has_run_out(entry)
-  }
-
-  slot = Slot { issue: entry.issue, dated: entry.dated }
-  chase_date(@title, slot, entry.standing, [], held_up_by, @pace)
+  @entries.filter(entry => entry.claims.has(sent) and entry.is_out_of_time(@today))
 }
 
 pub spec fn Card.can_claim_again(self, entry: Entry, sent: Day) -> Bool {
-  @entries.has(entry) and @title.was_asked_for(entry.issue, sent) and @has_run_out(entry)
-}
-
-spec fn Card.has_run_out(self, entry: Entry) -> Bool {
-  is_due(@title, @sittings, @pace, @today, entry)
-    and not is_put_off(@title, @pace, @today, entry.issue)
-    and not is_held_up(@title, @pace, @today, entry.issue)
+  @entries.has(entry)
+    and @title.was_asked_for(entry.issue, sent)
+    and is_due_after_postponements(@title, @sittings, @pace, @today, entry)
 }
 
 pub fn Card.questions(self) -> List<Question> {
