@@ -59,13 +59,6 @@ fn requests_to(publisher: Str, cards: [Card]) -> List<Request> {
     }
   }
 
-  // It never asks for one that has arrived.
-  claim every request in result {
-    any card in cards {
-      card.title.id == request.title_id and not card.title.has(request.entry.issue)
-    }
-  }
-
   var requests = List<Request>()
   for card in cards {
     if card.title.publisher == publisher { requests += requests_for(card) }
