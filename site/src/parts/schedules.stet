@@ -1,14 +1,13 @@
 // A title's schedules, and the dialog that records a change or edits one.
 import icons { Icon }
-import widgets/dialog
 import ../library
 import ../rules/card { Card }
 import ../rules/issues { Issue }
 import ../rules/schedule { Schedule }
 import ../rules/subscription { Problem, ScheduleForm }
 import ../rules/title { Title }
-import ../rules/upshot
 import ../wording
+import ./form_dialog { FormDialog, confirm_upshot }
 import ./schedule_fields { ScheduleFields }
 
 pub view Schedules(card: Card) {
@@ -96,9 +95,8 @@ view ChangeDialog(card: Card, edited: Schedule?, on.close) {
   action save() {
     skip if running
 
-    if not await is_meant(read_form() else return, "Is that when it changed?", "Yes, save it") {
-      return
-    }
+    revised = read_form() else return
+    if not await confirm_upshot(revised, "Is that when it changed?", "Yes, save it") { return }
 
     // Another tab may have changed the title while the question was open.
     library.set_changes(read_form() else return, "The change of schedule was saved.")
@@ -107,29 +105,21 @@ view ChangeDialog(card: Card, edited: Schedule?, on.close) {
 
   heading = if edited is none { "A change of schedule" } else { "Edit this change" }
 
-  <dialog.AlertDialog aria-label={heading} on.close={on.close()}>
-    <form on.submit={save()} on.input={@problem = none}>
-      <h2>{heading}</h2>
-      <ScheduleFields
-        form={edit @form}
-        on.frequency={if edited is none and @form.volume_rule is :counted { @form.guess_volumes() }}
-      >
-        "The first issue on the new schedule"
-      </ScheduleFields>
-      if @problem is some(refusal) { <p class="alert danger" role="alert">{refusal.message}</p> }
-      <footer>
-        <button type="button" class="ghost" on.click={on.close()}>"Cancel"</button>
-        <button class="primary">"Save"</button>
-      </footer>
-    </form>
-  </dialog.AlertDialog>
+  <FormDialog heading={heading} problem={edit @problem} on.save={save()} on.close={on.close()}>
+    <ScheduleFields
+      form={edit @form}
+      on.frequency={if edited is none and @form.volume_rule is :counted { @form.guess_volumes() }}
+    >
+      "The first issue on the new schedule"
+    </ScheduleFields>
+  </FormDialog>
 }
 
 action remove(id: Int, first: Issue) {
   skip if running
 
   question = "Remove the change from {first.label()}?"
-  if await is_meant(without_change(id, first) else return, question, "Yes, remove it") {
+  if await confirm_upshot(without_change(id, first) else return, question, "Yes, remove it") {
     library.set_changes(
       without_change(id, first) else return,
       "The change of schedule was removed.",
@@ -145,9 +135,4 @@ fn without_change(id: Int, first: Issue) -> Title? {
   }
 
   title
-}
-
-fn is_meant(revised: Title, question: Str, accept: Str) -> Bool {
-  outcome = upshot.of(library.register, revised, library.today)
-  await dialog.confirm(question, wording.warning(outcome) else return true, accept: accept)
 }

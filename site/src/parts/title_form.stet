@@ -12,6 +12,7 @@ import ../rules/subscription { Form, Problem, ScheduleForm, Subscription }
 import ../rules/title { Title }
 import ../rules/upshot
 import ../wording
+import ./form_dialog { FormDialog, confirm_upshot }
 import ./schedule_fields { IssueFields, ScheduleFields }
 
 pub view AddTitleButton(...button) {
@@ -46,7 +47,7 @@ pub view TitleDialog(edited: Title?, on.close) {
 
     subscription = read_form() else return
     if edited is some(title) {
-      if not await is_meant(title, subscription.pattern) { return }
+      if not await is_edit_meant(title, subscription.pattern) { return }
 
       // Another tab may have recorded a change while the question was open.
       library.edit_title(title.id, read_form() else return)
@@ -63,46 +64,37 @@ pub view TitleDialog(edited: Title?, on.close) {
 
   heading = if edited is none { "Add a title" } else { "Edit this title" }
 
-  // A stray click outside shouldn't throw away a long form.
-  <dialog.AlertDialog aria-label={heading} on.close={on.close()}>
-    <form on.submit={save()} on.input={@problem = none}>
-      <h2>{heading}</h2>
-      <label>"Name" <input autofocus value={edit @form.name}/></label>
-      <label>
-        "Publisher"
-        <combobox.Combobox
-          text={@form.publisher}
-          options={@publishers}
-          on.input={@form.publisher = value}
-          on.pick={@form.publisher = value}
-        >
-          view row(name) { {name} }
-        </combobox.Combobox>
-      </label>
-      <ScheduleFields
-        form={edit @form.schedule}
-        on.frequency={if edited is none and not @form.runs_on { @form.schedule.guess_volumes() }}
+  <FormDialog heading={heading} problem={edit @problem} on.save={save()} on.close={on.close()}>
+    <label>"Name" <input autofocus value={edit @form.name}/></label>
+    <label>
+      "Publisher"
+      <combobox.Combobox
+        text={@form.publisher}
+        options={@publishers}
+        on.input={@form.publisher = value}
+        on.pick={@form.publisher = value}
       >
-        "The first issue that you're owed"
-      </ScheduleFields>
-      <label>
-        <input type="checkbox" checked={edit @form.runs_on}/>"Its numbers run on across volumes"
-      </label>
-      if edited is none {
-        <Forecast form={@form}/>
-      } else {
-        <fieldset>
-          <legend>"The last, if it has ceased or been canceled"</legend>
-          <div class="fields"><IssueFields which="Last" typed={edit @form.last}/></div>
-        </fieldset>
-      }
-      if @problem is some(refusal) { <p class="alert danger" role="alert">{refusal.message}</p> }
-      <footer>
-        <button type="button" class="ghost" on.click={on.close()}>"Cancel"</button>
-        <button class="primary">"Save"</button>
-      </footer>
-    </form>
-  </dialog.AlertDialog>
+        view row(name) { {name} }
+      </combobox.Combobox>
+    </label>
+    <ScheduleFields
+      form={edit @form.schedule}
+      on.frequency={if edited is none and not @form.runs_on { @form.schedule.guess_volumes() }}
+    >
+      "The first issue that you're owed"
+    </ScheduleFields>
+    <label>
+      <input type="checkbox" checked={edit @form.runs_on}/>"Its numbers run on across volumes"
+    </label>
+    if edited is none {
+      <Forecast form={@form}/>
+    } else {
+      <fieldset>
+        <legend>"The last, if it has ceased or been canceled"</legend>
+        <div class="fields"><IssueFields which="Last" typed={edit @form.last}/></div>
+      </fieldset>
+    }
+  </FormDialog>
 }
 
 fn is_start_meant(new: Subscription) -> Bool {
@@ -115,15 +107,14 @@ fn is_start_meant(new: Subscription) -> Bool {
   )
 }
 
-fn is_meant(title: Title, pattern: Pattern) -> Bool {
+fn is_edit_meant(title: Title, pattern: Pattern) -> Bool {
   var revised = title
   revised.set_pattern(pattern) catch _ { panic("the form has checked the pattern") }
-  outcome = upshot.of(library.register, revised, library.today)
-  warning = wording.warning(outcome) else return true
-  await dialog.confirm(
+  await confirm_upshot(
+    revised,
     "Has it always come out like this?",
-    "{warning} Edit corrects the original schedule. If its publisher has changed the schedule, use “Record a change” on this page instead.",
-    accept: "Yes, change it",
+    "Yes, change it",
+    advice: "Edit corrects the original schedule. If its publisher has changed the schedule, use “Record a change” on this page instead.",
   )
 }
 
