@@ -87,12 +87,7 @@ pub fn set_note(id: Int, issue: Issue, note: Note?) {
     none => "{issue.label()} is back on its schedule."
   }
 
-  // A running number may have this note already, under another volume.
-  change(it => {
-    if not it.titles.any(title => title.id == id and title.note(issue) == note) {
-      it.set_note(id, issue, note)
-    }
-  }, news: news)
+  change(it => it.set_note(id, issue, note), news: news)
 }
 
 pub fn mark_unpublished(question: Question) {
@@ -112,10 +107,7 @@ pub fn mark_sent(letter: Letter) {
 pub fn set_sitting(chosen: [Day], sits: Bool) { change(it => it.set_sitting(chosen, sits)) }
 
 pub fn set_email(publisher: Str, address: Str) {
-  change(
-    it => if it.email_of(publisher) != address { it.set_email(publisher, address) },
-    field: :email(publisher),
-  )
+  change(it => it.set_email(publisher, address), field: :email(publisher))
 }
 
 pub fn set_name(name: Str) { change(it => it.library = name, field: :library_name) }
@@ -126,8 +118,9 @@ pub fn replace_register(replacement: Register) {
   change(it => it = copy replacement, news: "The register was replaced.")
 }
 
-// Saves a change as one step that can be undone. A run of typing in one `field` is a single step.
-// Any `news` is shown in a notice, which offers Undo if the change was a step.
+// Saves a change as one step that can be undone, unless it leaves the register as it was. A run of
+// typing in one `field` is a single step. Any `news` is shown in a notice, which offers Undo if the
+// change was a step.
 fn change<R: Owned, E>(
   make_change: pure fn(edit Register) -> R fails E,
   news: Str? = none,

@@ -241,14 +241,23 @@ pub fn Register.remove_receipt(edit self, id: Int, receipt_id: Int) {
   @titles[@position_of(id)].remove_receipt(receipt_id)
 }
 
+// A note that the issue already has alters nothing, even if it's kept under another volume.
 pub fn Register.set_note(edit self, id: Int, issue: Issue, note: Note?) {
   claim succeeds == (old self).has_title(id)
   claim changes_only(id, self, old self)
   claim every i, title in old @titles {
-    if title.id == id { is_noted(@titles[i], title, issue, note) }
+    if title.id == id {
+      @titles[i].note(issue) == note
+        and if title.note(issue) == note {
+          identical(@titles[i], title)
+        } else {
+          is_noted(@titles[i], title, issue, note)
+        }
+    }
   }
 
-  @titles[@position_of(id)].set_note(issue, note)
+  edit title = @titles[@position_of(id)]
+  if title.note(issue) != note { title.set_note(issue, note) }
 }
 
 pub fn Register.mark_unpublished(edit self, id: Int, listed: [Issue]) {
@@ -327,9 +336,13 @@ pub fn Register.email_of(self, publisher: Str) -> Text {
 pub fn Register.set_email(edit self, publisher: Str, address: Str) {
   claim identical(self, Register { ..old self, emails: @emails })
 
-  // The address is found however the name is spelled.
-  claim every name: Text {
-    if name_key(name) == name_key(publisher) { @email_of(name) == address }
+  // The address that it already has alters nothing. A new one is found however the name is spelled.
+  claim if (old self).email_of(publisher) == address {
+    identical(self, old self)
+  } else {
+    every name: Text {
+      if name_key(name) == name_key(publisher) { @email_of(name) == address }
+    }
   }
 
   // No other publisher's changes.
@@ -337,6 +350,7 @@ pub fn Register.set_email(edit self, publisher: Str, address: Str) {
     if name_key(name) != name_key(publisher) { @emails.get(name) == (old @emails).get(name) }
   }
 
+  if @email_of(publisher) == address { return }
   @emails.retain((name, _) => name_key(name) != name_key(publisher))
   @emails[publisher] = address
 }
