@@ -7,8 +7,8 @@ li { margin: 0; overflow-wrap: anywhere }
 :global(dialog.again[open]), :global(dialog.again > .stack) { display: flex; flex-direction: column; min-height: 0 }
 :global(dialog.again pre) { min-height: 8rem; overflow-y: auto }
 
-/* The notice after Copy would cover "Mark as sent". */
-:global(:root:has(dialog.again) .toasts) { --toasts-inset: auto 1rem 8rem auto }
+/* Notices move into an open dialog, where the one after Copy would cover "Mark as sent". */
+:global(dialog.again .toasts) { --toasts-inset: auto 1rem 8rem auto }
 
 /* On a phone each row is a card, where the issues need the whole width. */
 @media (max-width: 48rem) {

@@ -234,3 +234,13 @@ test "the list and the draft fit a phone" with Clock = clock_on("2027-02-05") {
   button = tab.bounding_box(css("dialog button", text: "Mark as sent"))
   expect button.y + button.height <= box.y + box.height
 }
+
+test "the notice after Copy leaves the draft's buttons clear" with Clock = clock_on("2027-02-05") {
+  tab = open_with(three_titles(), "/claims")
+  tab.resize(each(360, 1280), 600)
+  tab.click(send_first_again)
+  tab.click("Copy")
+  wait(1s)
+  notice = tab.bounding_box(css(".toast"))
+  expect notice.y + notice.height <= tab.bounding_box(css("dialog button", text: "Mark as sent")).y
+}
