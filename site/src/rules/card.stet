@@ -1,6 +1,6 @@
 // A title's check-in card, which says where each issue stands today and when to chase it.
 import ./days { Day }
-import ./holdups
+import ./holdups { Holdup }
 import ./issues { Issue, Number, Volume }
 import ./pace { Pace }
 import ./run_spec { is_guess, is_overtaken }
@@ -196,18 +196,9 @@ pub fn Card.new(title: Title, sittings: Sittings, pace: Pace, today: Day) -> Car
     receipt = filled.get(slot.issue)
     standing = if receipt is none { judge(title, slot, latest, ends, pace, today) } else { :held }
     claims = sent.get(title.pattern.identity(slot.issue)) else []
-    allowed_until = due_date(slot, standing, pace)
-      .map(due => waits.after_postponements(title, held_up_by, pace, slot.issue, due))
-    chase_on = allowed_until.map(day => waits.after_answers(claims, day))
-    Entry {
-      issue: slot.issue,
-      dated: slot.dated,
-      standing,
-      receipt,
-      claims,
-      allowed_until,
-      chase_on,
-    }
+    (allowed_until, chase_on) = chase_dates(title, slot, standing, claims, held_up_by, pace)
+    Slot { issue, dated, .. } = slot
+    Entry { issue, dated, standing, receipt, claims, allowed_until, chase_on }
   })
 
   prove every i, slot in slots { entries[i].issue == slot.issue }
@@ -218,9 +209,6 @@ pub fn Card.new(title: Title, sittings: Sittings, pace: Pace, today: Day) -> Car
   }
 
   prove every entry in entries { is_rightly_marked(title, entry) }
-  prove every entry in entries {
-    if entry.claims.max() is some(day) { title.was_asked_for(entry.issue, day) }
-  }
 
   Card { title, pace, today, sittings: proof_only(sittings), entries }
 }
@@ -267,6 +255,27 @@ fn judge(
 
   waited = today - (slot.dated else return :awaited)
   if waited >= pace.patience { :overdue } else if waited > pace.usual { :slow } else { :awaited }
+}
+
+// The day on which the publisher's time runs out, and the first on which a claim is drafted.
+fn chase_dates(
+  title: Title,
+  slot: Slot,
+  standing: Standing,
+  claims: [Day],
+  held_up_by: [Holdup],
+  pace: Pace,
+) -> (Int?, Int?) {
+  proved require holdups.are_all(title, held_up_by)
+  proved require every day: Day { claims.has(day) == title.was_asked_for(slot.issue, day) }
+  claim every today: Day {
+    (result.1 is some(day) and day <= today)
+      == (result.0 is some(end) and end <= today and not waits.for_answer(title, today, slot.issue))
+  }
+
+  due = due_date(slot, standing, pace) else return (none, none)
+  allowed_until = waits.after_postponements(title, held_up_by, pace, slot.issue, due)
+  (allowed_until, waits.after_answers(claims, allowed_until))
 }
 
 // The day on which an issue falls due for a claim, before any wait. A skipped one isn't given the

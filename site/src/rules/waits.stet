@@ -54,5 +54,9 @@ pub fn after_postponements(
 
 // The first day, from `earliest`, by which each of these claims should have had its answer.
 pub fn after_answers(claims: [Day], earliest: Int) -> Int {
+  claim every today: Day {
+    (result <= today) == (earliest <= today and claims.all(sent => sent + days_to_answer <= today))
+  }
+
   max(earliest, (claims.max() else return earliest) + days_to_answer)
 }
