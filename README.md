@@ -1,151 +1,173 @@
 # Arrival Register
 
-A check-in log for a legislative library's gazettes, reports and journals. It predicts each title's next issue, learns how long each publisher takes, tells a skipped issue from a slow one, drafts the claims and writes the holdings statement.
+This page is a check-in log for the gazettes, reports and journals of a legislative library. A clerk records each copy as it arrives. The page predicts the next issue, tells a skipped issue from a slow one, drafts the letters that ask for missing ones, and states what the library holds.
 
-It's a web page with no server, written in Stet. Stet's pages are experimental, and this one has only been tried in Chromium.
+It's written in Stet and has no server, so all its records, called the *register*, stay in your browser. Stet's pages are experimental, and this one has only been tried in Chromium.
 
     stet run --watch    # serves it at http://127.0.0.1:8080, and needs Node 22.15 or later
     stet release        # writes it to site/dist, for a host that answers every path with index.html
 
-## Limits
+## An example
 
-- **A pause can still be claimed as overdue before the next volume comes.** Its numbers only become guesses once a later volume has arrived.
-- **One issue can't show which year its volume is for.** If a title really begins in December with a short volume for the old year, its January issues are predicted and claimed in that volume until a copy of the next one is checked in. And a volume that opens in December is taken to run to the end of the next year, so a monthly is expected to have a no.13. Such a title is better given a set count.
-- **Numbers run on for a title's whole life, or not at all.** One that switches takes two titles.
-- **A number can reach 99,999, but a copy must be within 9,999 of its title's first number,** and within 300 of its first volume. So must a change's first issue, since it could never be checked in otherwise. A daily whose numbers run on gets there in about 38 years. It's still predicted and claimed after that, so give it a last issue and add the rest as another title.
-- **An irregular title with a change ahead predicts only the numbers that the change implies,** so its next issue may be the change's first. The same goes for one that has run out of sittings. Any other number can still be typed in.
-- **Nothing says when the issues after one that's postponed past a change will come out.** They keep their old dates, and so may be called overdue while they wait. Once the postponed issue's new date is overdue they're claimed along with it, though they may not be out yet. If the publisher gives dates for them, postpone them too.
-- **A break falls on the same dates every year.** One that moves, such as Easter's, needs a postponement.
-- **A later backlog needs its true arrival days.** Copies that are dated since their title was added teach the delay, so logging them as arriving today makes their publisher look slow, and holds back its claims.
-- **Email and Copy don't mark a letter as sent.** "Mark as sent" records the letter as it stands then, so a day later it may include an issue that wasn't in the email.
-- **A sent letter's text isn't kept,** only which issues were claimed on which day. So one that's sent again is drafted afresh.
-- **The register stays in the browser's storage.** That holds about 5 MB, and a browser that's killed can lose the last minute's check-ins. Unreadable text takes up that room too, and if there's no room to set it aside, it's kept and nothing new is saved.
-- **Unsaved changes aren't merged with another tab's.** If another tab saves while this one has some, this one keeps its warning and saves nothing more. Download its backup, and reload.
+A *title* is a publication that the library takes. Each of its *issues* has a volume and a number, such as v.1 no.2, and a *copy* is one that has come in the post. An issue that's missing from the run is a *gap*, and a *claim* asks its publisher for it.
+
+1. The first visit opens a made-up library. Press **Start your own**, and then **Empty it**.
+2. Press **Add a title**. Name it `Committee Reports`, give `Government Printer` as its publisher, and under **Comes out** choose **Irregular**. Press **Save**, and the title's page opens.
+3. The check-in form, or *slip*, is filled in for v.1 no.1. Press **Stamp it in**.
+4. Press **Check in another**, and change **Number** to `3`. The slip warns "Skips v.1 no.2." Press **Stamp it in**.
+5. The page now gives the title's *statement* of holdings, in which a comma marks a gap:
+
+       Holds   v.1:no.1,3
+       Lacks   v.1:no.2
+
+6. Open **Claims**. Under today's date, it has this letter:
+
+       Dear Government Printer,
+
+       We have not received this issue:
+
+       Committee Reports
+         - v.1 no.2. A later issue has reached us.
+
+       Please send a copy, or tell us if it has been delayed or was never published.
+
+       With thanks,
+       Serials desk
+
+7. Press **Email** or **Copy** to send it, and then **Mark as sent**.
 
 ## Using it
 
-The first visit opens a made-up library. "Start your own" empties it.
+- **Desk** is for the day's post. Type a few letters of a title, and press Enter to pick the first match. A title whose whole name you've typed comes first. The slip offers the expected issue, and Enter again stamps it in. Type a *combined issue*, which carries several numbers, as `7/8`, and older issues a volume at a time, as `1-12`. A copy that spans two volumes goes in once for each.
+- **A title's page** has its *card*, with a box for each issue that has come, is missing or is predicted. Click a box to see why it stands as it does, or to give it a *note*: that it's postponed, written off as lost, never published, or confirmed as published. An issue keeps only its latest note, which you can take back there.
+- **A title's schedule** says how often it comes out and when a volume ends, which is after a set count, each calendar year (a *yearly* volume) or when the publisher likes (an *open* one). **Edit** corrects the original schedule, and can give a last issue. The issues from the first to the last are the *subscription*. If the publisher moves to another schedule, use **Record a change**.
+- **Claims** has the letters to send, the page's questions about doubtful issues, and the letters that were sent.
+- **Holdings** has every statement, **Log** has every copy, and **Publishers** has each publisher's delays and address. **Sittings** is the calendar for titles that only come out while the legislature sits.
 
-- **Desk.** Type a few letters of a title and press Enter. A title whose whole name you've typed, whatever the capitals or spacing, is listed first and is the one that Enter picks. The expected issue is filled in, with what it would fill or skip, and Enter again stamps it in. Type a combined issue as `7/8`.
-- **A title's page** has its statement and its check-in card. Click a box to see why the issue stands as it does, or to postpone it, write it off, or mark it as never published. It lists the title's schedules too, and there you record, edit or remove a change. Edit corrects the original schedule, and says whether the numbers run on.
-- **Claims** has a letter for each publisher, to email or copy and then mark as sent. It also asks whether each guessed issue was published, and the desk says when some are waiting. Confirm one, or mark the rest of its volume as never published in one step. To take an answer back, click the issue's box on its title's page. Under those are the sent letters, ten to a page, and "Send again" opens one as a draft.
-- **Holdings** has every statement, and **Log** every copy. **Publishers** plots the delays. **Sittings** is the calendar that sitting-only titles follow.
+The page asks before it adds a title that would have a claim at once, or lets one copy fill more than three numbers. It also asks before a different schedule or subscription adds a claim, even for the publisher's other titles, or changes the gaps. Names of titles and publishers ignore capitals and spacing.
 
-Undo takes back the last 30 changes, until the page is reloaded or another tab changes something. A notice's Undo takes back only what that notice names, and a save that alters nothing offers none and adds no step. The register is kept in this browser alone, so download a backup from Settings now and then. If the saved register can't be read, the page shows the sample, and its notice offers the saved text for download, unchanged. Settings goes on offering each such text for as long as the browser holds it.
+**Undo** takes back the last 30 steps, until the page is reloaded or another tab changes something. A save that alters nothing isn't a step, and a notice's Undo takes back only the step that it names.
 
-While the register has changes that couldn't be saved, every screen says so, in a warning that can't be dismissed or scrolled away. It offers a backup, which includes those changes. Once there's room, the next change saves them all, and the warning goes.
+**Download a backup** from Settings now and then. While changes can't be saved, every screen warns you and offers a backup that includes them. The next change after there's room saves them all. If the saved register can't be read, the page shows the made-up library, and Settings offers the unreadable text for as long as the browser holds it. Copies whose ids clash are renumbered as they're read, but a register with an impossible date, number or schedule, or with two titles that share an id, is unreadable.
 
 ## How it decides
 
-The brief leaves these open, so they're this page's choices.
+### Dates
 
-- **The next issue** is dated one turn of the schedule after the latest that has arrived, past any recess or break. A combined issue takes a turn for each number. An irregular title has a next number but no date.
-- **A title that comes out by the month keeps its day** through a short month, so 28 January leads to 28 February and then 28 March. If all that's known is a month's last day, it's taken as the month's end until a copy shows otherwise.
-- **A postponement** puts back the issues after it too, unless one of those has come out first. It doesn't move an issue into another year's volume, unless the numbers run on.
-- **A yearly volume keeps its year** if it opens in the December before, or if an issue runs into January, or into the first turn of a slower schedule. A copy that's later still, and wasn't postponed, shows that the volume goes on. A journal that runs months behind is better given a set count.
-- **If a subscription begins with no.1 of a yearly volume, dated in December, that volume is for the coming year.** The same goes for a change of schedule that first makes volumes yearly. It doesn't go for an annual, an irregular schedule or a title whose numbers run on. If a later yearly volume's copy is dated too soon for that, the first volume was for the old year after all.
-- **Where a volume has no set count,** its lost last issues are guessed from the turns of the schedule that nothing filled. A new volume that's up to half a turn late has only slipped. A longer pause looks like a loss.
-- **So a guess is a gap, but isn't claimed,** even if it was before. Once a later volume has arrived, such a volume's missing number is a guess, unless it's no.1, or it or a higher number of its volume has arrived, begins a schedule, or has been confirmed, postponed or written off. An issue keeps only the latest of those notes. A number outside the subscription is never asked about.
-- **The usual delay** is the median of a publisher's last 20 ordinary arrivals. Duplicates, combined issues, back issues, issues of an irregular schedule and copies that came after a later issue don't count. Nor does a new title's backlog, which is any copy that's dated before the day on which the title was added, and is logged as arriving on or after it. A title that was saved before the page recorded that day has no backlog.
-- **An issue is slow** once the usual delay has passed. **It's overdue** after as long as nine in ten have taken, plus half the usual delay or 3 days, whichever is more. Until five arrivals are known, that's at least 21 days.
-- **An issue is skipped** once a later one has arrived, unless it's a guess, and is claimed without waiting for the delay. A claim is drafted again every 21 days.
-- **An issue was never due** if it's outside the subscription, was never published, or is still to come. For a sitting-only title, nothing falls due in a recess. An irregular title is only claimed when it skips a number.
-- **A new title that would have a claim at once is asked about first,** with the number of claims, in case its date is mistyped.
-- **An edit that would add a claim or change the gaps is asked about first.** So is recording, editing or removing a change of schedule. That counts any claims for the publisher's other titles, since a schedule decides which copies teach the delay.
-- **A saved register or a backup whose copies' ids clash** is renumbered as it's read, and loses no copy. One in which two titles share an id can't be read.
-- **A statement** reads like `v.14-16; v.17:no.1-3, v.18`. A comma marks a gap, and a semicolon a break where nothing is missing. A late issue isn't a gap until a later one has come, or it's written off. An irregular issue's write-off also shows that its volume got that far. A scheduled one's is dropped if the next volume's dates leave no room for it, but a confirmed issue never is.
+- The next issue is dated one *turn* of its schedule, such as a week, after the latest that has arrived. A combined issue takes a turn for each number. An irregular title has a next number but no date, and a title that follows the sittings waits out a recess.
+- A title that comes out by the month keeps its day through a short month. If all that's known is a month's last day, it keeps to the month's end until a copy shows otherwise.
+- Any schedule but an irregular one can have *breaks*, which run between the same two days of every year, inclusive, and may overlap or cross the new year. A turn in a break is passed over and uses no number, and if no turn is left, the next issue has no date. A date that you gave stands in a break, unless a weekend or a recess has moved it.
+- A postponement puts back the later issues too, unless one of them has come out first.
 
-Unless they run on, numbers start again from 1 in each volume. A copy that spans two volumes is checked in once for each. A back run goes in a volume at a time, as in `1-12`, and the page asks before one copy fills more than three numbers.
+### Volumes and numbers
+
+- A yearly volume keeps its year if it opens in the December before, or if an issue runs into January, or into the new year's first turn of a slower schedule. A postponed issue stays in its own year's volume, but any other copy that's later still shows that the volume goes on.
+- When a subscription or a change first makes volumes yearly with a no.1 in December, that volume is for the coming year, unless a later yearly volume's copy is dated too soon for that. This doesn't apply to an annual or an irregular schedule.
+- Without a set count, a volume's lost last issues are worked out from the turns that nothing filled. A new volume that's up to half a turn late has only slipped. Once a later volume has arrived, such an issue is a *guess*, unless it's no.1, or it or a higher number of its volume has arrived, begins a schedule, or is confirmed, postponed or written off. Claims asks about each guess in the subscription, and you can confirm it or mark the volume's remaining guesses as never published.
+
+Numbers start again from 1 in each volume, unless you tick that they *run on*. Then these rules replace the three above wherever they differ:
+
+- The number alone identifies an issue, for its copies, notes and claims, and for the subscription's end. If it had notes under two volumes, "never published" gives way to the other.
+- No schedule may have a set count, a first volume that opens in December is for that year, and nothing is a guess.
+- A number that hasn't come is shown in the volume for its date if volumes are yearly, using today if the next issue has none, and otherwise in that of the number before it. It's never shown out of order.
+- A copy, a change or an edit is refused if it would put a number that has arrived or begins a schedule in two volumes, or a higher one in an earlier volume. A last issue has to agree with those when it's given, but never refuses a copy.
 
 ### Changes of schedule
 
-- **A change's first issue is known to exist,** and is dated as the subscription's first is. If it comes as a combined issue's later number, it takes the change's date, unless the copy is already that late.
-- **Each issue follows its own schedule,** for its date and for whether it teaches the delay. The desk and the title's heading name the next issue's schedule.
-- **Before a change, nothing is predicted on or after its date.** A number that the count or the numbering still calls for has no date, and is claimed once a later one comes. One that's postponed that far keeps its scheduled date, and its claim waits. A change is never taken for the old schedule's issue come out late. The card runs on to the last change, and its far-off boxes are under "Show later issues".
-- **When an issue is postponed to a change's date or beyond, the issues after it keep their dates, but none is claimed until its new date is overdue.** That includes the change's own issues, and letters that are sent again, and the page gives that later day wherever it says when a claim will be drafted. The wait ends once any issue after the postponed one has arrived. The postponed issue's own arrival only ends it if that's before the change's date.
-- **A volume ends by the rule of the last schedule that begins in it or before it.** Whole counted volumes join in the statement even if their counts differ. When volumes first become yearly, the change's date gives the year.
-- **The subscription's first issue and the changes must rise in both issue and date,** and none may start past its own count.
-- **Recording a change alters no date, gap or question up to the last held issue before it.**
+- The schedules must rise in both first issue and date, and none may start past its own count.
+- Each issue follows its own schedule, and the desk and the title's heading name the next issue's. A volume ends by the rule of the last schedule that begins in it or before it. When volumes first become yearly, the change's date gives the year.
+- A change's first issue is known to exist, and is never taken for the old schedule's issue come out late. As a combined issue's later number it takes the change's date, unless the copy is already that late.
+- Nothing before a change is predicted on or after its date. A number that's still called for has no date, and one that's postponed that far keeps its old date, as do the issues after it.
+- Recording a change alters no date, gap or guess up to the last issue before it that has arrived.
 
-### Breaks
+### Gaps and statements
 
-- **Any schedule but an irregular one can have breaks.** Each runs from one day and month to another, inclusive, and may cross the new year or overlap another.
-- **A turn that falls in a break is passed over, and uses no number.** The title keeps its weekday or its day of the month. If the breaks leave no turn, the next issue has no date.
-- **No issue is dated in a break of its schedule unless you gave that date,** for a copy, a first issue or a postponement. If a weekend or a recess moves one of the last two, it's no longer your date, and waits out the break too.
+- A gap is a missing issue that comes before an arrival, guessed or not, or one that's written off. A number that was never published isn't one.
+- A statement reads like `v.14-16; v.17:no.1-3, v.18`. A semicolon divides two ranges with no gap between them, and a volume with no numbers stands for all of its own count.
+- A confirmed issue, or an irregular one that's written off, shows that its volume got that far.
 
-### Running numbers
+### Delays and claims
 
-- **The number alone identifies an issue,** and no schedule of the title may have a set count. Notes and sent claims follow the number, and the subscription ends at its last issue's number, whichever volume that turns out to be in.
-- **The numbers between two arrivals are exactly what's missing between them.** They're skipped, and never guesses. A number that has arrived is never lacking or claimed, under any volume.
-- **A number that hasn't come is shown in its date's volume if volumes are yearly,** and otherwise in that of the number before it, but never out of order. If the next issue has no date, today's year stands in.
-- **A copy, change or edit is refused if it would put a known number in two volumes,** or a higher number in an earlier volume. A number is known if it has arrived or begins a schedule. A last issue has to agree with those when it's given, but never refuses a copy.
-- **Turning them on loses no note or claim.** A number that had claims under two volumes shows them all. If it had two notes, "never published" gives way to the other.
+- A publisher's *usual delay* is the median of its last 20 ordinary arrivals. That leaves out duplicates, combined issues, issues outside the subscription or of an irregular schedule, and copies that came after a later issue. It also leaves out a *backlog*, which is any copy dated before its title was added and logged as arriving from that day on. A title that was saved without that day has none.
+- An issue is *slow* once the usual delay has passed. It's *overdue* after as long as nine in ten have taken, plus half the usual delay or 3 days, whichever is more. Until five arrivals are known, that's at least 21 days. It's *skipped* once a later issue has arrived, unless it's a guess.
+- An issue is *due* for a claim if it's overdue, or is skipped and not dated in the future. It has to be in the subscription, and not be written off or marked as never published. So an issue with no date is only claimed when it's skipped, and a guess isn't claimed even if it was before.
+- Three waits can hold back a due issue's claim, and the page gives the day on which they end:
+  1. A postponed issue waits until its new date is overdue.
+  2. The issues after it wait for that day too, until one of them arrives. The postponed issue's own arrival also ends their wait, unless both that and its new date have reached a later change's date.
+  3. An issue that has been claimed waits 21 days for an answer.
 
 ### Sent letters
 
-- **All that was marked as sent to one publisher on one day is one letter,** going by each title's present publisher and name. They're listed newest first, and within a day by publisher, whatever its capitals or accents. A removed title's claims go with it.
-- **The list shows all that a letter asked for,** even what has come since. A running number is listed under the volume that it was claimed in.
-- **"Send again" waives the 21 days, and nothing else.** The draft asks for those of the letter's issues that would otherwise be claimed today. So it leaves out one that has arrived, is written off, was never published, has become a guess, is outside the subscription or is no longer overdue. One that's postponed, or comes after one that is, waits as it does for an ordinary letter. If that leaves none, it says so, and there's nothing to send.
-- **The draft is worded as any other,** with today's date, the publisher's present address, and each issue's present date and volume. After the greeting it names the date of the letter that was picked.
-- **Marking it as sent records a claim today for its issues,** and closing it records nothing. One that's sent again on its own day adds no claim, but is still a step of its own to undo.
+- All that was marked as sent to one publisher on one day is listed as one letter, going by each title's present publisher and name. It shows all that was claimed, under the volumes of that day, even what has come since. The newest come first, ten to a page, and then they're in order of publisher. A removed title's claims go with it.
+- **Send again** drafts those of a letter's issues that are due today, and waives only the third wait. If that leaves none, it says so. The draft is worded afresh, and names the date of the letter that it follows.
+- Only **Mark as sent** records a claim. Doing so twice in a day adds no second claim, but is still a step to undo.
 
-## The rules that it keeps
+## Limits
 
-These are proved, for every title and every history of check-ins, apart from the parts that are called tested. "The card" is a title's check-in card, which has a box for each issue that has come, is missing or is predicted. An issue is "owed" if it's in the subscription, hasn't come, and isn't written off or marked as never published.
+These three matter most:
 
-Three gaps are shared by all of them:
-- **The proofs take the card's predictions as given.** That a predicted issue has the right date, which year a volume is for, and where a volume with no set count ends, are only tested. So a wrong prediction can still bring a claim for an issue that doesn't exist, or hide a lost one. REVIEWS.md has cases of both.
-- **They cover the rules in site/src/rules/, and not the page around them.** These are only tested: reading what the clerk types, passing the right title and date to the rules, the text of statements and letters, all that the screens show, the questions about a new title, an edit or a change, and saving, the warning about unsaved changes, what Undo takes back, backups and the download of unreadable text.
-- **They use the code's own limits,** such as the 21 days, so those figures are only tested.
+- **A slip that's open on the desk while you restore a backup can stamp its copy into another title.** Pick the title again after a restore.
+- **One Undo can take back two separate edits of an address, or of the library's name,** if nothing else was changed between them. Retype a mistake there, and don't undo it.
+- **Editing a title's publisher can add claims without a question.** Look at Claims afterward.
 
-**Holdings**
-- **The statement covers exactly the issues received.** A volume that's written without numbers stands for all of its count.
-- **"Lacks" lists exactly the gaps,** and so nothing that has arrived, is marked as never published or is still awaited. A gap is an issue on the card that's written off, or a missing one that comes before an arrival. That includes the lost last issues of a volume with no set count, guessed or not, but finding those is only tested. So is keeping a write-off or a confirmed issue on the card.
-- **Where numbers run on, each number between two arrivals is in "Lacks",** unless it has come or was never published, and none is a guess. **A number that has arrived is never lacking or claimed, under any volume.** Missing numbers are shown in order, but the choice of their volume is only tested.
-- **The statement's ranges are in order, and a gap is marked between two of them if there is one, and only then.**
-- **A combined issue fills each number that it carries,** and no other. **A duplicate fills nothing new:** each number stays with the copy that first filled it.
+A prediction can be wrong, and so claim an issue that doesn't exist or hide a lost one:
 
-**Claims**
-- **No claim is drafted for an issue that has arrived, or that was never due by the card.** This is proved from the register to each letter's list of issues. A claimed issue is owed, and its publisher has had its full time unless a later issue has come.
-  - If it has a date, that isn't in the future, and is a day on which its schedule can come out by the register's calendar.
-  - If it has none, something else shows that it exists: it begins a schedule or is confirmed, or a later number has come, begins a schedule, or is confirmed or written off.
-  - It isn't past the end of a counted volume, unless it or a higher number of that volume is known.
-- **No letter asks for a guess,** even one that was claimed before. An owed issue on the card is a guess exactly as "How it decides" says, and each guess is in a question about just its own title and volume.
-- **Any other issue on the card that's due does get its claim in the ordinary letter,** with three exceptions. One that's been claimed waits 21 days, one that's postponed waits until its new date is overdue, and one that comes after a postponed issue waits for that day too, until the wait ends as "Changes of schedule" says. Where numbers run on, a note or a claim under any volume counts.
-- **No letter, first or sent again, asks for an issue while an earlier one of the subscription is waiting out a postponement,** unless an issue after the postponed one has arrived. That holds with or without a change of schedule. The day that the page gives for the claim is only tested.
-- **Each publisher with an issue ready to claim gets one ordinary letter,** which asks for all of its own such issues and no others.
-- **A letter that's sent again asks for nothing that the picked one didn't,** however the register has changed since it was picked. Where numbers now run on, that goes by the number alone, so the volume may differ. Nor does it ask for a guess, or an issue that has arrived, isn't due or is still waiting for a postponement. It does ask for each of the others that's on the card, as long as the title is still that publisher's and the claim is still recorded. That it names each just once is only tested.
-- **The sent letters show every recorded claim, and no other,** as one letter for each present publisher and day, with the newest first. The order within a day is only tested, and so is that listing a letter or opening its draft changes nothing.
+- A pause is claimed as overdue until the next volume comes. Record it as a break, or as a postponement if its dates move, as Easter's do.
+- Without a set count, a postponed or written-off issue can leave the card and the gaps when the next volume's dates leave no room for it. A postponement can also push a yearly volume's last issue off the card. Check the old volume when a new one begins.
+- A yearly volume that opens in December is expected to have an extra number the next December. If it was really a short volume for the old year, January's issues are claimed in it until the next volume comes. Give such a title a set count, and likewise a journal that runs months behind.
+- The issues after one that's postponed past a change may be called overdue while they wait, and then be claimed before they're out. Postpone them too.
+- If the old schedule slips past a change's date, the change's first issue can be claimed too soon. Correct the change's date.
+- An irregular title with a change ahead, or one that has run out of sittings, may offer the change's first issue as its next. Type the number that's on the cover.
+- A last issue in a later open volume doesn't stop the claims for the present one. Record a change from that later volume's no.1.
+- An irregular title's last issue isn't taken to exist, so ask the publisher yourself for any that never come.
 
-**Predictions**
-- **The card skips no number,** and runs on past the next 35 days unless the dates or the subscription end.
-- **The next issue is the first on the card that's owed and has no arrival after it.**
-- **An owed issue is called skipped or guessed exactly when a later one has arrived,** and is otherwise slow or overdue exactly as its date and its publisher's figures say.
-- **A publisher's figures come from its own ordinary arrivals alone,** and so never from a new title's backlog. The usual delay is their median, at least nine in ten of them came before they'd be overdue, and the wait is no longer than "How it decides" says. That they're the latest 20, and that the wait is no shorter, are only tested.
-- **An issue that hasn't come is never dated in a break of its schedule,** unless you gave that date, for a first issue or a postponement. Which days a break covers is only tested, and so is that no turn outside a break is passed over.
-- **Predicted dates are in order.** Each is later than that of the arrival or the schedule's first issue before it, and a skipped issue's is earlier than the next arrival's if no change comes first. That leaves out a schedule's first issue and a combined issue's later numbers, whose dates are only tested.
-- **One step of months lands on the day of the month that it's given,** and a weekend or a recess passes over no day on which the title could come out.
-- Two rules are only tested: that nothing before a change of schedule is predicted on or after its date, and that recording a change alters nothing up to the last held issue before it.
+The page trusts what you type:
 
-**Changes**
-- **A change does just what it says.** A new title records the day that it's added, and editing it keeps that day, its copies, its notes, its claims and its changes of schedule. Saving those changes touches none of its other records. A check-in adds one copy, a note changes one issue's note, marking several as never published changes just theirs, and marking a letter as sent records just its own issues. None of those touches another title or the calendar.
-- **No change loses a copy, apart from removing that copy or its title.** This doesn't cover Undo, restoring a backup or starting again, which each replace the whole register.
-- **A title's schedules always rise in both issue and date,** and no change starts past its count. Where numbers run on, no change has a count, and no known number is in two volumes or out of order. The register refuses a copy, an edit or a change exactly when it would break one of those, or is too far from the title's first issue (see "Limits"). The form's own checks of the original count and the last issue are only tested.
-- **An address that's set for a publisher is found under its name,** and no other publisher's is changed. That capitals and spacing make no difference to a name is only tested. Any other respelling needs the address again.
-- **No two copies share an id,** even in a register that was edited by hand, so removing one never takes another. Mending a saved register changes nothing but ids, and leaves a sound one as it is.
-- **A title is only removed, and the whole register only replaced, after a yes.** Undo can do either without asking. This rests on Stet's experimental model of a page.
-- **A notice only offers Undo after its own change has added a step.** This rests on that model too. That the offer goes at the next change, and that a save that alters nothing adds no step, are only tested.
-- **If what's typed on the desk is a title's whole name, the first match has that name.** That capitals and spacing make no difference, the other matches and their order, and that Enter picks the first are only tested.
+- It doesn't question a cover date that's up to a year ahead, or a past year in **Arrived**, which can bring a publisher's claims on too soon. Remove the copy in Log, and check it in again.
+- Logging a pile of copies as arriving today makes their publisher look slow, unless they're a backlog. Give their true arrival days.
+- A publisher that's renamed needs its address again, and **Email** only works with one address. To correct the capitals of a publisher with several titles, first give all but one of them another publisher.
+- A number can reach 99,999, but a copy or a change must be within 9,999 numbers and 300 volumes of its title's first issue, though later issues are still claimed. Numbers also run on for a title's whole life or not at all. In either case, give the title a last issue, and add the rest as another.
 
-As a saved register is read, its dates, numbers, volumes and schedules are checked, and one that fails is reported as unreadable.
+A letter's text isn't kept, only which issues were claimed on which day:
 
-The predictions, claims, guesses and gaps are also compared with a make-believe publisher, for every frequency and every way of ending a volume. Its issues are lost, doubled, combined, confirmed, postponed, written off or never published, some are dated at a month's end, and its subscription may be canceled. Its first yearly volume opens in December, for either year, but a no.1 for the old year is only compared once a later copy has shown that. It has no back issues or extra numbers, never loses a whole open volume, and only slips unannounced at the new year, so the rest have only examples and tables of cases. A second publisher changes its schedule, takes breaks and may run its numbers on, but only loses issues. The three rules about recording a change, dates in a break and numbers that have arrived are also tried on generated histories of copies, notes and changes. On those, a letter that's sent again is compared with what a first letter would ask for. Statements and their commas are read back by a separate parser.
+- **Mark as sent** records the letter as it stands then, which may have gained an issue since you emailed it. Mark it at once.
+- **Send again** leaves out a missing issue that's no longer overdue because its publisher's delay has grown. Try again later.
+- Once you turn on running numbers, **Send again** may ask for an old letter's number under another volume. Read the draft before you send it.
+
+The browser's storage holds about 5 MB:
+
+- A browser that's killed can lose the last minute's check-ins, so look at Log afterward.
+- If there's no room to set unreadable text aside, nothing more is saved. Download that text and a backup, clear the site's data in the browser, and restore the backup.
+- If another tab saves while this one has unsaved changes, this one saves nothing more. Download its backup, and reload.
+
+## What is proved, and what is tested
 
     stet prove --thorough
     stet test --thorough --scripts
 
+The proofs hold for every title and every history of check-ins, but they take the card's predictions as given. These things are proved:
+
+- **Statements.** "Holds" covers exactly the issues received, in order, and marks a gap between two ranges just where there is one. "Lacks" is exactly the card's gaps. Where numbers run on, it has each one that's missing between two arrivals, and none that has come under any volume. A combined issue fills each number that it carries and no other, and a duplicate fills nothing new.
+- **Letters.** Each publisher with an issue on a card that's due, and has no wait, gets one letter for just those issues. So no letter asks for an issue that has arrived, was never due by the card, or is a guess. **Send again** asks for just those of the picked letter's issues that its rule allows, going by number alone where numbers run on. The sent letters show every recorded claim and no other, with the newest first.
+- **The card.** It skips no number, and runs on past the next 35 days unless the dates or the subscription end. The next issue is the first that's still expected after the latest arrival. The rules for slow, overdue, skipped and guessed issues are kept, and each guess has a question. Nothing past a volume's count is claimed unless it or a higher number has arrived or begins a schedule, and an undated issue is only claimed if the numbering or a note shows that it exists.
+- **Dates.** No predicted date is a day on which its schedule can't come out, or is in a break unless you gave it. Each is later than the arrival or schedule's first issue before it, and a skipped issue's is earlier than the next arrival's if no change comes first. That order isn't proved for a schedule's first issue or a combined issue's later numbers. A step of months lands on its day, and a weekend or a recess passes over no day that would do.
+- **Delays.** The usual delay is the median of that publisher's ordinary arrivals alone. At least nine in ten of them came before they'd be overdue, and the time allowed is no longer than its rule says.
+- **Records.** Each change to the register alters only what it names, and no copy is lost except by removing it or its title. That doesn't cover Undo, a restore or starting again. The register refuses a copy, an edit or a change of schedule exactly when it would break the rules on schedules, running numbers or distance from the first issue. No two copies share an id, and renumbering them alters nothing else. An address is found under the name that it was set for, and a title's whole name is the first match on the desk.
+- **The page.** Apart from Undo, a title is only removed, and the register only replaced, after a yes. A notice only offers Undo once its own change has added a step. These two rest on Stet's experimental model of a page.
+
+Everything else is only tested. That includes whether a predicted date is the right one, which days a break covers, a volume's year, where a volume with no set count ends, and the volume of a missing running number. It includes figures such as the 21 days and the last 20 arrivals, the comparing of names, and that a letter sent again names each issue once. It also includes the page around the rules: reading the forms, the original schedule's count and last issue, the questions before a save, all wording, what the screens show, saving, backups and what Undo takes back.
+
+Besides worked cases, the tests compare the rules with two make-believe publishers. One loses, doubles, combines and postpones its issues, on every kind of schedule. The other changes its schedule, takes breaks and may run its numbers on. Neither sends issues from before the subscription or extra numbers, so those have worked cases and generated histories alone. A separate parser reads the statements back, and a test follows the example above on five different days.
+
 ## The code
 
-site/src/rules/ has the rules and their claims, with no state or views. Read title, sequence and card first. promises.stet has the proofs that join the register to its letters. library.stet has the state, screens/ has a file for each address, and parts/ has their pieces.
+site/src/rules/ has the rules and their proofs, with no state or views. Read it in this order:
 
-It uses Stet's look, data table, combobox, dialogs, toasts, tooltips, file button, icons and undo. The arrivals board, the check-in card and the calendar are drawings, so they aren't data tables, and the questions and a title's schedules are short lists with their own buttons. Tabs and menus are left out because each screen has its own address and few commands, and shortcuts because checking in needs only typing and Enter.
+- schedule, pattern and title have a title's records, and fit says what a title refuses. register holds them all.
+- sequence lays out a title's issues, and years says which year a volume is for.
+- card says where each issue stands, and waits says when it may be claimed.
+- holdings and letters write the statements and the claims, and promises joins their proofs up from the register to the letters.
+
+In site/src/, library.stet has the page's state, screens/ has a file for each address, and parts/ has their pieces. The tests share fixture.tests and rules/helpers.tests.
+
+The page uses Stet's look, data table, combobox, dialogs, toasts, tooltips, file button, icons and undo. The desk's board, the card and the calendar are drawings, so they aren't data tables, and the questions and a title's schedules are short lists with their own buttons. Tabs and menus are left out because each screen has its own address and few commands, and shortcuts because checking in needs only typing and Enter.
