@@ -4,7 +4,6 @@ import ./rules/breaks { DayOfYear }
 import ./rules/card { Card, Entry }
 import ./rules/days
 import ./rules/schedule { Schedule }
-import ./rules/subscription
 import ./rules/upshot { Upshot }
 
 pub fn date(day: Int) -> Text { locale.date(days.date(day)) }

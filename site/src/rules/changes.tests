@@ -5,7 +5,6 @@ import ./fit { Misfit }
 import ./helpers {
   card_on, change, day, issue, receive, record, resting, span, starting_at, statements, subscribed,
 }
-import ./holdings
 import ./issues
 import ./pace
 import ./pattern { Pattern }

@@ -1,5 +1,4 @@
 import ./helpers { day, issue, receive, span, starting_at, subscribed }
-import ./title
 
 fn figures(delays: [Delay]) -> (Int, Int) {
   pace = learn(delays)

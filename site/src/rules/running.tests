@@ -1,14 +1,11 @@
 // Titles whose numbers run on across volumes.
 import ./card { Card }
-import ./days
 import ./fit { Misfit }
 import ./helpers {
   card_on, change, day, drafted, issue, next_on, receive, record, span, starting_at, statements,
   subscribed,
 }
-import ./holdings
 import ./issues { Span }
-import ./pace
 import ./pattern { Pattern }
 import ./schedule
 import ./title { Title }

@@ -1,6 +1,5 @@
 import ./helpers { change, day, issue, receive, record, span, starting_at, subscribed }
 import ./pattern { Pattern }
-import ./title
 
 // Lists the slots that haven't arrived, as far as the first that's dated after today.
 fn unfilled(title: Title, today: Str, sittings: [Str] = []) -> List<Text> {

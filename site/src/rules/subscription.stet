@@ -5,7 +5,6 @@ import ./breaks { Break, DayOfYear }
 import ./card { Card }
 import ./days { Day }
 import ./fit { Misfit }
-import ./holdings
 import ./issues { Issue, Number, Volume }
 import ./pattern { Pattern }
 import ./register { Register }

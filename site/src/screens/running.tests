@@ -6,7 +6,6 @@ import ../rules/intake { Problem }
 import ../rules/pattern { Pattern }
 import ../rules/register { Register }
 import ../rules/subscription
-import ../rules/title
 
 with test_tabs
 
