@@ -203,7 +203,7 @@ pub fn Card.new(title: Title, sittings: Sittings, pace: Pace, today: Day) -> Car
 
   prove every i, slot in slots { entries[i].issue == slot.issue }
   prove every issue: Issue {
-    if run_spec.lists(slots, issue) {
+    if run_spec.is_known(title, issue) or run_spec.is_enclosed(title, issue) {
       any entry in entries { entry.issue == issue }
     }
   }
