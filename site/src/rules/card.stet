@@ -189,6 +189,19 @@ pub fn Card.new(title: Title, sittings: Sittings, pace: Pace, today: Day) -> Car
   claim identical(result.title, title) and result.pace == pace and result.today == today
   claim identical(result.sittings, sittings)
 
+  entries = entries_of(title, sittings, pace, today)
+  Card { title, pace, today, sittings: proof_only(sittings), entries }
+}
+
+fn entries_of(title: Title, sittings: Sittings, pace: Pace, today: Day) -> List<Entry> {
+  claim every issue: Issue {
+    if run_spec.is_known(title, issue) or run_spec.is_enclosed(title, issue) {
+      any entry in result { entry.issue == issue }
+    }
+  }
+
+  claim every entry in result { is_rightly_marked(title, entry) }
+
   (filled, latest, ends) = (title.filled(), title.latest_arrived(), attested_ends(title))
   (sent, held_up_by) = (title.claim_days(), holdups.of(title))
   slots = sequence.slots(title, sittings, today, today + days_ahead)
@@ -202,15 +215,7 @@ pub fn Card.new(title: Title, sittings: Sittings, pace: Pace, today: Day) -> Car
   })
 
   prove every i, slot in slots { entries[i].issue == slot.issue }
-  prove every issue: Issue {
-    if run_spec.is_known(title, issue) or run_spec.is_enclosed(title, issue) {
-      any entry in entries { entry.issue == issue }
-    }
-  }
-
-  prove every entry in entries { is_rightly_marked(title, entry) }
-
-  Card { title, pace, today, sittings: proof_only(sittings), entries }
+  entries
 }
 
 // The highest number of each volume that has arrived or begins a schedule, or has been confirmed,
